@@ -1,0 +1,64 @@
+fn only_record(text: Str) -> Record {
+  contents = read(text)
+  expect contents.damaged.is_empty()
+  expect contents.records.size == 1
+  contents.records[0]
+}
+
+fn only_field(line: Str) -> Field { only_record(line).fields[0] }
+
+test "a field is read in each common style" {
+  field = only_field(
+    each(
+      "=245  14$aThe hobbit /$cTolkien.",
+      "245 14 $a The hobbit / $c Tolkien.\r\n",
+      "245  14$aThe hobbit /$cTolkien.",
+      "\u{feff}245 1 4 |a The hobbit / |c Tolkien.",
+      "24514‡aThe hobbit /‡cTolkien.",
+      "=245  14$aThe\n   hobbit /$cTolkien.",
+    )
+  )
+
+  expect field.tag == "245" and field.indicators == ['1', '4']
+  expect field.all("a") == ["The hobbit /"] and field.joined("ca") == "The hobbit / Tolkien."
+}
+
+test "a blank indicator keeps its place" {
+  expect only_field(each(`=100  1\$aA`, "=100  1 $aA", "100 1  $a A", "100 1# $a A")).indicators
+    == ['1', ' ']
+  expect only_field(each(`=440  \4$aA`, "=440   4$aA", "440  4 $a A", "440 _4 |a A")).indicators
+    == [' ', '4']
+}
+
+test "a dollar sign in a title isn't a subfield" {
+  expect only_field("=245  14$6880-01$aThe $100 startup$").all("a") == ["The $100 startup$"]
+  expect only_field("245 10 |a Ca$h").all("a") == ["Ca$h"]
+}
+
+test "a control field keeps its positions" {
+  expect only_record(each("=001  b12", "001 b12", "001  b12")).controls["001"] == "b12"
+  expect only_record(each("=008        s19", "008       s19")).controls["008"] == "      s19"
+}
+
+test "a record ends at a blank line or a leader" {
+  between = each("\n\n", "\r\n \r\n", "\n=LDR  00000nam\n", "\n00714cam a2200205 a 4500\n")
+  contents = read("=001  a{between}=001  b\nFMT BK")
+  expect contents.damaged.is_empty()
+  expect contents.records.map(record => (record.line, record.controls["001"]))
+    == [(1, "a"), (3, "b")]
+}
+
+test "a damaged record is left out, and the next one is read" {
+  (line, damage) = each(
+    ("large print", Damage.no_tag),
+    ("=250  10Large print", Damage.no_subfields),
+    ("=250  100$aLarge print", Damage.bad_indicators),
+    ("=001  b", Damage.run_together),
+  )
+
+  contents = read("=001  a\n{line}\n\n=001  c")
+  expect contents.damaged == [Damaged { line: 2, damage }]
+  expect contents.records.map(record => record.line) == [4]
+}
+
+expect read(concat(["=100  10$a", [0xe9]])).damaged == [Damaged { line: 1, damage: :not_utf8 }]
