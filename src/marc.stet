@@ -2,6 +2,7 @@
 //
 //     =245  14$aThe hobbit /$cJ.R.R. Tolkien.
 //     245 14 $a The hobbit / $c J.R.R. Tolkien.
+import ./mnemonics
 
 pub data Subfield { code: Char, text: Text }
 
@@ -119,7 +120,7 @@ fn parse_field(tag: Str, body: Str) -> Field {
     }
   }
 
-  for edit subfield in subfields { subfield.text = subfield.text.trim() }
+  for edit subfield in subfields { subfield.text = mnemonics.expand(subfield.text.trim()) }
   Field { tag, indicators: parse_indicators(pieces[0]), subfields }
 }
 
