@@ -1,0 +1,87 @@
+// How names and titles are shown, compared and put in order.
+import text_search
+import unicode
+
+// Makes text from a file safe to print on one line. A form feed in a title would start a page.
+pub fn tidy(text: Str) -> Text {
+  words = unicode.split_where(text, c => c.is_space() or c.is_unsafe_to_print())
+  unicode.nfc(words.filter(word => not word.is_empty()).join(" "))
+}
+
+const separators = ascii_set(" /:;,=")
+
+// Also drops the punctuation that catalogers put between one subfield and the next.
+pub fn display(subfield: Str) -> Text {
+  tidied = tidy(subfield)
+  text = tidied.trim_end_chars(separators)
+  before = text.strip_suffix(".") else return text
+  last_word = unicode.split_suffix_where(before, unicode.is_letter).1
+  is_initial = last_word.char_count() == 1 and last_word.chars.all(unicode.is_upper)
+  if is_initial or last_word is "Jr" | "Sr" or before.ends_with(".") { text } else { before }
+}
+
+// Returns the words in lower case, without accents or punctuation.
+pub fn words(text: Str) -> List<Text> {
+  var spaced = ""
+  for c in text_search.fold(unicode.nfc(text)).chars {
+    match c {
+      '\'' | '’' | 'ʼ' | 'ʻ' | 'ʹ' => {}
+      '&' => spaced.add(" and ")
+      '+' | '#' => spaced.push_char(c)  // C, C++ and C# are different books.
+      else => spaced.push_char(if unicode.is_punctuation_or_symbol(c) { ' ' } else { c })
+    }
+  }
+
+  unicode.words(spaced).map(word => copy word)
+}
+
+// Two spellings of a name have the same key. One that's all punctuation is its own key.
+pub fn key(text: Str) -> Text {
+  found = words(text)
+  if found.is_empty() { tidy(text) } else { found.join(" ") }
+}
+
+// Records disagree about a title's article, so it doesn't count when titles are compared.
+pub fn key_without_article(text: Str) -> Text {
+  whole = key(text)
+  if whole.cut(' ') is ("the" | "a" | "an", some(rest)) { rest } else { whole }
+}
+
+// Comparing these puts texts in order word by word, with numbers first and by their values.
+pub type Order = List<(Bool, Int, Text)>
+
+pub fn order(text: Str) -> Order {
+  words(text).map(word => {
+    digits = unicode.split_prefix_where(word, c => c.is_digit()).0
+    if digits.is_empty() { return (true, 0, word) }
+    number = digits.trim_start_chars("0")
+    (false, number.size, number + word[digits.size..])
+  })
+}
+
+// A title, and how many of its leading characters aren't filed.
+pub data Title { text: Text, nonfiling: Size = 0 }
+
+// Returns the skipped part and the filed part. MARC counts an accent as a character of its own. A
+// count that would leave nothing to file is a mistake, and skips nothing.
+fn Title.split(self) -> (Text, Text) {
+  whole = unicode.nfd(@text)
+  skipped = whole.first_chars(@nonfiling)
+  if skipped.size == whole.size { ("", whole) } else { (skipped, whole[skipped.size..]) }
+}
+
+pub fn Title.order(self) -> Order { order(@split().1) }
+
+// A count that ends inside a word is followed in filing, but mustn't make two titles the same.
+pub fn Title.key(self) -> Text {
+  (skipped, filed) = @split()
+  ends_in_word = not unicode.split_suffix_where(skipped, unicode.is_letter).1.is_empty()
+    and filed.first_chars(1).chars.all(unicode.is_letter)
+  key_without_article(if ends_in_word { @text } else { filed })
+}
+
+// For a title with no record to say what to skip, an English article is skipped.
+pub fn Title.typed(text: Str) -> Title {
+  article = ["the ", "a ", "an "].first_where(each => text.lower_ascii().starts_with(each))
+  Title { text, nonfiling: (article else "").size }
+}
