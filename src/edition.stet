@@ -1,0 +1,193 @@
+// What a record says about a book, and which editions are the same book to a reader.
+import ./filing { Title }
+import ./language
+import ./marc { Field, Record }
+
+// Editions with equal keys can stand in for each other, and so share a request code. A key depends
+// on one record alone, so that it doesn't change as other books come and go.
+pub data BookKey {
+  author: Text,
+  title: Text,
+  subtitle: Text = "",
+  languages: List<Text>,
+  translators: List<Text> = [],
+  is_large_print: Bool = false,
+}
+
+pub data Edition {
+  key: BookKey,
+  author: Text,  // Empty if the book has none.
+  title: Title,
+  has_uniform_title: Bool = false,
+  translators: List<Text> = [],
+}
+
+// Returns none if the record has no title.
+pub fn Edition.of(record: Record) -> Edition? {
+  title_field = try record.field("245")
+  main_title = title_in(title_field, "anp", title_field.indicators[1])
+  if main_title.text.is_empty() { return none }
+
+  subtitle = filing.display(title_field.joined("b"))
+  title = Title {
+    ..main_title,
+    text: if subtitle.is_empty() or is_generic(subtitle) {
+      main_title.text
+    } else {
+      "{main_title.text}: {subtitle}"
+    },
+  }
+
+  uniform = uniform_title(record, title_field)
+  (title_key, subtitle_key) = title_keys(uniform else title)
+  author = author_of(record)
+  translators =
+    record.fields_with(["700"]).filter(field => is_translator(field, record)).map(name_in)
+  Edition {
+    key: BookKey {
+      author: filing.key(author),
+      title: title_key,
+      subtitle: subtitle_key,
+      languages: languages_of(record),
+      translators: distinct(translators.map(name => filing.key(surname(name)))),
+      is_large_print: is_large_print(record),
+    },
+    author,
+    title,
+    has_uniform_title: uniform is not none,
+    translators,
+  }
+}
+
+// Describes a book that has no record, from what the librarian typed.
+pub fn Edition.typed(author: Str, typed_title: Str) -> Edition {
+  title = Title.typed(typed_title)
+  (title_key, subtitle) = title_keys(title)
+  key = BookKey {
+    author: filing.key(author),
+    title: title_key,
+    subtitle,
+    languages: [language.english],
+  }
+
+  Edition { key, author, title }
+}
+
+pub fn distinct(take texts: List<Text>) -> List<Text> {
+  texts.sort()
+  texts.dedup()
+  texts
+}
+
+pub fn surname(name: Str) -> Str { name.cut(',').0 }
+
+fn title_in(field: Field, codes: Str, nonfiling: u8) -> Title {
+  parts = field.all(codes).map(part => filing.display(part)).filter(part => not part.is_empty())
+  Title { text: parts.join(". "), nonfiling: nonfiling.to_digit(10) else 0 }
+}
+
+// A subtitle counts, since "Star wars: Outbound flight" isn't "Star wars: Allegiance".
+fn title_keys(title: Title) -> (Text, Text) {
+  (main, rest) = title.text.replace("; or,", ", or,").cut_text(", or,").0.cut(':')
+  subtitle = rest else ""
+  (
+    Title { ..title, text: main }.key(),
+    if is_generic(subtitle) { "" } else { filing.key_without_article(subtitle) },
+  )
+}
+
+// These subtitles come and go from one edition to the next.
+fn is_generic(subtitle: Str) -> Bool {
+  words = filing.words(subtitle)
+  match words {
+    ["or", ..] | ["a", "novel", ..] | ["una", "novela"] | ["novela"] | ["stories"] => true
+    ["a" | "an", .., "novel" | "mystery" | "thriller" | "memoir"] => not words.has("graphic")
+    else => false
+  }
+}
+
+// The title that catalogers give to all of a work's editions and translations.
+fn uniform_title(record: Record, title_field: Field) -> Title? {
+  field = try (record.field("130") else record.field("240"))
+  if is_collective(field) { return none }
+  var title = title_in(field, "anps", field.indicators[if field.tag == "130" { 0 } else { 1 }])
+  if title.text.is_empty() { return none }
+
+  // The parts of a work that's bound in several volumes may all have the whole work's title.
+  if field.all("np").is_empty() {
+    for part in title_field.all("np") { title.text += ". {filing.display(part)}" }
+  }
+
+  title
+}
+
+// A title such as "Poems. Selections" is given to many different books.
+fn is_collective(field: Field) -> Bool {
+  filing.words(field.joined("ak")).has("selections")
+    or filing.key(field.joined("a"))[..] is "works" | "novels" | "short stories" | "poems" | "plays"
+      | "essays" | "correspondence"
+}
+
+// An anthology goes under its first editor, but a work that's known by its title has no author.
+fn author_of(record: Record) -> Text {
+  if record.fields_with(["100", "110", "111"]) is [main, ..] { return name_in(main) }
+  if record.field("130") is not none { return "" }
+  others = record.fields_with(["700"]).filter(field => not is_translator(field, record))
+  others.first().map(name_in) else ""
+}
+
+// Dates are left out, since one library's "King, Stephen, 1947-" is another's "King, Stephen".
+fn name_in(field: Field) -> Text { filing.display(field.joined("ab")) }
+
+// An older record gives no roles, but its title page says "translated by".
+fn is_translator(name: Field, record: Record) -> Bool {
+  roles = filing.words(name.joined("e4"))
+  if not roles.is_empty() {
+    return roles.any(role => role == "tr" or means_translated(role))
+  }
+
+  credits = record.field("245").map(field => field.joined("c")) else ""
+  last_name = filing.words(surname(name_in(name))).last() else return false
+  credits.split(';').any(credit => {
+    words = filing.words(credit)
+    words.find_where(word => means_translated(word)) is some(at) and words[at..].has(last_name)
+  })
+}
+
+fn means_translated(word: Str) -> Bool {
+  ["trl", "translat", "traduc", "tradui"].any(stem => word.starts_with(stem))
+}
+
+fn languages_of(record: Record) -> List<Text> {
+  coded = record.fields_with(["041"]).filter(field => field.indicators[1] != '7')
+  sources = [
+    coded.flat_map(field => language.from_codes(field.joined("a"))),
+    record.fields_with(["130", "240"]).flat_map(field => language.from_names(field.joined("l"))),
+    language.from_codes(record.controls.get("008")?.slice(35, 38) else ""),
+  ]
+
+  distinct(sources.first_where(codes => not codes.is_empty()) else [language.english])
+}
+
+// The subfields in which a record may say that its book is in large print.
+table print_size_subfields(tag: Str) -> Str {
+  "245"                                     => "h"
+  "340"                                     => "n"
+  "250" or "300"                            => "ab"
+  "440" or "490" or "650" or "655" or "830" => "a"
+  else                                      => ""
+}
+
+fn is_large_print(record: Record) -> Bool {
+  isbns = record.fields_with(["020"]).filter(field => not field.all("a").is_empty())
+  record.controls.get("008")?.slice(23, 24) == "d"
+    or record.fields.any(field => says_large_print(field.joined(print_size_subfields(field.tag))))
+    or (not isbns.is_empty() and isbns.all(field => says_large_print(field.joined("aq"))))
+}
+
+pub fn says_large_print(text: Str) -> Bool {
+  words = filing.words(text).join(" ")
+  ["large print", "larger print", "lg print", "giant print", "large type", "letra grande"].any(
+    phrase => words.contains(phrase)
+  )
+}

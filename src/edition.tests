@@ -1,0 +1,89 @@
+import ./samples { edition_of, fixed_field }
+
+const tolkien = "=100  1 $aTolkien, J. R. R.,$d1892-1973."
+const hobbit = "=245  14$aThe hobbit /$cJ.R.R. Tolkien."
+
+fn hobbit_key() -> BookKey {
+  BookKey { author: "tolkien j r r", title: "hobbit", languages: ["eng"] }
+}
+
+test "editions of one work have one key" {
+  expect edition_of([
+    each(tolkien, "=100  1 $aTOLKIEN, J.R.R."),
+    each(
+      hobbit,
+      "=245  10$aThe Hobbit.",
+      "=245  14$aThe hobbit, or, There and back again",
+      "=245  14$aThe hobbit ;$bor, There and back again",
+      "=245  14$aThe hobbit :$ba Middle-earth novel",
+      "=240  10$aHobbit\n=245  14$aThe annotated hobbit :$bwith notes",
+    ),
+    each("=250    $a2nd ed.", fixed_field(" ", "eng"), "=700  1 $aLee, Alan,$eillustrator."),
+  ]).key == hobbit_key()
+}
+
+expect Edition.typed("Tolkien, J.R.R.", "The Hobbit: a novel").key == hobbit_key()
+
+test "different books have different keys" {
+  (first, second) = each(
+    ("=245  10$aStar wars :$bOutbound flight", "=245  10$aStar wars :$bAllegiance"),
+    ("=245  10$aKindred :$ba novel", "=245  10$aKindred :$ba graphic novel"),
+    ("=245  10$aMaus.$n1", "=245  10$aMaus.$n2"),
+    ("=240  10$aMaus\n=245  10$aMaus.$n1", "=240  10$aMaus\n=245  10$aMaus.$n2"),
+    ("=240  10$aPoems.$kSelections\n=245  10$aRain", "=240  10$aPoems.$kSelections\n=245  10$aSun"),
+    ("=130  0 $aBible.$sKing James\n=245  10$aBible", "=130  0 $aBible.$sDouai\n=245  10$aBible"),
+    ("=245  00$aPoems\n=700  1 $aAsh, A.", "=245  00$aPoems\n=700  1 $aBirch, B."),
+  )
+
+  expect edition_of([first]).key != edition_of([second]).key
+}
+
+test "large print is found wherever a record says it" {
+  sign: Text = each(
+    fixed_field("d", "eng"),
+    "=250    $aLarge-print ed.",
+    "=300    $a400 p. (large print) ;$c24 cm.",
+    "=340    $nlarge print$2rdafs",
+    "=650   0$aLarge type books.",
+    "=020    $a0786251778 (lg. print)",
+  )
+
+  expect edition_of([tolkien, hobbit, sign]).key == BookKey { ..hobbit_key(), is_large_print: true }
+}
+
+test "a mention of another edition doesn't make a book large print" {
+  mention = each("=020    $z0786251778$qlarge print", "=500    $aAlso issued in large print.")
+  expect edition_of([tolkien, hobbit, mention]).key == hobbit_key()
+}
+
+test "a translation differs from its original by its language" {
+  sign: Text = each(
+    "=240  10$aHobbit.$lSpanish",
+    "=041  1 $aspa$heng",
+    fixed_field(" ", "spa"),
+    "=240  10$aHobbit.$lSpanish\n{fixed_field(" ", "eng")}",
+  )
+
+  expect edition_of([tolkien, "=245  13$aEl hobbit", sign]).key
+    == BookKey { ..hobbit_key(), languages: ["spa"] }
+}
+
+test "translators are found by their role or by the title page" {
+  odyssey = edition_of([
+    "=100  0 $aHomer.",
+    "=245  14$aThe odyssey /$cHomer ; translated by Robert Fagles ; notes by Bernard Knox.",
+    each("=700  1 $aFagles, Robert.", "=700  1 $aFagles, Robert,$etranslator."),
+    "=700  1 $aKnox, Bernard.",
+  ])
+
+  expect odyssey.translators == ["Fagles, Robert"] and odyssey.key.translators == ["fagles"]
+}
+
+test "a title is shown with its parts and its subtitle" {
+  expect edition_of(["=245  14$aThe stand.$nPart 2,$pOn the border :$bthe tale /$cby S."]).title
+    == Title { text: "The stand. Part 2. On the border: the tale", nonfiling: 4 }
+}
+
+test "a record with no title describes nothing" {
+  expect Edition.of(marc.read(each(tolkien, "=245  10$a /$cNobody.")).records[0]) is none
+}

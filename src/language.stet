@@ -1,0 +1,79 @@
+// Languages, by their MARC codes. One that isn't in this table is known by what the record calls
+// it.
+import ./filing
+
+pub const english = "eng"
+
+const names: Map<Text, Text> = Map.of_pairs([
+  ("amh", "Amharic"),
+  ("ara", "Arabic"),
+  ("arm", "Armenian"),
+  ("ben", "Bengali"),
+  ("bur", "Burmese"),
+  ("chi", "Chinese"),
+  ("cze", "Czech"),
+  ("dan", "Danish"),
+  ("dut", "Dutch"),
+  ("eng", "English"),
+  ("fre", "French"),
+  ("ger", "German"),
+  ("gre", "Greek"),
+  ("hat", "Haitian Creole"),
+  ("heb", "Hebrew"),
+  ("hin", "Hindi"),
+  ("hmn", "Hmong"),
+  ("hun", "Hungarian"),
+  ("ita", "Italian"),
+  ("jpn", "Japanese"),
+  ("khm", "Khmer"),
+  ("kor", "Korean"),
+  ("lao", "Lao"),
+  ("lat", "Latin"),
+  ("nav", "Navajo"),
+  ("nor", "Norwegian"),
+  ("pan", "Panjabi"),
+  ("per", "Persian"),
+  ("pol", "Polish"),
+  ("por", "Portuguese"),
+  ("rum", "Romanian"),
+  ("rus", "Russian"),
+  ("som", "Somali"),
+  ("spa", "Spanish"),
+  ("swa", "Swahili"),
+  ("swe", "Swedish"),
+  ("tgl", "Tagalog"),
+  ("tha", "Thai"),
+  ("tur", "Turkish"),
+  ("ukr", "Ukrainian"),
+  ("urd", "Urdu"),
+  ("vie", "Vietnamese"),
+])
+
+pub fn name(code: Str) -> Text { names.get(code) else code }
+
+// Reads codes that may be run together, as in "engspa". A blank or "und" says nothing.
+pub fn from_codes(text: Str) -> List<Text> {
+  letters = text.lower_ascii().bytes.filter(byte => byte.is_letter())
+  letters.chunks(3)
+    .map(code => code.utf8_lossy())
+    .filter(code => { code.size == 3 and code != "und" and code != "zxx" })
+}
+
+// Reads names or codes, as in "Spanish." or "English & Spanish".
+pub fn from_names(text: Str) -> List<Text> {
+  joined = filing.words(text.replace(",", "&")).join(" ")
+  joined.split_text(" and ").filter(each => not each.is_empty()).map(written => {
+    for code, known in names {
+      if known.lower_ascii() == written { return code }
+    }
+
+    written
+  })
+}
+
+expect from_codes("engSPA") == ["eng", "spa"]
+expect from_codes(each("", "   ", `\\\`, "|||", "und")).is_empty()
+expect from_names("English & Haitian Creole.") == ["eng", "hat"]
+expect from_names("spa, Klingon") == ["spa", "klingon"]
+expect from_names("").is_empty()
+expect name("spa") == "Spanish" and name("tlh") == "tlh"
