@@ -1,0 +1,52 @@
+fn problems_in(text: Str) -> List<Text> {
+  _ = read(text) catch problems {
+    return problems.all.map(each => "{each.line}: {each.message}")
+  }
+
+  []
+}
+
+test "a spreadsheet is read however it was saved" {
+  text = each(
+    "copy,record,status\n1,b7,\n2,b8,out\n3,b9,lost",
+    "\u{feff}Status;Copy ;Record;Notes\r\nAvailable;1; b7\r\nChecked-out;2;b8;torn\r\nGONE;3;b9\r\n;;",
+  )
+
+  expect read(text) == [
+    Row { line: 2, id: "1", record: "b7", status: :available },
+    Row { line: 3, id: "2", record: "b8", status: :out },
+    Row { line: 4, id: "3", record: "b9", status: :gone },
+  ]
+}
+
+test "the optional columns describe a copy" {
+  header = "copy,record,status,title,author,language,large print"
+  expect read("{header}\n1,,in,Aura,\"Fuentes, Carlos\",Spanish,yes") == [
+    Row {
+      line: 2,
+      id: "1",
+      record: "",
+      title: "Aura",
+      author: "Fuentes, Carlos",
+      languages: ["spa"],
+      is_large_print: true,
+    },
+  ]
+}
+
+test "every bad row is reported" {
+  rows = "1,a,in\n1,b,out\n,c,in\n2,d,maybe\n3,e,in,big\n4,f,in,no,Carlos"
+  expect problems_in("copy,record,status,large print\n{rows}") == [
+    "3: copy 1 is on line 2 too",
+    "4: the copy has no number",
+    "5: \"maybe\" isn't available, out or gone",
+    "6: large print has to be yes, no or blank",
+    "7: the row has too many cells; put quotes around one with a comma",
+  ]
+}
+
+expect problems_in("copy,record,status\n1,a,lost\n1,b,in").is_empty()
+expect problems_in("") == ["1: no column is headed \"copy\""]
+expect problems_in("copy,record,state") == ["1: no column is headed \"status\""]
+expect problems_in("copy,record,status,Status") == ["1: two columns are headed \"status\""]
+expect problems_in("copy,record,status\n1,\"a,in")[0].starts_with("2: ")
