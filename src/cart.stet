@@ -1,0 +1,93 @@
+// Joins the inventory to the records, and groups the copies that can stand in for each other.
+import ./donations { Donations }
+import ./edition { BookKey, Edition }
+import ./inventory { Problem, Problems, Row }
+
+pub data BookCopy { id: Text, record: Text, is_available: Bool, edition: Edition }
+
+// Each book will get one request code.
+pub type Books = Map<BookKey, List<BookCopy>>
+
+pub data Cart { copies: List<BookCopy>, warnings: List<Problem> }
+
+// Fails unless every copy can be described, so that none is left out of the catalog.
+pub fn join(rows: [Row], records: Donations) -> Cart {
+  // The cart has just the copies that aren't gone, each available exactly if its row says so.
+  claim if succeeds {
+    result.copies.map(each => (each.id, each.is_available))
+      == rows.filter(row => row.status != :gone).map(row => (row.id, row.status == :available))
+  }
+
+  var copies = List<BookCopy>(), warnings = List<Problem>(), problems = List<Problem>()
+  for row in rows {
+    if row.status == :gone { continue }
+    (described, warning) = describe(row, records) catch problem {
+      problems.push(problem)
+      continue
+    }
+
+    if warning is some(given) { warnings.push(given) }
+    copies.push(BookCopy {
+      id: row.id,
+      record: donations.reference_key(row.record),
+      is_available: row.status == :available,
+      edition: described,
+    })
+  }
+
+  if not problems.is_empty() { fail Problems { all: problems } }
+  Cart { copies, warnings }
+}
+
+// Returns the copy's edition, and a warning if its record had to be passed over.
+fn describe(row: Row, records: Donations) -> (Edition, Problem?) {
+  var matches = records.find(row.record)
+  for edit found in matches { overrule(edit found.edition, row) }
+
+  // The same record may be donated twice, but to choose between two books would be a guess.
+  var trouble = if row.record.is_empty() {
+    "it has no record"
+  } else {
+    "no record has {row.record}"
+  }
+
+  if matches.first() is some(first) {
+    other = matches.first_where(found => found.edition.key != first.edition.key)
+      else return (first.edition, none)
+    trouble = "{row.record} is one book at {first.place} and another at {other.place}"
+  }
+
+  if row.title.is_empty() {
+    fail Problem { line: row.line, message: "copy {row.id} needs a title, since {trouble}" }
+  }
+
+  var typed = Edition.typed(row.author, row.title)
+  overrule(edit typed, row)
+  if row.record.is_empty() { return (typed, none) }
+  message = "copy {row.id} is listed by its typed title, since {trouble}"
+  (typed, Problem { line: row.line, message })
+}
+
+// The librarian has the book in hand, so the inventory is believed over the record.
+fn overrule(edit described: Edition, row: Row) {
+  if not row.languages.is_empty() { described.key.languages = edition.distinct(row.languages) }
+  if row.is_large_print is some(is_large) { described.key.is_large_print = is_large }
+}
+
+pub fn group(copies: [BookCopy]) -> Books {
+  // Each copy is in its own book, as often as it's on the cart, and in no other.
+  claim every each in copies { result.has(each.edition.key) }
+  claim every key, book in result {
+    book.size > 0 and book == copies.filter(each => each.edition.key == key)
+  }
+
+  // Whichever copy is handed over, it has the language and the print size that were asked for.
+  claim every key, book in result {
+    every each in book {
+      each.edition.key.languages == key.languages
+        and each.edition.key.is_large_print == key.is_large_print
+    }
+  }
+
+  copies.group_by(each => each.edition.key)
+}

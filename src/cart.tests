@@ -1,0 +1,65 @@
+const records = `
+  =001  a1
+  =003  North
+  =020    $a0441172717 (pbk.) :$c9.99
+  =020    $a9780786200009$qlarge print
+  =245  10$aDune
+
+  =001  a1
+  =003  South
+  =245  10$aEmma
+
+  =001  \\b2\
+  =020    $a0-441-17271-7
+  =245  10$aDune :$ba novel
+  `
+
+fn cart_of(rows: Str) -> Cart {
+  var donated = Donations.new()
+  expect donated.add_file("r", records).is_empty()
+  join(inventory.read("copy,record,status,title,language,large print\n{rows}"), donated)
+}
+
+fn ids_by_book(rows: Str) -> List<Text> {
+  group(cart_of(rows).copies).map((_, book) => book.map(each => each.id).join(" "))
+}
+
+test "a copy finds its record by control number or by either form of ISBN" {
+  cart = cart_of("1,{each("(North)a1", "B2", "0441172717", "978-0-441-17271-9")},in")
+  expect cart.copies.map(each => each.edition.title.text) == ["Dune"]
+  expect cart.warnings.is_empty()
+}
+
+test "editions are grouped, but not across languages or print sizes" {
+  expect ids_by_book("1,(North)a1,in\n2,b2,out\n3,(South)a1,in\n4,,in,DUNE") == ["1 2 4", "3"]
+  expect ids_by_book("1,b2,in\n2,9780786200009,in\n3,b2,in,,,yes") == ["1", "2 3"]
+  expect ids_by_book("1,b2,in\n2,b2,in,,Spanish\n3,,in,Dune,spa") == ["1", "2 3"]
+}
+
+test "a copy that can't be described stops the printing, unless it's gone" {
+  expect cart_of("1,a1,in\n2,zz,out\n3,,in\n4,zz,lost") fails Problems {
+    all: [
+      Problem {
+        line: 2,
+        message: "copy 1 needs a title, since a1 is one book at r:1 and another at r:7",
+      },
+      Problem { line: 3, message: "copy 2 needs a title, since no record has zz" },
+      Problem { line: 4, message: "copy 3 needs a title, since it has no record" },
+    ],
+  }
+}
+
+test "a typed title stands in for a record that isn't found" {
+  cart = cart_of("1,zz,in,Holes\n2,b2,in,Ignored")
+  expect cart.copies.map(each => each.edition.title.text) == ["Holes", "Dune"]
+  expect cart.warnings.map(each => each.message)
+    == ["copy 1 is listed by its typed title, since no record has zz"]
+}
+
+test "each record that's skipped gets a warning" {
+  var donated = Donations.new()
+  expect donated.add_file("r", "=001  a\n\n=001  b\noops") == [
+    "r:1: skipped a record: it has no title",
+    "r:4: skipped a record: the line doesn't begin with a tag",
+  ]
+}

@@ -1,0 +1,88 @@
+// The donated records, found by control number or by ISBN.
+import ./edition { Edition }
+import ./filing
+import ./marc { Record }
+
+// `place` is the record's file and line, for messages.
+pub data Match { place: Text, edition: Edition }
+
+pub type Donations { by_reference: Map<Text, List<Match>> }
+
+pub fn Donations.new() -> Donations { Donations { by_reference: Map() } }
+
+// Adds a file's records, and returns a warning for each one that can't be used.
+pub fn Donations.add_file(edit self, name: Str, file: [u8]) -> List<Text> {
+  contents = marc.read(file)
+  var skipped = contents.damaged.map(each => (each.line, each.damage.message))
+  for record in contents.records {
+    if Edition.of(record) is some(described) {
+      @add(record, Match { place: "{name}:{record.line}", edition: described })
+    } else {
+      skipped.push((record.line, "it has no title"))
+    }
+  }
+
+  skipped.sorted().map(((line, reason)) => "{name}:{line}: skipped a record: {reason}")
+}
+
+fn Donations.add(edit self, record: Record, found: Match) {
+  // Two libraries can use one control number, so it can also be given as "(LIBRARY)NUMBER".
+  if record.controls.get("001") is some(written) {
+    number = written.replace("\\", " ")
+    @file_under(number, found)
+    if record.controls.get("003") is some(library) { @file_under("({library}){number}", found) }
+  }
+
+  // One record may list the ISBNs of both the regular and the large-print edition.
+  for field in record.fields_with(["020"]) {
+    var printing = found
+    if edition.says_large_print(field.joined("aq")) { printing.edition.key.is_large_print = true }
+    for written in field.all("a") {
+      @file_under(written[..written.skip(0, isbn_characters)], printing)
+    }
+  }
+}
+
+fn Donations.file_under(edit self, reference: Str, found: Match) {
+  key = reference_key(reference)
+  if not key.is_empty() { @by_reference.get_or_insert(key, []).push(found) }
+}
+
+pub fn Donations.find(self, reference: Str) -> List<Match> {
+  @by_reference.get(reference_key(reference)) else []
+}
+
+const isbn_characters = ascii_set("0123456789xX- ")
+
+// The ways of writing one control number or ISBN have the same key.
+pub fn reference_key(reference: Str) -> Text {
+  compact = filing.tidy(reference).replace(" ", "").lower_ascii()
+  isbn_13(compact.replace("-", "")) else compact
+}
+
+// A ten-digit ISBN with a wrong check digit isn't converted, or a typo could find another book.
+fn isbn_13(text: Str) -> Text? {
+  if text.size == 13 and text.bytes.all(byte => byte.is_digit()) { return text }
+  if text.size != 10 { return none }
+
+  var sum_10 = 0
+  for at, byte in text.bytes {
+    digit = if at == 9 and byte == 'x' { 10 } else { try byte.to_digit(10) }
+    sum_10 += (10 - at) * digit
+  }
+
+  if sum_10 % 11 != 0 { return none }
+
+  stem = "978{text[..9]}"
+  var sum_13 = 0
+  for at, byte in stem.bytes {
+    sum_13 += (try byte.to_digit(10)) * if at % 2 == 0 { 1 } else { 3 }
+  }
+
+  "{stem}{(-sum_13).floor_mod(10)}"
+}
+
+expect reference_key(each("0-306-40615-2", "978 0 306 40615 7")) == "9780306406157"
+expect reference_key("080442957X") == "9780804429573"
+expect reference_key("0306406153") == "0306406153"
+expect reference_key(" B-12 ") == "b-12"
