@@ -1,0 +1,145 @@
+// Request codes, and the register that keeps them the same from one printing to the next.
+import json { Json }
+import ./cart { BookCopy, Books }
+import ./edition { BookKey }
+
+// There are 23 of these, a prime, so one wrong digit or two swapped ones changes the letter. I, O
+// and Q are left out, since they look like digits in handwriting.
+const check_letters = "ABCDEFGHJKLMNPRSTUVWXYZ"
+
+pub fn code_at(position: Size) -> Text {
+  number = position + 1
+  "{number.zero_pad(3)}{Char(check_letters[number % 23])}"
+}
+
+pub data CopyId { id: Text, record: Text }
+
+// `title`, `author` and `copies` are from the last printing at which the cart had this book.
+pub data Entry { code: Text, title: Text, author: Text, key: BookKey, copies: List<CopyId> }
+
+data SavedRegister { codes: List<Entry> }
+SavedRegister is Json { is_saved = true }
+
+// An entry's position decides its code, so no entry is ever removed or moved.
+pub type Register { pub readonly entries: List<Entry>, pub readonly positions: Map<BookKey, Size> }
+  // No book has two codes, and no code has two books.
+  claim every at, entry in @entries { @positions.get(entry.key) == at }
+  claim every key, at in @positions { at < @entries.size and @entries[at].key == key }
+
+pub data Unreadable { reason: Text }
+
+pub fn Register.new() -> Register { Register { entries: [], positions: Map() } }
+
+pub fn Register.decode(saved: [u8]) -> Register {
+  file = json.decode_saved<SavedRegister>(saved) catch e { fail Unreadable { reason: "{e}" } }
+  var register = Register.new()
+  for at, entry in file.codes {
+    if entry.code != code_at(at) { fail Unreadable { reason: "code {code_at(at)} is missing" } }
+    if register.positions.has(entry.key) {
+      fail Unreadable { reason: "code {entry.code} is for the same book as an earlier one" }
+    }
+
+    register.push(entry)
+  }
+
+  register
+}
+
+pub fn Register.encode(self) -> Text {
+  "{json.pretty(json.encode(SavedRegister { codes: @entries }))}\n"
+}
+
+fn Register.push(edit self, take entry: Entry) {
+  proved require not @positions.has(entry.key)
+
+  @positions[entry.key] = @entries.size
+  @entries.push(entry)
+}
+
+pub fn Register.code_of(self, key: BookKey) -> Text {
+  code_at(@positions.get(key) else panic("every book is given a code before it's listed"))
+}
+
+// A book is taken for a correction of an entry's if it has one of the same copies, which still
+// points to the same record. Copies' numbers get reused, so the title has to be the same too, or
+// else the author and a record.
+fn is_correction(entry: Entry, key: BookKey, book: [BookCopy]) -> Bool {
+  has_same_title = entry.key.title == key.title and entry.key.subtitle == key.subtitle
+  book.any(each => {
+    entry.copies.any(known => known.id == each.id and known.record == each.record)
+      and (has_same_title or (entry.key.author == key.author and not each.record.is_empty()))
+  })
+}
+
+spec fn may_become(was: Entry, key: BookKey, books: Books) -> Bool {
+  key == was.key
+    or (not books.has(was.key) and books.get(key) is some(book) and is_correction(was, key, book))
+}
+
+// Gives a code to each book that has none.
+pub fn Register.assign(edit self, books: Books) {
+  claim every key, _ in books { @positions.has(key) }
+
+  // A book on the cart keeps the code that it had, however long it was away.
+  claim every key, at in old @positions {
+    if books.has(key) { @positions.get(key) == at }
+  }
+
+  // An old code is still for the same book, or else for a correction of one that's left the cart.
+  claim @entries.size >= (old @entries).size
+  claim every at, was in old @entries { may_become(was, @entries[at].key, books) }
+
+  var vacant = Map<CopyId, List<Size>>()
+  for at, entry in @entries {
+    if books.has(entry.key) { continue }
+    for known in entry.copies { vacant.get_or_insert(known, []).push(at) }
+  }
+
+  spec before = @entries
+  for key, book in books {
+    invariant @entries.size >= before.size
+    invariant every at, was in before {
+      may_become(was, @entries[at].key, books)
+        and (books.has(@entries[at].key) or @entries[at] == was)
+    }
+
+    invariant every at in before.size..@entries.size { books.has(@entries[at].key) }
+
+    if @positions.has(key) {
+      @describe(@positions[key], key, book)
+      continue
+    }
+
+    candidates = book.flat_map(each => vacant.get(copy_id(each)) else []).sorted()
+    inherited = candidates.first_where(at => {
+      not books.has(@entries[at].key) and is_correction(@entries[at], key, book)
+    })
+
+    if inherited is some(at) {
+      @describe(at, key, book)
+    } else {
+      @push(entry_for(@entries.size, key, book))
+    }
+  }
+}
+
+fn Register.describe(edit self, at: Size, key: BookKey, book: [BookCopy]) {
+  proved require at < @entries.size and (@entries[at].key == key or not @positions.has(key))
+
+  @positions.swap_remove(@entries[at].key)
+  @positions[key] = at
+  @entries[at] = entry_for(at, key, book)
+}
+
+fn entry_for(position: Size, key: BookKey, book: [BookCopy]) -> Entry {
+  shown = book[0].edition
+  Entry {
+    code: code_at(position),
+    title: shown.title.text,
+    author: shown.author,
+    key,
+    copies: book.map(copy_id),
+  }
+}
+
+fn copy_id(each: BookCopy) -> CopyId { CopyId { id: each.id, record: each.record } }
