@@ -2,6 +2,7 @@
 import ./filing { Title }
 import ./language
 import ./marc { Field, Record }
+import ./mentions { Mention }
 
 // Editions with equal keys can stand in for each other, and so share a request code. A key depends
 // on one record alone, so that it doesn't change as other books come and go.
@@ -9,6 +10,7 @@ pub data BookKey {
   author: Text,
   title: Text,
   subtitle: Text = "",
+  volume: Text = "",  // Empty unless the title is just the name of its series.
   languages: List<Text>,
   translators: List<Text> = [],
   is_large_print: Bool = false,
@@ -20,6 +22,7 @@ pub data Edition {
   title: Title,
   has_uniform_title: Bool = false,
   translators: List<Text> = [],
+  series: List<Mention> = [],
 }
 
 // Returns none if the record has no title.
@@ -48,6 +51,11 @@ pub fn Edition.of(record: Record) -> Edition? {
       author: filing.key(author),
       title: title_key,
       subtitle: subtitle_key,
+      volume: if subtitle_key.is_empty() {
+        mentions.volume_named_as_series(record, title_key)
+      } else {
+        ""
+      },
       languages: languages_of(record),
       translators: distinct(translators.map(name => filing.key(surname(name)))),
       is_large_print: is_large_print(record),
@@ -56,6 +64,7 @@ pub fn Edition.of(record: Record) -> Edition? {
     title,
     has_uniform_title: uniform is not none,
     translators,
+    series: mentions.in_record(record, filing.key(author)),
   }
 }
 
@@ -81,7 +90,7 @@ pub fn distinct(take texts: List<Text>) -> List<Text> {
 
 pub fn surname(name: Str) -> Str { name.cut(',').0 }
 
-fn title_in(field: Field, codes: Str, nonfiling: u8) -> Title {
+pub fn title_in(field: Field, codes: Str, nonfiling: u8) -> Title {
   parts = field.all(codes).map(part => filing.display(part)).filter(part => not part.is_empty())
   Title { text: parts.join(". "), nonfiling: nonfiling.to_digit(10) else 0 }
 }

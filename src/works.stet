@@ -12,7 +12,7 @@ pub data Work { offers: List<Offer> }
 
 pub fn Work.shown(self) -> read Edition { @offers[0].edition }
 
-data WorkKey { author: Text, title: Text, subtitle: Text }
+data WorkKey { author: Text, title: Text, subtitle: Text, volume: Text }
 
 pub fn gather(books: Books, register: Register) -> List<Work> {
   var subtitles = Map<WorkKey, Set<Text>>()
@@ -39,7 +39,7 @@ pub fn gather(books: Books, register: Register) -> List<Work> {
 }
 
 fn work_key(key: BookKey) -> WorkKey {
-  WorkKey { author: key.author, title: key.title, subtitle: key.subtitle }
+  WorkKey { author: key.author, title: key.title, subtitle: key.subtitle, volume: key.volume }
 }
 
 // A book is shown by the shortest title that an available copy has.

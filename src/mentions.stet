@@ -1,0 +1,89 @@
+// What a record says about the series that its book is in.
+import ./edition
+import ./filing { Title }
+import ./marc { Field, Record }
+import ./volumes { Volume }
+
+// `owner` is the key of the series' author. It's none if the record enters the series under its
+// title, as catalogers do for one that several authors write.
+pub data Mention { name: Title, key: Text, owner: Text?, volume: Volume? }
+
+// `author` is the key of the book's author.
+pub fn in_record(record: Record, author: Str) -> List<Mention> {
+  var found = record.fields_with(["440", "800", "810", "811", "830"]).map(standard_mention)
+
+  // A 490 has the series as the book prints it, and a first indicator of 1 if another field has
+  // its standard name. That one may leave out the number.
+  has_standard = not found.is_empty()
+  for field in record.fields_with(["490"]) {
+    printed = printed_mentions(field, author)
+    if not has_standard or field.indicators[0] != '1' {
+      found.extend(printed)
+    } else if found.size == 1 and found[0].volume is none and printed is [only] {
+      found[0].volume = only.volume
+    }
+  }
+
+  found.retain(mention => not mention.key.is_empty() and not is_publishers(mention.key))
+  if found.is_empty() and numbered_part(record, author) is some(part) { return [part] }
+  found
+}
+
+// Comics often give each volume the series' name as its title, so that only the number tells them
+// apart. A first volume is let off, since "Dune" is one book whether or not it's called Dune 1.
+pub fn volume_named_as_series(record: Record, title_key: Str) -> Text {
+  printed = record.fields_with(["490"]).flat_map(field => printed_mentions(field, ""))
+  labels = (in_record(record, "") + printed).filter_map(mention => {
+    if mention.key == title_key { mention.volume?.label() } else { none }
+  })
+
+  labels.first_where(label => label != "1") else ""
+}
+
+fn mention_of(name: Title, owner: Text?, numbering: Str) -> Mention {
+  shown = Title { ..name, text: name.text.trim_suffix(" (Series)") }
+  key = shown.key()
+  Mention {
+    name: shown,
+    key: key.trim_suffix(" series").trim_suffix(" novels").trim_suffix(" novel"),
+    owner,
+    volume: Volume.read(numbering),
+  }
+}
+
+fn standard_mention(field: Field) -> Mention {
+  if field.tag[..] is "440" | "830" {
+    return mention_of(edition.title_in(field, "anp", field.indicators[1]), none, field.joined("v"))
+  }
+
+  name = Title.typed(edition.title_in(field, "tnp", '0').text)
+  mention_of(name, filing.key(field.joined("ab")), field.joined("v"))
+}
+
+// Each name is followed by its number, in a subfield or else after a semicolon.
+fn printed_mentions(field: Field, author: Str) -> List<Mention> {
+  var found = List<Mention>()
+  for subfield in field.subfields {
+    if subfield.code == 'a' {
+      (name, numbering) = subfield.text.cut(';')
+      found.push(mention_of(Title.typed(filing.display(name)), author, numbering else ""))
+    } else if subfield.code == 'v' and not found.is_empty() {
+      found[found.size - 1].volume = Volume.read(subfield.text)
+    }
+  }
+
+  found
+}
+
+// A title such as "Maus. 2" is a series statement in itself.
+fn numbered_part(record: Record, author: Str) -> Mention? {
+  title = try record.field("245")
+  part = mention_of(edition.title_in(title, "a", title.indicators[1]), author, title.joined("n"))
+  if part.volume is none { none } else { part }
+}
+
+// A publisher's line, such as Penguin classics, is numbered but has no reading order.
+fn is_publishers(key: Str) -> Bool {
+  edition.says_large_print(key)
+    or key.words().any(word => word is "classics" | "editions" | "paperback" | "paperbacks")
+}

@@ -1,0 +1,36 @@
+import ./samples { edition_of }
+
+fn series_of(lines: Str) -> List<Text> {
+  edition_of(["100 1 $aJordan, R.", "245 10$aWinter", lines]).series.map(mention => {
+    "{mention.key}/{mention.owner else "anyone"}/{mention.volume?.label() else "?"}"
+  })
+}
+
+test "a series is the same however it's entered" {
+  entered = each(
+    "490 0 $aThe wheel of time ;$vbk. 9",
+    "490 1 $aWheel of Time series ; book nine",
+    "800 1 $aJordan, R.,$d1948-$tWheel of time ;$v9.",
+    "490 1 $aLa rueda del tiempo ;$v9\n800 1 $aJordan, R.$tWheel of time.$lSpanish",
+  )
+
+  expect series_of(entered) == ["wheel of time/jordan r/9"]
+}
+
+expect series_of("830  0$aDragonlance (Series) ;$v2") == ["dragonlance/anyone/2"]
+expect series_of("440  4$aThe Hardy boys") == ["hardy boys/anyone/?"]
+
+expect series_of("490 0 $aDiscworld ;$v8.$aWatch ;$v1")
+  == ["discworld/jordan r/8", "watch/jordan r/1"]
+
+expect series_of("830  0$aPenguin classics ;$v210").is_empty()
+
+expect edition_of(["245 10$aMaus.$nII,$pAnd here"]).series.map(each => each.volume?.label())
+  == ["2"]
+
+test "volumes that have only the series' name are different books" {
+  series = each("490 0 $aNaruto ;$vv. ", "830  0$aShonen jump\n490 1 $aNaruto ;$v")
+  keys = ["1", "2", "3"].map(number => edition_of(["245 10$aNaruto", series + number]).key)
+  expect Set.of(keys).size == 3
+  expect keys[0] == edition_of(["245 10$aNaruto"]).key
+}
