@@ -2,13 +2,17 @@
 import ./edition
 import ./filing
 import ./pages { Layout, Section }
+import ./series { Series }
 import ./works { Offer, Work }
 
 const instructions = "To ask for a book, write its code, with the letter, on your request slip."
 
-pub fn print(all_works: [Work], layout: Layout) -> Text {
+// Codes are lined up on their letters, in a margin this wide.
+const margin = 8
+
+pub fn print(all_works: [Work], all_series: [Series], layout: Layout) -> Text {
   listed = all_works.filter(work => not work.offers.is_empty()).sorted_by(work => title_order(work))
-  pages.print([author_list(listed, layout)], layout)
+  pages.print([author_list(listed, all_series, layout)], layout)
 }
 
 fn title_order(work: Work) -> (filing.Order, filing.Order, Text) {
@@ -21,33 +25,108 @@ fn author_order(author: Str) -> (Bool, filing.Order, filing.Order, Text) {
   (author.is_empty(), filing.order(edition.surname(author)), filing.order(author), author)
 }
 
-fn author_list(listed: [Work], layout: Layout) -> Section {
+// What goes under a heading of the author list. A series by several authors has a heading of its
+// own.
+type Shelf = author(name: Text, singles: List<Work>, series: List<Series>) | shared_series(Series)
+
+fn shelves(listed: [Work], all_series: [Series]) -> List<Shelf> {
+  var found = List<Shelf>(), by_author = Map<Text, List<Series>>(), shelved = Set<Text>()
+  for each in all_series.sorted_by(each => each.name.order()) {
+    author = each.members[0].work.shown().key.author
+    if each.members.all(member => member.work.shown().key.author == author) {
+      by_author.get_or_insert(author, []).push(each)
+      for member in each.members { shelved.add(member.work.offers[0].code) }
+    } else {
+      found.push(:shared_series(each))
+    }
+  }
+
+  for author, written in listed.group_by(work => work.shown().key.author) {
+    singles = written.filter(work => not shelved.has(work.offers[0].code))
+    found.push(:author(written[0].shown().author, singles, by_author.get(author) else []))
+  }
+
+  found.sorted_by(shelf => match shelf {
+    :author(name, _, _) => author_order(name)
+    :shared_series(each) => (false, each.name.order(), [], "")
+  })
+}
+
+fn author_list(listed: [Work], all_series: [Series], layout: Layout) -> Section {
   var section = Section("Books by author", layout)
   section.add("", if listed.is_empty() { "No books are available now." } else { instructions })
   section.add("", "")
+  for shelf in shelves(listed, all_series) {
+    match shelf {
+      :author(name, singles, own_series) => {
+        section.add_heading(if name.is_empty() { "No author" } else { name })
+        for work in singles {
+          add_offers(edit section, work.offers, after: place_in_series(work))
+        }
 
-  by_author = listed.group_by(work => work.shown().key.author).values()
-  for written in by_author.sorted_by(group => author_order(group[0].shown().author)) {
-    author = written[0].shown().author
-    section.add_heading(if author.is_empty() { "No author" } else { author })
-    for work in written { add_offers(edit section, work.offers) }
+        for each in own_series {
+          section.add_subheading(" ".repeat(margin), "Series: {each.name.text}")
+          add_series(edit section, each, indent: 2, names_authors: false)
+        }
+      }
+      :shared_series(each) => {
+        section.add_heading("{each.name.text} (a series by several authors)")
+        add_series(edit section, each, indent: 0, names_authors: true)
+      }
+    }
   }
 
   section
 }
 
-// A work's further offers are indented below its first.
-fn add_offers(edit section: Section, offers: [Offer]) {
-  for at, offer in offers {
-    margin = "{offer.code.pad_start(6)}  {if at == 0 { "" } else { "  " }}"
-    section.add(margin, describe(offer), stays_with_next: at < offers.size - 1)
+fn add_series(edit section: Section, listed: Series, indent: Int, names_authors: Bool) {
+  note = listed.note()
+  if not note.is_empty() {
+    section.add(" ".repeat(margin + indent), note, stays_with_next: true)
+  }
+
+  for member in listed.members {
+    number = if member.volume is some(volume) { "{volume.label()}. " } else { "(no number) " }
+    after = if names_authors { credit(member.work) } else { "" }
+    add_offers(edit section, member.work.offers, indent, before: number, after: after)
   }
 }
 
-fn describe(offer: Offer) -> Text {
+fn credit(work: Work) -> Text {
+  author = work.shown().author
+  if author.is_empty() { "" } else { " / {author}" }
+}
+
+fn place_in_series(work: Work) -> Text {
+  mention = work.series.first() else return ""
+  volume = mention.volume else return ""
+  " ({mention.name.text}, {volume.label()})"
+}
+
+// A work's further offers are indented below its first, which has `before` and `after` around it.
+fn add_offers(
+  edit section: Section,
+  offers: [Offer],
+  indent: Int = 0,
+  before: Str = "",
+  after: Str = "",
+) {
+  for at, offer in offers {
+    start = offer.code.pad_start(margin - 2) + " ".repeat(2 + indent)
+    is_followed = at < offers.size - 1
+    if at == 0 {
+      section.add(start, before + describe(offer, after), stays_with_next: is_followed)
+    } else {
+      section.add(start + "  ", describe(offer, ""), stays_with_next: is_followed)
+    }
+  }
+}
+
+fn describe(offer: Offer, remark: Str) -> Text {
   var text = offer.edition.title.text + works.tags(offer.edition.key)
   translators = offer.edition.translators.map(name => edition.surname(name))
   if not translators.is_empty() { text += ", translated by {translators.join(" and ")}" }
+  text += remark
   if offer.count > 1 { text += " ({offer.count} copies)" }
   text
 }

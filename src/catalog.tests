@@ -18,8 +18,9 @@ fn lists_for(records: [Str]) -> List<List<Text>> {
   expect donated.add_file("records", marc_text).is_empty()
   books = cart.group(cart.join(inventory.read(rows), donated).copies)
   register.assign(books)
-  printed =
-    print(works.gather(books, register), Layout { title: "", date: "", width: 80, height: 99 })
+  all_works = works.gather(books, register)
+  layout = Layout { title: "", date: "", width: 80, height: 99 }
+  printed = print(all_works, series.arrange(all_works, donated.series), layout)
   printed.split('\u{c}').map(page => page.lines()[3..].map(line => copy line))
 }
 
@@ -81,4 +82,97 @@ test "a translation joins an original that has a subtitle" {
 test "a book with no available copy isn't offered" {
   expect lists_for(["out | 245 00$aBeowulf", "gone | 245 00$aEdda"])
     == [["No books are available now.", ""]]
+}
+
+fn in_saga(author: Str, title: Str, volume: Str, tag: Str = "490 0 ") -> Text {
+  "100 1 $a{author} | 245 10$a{title} | {tag}$aSaga ;$v{volume}"
+}
+
+test "a series is in reading order, with a note on what can't be had" {
+  expect by_author([
+    in_saga("Ash", "Acorn", "10"),
+    in_saga("Ash", "Between", "4.5"),
+    in_saga("Ash", "Omnibus", "v. 1-3"),
+    in_saga("Ash", "Extra", ""),
+    in_saga("Ash", "Nine", "bk. 9"),
+    "100 1 $aAsh | 245 10$aNine | 250   $aLarge print",
+    "100 1 $aAsh | 245 10$aZebra",
+    "out | {in_saga("Ash", "Two", "2")}",
+    "out | {in_saga("Ash", "Six", "6")}",
+    "gone | {in_saga("Ash", "Last", "12")}",
+  ])
+    == [
+      "Ash",
+      "  007H  Zebra",
+      "        Series: Saga",
+      "          Missing: 4-5, 7-8, 11-12. Checked out: 6.",
+      "  003D    1-3. Omnibus",
+      "  002C    4.5. Between",
+      "  005F    9. Nine",
+      "  006G      Nine [LARGE PRINT]",
+      "  001B    10. Acorn",
+      "  004E    (no number) Extra",
+    ]
+}
+
+test "two authors' series of one name are kept apart" {
+  expect by_author([in_saga("Ash", "One", "1"), in_saga("Yew", "Two", "2")]) == [
+    "Ash",
+    "        Series: Saga",
+    "  001B    1. One",
+    "Yew",
+    "        Series: Saga",
+    "          Missing: 1.",
+    "  002C    2. Two",
+  ]
+}
+
+test "a series by several authors has its own heading" {
+  expect by_author([in_saga("Ash", "Two", "2"), in_saga("Yew", "One", "1", "830  0")]) == [
+    "Ash",
+    "  001B  Two (Saga, 2)",
+    "Saga (a series by several authors)",
+    "  002C  1. One / Yew",
+    "  001B  2. Two / Ash",
+    "Yew",
+    "  002C  One (Saga, 1)",
+  ]
+}
+
+test "a series with no numbers, or nothing available, isn't shown" {
+  expect by_author([in_saga("Ash", "Some", ""), "out | {in_saga("Yew", "Two", "2")}"])
+    == ["Ash", "  001B  Some"]
+}
+
+test "notes agree with a plain reading of any small cart" {
+  statuses = ["", "out | ", "gone | "]
+  chosen = [each(0..3), each(0..3), each(0..3), each(0..3)]
+  if not chosen.has(0) { return }
+  records = List.filled_by(4, at => statuses[chosen[at]] + in_saga("Ash", "T{9 - at}", "{at + 1}"))
+  lines = by_author(records.reversed())
+
+  // Each volume is named once: in the list, as checked out, or as missing.
+  var named: List<List<Int>> = [[], [], []]
+  for line in lines[2..] {
+    if line.contains(". T") {
+      named[0].push(line.words().list()[1].trim_suffix(".").to_int() else panic("a number"))
+      continue
+    }
+
+    var kind = 0
+    for word in line.words() {
+      if word is "Missing:" | "out:" {
+        kind = if word == "out:" { 1 } else { 2 }
+      }
+
+      ends = word.trim_end_chars(ascii_set(".,")).split('-').filter_map(end => end.to_int())
+      if not ends.is_empty() {
+        for number in ends[0]..=ends[ends.size - 1] { named[kind].push(number) }
+      }
+    }
+  }
+
+  for kind in 0..3 {
+    expect named[kind] == [1, 2, 3, 4].filter(number => chosen[number - 1] == kind)
+  }
 }

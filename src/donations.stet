@@ -2,11 +2,12 @@
 import ./edition { Edition }
 import ./filing
 import ./marc { Record }
+import ./mentions { Mention }
 
 // `place` is the record's file and line, for messages.
 pub data Match { place: Text, edition: Edition }
 
-pub type Donations { by_reference: Map<Text, List<Match>> }
+pub type Donations { by_reference: Map<Text, List<Match>>, pub readonly series: List<Mention> = [] }
 
 pub fn Donations.new() -> Donations { Donations { by_reference: Map() } }
 
@@ -26,6 +27,8 @@ pub fn Donations.add_file(edit self, name: Str, file: [u8]) -> List<Text> {
 }
 
 fn Donations.add(edit self, record: Record, found: Match) {
+  @series.extend(found.edition.series)
+
   // Two libraries can use one control number, so it can also be given as "(LIBRARY)NUMBER".
   if record.controls.get("001") is some(written) {
     number = written.replace("\\", " ")

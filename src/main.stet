@@ -14,6 +14,7 @@ import ./donations { Donations }
 import ./filing
 import ./inventory { Problem }
 import ./pages { Layout }
+import ./series
 import ./works
 
 // A code is never put on paper until it has been saved.
@@ -67,7 +68,9 @@ fn run(options: Options) {
 
   // By now the codes file exists, so it's recognized under any name.
   refuse_overwrite(options.out, options.records + [options.inventory, options.codes])
-  write_pages(options.out, catalog.print(works.gather(books, register), layout))
+  all_works = works.gather(books, register)
+  all_series = series.arrange(all_works, donated.series)
+  write_pages(options.out, catalog.print(all_works, all_series, layout))
 }
 
 fn say(message: Str) { io.print_error("bookcart: {filing.tidy(message)}") }

@@ -12,14 +12,27 @@ const header_height = 3
 data Line { text: Text, under: Text = "", stays_with_next: Bool = false }
 
 // A list, which begins on a new page.
-pub type Section { name: Text, width: Width, heading: Text = "", lines: List<Line> = [] }
+pub type Section {
+  name: Text,
+  width: Width,
+  heading: Text = "",
+  under: Text = "",
+  lines: List<Line> = [],
+}
 
 pub fn Section.new(name: Str, layout: Layout) -> Section { Section { name, width: layout.width } }
 
 pub fn Section.add_heading(edit self, heading: Str) {
-  @heading = ""
+  @under = ""
   @add("", heading, stays_with_next: true)
   @heading = heading
+  @under = heading
+}
+
+pub fn Section.add_subheading(edit self, margin: Str, subheading: Str) {
+  @under = @heading
+  @add(margin, subheading, stays_with_next: true)
+  @under = "{@heading} / {subheading}"
 }
 
 // Adds `text` after `margin`, wrapped so that its further lines are indented a little more.
@@ -29,7 +42,7 @@ pub fn Section.add(edit self, margin: Str, text: Str, stays_with_next: Bool = fa
   for at, row in rows {
     @lines.push(Line {
       text: if at == 0 { margin + row } else { " ".repeat(indent + 2) + row },
-      under: @heading,
+      under: @under,
       stays_with_next: stays_with_next or at < rows.size - 1,
     })
   }

@@ -33,6 +33,13 @@ test "a heading is repeated on the next page" {
   expect bodies(with_entries(7))[1] == ["Austen (continued) ---------------------", "  Book 6"]
 }
 
+test "a subheading is repeated with its heading" {
+  var section = with_entries(4)
+  section.add_subheading("  ", "Letters")
+  for at in 0..2 { section.add("    ", "Letter {at}") }
+  expect bodies(section)[1] == ["Austen / Letters (continued) -----------", "    Letter 1"]
+}
+
 test "a heading stays with its first entry, and an entry stays whole" {
   var section = with_entries(each(4, 5))
   section.add_heading("Defoe")

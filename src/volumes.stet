@@ -7,7 +7,11 @@ pub data Span { first: u32, last: u32 } where first <= last
 // An omnibus spans several volumes. A story numbered 2.5 has the fraction "5", and isn't volume 2.
 pub data Volume { span: Span, fraction: Text = "" }
 
-pub fn Volume.order(self) -> (u32, Text, u32) { (@span.first, @fraction, @span.last) }
+// A book with no number comes after the others.
+pub fn reading_order(volume: Volume?) -> (Bool, u32, Text, u32) {
+  known = volume else return (true, 0, "", 0)
+  (false, known.span.first, known.fraction, known.span.last)
+}
 
 pub fn Span.label(self) -> Text {
   if @first == @last { "{@first}" } else { "{@first}-{@last}" }
@@ -83,7 +87,7 @@ fn roman_number(word: Str) -> Int? {
   count * 10 + (try ["", "i", "ii", "iii", "iv", "v", "vi", "vii", "viii", "ix"].find(ones))
 }
 
-spec fn covers(spans: [Span], number: Int) -> Bool {
+pub spec fn covers(spans: [Span], number: Int) -> Bool {
   any span in spans { span.first <= number <= span.last }
 }
 

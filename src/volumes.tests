@@ -14,7 +14,7 @@ expect label_of(each("", "prequel", "one, two", "99999999999999999999999")) is n
 test "volumes are in order by number" {
   in_order: List<Text> = ["0", "1", "1-3", "2", "2.25", "2.5", "9", "10"]
   read = in_order.reversed().filter_map(text => Volume.read(text))
-  expect read.sorted_by(volume => volume.order()).map(volume => volume.label()) == in_order
+  expect read.sorted_by(volume => reading_order(volume)).map(volume => volume.label()) == in_order
 }
 
 fn gaps_in(held: [Str], highest: u32) -> Text {

@@ -3,12 +3,15 @@ import ./cart { BookCopy, Books }
 import ./codes { Register }
 import ./edition { BookKey, Edition }
 import ./language
+import ./mentions { Mention }
+import ./volumes
 
 // A book that can be requested now, and how many copies of it are available.
 pub data Offer { code: Text, edition: Edition, count: Size }
 
 // `offers` is empty if every copy is out. Otherwise the work is filed by its first offer.
-pub data Work { offers: List<Offer> }
+// `series` is pooled from all its editions, since one record often says what another leaves out.
+pub data Work { offers: List<Offer>, series: List<Mention> }
 
 pub fn Work.shown(self) -> read Edition { @offers[0].edition }
 
@@ -34,7 +37,12 @@ pub fn gather(books: Books, register: Register) -> List<Work> {
 
   by_work.map((_, group) => {
     offers = group.filter_map(book => offer_of(book.value, register.code_of(book.key)))
-    Work { offers: offers.sorted_by(offer => offer_order(offer)) }
+    editions = group.flat_map(book => book.value.map(each => each.edition))
+    series = editions.flat_map(each => each.series)
+    Work {
+      offers: offers.sorted_by(offer => offer_order(offer)),
+      series: series.sorted_by(mention => volumes.reading_order(mention.volume)),
+    }
   })
 }
 
