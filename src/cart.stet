@@ -72,6 +72,7 @@ fn describe(row: Row, records: Donations) -> (Edition, Problem?) {
 fn overrule(edit described: Edition, row: Row) {
   if not row.languages.is_empty() { described.key.languages = edition.distinct(row.languages) }
   if row.is_large_print is some(is_large) { described.key.is_large_print = is_large }
+  if not row.subject.is_empty() { described.subjects.insert(0, row.subject) }
 }
 
 pub fn group(copies: [BookCopy]) -> Books {

@@ -17,7 +17,7 @@ const records = `
 fn cart_of(rows: Str) -> Cart {
   var donated = Donations.new()
   expect donated.add_file("r", records).is_empty()
-  join(inventory.read("copy,record,status,title,language,large print\n{rows}"), donated)
+  join(inventory.read("copy,record,status,title,language,large print,subject\n{rows}"), donated)
 }
 
 fn ids_by_book(rows: Str) -> List<Text> {
@@ -55,6 +55,8 @@ test "a typed title stands in for a record that isn't found" {
   expect cart.warnings.map(each => each.message)
     == ["copy 1 is listed by its typed title, since no record has zz"]
 }
+
+expect cart_of("1,,in,Holes,,,Adventure").copies[0].edition.subjects == ["Adventure"]
 
 test "each record that's skipped gets a warning" {
   var donated = Donations.new()

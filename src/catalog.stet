@@ -1,6 +1,7 @@
 // The catalog that readers choose from.
 import ./edition
 import ./filing
+import ./language
 import ./pages { Layout, Section }
 import ./series { Series }
 import ./works { Offer, Work }
@@ -10,9 +11,19 @@ const instructions = "To ask for a book, write its code, with the letter, on you
 // Codes are lined up on their letters, in a margin this wide.
 const margin = 8
 
-pub fn print(all_works: [Work], all_series: [Series], layout: Layout) -> Text {
+pub type SubjectCount = Int where it >= 1
+
+pub fn print(
+  all_works: [Work],
+  all_series: [Series],
+  layout: Layout,
+  max_subjects: SubjectCount? = none,
+) -> Text {
   listed = all_works.filter(work => not work.offers.is_empty()).sorted_by(work => title_order(work))
-  pages.print([author_list(listed, all_series, layout)], layout)
+  pages.print(
+    [author_list(listed, all_series, layout), subject_list(listed, max_subjects, layout)],
+    layout,
+  )
 }
 
 fn title_order(work: Work) -> (filing.Order, filing.Order, Text) {
@@ -90,6 +101,45 @@ fn add_series(edit section: Section, listed: Series, indent: Int, names_authors:
     after = if names_authors { credit(member.work) } else { "" }
     add_offers(edit section, member.work.offers, indent, before: number, after: after)
   }
+}
+
+fn subject_list(listed: [Work], max_subjects: SubjectCount?, layout: Layout) -> Section {
+  // Each heading has the works that go under it, with just those offers that do.
+  var entries = List<(Text, Work)>()
+  for work in listed {
+    subjects = work.subjects.first_items(max_subjects else work.subjects.size)
+    for subject in subjects { entries.push((subject, work)) }
+    if subjects.is_empty() { entries.push((no_subject, work)) }
+
+    var by_form = Map<Text, List<Offer>>()
+    for offer in work.offers {
+      for heading in form_headings(offer) { by_form.get_or_insert(heading, []).push(offer) }
+    }
+
+    for heading, offers in by_form { entries.push((heading, Work { ..work, offers })) }
+  }
+
+  var section = Section("Books by subject", layout)
+  groups = entries.group_by(entry => filing.key(entry.0)).values()
+  for group in groups.sorted_by(each => (each[0].0 == no_subject, filing.order(each[0].0))) {
+    section.add_heading(group[0].0)
+    for (_, work) in group.sorted_by(entry => title_order(entry.1)) {
+      add_offers(edit section, work.offers, after: place_in_series(work) + credit(work))
+    }
+  }
+
+  section
+}
+
+const no_subject = "Other books"
+
+// A reader who needs large print or another language can find all such books in one place.
+fn form_headings(offer: Offer) -> List<Text> {
+  key = offer.edition.key
+  others = key.languages.filter(code => code != language.english)
+  var headings = others.map(code => "{language.name(code)}, books in")
+  if key.is_large_print { headings.push("Large print books") }
+  headings
 }
 
 fn credit(work: Work) -> Text {

@@ -5,7 +5,7 @@ import ./inventory
 
 // Prints a cart that has a copy of each record, whose fields are separated by " | ". A record that
 // begins with "out | " or "gone | " has a copy with that status.
-fn lists_for(records: [Str]) -> List<List<Text>> {
+fn lists_for(records: [Str], max_subjects: SubjectCount? = none) -> List<List<Text>> {
   var marc_text = "", rows = "copy,record,status\n"
   for at, record in records {
     var fields = record.split_text(" | ")
@@ -20,7 +20,7 @@ fn lists_for(records: [Str]) -> List<List<Text>> {
   register.assign(books)
   all_works = works.gather(books, register)
   layout = Layout { title: "", date: "", width: 80, height: 99 }
-  printed = print(all_works, series.arrange(all_works, donated.series), layout)
+  printed = print(all_works, series.arrange(all_works, donated.series), layout, max_subjects)
   printed.split('\u{c}').map(page => page.lines()[3..].map(line => copy line))
 }
 
@@ -175,4 +175,37 @@ test "notes agree with a plain reading of any small cart" {
   for kind in 0..3 {
     expect named[kind] == [1, 2, 3, 4].filter(number => chosen[number - 1] == kind)
   }
+}
+
+const with_subjects = [
+  "100 1 $aAsh | 245 14$aThe zoo | 650  0$aBears. | 650  0$aAnts.",
+  "100 1 $aAsh | 245 14$aThe zoo | 650  0$aBEARS | 650  0$aLarge type books.",
+  "100 1 $aAsh | 240 10$aZoo.$lSpanish | 245 13$aEl zoo",
+  "100 1 $aYew | 245 10$aWoods | 650  0$aBears | 490 0 $aSaga ;$v2",
+  "245 00$aPlain",
+]
+
+test "a work is under each subject that any of its editions has" {
+  expect lists_for(with_subjects)[1] == [
+    "Ants",
+    "  001B  The zoo / Ash",
+    "  002C    The zoo [LARGE PRINT]",
+    "  003D    El zoo [Spanish]",
+    "Bears",
+    "  004E  Woods (Saga, 2) / Yew",
+    "  001B  The zoo / Ash",
+    "  002C    The zoo [LARGE PRINT]",
+    "  003D    El zoo [Spanish]",
+    "Large print books",
+    "  002C  The zoo [LARGE PRINT] / Ash",
+    "Spanish, books in",
+    "  003D  El zoo [Spanish] / Ash",
+    "Other books",
+    "  005F  Plain",
+  ]
+}
+
+test "a limit keeps a work's first subjects" {
+  expect lists_for(with_subjects, 1)[1].filter(line => not line.starts_with(" "))
+    == ["Bears", "Large print books", "Spanish, books in", "Other books"]
 }

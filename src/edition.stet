@@ -3,6 +3,7 @@ import ./filing { Title }
 import ./language
 import ./marc { Field, Record }
 import ./mentions { Mention }
+import ./subjects
 
 // Editions with equal keys can stand in for each other, and so share a request code. A key depends
 // on one record alone, so that it doesn't change as other books come and go.
@@ -23,6 +24,7 @@ pub data Edition {
   has_uniform_title: Bool = false,
   translators: List<Text> = [],
   series: List<Mention> = [],
+  subjects: List<Text> = [],
 }
 
 // Returns none if the record has no title.
@@ -65,6 +67,7 @@ pub fn Edition.of(record: Record) -> Edition? {
     has_uniform_title: uniform is not none,
     translators,
     series: mentions.in_record(record, filing.key(author)),
+    subjects: subjects.in_record(record),
   }
 }
 

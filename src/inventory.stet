@@ -22,6 +22,8 @@ pub data Row {
   title: Text = "",
   author: Text = "",
 
+  subject: Text = "",  // This goes before any that the record has.
+
   // These overrule the record, which may be for another edition than the one on the cart.
   languages: List<Text> = [],
   is_large_print: Bool? = none,
@@ -120,6 +122,7 @@ fn parse_row(line: Int, names: [Text], cells: [Text]) -> Row {
     status,
     title: cell(names, cells, "title"),
     author: cell(names, cells, "author"),
+    subject: cell(names, cells, "subject"),
     languages: language.from_names(cell(names, cells, "language")),
     is_large_print,
   }

@@ -24,14 +24,15 @@ claim never uses files except [files.read, save_codes, write_pages]
 // Prints a book cart's catalog, from its inventory and files of MARC text records.
 data Options {
   records: List<cli.File>,
-  inventory: cli.File,                // a CSV file with the columns copy, record and status
-  codes: cli.File,                    // where request codes are kept between printings
-  first_printing: Bool,               // start the codes file if there isn't one
-  out: cli.File?,                     // where to write the catalog, in place of standard output
-  title: Text = "Book Cart Catalog",  // what to put at the top of each page
-  date: time.Date?,                   // the date of the printing, if it isn't today
-  width: pages.Width = 80,            // characters in a line
-  lines: pages.Height = 60,           // lines on a page
+  inventory: cli.File,                  // a CSV file with the columns copy, record and status
+  codes: cli.File,                      // where request codes are kept between printings
+  first_printing: Bool,                 // start the codes file if there isn't one
+  out: cli.File?,                       // where to write the catalog, in place of standard output
+  title: Text = "Book Cart Catalog",    // what to put at the top of each page
+  date: time.Date?,                     // the date of the printing, if it isn't today
+  width: pages.Width = 80,              // characters in a line
+  lines: pages.Height = 60,             // lines on a page
+  max_subjects: catalog.SubjectCount?,  // list a book under only its first N subjects
 }
 
 Options is cli.Cli { records as "RECORDS", out as "-o --out" }
@@ -70,7 +71,7 @@ fn run(options: Options) {
   refuse_overwrite(options.out, options.records + [options.inventory, options.codes])
   all_works = works.gather(books, register)
   all_series = series.arrange(all_works, donated.series)
-  write_pages(options.out, catalog.print(all_works, all_series, layout))
+  write_pages(options.out, catalog.print(all_works, all_series, layout, options.max_subjects))
 }
 
 fn say(message: Str) { io.print_error("bookcart: {filing.tidy(message)}") }

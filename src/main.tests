@@ -41,7 +41,7 @@ test "a catalog is printed, and its codes last until the next one" with scenario
     expect run_command(first_printing("holes")).stdout.contains("001B  Holes")
     expect run_command(printing("both", "--width 40 --title 'Pod C' -o out")) == CommandResult {}
     expect (read_file("out") else "").lines() == [
-      "Pod C                        Page 1 of 1",
+      "Pod C                        Page 1 of 2",
       "Books by author               2027-01-09",
       "----------------------------------------",
       "To ask for a book, write its code, with",
@@ -51,6 +51,12 @@ test "a catalog is printed, and its codes last until the next one" with scenario
       "  002C  Emma",
       "Sachar, Louis",
       "  001B  Holes",
+      "\u{c}Pod C                        Page 2 of 2",
+      "Books by subject              2027-01-09",
+      "----------------------------------------",
+      "Other books",
+      "  002C  Emma / Austen, Jane",
+      "  001B  Holes / Sachar, Louis",
     ]
   })
 }

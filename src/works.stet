@@ -2,6 +2,7 @@
 import ./cart { BookCopy, Books }
 import ./codes { Register }
 import ./edition { BookKey, Edition }
+import ./filing
 import ./language
 import ./mentions { Mention }
 import ./volumes
@@ -10,8 +11,8 @@ import ./volumes
 pub data Offer { code: Text, edition: Edition, count: Size }
 
 // `offers` is empty if every copy is out. Otherwise the work is filed by its first offer.
-// `series` is pooled from all its editions, since one record often says what another leaves out.
-pub data Work { offers: List<Offer>, series: List<Mention> }
+// The rest is pooled from all its editions, since one record often says what another leaves out.
+pub data Work { offers: List<Offer>, series: List<Mention>, subjects: List<Text> }
 
 pub fn Work.shown(self) -> read Edition { @offers[0].edition }
 
@@ -39,9 +40,13 @@ pub fn gather(books: Books, register: Register) -> List<Work> {
     offers = group.filter_map(book => offer_of(book.value, register.code_of(book.key)))
     editions = group.flat_map(book => book.value.map(each => each.edition))
     series = editions.flat_map(each => each.series)
+    subjects = editions.flat_map(each => each.subjects)
     Work {
       offers: offers.sorted_by(offer => offer_order(offer)),
       series: series.sorted_by(mention => volumes.reading_order(mention.volume)),
+      subjects: subjects
+        .group_by(subject => filing.key(subject))
+        .map((_, spellings) => spellings[0]),
     }
   })
 }

@@ -1,0 +1,35 @@
+// Subject headings, cut down to what a reader would browse by.
+import ./edition
+import ./filing
+import ./marc { Field, Record }
+
+pub fn in_record(record: Record) -> List<Text> {
+  fields = record.fields_with(["600", "610", "611", "630", "650", "651", "655"])
+
+  // FAST headings are made by machine from a record's other ones, and only repeat them.
+  by_hand = fields.filter(field => not field.joined("2").starts_with("fast"))
+  (if by_hand.is_empty() { fields } else { by_hand }).filter_map(heading)
+}
+
+// Keeps the topic, its first subtopic, and whether it's fiction. Places and dates are dropped.
+fn heading(field: Field) -> Text? {
+  topic = filing.display(field.joined("ab"))
+
+  // These describe one edition, and a work's subjects are shared by all of them.
+  if topic.is_empty() or edition.says_large_print(topic) or topic.ends_with(" language materials") {
+    return none
+  }
+
+  var parts: List<Text> = [topic]
+  if field.all("x").first_where(text => not is_fiction(text) and not text.is_empty())
+      is some(subtopic) {
+    parts.push(filing.display(subtopic))
+  }
+
+  if field.all("vx").any(text => is_fiction(text)) { parts.push("Fiction") }
+  parts.join(" - ")
+}
+
+fn is_fiction(subdivision: Str) -> Bool {
+  filing.key(subdivision)[..] is "fiction" | "juvenile fiction"
+}
