@@ -142,4 +142,4 @@ fn entry_for(position: Size, key: BookKey, book: [BookCopy]) -> Entry {
   }
 }
 
-fn copy_id(each: BookCopy) -> CopyId { CopyId { id: each.id, record: each.record } }
+pub fn copy_id(each: BookCopy) -> CopyId { CopyId { id: each.id, record: each.record } }

@@ -15,6 +15,7 @@ import ./filing
 import ./inventory { Problem }
 import ./pages { Layout }
 import ./series
+import ./staff
 import ./works
 
 // A code is never put on paper until it has been saved.
@@ -24,14 +25,15 @@ claim never uses files except [files.read, save_codes, write_pages]
 // Prints a book cart's catalog, from its inventory and files of MARC text records.
 data Options {
   records: List<cli.File>,
-  inventory: cli.File,                  // a CSV file with the columns copy, record and status
-  codes: cli.File,                      // where request codes are kept between printings
-  first_printing: Bool,                 // start the codes file if there isn't one
-  out: cli.File?,                       // where to write the catalog, in place of standard output
-  title: Text = "Book Cart Catalog",    // what to put at the top of each page
-  date: time.Date?,                     // the date of the printing, if it isn't today
-  width: pages.Width = 80,              // characters in a line
-  lines: pages.Height = 60,             // lines on a page
+  inventory: cli.File,  // a CSV file with the columns copy, record and status
+  codes: cli.File,  // where request codes are kept between printings
+  first_printing: Bool,  // start the codes file if there isn't one
+  out: cli.File?,  // where to write the catalog, in place of standard output
+  staff: cli.File?,  // where to write the list of the copies that each code stands for
+  title: Text = "Book Cart Catalog",  // what to put at the top of each page
+  date: time.Date?,  // the date of the printing, if it isn't today
+  width: pages.Width = 80,  // characters in a line
+  lines: pages.Height = 60,  // lines on a page
   max_subjects: catalog.SubjectCount?,  // list a book under only its first N subjects
 }
 
@@ -67,11 +69,18 @@ fn run(options: Options) {
   books = cart.group(read_copies(options.inventory, donated))
   register = save_codes(options, books)
 
-  // By now the codes file exists, so it's recognized under any name.
-  refuse_overwrite(options.out, options.records + [options.inventory, options.codes])
+  // Only a file that exists can be recognized under another name. By now the codes file does.
+  inputs = options.records + [options.inventory, options.codes]
+  refuse_overwrite(options.out, inputs)
+  refuse_overwrite(options.staff, inputs)
+
   all_works = works.gather(books, register)
   all_series = series.arrange(all_works, donated.series)
   write_pages(options.out, catalog.print(all_works, all_series, layout, options.max_subjects))
+  if options.staff is some(staff_file) {
+    refuse_overwrite(options.out, [staff_file])
+    write_pages(staff_file, staff.print(books, register, layout))
+  }
 }
 
 fn say(message: Str) { io.print_error("bookcart: {filing.tidy(message)}") }

@@ -101,9 +101,39 @@ test "a damaged record that no copy needs is only a warning" with scenarios {
 test "the catalog is never written over an input or the codes" with scenarios {
   with_tool(() => {
     name = each("records", "both", "codes")
-    expect run_command(first_printing("both", "-o ./{name}"))
+    expect run_command(first_printing("both", "{each("-o", "--staff")} ./{name}"))
       == refusal(2, ["won't write over {name}"])
     expect run_command(printing("both")).exit_code == 0
+  })
+}
+
+test "the staff list isn't written over the catalog" with scenarios {
+  with_tool(() => {
+    expect run_command(first_printing("both", "-o out --staff ./out"))
+      == refusal(2, ["won't write over ./out"])
+    expect (read_file("out") else "").contains("Books by author")
+  })
+}
+
+test "the staff list accounts for every code that was ever printed" with scenarios {
+  with_tool(() => {
+    header = "copy,record,status,title,author"
+    write_file("typo", "=001  r3\n=100  1 $aAusten, Jane.\n=245  10$aEmmma")
+    write_file("cart", "{header}\n1,r1,in\n2,r2,in\n3,r3,in")
+    expect run_command(first_printing("cart", "typo")).exit_code == 0
+
+    write_file("typo", "=001  r3\n=100  1 $aAusten, Jane.\n=245  10$aEmma")
+    write_file("cart", "{header}\n1,r1,in\n2,r2,lost\n3,r3,out\n4,,in,EMMA,Austen Jane")
+    expect run_command(printing("cart", "typo --staff staff")).exit_code == 0
+    expect (read_file("staff") else "").lines()[3..] == [
+      "  001B  Emma / Austen, Jane",
+      "          Available: 1, 4 (EMMA)",
+      "          Out: 3",
+      "  002C  Holes / Sachar, Louis",
+      "          No longer on the cart",
+      "  003D  Emmma / Austen, Jane",
+      "          See 001B",
+    ]
   })
 }
 
