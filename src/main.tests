@@ -154,3 +154,112 @@ test "whatever fails, the codes are the old ones or the new ones" with scenarios
     check_all_or_nothing(printing("both"))
   })
 }
+
+// What a reader would say each record is. The first two are editions of one book.
+table Sample | book: Str               | lines: Str {
+  first      | "The kid"               | "245 14$aThe kid"
+  second     | "The kid"               | "245 14$aThe kid :$ba novel\n650  0$aGoats."
+  large      | "The kid [LARGE PRINT]" | "245 14$aThe kid\n250   $aLarge print\n490 0 $aFarm ;$v1"
+  abroad     | "El chico [Spanish]"    | "240 10$aKid.$lSpanish\n245 13$aEl chico"
+  sequel     | "Nanny"                 | "245 10$aNanny\n490 0 $aFarm ;$v3"
+}
+
+type Whereabouts = available | out | gone
+
+// Returns the code and the rest of each line that begins with one.
+fn coded_lines(printed: Str) -> List<(Text, Text)> {
+  printed.lines()
+    .filter(line => line.starts_with("  0"))
+    .map(line => (copy line[2..6], copy line[8..]))
+}
+
+// Reads the staff list's available copies, with the code that each is under.
+fn available_copies(staff_list: Str) -> List<(Text, Text)> {
+  var found = List<(Text, Text)>(), code = ""
+  for line in staff_list.lines() {
+    if line.starts_with("  0") { code = line[2..6] }
+    if line.trim().strip_prefix("Available: ") is some(ids) {
+      for id in ids.split_text(", ") { found.push((id, code)) }
+    }
+  }
+
+  found
+}
+
+// Copies' numbers are reused from one printing to the next, for whatever book is in that row.
+test "over many printings, each available copy is under one lasting code" (
+  carts: List<List<(Sample, Whereabouts)>>,
+) with scenarios {
+  with_tool(() => {
+    texts = Sample.all.map(sample => "001 {sample.name}\n100 1 $aAsh\n{sample.lines}\n")
+    write_file("records", texts.join("\n"))
+
+    var code_by_book = Map<Text, Text>()
+    for drawn in carts.first_items(4) {
+      copies = drawn.first_items(8)
+      var rows = "copy,record,status\n"
+      for id, (sample, place) in copies { rows += "{id},{sample.name},{place.name}\n" }
+      write_file("cart", rows)
+
+      ran = run_command(first_printing("cart", "--staff staff"))
+      expect ran.exit_code == 0 and ran.stderr == ""
+      listed = available_copies(read_file("staff") else "")
+      expect listed.size == copies.count(((_, place)) => place == :available)
+
+      for id, (sample, place) in copies {
+        if place != :available { continue }
+        [(_, code)] = listed.filter(each => each.0 == "{id}") else panic("it isn't under one code")
+        expect code_by_book.get_or_insert(sample.book, code) == code
+        expect code_by_book.count((_, each) => each == code) == 1
+
+        // The book is in both of the readers' lists, under that code.
+        for list in ran.stdout.split('\u{c}') {
+          expect coded_lines(list).any(line => line.0 == code and line.1.contains(sample.book))
+        }
+      }
+
+      expect Set.of(coded_lines(ran.stdout).map(line => line.0))
+        == Set.of(listed.map(each => each.1))
+    }
+  })
+}
+
+const full_record = `
+  =LDR  00000nam a2200000 a 4500
+  =001  r1
+  =008  990101s1999\\\\nyu\\\\\d\\\\\000\1\spa\d
+  =020  \\$a0306406152 (large print)
+  =041  1\$aspa$heng
+  =100  1\$aGarc{acute}ia, Ana.
+  =240  10$aKid.$lSpanish
+  =245  13$aEl chico.$n2 :$bniño /$ctraducción de Rey.
+  =490  1\$aFarm ;$vv. 1-3
+  =650  \0$aGoats$xCare$vFiction.
+  =700  1\$aRey, E.
+  =800  1\$aAsh.$tFarm ;$v2.5
+  `
+
+test "damaged input is printed or refused, and never crashes" (
+  edits: List<(u16, u8?)>,
+  damages_inventory: Bool,
+) with scenarios {
+  var record = copy full_record.bytes
+  var rows = copy "copy,record,status,title,language,large print\n1,r1,in,\"A: b\",spa,no".bytes
+  edit damaged = if damages_inventory { rows } else { record }
+  for (position, byte) in edits {
+    if damaged.is_empty() { break }
+    at = Int(position) % damaged.size
+    if byte is some(new) { damaged[at] = new } else { damaged.remove(at) }
+  }
+
+  with_tool(() => {
+    write_file("records", record)
+    write_file("cart", rows)
+    ran = run_command(first_printing("cart", "--staff staff --width 40 --lines 10"))
+
+    // The copy has a typed title, so no damage to its record can stop the printing.
+    is_refused =
+      damages_inventory and ran.stderr.starts_with("bookcart: cart:") and ran.stdout == ""
+    expect ran.exit_code == if is_refused { 1 } else { 0 }
+  })
+}
