@@ -1,0 +1,43 @@
+#!/bin/sh
+# Prints a whole library's worth of books twice, and checks that no copy is lost and no code moves.
+set -eu
+count=${COUNT:-20000}
+
+awk -v count="$count" 'BEGIN {
+  for (n = 0; n < count; n++) {
+    work = int(n / 4)
+    print "=LDR  00000nam a2200000 a 4500"
+    print "=001  r" n
+    print "=100  1\\$aAuthor " int(work / 10) ", Ann."
+    print "=245  14$aThe book of " work " :$ba novel /$cby Ann Author."
+    if (n % 4 == 3) print "=250  \\\\$aLarge print ed."
+    print "=490  0\\$aSaga ;$vbk. " (work % 10) * 2
+    print "=520  \\\\$aA summary, which is as long as the rest of the record and is never printed."
+    print "=650  \\0$aTopic " work % 300 "$vFiction."
+    print ""
+  }
+}' > records.mrk
+
+# Writes the inventory, in which one copy in seven is out, in the order that sort's options give.
+print_catalog() {
+  echo copy,record,status > cart.csv
+  awk -v count="$count" 'BEGIN {
+    for (n = 0; n < count; n++) print "c" n ",r" n "," (n % 7 == 0 ? "out" : "in")
+  }' | sort "$@" >> cart.csv
+  "$PROGRAM" records.mrk --inventory cart.csv --codes codes.json --first-printing \
+    --date 2027-01-09 --out catalog.txt --staff staff.txt
+}
+
+print_catalog
+mv catalog.txt first.txt
+print_catalog -r
+cmp first.txt catalog.txt
+
+grep ',in$' cart.csv | cut -d, -f1 | sort > available
+sed -n 's/^ *Available: //p' staff.txt | tr -d ' ' | tr ',' '\n' | sort > listed
+cmp available listed
+
+awk '$1 ~ /^[0-9]+[A-Z]$/ { print $1 }' catalog.txt | sort -u > offered
+awk '$1 ~ /^[0-9]+[A-Z]$/ { code = $1 } $1 == "Available:" { print code }' staff.txt | sort > filled
+test -s offered
+cmp offered filled
