@@ -41,7 +41,7 @@ pub fn volume_named_as_series(record: Record, title_key: Str) -> Text {
 }
 
 fn mention_of(name: Title, owner: Text?, numbering: Str) -> Mention {
-  shown = Title { ..name, text: name.text.trim_suffix(" (Series)") }
+  shown = Title { ..name, text: name.text.trim_suffix(" (Series)").trim_suffix(" series") }
   key = shown.key()
   Mention {
     name: shown,
