@@ -2,6 +2,7 @@
 import json { Json }
 import ./cart { BookCopy, Books }
 import ./edition { BookKey }
+import ./filing
 
 // There are 23 of these, a prime, so one wrong digit or two swapped ones changes the letter. I, O
 // and Q are left out, since they look like digits in handwriting.
@@ -60,20 +61,35 @@ pub fn Register.code_of(self, key: BookKey) -> Text {
   code_at(@positions.get(key) else panic("every book is given a code before it's listed"))
 }
 
-// A book is taken for a correction of an entry's if it has one of the same copies, which still
-// points to the same record. Copies' numbers get reused, so the title has to be the same too, or
-// else the author and a record.
-fn is_correction(entry: Entry, key: BookKey, book: [BookCopy]) -> Bool {
-  has_same_title = entry.key.title == key.title and entry.key.subtitle == key.subtitle
-  book.any(each => {
-    entry.copies.any(known => known.id == each.id and known.record == each.record)
-      and (has_same_title or (entry.key.author == key.author and not each.record.is_empty()))
-  })
+// Says whether `now` is one of an entry's copies, described better. Its number isn't enough to go
+// by, since a lost copy's number may be given to another book.
+pub fn is_same_copy(entry: Entry, known: CopyId, now: BookCopy) -> Bool {
+  was = entry.key
+  key = now.edition.key
+  has_same_title = (was.title == key.title and was.subtitle == key.subtitle)
+    or filing.key(entry.title) == filing.key(now.edition.title.text)
+
+  if known.id != now.id { return false }
+
+  // Its record, or what was typed in place of one, has been corrected.
+  if known.record == now.record {
+    return has_same_title or (was.author == key.author and not now.record.is_empty())
+  }
+
+  // It has been given a record, or another one, which may add a subtitle or a translator.
+  (has_same_title or (was.title == key.title and was.subtitle.is_empty()))
+    and (was.volume, was.languages, was.is_large_print)
+      == (key.volume, key.languages, key.is_large_print)
+    and (was.translators.is_empty() or was.translators == key.translators)
+}
+
+fn is_correction(entry: Entry, book: [BookCopy]) -> Bool {
+  book.any(each => entry.copies.any(known => is_same_copy(entry, known, each)))
 }
 
 spec fn may_become(was: Entry, key: BookKey, books: Books) -> Bool {
   key == was.key
-    or (not books.has(was.key) and books.get(key) is some(book) and is_correction(was, key, book))
+    or (not books.has(was.key) and books.get(key) is some(book) and is_correction(was, book))
 }
 
 // Gives a code to each book that has none.
@@ -89,10 +105,10 @@ pub fn Register.assign(edit self, books: Books) {
   claim @entries.size >= (old @entries).size
   claim every at, was in old @entries { may_become(was, @entries[at].key, books) }
 
-  var vacant = Map<CopyId, List<Size>>()
+  var vacant = Map<Text, List<Size>>()
   for at, entry in @entries {
     if books.has(entry.key) { continue }
-    for known in entry.copies { vacant.get_or_insert(known, []).push(at) }
+    for known in entry.copies { vacant.get_or_insert(known.id, []).push(at) }
   }
 
   spec before = @entries
@@ -110,9 +126,9 @@ pub fn Register.assign(edit self, books: Books) {
       continue
     }
 
-    candidates = book.flat_map(each => vacant.get(copy_id(each)) else []).sorted()
+    candidates = Set.of(book.flat_map(each => vacant.get(each.id) else [])).keys().sorted()
     inherited = candidates.first_where(at => {
-      not books.has(@entries[at].key) and is_correction(@entries[at], key, book)
+      not books.has(@entries[at].key) and is_correction(@entries[at], book)
     })
 
     if inherited is some(at) {
@@ -138,8 +154,6 @@ fn entry_for(position: Size, key: BookKey, book: [BookCopy]) -> Entry {
     title: shown.title.text,
     author: shown.author,
     key,
-    copies: book.map(copy_id),
+    copies: book.map(each => CopyId { id: each.id, record: each.record }),
   }
 }
-
-pub fn copy_id(each: BookCopy) -> CopyId { CopyId { id: each.id, record: each.record } }

@@ -36,9 +36,19 @@ test "a code follows a correction" {
   expect register.print(["4||Poe, Edgar|Tales"]) == ["003D"]
 }
 
+test "a code stays when a typed book gets a record" {
+  var register = printed_once()
+  expect register.print(["4|r4|Poe, Edgar Allan|Tales: a selection"]) == ["003D"]
+}
+
 test "a code doesn't follow a copy's number to another book" {
   var register = printed_once()
-  reused = each("1|r9|Herbert|Destination void", "1|r1|Sachar|Holes", "4||Poe|Poems")
+  reused = each(
+    "1|r9|Herbert|Destination void",
+    "1|r1|Sachar|Holes",
+    "4||Poe|Poems",
+    "2|r9|Austen|Emma|large",
+  )
   expect register.print([reused]) == ["004E"]
 }
 

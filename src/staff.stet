@@ -1,7 +1,7 @@
 // The librarian's list, for filling requests. It has every code that was ever given out, since a
 // request may come from an old printing.
 import ./cart { BookCopy, Books }
-import ./codes { CopyId, Entry, Register }
+import ./codes { Entry, Register }
 import ./edition
 import ./pages { Layout, Section }
 import ./works
@@ -9,11 +9,7 @@ import ./works
 const indent = " ".repeat(10)
 
 pub fn print(books: Books, register: Register, layout: Layout) -> Text {
-  var current_codes = Map<CopyId, Text>()
-  for key, book in books {
-    for each in book { current_codes[codes.copy_id(each)] = register.code_of(key) }
-  }
-
+  copies_by_id = Map.of(books.values().flat_map(book => book), each => (each.id, each))
   var section = Section("Staff list: copies by request code", layout)
   if register.entries.is_empty() { section.add("", "No codes have been given out.") }
   for entry in register.entries {
@@ -24,7 +20,7 @@ pub fn print(books: Books, register: Register, layout: Layout) -> Text {
     notes = if books.get(entry.key) is some(book) {
       copy_notes(book, entry.title)
     } else {
-      [absence_note(entry, current_codes)]
+      [absence_note(entry, copies_by_id, register)]
     }
 
     for at, note in notes {
@@ -54,10 +50,12 @@ fn copy_notes(book: [BookCopy], title: Str) -> List<Text> {
   notes
 }
 
-// A correction can show that a book is the same as one with another code. A copy with no record
-// isn't followed, since its number may have been reused.
-fn absence_note(entry: Entry, current_codes: Map<CopyId, Text>) -> Text {
-  moved = entry.copies.filter(known => not known.record.is_empty())
-  successors = edition.distinct(moved.filter_map(known => current_codes.get(known)))
+// A correction can show that a book is the same as one with another code.
+fn absence_note(entry: Entry, copies_by_id: Map<Text, BookCopy>, register: Register) -> Text {
+  successors = edition.distinct(entry.copies.filter_map(known => {
+    now = try copies_by_id.get(known.id)
+    if codes.is_same_copy(entry, known, now) { register.code_of(now.edition.key) } else { none }
+  }))
+
   if successors.is_empty() { "No longer on the cart" } else { "See {successors.join(", ")}" }
 }
