@@ -4,6 +4,7 @@ import ./filing
 import ./language
 import ./pages { Layout, Section }
 import ./series { Series }
+import ./volumes
 import ./works { Offer, Work }
 
 const instructions = "To ask for a book, write its code, with the letter, on your request slip."
@@ -72,7 +73,8 @@ fn author_list(listed: [Work], all_series: [Series], layout: Layout) -> Section 
       :author(name, singles, own_series) => {
         section.add_heading(if name.is_empty() { "No author" } else { name })
         for work in singles {
-          add_offers(edit section, work.offers, after: place_in_series(work))
+          after = if place_in_series(work) is some(place) { " ({place})" } else { "" }
+          add_offers(edit section, work.offers, after: after)
         }
 
         for each in own_series {
@@ -123,12 +125,22 @@ fn subject_list(listed: [Work], max_subjects: SubjectCount?, layout: Layout) -> 
   groups = entries.group_by(entry => filing.key(entry.0)).values()
   for group in groups.sorted_by(each => (each[0].0 == no_subject, filing.order(each[0].0))) {
     section.add_heading(group[0].0)
-    for (_, work) in group.sorted_by(entry => title_order(entry.1)) {
-      add_offers(edit section, work.offers, after: place_in_series(work) + credit(work))
+    for (_, work) in group.sorted_by(entry => subject_order(entry.1)) {
+      before = if place_in_series(work) is some(place) { "{place}: " } else { "" }
+      add_offers(edit section, work.offers, before: before, after: credit(work))
     }
   }
 
   section
+}
+
+// Under a subject, a numbered book is filed by its series, so that the series is in reading order.
+fn subject_order(work: Work) -> (filing.Order, (Bool, u32, Text, u32)) {
+  if work.series.first() is some(mention) and mention.volume is not none {
+    return (filing.order(mention.key), volumes.reading_order(mention.volume))
+  }
+
+  (work.shown().title.order(), volumes.reading_order(none))
 }
 
 const no_subject = "Other books"
@@ -147,10 +159,9 @@ fn credit(work: Work) -> Text {
   if author.is_empty() { "" } else { " / {author}" }
 }
 
-fn place_in_series(work: Work) -> Text {
-  mention = work.series.first() else return ""
-  volume = mention.volume else return ""
-  " ({mention.name.text}, {volume.label()})"
+fn place_in_series(work: Work) -> Text? {
+  mention = try work.series.first()
+  "{mention.name.text}, {(try mention.volume).label()}"
 }
 
 // A work's further offers are indented below its first, which has `before` and `after` around it.

@@ -192,7 +192,7 @@ test "a work is under each subject that any of its editions has" {
     "  002C    The zoo [LARGE PRINT]",
     "  003D    El zoo [Spanish]",
     "Bears",
-    "  004E  Woods (Saga, 2) / Yew",
+    "  004E  Saga, 2: Woods / Yew",
     "  001B  The zoo / Ash",
     "  002C    The zoo [LARGE PRINT]",
     "  003D    El zoo [Spanish]",
@@ -203,6 +203,22 @@ test "a work is under each subject that any of its editions has" {
     "Other books",
     "  005F  Plain",
   ]
+}
+
+test "under a subject, a series is in reading order among the other titles" {
+  expect lists_for([
+    in_saga("Ash", "Acorn", "10"),
+    in_saga("Ash", "Willow", "9"),
+    "245 00$aTrees",
+    "245 04$aThe roots",
+  ])[1]
+    == [
+      "Other books",
+      "  004E  The roots",
+      "  002C  Saga, 9: Willow / Ash",
+      "  001B  Saga, 10: Acorn / Ash",
+      "  003D  Trees",
+    ]
 }
 
 test "a limit keeps a work's first subjects" {
