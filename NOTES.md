@@ -6,8 +6,8 @@
   has a record or a title, nothing is printed, and the copies at fault are named.
 - **Are two translations into one language separately requestable?** Taken as yes, when their
   records name different translators.
-- **Does a code survive a correction to its record?** Taken as yes, as long as the same copy still
-  points to the same record. The code then goes with the corrected description.
+- **Does a code survive a correction to its record?** Taken as yes: the code goes with the corrected
+  description, as "Codes" below says.
 
 ## Rules that must always hold
 1. Every available copy is listed under exactly one request code, and no other copy is offered.
@@ -17,3 +17,42 @@
 4. A title is filed without the leading characters that its record says to skip.
 5. A series is in reading order, and a volume is called missing exactly when the cart lacks it.
 6. No line is lost at the edge or the foot of a page.
+
+## Other rules
+**Editions**
+- Editions share a code if they have the same author, title, subtitle, languages, translators and
+  print size. Case, accents, punctuation, a leading article and an author's dates don't count.
+- A uniform title (130 or 240) stands for the title and the subtitle, unless it's a collective one
+  such as "Poems". Subtitles such as "a novel" and "or, ..." don't count.
+- Where a title is just its series' name, as with comics, the volume number counts too.
+- The language comes from 041, else the uniform title, else 008. With none of those, it's English.
+- A book is shown by the shortest title that an available copy has.
+- If an ISBN or a control number fits two different books, neither record is used for that copy.
+- A book with no main author goes under its first editor, or else under "No author", at the end.
+
+**Codes**
+- A code is a number and a check letter, so one wrong digit or two swapped ones is no book's code.
+- A book whose copies are all out has a code, but isn't in the readers' lists.
+- A code follows a corrected description if no copy has the old one any more, and a copy has the
+  same number as before and either the same record with the same title or author, or another record
+  with the same title, language and print size. A typed book has to keep its title.
+- If a correction shows a book to be one that has a code already, it goes under that code, and the
+  staff list points from the old code to that one.
+
+**Filing**
+- Filing is word by word, with numbers first and by value. An accent counts as one of the characters
+  to skip, as in MARC, and a count that would skip the whole title is ignored.
+- A typed title, or a series in a field with no such count, is filed without "The", "A" or "An".
+- A subject is its topic, its first subtopic and whether it's fiction. A work has the subjects of all
+  its editions, or else goes under "Other books". Large print and each language but English also
+  have headings.
+- Under a subject, a numbered book is filed by its series.
+
+**Series**
+- Series of one name by different authors are different series, unless a record enters that name as
+  a title (440 or 830) or gives the books one series author (800). A series with books by several
+  authors has its own heading in the author list.
+- Missing volumes run from 1 to the highest number in any donated record. A volume counts as there
+  in any language or print size. An omnibus counts for all its numbers, and 2.5 doesn't count for 2.
+- If a work's editions number it differently, the lowest number is used. A book with no number comes
+  last, and a series with no numbers at all, or a publisher's "classics", isn't shown as a series.
