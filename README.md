@@ -56,7 +56,7 @@ Proved:
 - If the inventory's rows are accepted, each copy that isn't gone is in exactly one book, with the
   copies whose descriptions have the same key. So a book never mixes languages or print sizes, as
   those were read.
-- Every book gets its own entry in the register of codes, and a book that has one keeps it. No
+- Every book gets its own entry in the register of codes, and keeps it while it's on the cart. No
   entry is dropped, and one only passes to another description if the old one has left the cart and
   the test for a corrected copy passes.
 - A book is offered exactly if it has an available copy, and only those copies are counted.

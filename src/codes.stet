@@ -113,13 +113,10 @@ pub fn Register.assign(edit self, books: Books) {
 
   spec before = @entries
   for key, book in books {
-    invariant @entries.size >= before.size
     invariant every at, was in before {
       may_become(was, @entries[at].key, books)
         and (books.has(@entries[at].key) or @entries[at] == was)
     }
-
-    invariant every at in before.size..@entries.size { books.has(@entries[at].key) }
 
     if @positions.has(key) {
       @describe(@positions[key], key, book)

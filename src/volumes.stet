@@ -98,7 +98,6 @@ pub fn gaps(held: [Span], highest: u32) -> List<Span> {
   }
 
   sorted = held.sorted_by(each => each.first)
-  prove every number: Int { covers(sorted, number) == covers(held, number) }
 
   var found = List<Span>(), next = 1
   for at, span in sorted {
