@@ -1,13 +1,7 @@
 # Notes
 
 ## Open questions
-- **What if a copy has no record?** The spec wants every available copy listed, but a line with no
-  title is no use to a reader. So the librarian can type a title in the inventory. Until each copy
-  has a record or a title, nothing is printed, and the copies at fault are named.
-- **Are two translations into one language separately requestable?** Taken as yes, when their
-  records name different translators.
-- **Does a code survive a correction to its record?** Taken as yes: the code goes with the corrected
-  description, as "Codes" below says.
+None.
 
 ## Rules that must always hold
 1. Every available copy is listed under exactly one request code, and no other copy is offered.
@@ -26,6 +20,8 @@
   such as "Poems". Subtitles such as "a novel" and "or, ..." don't count.
 - Where a title is just its series' name, as with comics, the volume number counts too.
 - The language comes from 041, else the uniform title, else 008. With none of those, it's English.
+- Two translators' versions in one language have separate codes.
+- A copy with no record and no typed title stops the printing, and is named.
 - A book is shown by the shortest title that an available copy has.
 - If an ISBN or a control number fits two different books, neither record is used for that copy.
 - A book with no main author goes under its first editor, or else under "No author", at the end.
