@@ -4,14 +4,20 @@ import ./donations { Donations }
 import ./inventory
 
 // Prints a cart that has a copy of each record, whose fields are separated by " | ". A record that
-// begins with "out | " or "gone | " has a copy with that status.
+// begins with "out | " or "gone | " has a copy with that status, and one with "unused | " has no
+// copy. "typed | STATUS,TITLE,AUTHOR" is a copy with no record.
 fn lists_for(records: [Str], max_subjects: SubjectCount? = none) -> List<List<Text>> {
-  var marc_text = "", rows = "copy,record,status\n"
+  var marc_text = "", rows = "copy,record,status,title,author\n"
   for at, record in records {
     var fields = record.split_text(" | ")
-    status = if fields[0] is "out" | "gone" { fields.remove(0) } else { "in" }
+    status = if fields[0] is "out" | "gone" | "unused" | "typed" { fields.remove(0) } else { "in" }
+    if status == "typed" {
+      rows += "{at},,{fields[0]}\n"
+      continue
+    }
+
     marc_text += "001 {at}\n{fields.join("\n")}\n\n"
-    rows += "{at},{at},{status}\n"
+    if status != "unused" { rows += "{at},{at},{status}\n" }
   }
 
   var donated = Donations.new(), register = Register.new()
@@ -142,6 +148,83 @@ test "a series by several authors has its own heading" {
 test "a series with no numbers, or nothing available, isn't shown" {
   expect by_author([in_saga("Ash", "Some", ""), "out | {in_saga("Yew", "Two", "2")}"])
     == ["Ash", "  001B  Some"]
+}
+
+const killing_floor = "100 1 $aChild, Lee | 245 10$aKilling floor"
+const die_trying = "100 1 $aChild, Lee | 245 10$aDie trying | 490 0 $aJack Reacher ;$v2"
+const tripwire = "100 1 $aChild, Lee | 245 10$aTripwire | 490 0 $aJack Reacher ;$v3"
+const reacher_1 = "490 0 $aJack Reacher ;$v1"
+
+test "a book takes its series, and nothing else, from a record that no copy uses" {
+  lists = lists_for([
+    killing_floor,
+    "unused | {killing_floor} | {reacher_1} | 650  0$aCounterfeiters$vFiction.",
+    die_trying,
+  ])
+
+  expect lists[0][2..] == [
+    "Child, Lee",
+    "        Series: Jack Reacher",
+    "  001B    1. Killing floor",
+    "  002C    2. Die trying",
+  ]
+
+  expect lists[1] == [
+    "Other books",
+    "  001B  Jack Reacher, 1: Killing floor / Child, Lee",
+    "  002C  Jack Reacher, 2: Die trying / Child, Lee",
+  ]
+}
+
+test "a typed copy joins its series, whether it's in or out" {
+  unused = ["unused | {killing_floor} | {reacher_1}", "unused | {tripwire}"]
+  expect by_author([unused[0], unused[1], `typed | out,Killing Floor,"Child, Lee"`, die_trying])
+    == [
+      "Child, Lee",
+      "        Series: Jack Reacher",
+      "          Missing: 3. Checked out: 1.",
+      "  002C    2. Die trying",
+    ]
+
+  expect by_author([
+    unused[0],
+    unused[1],
+    `typed | in,Killing Floor,"Child, Lee"`,
+    "out | {die_trying}",
+  ])
+    == [
+      "Child, Lee",
+      "        Series: Jack Reacher",
+      "          Missing: 3. Checked out: 2.",
+      "  001B    1. Killing Floor",
+    ]
+}
+
+test "a number comes from another print size, but not from another author's book" {
+  expect by_author([
+    "{killing_floor} | 490 0 $aJack Reacher",
+    "unused | {killing_floor} | 250   $aLarge print ed. | {reacher_1}",
+    die_trying,
+    "unused | {tripwire}",
+    "100 1 $aGarfield, Brian | 245 10$aTripwire",
+  ])
+    == [
+      "Child, Lee",
+      "        Series: Jack Reacher",
+      "          Missing: 3.",
+      "  001B    1. Killing floor",
+      "  002C    2. Die trying",
+      "Garfield, Brian",
+      "  003D  Tripwire",
+    ]
+}
+
+test "a record that no copy uses brings in no new series" {
+  old_man = "100 1 $aHemingway, Ernest | 245 14$aThe old man and the sea"
+  lists =
+    lists_for([old_man, "{each("gone", "unused")} | {old_man} | 830  0$aScribner library ;$v104"])
+  expect lists[0][2..] == ["Hemingway, Ernest", "  001B  The old man and the sea"]
+  expect lists[1] == ["Other books", "  001B  The old man and the sea / Hemingway, Ernest"]
 }
 
 test "notes agree with a plain reading of any small cart" {
