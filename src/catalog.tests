@@ -260,6 +260,188 @@ test "notes agree with a plain reading of any small cart" {
   }
 }
 
+// What a reader would say each book is. The stories are in the catalog's order.
+table Story | author: Str | title: Str | series: Str {
+  alder     | "Ash"       | "Alder"    | "Saga"
+  birch     | "Ash"       | "Birch"    | "Saga"
+  cedar     | "Ash"       | "Cedar"    | "Saga"
+  elm       | "Ash"       | "Elm"      | "Trail"
+  namesake  | "Yew"       | "Alder"    | "Saga"
+}
+
+table Form | field: Str {
+  regular  | "250   $a2nd ed."
+  large    | "250   $aLarge print"
+  spanish  | "041 1 $aspa"
+}
+
+// A typed copy has no record, and an unused record has no copy.
+table Source | prefix: Str    | has_record: Bool | is_owned: Bool | is_available: Bool {
+  unused     | "unused | "    | true             | false          | false
+  available  | ""             | true             | true           | true
+  out        | "out | "       | true             | true           | false
+  gone       | "gone | "      | true             | false          | false
+  typed      | "typed | in,"  | false            | true           | true
+  typed_out  | "typed | out," | false            | true           | false
+}
+
+type Number = Int where 1 <= it <= 5
+type Statement = no_series | unnumbered | numbered(Number)
+data Item { story: Story, source: Source, form: Form, statement: Statement }
+type Items = List<Item> where it.size <= 12
+
+fn Item.written(self) -> Text {
+  if not @source.has_record { return "{@source.prefix}{@story.title},{@story.author}" }
+  record = "{@source.prefix}100 1 $a{@story.author} | 245 10$a{@story.title} | {@form.field}"
+  subject = if @source.is_owned { "" } else { " | 650  0$aNever shown" }
+  match @statement {
+    :no_series => record + subject
+    :unnumbered => "{record} | 490 0 $a{@story.series}{subject}"
+    :numbered(number) => "{record} | 490 0 $a{@story.series} ;$v{number}{subject}"
+  }
+}
+
+fn Item.names_series(self) -> Bool { @source.has_record and @statement != :no_series }
+
+fn Item.number(self) -> Int? {
+  if @source.has_record and @statement is :numbered(number) { number } else { none }
+}
+
+// A slow model of the rules for series, which shares nothing with the program.
+data Model { items: Items }
+
+fn Model.of_story(self, story: Story) -> List<Item> { @items.filter(item => item.story == story) }
+
+fn Model.of_series(self, story: Story) -> List<Item> {
+  @items.filter(item => item.story.author == story.author and item.story.series == story.series)
+}
+
+fn Model.is_available(self, story: Story) -> Bool {
+  @of_story(story).any(item => item.source.is_available)
+}
+
+fn Model.is_member(self, story: Story) -> Bool {
+  @of_story(story).any(item => item.source.is_owned)
+    and @of_story(story).any(item => item.names_series())
+    and @of_series(story).any(item => item.source.is_owned and item.names_series())
+    and @of_series(story).any(item => item.number() is not none)
+}
+
+fn Model.number(self, story: Story) -> Int? {
+  if @is_member(story) { @of_story(story).filter_map(item => item.number()).min() } else { none }
+}
+
+fn Model.note(self, story: Story) -> Text {
+  in_series = @of_series(story)
+  var missing = List<Int>(), out = List<Int>()
+  for number in 1..=(in_series.filter_map(item => item.number()).max() else 0) {
+    owned = in_series.filter(item => @number(item.story) == number)
+    if owned.is_empty() {
+      missing.push(number)
+    } else if not owned.any(item => item.source.is_available) {
+      out.push(number)
+    }
+  }
+
+  (sentence("Missing", missing) + sentence("Checked out", out)).trim()
+}
+
+fn sentence(label: Str, numbers: [Int]) -> Text {
+  if numbers.is_empty() { return "" }
+  firsts = numbers.filter(number => not numbers.has(number - 1))
+  lasts = numbers.filter(number => not numbers.has(number + 1))
+  runs = List.filled_by(firsts.size, at => {
+    if firsts[at] == lasts[at] { "{firsts[at]}" } else { "{firsts[at]}-{lasts[at]}" }
+  })
+
+  "{label}: {runs.join(", ")}. "
+}
+
+fn Model.by_author(self) -> List<Text> {
+  var lines = List<Text>()
+  listed = Story.all.filter(story => @is_available(story))
+  for author, stories in listed.group_by(story => copy story.author) {
+    lines.push(author)
+    for story in stories.filter(each => not @is_member(each)) { lines.push(story.title) }
+    for name, members in stories
+        .filter(each => @is_member(each))
+        .group_by(each => copy each.series) {
+      lines.push("Series: {name}")
+      if @note(members[0]) != "" { lines.push(@note(members[0])) }
+      for story in members.sorted_by(each => (@number(each) is none, @number(each) else 0)) {
+        place = if @number(story) is some(number) { "{number}." } else { "(no number)" }
+        lines.push("{place} {story.title}")
+      }
+    }
+  }
+
+  lines
+}
+
+fn Model.by_subject(self) -> List<Text> {
+  entries = Story.all.filter(story => @is_available(story)).map(story => {
+    name = "{story.title} / {story.author}"
+    number = @number(story) else return (copy story.title, 0, name)
+    (copy story.series, number, "{story.series}, {number}: {name}")
+  })
+
+  entries.sorted().map(entry => entry.2)
+}
+
+// Keeps a line for each heading, note and work, without its code, print size, language or count.
+fn outline(lines: [Text]) -> List<Text> {
+  var kept = List<Text>()
+  for line in lines {
+    text = if line.starts_with("  0") { line[8..] } else { line[..] }
+    words = text.trim().replace(" [Spanish]", "").replace(" [LARGE PRINT]", "")
+    short = if words.ends_with(" copies)") { words.cut_last('(').0.trim() } else { words[..] }
+    is_further_edition = line.starts_with("  0") and (kept.last() else "").contains(short)
+    if not is_further_edition { kept.push(short) }
+  }
+
+  kept
+}
+
+test "both lists agree with a model, whichever record numbers a book" (items: Items) {
+  if not items.any(item => item.source.is_available) { return }
+  written = items.map(item => item.written())
+  lists = lists_for(written.map(text => text[..]))
+  model = Model { items }
+  expect outline(lists[0][2..]) == model.by_author()
+
+  other_books = lists[1].find("Other books") else panic("no copy's record has a subject")
+  expect outline(lists[1][other_books + 1..]) == model.by_subject()
+  expect not lists[1].has("Never shown")
+}
+
+const sea_titles = [
+  "245 10$aSea",
+  "245 10$aSea | 250   $aLarge print",
+  "245 10$aSea :$ba log",
+  "245 10$aSea :$ba map",
+  "240 10$aSea | 245 14$aThe open sea",
+  "240 10$aSea.$lSpanish | 245 10$aMar",
+]
+
+// A copy that's out isn't listed, but shows which books the program takes for the same work.
+test "a record numbers the same books whether or not a copy uses it" {
+  chosen = each(0..64)
+  owned = sea_titles.filter(title => (chosen >> (sea_titles.find(title) else 0)) % 2 == 1)
+  on_cart = [in_saga("Ash", "Two", "2")] + owned.map(title => "100 1 $aAsh | {title}")
+  before = lists_for(on_cart)
+  for title in sea_titles {
+    record = "100 1 $aAsh | {title}"
+    expect lists_for(on_cart + ["unused | {record}"]) == before
+
+    // A new copy can change which books are side by side, and then there's nothing to compare.
+    if lists_for(on_cart + ["out | {record}"]) != before { continue }
+    numbered = "{record} | 490 0 $aSaga ;$v1"
+    with_copy = lists_for(on_cart + ["out | {numbered}"])
+    expect lists_for(on_cart + ["unused | {numbered}"])
+      == with_copy.map(list => list.map(line => line.replace("Checked out", "Missing")))
+  }
+}
+
 const with_subjects = [
   "100 1 $aAsh | 245 14$aThe zoo | 650  0$aBears. | 650  0$aAnts.",
   "100 1 $aAsh | 245 14$aThe zoo | 650  0$aBEARS | 650  0$aLarge type books.",
