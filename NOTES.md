@@ -1,7 +1,8 @@
 # Notes
 
 ## Open questions
-None.
+- **If records give one book two numbers, may the higher one be called missing?** Taken as yes. The
+  book is the volume with the lowest number, and doesn't also fill the other one's place.
 
 ## Rules that must always hold
 1. Every available copy is listed under exactly one request code, and no other copy is offered.
@@ -9,7 +10,8 @@ None.
 3. If I ask for large print or a translation, that's what I get: it never shares a code with
    another print size or language, or with another book.
 4. A title is filed without the leading characters that its record says to skip.
-5. A series is in reading order, and a volume is called missing exactly when the cart lacks it.
+5. A series is in reading order. A volume is never called missing when the cart owns it and a
+   donated record says which volume it is, and one that the cart lacks is called missing.
 6. No line is lost at the edge or the foot of a page.
 
 ## Other rules
@@ -50,5 +52,8 @@ None.
   authors has its own heading in the author list.
 - Missing volumes run from 1 to the highest number in any donated record. A volume counts as there
   in any language or print size. An omnibus counts for all its numbers, and 2.5 doesn't count for 2.
-- If a work's editions number it differently, the lowest number is used. A book with no number comes
+- A record is of the same work as a book if a copy of it would be listed beside that book. A work
+  that the cart has only by a uniform title takes nothing from records with a subtitle, if the
+  records give that title more than one subtitle.
+- If a work's records number it differently, the lowest number is used. A book with no number comes
   last, and a series with no numbers at all, or a publisher's "classics", isn't shown as a series.

@@ -51,6 +51,14 @@ listed here are ignored.
 | subject | A heading to add to any that the record has. |
 | language, large print | A language, and `yes` or `no`. These overrule the record. |
 
+## Series and missing volumes
+A book, even a typed one, takes its series and number from every donated record of the same work, in
+any language or print size, whether or not a copy uses that record. It takes nothing else from them,
+and only joins a series that's named by the record of some copy on the cart, available or out.
+
+If no donated record puts a book in its series, the program can't know that it belongs there, and
+its number may be called missing.
+
 ## What's proved, and what's tested
 Proved:
 - If the inventory's rows are accepted, each copy that isn't gone is in exactly one book, with the
@@ -68,7 +76,7 @@ Proved:
 
 Only tested:
 - Reading records and the inventory, matching them, and deciding a book's key, language, print size,
-  series and subjects.
+  series and subjects. That includes finding a book's number in a record that no copy uses.
 - Filing order, including the characters to skip.
 - The test for a corrected copy, the spelling of codes, and saving and reloading them, even with a
   crash or two runs at once.

@@ -24,7 +24,7 @@ fn lists_for(records: [Str], max_subjects: SubjectCount? = none) -> List<List<Te
   expect donated.add_file("records", marc_text).is_empty()
   books = cart.group(cart.join(inventory.read(rows), donated).copies)
   register.assign(books)
-  all_works = works.gather(books, register)
+  all_works = works.gather(books, register, donated)
   layout = Layout { title: "", date: "", width: 80, height: 99 }
   printed = print(all_works, series.arrange(all_works, donated.series), layout, max_subjects)
   printed.split('\u{c}').map(page => page.lines()[3..].map(line => copy line))
@@ -225,6 +225,41 @@ test "a record that no copy uses brings in no new series" {
     lists_for([old_man, "{each("gone", "unused")} | {old_man} | 830  0$aScribner library ;$v104"])
   expect lists[0][2..] == ["Hemingway, Ernest", "  001B  The old man and the sea"]
   expect lists[1] == ["Other books", "  001B  The old man and the sea / Hemingway, Ernest"]
+}
+
+test "a uniform title takes no number if it could mean either of two works" {
+  uniform = "100 1 $aAsh | 240 10$aSea.$lSpanish | 245 10$aMar"
+  log = "unused | {in_saga("Ash", "Sea :$ba log", "1")}"
+  on_cart: List<Text> = [in_saga("Ash", "Two", "2"), uniform]
+  expect by_author(on_cart + [log]).has("  002C    1. Mar [Spanish]")
+  expect by_author(on_cart + [log, "unused | 100 1 $aAsh | 245 10$aSea :$ba map"])
+    == by_author(on_cart)
+
+  // The cart has it beside a book with no subtitle, so that's the work that it means.
+  with_plain = on_cart + ["100 1 $aAsh | 245 10$aSea"]
+  expect by_author(with_plain + [log]) == by_author(with_plain)
+}
+
+test "a book joins another author's series only if anyone may write that series" {
+  on_cart: List<Text> = [in_saga("Ash", "Two", "2"), "100 1 $aYew | 245 10$aOne"]
+  expect by_author(on_cart + ["unused | {in_saga("Yew", "One", "1")}"]) == by_author(on_cart)
+  expect by_author(on_cart + ["unused | {in_saga("Yew", "One", "1", "830  0")}"]) == [
+    "Ash",
+    "  001B  Two (Saga, 2)",
+    "Saga (a series by several authors)",
+    "  002C  1. One / Yew",
+    "  001B  2. Two / Ash",
+    "Yew",
+    "  002C  One (Saga, 1)",
+  ]
+}
+
+test "of an unused record's two series, only the one on the cart is taken" {
+  expect lists_for([
+    killing_floor,
+    "unused | {killing_floor} | 490 0 $aThrillers ;$v0 | {reacher_1}",
+    die_trying,
+  ]) == lists_for(["{killing_floor} | {reacher_1}", die_trying])
 }
 
 test "notes agree with a plain reading of any small cart" {

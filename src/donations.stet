@@ -1,5 +1,5 @@
 // The donated records, found by control number or by ISBN.
-import ./edition { Edition }
+import ./edition { BookKey, Edition }
 import ./filing
 import ./marc { Record }
 import ./mentions { Mention }
@@ -7,7 +7,15 @@ import ./mentions { Mention }
 // `place` is the record's file and line, for messages.
 pub data Match { place: Text, edition: Edition }
 
-pub type Donations { by_reference: Map<Text, List<Match>>, pub readonly series: List<Mention> = [] }
+// All that a book may take from a record that its copies don't use.
+pub data Summary { key: BookKey, has_uniform_title: Bool, series: List<Mention> }
+
+// `summaries` and `series` come from every record, whether or not a copy can refer to it.
+pub type Donations {
+  by_reference: Map<Text, List<Match>>,
+  pub readonly summaries: List<Summary> = [],
+  pub readonly series: List<Mention> = [],
+}
 
 pub fn Donations.new() -> Donations { Donations { by_reference: Map() } }
 
@@ -27,7 +35,9 @@ pub fn Donations.add_file(edit self, name: Str, file: [u8]) -> List<Text> {
 }
 
 fn Donations.add(edit self, record: Record, found: Match) {
-  @series.extend(found.edition.series)
+  Edition { key, has_uniform_title, series, .. } = found.edition
+  @summaries.push(Summary { key, has_uniform_title, series })
+  @series.extend(series)
 
   // Two libraries can use one control number, so it can also be given as "(LIBRARY)NUMBER".
   if record.controls.get("001") is some(written) {

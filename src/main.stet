@@ -74,7 +74,7 @@ fn run(options: Options) {
   refuse_overwrite(options.out, inputs)
   refuse_overwrite(options.staff, inputs)
 
-  all_works = works.gather(books, register)
+  all_works = works.gather(books, register, donated)
   all_series = series.arrange(all_works, donated.series)
   write_pages(options.out, catalog.print(all_works, all_series, layout, options.max_subjects))
   if options.staff is some(staff_file) {

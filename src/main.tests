@@ -137,6 +137,23 @@ test "the staff list accounts for every code that was ever printed" with scenari
   })
 }
 
+test "a record with no control number puts a book in its series, under its old code"
+    with scenarios {
+  with_tool(() => {
+    sequel = "=001  r3\n=100  1 $aSachar, Louis.\n=245  10$aSmall steps\n=490  0 $aCamp ;$v2"
+    write_file("more", sequel)
+    write_file("cart", "copy,record,status\n1,r3,in\n2,r2,in")
+    before = run_command(first_printing("cart", "more")).stdout
+    expect before.contains("002C  Holes") and before.contains("Missing: 1.")
+    saved = read_file("codes")
+
+    write_file("more", "{sequel}\n\n=100  1 $aSachar, Louis.\n=245  10$aHOLES\n=490  0 $aCamp ;$v1")
+    after = run_command(printing("cart", "more")).stdout
+    expect after.contains("Series: Camp\n  002C    1. Holes\n  001B    2. Small steps\n")
+    expect read_file("codes") == saved
+  })
+}
+
 test "a bad option or output has its own exit code" with scenarios {
   with_tool(() => {
     expect run_command(first_printing("both", each("--width 39", "--lines 9"))).exit_code == 2

@@ -8,6 +8,18 @@ import ./volumes { Volume }
 // title, as catalogers do for one that several authors write.
 pub data Mention { name: Title, key: Text, owner: Text?, volume: Volume? }
 
+// Two authors may each have a series of one name. `owner` is none for one that anyone may write.
+pub data SeriesKey { name: Text, owner: Text? }
+
+// The names of the series that anyone may write.
+pub fn shared_names(known: [Mention]) -> Set<Text> {
+  Set.of(known.filter(mention => mention.owner is none).map(mention => mention.key))
+}
+
+pub fn Mention.series_key(self, shared: Set<Text>) -> SeriesKey {
+  SeriesKey { name: @key, owner: if shared.has(@key) { none } else { @owner } }
+}
+
 // `author` is the key of the book's author.
 pub fn in_record(record: Record, author: Str) -> List<Mention> {
   var found = record.fields_with(["440", "800", "810", "811", "830"]).map(standard_mention)

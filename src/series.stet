@@ -1,6 +1,6 @@
 // Puts each series in reading order, and works out which of its volumes can't be had.
 import ./filing { Title }
-import ./mentions { Mention }
+import ./mentions { Mention, SeriesKey }
 import ./volumes { Span, Volume }
 import ./works { Work }
 
@@ -9,19 +9,16 @@ pub data Member { volume: Volume?, work: Work }
 // `members` can be requested now. The other volumes are checked out or missing.
 pub data Series { name: Title, members: List<Member>, checked_out: List<Span>, missing: List<Span> }
 
-// Two authors may each have a series of one name. `owner` is none for one that anyone may write.
-data SeriesKey { name: Text, owner: Text? }
-
 // `known` comes from all the records, on the cart or not, which may show that a series goes on.
 // A series with no numbers has no known order, and is left out.
 pub fn arrange(all_works: [Work], known: [Mention]) -> List<Series> {
-  shared_names = Set.of(known.filter(mention => mention.owner is none).map(mention => mention.key))
-  by_series = known.group_by(mention => series_key(mention, shared_names))
+  shared_names = mentions.shared_names(known)
+  by_series = known.group_by(mention => mention.series_key(shared_names))
 
   var members = Map<SeriesKey, List<Member>>()
   for work in all_works {
-    // If a work's editions number it differently, the first mention has the lowest number.
-    for key, mentioned in work.series.group_by(mention => series_key(mention, shared_names)) {
+    // If a work's records number it differently, the first mention has the lowest number.
+    for key, mentioned in work.series.group_by(mention => mention.series_key(shared_names)) {
       members.get_or_insert(key, []).push(Member { volume: mentioned[0].volume, work })
     }
   }
@@ -32,13 +29,6 @@ pub fn arrange(all_works: [Work], known: [Mention]) -> List<Series> {
     arranged = series_of(mentioned[0].name, owned, highest)
     if arranged.members.is_empty() { none } else { arranged }
   })
-}
-
-fn series_key(mention: Mention, shared_names: Set<Text>) -> SeriesKey {
-  SeriesKey {
-    name: mention.key,
-    owner: if shared_names.has(mention.key) { none } else { mention.owner },
-  }
 }
 
 spec fn is_volume(member: Member, number: Int) -> Bool {

@@ -1,10 +1,11 @@
 // Gathers a work's translations and large-print editions, so that they're listed side by side.
 import ./cart { BookCopy, Books }
 import ./codes { Register }
+import ./donations { Donations }
 import ./edition { BookKey, Edition }
 import ./filing
 import ./language
-import ./mentions { Mention }
+import ./mentions { Mention, SeriesKey }
 import ./volumes
 
 // A book that can be requested now, and how many copies of it are available.
@@ -12,43 +13,97 @@ pub data Offer { code: Text, edition: Edition, count: Size }
 
 // `offers` is empty if every copy is out. Otherwise the work is filed by its first offer.
 // The rest is pooled from all its editions, since one record often says what another leaves out.
+// `series` also draws on the records that no copy uses.
 pub data Work { offers: List<Offer>, series: List<Mention>, subjects: List<Text> }
 
 pub fn Work.shown(self) -> read Edition { @offers[0].edition }
 
 data WorkKey { author: Text, title: Text, subtitle: Text, volume: Text }
 
-pub fn gather(books: Books, register: Register) -> List<Work> {
-  var subtitles = Map<WorkKey, Set<Text>>()
-  for key, _ in books {
-    if key.subtitle.is_empty() { continue }
-    subtitles.get_or_insert(WorkKey { ..work_key(key), subtitle: "" }, Set()).add(key.subtitle)
-  }
+// The subtitles that each title has been seen with.
+type Subtitles = Map<WorkKey, Set<Text>>
 
-  // A uniform title leaves off the subtitle, so it's taken for the one work that it could mean.
-  by_work = books.entry_list().group_by(book => {
-    key = work_key(book.key)
-    is_uniform = book.value.all(each => each.edition.has_uniform_title)
-    if is_uniform and subtitles.get(key) is some(known) and known.size == 1 {
-      WorkKey { ..key, subtitle: known.keys()[0] }
-    } else {
-      key
-    }
-  })
+pub fn gather(books: Books, register: Register, donated: Donations) -> List<Work> {
+  var subtitles = Subtitles()
+  for key, _ in books { add_subtitle(edit subtitles, key) }
+  by_work =
+    books.entry_list().group_by(book => work_of(book.key, is_uniform(book.value), subtitles))
 
-  by_work.map((_, group) => {
+  var all_subtitles = copy subtitles
+  for each in donated.summaries { add_subtitle(edit all_subtitles, each.key) }
+  donated_series = series_by_work(books, subtitles, donated)
+
+  by_work.map((key, group) => {
     offers = group.filter_map(book => offer_of(book.value, register.code_of(book.key)))
     editions = group.flat_map(book => book.value.map(each => each.edition))
-    series = editions.flat_map(each => each.series)
+    var series = editions.flat_map(each => each.series) + (donated_series.get(key) else [])
+
+    // If the cart has a work only by its uniform title, a record may have it with its subtitle.
+    meant = work_of(group[0].key, group.all(book => is_uniform(book.value)), all_subtitles)
+    if meant != key { series += donated_series.get(meant) else [] }
+
+    // The sort is stable, so a copy's own record decides how the series' name is spelled.
+    series.sort_by(mention => volumes.reading_order(mention.volume))
+    series.dedup()
+
     subjects = editions.flat_map(each => each.subjects)
     Work {
       offers: offers.sorted_by(offer => offer_order(offer)),
-      series: series.sorted_by(mention => volumes.reading_order(mention.volume)),
+      series,
       subjects: subjects
         .group_by(subject => filing.key(subject))
         .map((_, spellings) => spellings[0]),
     }
   })
+}
+
+// What the records say of each work's series, leaving out any series that no copy's record names.
+fn series_by_work(
+  books: Books,
+  subtitles: Subtitles,
+  donated: Donations,
+) -> Map<WorkKey, List<Mention>> {
+  shared_names = mentions.shared_names(donated.series)
+  var on_cart = Set<SeriesKey>()
+  for _, book in books {
+    for each in book {
+      on_cart.extend(each.edition.series.map(mention => mention.series_key(shared_names)))
+    }
+  }
+
+  var found = Map<WorkKey, List<Mention>>()
+  for each in donated.summaries {
+    series = each.series.filter(mention => on_cart.has(mention.series_key(shared_names)))
+    if series.is_empty() { continue }
+
+    // A record of a book that's on the cart goes wherever that book does.
+    uniform = if books.get(each.key) is some(book) {
+      is_uniform(book)
+    } else {
+      each.has_uniform_title
+    }
+
+    found.get_or_insert(work_of(each.key, uniform, subtitles), []).append(series)
+  }
+
+  found
+}
+
+fn add_subtitle(edit subtitles: Subtitles, key: BookKey) {
+  if key.subtitle.is_empty() { return }
+  subtitles.get_or_insert(WorkKey { ..work_key(key), subtitle: "" }, Set()).add(key.subtitle)
+}
+
+fn is_uniform(book: [BookCopy]) -> Bool { book.all(each => each.edition.has_uniform_title) }
+
+// A uniform title leaves off the subtitle, so it's taken for the one work that it could mean.
+fn work_of(book: BookKey, has_uniform_title: Bool, subtitles: Subtitles) -> WorkKey {
+  key = work_key(book)
+  if has_uniform_title and subtitles.get(key) is some(known) and known.size == 1 {
+    WorkKey { ..key, subtitle: known.keys()[0] }
+  } else {
+    key
+  }
 }
 
 fn work_key(key: BookKey) -> WorkKey {
