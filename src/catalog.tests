@@ -262,6 +262,68 @@ test "of an unused record's two series, only the one on the cart is taken" {
   ]) == lists_for(["{killing_floor} | {reacher_1}", die_trying])
 }
 
+fn numbered(author: Str, title: Str, series: Str, volume: Str) -> Text {
+  "100 1 $a{author} | 245 10$a{title} | 490 0 $a{series} ;$v{volume}"
+}
+
+test "stock numbers put books in order, and get no note" {
+  lists = lists_for([
+    numbered("Jordan, Penny", "Bought", "Harlequin presents", "2345"),
+    numbered("Jordan, Penny", "Promised", "Harlequin presents", "1980"),
+    "out | {numbered("Jordan, Penny", "Stolen", "Harlequin presents", "2001")}",
+  ])
+
+  expect lists[0][2..] == [
+    "Jordan, Penny",
+    "        Series: Harlequin presents",
+    "  002C    1980. Promised",
+    "  001B    2345. Bought",
+  ]
+
+  expect lists[1] == [
+    "Other books",
+    "  002C  Harlequin presents, 1980: Promised / Jordan, Penny",
+    "  001B  Harlequin presents, 2345: Bought / Jordan, Penny",
+  ]
+}
+
+test "a year tells two annuals apart, and gets no note" {
+  expect by_author([
+    numbered("Ash, Ann", "Best stories", "Best stories", "2005"),
+    numbered("Ash, Ann", "Best stories", "Best stories", "2003"),
+  ])
+    == [
+      "Ash, Ann",
+      "        Series: Best stories",
+      "  002C    2003. Best stories",
+      "  001B    2005. Best stories",
+    ]
+}
+
+test "the notes count 499, and not 500" {
+  expect by_author([
+    numbered("Ash, Ann", "Dust", "Trail", "2"),
+    "unused | {numbered("Ash, Ann", "Rain", "Trail", "499")}",
+    numbered("Birch, Bo", "Salt", "Harbor", "2"),
+    "unused | {numbered("Birch, Bo", "Tide", "Harbor", "500")}",
+  ])
+    == [
+      "Ash, Ann",
+      "        Series: Trail",
+      "          Missing: 1, 3-499.",
+      "  001B    2. Dust",
+      "Birch, Bo",
+      "        Series: Harbor",
+      "          Missing: 1.",
+      "  002C    2. Salt",
+    ]
+}
+
+test "of an omnibus that runs past 499, the notes count the part below 500" {
+  expect by_author([in_saga("Ash", "One", "1"), "out | {in_saga("Ash", "Many", "498-502")}"])[2]
+    == "          Missing: 2-497. Checked out: 498-499."
+}
+
 test "notes agree with a plain reading of any small cart" {
   statuses = ["", "out | ", "gone | "]
   chosen = [each(0..3), each(0..3), each(0..3), each(0..3)]
