@@ -382,7 +382,16 @@ table Source | prefix: Str    | has_record: Bool | is_owned: Bool | is_available
   typed_out  | "typed | out," | false            | true           | false
 }
 
-type Number = Int where 1 <= it <= 5
+table Number         | value: Int {
+  one                | 1
+  two                | 2
+  three              | 3
+  five               | 5
+  last_volume        | 499
+  first_stock_number | 500
+  year               | 2004
+}
+
 type Statement = no_series | unnumbered | numbered(Number)
 data Item { story: Story, source: Source, form: Form, statement: Statement }
 type Items = List<Item> where it.size <= 12
@@ -394,14 +403,14 @@ fn Item.written(self) -> Text {
   match @statement {
     :no_series => record + subject
     :unnumbered => "{record} | 490 0 $a{@story.series}{subject}"
-    :numbered(number) => "{record} | 490 0 $a{@story.series} ;$v{number}{subject}"
+    :numbered(number) => "{record} | 490 0 $a{@story.series} ;$v{number.value}{subject}"
   }
 }
 
 fn Item.names_series(self) -> Bool { @source.has_record and @statement != :no_series }
 
 fn Item.number(self) -> Int? {
-  if @source.has_record and @statement is :numbered(number) { number } else { none }
+  if @source.has_record and @statement is :numbered(number) { number.value } else { none }
 }
 
 // A slow model of the rules for series, which shares nothing with the program.
@@ -431,7 +440,8 @@ fn Model.number(self, story: Story) -> Int? {
 fn Model.note(self, story: Story) -> Text {
   in_series = @of_series(story)
   var missing = List<Int>(), out = List<Int>()
-  for number in 1..=(in_series.filter_map(item => item.number()).max() else 0) {
+  counted = in_series.filter_map(item => item.number()).filter(number => number < 500)
+  for number in 1..=(counted.max() else 0) {
     owned = in_series.filter(item => @number(item.story) == number)
     if owned.is_empty() {
       missing.push(number)

@@ -7,7 +7,15 @@ import ./works { Work }
 pub data Member { volume: Volume?, work: Work }
 
 // `members` can be requested now. The other volumes are checked out or missing.
-pub data Series { name: Title, members: List<Member>, checked_out: List<Span>, missing: List<Span> }
+pub type Series {
+  pub readonly name: Title,
+  pub readonly members: List<Member>,
+  checked_out: List<Span>,
+  missing: List<Span>,
+}
+  // No note speaks of a number that may be a year or a stock number.
+  claim every span in @missing { span.last < 500 }
+  claim every span in @checked_out { span.last < 500 }
 
 // `known` comes from all the records, on the cart or not, which may show that a series goes on.
 // A series with no numbers has no known order, and is left out.
@@ -25,8 +33,9 @@ pub fn arrange(all_works: [Work], known: [Mention]) -> List<Series> {
 
   members.filter_map((key, owned) => {
     mentioned = by_series.get(key) else panic("a work's series come from the records")
-    highest = try mentioned.filter_map(mention => mention.volume?.span.last).max()
-    arranged = series_of(mentioned[0].name, owned, highest)
+    numbered = mentioned.filter_map(mention => mention.volume?.span)
+    if numbered.is_empty() { return none }
+    arranged = series_of(mentioned[0].name, owned, numbered)
     if arranged.members.is_empty() { none } else { arranged }
   })
 }
@@ -37,10 +46,17 @@ spec fn is_volume(member: Member, number: Int) -> Bool {
     and volume.span.first <= number <= volume.span.last
 }
 
-fn series_of(name: Title, owned: [Member], highest: u32) -> Series {
-  // A volume is called missing exactly if the cart lacks it.
-  claim every number in 1..=Int(highest) {
-    volumes.covers(result.missing, number) == not any member in owned { is_volume(member, number) }
+// The records give this number, or a higher one that's still under 500.
+spec fn is_reached(numbered: [Span], number: Int) -> Bool {
+  number >= 1 and any given in number..500 { volumes.covers(numbered, given) }
+}
+
+// `numbered` has the numbers that all the donated records give for this series.
+fn series_of(name: Title, owned: [Member], numbered: [Span]) -> Series {
+  // A volume is called missing exactly if the series reaches it and the cart lacks it.
+  claim every number: Int {
+    volumes.covers(result.missing, number)
+      == (is_reached(numbered, number) and not any member in owned { is_volume(member, number) })
   }
 
   // Nobody is told to wait for a volume that they could have now, or that will never come back.
@@ -61,6 +77,7 @@ fn series_of(name: Title, owned: [Member], highest: u32) -> Series {
 
   available = owned.filter(member => not member.work.offers.is_empty())
   by_title = available.sorted_by(member => member.work.shown().title.order())
+  highest = numbered.map(span => span.last).max() else 0
   missing = volumes.gaps(whole_volumes(owned), highest)
   Series {
     name,
