@@ -11,7 +11,8 @@
    another print size or language, or with another book.
 4. A title is filed without the leading characters that its record says to skip.
 5. A series is in reading order. A volume is never called missing when the cart owns it and a
-   donated record says which volume it is, and one that the cart lacks is called missing.
+   donated record says which volume it is, and one that the cart lacks is called missing, as far as
+   the notes run. They never speak of a number of 500 or more.
 6. No line is lost at the edge or the foot of a page.
 
 ## Other rules
@@ -50,8 +51,8 @@
 - Series of one name by different authors are different series, unless a record enters that name as
   a title (440 or 830) or gives the books one series author (800). A series with books by several
   authors has its own heading in the author list.
-- Missing volumes run from 1 to the highest number in any donated record. A volume counts as there
-  in any language or print size. An omnibus counts for all its numbers, and 2.5 doesn't count for 2.
+- A volume counts as there in any language or print size. An omnibus counts for all its numbers, so
+  one numbered 498-502 takes the notes up to 499. A story numbered 2.5 doesn't count for 2.
 - A record is of the same work as a book if a copy of it would be listed beside that book. A work
   that the cart has only by a uniform title takes nothing from records with a subtitle, if the
   records give that title more than one subtitle.

@@ -59,6 +59,11 @@ and only joins a series that's named by the record of some copy on the cart, ava
 If no donated record puts a book in its series, the program can't know that it belongs there, and
 its number may be called missing.
 
+A record doesn't say whether its number is a volume, a year or a publisher's stock number. So the
+"Missing" and "Checked out" notes speak only of numbers under 500, and run from 1 up to the highest
+such number that a donated record gives for that series. Books numbered 500 or more are still listed
+in their series, with their numbers and in order.
+
 ## What's proved, and what's tested
 Proved:
 - If the inventory's rows are accepted, each copy that isn't gone is in exactly one book, with the
@@ -69,9 +74,11 @@ Proved:
   the test for a corrected copy passes.
 - A book is offered exactly if it has an available copy, and only those copies are counted.
 - No list is written until the codes file has been saved.
-- Given the volumes found for a series, they're put in order of their whole numbers, a number up to
-  the highest is called missing exactly if the cart lacks it, and one that's called checked out is
-  owned and not available.
+- No series has a number of 500 or more among its missing or checked-out volumes.
+- Given the books and the numbers that were found for a series, the books are put in order of their
+  whole numbers. A number is called missing exactly if none of those books has it, and it's from 1 to
+  the highest number under 500. In that range, a volume that's owned and not available is called
+  checked out, and no other volume ever is.
 - Dividing lines into pages keeps them all in order, and gives no page more than it has room for.
 
 Only tested:

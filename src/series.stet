@@ -68,6 +68,15 @@ fn series_of(name: Title, owned: [Member], numbered: [Span]) -> Series {
     }
   }
 
+  // A volume that the series reaches is available, or else is in one of the notes.
+  claim every number: Int {
+    if is_reached(numbered, number) {
+      volumes.covers(result.missing, number)
+        or volumes.covers(result.checked_out, number)
+        or any member in owned { is_volume(member, number) and member.work.offers.size > 0 }
+    }
+  }
+
   // No volume is listed after one with a higher number.
   claim every at in 1..result.members.size {
     if result.members[at].volume is some(later) {
@@ -77,7 +86,8 @@ fn series_of(name: Title, owned: [Member], numbered: [Span]) -> Series {
 
   available = owned.filter(member => not member.work.offers.is_empty())
   by_title = available.sorted_by(member => member.work.shown().title.order())
-  highest = numbered.map(span => span.last).max() else 0
+  highest = highest_volume(numbered)
+  prove every number: Int { is_reached(numbered, number) == (1 <= number <= highest) }
   missing = volumes.gaps(whole_volumes(owned), highest)
   Series {
     name,
@@ -85,6 +95,20 @@ fn series_of(name: Title, owned: [Member], numbered: [Span]) -> Series {
     checked_out: volumes.gaps(whole_volumes(available) + missing, highest),
     missing,
   }
+}
+
+// A higher number may be a year or a publisher's stock number.
+const max_volume = 499
+
+// Returns the number that the notes run up to, which is 0 if there's nothing for them to count.
+fn highest_volume(numbered: [Span]) -> u32 {
+  claim result < 500 and (result == 0 or volumes.covers(numbered, result))
+  claim every given in 1..500 {
+    if volumes.covers(numbered, given) { given <= result }
+  }
+
+  counted = numbered.filter(span => span.first <= max_volume)
+  counted.map(span => min(span.last, max_volume)).max() else 0
 }
 
 fn whole_volumes(members: [Member]) -> List<Span> {
