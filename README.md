@@ -76,9 +76,9 @@ Proved:
 - No list is written until the codes file has been saved.
 - No series has a number of 500 or more among its missing or checked-out volumes.
 - Given the books and the numbers that were found for a series, the books are put in order of their
-  whole numbers. A number is called missing exactly if none of those books has it, and it's from 1 to
-  the highest number under 500. In that range, a volume that's owned and not available is called
-  checked out, and no other volume ever is.
+  whole numbers. A number is called missing exactly if none of those books has it and it's between
+  1 and the highest number under 500. One that's called checked out is owned and not available, and
+  every such volume in that range is called checked out.
 - Dividing lines into pages keeps them all in order, and gives no page more than it has room for.
 
 Only tested:

@@ -6,7 +6,7 @@ import ./works { Work }
 
 pub data Member { volume: Volume?, work: Work }
 
-// `members` can be requested now. The other volumes are checked out or missing.
+// `members` can be requested now. The other volumes under 500 are checked out or missing.
 pub type Series {
   pub readonly name: Title,
   pub readonly members: List<Member>,
@@ -122,7 +122,7 @@ fn whole_volumes(members: [Member]) -> List<Span> {
   })
 }
 
-// Returns an empty text if every volume is available.
+// Returns an empty text if no volume is missing or checked out.
 pub fn Series.note(self) -> Text {
   var sentences = List<Text>()
   if not @missing.is_empty() { sentences.push("Missing: {listed(@missing)}.") }

@@ -42,7 +42,7 @@ pub fn gather(books: Books, register: Register, donated: Donations) -> List<Work
     meant = work_of(group[0].key, group.all(book => is_uniform(book.value)), all_subtitles)
     if meant != key { series += donated_series.get(meant) else [] }
 
-    // The sort is stable, so a copy's own record decides how the series' name is spelled.
+    // Where the numbers agree, a copy's own record stays first, and so spells the series' name.
     series.sort_by(mention => volumes.reading_order(mention.volume))
     series.dedup()
 
