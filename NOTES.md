@@ -53,8 +53,9 @@
   authors has its own heading in the author list.
 - A volume counts as there in any language or print size. An omnibus counts for all its numbers, so
   one numbered 498-502 takes the notes up to 499. A story numbered 2.5 doesn't count for 2.
-- A record is of the same work as a book if a copy of it would be listed beside that book. A work
-  that the cart has only by a uniform title takes nothing from records with a subtitle, if the
-  records give that title more than one subtitle.
+- A record is of the same work as a book if a copy of it would be listed beside that book. But a
+  book known by a uniform title takes nothing from a record that adds a subtitle, if the cart has it
+  beside a book with no subtitle, or if the cart has no subtitle for it and the records give
+  several.
 - If a work's records number it differently, the lowest number is used. A book with no number comes
   last, and a series with no numbers at all, or a publisher's "classics", isn't shown as a series.
