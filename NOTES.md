@@ -1,6 +1,13 @@
 # Notes
 
 ## Open questions
+- **When a correction looks just like a lost copy's number on another book, which is it?** Taken as
+  another book, since a reader mustn't be handed the wrong one. So a copy gets a new code if its
+  language or print size is corrected, or if a typed author is respelled, and the staff list says
+  that its old code is no longer on the cart. Rule 2 would have it keep the code.
+- **Should a code follow a typed description that only grows?** Taken as yes. But if a typed "Dune"
+  by "Herbert" is lost, and its number goes to a record of "Dune: House Atreides" by "Herbert,
+  Brian", that book takes its code. Only never reusing a copy's number would rule that out.
 - **If records give one book two numbers, may the higher one be called missing?** Taken as yes. The
   book is the volume with the lowest number, and doesn't also fill the other one's place.
 
@@ -32,9 +39,13 @@
 **Codes**
 - A code is a number and a check letter, so one wrong digit or two swapped ones is no book's code.
 - A book whose copies are all out has a code, but isn't in the readers' lists.
-- A code follows a corrected description if no copy has the old one any more, and a copy has the
-  same number as before and either the same record with the same title or author, or another record
-  with the same title, language and print size. A typed book has to keep its title.
+- A code follows a corrected description only if no copy has the old one any more, and a copy has
+  the same number, language and print size as before.
+- If that copy's row names the same record, the book has to keep its title or its author. A cell
+  that never found a record, such as "n/a", doesn't count, and a typed book has to keep its title.
+- Otherwise it has to keep its title, volume, translators and author. The author's name may be
+  filled out, as from "Poe" or "Edgar Poe" to "Poe, Edgar Allan", but not from a blank. A typed book
+  that's given a record may also gain a subtitle, a translator or a uniform title.
 - If a correction shows a book to be one that has a code already, it goes under that code, and the
   staff list points from the old code to that one.
 

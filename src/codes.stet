@@ -13,7 +13,9 @@ pub fn code_at(position: Size) -> Text {
   "{number.zero_pad(3)}{Char(check_letters[number % 23])}"
 }
 
-pub data CopyId { id: Text, record: Text }
+// `record` is what the inventory gave, which may have named no record that could be used. Older
+// codes files don't have `is_typed`.
+pub data CopyId { id: Text, record: Text, is_typed: Bool? = none }
 
 // `title`, `author` and `copies` are from the last printing at which the cart had this book.
 pub data Entry { code: Text, title: Text, author: Text, key: BookKey, copies: List<CopyId> }
@@ -66,21 +68,40 @@ pub fn Register.code_of(self, key: BookKey) -> Text {
 pub fn is_same_copy(entry: Entry, known: CopyId, now: BookCopy) -> Bool {
   was = entry.key
   key = now.edition.key
-  has_same_title = (was.title == key.title and was.subtitle == key.subtitle)
-    or filing.key(entry.title) == filing.key(now.edition.title.text)
-
   if known.id != now.id { return false }
 
-  // Its record, or what was typed in place of one, has been corrected.
-  if known.record == now.record {
-    return has_same_title or (was.author == key.author and not now.record.is_empty())
+  // Even if it's the same copy, a reader with the old list would get what they didn't ask for.
+  if was.languages != key.languages or was.is_large_print != key.is_large_print { return false }
+
+  has_same_title = was.title == key.title and was.subtitle == key.subtitle
+  is_shown_alike = filing.key(entry.title) == filing.key(now.edition.title.text)
+
+  // Its record has been corrected, or found, or lost. A cell such as "n/a" never named one.
+  if known.record == now.record and (not now.edition.is_typed or known.is_typed == false) {
+    return has_same_title
+      or is_shown_alike
+      or (was.author == key.author and not now.edition.is_typed)
   }
 
-  // It has been given a record, or another one, which may add a subtitle or a translator.
-  (has_same_title or (was.title == key.title and was.subtitle.is_empty()))
-    and (was.volume, was.languages, was.is_large_print)
-      == (key.volume, key.languages, key.is_large_print)
-    and (was.translators.is_empty() or was.translators == key.translators)
+  // Otherwise there's only the description to go by, which may say more but nothing different.
+  if not is_same_author(was.author, key.author) or was.volume != key.volume { return false }
+  if has_same_title and was.translators == key.translators { return true }
+
+  // A record may add a subtitle, a translator or a uniform title to what was typed.
+  (known.is_typed else known.record.is_empty())
+    and not now.edition.is_typed
+    and was.translators.is_empty()
+    and (has_same_title or is_shown_alike or (was.title == key.title and was.subtitle.is_empty()))
+}
+
+// Compares two authors' keys. "Poe" or "Edgar Poe" may become "Poe, Edgar Allan", but "Thomas"
+// can't become "Hardy, Thomas".
+fn is_same_author(was: Str, now: Str) -> Bool {
+  if was == now { return true }
+  old_names = was.words().list()
+  new_names = now.words().list()
+  surname = new_names.first() else return false
+  old_names.has(surname) and old_names.all(name => new_names.has(name))
 }
 
 fn is_correction(entry: Entry, book: [BookCopy]) -> Bool {
@@ -151,6 +172,10 @@ fn entry_for(position: Size, key: BookKey, book: [BookCopy]) -> Entry {
     title: shown.title.text,
     author: shown.author,
     key,
-    copies: book.map(each => CopyId { id: each.id, record: each.record }),
+    copies: book.map(each => CopyId {
+      id: each.id,
+      record: each.record,
+      is_typed: each.edition.is_typed,
+    }),
   }
 }

@@ -1,4 +1,6 @@
+import ./donations { Donations }
 import ./edition { Edition }
+import ./inventory
 
 // Each line is "copy|record|author|title", with "|large" for large print. Returns each line's code,
 // having saved the register and read it back, as happens between printings.
@@ -7,6 +9,7 @@ fn Register.print(edit self, lines: [Str]) -> List<Text> {
     cells = line.split('|').list()
     var described = Edition.typed(cells[2], cells[3])
     described.key.is_large_print = cells.size > 4
+    described.is_typed = cells[1].is_empty()
     BookCopy { id: cells[0], record: cells[1], is_available: true, edition: described }
   })
 
@@ -32,7 +35,7 @@ test "a code is kept while its book is away, and isn't given to another" {
 test "a code follows a correction" {
   var register = printed_once()
   expect register.print(["1|r1|Herbert|Dune"]) == ["001B"]
-  expect register.print(["1|r1|Herbert, Frank|Dune|large"]) == ["001B"]
+  expect register.print(["1|r1|Herbert, Frank|Dune"]) == ["001B"]
   expect register.print(["4||Poe, Edgar|Tales"]) == ["003D"]
 }
 
@@ -50,6 +53,121 @@ test "a code doesn't follow a copy's number to another book" {
     "2|r9|Austen|Emma|large",
   )
   expect register.print([reused]) == ["004E"]
+}
+
+const records = `
+  =001  meyer
+  =100  1 $aMeyer, Stephenie.
+  =245  10$aTwilight
+
+  =001  wiesel
+  =100  1 $aWiesel, Elie.
+  =245  10$aTwilight
+
+  =001  kindred
+  =100  1 $aButler, Octavia.
+  =245  10$aKindred :$ba novel
+
+  =001  comic
+  =100  1 $aButler, Octavia.
+  =245  10$aKindred :$ba graphic novel
+
+  =001  james
+  =130  0 $aBible.$sKing James
+  =245  10$aHoly Bible
+
+  =001  douai
+  =130  0 $aBible.$sDouai
+  =245  10$aHoly Bible
+
+  =001  odyssey
+  =100  0 $aHomer.
+  =245  14$aThe odyssey
+
+  =001  fagles
+  =100  0 $aHomer.
+  =245  14$aThe odyssey
+  =700  1 $aFagles, Robert,$etranslator.
+  `
+
+// Prints a cart that has just copy 7, whose row is "record,title,author,language,large print", and
+// then another. Says whether the second printing gave that copy the same code.
+fn keeps_code(first: Str, second: Str) -> Bool {
+  var donated = Donations.new(), register = Register.new()
+  expect donated.add_file("records", records).is_empty()
+  for row in [first, second] {
+    rows = inventory.read("copy,status,record,title,author,language,large print\n7,in,{row}")
+    register.assign(cart.group(cart.join(rows, donated).copies))
+    register = Register.decode(register.encode())
+  }
+
+  register.entries.size == 1
+}
+
+test "a code doesn't pass to another author's book of the same title" {
+  meyer = each("meyer", `,Twilight,"Meyer, Stephenie"`, `n/a,Twilight,"Meyer, Stephenie"`)
+  wiesel = each("wiesel", `,Twilight,"Wiesel, Elie"`, `n/a,Twilight,"Wiesel, Elie"`, ",Twilight")
+  expect not keeps_code(meyer, wiesel) and not keeps_code(wiesel, meyer)
+}
+
+test "a code doesn't pass to another language or print size" {
+  (first, second) = each(
+    (",Holy Bible,,,yes", ",Holy Bible,,Spanish,no"),
+    (",Holy Bible,,,yes", ",Holy Bible"),
+    (",Holy Bible,,Spanish", ",Holy Bible"),
+    ("meyer,,,,yes", "meyer"),
+    ("meyer,,,Spanish", "meyer"),
+  )
+
+  expect not keeps_code(first, second) and not keeps_code(second, first)
+}
+
+test "a code doesn't pass to a book that's nearly the same" {
+  (first, second) = each(
+    ("kindred", "comic"),
+    ("james", "douai"),
+    ("odyssey", "fagles"),
+    (`,Poems,"Smith, John"`, `,Poems,"Smith, Jane"`),
+    (",Poems,Thomas", `,Poems,"Hardy, Thomas"`),
+    (",Dune,Herbert", ",Dune: House Atreides,Herbert"),
+    ("n/a,Emma,Austen", "n/a,Persuasion,Austen"),
+  )
+
+  expect not keeps_code(first, second) and not keeps_code(second, first)
+}
+
+test "a code follows a description that only says more, and doesn't follow it back" {
+  (first, second) = each(
+    (",Twilight,Meyer", "meyer"),
+    (",Tales,Edgar Poe", `,Tales,"Poe, Edgar Allan"`),
+    (",Odyssey,Homer", "fagles"),
+    ("mistyped,Odyssey,Homer", "fagles"),
+    (",Holy Bible", "james"),
+  )
+
+  expect keeps_code(first, second) and not keeps_code(second, first)
+}
+
+test "a code stays when the record that a row names arrives, or goes astray" {
+  record = "001 r1\n100 1 $aSachar, Louis.\n245 10$aHoles"
+  rows = inventory.read("copy,record,status,title\n7,r1,in,Holes")
+  var register = Register.new()
+  for file in ["", record, ""] {
+    var donated = Donations.new()
+    expect donated.add_file("records", file).is_empty()
+    register.assign(cart.group(cart.join(rows, donated).copies))
+    expect register.entries.size == 1
+  }
+}
+
+test "a codes file that doesn't say which copies were typed is still read" {
+  saved = `
+    {"codes":[{"code":"001B","title":"Tales","author":"Poe","copies":[{"id":"4","record":""}],
+    "key":{"author":"poe","title":"tales","languages":["eng"]}}]}
+    `
+
+  var register = Register.decode(saved)
+  expect register.print(["4|r4|Poe, Edgar Allan|Tales: a selection"]) == ["001B"]
 }
 
 test "a copy that turns out to be large print leaves the code with the others" {

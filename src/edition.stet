@@ -22,6 +22,7 @@ pub data Edition {
   author: Text,  // Empty if the book has none.
   title: Title,
   has_uniform_title: Bool = false,
+  is_typed: Bool = false,  // True if it's from the inventory, for want of a record.
   translators: List<Text> = [],
   series: List<Mention> = [],
   subjects: List<Text> = [],
@@ -82,7 +83,7 @@ pub fn Edition.typed(author: Str, typed_title: Str) -> Edition {
     languages: [language.english],
   }
 
-  Edition { key, author, title }
+  Edition { key, author, title, is_typed: true }
 }
 
 pub fn distinct(take texts: List<Text>) -> List<Text> {
