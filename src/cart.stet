@@ -8,6 +8,12 @@ pub data BookCopy { id: Text, record: Text, is_available: Bool, edition: Edition
 // Each book will get one request code.
 pub type Books = Map<BookKey, List<BookCopy>>
 
+pub spec fn is_grouped(books: Books) -> Bool {
+  every key, book in books {
+    every each in book { each.edition.key == key }
+  }
+}
+
 pub data Cart { copies: List<BookCopy>, warnings: List<Problem> }
 
 // Fails unless every copy can be described, so that none is left out of the catalog.
@@ -81,6 +87,8 @@ pub fn group(copies: [BookCopy]) -> Books {
   claim every key, book in result {
     book.size > 0 and book == copies.filter(each => each.edition.key == key)
   }
+
+  claim is_grouped(result)
 
   // Whichever copy is handed over, it has the language and the print size that were asked for.
   claim every key, book in result {

@@ -1,7 +1,7 @@
 // Request codes, and the register that keeps them the same from one printing to the next.
 import json { Json }
 import ./cart { BookCopy, Books }
-import ./edition { BookKey }
+import ./edition { BookKey, Edition }
 import ./filing
 
 // There are 23 of these, a prime, so one wrong digit or two swapped ones changes the letter. I, O
@@ -63,9 +63,53 @@ pub fn Register.code_of(self, key: BookKey) -> Text {
   code_at(@positions.get(key) else panic("every book is given a code before it's listed"))
 }
 
+// These say what it takes for a reader to get the book that an old list showed. They're for the
+// claims alone, and share nothing with `is_same_copy`.
+spec fn is_same_form(was: BookKey, now: BookKey) -> Bool {
+  was.languages == now.languages and was.is_large_print == now.is_large_print
+}
+
+spec fn keeps_author(was: BookKey, now: BookKey) -> Bool {
+  old_names = was.author.word_list()
+  new_names = now.author.word_list()
+  was.author == now.author
+    or (new_names.size > 0
+      and old_names.has(new_names[0])
+      and every name in old_names { new_names.has(name) })
+}
+
+spec fn keeps_title(was: Entry, now: Edition) -> Bool {
+  (was.key.title == now.key.title
+      and (was.key.subtitle == "" or was.key.subtitle == now.key.subtitle))
+    or filing.key(was.title) == filing.key(now.title.text)
+}
+
+pub spec fn is_same_book(was: Entry, known: CopyId, now: BookCopy) -> Bool {
+  key = now.edition.key
+  is_same_form(was.key, key)
+    and if known.record == now.record and (known.is_typed == false or not now.edition.is_typed) {
+      keeps_title(was, now.edition) or (was.key.author == key.author and not now.edition.is_typed)
+    } else {
+      keeps_author(was.key, key)
+        and keeps_title(was, now.edition)
+        and was.key.volume == key.volume
+        and (was.key.translators.size == 0 or was.key.translators == key.translators)
+        and (known.is_typed != false or key == BookKey { ..was.key, author: key.author })
+    }
+}
+
 // Says whether `now` is one of an entry's copies, described better. Its number isn't enough to go
 // by, since a lost copy's number may be given to another book.
 pub fn is_same_copy(entry: Entry, known: CopyId, now: BookCopy) -> Bool {
+  claim if result { known.id == now.id and is_same_book(entry, known, now) }
+
+  // A copy whose record only has its title corrected is still recognized.
+  claim if known.id == now.id and known.record == now.record and not now.edition.is_typed {
+    if is_same_form(entry.key, now.edition.key) and entry.key.author == now.edition.key.author {
+      result
+    }
+  }
+
   was = entry.key
   key = now.edition.key
   if known.id != now.id { return false }
@@ -110,12 +154,28 @@ fn is_correction(entry: Entry, book: [BookCopy]) -> Bool {
 
 spec fn may_become(was: Entry, key: BookKey, books: Books) -> Bool {
   key == was.key
-    or (not books.has(was.key) and books.get(key) is some(book) and is_correction(was, book))
+    or (not books.has(was.key) and books.get(key) is some(book) and any each in book {
+      any known in was.copies { known.id == each.id and is_same_book(was, known, each) }
+    })
+}
+
+spec fn describes(entry: Entry, book: [BookCopy]) -> Bool {
+  (any each in book { each.edition.title.text == entry.title })
+    and entry.copies.size == book.size
+    and every at, each in book {
+      entry.copies[at]
+        == CopyId { id: each.id, record: each.record, is_typed: each.edition.is_typed }
+    }
 }
 
 // Gives a code to each book that has none.
 pub fn Register.assign(edit self, books: Books) {
-  claim every key, _ in books { @positions.has(key) }
+  proved require cart.is_grouped(books)
+
+  // Each book has an entry, which holds what the next printing will go by.
+  claim every key, book in books {
+    @positions.get(key) is some(at) and describes(@entries[at], book)
+  }
 
   // A book on the cart keeps the code that it had, however long it was away.
   claim every key, at in old @positions {
@@ -125,6 +185,9 @@ pub fn Register.assign(edit self, books: Books) {
   // An old code is still for the same book, or else for a correction of one that's left the cart.
   claim @entries.size >= (old @entries).size
   claim every at, was in old @entries { may_become(was, @entries[at].key, books) }
+
+  // Whatever the inventory says, no code ever comes to mean another language or print size.
+  claim every at, was in old @entries { is_same_form(was.key, @entries[at].key) }
 
   var vacant = Map<Text, List<Size>>()
   for at, entry in @entries {
@@ -137,6 +200,10 @@ pub fn Register.assign(edit self, books: Books) {
     invariant every at, was in before {
       may_become(was, @entries[at].key, books)
         and (books.has(@entries[at].key) or @entries[at] == was)
+    }
+
+    invariant every done, its_copies in books {
+      _rest.has(done) or (@positions.get(done) is some(at) and describes(@entries[at], its_copies))
     }
 
     if @positions.has(key) {
@@ -166,6 +233,8 @@ fn Register.describe(edit self, at: Size, key: BookKey, book: [BookCopy]) {
 }
 
 fn entry_for(position: Size, key: BookKey, book: [BookCopy]) -> Entry {
+  claim result.key == key and describes(result, book)
+
   shown = book[0].edition
   Entry {
     code: code_at(position),

@@ -130,6 +130,7 @@ fn say_problems(file: cli.File, problems: [Problem]) {
 
 // Other runs wait their turn, so two of them can't give one code to different books.
 fn save_codes(options: Options, books: Books) -> Register {
+  proved require cart.is_grouped(books)
   claim if succeeds { io.update returned _ }
 
   name = options.codes.text()

@@ -137,6 +137,24 @@ test "the staff list accounts for every code that was ever printed" with scenari
   })
 }
 
+test "the staff list doesn't point from a lost book's code to one that took its number"
+    with scenarios {
+  with_tool(() => {
+    header = "copy,record,status,title,author"
+    write_file("cart", "{header}\n7,,in,Twilight,Meyer")
+    expect run_command(first_printing("cart")).exit_code == 0
+
+    write_file("cart", "{header}\n7,,lost,Twilight,Meyer\n7,,in,Twilight,Wiesel")
+    expect run_command(printing("cart", "--staff staff")).stdout.contains("002C  Twilight")
+    expect (read_file("staff") else "").lines()[3..] == [
+      "  001B  Twilight / Meyer",
+      "          No longer on the cart",
+      "  002C  Twilight / Wiesel",
+      "          Available: 7",
+    ]
+  })
+}
+
 test "a record with no control number puts a book in its series, under its old code"
     with scenarios {
   with_tool(() => {

@@ -50,12 +50,21 @@ fn copy_notes(book: [BookCopy], title: Str) -> List<Text> {
   notes
 }
 
-// A correction can show that a book is the same as one with another code.
 fn absence_note(entry: Entry, copies_by_id: Map<Text, BookCopy>, register: Register) -> Text {
-  successors = edition.distinct(entry.copies.filter_map(known => {
-    now = try copies_by_id.get(known.id)
-    if codes.is_same_copy(entry, known, now) { register.code_of(now.edition.key) } else { none }
-  }))
+  others = successors(entry, copies_by_id).map(each => register.code_of(each.edition.key))
+  if others.is_empty() { return "No longer on the cart" }
+  "See {edition.distinct(others).join(", ")}"
+}
 
-  if successors.is_empty() { "No longer on the cart" } else { "See {successors.join(", ")}" }
+// A correction can show that a book is the same as one with another code.
+fn successors(entry: Entry, copies_by_id: Map<Text, BookCopy>) -> List<BookCopy> {
+  // Staff are never sent from an old code to another book.
+  claim every now in result {
+    any known in entry.copies { known.id == now.id and codes.is_same_book(entry, known, now) }
+  }
+
+  entry.copies.filter_map(known => {
+    now = try copies_by_id.get(known.id)
+    if codes.is_same_copy(entry, known, now) { now } else { none }
+  })
 }
