@@ -8,8 +8,18 @@ import ./filing
 // and Q are left out, since they look like digits in handwriting.
 const check_letters = "ABCDEFGHJKLMNPRSTUVWXYZ"
 
-pub fn code_at(position: Size) -> Text {
+// A code is its entry's number and a check letter, and that number can be read back from it.
+spec fn is_code_for(code: [u8], position: Int) -> Bool {
   number = position + 1
+  code == zero_padded(number, 3) + [check_letters.bytes[number.floor_mod(23)]]
+    and code[..code.size - 1].parse_digits(10) == number
+}
+
+pub fn code_at(position: Size) -> Text {
+  claim is_code_for(result, position)
+
+  number = position + 1
+  proof number_reads_back(number, 3)
   "{number.zero_pad(3)}{Char(check_letters[number % 23])}"
 }
 
@@ -28,6 +38,14 @@ pub type Register { pub readonly entries: List<Entry>, pub readonly positions: M
   // No book has two codes, and no code has two books.
   claim every at, entry in @entries { @positions.get(entry.key) == at }
   claim every key, at in @positions { at < @entries.size and @entries[at].key == key }
+
+  claim every at, entry in @entries { is_code_for(entry.code, at) }
+
+// No two entries are spelled as the same code, so two books never share one on paper.
+pub proof fn codes_differ(register: Register, one: Size, other: Size) {
+  require one < other < register.entries.size
+  claim register.entries[one].code != register.entries[other].code
+}
 
 pub data Unreadable { reason: Text }
 
@@ -54,13 +72,21 @@ pub fn Register.encode(self) -> Text {
 
 fn Register.push(edit self, take entry: Entry) {
   proved require not @positions.has(entry.key)
+  proved require is_code_for(entry.code, @entries.size)
 
   @positions[entry.key] = @entries.size
   @entries.push(entry)
 }
 
+pub spec fn Register.gives(self, key: BookKey, code: Str) -> Bool {
+  @positions.get(key) is some(at) and at < @entries.size and @entries[at].code == code
+}
+
 pub fn Register.code_of(self, key: BookKey) -> Text {
-  code_at(@positions.get(key) else panic("every book is given a code before it's listed"))
+  claim @gives(key, result)
+
+  at = @positions.get(key) else panic("every book is given a code before it's listed")
+  @entries[at].code
 }
 
 // These say what it takes for a reader to get the book that an old list showed. They're for the
@@ -184,6 +210,7 @@ pub fn Register.assign(edit self, books: Books) {
 
   // An old code is still for the same book, or else for a correction of one that's left the cart.
   claim @entries.size >= (old @entries).size
+  claim every at, was in old @entries { @entries[at].code == was.code }
   claim every at, was in old @entries { may_become(was, @entries[at].key, books) }
 
   // Whatever the inventory says, no code ever comes to mean another language or print size.
@@ -233,7 +260,7 @@ fn Register.describe(edit self, at: Size, key: BookKey, book: [BookCopy]) {
 }
 
 fn entry_for(position: Size, key: BookKey, book: [BookCopy]) -> Entry {
-  claim result.key == key and describes(result, book)
+  claim result.key == key and is_code_for(result.code, position) and describes(result, book)
 
   shown = book[0].edition
   Entry {
