@@ -51,10 +51,25 @@ pub data Unreadable { reason: Text }
 
 pub fn Register.new() -> Register { Register { entries: [], positions: Map() } }
 
+// The bytes are JSON that stands for just these entries.
+pub spec fn holds(saved: [u8], entries: List<Entry>) -> Bool {
+  is_utf8(json.unmarked(saved))
+    and json.means_as_saved(json.unmarked(saved), SavedRegister { codes: entries })
+}
+
 pub fn Register.decode(saved: [u8]) -> Register {
+  claim if succeeds { holds(saved, result.entries) }
+
+  // Whichever register was saved is the one that the next printing starts from.
+  claim every was: Register {
+    if holds(saved, was.entries) { succeeds and result.entries == was.entries }
+  }
+
   file = json.decode_saved<SavedRegister>(saved) catch e { fail Unreadable { reason: "{e}" } }
   var register = Register.new()
   for at, entry in file.codes {
+    invariant register.entries == file.codes[..at]
+
     if entry.code != code_at(at) { fail Unreadable { reason: "code {code_at(at)} is missing" } }
     if register.positions.has(entry.key) {
       fail Unreadable { reason: "code {entry.code} is for the same book as an earlier one" }
@@ -67,6 +82,8 @@ pub fn Register.decode(saved: [u8]) -> Register {
 }
 
 pub fn Register.encode(self) -> Text {
+  claim holds(result, @entries)
+
   "{json.pretty(json.encode(SavedRegister { codes: @entries }))}\n"
 }
 

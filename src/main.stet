@@ -136,8 +136,7 @@ fn save_codes(options: Options, books: Books) -> Register {
   name = options.codes.text()
   var register = Register.new()
   io.update(options.codes.path(), saved => {
-    register = load_codes(saved, options.first_printing)
-    register.assign(books)
+    register = next_codes(saved, options.first_printing, books)
     register.encode().into_bytes()
   }) catch e {
     fail match e {
@@ -146,6 +145,23 @@ fn save_codes(options: Options, books: Books) -> Register {
     }
   }
 
+  register
+}
+
+fn next_codes(saved: [u8]?, is_first_printing: Bool, books: Books) -> Register {
+  proved require cart.is_grouped(books)
+
+  // With or without --first-printing, a book on the cart has the code that was saved for it.
+  claim every was: Register {
+    if saved is some(bytes) and codes.holds(bytes, was.entries) {
+      succeeds and every entry in was.entries {
+        if books.has(entry.key) { result.gives(entry.key, entry.code) }
+      }
+    }
+  }
+
+  var register = load_codes(saved, is_first_printing)
+  register.assign(books)
   register
 }
 
