@@ -55,6 +55,23 @@ test "authors are in order, and their titles are filed as their records say" {
     ]
 }
 
+test "whatever a record says to skip, both lists file its title by the next character" {
+  count = each(0..10)
+  title = "{"zzzzzzzzz"[..count]}mzzz"
+  lists = lists_for(["245 00$aNut", "245 0{count}$a{title}", "245 00$aLime"])
+  for list in lists {
+    expect list.last_items(3) == ["  003D  Lime", "  002C  {title}", "  001B  Nut"]
+  }
+}
+
+test "a series is filed without the characters that its record says to skip" {
+  field = each("440  4", "830  4")
+  lines =
+    by_author([in_saga("Ash", "Two", "1"), "100 1 $aAsh | 245 10$aOne | {field}$aThe farm ;$v1"])
+  expect lines.filter(line => line.contains("Series")).map(line => line.trim())
+    == ["Series: The farm", "Series: Saga"]
+}
+
 test "editions share a line, with translations and large print below it" {
   expect by_author([
     "100 1 $aSachar, Louis. | 240 10$aHoles.$lSpanish | 245 10$aAgujeros | 700 1 $aRey, E.$4trl",

@@ -28,8 +28,19 @@ pub data Edition {
   subjects: List<Text> = [],
 }
 
+// A title's field gives the number of characters to skip in its second indicator.
+pub spec fn count_to_skip(field: Field) -> Int {
+  if '0' <= field.indicators[1] <= '9' { field.indicators[1] - '0' } else { 0 }
+}
+
 // Returns none if the record has no title.
 pub fn Edition.of(record: Record) -> Edition? {
+  claim if result is some(described) {
+    any field in record.fields {
+      field.tag == "245" and described.title.nonfiling == count_to_skip(field)
+    }
+  }
+
   title_field = try record.field("245")
   main_title = title_in(title_field, "anp", title_field.indicators[1])
   if main_title.text.is_empty() { return none }

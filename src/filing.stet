@@ -65,12 +65,49 @@ pub data Title { text: Text, nonfiling: Size = 0 }
 // Returns the skipped part and the filed part. MARC counts an accent as a character of its own. A
 // count that would leave nothing to file is a mistake, and skips nothing.
 fn Title.split(self) -> (Text, Text) {
+  claim result.0 + result.1 == unicode.nfd(@text)
+  claim result.0.char_count()
+    == if @nonfiling < unicode.nfd(@text).char_count() { @nonfiling } else { 0 }
+
   whole = unicode.nfd(@text)
   skipped = whole.first_chars(@nonfiling)
+  proof longer_has_more_chars(whole, skipped.size, whole.size)
   if skipped.size == whole.size { ("", whole) } else { (skipped, whole[skipped.size..]) }
 }
 
-pub fn Title.order(self) -> Order { order(@split().1) }
+proof fn longer_has_more_chars(text: [u8], shorter: Int, longer: Int) {
+  require 0 <= shorter <= longer <= text.size, text.is_boundary(shorter)
+  claim if shorter < longer { text[..shorter].char_count() < text[..longer].char_count() }
+}
+
+spec fn follows_chars(whole: [u8], count: Int, rest: [u8]) -> Bool {
+  rest.size > 0 and whole.ends_with(rest) and whole[..whole.size - rest.size].char_count() == count
+}
+
+pub fn Title.order(self) -> Order {
+  spec whole = unicode.nfd(@text)
+
+  // A title is filed just as if it began after the characters to skip.
+  claim every rest: Text {
+    if follows_chars(whole, @nonfiling, rest) { result == order(rest) }
+  }
+
+  claim if whole.char_count() <= @nonfiling { result == order(whole) }
+
+  (skipped, filed) = @split()
+  prove every rest: Text {
+    if follows_chars(whole, @nonfiling, rest) { rest == filed }
+  } by {
+    start = whole.size - rest.size
+    prove whole.is_boundary(start)
+    prove whole[..skipped.size] == skipped
+    prove whole.is_boundary(skipped.size)
+    longer_has_more_chars(whole, start, whole.size)
+    longer_has_more_chars(whole, min(start, skipped.size), max(start, skipped.size))
+  }
+
+  order(filed)
+}
 
 // A count that ends inside a word is followed in filing, but mustn't make two titles the same.
 pub fn Title.key(self) -> Text {

@@ -64,6 +64,10 @@ fn mention_of(name: Title, owner: Text?, numbering: Str) -> Mention {
 }
 
 fn standard_mention(field: Field) -> Mention {
+  claim if field.tag == "440" or field.tag == "830" {
+    result.name.nonfiling == edition.count_to_skip(field)
+  }
+
   if field.tag[..] is "440" | "830" {
     return mention_of(edition.title_in(field, "anp", field.indicators[1]), none, field.joined("v"))
   }
