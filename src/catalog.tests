@@ -566,6 +566,23 @@ test "a record numbers the same books whether or not a copy uses it" {
   }
 }
 
+test "which book a record numbers doesn't depend on the inventory's order" {
+  chosen = each(0..64)
+  owned = sea_titles.filter(title => (chosen >> (sea_titles.find(title) else 0)) % 2 == 1)
+  on_cart = [in_saga("Ash", "Two", "2")] + owned.map(title => "100 1 $aAsh | {title}")
+  for title in sea_titles {
+    numbered: List<Text> = ["unused | 100 1 $aAsh | {title} | 490 0 $aSaga ;$v1"]
+    expect in_the_saga(on_cart + numbered) == in_the_saga(on_cart.reversed() + numbered)
+  }
+}
+
+// Returns the series' note and its books, without the codes, which do depend on the order.
+fn in_the_saga(records: [Text]) -> List<Text> {
+  lines = by_author(records.map(record => record[..]))
+  start = lines.find("        Series: Saga") else panic("volume 2 is on the cart")
+  lines[start + 1..].map(line => copy line[8..].trim().trim_prefix("1. ")).sorted()
+}
+
 const with_subjects = [
   "100 1 $aAsh | 245 14$aThe zoo | 650  0$aBears. | 650  0$aAnts.",
   "100 1 $aAsh | 245 14$aThe zoo | 650  0$aBEARS | 650  0$aLarge type books.",

@@ -26,8 +26,8 @@ type Subtitles = Map<WorkKey, Set<Text>>
 pub fn gather(books: Books, register: Register, donated: Donations) -> List<Work> {
   var subtitles = Subtitles()
   for key, _ in books { add_subtitle(edit subtitles, key) }
-  by_work =
-    books.entry_list().group_by(book => work_of(book.key, is_uniform(book.value), subtitles))
+  by_work = books.entry_list()
+    .group_by(book => work_of(work_key(book.key), is_uniform(book.value), subtitles))
 
   var all_subtitles = copy subtitles
   for each in donated.summaries { add_subtitle(edit all_subtitles, each.key) }
@@ -39,7 +39,7 @@ pub fn gather(books: Books, register: Register, donated: Donations) -> List<Work
     var series = editions.flat_map(each => each.series) + (donated_series.get(key) else [])
 
     // If the cart has a work only by its uniform title, a record may have it with its subtitle.
-    meant = work_of(group[0].key, group.all(book => is_uniform(book.value)), all_subtitles)
+    meant = work_of(key, group.all(book => is_uniform(book.value)), all_subtitles)
     if meant != key { series += donated_series.get(meant) else [] }
 
     // Where the numbers agree, a copy's own record stays first, and so spells the series' name.
@@ -83,7 +83,7 @@ fn series_by_work(
       each.has_uniform_title
     }
 
-    found.get_or_insert(work_of(each.key, uniform, subtitles), []).append(series)
+    found.get_or_insert(work_of(work_key(each.key), uniform, subtitles), []).append(series)
   }
 
   found
@@ -97,8 +97,7 @@ fn add_subtitle(edit subtitles: Subtitles, key: BookKey) {
 fn is_uniform(book: [BookCopy]) -> Bool { book.all(each => each.edition.has_uniform_title) }
 
 // A uniform title leaves off the subtitle, so it's taken for the one work that it could mean.
-fn work_of(book: BookKey, has_uniform_title: Bool, subtitles: Subtitles) -> WorkKey {
-  key = work_key(book)
+fn work_of(key: WorkKey, has_uniform_title: Bool, subtitles: Subtitles) -> WorkKey {
   if has_uniform_title and subtitles.get(key) is some(known) and known.size == 1 {
     WorkKey { ..key, subtitle: known.keys()[0] }
   } else {
