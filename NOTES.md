@@ -68,5 +68,7 @@
   book known by a uniform title takes nothing from a record that adds a subtitle, if the cart has it
   beside a book with no subtitle, or if the cart has no subtitle for it and the records give
   several.
+- A series' standard name (such as 830) with no number takes the one that's printed with that name
+  (490). If it's the record's only series, the printed name may differ.
 - If a work's records number it differently, the lowest number is used. A book with no number comes
   last, and a series with no numbers at all, or a publisher's "classics", isn't shown as a series.

@@ -27,7 +27,15 @@ pub fn in_record(record: Record, author: Str) -> List<Mention> {
   // A 490 has the series as the book prints it, and a first indicator of 1 if another field has
   // its standard name. That one may leave out the number.
   has_standard = not found.is_empty()
-  for field in record.fields_with(["490"]) {
+  fields = record.fields_with(["490"])
+  all_printed = fields.flat_map(field => printed_mentions(field, author))
+  for edit standard in found {
+    if standard.volume is not none { continue }
+    standard.volume =
+      all_printed.first_where(each => each.key == standard.key and each.volume is not none)?.volume
+  }
+
+  for field in fields {
     printed = printed_mentions(field, author)
     if not has_standard or field.indicators[0] != '1' {
       found.extend(printed)

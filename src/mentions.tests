@@ -23,6 +23,15 @@ expect series_of("440  4$aThe Hardy boys") == ["hardy boys/anyone/?"]
 expect series_of("490 0 $aDiscworld ;$v8.$aWatch ;$v1")
   == ["discworld/jordan r/8", "watch/jordan r/1"]
 
+test "each of two standard names takes the number that's printed with it" {
+  printed = "490 1 $aDiscworld ;$v8\n490 1 $aWatch ;$v1"
+  expect series_of("{printed}\n830  0$aWatch.\n830  0$aDiscworld.")
+    == ["watch/anyone/1", "discworld/anyone/8"]
+  expect series_of("{printed}\n830  0$aWatch.") == ["watch/anyone/1"]
+  expect series_of("{printed}\n830  0$aWatch ;$v2\n830  0$aOther")
+    == ["watch/anyone/2", "other/anyone/?"]
+}
+
 expect series_of("830  0$aPenguin classics ;$v210").is_empty()
 
 expect edition_of(["245 10$aMaus.$nII,$pAnd here"]).series.map(each => each.volume?.label())
