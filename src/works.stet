@@ -23,38 +23,118 @@ data WorkKey { author: Text, title: Text, subtitle: Text, volume: Text }
 // The subtitles that each title has been seen with.
 type Subtitles = Map<WorkKey, Set<Text>>
 
+// The offer is for a book that can be had now, under that book's code.
+pub spec fn is_true_offer(offer: Offer, books: Books, register: Register) -> Bool {
+  register.gives(offer.edition.key, offer.code)
+    and books.get(offer.edition.key) is some(book)
+    and offer.count == book.count(each => each.is_available)
+    and any each in book { each.is_available and each.edition == offer.edition }
+}
+
+pub spec fn offers_book(offers: [Offer], key: BookKey) -> Bool {
+  any offer in offers { offer.edition.key == key }
+}
+
 pub fn gather(books: Books, register: Register, donated: Donations) -> List<Work> {
+  proved require cart.is_grouped(books)
+
+  // Every book with an available copy is offered, and nothing else is.
+  claim every key, book in books {
+    if book.any(each => each.is_available) {
+      any work in result { offers_book(work.offers, key) }
+    }
+  }
+
+  claim every work in result {
+    every offer in work.offers { is_true_offer(offer, books, register) }
+  }
+
   var subtitles = Subtitles()
   for key, _ in books { add_subtitle(edit subtitles, key) }
-  by_work = books.entry_list()
-    .group_by(book => work_of(work_key(book.key), is_uniform(book.value), subtitles))
+  by_work = group_by_work(books, subtitles)
 
   var all_subtitles = copy subtitles
   for each in donated.summaries { add_subtitle(edit all_subtitles, each.key) }
   donated_series = series_by_work(books, subtitles, donated)
 
-  by_work.map((key, group) => {
-    offers = group.filter_map(book => offer_of(book.value, register.code_of(book.key)))
-    editions = group.flat_map(book => book.value.map(each => each.edition))
-    var series = editions.flat_map(each => each.series) + (donated_series.get(key) else [])
+  var found = List<Work>()
+  for key, group in by_work {
+    invariant every done, its_books in by_work {
+      _rest.has(done) or any work in found { are_offers_of(work.offers, its_books, register) }
+    }
+
+    invariant every work in found {
+      every offer in work.offers { is_true_offer(offer, books, register) }
+    }
+
+    var series = copy donated_series.get(key) else []
 
     // If the cart has a work only by its uniform title, a record may have it with its subtitle.
     meant = work_of(key, group.all(book => is_uniform(book.value)), all_subtitles)
     if meant != key { series += donated_series.get(meant) else [] }
+    found.push(pool(group, series, register))
+  }
 
-    // Where the numbers agree, a copy's own record stays first, and so spells the series' name.
-    series.sort_by(mention => volumes.reading_order(mention.volume))
-    series.dedup()
+  found
+}
 
-    subjects = editions.flat_map(each => each.subjects)
-    Work {
-      offers: offers.sorted_by(offer => offer_order(offer)),
-      series,
-      subjects: subjects
-        .group_by(subject => filing.key(subject))
-        .map((_, spellings) => spellings[0]),
-    }
+type Book = MapEntry<BookKey, List<BookCopy>>
+
+fn group_by_work(books: Books, subtitles: Subtitles) -> Map<WorkKey, List<Book>> {
+  claim every key, copies in books {
+    result.get(work_of(work_key(key), is_uniform(copies), subtitles)) is some(group)
+      and any book in group { book.key == key and book.value == copies }
+  }
+
+  claim every _, group in result {
+    every book in group { books.get(book.key) == book.value }
+  }
+
+  books.entry_list()
+    .group_by(book => work_of(work_key(book.key), is_uniform(book.value), subtitles))
+}
+
+fn pool(group: [Book], donated_series: [Mention], register: Register) -> Work {
+  claim are_offers_of(result.offers, group, register)
+
+  editions = group.flat_map(book => book.value.map(each => each.edition))
+  var series = editions.flat_map(each => each.series)
+  series.extend(donated_series)
+
+  // Where the numbers agree, a copy's own record stays first, and so spells the series' name.
+  series.sort_by(mention => volumes.reading_order(mention.volume))
+  series.dedup()
+
+  Work { offers: offers_of(group, register), series, subjects: subjects_of(editions) }
+}
+
+spec fn are_offers_of(offers: [Offer], group: [Book], register: Register) -> Bool {
+  (every offer in offers {
+    any book in group { is_offer_of(offer, book, register) }
   })
+    and every book in group {
+      if book.value.any(each => each.is_available) {
+        any offer in offers { is_offer_of(offer, book, register) }
+      }
+    }
+}
+
+fn offers_of(group: [Book], register: Register) -> List<Offer> {
+  claim are_offers_of(result, group, register)
+
+  offers = group.filter_map(book => offer_of(book.value, register.code_of(book.key)))
+  offers.sorted_by(offer => offer_order(offer))
+}
+
+spec fn is_offer_of(offer: Offer, book: Book, register: Register) -> Bool {
+  register.gives(book.key, offer.code)
+    and offer.count == book.value.count(each => each.is_available)
+    and any each in book.value { each.is_available and each.edition == offer.edition }
+}
+
+fn subjects_of(editions: [Edition]) -> List<Text> {
+  subjects = editions.flat_map(each => each.subjects)
+  subjects.group_by(subject => filing.key(subject)).map((_, spellings) => spellings[0])
 }
 
 // What the records say of each work's series, leaving out any series that no copy's record names.
@@ -115,6 +195,10 @@ fn offer_of(book: [BookCopy], code: Str) -> Offer? {
   claim (result is not none) == book.any(each => each.is_available)
   claim if result is some(offer) {
     offer.code == code and offer.count == book.count(each => each.is_available)
+  }
+
+  claim if result is some(offer) {
+    any each in book { each.is_available and each.edition == offer.edition }
   }
 
   available = book.filter(each => each.is_available)
