@@ -9,9 +9,6 @@ import ./works { Offer, Work }
 
 const instructions = "To ask for a book, write its code, with the letter, on your request slip."
 
-// Codes are lined up on their letters, in a margin this wide.
-const margin = 8
-
 pub type SubjectCount = Int where it >= 1
 
 pub fn print(
@@ -78,7 +75,7 @@ fn author_list(listed: [Work], all_series: [Series], layout: Layout) -> Section 
         }
 
         for each in own_series {
-          section.add_subheading(" ".repeat(margin), "Series: {each.name.text}")
+          section.add_subheading(" ".repeat(pages.code_margin), "Series: {each.name.text}")
           add_series(edit section, each, indent: 2, names_authors: false)
         }
       }
@@ -95,7 +92,7 @@ fn author_list(listed: [Work], all_series: [Series], layout: Layout) -> Section 
 fn add_series(edit section: Section, listed: Series, indent: Int, names_authors: Bool) {
   note = listed.note()
   if not note.is_empty() {
-    section.add(" ".repeat(margin + indent), note, stays_with_next: true)
+    section.add(" ".repeat(pages.code_margin + indent), note, stays_with_next: true)
   }
 
   for member in listed.members {
@@ -173,12 +170,11 @@ fn add_offers(
   after: Str = "",
 ) {
   for at, offer in offers {
-    start = offer.code.pad_start(margin - 2) + " ".repeat(2 + indent)
     is_followed = at < offers.size - 1
     if at == 0 {
-      section.add(start, before + describe(offer, after), stays_with_next: is_followed)
+      section.add_coded(offer.code, indent, before + describe(offer, after), is_followed)
     } else {
-      section.add(start + "  ", describe(offer, ""), stays_with_next: is_followed)
+      section.add_coded(offer.code, indent + 2, describe(offer, ""), is_followed)
     }
   }
 }

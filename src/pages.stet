@@ -1,4 +1,6 @@
 // Lays out lists as pages of plain text, with a form feed between one page and the next.
+part proofs/pages
+
 import unicode
 
 pub type Width = Int where 40 <= it <= 1000
@@ -8,8 +10,14 @@ pub data Layout { title: Text, date: Text, width: Width, height: Height }
 
 const header_height = 3
 
+// Codes are lined up on their letters, in a margin this wide.
+pub const code_margin = 8
+
+pub spec fn in_margin(code: Str) -> [u8] { code.bytes.pad_start(6, ' ') + "  " }
+
 // `under` is the heading to repeat if this line begins a page.
-data Line { text: Text, under: Text = "", stays_with_next: Bool = false }
+type Line { text: Text, code: Text? = none, under: Text = "", stays_with_next: Bool = false }
+  claim if @code is some(code) { @text.starts_with(in_margin(code)) }
 
 // A list, which begins on a new page.
 pub type Section {
@@ -20,9 +28,18 @@ pub type Section {
   lines: List<Line> = [],
 }
 
-pub fn Section.new(name: Str, layout: Layout) -> Section { Section { name, width: layout.width } }
+// The codes down the margin, from the top.
+pub spec fn Section.codes(self) -> [Text] { @lines.filter_map(line => line.code) }
+
+pub fn Section.new(name: Str, layout: Layout) -> Section {
+  claim result.codes() == []
+
+  Section { name, width: layout.width }
+}
 
 pub fn Section.add_heading(edit self, heading: Str) {
+  claim @codes() == (old self).codes()
+
   @under = ""
   @add("", heading, stays_with_next: true)
   @heading = heading
@@ -30,18 +47,41 @@ pub fn Section.add_heading(edit self, heading: Str) {
 }
 
 pub fn Section.add_subheading(edit self, margin: Str, subheading: Str) {
+  claim @codes() == (old self).codes()
+
   @under = @heading
   @add(margin, subheading, stays_with_next: true)
   @under = "{@heading} / {subheading}"
 }
 
-// Adds `text` after `margin`, wrapped so that its further lines are indented a little more.
 pub fn Section.add(edit self, margin: Str, text: Str, stays_with_next: Bool = false) {
+  claim @codes() == (old self).codes()
+
+  @add_lines(none, margin, text, stays_with_next)
+}
+
+// Adds `text` with `code` in the margin beside it.
+pub fn Section.add_coded(edit self, code: Str, indent: Int, text: Str, stays_with_next: Bool) {
+  claim @codes() == (old self).codes() + [code]
+
+  margin = code.pad_start(code_margin - 2) + "  " + " ".repeat(indent)
+  @add_lines(code, margin, text, stays_with_next)
+}
+
+// Adds `text` after `margin`, wrapped so that its further lines are indented a little more.
+fn Section.add_lines(edit self, code: Text?, margin: Str, text: Str, stays_with_next: Bool) {
+  proved require if code is some(given) { margin.starts_with(in_margin(given)) }
+  claim @codes() == (old self).codes() + [code].filter_map(each => each)
+
   indent = unicode.display_width(margin)
   rows = wrap(text, @width - indent, @width - indent - 2)
   for at, row in rows {
+    invariant @codes()
+      == (old self).codes() + if at == 0 { [] } else { [code].filter_map(each => each) }
+
     @lines.push(Line {
       text: if at == 0 { margin + row } else { " ".repeat(indent + 2) + row },
+      code: if at == 0 { code } else { none },
       under: @under,
       stays_with_next: stays_with_next or at < rows.size - 1,
     })
@@ -50,6 +90,8 @@ pub fn Section.add(edit self, margin: Str, text: Str, stays_with_next: Bool = fa
 
 // Breaks at spaces, and inside a word only if it's too wide for a row of its own.
 fn wrap(text: Str, first_width: Int, later_width: Int) -> List<Text> {
+  claim result.size > 0
+
   var rows = List<Text>(), row = "", room = first_width
   for word in text.words() {
     if not row.is_empty() {
@@ -102,21 +144,87 @@ fn page_size(lines: [Line], room: Int) -> Int {
   last + 1
 }
 
-pub fn print(sections: [Section], layout: Layout) -> Text {
-  pages = sections.flat_map(section => {
-    paginate(section.lines, layout.height - header_height).map(lines => (section.name, lines))
-  })
+data Page { name: Text, header: Text = "", lines: List<Line> }
 
+fn pages_of(sections: [Section], layout: Layout) -> List<Page> {
+  claim lines_on(result) == sections.flat_map(section => section.lines)
+  claim every page in result {
+    0 < page.lines.size <= layout.height - 3 and page.header.ends_with("\n")
+  }
+
+  var pages = List<Page>()
+  for at, section in sections {
+    invariant lines_on(pages) == sections[..at].flat_map(each => each.lines)
+
+    parts = paginate(section.lines, layout.height - header_height)
+    added = parts.map(lines => Page { name: section.name, lines })
+    proof flat_map_same(added, page => page.lines, parts, lines => lines)
+    proof flat_map_join(pages, added, page => page.lines)
+    pages.append(added)
+  }
+
+  spec bare = pages
+  for at in 0..pages.size {
+    invariant pages.size == bare.size
+      and every i in 0..bare.size { pages[i].lines == bare[i].lines }
+    invariant every page in pages[..at] { page.header.ends_with("\n") }
+
+    pages[at].header = header(pages[at], at, pages.size, layout)
+  }
+
+  proof flat_map_same(pages, page => page.lines, bare, page => page.lines)
+  pages
+}
+
+spec fn lines_on(pages: [Page]) -> [Line] { pages.flat_map(page => page.lines) }
+
+spec fn text_of(pages: [Page]) -> [u8] {
+  pages.flat_map(page => page.header.bytes + page.lines.flat_map(line => line.text.bytes + "\n"))
+}
+
+// A line of the text has this code in its margin.
+pub spec fn shows(printed: [u8], code: Str) -> Bool { printed.contains("\n" + in_margin(code)) }
+
+pub fn print(sections: [Section], layout: Layout) -> Text {
+  // The text is just the lines, in order, with a header at the top of each page.
+  claim result == text_of(pages_of(sections, layout))
+  claim every section in sections {
+    every code in section.codes() { shows(result, code) }
+  }
+
+  pages = pages_of(sections, layout)
   var printed = ""
-  for at, (name, lines) in pages {
-    if at > 0 { printed.push('\u{c}') }
-    printed.add(spread(layout.title, "Page {at + 1} of {pages.size}", layout.width))
-    printed.add(spread(name, layout.date, layout.width))
-    printed.add(rule(lines[0].under, layout.width))
-    for line in lines { printed.add("{line.text}\n") }
+  for at, page in pages {
+    invariant printed == text_of(pages[..at])
+
+    add_page(edit printed, page)
+  }
+
+  prove every section in sections {
+    every code in section.codes() { shows(printed, code) }
+  } by {
+    prove any line in section.lines { line.code == code }
+    prove any line in lines_on(pages) { line.code == code }
+    text_shows(pages, code)
   }
 
   printed
+}
+
+fn add_page(edit printed: Text, page: Page) {
+  claim printed == old printed + page.header + page.lines.flat_map(line => line.text.bytes + "\n")
+
+  printed.add(page.header)
+  for line in page.lines { printed.add("{line.text}\n") }
+}
+
+fn header(page: Page, at: Size, page_count: Size, layout: Layout) -> Text {
+  claim result.ends_with("\n")
+
+  (if at > 0 { "\u{c}" } else { "" })
+    + spread(layout.title, "Page {at + 1} of {page_count}", layout.width)
+    + spread(page.name, layout.date, layout.width)
+    + rule(page.lines[0].under, layout.width)
 }
 
 fn spread(left: Str, right: Str, width: Width) -> Text {

@@ -15,7 +15,7 @@ pub fn print(books: Books, register: Register, layout: Layout) -> Text {
   for entry in register.entries {
     credit = if entry.author.is_empty() { "" } else { " / {entry.author}" }
     name = entry.title + volume_of(entry) + works.tags(entry.key) + credit
-    section.add("{entry.code.pad_start(6)}  ", name, stays_with_next: true)
+    section.add_coded(entry.code, 0, name, stays_with_next: true)
 
     notes = if books.get(entry.key) is some(book) {
       copy_notes(book, entry.title)
