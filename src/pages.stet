@@ -31,6 +31,11 @@ pub type Section {
 // The codes down the margin, from the top.
 pub spec fn Section.codes(self) -> [Text] { @lines.filter_map(line => line.code) }
 
+// What a text puts on paper, apart from its spaces.
+spec fn ink(text: [u8]) -> [u8] { text.filter(byte => byte != ' ') }
+spec fn words_ink(text: Str) -> [u8] { text.word_list().flat_map(word => ink(word)) }
+spec fn Section.ink(self) -> [u8] { @lines.flat_map(line => ink(line.text)) }
+
 pub fn Section.new(name: Str, layout: Layout) -> Section {
   claim result.codes() == []
 
@@ -39,6 +44,7 @@ pub fn Section.new(name: Str, layout: Layout) -> Section {
 
 pub fn Section.add_heading(edit self, heading: Str) {
   claim @codes() == (old self).codes()
+  claim @ink() == (old self).ink() + words_ink(heading)
 
   @under = ""
   @add("", heading, stays_with_next: true)
@@ -48,6 +54,7 @@ pub fn Section.add_heading(edit self, heading: Str) {
 
 pub fn Section.add_subheading(edit self, margin: Str, subheading: Str) {
   claim @codes() == (old self).codes()
+  claim @ink() == (old self).ink() + ink(margin) + words_ink(subheading)
 
   @under = @heading
   @add(margin, subheading, stays_with_next: true)
@@ -56,6 +63,7 @@ pub fn Section.add_subheading(edit self, margin: Str, subheading: Str) {
 
 pub fn Section.add(edit self, margin: Str, text: Str, stays_with_next: Bool = false) {
   claim @codes() == (old self).codes()
+  claim @ink() == (old self).ink() + ink(margin) + words_ink(text)
 
   @add_lines(none, margin, text, stays_with_next)
 }
@@ -63,8 +71,10 @@ pub fn Section.add(edit self, margin: Str, text: Str, stays_with_next: Bool = fa
 // Adds `text` with `code` in the margin beside it.
 pub fn Section.add_coded(edit self, code: Str, indent: Int, text: Str, stays_with_next: Bool) {
   claim @codes() == (old self).codes() + [code]
+  claim @ink() == (old self).ink() + ink(in_margin(code)) + words_ink(text)
 
-  margin = code.pad_start(code_margin - 2) + "  " + " ".repeat(indent)
+  margin = code.pad_start(code_margin - 2) + "  " + spaces(indent)
+  prove ink(margin) == ink(in_margin(code))
   @add_lines(code, margin, text, stays_with_next)
 }
 
@@ -72,15 +82,18 @@ pub fn Section.add_coded(edit self, code: Str, indent: Int, text: Str, stays_wit
 fn Section.add_lines(edit self, code: Text?, margin: Str, text: Str, stays_with_next: Bool) {
   proved require if code is some(given) { margin.starts_with(in_margin(given)) }
   claim @codes() == (old self).codes() + [code].filter_map(each => each)
+  claim @ink() == (old self).ink() + ink(margin) + words_ink(text)
 
   indent = unicode.display_width(margin)
   rows = wrap(text, @width - indent, @width - indent - 2)
   for at, row in rows {
     invariant @codes()
       == (old self).codes() + if at == 0 { [] } else { [code].filter_map(each => each) }
+    invariant @ink()
+      == (old self).ink() + if at == 0 { [] } else { ink(margin) + ink_of(rows[..at]) }
 
     @lines.push(Line {
-      text: if at == 0 { margin + row } else { " ".repeat(indent + 2) + row },
+      text: if at == 0 { margin + row } else { spaces(indent + 2) + row },
       code: if at == 0 { code } else { none },
       under: @under,
       stays_with_next: stays_with_next or at < rows.size - 1,
@@ -88,12 +101,27 @@ fn Section.add_lines(edit self, code: Text?, margin: Str, text: Str, stays_with_
   }
 }
 
+fn spaces(count: Int) -> Text {
+  claim ink(result) == []
+
+  " ".repeat(count)
+}
+
+spec fn ink_of(rows: [Text]) -> [u8] { rows.flat_map(row => ink(row)) }
+
 // Breaks at spaces, and inside a word only if it's too wide for a row of its own.
 fn wrap(text: Str, first_width: Int, later_width: Int) -> List<Text> {
   claim result.size > 0
 
+  // Apart from the spaces, the rows have just the text's words, in order.
+  claim ink_of(result) == words_ink(text)
+
   var rows = List<Text>(), row = "", room = first_width
-  for word in text.words() {
+  words = text.words().list()
+  for at, word in words {
+    invariant ink_of(rows) + ink(row) == words[..at].flat_map(each => ink(each))
+
+    spec done = ink_of(rows) + ink(row)
     if not row.is_empty() {
       if unicode.display_width(word) < room {
         row.push(' ')
@@ -104,7 +132,11 @@ fn wrap(text: Str, first_width: Int, later_width: Int) -> List<Text> {
       }
     }
 
-    for character in unicode.graphemes(word) {
+    var characters = unicode.graphemes(word)
+    while not characters.rest.is_empty() {
+      invariant ink_of(rows) + ink(row) + ink(characters.rest) == done + ink(word)
+
+      character = characters.next() else panic("text that isn't empty has a character")
       width = unicode.display_width(character)
       if width > room and not row.is_empty() {
         rows.push(replace(edit row, ""))
@@ -114,6 +146,9 @@ fn wrap(text: Str, first_width: Int, later_width: Int) -> List<Text> {
       row.add(character)
       room -= width
     }
+
+    prove ink_of(rows) + ink(row) == done + ink(word)
+    prove words[..at + 1].flat_map(each => ink(each)) == done + ink(word)
   }
 
   rows.push(row)
