@@ -13,11 +13,20 @@ pub data SeriesKey { name: Text, owner: Text? }
 
 // The names of the series that anyone may write.
 pub fn shared_names(known: [Mention]) -> Set<Text> {
+  claim every name: Text {
+    result.has(name) == any mention in known { mention.key == name and mention.owner is none }
+  }
+
   Set.of(known.filter(mention => mention.owner is none).map(mention => mention.key))
 }
 
 pub fn Mention.series_key(self, shared: Set<Text>) -> SeriesKey {
   SeriesKey { name: @key, owner: if shared.has(@key) { none } else { @owner } }
+}
+
+// The mention is of this series. `shared` has the names of the series that anyone may write.
+pub spec fn Mention.is_of(self, series: SeriesKey, shared: Set<Text>) -> Bool {
+  @key == series.name and series.owner == if shared.has(@key) { none } else { @owner }
 }
 
 // `author` is the key of the book's author.

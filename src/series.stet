@@ -1,4 +1,6 @@
 // Puts each series in reading order, and works out which of its volumes can't be had.
+part proofs/series
+
 import ./filing { Title }
 import ./mentions { Mention, SeriesKey }
 import ./volumes { Span, Volume }
@@ -8,6 +10,7 @@ pub data Member { volume: Volume?, work: Work }
 
 // `members` can be requested now. The other volumes under 500 are checked out or missing.
 pub type Series {
+  pub readonly key: SeriesKey,
   pub readonly name: Title,
   pub readonly members: List<Member>,
   checked_out: List<Span>,
@@ -17,56 +20,268 @@ pub type Series {
   claim every span in @missing { span.last < 500 }
   claim every span in @checked_out { span.last < 500 }
 
-// `known` comes from all the records, on the cart or not, which may show that a series goes on.
-// A series with no numbers has no known order, and is left out.
-pub fn arrange(all_works: [Work], known: [Mention]) -> List<Series> {
-  shared_names = mentions.shared_names(known)
-  by_series = known.group_by(mention => mention.series_key(shared_names))
-
-  var members = Map<SeriesKey, List<Member>>()
-  for work in all_works {
-    // If a work's records number it differently, the first mention has the lowest number.
-    for key, mentioned in work.series.group_by(mention => mention.series_key(shared_names)) {
-      members.get_or_insert(key, []).push(Member { volume: mentioned[0].volume, work })
+  // No volume is listed after one with a higher number.
+  claim every at in 1..@members.size {
+    if @members[at].volume is some(later) {
+      @members[at - 1].volume is some(earlier) and earlier.span.first <= later.span.first
     }
   }
 
-  members.filter_map((key, owned) => {
-    mentioned = by_series.get(key) else panic("a work's series come from the records")
-    numbered = mentioned.filter_map(mention => mention.volume?.span)
-    if numbered.is_empty() { return none }
-    arranged = series_of(mentioned[0].name, owned, numbered)
-    if arranged.members.is_empty() { none } else { arranged }
-  })
+pub spec fn Series.calls_missing(self, number: Int) -> Bool { volumes.covers(@missing, number) }
+pub spec fn Series.calls_out(self, number: Int) -> Bool { volumes.covers(@checked_out, number) }
+
+// This is the work's place in the series: a number that it's given, with no lower one.
+spec fn is_placed(work: Work, volume: Volume?, key: SeriesKey, shared: Set<Text>) -> Bool {
+  (any mention in work.series { mention.is_of(key, shared) and mention.volume == volume })
+    and every other in work.series {
+      if other.is_of(key, shared) and other.volume is not none {
+        other.volume == volume or volumes.may_displace(volume, other.volume)
+      }
+    }
 }
 
-spec fn is_volume(member: Member, number: Int) -> Bool {
-  member.volume is some(volume)
-    and volume.fraction == ""
-    and volume.span.first <= number <= volume.span.last
+spec fn is_named(work: Work, key: SeriesKey, shared: Set<Text>) -> Bool {
+  any mention in work.series { mention.is_of(key, shared) }
 }
+
+// `owned` has just the works that are in this series, each in its place.
+spec fn are_members(owned: [Member], all_works: [Work], key: SeriesKey, shared: Set<Text>) -> Bool {
+  (every member in owned {
+    all_works.has(member.work) and is_placed(member.work, member.volume, key, shared)
+  })
+    and every work in all_works {
+      if is_named(work, key, shared) {
+        any member in owned { member.work == work }
+      }
+    }
+}
+
+// Some record gives the series this number, or a higher one that's still under 500.
+pub spec fn reaches(known: [Mention], key: SeriesKey, shared: Set<Text>, number: Int) -> Bool {
+  1 <= number < 500 and any mention in known {
+    mention.is_of(key, shared)
+      and mention.volume is some(volume)
+      and volume.span.first < 500
+      and number <= volume.span.last
+  }
+}
+
+// The work is this volume, and has no other number that could be used instead.
+pub spec fn is_surely(work: Work, number: Int, key: SeriesKey, shared: Set<Text>) -> Bool {
+  any mention in work.series {
+    mention.is_of(key, shared)
+      and volumes.counts_as(mention.volume, number)
+      and every other in work.series {
+        not (other.is_of(key, shared) and volumes.may_displace(other.volume, mention.volume))
+      }
+  }
+}
+
+pub spec fn may_be(work: Work, number: Int, key: SeriesKey, shared: Set<Text>) -> Bool {
+  any mention in work.series {
+    mention.is_of(key, shared) and volumes.counts_as(mention.volume, number)
+  }
+}
+
+// The notes say nothing false of these works, and leave out no volume that none of them can be.
+pub spec fn Series.has_true_notes(
+  self,
+  all_works: [Work],
+  known: [Mention],
+  shared: Set<Text>,
+) -> Bool {
+  every number: Int {
+    (every work in all_works {
+      if is_surely(work, number, @key, shared) {
+        not @calls_missing(number) and (work.offers.size == 0 or not @calls_out(number))
+      }
+    })
+      and (not @calls_missing(number) or reaches(known, @key, shared, number))
+      and (not @calls_out(number) or any work in all_works { may_be(work, number, @key, shared) })
+      and if reaches(known, @key, shared, number) {
+        @calls_missing(number) or any work in all_works { may_be(work, number, @key, shared) }
+      }
+  }
+}
+
+// The members are just the series' available works, each with its lowest number.
+pub spec fn Series.has_true_members(self, all_works: [Work], shared: Set<Text>) -> Bool {
+  @members.size > 0
+    and (every member in @members {
+      all_works.has(member.work)
+        and member.work.offers.size > 0
+        and is_placed(member.work, member.volume, @key, shared)
+    })
+    and every work in all_works {
+      if work.offers.size > 0 and is_named(work, @key, shared) {
+        any member in @members { member.work == work }
+      }
+    }
+}
+
+// `known` comes from all the records, on the cart or not, which may show that a series goes on.
+// A series with no numbers has no known order, and is left out.
+pub fn arrange(all_works: [Work], known: [Mention]) -> List<Series> {
+  spec shared = mentions.shared_names(known)
+  claim every each in result {
+    each.has_true_members(all_works, shared) and each.has_true_notes(all_works, known, shared)
+  }
+
+  // No series is left out if it has a number and an available book.
+  claim every mention in known {
+    key = mention.series_key(shared)
+    if mention.volume is not none
+        and (any work in all_works { work.offers.size > 0 and is_named(work, key, shared) }) {
+      any each in result { each.key == key }
+    }
+  }
+
+  shared_names = mentions.shared_names(known)
+  by_series = known.group_by(mention => mention.series_key(shared_names))
+  members = members_by_series(all_works, shared_names)
+
+  var found = List<Series>()
+  for key, owned in members {
+    invariant every each in found {
+      each.has_true_members(all_works, shared) and each.has_true_notes(all_works, known, shared)
+    }
+
+    invariant every mention in known {
+      done = mention.series_key(shared)
+      if not _rest.has(done)
+          and mention.volume is not none
+          and (any work in all_works { work.offers.size > 0 and is_named(work, done, shared) }) {
+        any each in found { each.key == done }
+      }
+    }
+
+    mentioned = by_series.get(key) else panic("a work's series come from the records")
+    numbered = mentioned.filter_map(mention => mention.volume?.span)
+    prove are_numbers_of(numbered, known, key, shared)
+    prove are_members(owned, all_works, key, shared)
+    if numbered.is_empty() { continue }
+    arranged = series_of(key, mentioned[0].name, owned, numbered)
+    proof members_are_true(arranged, owned, all_works, shared)
+    proof notes_are_true(arranged, owned, numbered, all_works, known, shared)
+    if not arranged.members.is_empty() { found.push(arranged) }
+  }
+
+  found
+}
+
+fn members_by_series(all_works: [Work], shared: Set<Text>) -> Map<SeriesKey, List<Member>> {
+  claim every key: SeriesKey { are_members(result.get(key) else [], all_works, key, shared) }
+
+  places = all_works.flat_map(work => places_of(work, shared))
+  prove every place in places {
+    all_works.has(place.1.work) and is_placed(place.1.work, place.1.volume, place.0, shared)
+  }
+
+  prove every work in all_works {
+    every mention in work.series {
+      any place in places { place.1.work == work and mention.is_of(place.0, shared) }
+    }
+  }
+
+  spec all_places = places
+  var members = Map<SeriesKey, List<Member>>()
+  for at, (key, member) in take places {
+    invariant every done in all_places[..at] {
+      members.get(done.0) is some(owned) and owned.has(done.1)
+    }
+
+    invariant every done, owned in members {
+      every each in owned {
+        all_works.has(each.work) and is_placed(each.work, each.volume, done, shared)
+      }
+    }
+
+    members.get_or_insert(key, []).push(member)
+  }
+
+  members
+}
+
+// If a work's records number it differently, the lowest number is used.
+fn places_of(work: Work, shared: Set<Text>) -> List<(SeriesKey, Member)> {
+  claim every place in result {
+    place.1.work == work and is_placed(work, place.1.volume, place.0, shared)
+  }
+
+  claim every mention in work.series {
+    any place in result { mention.is_of(place.0, shared) }
+  }
+
+  work.series
+    .group_by(mention => mention.series_key(shared))
+    .map((key, mentioned) => { (key, Member { volume: lowest_volume(mentioned), work }) })
+}
+
+fn lowest_volume(mentioned: [Mention]) -> Volume? {
+  claim if mentioned.size > 0 {
+    any mention in mentioned { mention.volume == result }
+  }
+
+  claim every other in mentioned {
+    other.volume is none or other.volume == result or volumes.may_displace(result, other.volume)
+  }
+
+  (try mentioned.min_by(mention => volumes.reading_order(mention.volume))).volume
+}
+
+spec fn is_volume(member: Member, number: Int) -> Bool { volumes.counts_as(member.volume, number) }
 
 // The records give this number, or a higher one that's still under 500.
 spec fn is_reached(numbered: [Span], number: Int) -> Bool {
   number >= 1 and any given in number..500 { volumes.covers(numbered, given) }
 }
 
-// `numbered` has the numbers that all the donated records give for this series.
-fn series_of(name: Title, owned: [Member], numbered: [Span]) -> Series {
-  // A volume is called missing exactly if the series reaches it and the cart lacks it.
-  claim every number: Int {
-    volumes.covers(result.missing, number)
+spec fn are_numbers_of(
+  numbered: [Span],
+  known: [Mention],
+  key: SeriesKey,
+  shared: Set<Text>,
+) -> Bool {
+  (every span in numbered {
+    any mention in known {
+      mention.is_of(key, shared) and mention.volume is some(volume) and volume.span == span
+    }
+  })
+    and every mention in known {
+      if mention.is_of(key, shared) and mention.volume is some(volume) { numbered.has(volume.span) }
+    }
+}
+
+spec fn Series.lists(self, owned: [Member]) -> Bool {
+  (every member in @members { owned.has(member) and member.work.offers.size > 0 })
+    and every member in owned {
+      if member.work.offers.size > 0 { @members.has(member) }
+    }
+}
+
+// A volume is called missing exactly if the series reaches it and the cart lacks it.
+spec fn Series.has_right_missing(self, owned: [Member], numbered: [Span]) -> Bool {
+  every number: Int {
+    @calls_missing(number)
       == (is_reached(numbered, number) and not any member in owned { is_volume(member, number) })
   }
+}
 
-  // Nobody is told to wait for a volume that they could have now, or that will never come back.
-  claim every number: Int {
-    if volumes.covers(result.checked_out, number) {
+// Nobody is told to wait for a volume that they could have now, or that will never come back.
+spec fn Series.has_right_checked_out(self, owned: [Member]) -> Bool {
+  every number: Int {
+    if @calls_out(number) {
       (any member in owned { is_volume(member, number) }) and every member in owned {
         if is_volume(member, number) { member.work.offers.size == 0 }
       }
     }
   }
+}
+
+// `numbered` has the numbers that all the donated records give for this series.
+fn series_of(key: SeriesKey, name: Title, owned: [Member], numbered: [Span]) -> Series {
+  claim result.key == key and result.lists(owned)
+  claim result.has_right_missing(owned, numbered) and result.has_right_checked_out(owned)
 
   // A volume that the series reaches is available, or else is in one of the notes.
   claim every number: Int {
@@ -77,19 +292,13 @@ fn series_of(name: Title, owned: [Member], numbered: [Span]) -> Series {
     }
   }
 
-  // No volume is listed after one with a higher number.
-  claim every at in 1..result.members.size {
-    if result.members[at].volume is some(later) {
-      result.members[at - 1].volume is some(earlier) and earlier.span.first <= later.span.first
-    }
-  }
-
   available = owned.filter(member => not member.work.offers.is_empty())
   by_title = available.sorted_by(member => member.work.shown().title.order())
   highest = highest_volume(numbered)
   prove every number: Int { is_reached(numbered, number) == (1 <= number <= highest) }
   missing = volumes.gaps(whole_volumes(owned), highest)
   Series {
+    key,
     name,
     members: by_title.sorted_by(member => volumes.reading_order(member.volume)),
     checked_out: volumes.gaps(whole_volumes(available) + missing, highest),

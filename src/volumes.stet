@@ -7,6 +7,16 @@ pub data Span { first: u32, last: u32 } where first <= last
 // An omnibus spans several volumes. A story numbered 2.5 has the fraction "5", and isn't volume 2.
 pub data Volume { span: Span, fraction: Text = "" }
 
+pub spec fn counts_as(volume: Volume?, number: Int) -> Bool {
+  volume is some(known) and known.fraction == "" and known.span.first <= number <= known.span.last
+}
+
+// `other` is a different number that doesn't start any later, so it may be used in place of
+// `volume`.
+pub spec fn may_displace(other: Volume?, volume: Volume?) -> Bool {
+  other is some(one) and volume is some(two) and one != two and one.span.first <= two.span.first
+}
+
 // A book with no number comes after the others.
 pub fn reading_order(volume: Volume?) -> (Bool, u32, Text, u32) {
   known = volume else return (true, 0, "", 0)
