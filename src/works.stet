@@ -1,7 +1,9 @@
 // Gathers a work's translations and large-print editions, so that they're listed side by side.
+part proofs/works
+
 import ./cart { BookCopy, Books }
 import ./codes { Register }
-import ./donations { Donations }
+import ./donations { Donations, Summary }
 import ./edition { BookKey, Edition }
 import ./filing
 import ./language
@@ -35,6 +37,74 @@ pub spec fn offers_book(offers: [Offer], key: BookKey) -> Bool {
   any offer in offers { offer.edition.key == key }
 }
 
+spec fn has_same_title(one: BookKey, other: BookKey) -> Bool {
+  one.author == other.author and one.title == other.title and one.volume == other.volume
+}
+
+// In any language or print size, a record with this key is of the same work as the book. That
+// leaves out the cases in which a uniform title might stand for a title with a subtitle.
+spec fn is_same_work(record: BookKey, book: BookKey, books: Books) -> Bool {
+  record == book
+    or (has_same_title(record, book)
+      and record.subtitle == book.subtitle
+      and (book.subtitle != ""
+        or every other, _ in books { not has_same_title(other, book) or other.subtitle == "" }))
+}
+
+// Some copy's record names this mention's series.
+spec fn is_on_cart(mention: Mention, books: Books, shared: Set<Text>) -> Bool {
+  any _, book in books {
+    any each in book {
+      any own in each.edition.series { own.series_key(shared) == mention.series_key(shared) }
+    }
+  }
+}
+
+// A copy's own record puts the book in this series, or a donated record of the same work does.
+pub spec fn is_said_of(
+  mention: Mention,
+  key: BookKey,
+  books: Books,
+  donated: Donations,
+  shared: Set<Text>,
+) -> Bool {
+  (books.get(key) is some(book) and any each in book { each.edition.series.has(mention) })
+    or (is_on_cart(mention, books, shared) and any record in donated.summaries {
+      record.series.has(mention) and is_same_work(record.key, key, books)
+    })
+}
+
+// The mention is from a record with this book's author and title, whatever its subtitle.
+pub spec fn may_be_said_of(
+  mention: Mention,
+  key: BookKey,
+  books: Books,
+  donated: Donations,
+) -> Bool {
+  (any other, book in books {
+    has_same_title(other, key) and any each in book { each.edition.series.has(mention) }
+  })
+    or any record in donated.summaries {
+      has_same_title(record.key, key) and record.series.has(mention)
+    }
+}
+
+// The work has all that's said of this book's series, and nothing that's said of another title.
+pub spec fn Work.stands_for(
+  self,
+  key: BookKey,
+  books: Books,
+  donated: Donations,
+  shared: Set<Text>,
+) -> Bool {
+  (every mention: Mention {
+    if is_said_of(mention, key, books, donated, shared) { @series.has(mention) }
+  })
+    and (every mention in @series { may_be_said_of(mention, key, books, donated) })
+    and (books.get(key) is some(book)
+      and (@offers.size > 0 or not book.any(each => each.is_available)))
+}
+
 pub fn gather(books: Books, register: Register, donated: Donations) -> List<Work> {
   proved require cart.is_grouped(books)
 
@@ -49,13 +119,23 @@ pub fn gather(books: Books, register: Register, donated: Donations) -> List<Work
     every offer in work.offers { is_true_offer(offer, books, register) }
   }
 
-  var subtitles = Subtitles()
-  for key, _ in books { add_subtitle(edit subtitles, key) }
+  // Every book, in or out, is in a work that has its series, and there are no other works.
+  spec shared = mentions.shared_names(donated.series)
+  claim every key, _ in books {
+    any work in result { work.stands_for(key, books, donated, shared) }
+  }
+
+  claim every work in result {
+    any key, _ in books { work.stands_for(key, books, donated, shared) }
+  }
+
+  subtitles = subtitles_on(books)
   by_work = group_by_work(books, subtitles)
 
   var all_subtitles = copy subtitles
   for each in donated.summaries { add_subtitle(edit all_subtitles, each.key) }
-  donated_series = series_by_work(books, subtitles, donated)
+  shared_names = mentions.shared_names(donated.series)
+  donated_series = series_by_work(books, subtitles, donated, shared_names)
 
   var found = List<Work>()
   for key, group in by_work {
@@ -67,15 +147,53 @@ pub fn gather(books: Books, register: Register, donated: Donations) -> List<Work
       every offer in work.offers { is_true_offer(offer, books, register) }
     }
 
-    var series = copy donated_series.get(key) else []
+    invariant every done, its_books in by_work {
+      _rest.has(done) or every book in its_books {
+        any work in found { work.stands_for(book.key, books, donated, shared) }
+      }
+    }
 
-    // If the cart has a work only by its uniform title, a record may have it with its subtitle.
-    meant = work_of(key, group.all(book => is_uniform(book.value)), all_subtitles)
-    if meant != key { series += donated_series.get(meant) else [] }
-    found.push(pool(group, series, register))
+    invariant every work in found {
+      any book, _ in books { work.stands_for(book, books, donated, shared) }
+    }
+
+    series = donated_for(key, group, donated_series, all_subtitles)
+    work = pool(group, series, register)
+    prove every book in group { work.stands_for(book.key, books, donated, shared) } by {
+      pooled_stands_for(
+        work, key, group, book, series, donated_series, subtitles, books, donated, shared, register,
+      )
+    }
+
+    prove work.stands_for(group[0].key, books, donated, shared)
+    found.push(work)
   }
 
   found
+}
+
+fn subtitles_on(books: Books) -> Subtitles {
+  claim are_subtitles_on(result, books)
+
+  var subtitles = Subtitles()
+  for key, _ in books { add_subtitle(edit subtitles, key) }
+  subtitles
+}
+
+fn donated_for(
+  key: WorkKey,
+  group: [Book],
+  by_work: Map<WorkKey, List<Mention>>,
+  all_subtitles: Subtitles,
+) -> List<Mention> {
+  claim is_taken_from(result, key, by_work)
+
+  var series = copy by_work.get(key) else []
+
+  // If the cart has a work only by its uniform title, a record may have it with its subtitle.
+  meant = work_of(key, group.all(book => is_uniform(book.value)), all_subtitles)
+  if meant != key { series += by_work.get(meant) else [] }
+  series
 }
 
 type Book = MapEntry<BookKey, List<BookCopy>>
@@ -86,9 +204,7 @@ fn group_by_work(books: Books, subtitles: Subtitles) -> Map<WorkKey, List<Book>>
       and any book in group { book.key == key and book.value == copies }
   }
 
-  claim every _, group in result {
-    every book in group { books.get(book.key) == book.value }
-  }
+  claim every work, group in result { is_group(group, work, books, subtitles) }
 
   books.entry_list()
     .group_by(book => work_of(work_key(book.key), is_uniform(book.value), subtitles))
@@ -96,27 +212,32 @@ fn group_by_work(books: Books, subtitles: Subtitles) -> Map<WorkKey, List<Book>>
 
 fn pool(group: [Book], donated_series: [Mention], register: Register) -> Work {
   claim are_offers_of(result.offers, group, register)
+  claim result.pools(group, donated_series)
 
-  editions = group.flat_map(book => book.value.map(each => each.edition))
-  var series = editions.flat_map(each => each.series)
+  var series = own_series(group)
   series.extend(donated_series)
 
   // Where the numbers agree, a copy's own record stays first, and so spells the series' name.
   series.sort_by(mention => volumes.reading_order(mention.volume))
   series.dedup()
 
-  Work { offers: offers_of(group, register), series, subjects: subjects_of(editions) }
+  Work { offers: offers_of(group, register), series, subjects: subjects_of(group) }
 }
 
-spec fn are_offers_of(offers: [Offer], group: [Book], register: Register) -> Bool {
-  (every offer in offers {
-    any book in group { is_offer_of(offer, book, register) }
-  })
-    and every book in group {
-      if book.value.any(each => each.is_available) {
-        any offer in offers { is_offer_of(offer, book, register) }
-      }
+fn own_series(group: [Book]) -> List<Mention> {
+  claim every mention in result {
+    any book in group {
+      any each in book.value { each.edition.series.has(mention) }
     }
+  }
+
+  claim every book in group {
+    every each in book.value {
+      every mention in each.edition.series { result.has(mention) }
+    }
+  }
+
+  group.flat_map(book => book.value.flat_map(each => each.edition.series))
 }
 
 fn offers_of(group: [Book], register: Register) -> List<Offer> {
@@ -126,14 +247,8 @@ fn offers_of(group: [Book], register: Register) -> List<Offer> {
   offers.sorted_by(offer => offer_order(offer))
 }
 
-spec fn is_offer_of(offer: Offer, book: Book, register: Register) -> Bool {
-  register.gives(book.key, offer.code)
-    and offer.count == book.value.count(each => each.is_available)
-    and any each in book.value { each.is_available and each.edition == offer.edition }
-}
-
-fn subjects_of(editions: [Edition]) -> List<Text> {
-  subjects = editions.flat_map(each => each.subjects)
+fn subjects_of(group: [Book]) -> List<Text> {
+  subjects = group.flat_map(book => book.value.flat_map(each => each.edition.subjects))
   subjects.group_by(subject => filing.key(subject)).map((_, spellings) => spellings[0])
 }
 
@@ -142,31 +257,47 @@ fn series_by_work(
   books: Books,
   subtitles: Subtitles,
   donated: Donations,
+  shared: Set<Text>,
 ) -> Map<WorkKey, List<Mention>> {
-  shared_names = mentions.shared_names(donated.series)
-  var on_cart = Set<SeriesKey>()
-  for _, book in books {
-    for each in book {
-      on_cart.extend(each.edition.series.map(mention => mention.series_key(shared_names)))
-    }
-  }
+  claim are_filed(result, donated.summaries, books, subtitles, shared)
 
+  on_cart = series_on(books, shared)
   var found = Map<WorkKey, List<Mention>>()
-  for each in donated.summaries {
-    series = each.series.filter(mention => on_cart.has(mention.series_key(shared_names)))
+  for at, each in donated.summaries {
+    invariant are_filed(found, donated.summaries[..at], books, subtitles, shared)
+
+    series = each.series.filter(mention => on_cart.has(mention.series_key(shared)))
     if series.is_empty() { continue }
-
-    // A record of a book that's on the cart goes wherever that book does.
-    uniform = if books.get(each.key) is some(book) {
-      is_uniform(book)
-    } else {
-      each.has_uniform_title
-    }
-
-    found.get_or_insert(work_of(work_key(each.key), uniform, subtitles), []).append(series)
+    found.get_or_insert(work_for(each, books, subtitles), []).append(series)
   }
 
   found
+}
+
+fn series_on(books: Books, shared: Set<Text>) -> Set<SeriesKey> {
+  claim every mention: Mention {
+    if is_on_cart(mention, books, shared) { result.has(mention.series_key(shared)) }
+  }
+
+  var on_cart = Set<SeriesKey>()
+  for _, book in books {
+    for each in book {
+      on_cart.extend(each.edition.series.map(mention => mention.series_key(shared)))
+    }
+  }
+
+  on_cart
+}
+
+// A record of a book that's on the cart goes wherever that book does.
+fn work_for(record: Summary, books: Books, subtitles: Subtitles) -> WorkKey {
+  uniform = if books.get(record.key) is some(book) {
+    is_uniform(book)
+  } else {
+    record.has_uniform_title
+  }
+
+  work_of(work_key(record.key), uniform, subtitles)
 }
 
 fn add_subtitle(edit subtitles: Subtitles, key: BookKey) {

@@ -1,0 +1,114 @@
+// What each step of `gather` gives the next, and why that puts a book's series in its work.
+part of works
+
+spec fn is_offer_of(offer: Offer, book: Book, register: Register) -> Bool {
+  register.gives(book.key, offer.code)
+    and offer.count == book.value.count(each => each.is_available)
+    and any each in book.value { each.is_available and each.edition == offer.edition }
+}
+
+spec fn are_offers_of(offers: [Offer], group: [Book], register: Register) -> Bool {
+  (every offer in offers {
+    any book in group { is_offer_of(offer, book, register) }
+  })
+    and every book in group {
+      if book.value.any(each => each.is_available) {
+        any offer in offers { is_offer_of(offer, book, register) }
+      }
+    }
+}
+
+spec fn is_work_of(work: WorkKey, key: BookKey) -> Bool {
+  work.author == key.author and work.title == key.title and work.volume == key.volume
+}
+
+spec fn are_subtitles_on(subtitles: Subtitles, books: Books) -> Bool {
+  every title, _ in subtitles {
+    title.subtitle == "" and any key, _ in books { is_work_of(title, key) and key.subtitle != "" }
+  }
+}
+
+spec fn is_group(group: [Book], work: WorkKey, books: Books, subtitles: Subtitles) -> Bool {
+  group.size > 0 and every book in group {
+    books.get(book.key) == book.value
+      and is_work_of(work, book.key)
+      and work_of(work_key(book.key), is_uniform(book.value), subtitles) == work
+  }
+}
+
+// Each record's series on the cart are filed under its work, and nothing else is.
+spec fn are_filed(
+  by_work: Map<WorkKey, List<Mention>>,
+  records: [Summary],
+  books: Books,
+  subtitles: Subtitles,
+  shared: Set<Text>,
+) -> Bool {
+  (every record in records {
+    every mention in record.series {
+      if is_on_cart(mention, books, shared) {
+        by_work.get(work_for(record, books, subtitles)) is some(given) and given.has(mention)
+      }
+    }
+  })
+    and every work, given in by_work {
+      every mention in given {
+        any record in records { is_work_of(work, record.key) and record.series.has(mention) }
+      }
+    }
+}
+
+spec fn is_taken_from(
+  series: [Mention],
+  key: WorkKey,
+  by_work: Map<WorkKey, List<Mention>>,
+) -> Bool {
+  (every mention in by_work.get(key) else [] { series.has(mention) }) and every mention in series {
+    any other, given in by_work {
+      given.has(mention)
+        and other.author == key.author
+        and other.title == key.title
+        and other.volume == key.volume
+    }
+  }
+}
+
+spec fn Work.pools(self, group: [Book], donated_series: [Mention]) -> Bool {
+  every mention: Mention {
+    @series.has(mention)
+      == (donated_series.has(mention) or any book in group {
+        any each in book.value { each.edition.series.has(mention) }
+      })
+  }
+}
+
+proof fn pooled_stands_for(
+  work: Work,
+  key: WorkKey,
+  group: [Book],
+  book: Book,
+  series: [Mention],
+  by_work: Map<WorkKey, List<Mention>>,
+  subtitles: Subtitles,
+  books: Books,
+  donated: Donations,
+  shared: Set<Text>,
+  register: Register,
+) {
+  require any each in group { identical(each, book) }
+  require is_group(group, key, books, subtitles), are_subtitles_on(subtitles, books)
+  require are_filed(by_work, donated.summaries, books, subtitles, shared),
+    is_taken_from(series, key, by_work)
+  require work.pools(group, series), are_offers_of(work.offers, group, register)
+  claim work.stands_for(book.key, books, donated, shared)
+
+  prove every record in donated.summaries {
+    if is_same_work(record.key, book.key, books) { work_for(record, books, subtitles) == key }
+  }
+
+  prove every mention: Mention {
+    if is_said_of(mention, book.key, books, donated, shared) { work.series.has(mention) }
+  }
+
+  prove every mention in work.series { may_be_said_of(mention, book.key, books, donated) }
+}
