@@ -38,6 +38,21 @@ fn author_order(author: Str) -> (Bool, filing.Order, filing.Order, Text) {
 // own.
 type Shelf = author(name: Text, singles: List<Work>, series: List<Series>) | shared_series(Series)
 
+spec fn codes_of(offers: [Offer]) -> [Text] { offers.map(offer => offer.code) }
+
+spec fn codes_in(listed: Series) -> [Text] {
+  listed.members.flat_map(member => codes_of(member.work.offers))
+}
+
+// The codes under a heading, in the order in which they're printed.
+spec fn Shelf.codes(self) -> [Text] {
+  match self {
+    :author(_, singles, own_series) =>
+      singles.flat_map(work => codes_of(work.offers)) + own_series.flat_map(each => codes_in(each))
+    :shared_series(each) => codes_in(each)
+  }
+}
+
 fn shelves(listed: [Work], all_series: [Series]) -> List<Shelf> {
   var found = List<Shelf>(), by_author = Map<Text, List<Series>>(), shelved = Set<Text>()
   for each in all_series.sorted_by(each => each.name.order()) {
@@ -62,34 +77,50 @@ fn shelves(listed: [Work], all_series: [Series]) -> List<Shelf> {
 }
 
 fn author_list(listed: [Work], all_series: [Series], layout: Layout) -> Section {
+  claim result.codes() == shelves(listed, all_series).flat_map(shelf => shelf.codes())
+
   var section = Section("Books by author", layout)
   section.add("", if listed.is_empty() { "No books are available now." } else { instructions })
   section.add("", "")
-  for shelf in shelves(listed, all_series) {
-    match shelf {
-      :author(name, singles, own_series) => {
-        section.add_heading(if name.is_empty() { "No author" } else { name })
-        for work in singles {
-          after = if place_in_series(work) is some(place) { " ({place})" } else { "" }
-          add_offers(edit section, work.offers, after: after)
-        }
+  all_shelves = shelves(listed, all_series)
+  for at, shelf in all_shelves {
+    invariant section.codes() == all_shelves[..at].flat_map(done => done.codes())
 
-        for each in own_series {
-          section.add_subheading(" ".repeat(pages.code_margin), "Series: {each.name.text}")
-          add_series(edit section, each, indent: 2, names_authors: false)
-        }
-      }
-      :shared_series(each) => {
-        section.add_heading("{each.name.text} (a series by several authors)")
-        add_series(edit section, each, indent: 0, names_authors: true)
-      }
-    }
+    add_shelf(edit section, shelf)
   }
 
   section
 }
 
+fn add_shelf(edit section: Section, shelf: Shelf) {
+  claim section.codes() == (old section).codes() + shelf.codes()
+
+  match shelf {
+    :author(name, singles, own_series) => {
+      section.add_heading(if name.is_empty() { "No author" } else { name })
+      for work in singles {
+        after = if place_in_series(work) is some(place) { " ({place})" } else { "" }
+        add_offers(edit section, work.offers, after: after)
+      }
+
+      for each in own_series {
+        section.add_subheading(" ".repeat(pages.code_margin), "Series: {each.name.text}")
+        add_series(edit section, each, indent: 2, names_authors: false)
+      }
+    }
+    :shared_series(each) => {
+      section.add_heading("{each.name.text} (a series by several authors)")
+      add_series(edit section, each, indent: 0, names_authors: true)
+    }
+  }
+}
+
 fn add_series(edit section: Section, listed: Series, indent: Int, names_authors: Bool) {
+  claim section.codes() == (old section).codes() + codes_in(listed)
+  claim if listed.note() != "" {
+    any Section.add(_, _, text, _) returned _ { text == listed.note() }
+  }
+
   note = listed.note()
   if not note.is_empty() {
     section.add(" ".repeat(pages.code_margin + indent), note, stays_with_next: true)
@@ -169,6 +200,15 @@ fn add_offers(
   before: Str = "",
   after: Str = "",
 ) {
+  claim section.codes() == (old section).codes() + codes_of(offers)
+
+  // Beside each code is that book's own title, with its language and print size.
+  claim before Section.add_coded(_, code, _, text, _) {
+    any offer in offers {
+      offer.code == code and text.contains(offer.edition.title.text + works.tags(offer.edition.key))
+    }
+  }
+
   for at, offer in offers {
     is_followed = at < offers.size - 1
     if at == 0 {

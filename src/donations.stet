@@ -16,14 +16,34 @@ pub type Donations {
   pub readonly summaries: List<Summary> = [],
   pub readonly series: List<Mention> = [],
 }
+  claim @series == @summaries.flat_map(summary => summary.series)
+
+spec fn summary_of(described: Edition) -> Summary {
+  Summary {
+    key: described.key,
+    has_uniform_title: described.has_uniform_title,
+    series: described.series,
+  }
+}
 
 pub fn Donations.new() -> Donations { Donations { by_reference: Map() } }
 
 // Adds a file's records, and returns a warning for each one that can't be used.
 pub fn Donations.add_file(edit self, name: Str, file: [u8]) -> List<Text> {
+  // No record that describes a book is overlooked, even if no copy could refer to it.
+  claim (old @summaries).is_prefix_of(@summaries)
+  claim every record in marc.read(file).records {
+    if Edition.of(record) is some(described) { @summaries.has(summary_of(described)) }
+  }
+
   contents = marc.read(file)
   var skipped = contents.damaged.map(each => (each.line, each.damage.message))
-  for record in contents.records {
+  for at, record in contents.records {
+    invariant (old @summaries).is_prefix_of(@summaries)
+    invariant every done in contents.records[..at] {
+      if Edition.of(done) is some(described) { @summaries.has(summary_of(described)) }
+    }
+
     if Edition.of(record) is some(described) {
       @add(record, Match { place: "{name}:{record.line}", edition: described })
     } else {
@@ -35,6 +55,8 @@ pub fn Donations.add_file(edit self, name: Str, file: [u8]) -> List<Text> {
 }
 
 fn Donations.add(edit self, record: Record, found: Match) {
+  claim @summaries == old @summaries + [summary_of(found.edition)]
+
   Edition { key, has_uniform_title, series, .. } = found.edition
   @summaries.push(Summary { key, has_uniform_title, series })
   @series.extend(series)
