@@ -59,6 +59,20 @@ pub fn order(text: Str) -> Order {
   })
 }
 
+// Returns the positions of the keys, from the first to be filed to the last. Ties keep their order.
+pub fn in_order(keys: [Order]) -> List<Int> {
+  claim result.size == keys.size and every at in result { 0 <= at < keys.size }
+  claim every at in 0..keys.size { result.has(at) }
+  claim every later in 0..result.size {
+    every earlier in 0..later { keys[result[earlier]] <= keys[result[later]] }
+  }
+
+  var places = List.filled_by(keys.size, at => Int(at))
+  prove every at in 0..keys.size { places[at] == at }
+  places.sort_by(at => keys[at])
+  places
+}
+
 // A title, and how many of its leading characters aren't filed.
 pub data Title { text: Text, nonfiling: Size = 0 }
 
