@@ -297,44 +297,130 @@ fn add_series(edit section: Section, listed: Series, indent: Int, names_authors:
   }
 }
 
+// A heading, and a work that goes under it, with just those offers that do.
+type Entry = (Text, Work)
+
+spec fn is_entered(entries: [Entry], code: Text) -> Bool {
+  any entry in entries { codes_of(entry.1.offers).has(code) }
+}
+
 fn subject_list(listed: [Work], max_subjects: SubjectCount?, layout: Layout) -> Section {
   proved require are_offered(listed)
+  claim every code: Text { result.codes().has(code) == has_code(listed, code) }
 
-  // Each heading has the works that go under it, with just those offers that do.
-  var entries = List<(Text, Work)>()
-  for work in in_title_order(listed) {
-    subjects = work.subjects.first_items(max_subjects else work.subjects.size)
-    for subject in subjects { entries.push((subject, work)) }
-    if subjects.is_empty() { entries.push((no_subject, work)) }
-
-    var by_form = Map<Text, List<Offer>>()
-    for offer in work.offers {
-      for heading in form_headings(offer) { by_form.get_or_insert(heading, []).push(offer) }
-    }
-
-    for heading, offers in by_form { entries.push((heading, Work { ..work, offers })) }
-  }
-
+  groups = by_subject(in_title_order(listed), max_subjects)
   var section = Section("Books by subject", layout)
-  groups = entries.group_by(entry => filing.key(entry.0)).values()
-  for group in groups.sorted_by(each => (each[0].0 == no_subject, filing.order(each[0].0))) {
-    section.add_heading(group[0].0)
-    for (_, work) in group.sorted_by(entry => subject_order(entry.1)) {
-      before = if place_in_series(work) is some(place) { "{place}: " } else { "" }
-      add_offers(edit section, work.offers, before: before, after: credit(work))
+  for at, group in groups {
+    invariant every code: Text {
+      section.codes().has(code) == any done in groups[..at] { is_entered(done, code) }
     }
+
+    section.add_heading(group[0].0)
+    under = in_subject_order(group.map(entry => entry.1))
+    prove every code: Text { is_entered(group, code) == has_code(under, code) }
+    prove every code: Text {
+      under.flat_map(work => codes_of(work.offers)).has(code) == has_code(under, code)
+    }
+
+    add_under_subject(edit section, under)
   }
 
   section
 }
 
-// Under a subject, a numbered book is filed by its series, so that the series is in reading order.
-fn subject_order(work: Work) -> (filing.Order, (Bool, u32, Text, u32)) {
-  if work.series.first() is some(mention) and mention.volume is not none {
-    return (filing.order(mention.key), volumes.reading_order(mention.volume))
+fn by_subject(listed: [Work], max_subjects: SubjectCount?) -> List<List<Entry>> {
+  claim every code: Text {
+    has_code(listed, code) == any group in result { is_entered(group, code) }
   }
 
-  (work.shown().title.order(), volumes.reading_order(none))
+  entries = listed.flat_map(work => entries_for(work, max_subjects))
+  prove every code: Text { has_code(listed, code) == is_entered(entries, code) }
+  groups = entries.group_by(entry => filing.key(entry.0)).values()
+  prove every entry in entries {
+    any group in groups { group.has(entry) }
+  }
+
+  prove every group in groups {
+    every entry in group { entries.has(entry) }
+  }
+
+  groups.sorted_by(each => (each[0].0 == no_subject, filing.order(each[0].0)))
+}
+
+fn entries_for(work: Work, max_subjects: SubjectCount?) -> List<Entry> {
+  // However few subjects are shown, the whole work is under at least one.
+  claim any entry in result { entry.1 == work }
+  claim every entry in result {
+    every offer in entry.1.offers { work.offers.has(offer) }
+  }
+
+  subjects = work.subjects.first_items(max_subjects else work.subjects.size)
+  var entries = subjects.map(subject => (subject, work))
+  if subjects.is_empty() { entries.push((no_subject, work)) }
+  prove entries[0].1 == work
+
+  by_form = offers_by_form(work.offers)
+  for heading, offers in by_form {
+    invariant entries.size > 0 and entries[0].1 == work
+    invariant every entry in entries {
+      every offer in entry.1.offers { work.offers.has(offer) }
+    }
+
+    entries.push((heading, Work { ..work, offers }))
+  }
+
+  entries
+}
+
+fn offers_by_form(offers: [Offer]) -> Map<Text, List<Offer>> {
+  claim every _, under in result {
+    every offer in under { offers.has(offer) }
+  }
+
+  var by_form = Map<Text, List<Offer>>()
+  for offer in offers {
+    for heading in form_headings(offer) { by_form.get_or_insert(heading, []).push(offer) }
+  }
+
+  by_form
+}
+
+fn add_under_subject(edit section: Section, under: [Work]) {
+  claim section.codes() == (old section).codes() + under.flat_map(work => codes_of(work.offers))
+
+  for work in under {
+    before = if place_in_series(work) is some(place) { "{place}: " } else { "" }
+    add_offers(edit section, work.offers, before: before, after: credit(work))
+  }
+}
+
+fn in_subject_order(under: [Work]) -> List<Work> {
+  claim every work: Work { result.has(work) == under.has(work) }
+  claim every later in 0..result.size {
+    every earlier in 0..later { filed_as(result[earlier]) <= filed_as(result[later]) }
+  }
+
+  by_volume = under.sorted_by(work => volumes.reading_order(work.series.first()?.volume))
+  names = by_volume.map(work => filed_as(work))
+  places = filing.in_order(names)
+  sorted = places.map(at => by_volume[at])
+  prove every at in 0..by_volume.size { places.has(at) }
+  prove every at in 0..by_volume.size { sorted.has(by_volume[at]) }
+  prove every at in 0..sorted.size { filed_as(sorted[at]) == names[places[at]] }
+  sorted
+}
+
+// Under a subject, a numbered book is filed by its series, so that the series is in reading order.
+fn filed_as(work: Work) -> filing.Order {
+  claim if work.series.all(mention => mention.volume is none) {
+    result == work.offers[0].edition.title.order()
+  }
+
+  if work.series.first() is some(mention) and mention.volume is not none {
+    return filing.order(mention.key)
+  }
+
+  work.shown().title.order()
 }
 
 const no_subject = "Other books"
