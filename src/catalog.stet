@@ -1,4 +1,7 @@
 // The catalog that readers choose from.
+import ./cart { Books }
+import ./codes { Register }
+import ./donations { Donations }
 import ./edition
 import ./filing
 import ./language
@@ -11,23 +14,67 @@ const instructions = "To ask for a book, write its code, with the letter, on you
 
 pub type SubjectCount = Int where it >= 1
 
+spec fn can_be_had(code: Text, books: Books, register: Register) -> Bool {
+  any key, book in books {
+    register.gives(key, code) and book.any(each => each.is_available)
+  }
+}
+
 pub fn print(
-  all_works: [Work],
-  all_series: [Series],
+  books: Books,
+  register: Register,
+  donated: Donations,
   layout: Layout,
   max_subjects: SubjectCount? = none,
 ) -> Text {
-  proved require every each in all_series {
-    each.members.size > 0 and every member in each.members {
-      all_works.has(member.work) and member.work.offers.size > 0
+  proved require cart.is_grouped(books)
+  claim result == pages.print(lists(books, register, donated, layout, max_subjects), layout)
+  claim every key, book in books {
+    if book.any(each => each.is_available) {
+      any entry in register.entries { entry.key == key and pages.shows(result, entry.code) }
     }
   }
 
+  both = lists(books, register, donated, layout, max_subjects)
+  prove every key, book in books {
+    if book.any(each => each.is_available) {
+      both[0].codes().has(register.entries[register.positions[key]].code)
+    }
+  }
+
+  pages.print(both, layout)
+}
+
+fn lists(
+  books: Books,
+  register: Register,
+  donated: Donations,
+  layout: Layout,
+  max_subjects: SubjectCount?,
+) -> [Section; 2] {
+  proved require cart.is_grouped(books)
+
+  // Each list has the code of every book that has an available copy, and no other code.
+  claim every key, book in books {
+    if book.any(each => each.is_available) { register.positions.has(key) }
+  }
+
+  claim every list in result {
+    every code: Text { list.codes().has(code) == can_be_had(code, books, register) }
+  }
+
+  all_works = works.gather(books, register, donated)
+  all_series = series.arrange(all_works, donated.series)
   listed = all_works.filter(work => not work.offers.is_empty())
-  pages.print(
-    [author_list(listed, all_series, layout), subject_list(listed, max_subjects, layout)],
-    layout,
-  )
+  prove every code: Text {
+    if has_code(listed, code) { can_be_had(code, books, register) }
+  }
+
+  prove every code: Text {
+    if can_be_had(code, books, register) { has_code(listed, code) }
+  }
+
+  [author_list(listed, all_series, layout), subject_list(listed, max_subjects, layout)]
 }
 
 fn in_title_order(listed: [Work]) -> List<Work> {
@@ -230,9 +277,9 @@ fn codes_in_series(all_series: [Series]) -> Set<Text> {
   for at, each in all_series {
     invariant every code: Text { found.has(code) == in_series(all_series[..at], code) }
 
-    codes = each.members.flat_map(member => member.work.offers.map(offer => offer.code))
-    prove codes == codes_in(each)
-    found.extend(codes)
+    its_codes = each.members.flat_map(member => member.work.offers.map(offer => offer.code))
+    prove its_codes == codes_in(each)
+    found.extend(its_codes)
   }
 
   found

@@ -1,6 +1,3 @@
-import ./cart
-import ./codes { Register }
-import ./donations { Donations }
 import ./inventory
 
 // Prints a cart that has a copy of each record, whose fields are separated by " | ". A record that
@@ -24,9 +21,8 @@ fn lists_for(records: [Str], max_subjects: SubjectCount? = none) -> List<List<Te
   expect donated.add_file("records", marc_text).is_empty()
   books = cart.group(cart.join(inventory.read(rows), donated).copies)
   register.assign(books)
-  all_works = works.gather(books, register, donated)
   layout = Layout { title: "", date: "", width: 80, height: 99 }
-  printed = print(all_works, series.arrange(all_works, donated.series), layout, max_subjects)
+  printed = print(books, register, donated, layout, max_subjects)
   printed.split('\u{c}').map(page => page.lines()[3..].map(line => copy line))
 }
 

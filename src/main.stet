@@ -14,9 +14,7 @@ import ./donations { Donations }
 import ./filing
 import ./inventory { Problem }
 import ./pages { Layout }
-import ./series
 import ./staff
-import ./works
 
 // A code is never put on paper until it has been saved.
 claim before write_pages(_, _) { save_codes returned _ }
@@ -58,6 +56,23 @@ fn main() -> u8 {
 }
 
 fn run(options: Options) {
+  // Every available copy's book is in the catalog that's written, under the code that was saved.
+  claim if succeeds {
+    any read_copies(_, _) returned copies {
+      any save_codes(_, _) returned saved {
+        any write_pages(file, printed) returned _ {
+          file == options.out and every each in copies {
+            if each.is_available {
+              any entry in saved.entries {
+                entry.key == each.edition.key and pages.shows(printed, entry.code)
+              }
+            }
+          }
+        }
+      }
+    }
+  }
+
   layout = Layout {
     title: filing.tidy(options.title),
     date: "{options.date else today()}",
@@ -74,9 +89,7 @@ fn run(options: Options) {
   refuse_overwrite(options.out, inputs)
   refuse_overwrite(options.staff, inputs)
 
-  all_works = works.gather(books, register, donated)
-  all_series = series.arrange(all_works, donated.series)
-  write_pages(options.out, catalog.print(all_works, all_series, layout, options.max_subjects))
+  write_pages(options.out, catalog.print(books, register, donated, layout, options.max_subjects))
   if options.staff is some(staff_file) {
     refuse_overwrite(options.out, [staff_file])
     write_pages(staff_file, staff.print(books, register, layout))

@@ -9,10 +9,14 @@ import ./works
 const indent = " ".repeat(10)
 
 pub fn print(books: Books, register: Register, layout: Layout) -> Text {
+  claim every entry in register.entries { pages.shows(result, entry.code) }
+
   copies_by_id = Map.of(books.values().flat_map(book => book), each => (each.id, each))
   var section = Section("Staff list: copies by request code", layout)
   if register.entries.is_empty() { section.add("", "No codes have been given out.") }
-  for entry in register.entries {
+  for done, entry in register.entries {
+    invariant section.codes() == register.entries[..done].map(each => each.code)
+
     credit = if entry.author.is_empty() { "" } else { " / {entry.author}" }
     name = entry.title + volume_of(entry) + works.tags(entry.key) + credit
     section.add_coded(entry.code, 0, name, stays_with_next: true)

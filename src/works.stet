@@ -345,6 +345,9 @@ fn offer_order(offer: Offer) -> (Bool, List<Text>, Bool, Text) {
 
 // Says what sets a book apart from the work's regular English edition, as in " [Spanish]".
 pub fn tags(key: BookKey) -> Text {
+  claim (result == "") == (key.languages == ["eng"] and not key.is_large_print)
+  claim if key.is_large_print { result.ends_with("LARGE PRINT]") }
+
   var said = List<Text>()
   if key.languages != [language.english] {
     said.push(key.languages.map(code => language.name(code)).join(" and "))
