@@ -1,6 +1,7 @@
 // The catalog that readers choose from.
 import ./cart { Books }
 import ./codes { Register }
+import ./contents { Contents }
 import ./donations { Donations }
 import ./edition
 import ./filing
@@ -63,9 +64,8 @@ fn lists(
     every code: Text { list.codes().has(code) == can_be_had(code, books, register) }
   }
 
-  all_works = works.gather(books, register, donated)
-  all_series = series.arrange(all_works, donated.series)
-  listed = all_works.filter(work => not work.offers.is_empty())
+  found = Contents.of(books, register, donated)
+  listed = found.works.filter(work => not work.offers.is_empty())
   prove every code: Text {
     if has_code(listed, code) { can_be_had(code, books, register) }
   }
@@ -74,7 +74,7 @@ fn lists(
     if can_be_had(code, books, register) { has_code(listed, code) }
   }
 
-  [author_list(listed, all_series, layout), subject_list(listed, max_subjects, layout)]
+  [author_list(listed, found.series, layout), subject_list(listed, max_subjects, layout)]
 }
 
 fn in_title_order(listed: [Work]) -> List<Work> {

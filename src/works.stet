@@ -37,6 +37,18 @@ pub spec fn offers_book(offers: [Offer], key: BookKey) -> Bool {
   any offer in offers { offer.edition.key == key }
 }
 
+// Every book with an available copy is offered, and nothing else is.
+pub spec fn offer_all(all_works: [Work], books: Books, register: Register) -> Bool {
+  (every key, book in books {
+    if book.any(each => each.is_available) {
+      any work in all_works { offers_book(work.offers, key) }
+    }
+  })
+    and every work in all_works {
+      every offer in work.offers { is_true_offer(offer, books, register) }
+    }
+}
+
 spec fn has_same_title(one: BookKey, other: BookKey) -> Bool {
   one.author == other.author and one.title == other.title and one.volume == other.volume
 }
@@ -68,6 +80,7 @@ pub spec fn is_said_of(
   donated: Donations,
   shared: Set<Text>,
 ) -> Bool {
+  opaque
   (books.get(key) is some(book) and any each in book { each.edition.series.has(mention) })
     or (is_on_cart(mention, books, shared) and any record in donated.summaries {
       record.series.has(mention) and is_same_work(record.key, key, books)
@@ -81,6 +94,7 @@ pub spec fn may_be_said_of(
   books: Books,
   donated: Donations,
 ) -> Bool {
+  opaque
   (any other, book in books {
     has_same_title(other, key) and any each in book { each.edition.series.has(mention) }
   })
@@ -108,16 +122,7 @@ pub spec fn Work.stands_for(
 pub fn gather(books: Books, register: Register, donated: Donations) -> List<Work> {
   proved require cart.is_grouped(books)
 
-  // Every book with an available copy is offered, and nothing else is.
-  claim every key, book in books {
-    if book.any(each => each.is_available) {
-      any work in result { offers_book(work.offers, key) }
-    }
-  }
-
-  claim every work in result {
-    every offer in work.offers { is_true_offer(offer, books, register) }
-  }
+  claim offer_all(result, books, register)
 
   // Every book, in or out, is in a work that has its series, and there are no other works.
   spec shared = mentions.shared_names(donated.series)

@@ -1,0 +1,110 @@
+// What the catalog has to say: the works on the cart, and their series.
+part proofs/contents
+
+import ./cart { Books }
+import ./codes { Register }
+import ./donations { Donations }
+import ./edition { BookKey }
+import ./mentions { Mention, SeriesKey }
+import ./series { Series }
+import ./volumes
+import ./works { Work }
+
+pub data Contents { works: List<Work>, series: List<Series> }
+
+// The records say that this book is that volume, and give its title no other number that's as low.
+spec fn is_volume(
+  key: BookKey,
+  number: Int,
+  of: SeriesKey,
+  books: Books,
+  donated: Donations,
+  shared: Set<Text>,
+) -> Bool {
+  any mention: Mention {
+    works.is_said_of(mention, key, books, donated, shared)
+      and mention.is_of(of, shared)
+      and volumes.counts_as(mention.volume, number)
+      and is_lowest(mention, key, of, books, donated, shared)
+  }
+}
+
+spec fn is_lowest(
+  mention: Mention,
+  key: BookKey,
+  of: SeriesKey,
+  books: Books,
+  donated: Donations,
+  shared: Set<Text>,
+) -> Bool {
+  every other: Mention {
+    not (works.may_be_said_of(other, key, books, donated)
+      and other.is_of(of, shared)
+      and volumes.may_displace(other.volume, mention.volume))
+  }
+}
+
+// Some record gives that number to this book's author and title.
+spec fn may_be_volume(
+  key: BookKey,
+  number: Int,
+  of: SeriesKey,
+  books: Books,
+  donated: Donations,
+  shared: Set<Text>,
+) -> Bool {
+  any mention: Mention {
+    works.may_be_said_of(mention, key, books, donated)
+      and mention.is_of(of, shared)
+      and volumes.counts_as(mention.volume, number)
+  }
+}
+
+pub fn Contents.of(books: Books, register: Register, donated: Donations) -> Contents {
+  proved require cart.is_grouped(books)
+  spec shared = mentions.shared_names(donated.series)
+
+  claim works.offer_all(result.works, books, register)
+  claim every each in result.series { each.has_true_members(result.works, shared) }
+
+  // A book on the cart is never called missing, nor checked out if it can be had.
+  claim every each in result.series {
+    every key, book in books {
+      every number: Int {
+        if is_volume(key, number, each.key, books, donated, shared) {
+          not each.calls_missing(number)
+            and not (each.calls_out(number) and book.any(one => one.is_available))
+        }
+      }
+    }
+  }
+
+  // As far as the notes run, a volume is called missing if no book on the cart could be it.
+  claim every each in result.series {
+    every number: Int {
+      if series.reaches(donated.series, each.key, shared, number) {
+        each.calls_missing(number)
+          or any key, _ in books { may_be_volume(key, number, each.key, books, donated, shared) }
+      }
+    }
+  }
+
+  all_works = works.gather(books, register, donated)
+  all_series = series.arrange(all_works, donated.series)
+  prove every each in all_series {
+    every key, _ in books {
+      every work in all_works {
+        every number: Int {
+          if work.stands_for(key, books, donated, shared)
+              and is_volume(key, number, each.key, books, donated, shared) {
+            series.is_surely(work, number, each.key, shared)
+          }
+        }
+      }
+    }
+  } by {
+    work_is_volume(work, key, number, each.key, books, donated, shared)
+  }
+
+  Contents { works: all_works, series: all_series }
+}
