@@ -90,13 +90,15 @@ const records = `
   =700  1 $aFagles, Robert,$etranslator.
   `
 
+const columns = "copy,status,record,title,author,language,large print"
+
 // Prints a cart that has just copy 7, whose row is "record,title,author,language,large print", and
 // then another. Says whether the second printing gave that copy the same code.
 fn keeps_code(first: Str, second: Str) -> Bool {
   var donated = Donations.new(), register = Register.new()
   expect donated.add_file("records", records).is_empty()
   for row in [first, second] {
-    rows = inventory.read("copy,status,record,title,author,language,large print\n7,in,{row}")
+    rows = inventory.read("{columns}\n7,in,{row}")
     register.assign(cart.group(cart.join(rows, donated).copies))
     register = Register.decode(register.encode())
   }
@@ -134,6 +136,35 @@ test "a code doesn't pass to a book that's nearly the same" {
   )
 
   expect not keeps_code(first, second) and not keeps_code(second, first)
+}
+
+// What a reader would say each row is. Rows with the same `book` describe one book.
+table Sample    | book: Str       | row: Str {
+  meyer         | "Meyer's"       | "meyer"
+  meyer_typed   | "Meyer's"       | ",Twilight,Meyer"
+  meyer_large   | "Meyer's large" | "meyer,,,,yes"
+  meyer_spanish | "Crepúsculo"    | "n/a,Twilight,Meyer,Spanish"
+  wiesel        | "Wiesel's"      | "wiesel"
+  wiesel_typed  | "Wiesel's"      | "n/a,Twilight,Wiesel"
+  kindred       | "Kindred"       | "kindred"
+  comic         | "Kindred comic" | "comic"
+  james         | "King James"    | "james"
+  douai         | "Douai"         | "douai"
+}
+
+// Each printing gives the same two copy numbers to whichever books it has.
+test "over many printings, no code comes to mean another book" (carts: List<(Sample, Sample)>) {
+  var donated = Donations.new(), register = Register.new(), book_by_code = Map<Text, Text>()
+  expect donated.add_file("records", records).is_empty()
+  for (first, second) in carts.first_items(12) {
+    rows = inventory.read("{columns}\n7,in,{first.row}\n8,in,{second.row}")
+    copies = cart.join(rows, donated).copies
+    register.assign(cart.group(copies))
+    for at, sample in [first, second] {
+      code = register.code_of(copies[at].edition.key)
+      expect book_by_code.get_or_insert(code, sample.book) == sample.book
+    }
+  }
 }
 
 test "a code follows a description that only says more, and doesn't follow it back" {
