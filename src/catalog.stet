@@ -148,7 +148,7 @@ fn subject_list(listed: [Work], max_subjects: SubjectCount?, layout: Layout) -> 
   proved require are_offered(listed)
   claim every code: Text { result.codes().has(code) == has_code(listed, code) }
 
-  groups = by_subject(shelving.in_title_order(listed), max_subjects)
+  groups = by_subject(listed, max_subjects)
   var section = Section("Books by subject", layout)
   for at, group in groups {
     invariant every code: Text {
@@ -169,11 +169,12 @@ fn subject_list(listed: [Work], max_subjects: SubjectCount?, layout: Layout) -> 
 }
 
 fn by_subject(listed: [Work], max_subjects: SubjectCount?) -> List<List<Entry>> {
+  proved require are_offered(listed)
   claim every code: Text {
     has_code(listed, code) == any group in result { is_entered(group, code) }
   }
 
-  entries = listed.flat_map(work => entries_for(work, max_subjects))
+  entries = entries_of(shelving.in_title_order(listed), max_subjects)
   prove every code: Text { has_code(listed, code) == is_entered(entries, code) }
   groups = entries.group_by(entry => filing.key(entry.0)).values()
   prove every entry in entries {
@@ -185,6 +186,12 @@ fn by_subject(listed: [Work], max_subjects: SubjectCount?) -> List<List<Entry>> 
   }
 
   groups.sorted_by(each => (each[0].0 == no_subject, filing.order(each[0].0)))
+}
+
+fn entries_of(listed: [Work], max_subjects: SubjectCount?) -> List<Entry> {
+  claim every code: Text { has_code(listed, code) == is_entered(result, code) }
+
+  listed.flat_map(work => entries_for(work, max_subjects))
 }
 
 fn entries_for(work: Work, max_subjects: SubjectCount?) -> List<Entry> {

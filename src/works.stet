@@ -10,8 +10,9 @@ import ./language
 import ./mentions { Mention, SeriesKey }
 import ./volumes
 
-// A book that can be requested now, and how many copies of it are available.
-pub data Offer { code: Text, edition: Edition, count: Size }
+// A book that can be requested now, and how many copies of it are available. The edition is
+// shared, since a work is copied for each place in which it's listed.
+pub data Offer { code: Text, edition: Frozen<Edition>, count: Size }
 
 // `offers` is empty if every copy is out. Otherwise the work is filed by its first offer.
 // The rest is pooled from all its editions, since one record often says what another leaves out.
@@ -339,7 +340,7 @@ fn offer_of(book: [BookCopy], code: Str) -> Offer? {
 
   available = book.filter(each => each.is_available)
   shown = try available.min_by(each => (each.edition.title.text.size, each.edition.title.text))
-  Offer { code, edition: shown.edition, count: available.size }
+  Offer { code, edition: Frozen.of(shown.edition), count: available.size }
 }
 
 // English comes first, and regular print before large.
