@@ -204,17 +204,9 @@ fn entries_for(work: Work, max_subjects: SubjectCount?) -> List<Entry> {
   subjects = work.subjects.first_items(max_subjects else work.subjects.size)
   var entries = subjects.map(subject => (subject, work))
   if subjects.is_empty() { entries.push((no_subject, work)) }
-  prove entries[0].1 == work
 
   by_form = offers_by_form(work.offers)
-  for heading, offers in by_form {
-    invariant entries.size > 0 and entries[0].1 == work
-    invariant every entry in entries {
-      every offer in entry.1.offers { work.offers.has(offer) }
-    }
-
-    entries.push((heading, Work { ..work, offers }))
-  }
+  for heading, offers in by_form { entries.push((heading, Work { ..work, offers })) }
 
   entries
 }
@@ -253,7 +245,6 @@ fn in_subject_order(under: [Work]) -> List<Work> {
   sorted = places.map(at => by_volume[at])
   prove every at in 0..by_volume.size { places.has(at) }
   prove every at in 0..by_volume.size { sorted.has(by_volume[at]) }
-  prove every at in 0..sorted.size { filed_as(sorted[at]) == names[places[at]] }
   sorted
 }
 

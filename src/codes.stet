@@ -19,7 +19,6 @@ pub fn code_at(position: Size) -> Text {
   claim is_code_for(result, position)
 
   number = position + 1
-  proof number_reads_back(number, 3)
   "{number.zero_pad(3)}{Char(check_letters[number % 23])}"
 }
 

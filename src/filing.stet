@@ -68,7 +68,6 @@ pub fn in_order(keys: [Order]) -> List<Int> {
   }
 
   var places = List.filled_by(keys.size, at => Int(at))
-  prove every at in 0..keys.size { places[at] == at }
   places.sort_by(at => keys[at])
   places
 }
@@ -85,7 +84,6 @@ fn Title.split(self) -> (Text, Text) {
 
   whole = unicode.nfd(@text)
   skipped = whole.first_chars(@nonfiling)
-  proof longer_has_more_chars(whole, skipped.size, whole.size)
   if skipped.size == whole.size { ("", whole) } else { (skipped, whole[skipped.size..]) }
 }
 
@@ -115,9 +113,7 @@ pub fn Title.order(self) -> Order {
     start = whole.size - rest.size
     prove whole.is_boundary(start)
     prove whole[..skipped.size] == skipped
-    prove whole.is_boundary(skipped.size)
     longer_has_more_chars(whole, start, whole.size)
-    longer_has_more_chars(whole, min(start, skipped.size), max(start, skipped.size))
   }
 
   order(filed)

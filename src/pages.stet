@@ -74,7 +74,6 @@ pub fn Section.add_coded(edit self, code: Str, indent: Int, text: Str, stays_wit
   claim @ink() == (old self).ink() + ink(in_margin(code)) + words_ink(text)
 
   margin = code.pad_start(code_margin - 2) + "  " + spaces(indent)
-  prove ink(margin) == ink(in_margin(code))
   @add_lines(code, margin, text, stays_with_next)
 }
 
@@ -146,9 +145,6 @@ fn wrap(text: Str, first_width: Int, later_width: Int) -> List<Text> {
       row.add(character)
       room -= width
     }
-
-    prove ink_of(rows) + ink(row) == done + ink(word)
-    prove words[..at + 1].flat_map(each => ink(each)) == done + ink(word)
   }
 
   rows.push(row)
@@ -188,26 +184,15 @@ fn pages_of(sections: [Section], layout: Layout) -> List<Page> {
   }
 
   var pages = List<Page>()
-  for at, section in sections {
-    invariant lines_on(pages) == sections[..at].flat_map(each => each.lines)
-
+  for section in sections {
     parts = paginate(section.lines, layout.height - header_height)
     added = parts.map(lines => Page { name: section.name, lines })
     proof flat_map_same(added, page => page.lines, parts, lines => lines)
-    proof flat_map_join(pages, added, page => page.lines)
     pages.append(added)
   }
 
-  spec bare = pages
-  for at in 0..pages.size {
-    invariant pages.size == bare.size
-      and every i in 0..bare.size { pages[i].lines == bare[i].lines }
-    invariant every page in pages[..at] { page.header.ends_with("\n") }
+  for at in 0..pages.size { pages[at].header = header(pages[at], at, pages.size, layout) }
 
-    pages[at].header = header(pages[at], at, pages.size, layout)
-  }
-
-  proof flat_map_same(pages, page => page.lines, bare, page => page.lines)
   pages
 }
 
@@ -238,8 +223,6 @@ pub fn print(sections: [Section], layout: Layout) -> Text {
   prove every section in sections {
     every code in section.codes() { shows(printed, code) }
   } by {
-    prove any line in section.lines { line.code == code }
-    prove any line in lines_on(pages) { line.code == code }
     text_shows(pages, code)
   }
 

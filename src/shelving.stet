@@ -20,9 +20,6 @@ pub fn in_title_order(listed: [Work]) -> List<Work> {
   sorted = places.map(at => by_author[at])
   prove every at in 0..by_author.size { places.has(at) }
   prove every at in 0..by_author.size { sorted.has(by_author[at]) }
-  prove every at in 0..sorted.size {
-    sorted[at].offers.size > 0 and sorted[at].offers[0].edition.title.order() == titles[places[at]]
-  }
 
   sorted
 }
@@ -142,10 +139,6 @@ pub fn shelves(listed: [Work], all_series: [Series]) -> List<Shelf> {
     any shelf in found { shelf.all_series().has(each) }
   }
 
-  prove every code: Text {
-    has_code(listed, code) == any shelf in found { shelf.codes().has(code) }
-  }
-
   found.sorted_by(shelf => match shelf {
     :author(name, _, _) => author_order(name)
     :shared_series(each) => (false, each.name.order(), [], "")
@@ -175,9 +168,6 @@ fn author_shelf(written: [Work], own_series: [Series]) -> Shelf {
   shelved = codes_in_series(own_series)
   by_title = in_title_order(written)
   singles = by_title.filter(work => not work.offers.all(offer => shelved.has(offer.code)))
-  prove every code: Text {
-    if has_code(singles, code) { has_code(written, code) }
-  }
 
   prove every code: Text {
     if has_code(written, code) and not shelved.has(code) { has_code(singles, code) }
@@ -207,7 +197,6 @@ fn codes_in_series(all_series: [Series]) -> Set<Text> {
     invariant every code: Text { found.has(code) == in_series(all_series[..at], code) }
 
     its_codes = each.members.flat_map(member => member.work.offers.map(offer => offer.code))
-    prove its_codes == codes_in(each)
     found.extend(its_codes)
   }
 

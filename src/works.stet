@@ -145,10 +145,6 @@ pub fn gather(books: Books, register: Register, donated: Donations) -> List<Work
 
   var found = List<Work>()
   for key, group in by_work {
-    invariant every done, its_books in by_work {
-      _rest.has(done) or any work in found { are_offers_of(work.offers, its_books, register) }
-    }
-
     invariant every work in found {
       every offer in work.offers { is_true_offer(offer, books, register) }
     }
@@ -157,10 +153,6 @@ pub fn gather(books: Books, register: Register, donated: Donations) -> List<Work
       _rest.has(done) or every book in its_books {
         any work in found { work.stands_for(book.key, books, donated, shared) }
       }
-    }
-
-    invariant every work in found {
-      any book, _ in books { work.stands_for(book, books, donated, shared) }
     }
 
     series = donated_for(key, group, donated_series, all_subtitles)

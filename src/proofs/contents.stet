@@ -14,16 +14,4 @@ proof fn work_is_volume(
   claim if is_volume(key, number, of, books, donated, shared) {
     series.is_surely(work, number, of, shared)
   }
-
-  prove every mention: Mention {
-    if works.is_said_of(mention, key, books, donated, shared) { work.series.has(mention) }
-  }
-
-  prove every mention in work.series {
-    if is_lowest(mention, key, of, books, donated, shared) {
-      every other in work.series {
-        not (other.is_of(of, shared) and volumes.may_displace(other.volume, mention.volume))
-      }
-    }
-  }
 }

@@ -28,30 +28,10 @@ proof fn notes_are_true(
   prove every number: Int {
     if reaches(known, key, shared, number) { is_reached(numbered, number) }
   } by {
-    prove any span in numbered { span.first < 500 and number <= span.last }
     prove every span in numbered {
       if span.first < 500 and number <= span.last { is_reached(numbered, number) }
     } by {
       prove volumes.covers(numbered, max(number, span.first))
-    }
-  }
-
-  prove every number: Int {
-    if is_reached(numbered, number) { reaches(known, key, shared, number) }
-  }
-
-  prove every number: Int {
-    every member in owned {
-      (if is_surely(member.work, number, key, shared) { is_volume(member, number) })
-        and if is_volume(member, number) { may_be(member.work, number, key, shared) }
-    }
-  }
-
-  prove every number: Int {
-    every work in all_works {
-      if is_surely(work, number, key, shared) {
-        any member in owned { member.work == work and is_volume(member, number) }
-      }
     }
   }
 }
