@@ -147,6 +147,11 @@ spec fn is_entered(entries: [Entry], code: Text) -> Bool {
 fn subject_list(listed: [Work], max_subjects: SubjectCount?, layout: Layout) -> Section {
   proved require are_offered(listed)
   claim every code: Text { result.codes().has(code) == has_code(listed, code) }
+  claim before add_under_subject(_, under) {
+    every later in 0..under.size {
+      every earlier in 0..later { filed_as(under[earlier]) <= filed_as(under[later]) }
+    }
+  }
 
   groups = by_subject(listed, max_subjects)
   var section = Section("Books by subject", layout)

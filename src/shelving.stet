@@ -84,6 +84,17 @@ pub fn shelves(listed: [Work], all_series: [Series]) -> List<Shelf> {
     any shelf in result { shelf.all_series().has(each) }
   }
 
+  claim every shelf in result {
+    if shelf is :author(_, singles, _) {
+      are_offered(singles) and every later in 0..singles.size {
+        every earlier in 0..later {
+          singles[earlier].offers[0].edition.title.order()
+            <= singles[later].offers[0].edition.title.order()
+        }
+      }
+    }
+  }
+
   by_author = all_series.sorted_by(each => each.name.order()).group_by(each => sole_author(each))
   prove every each in all_series {
     by_author.get(sole_author(each)) is some(alike) and alike.has(each)
@@ -105,6 +116,17 @@ pub fn shelves(listed: [Work], all_series: [Series]) -> List<Shelf> {
   }
 
   for author, written in by_name {
+    invariant every shelf in found {
+      if shelf is :author(_, singles, _) {
+        are_offered(singles) and every later in 0..singles.size {
+          every earlier in 0..later {
+            singles[earlier].offers[0].edition.title.order()
+              <= singles[later].offers[0].edition.title.order()
+          }
+        }
+      }
+    }
+
     invariant every shelf in found {
       every code in shelf.codes() { has_code(listed, code) }
     }
@@ -154,12 +176,14 @@ fn sole_author(listed: Series) -> Text? {
 fn author_shelf(written: [Work], own_series: [Series]) -> Shelf {
   proved require are_offered(written)
   claim result.all_series() == own_series
-  claim result is :author(_, singles, _) and every later in 0..singles.size {
-    every earlier in 0..later {
-      singles[earlier].offers[0].edition.title.order()
-        <= singles[later].offers[0].edition.title.order()
+  claim result is :author(_, singles, _)
+    and are_offered(singles)
+    and every later in 0..singles.size {
+      every earlier in 0..later {
+        singles[earlier].offers[0].edition.title.order()
+          <= singles[later].offers[0].edition.title.order()
+      }
     }
-  }
 
   claim every code: Text {
     result.codes().has(code) == (has_code(written, code) or in_series(own_series, code))
