@@ -65,26 +65,62 @@ such number that a donated record gives for that series. Books numbered 500 or m
 in their series, with their numbers and in order.
 
 ## What's proved, and what's tested
-Proved:
+The proofs begin once the files have been read and each copy has its description, and end with the
+text that's handed over to be written. They're about runs that finish, and don't rule out a crash.
+
+**Proved of copies and codes**
 - If the inventory's rows are accepted, each copy that isn't gone is in exactly one book, with the
   copies whose descriptions have the same key. So a book never mixes languages or print sizes, as
   those were read.
-- Every book gets its own entry in the register of codes, and keeps it while it's on the cart. No
-  entry is dropped, and one only passes to another description if the old one has left the cart and
-  the test for a corrected copy passes.
-- A book is offered exactly if it has an available copy, and only those copies are counted.
-- No list is written until the codes file has been saved.
-- No series has a number of 500 or more among its missing or checked-out volumes.
-- Given the books and the numbers that were found for a series, the books are put in order of their
-  whole numbers. A number is called missing exactly if none of those books has it and it's between
-  1 and the highest number under 500. One that's called checked out is owned and not available, and
-  every such volume in that range is called checked out.
-- Dividing lines into pages keeps them all in order, and gives no page more than it has room for.
+- Every book gets its own entry in the register of codes, and no two entries are spelled as the same
+  code. No entry is dropped or respelled, and a book on the cart keeps the one that it has.
+- A saved register reads back with the same entries, and the next printing gives a book on the cart
+  the code that was saved for it. No list is written until the codes file has been saved.
+- A code never comes to mean another language or print size.
+- A code only passes to another description if the old one has left the cart, and a copy with the
+  same number still has its record and its title or author, or else has the same title and volume,
+  the same author or a fuller name, and any translators that were named. The same goes for a "See"
+  in the staff list. The claim doesn't use the code's test for a corrected copy, but both compare
+  titles and names by their keys. NOTES.md has a case in which two books are alike enough to pass.
 
-Only tested:
+**Proved of the lists**
+- The author list and the subject list each have the code of every book with an available copy, and
+  no other code. Only available copies are counted.
+- Each code is put beside the title of one of its available copies, with a tag unless the book is in
+  English and in regular print. A large-print book's tag says so.
+- If a run succeeds, the catalog that it wrote has each available copy's code in the margin of a
+  line. The staff list's text has every code in the register.
+- Wrapping a line loses nothing but white space. (That the Unicode library reaches the end of each
+  word is checked as the program runs.) The printed text is all the lines in order, with a header
+  on each page, and no page has more lines than it has room for.
+
+**Proved of filing**
+- A title takes its count of characters to skip from its record's 245, and a series' name from its
+  440 or 830. It's filed just as the rest of it would be, unless nothing would be left.
+- Under an author, the works outside that author's series are in that order. So are the works with
+  no series number under a subject. A work goes by the title of its first offer.
+
+**Proved of series**
+- A book on the cart is never called missing, nor checked out if a copy is available, when its own
+  record or a donated record of the same work gives its number. That leaves out a book whose author
+  and title are also given another number that's as low, and a record that only matches the book by
+  way of a uniform title that might stand for a title with a subtitle.
+- A number is called missing if the notes reach it and no record gives it to the author and title of
+  a book on the cart. Only numbers that the notes reach are called missing, and no note has a number
+  of 500 or more. One that's called checked out is owned and not available, and every such volume
+  that the notes reach is called checked out.
+- Every readable record with a title is searched for this, whether or not a copy uses it.
+- A series with a number and an available book is in the author list, with its note and all its
+  available books, in order of their whole numbers.
+
+**Only tested**
 - Reading records and the inventory, matching them, and deciding a book's key, language, print size,
-  series and subjects. That includes finding a book's number in a record that no copy uses.
-- Filing order, including the characters to skip.
-- The test for a corrected copy, the spelling of codes, and saving and reloading them, even with a
-  crash or two runs at once.
-- That the books, codes and notes above all reach the paper, and that lines fit its width.
+  series statements and subjects.
+- Which books are side by side as one work, and the uniform-title cases above.
+- How words and numbers compare in filing, the order of headings and of an author's series, and the
+  reading order of a series under a subject.
+- Which headings a book goes under, and the wording of notes, numbers, counts and language tags.
+- That a code does follow each kind of correction in NOTES.md, and that its check letter catches
+  slips.
+- The copies' numbers in the staff list.
+- That the bytes reach the disk, even with a crash or two runs at once, and that lines fit the width.
