@@ -79,9 +79,10 @@ text that's handed over to be written. They're about runs that finish, and don't
 - A code never comes to mean another language or print size.
 - A code only passes to another description if the old one has left the cart, and a copy with the
   same number still has its record and its title or author, or else has the same title and volume,
-  the same author or a fuller name, and any translators that were named. The same goes for a "See"
-  in the staff list. The claim doesn't use the code's test for a corrected copy, but both compare
-  titles and names by their keys. NOTES.md has a case in which two books are alike enough to pass.
+  the same author or a fuller name, and any subtitle and translators that were named. A "See" in the
+  staff list is held to the same likeness. The claim doesn't use the code's test for a corrected
+  copy, but both compare titles and names by their keys. NOTES.md has a case in which two books are
+  alike enough to pass.
 
 **Proved of the lists**
 - The author list and the subject list each have the code of every book with an available copy, and

@@ -65,6 +65,10 @@ fn lists(
     every code: Text { list.codes().has(code) == can_be_had(code, books, register) }
   }
 
+  claim before author_list(_, all_series, _) {
+    last Contents.of returned made and identical(all_series, made.series)
+  }
+
   found = Contents.of(books, register, donated)
   listed = found.works.filter(work => not work.offers.is_empty())
   prove every code: Text {
@@ -98,6 +102,9 @@ fn author_list(listed: [Work], all_series: [Series], layout: Layout) -> Section 
 
 fn add_shelf(edit section: Section, shelf: Shelf) {
   claim section.codes() == (old section).codes() + shelf.codes()
+  claim every each in shelf.all_series() {
+    any add_series(_, listed, _, _) returned _ { listed == each }
+  }
 
   match shelf {
     :author(name, singles, own_series) => {

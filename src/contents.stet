@@ -65,7 +65,11 @@ pub fn Contents.of(books: Books, register: Register, donated: Donations) -> Cont
   spec shared = mentions.shared_names(donated.series)
 
   claim works.offer_all(result.works, books, register)
-  claim every each in result.series { each.has_true_members(result.works, shared) }
+  claim series.are_all_there(result.series, result.works, donated.series, shared)
+  claim every each in result.series {
+    each.has_true_members(result.works, shared)
+      and each.has_true_notes(result.works, donated.series, shared)
+  }
 
   // A book on the cart is never called missing, nor checked out if it can be had.
   claim every each in result.series {

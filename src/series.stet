@@ -30,6 +30,13 @@ pub type Series {
 pub spec fn Series.calls_missing(self, number: Int) -> Bool { volumes.covers(@missing, number) }
 pub spec fn Series.calls_out(self, number: Int) -> Bool { volumes.covers(@checked_out, number) }
 
+// The volume is listed, or else is in one of the notes.
+spec fn Series.accounts_for(self, number: Int) -> Bool {
+  @calls_missing(number)
+    or @calls_out(number)
+    or any member in @members { is_volume(member, number) }
+}
+
 // This is the work's place in the series: a number that it's given, with no lower one.
 spec fn is_placed(work: Work, volume: Volume?, key: SeriesKey, shared: Set<Text>) -> Bool {
   (any mention in work.series { mention.is_of(key, shared) and mention.volume == volume })
@@ -99,7 +106,8 @@ pub spec fn Series.has_true_notes(
       and (not @calls_missing(number) or reaches(known, @key, shared, number))
       and (not @calls_out(number) or any work in all_works { may_be(work, number, @key, shared) })
       and if reaches(known, @key, shared, number) {
-        @calls_missing(number) or any work in all_works { may_be(work, number, @key, shared) }
+        (@calls_missing(number) or any work in all_works { may_be(work, number, @key, shared) })
+          and @accounts_for(number)
       }
   }
 }
@@ -119,6 +127,22 @@ pub spec fn Series.has_true_members(self, all_works: [Work], shared: Set<Text>) 
     }
 }
 
+// No series is left out if it has a number and an available book.
+pub spec fn are_all_there(
+  all_series: [Series],
+  all_works: [Work],
+  known: [Mention],
+  shared: Set<Text>,
+) -> Bool {
+  every mention in known {
+    key = mention.series_key(shared)
+    if mention.volume is not none
+        and (any work in all_works { work.offers.size > 0 and is_named(work, key, shared) }) {
+      any each in all_series { each.key == key }
+    }
+  }
+}
+
 // `known` comes from all the records, on the cart or not, which may show that a series goes on.
 // A series with no numbers has no known order, and is left out.
 pub fn arrange(all_works: [Work], known: [Mention]) -> List<Series> {
@@ -127,14 +151,7 @@ pub fn arrange(all_works: [Work], known: [Mention]) -> List<Series> {
     each.has_true_members(all_works, shared) and each.has_true_notes(all_works, known, shared)
   }
 
-  // No series is left out if it has a number and an available book.
-  claim every mention in known {
-    key = mention.series_key(shared)
-    if mention.volume is not none
-        and (any work in all_works { work.offers.size > 0 and is_named(work, key, shared) }) {
-      any each in result { each.key == key }
-    }
-  }
+  claim are_all_there(result, all_works, known, shared)
 
   shared_names = mentions.shared_names(known)
   by_series = known.group_by(mention => mention.series_key(shared_names))
@@ -283,13 +300,8 @@ fn series_of(key: SeriesKey, name: Title, owned: [Member], numbered: [Span]) -> 
   claim result.key == key and result.lists(owned)
   claim result.has_right_missing(owned, numbered) and result.has_right_checked_out(owned)
 
-  // A volume that the series reaches is available, or else is in one of the notes.
   claim every number: Int {
-    if is_reached(numbered, number) {
-      volumes.covers(result.missing, number)
-        or volumes.covers(result.checked_out, number)
-        or any member in owned { is_volume(member, number) and member.work.offers.size > 0 }
-    }
+    if is_reached(numbered, number) { result.accounts_for(number) }
   }
 
   available = owned.filter(member => not member.work.offers.is_empty())
@@ -333,6 +345,8 @@ fn whole_volumes(members: [Member]) -> List<Span> {
 
 // Returns an empty text if no volume is missing or checked out.
 pub fn Series.note(self) -> Text {
+  claim (result == "") == (@missing.size == 0 and @checked_out.size == 0)
+
   var sentences = List<Text>()
   if not @missing.is_empty() { sentences.push("Missing: {listed(@missing)}.") }
   if not @checked_out.is_empty() { sentences.push("Checked out: {listed(@checked_out)}.") }

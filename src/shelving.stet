@@ -66,7 +66,7 @@ pub spec fn are_listed(all_series: [Series], listed: [Work]) -> Bool {
   }
 }
 
-spec fn Shelf.all_series(self) -> [Series] {
+pub spec fn Shelf.all_series(self) -> [Series] {
   match self {
     :author(_, _, own_series) => own_series
     :shared_series(each) => [each]

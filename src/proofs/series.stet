@@ -21,6 +21,10 @@ proof fn notes_are_true(
 ) {
   require arranged.has_right_missing(owned, numbered), arranged.has_right_checked_out(owned)
   require are_members(owned, all_works, arranged.key, shared)
+  require every number: Int {
+    if is_reached(numbered, number) { arranged.accounts_for(number) }
+  }
+
   require are_numbers_of(numbered, known, arranged.key, shared)
   claim arranged.has_true_notes(all_works, known, shared)
 
