@@ -150,10 +150,6 @@ pub fn shelves(listed: [Work], all_series: [Series]) -> List<Shelf> {
       if has_code(written, code) { has_code(listed, code) }
     }
 
-    prove every code: Text {
-      if in_series(own_series, code) { has_code(listed, code) }
-    }
-
     found.push(author_shelf(written, own_series))
   }
 

@@ -113,6 +113,8 @@ pub fn gaps(held: [Span], highest: u32) -> List<Span> {
   for at, span in sorted {
     invariant next >= 1
     invariant every done in sorted[..at] { done.last < next }
+
+    // The gaps so far are all behind us, and none of them touches a volume that is held.
     invariant every gap in found { 1 <= gap.first and gap.last < next and gap.last <= highest }
     invariant every gap in found {
       every any_span in sorted { any_span.last < gap.first or gap.last < any_span.first }
