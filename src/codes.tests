@@ -138,6 +138,60 @@ test "a code doesn't pass to a book that's nearly the same" {
   expect not keeps_code(first, second) and not keeps_code(second, first)
 }
 
+// Returns a row for a typed copy of Twilight.
+fn twilight_by(author: Str, record: Str = "") -> Text { "{record},Twilight,\"{author}\"" }
+
+test "a typed book keeps its code when its author is mended or filled in" {
+  author =
+    each("Meyer, Stephanie", "Myeer, Stephenie", "MÉYERS Steph-enie.", "Mey, Stephenie", "", "?")
+  mended = each("meyer", twilight_by("Meyer, Stephenie"), twilight_by("Meyer, Stephenie", "n/a"))
+  expect keeps_code(twilight_by(author, each("", "n/a")), mended)
+}
+
+test "a letter counts once in any alphabet, and punctuation not at all" {
+  (was, now) = each(("Талстай, Лев", "Толстой, Лев"), ("Cast & Cast", "Cast, Kasd"))
+  expect keeps_code(twilight_by(was), twilight_by(now))
+}
+
+test "a mended author doesn't excuse any other change" {
+  typed = twilight_by(each("Meyer, Stephanie", ""))
+  changed = each(
+    `,Twilit,"Meyer, Stephenie"`,
+    `,Twilight: the movie,"Meyer, Stephenie"`,
+    "meyer,,,Spanish",
+    "meyer,,,,yes",
+  )
+
+  expect not keeps_code(typed, changed)
+}
+
+test "only a typed author is taken to have had a typo, or to have been left blank" {
+  expect not keeps_code("meyer", twilight_by("Meyer, Stephanie"))
+  expect not keeps_code("james", ",Bible. King James,Tyndale")
+}
+
+test "a mended book keeps the code that it had, and not one that its copy had before" {
+  var register = Register.new()
+  for at, author in ["Pattersen", "Peterson"] {
+    expect register.print(["7||{author}|Sail"]) == [code_at(at)]
+  }
+
+  expect register.print(["7||Patterson|Sail"]) == ["002C"]
+}
+
+test "a name that's filled out keeps its code, though its copy once had a blank author" {
+  var register = Register.new()
+  for (author, code) in [("Poe", "001B"), ("", "002C"), ("Poe", "001B"), ("Poe, Edgar", "001B")] {
+    expect register.print(["7||{author}|Tales"]) == [code]
+  }
+}
+
+test "when two books are mended into one, it keeps the lower code" {
+  var register = Register.new()
+  expect register.print(["7|||Sail", "8||Pattersen|Sail"]) == ["001B", "002C"]
+  expect register.print(["8||Patterson|Sail", "7||Patterson|Sail"]) == ["001B", "001B"]
+}
+
 // What a reader would say each row is. Rows with the same `book` describe one book.
 table Sample    | book: Str       | row: Str {
   meyer         | "Meyer's"       | "meyer"
@@ -199,6 +253,18 @@ test "a codes file that doesn't say which copies were typed is still read" {
 
   var register = Register.decode(saved)
   expect register.print(["4|r4|Poe, Edgar Allan|Tales: a selection"]) == ["001B"]
+}
+
+test "in such a file, a copy whose row still names no record can have its author mended" {
+  saved = `
+    {"codes":[{"code":"001B","title":"Tales","author":"Po","copies":[{"id":"4","record":"n/a"}],
+    "key":{"author":"po","title":"tales","languages":["eng"]}}]}
+    `
+
+  var register = Register.decode(saved)
+  rows = inventory.read("{columns}\n4,in,n/a,Tales,Poe")
+  register.assign(cart.group(cart.join(rows, Donations.new()).copies))
+  expect register.entries.map(entry => entry.author) == ["Poe"]
 }
 
 test "a copy that turns out to be large print leaves the code with the others" {

@@ -155,6 +155,39 @@ test "the staff list doesn't point from a lost book's code to one that took its 
   })
 }
 
+// Prints a cart with these rows, and returns the code of each available copy, by its number.
+fn codes_for(rows: [Str]) -> List<Text> {
+  write_file("cart", "copy,record,status,title,author,large print\n{rows.join("\n")}")
+  expect run_command(first_printing("cart", "--staff staff")).exit_code == 0
+  available_copies(read_file("staff") else "").sorted().map(listed => listed.1)
+}
+
+test "a typed author can be mended or filled in, but not exchanged" with scenarios {
+  with_tool(() => {
+    write_file("records", "=001  g\n=100  1 $aGrisham, John\n=245  14$aThe firm")
+    expect codes_for([
+      `1,,in,Along came a spider,"Pattersen, James"`,
+      "2,,in,Kiss the girls",
+      `3,,in,Twilight,"Meyer, Stephenie"`,
+      `4,,in,Tripwire,"Child, Lee"`,
+      `5,,in,The firm,"Grisahm, John"`,
+    ]) == ["001B", "002C", "003D", "004E", "005F"]
+
+    expect codes_for([
+      `1,,in,Along came a spider,"Patterson, James"`,
+      `2,,in,Kiss the girls,"Patterson, James"`,
+      `3,,in,Twilight,"Wiesel, Elie"`,
+      `4,,in,Tripwire,"Child, Lee",yes`,
+      "5,g,in",
+    ]) == ["001B", "002C", "006G", "007H", "005F"]
+
+    expect codes_for([
+      `1,,in,Along came a spider,"Peterson, James"`,
+      `2,,in,Kiss the girls,"Anderson, James"`,
+    ]) == ["001B", "008J"]
+  })
+}
+
 test "a record with no control number puts a book in its series, under its old code"
     with scenarios {
   with_tool(() => {
