@@ -192,6 +192,64 @@ test "when two books are mended into one, it keeps the lower code" {
   expect register.print(["8||Patterson|Sail", "7||Patterson|Sail"]) == ["001B", "001B"]
 }
 
+table Letter | forms: [Str; 3] {
+  a          | ["a", "A", "á"]
+  n          | ["n", "N", "ñ"]
+  zhe        | ["ж", "Ж", "ж"]
+}
+
+type Name = List<Letter> where it.size <= 6
+type Slip = add(u8, Letter) | drop(u8) | replace(u8, Letter)
+type Slips = List<Slip> where it.size <= 4
+
+fn slipped(name: [Letter], slip: Slip) -> List<Letter> {
+  var changed = copy name
+  match slip {
+    :add(at, letter) => changed.insert(Int(at) % (name.size + 1), letter)
+    :drop(at) => if not name.is_empty() { changed.remove(Int(at) % name.size) }
+    :replace(at, letter) => if not name.is_empty() { changed[Int(at) % name.size] = letter }
+  }
+
+  changed
+}
+
+// A slow model: every name that one letter added, dropped or replaced makes of this one.
+fn neighbors(name: [Letter]) -> List<List<Letter>> {
+  var found = List<List<Letter>>()
+  for at in 0..=u8(name.size) {
+    found.push(slipped(name, :drop(at)))
+    for letter in Letter.all {
+      found.push(slipped(name, :add(at, letter)))
+      found.push(slipped(name, :replace(at, letter)))
+    }
+  }
+
+  found
+}
+
+// The old name is one word and the new one is initials, so it's never just been filled out.
+test "a typed book keeps its code just if its author was blank or is within two letters" (
+  name: Name,
+  slips: Slips,
+  was_blank: Bool,
+  is_given_record: Bool,
+) {
+  var changed = copy name[..]
+  for slip in slips { changed = slipped(changed, slip) }
+  was = if was_blank { "" } else { "Mc" + name.map(letter => copy letter.forms[0]).join("") }
+  now = "M. C. " + List.filled_by(changed.size, at => "{changed[at].forms[at % 3]}, ").join("")
+
+  var donated = Donations.new(), register = Register.new()
+  expect donated.add_file("records", "001 r1\n100 1 $a{now}\n245 10$aTwilight").is_empty()
+  for row in [twilight_by(was), if is_given_record { "r1" } else { twilight_by(now) }] {
+    rows = inventory.read("{columns}\n7,in,{row}")
+    register.assign(cart.group(cart.join(rows, donated).copies))
+  }
+
+  is_near = neighbors(name).any(between => neighbors(between).has(changed))
+  expect (register.entries.size == 1) == (was_blank or is_near)
+}
+
 // What a reader would say each row is. Rows with the same `book` describe one book.
 table Sample    | book: Str       | row: Str {
   meyer         | "Meyer's"       | "meyer"
