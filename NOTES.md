@@ -1,21 +1,16 @@
 # Notes
 
 ## Open questions
-- **When a correction looks just like a lost copy's number on another book, which is it?** Taken as
-  another book, since a reader mustn't be handed the wrong one. So a copy gets a new code if its
-  language or print size is corrected, or if a typed author is respelled, and the staff list says
-  that its old code is no longer on the cart. Rule 2 would have it keep the code.
-- **Should a code follow a typed description that only grows?** Taken as yes. But if a typed "Dune"
-  by "Herbert" is lost, and its number goes to a record of "Dune: House Atreides" by "Herbert,
-  Brian", that book takes its code. Only never reusing a copy's number would rule that out.
 - **If records give one book two numbers, may the higher one be called missing?** Taken as yes. The
   book is the volume with the lowest number, and doesn't also fill the other one's place.
 
 ## Rules that must always hold
 1. Every available copy is listed under exactly one request code, and no other copy is offered.
 2. A code from an old printing still gets me the same book, and the book still has that code.
+   The rules under Codes say which corrections leave it the same book.
 3. If I ask for large print or a translation, that's what I get: it never shares a code with
-   another print size or language, or with another book.
+   another print size or language, or with another book. A code never comes to mean another
+   language or print size.
 4. A title is filed without the leading characters that its record says to skip.
 5. A series is in reading order. A volume is never called missing when the cart owns it and a
    donated record says which volume it is, and one that the cart lacks is called missing, as far as
@@ -44,8 +39,13 @@
 - If that copy's row names the same record, the book has to keep its title or its author. A cell
   that never found a record, such as "n/a", doesn't count, and a typed book has to keep its title.
 - Otherwise it has to keep its title, volume, translators and author. The author's name may be
-  filled out, as from "Poe" or "Edgar Poe" to "Poe, Edgar Allan", but not from a blank. A typed book
-  that's given a record may also gain a subtitle, a translator or a uniform title.
+  filled out, as from "Poe" or "Edgar Poe" to "Poe, Edgar Allan". A typed book that's given a record
+  may also gain a subtitle, a translator or a uniform title.
+- A typed book's author may instead be filled in from a blank, or change by at most two letters
+  added, dropped or replaced, whether the new name is typed or from a record. Case, accents,
+  punctuation (even "&") and spaces don't count, so an author of "?" is blank.
+- If a corrected copy fits several of its old codes, it takes the lowest whose author it has kept or
+  filled out, or else the highest. If a book's copies bring different codes, it keeps the lowest.
 - If a correction shows a book to be one that has a code already, it goes under that code, and the
   staff list points from the old code to that one.
 

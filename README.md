@@ -51,6 +51,16 @@ listed here are ignored.
 | subject | A heading to add to any that the record has. |
 | language, large print | A language, and `yes` or `no`. These overrule the record. |
 
+## Corrections and reused numbers
+A book keeps its code through most corrections, such as filling in a typed author or changing up to
+two letters of the name. NOTES.md has the rules. It gets a new code if its language, its print size
+or its typed title changes.
+
+**It's best not to reuse a copy's number.** The inventory can't always tell a correction from a
+reused number, so a reused one can pass a code to a very similar book. A typed "Poems" by "Smith" or
+by no author passes its code to "Poems" by "Smyth", and a typed "Dune" by "Herbert" to a record of
+"Dune: House Atreides" by "Herbert, Brian".
+
 ## Series and missing volumes
 A book, even a typed one, takes its series and number from every donated record of the same work, in
 any language or print size, whether or not a copy uses that record. It takes nothing else from them,
@@ -79,10 +89,12 @@ text that's handed over to be written. They're about runs that finish, and don't
 - A code never comes to mean another language or print size.
 - A code only passes to another description if the old one has left the cart, and a copy with the
   same number still has its record and its title or author, or else has the same title and volume,
-  the same author or a fuller name, and any subtitle and translators that were named. A "See" in the
-  staff list is held to the same likeness. The claim doesn't use the code's test for a corrected
-  copy, but both compare titles and names by their keys. NOTES.md has a case in which two books are
-  alike enough to pass.
+  the same author or a fuller name, and any subtitle and translators that were named. Unless the
+  copy is known to have had a record, its author may instead have been blank or within two letters.
+  A "See" in the staff list is held to the same likeness. The claim doesn't use the code's test for
+  a corrected copy, but both compare titles and names by their keys and letters.
+- A typed copy whose author is filled in or changed by at most two letters, with nothing else
+  changed, is recognized as the same book. That its code then follows it is only tested.
 
 **Proved of the lists**
 - The author list and the subject list each have the code of every book with an available copy, and
@@ -121,6 +133,7 @@ text that's handed over to be written. They're about runs that finish, and don't
 - How words and numbers compare in filing, the order of headings and of an author's series, and the
   reading order of a series under a subject.
 - Which headings a book goes under, and the wording of notes, numbers, counts and language tags.
+- Which of a name's characters count as its letters.
 - That a code does follow each kind of correction in NOTES.md, and that its check letter catches
   slips.
 - The copies' numbers in the staff list.

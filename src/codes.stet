@@ -3,6 +3,7 @@ import json { Json }
 import ./cart { BookCopy, Books }
 import ./edition { BookKey, Edition }
 import ./filing
+import ./typos
 
 // There are 23 of these, a prime, so one wrong digit or two swapped ones changes the letter. I, O
 // and Q are left out, since they look like digits in handwriting.
@@ -120,6 +121,11 @@ spec fn keeps_author(was: BookKey, now: BookKey) -> Bool {
       and every name in old_names { new_names.has(name) })
 }
 
+spec fn mends_author(was: Entry, now: Edition) -> Bool {
+  typos.letters(was.author).size == 0
+    or typos.takes_at_most(2, typos.letters(was.author), typos.letters(now.author))
+}
+
 spec fn keeps_title(was: Entry, now: Edition) -> Bool {
   (was.key.title == now.key.title
       and (was.key.subtitle == "" or was.key.subtitle == now.key.subtitle))
@@ -132,7 +138,7 @@ pub spec fn is_same_book(was: Entry, known: CopyId, now: BookCopy) -> Bool {
     and if known.record == now.record and (known.is_typed == false or not now.edition.is_typed) {
       keeps_title(was, now.edition) or (was.key.author == key.author and not now.edition.is_typed)
     } else {
-      keeps_author(was.key, key)
+      (keeps_author(was.key, key) or (known.is_typed != false and mends_author(was, now.edition)))
         and keeps_title(was, now.edition)
         and was.key.volume == key.volume
         and (was.key.translators.size == 0 or was.key.translators == key.translators)
@@ -152,6 +158,11 @@ pub fn is_same_copy(entry: Entry, known: CopyId, now: BookCopy) -> Bool {
     }
   }
 
+  // So is a typed copy whose author is all that's been mended or filled in.
+  claim if known.id == now.id and known.is_typed == true and mends_author(entry, now.edition) {
+    if now.edition.key == BookKey { ..entry.key, author: now.edition.key.author } { result }
+  }
+
   was = entry.key
   key = now.edition.key
   if known.id != now.id { return false }
@@ -169,12 +180,16 @@ pub fn is_same_copy(entry: Entry, known: CopyId, now: BookCopy) -> Bool {
       or (was.author == key.author and not now.edition.is_typed)
   }
 
-  // Otherwise there's only the description to go by, which may say more but nothing different.
-  if not is_same_author(was.author, key.author) or was.volume != key.volume { return false }
+  // Otherwise there's only the description to go by. Apart from a typo in a typed author, it may
+  // say more but nothing different.
+  was_typed = known.is_typed else (known.record.is_empty() or known.record == now.record)
+  has_its_author = is_same_author(was.author, key.author)
+    or (was_typed and is_mended_author(entry.author, now.edition.author))
+  if not has_its_author or was.volume != key.volume { return false }
   if has_same_title and was.translators == key.translators { return true }
 
   // A record may add a subtitle, a translator or a uniform title to what was typed.
-  (known.is_typed else known.record.is_empty())
+  was_typed
     and not now.edition.is_typed
     and was.translators.is_empty()
     and (has_same_title or is_shown_alike or (was.title == key.title and was.subtitle.is_empty()))
@@ -190,8 +205,35 @@ fn is_same_author(was: Str, now: Str) -> Bool {
   old_names.has(surname) and old_names.all(name => new_names.has(name))
 }
 
-fn is_correction(entry: Entry, book: [BookCopy]) -> Bool {
-  book.any(each => entry.copies.any(known => is_same_copy(entry, known, each)))
+const max_typos = 2
+
+// Compares two authors as they're written. One with no letters, such as "?", is as good as blank.
+fn is_mended_author(was: Str, now: Str) -> Bool {
+  typed = typos.letters(was)
+  typed.is_empty() or typos.is_within(max_typos, typed, typos.letters(now))
+}
+
+// For each copy's number, the entries that list it and whose books have left the cart. With each
+// entry's position is the copy's among its copies.
+type Vacancies = Map<Text, List<(Size, Size)>>
+
+// Returns the entry that this copy is a correction of, if there's one that no book has.
+fn Register.corrected_by(self, now: BookCopy, vacant: Vacancies, books: Books) -> Size? {
+  claim if result is some(at) {
+    at < @entries.size and not books.has(@entries[at].key) and any known in @entries[at].copies {
+      known.id == now.id and is_same_book(@entries[at], known, now)
+    }
+  }
+
+  fitting = (try vacant.get(now.id)).filter(((at, place)) => {
+    entry = @entries[at]
+    not books.has(entry.key) and is_same_copy(entry, entry.copies[place], now)
+  })
+
+  // An entry still lists a copy that has had another code since, so several may fit.
+  author = now.edition.key.author
+  unchanged = fitting.first_where(((at, _)) => is_same_author(@entries[at].key.author, author))
+  (try (unchanged else fitting.last())).0
 }
 
 spec fn may_become(was: Entry, key: BookKey, books: Books) -> Bool {
@@ -232,10 +274,10 @@ pub fn Register.assign(edit self, books: Books) {
   // Whatever the inventory says, no code ever comes to mean another language or print size.
   claim every at, was in old @entries { is_same_form(was.key, @entries[at].key) }
 
-  var vacant = Map<Text, List<Size>>()
+  var vacant = Vacancies()
   for at, entry in @entries {
     if books.has(entry.key) { continue }
-    for known in entry.copies { vacant.get_or_insert(known.id, []).push(at) }
+    for place, known in entry.copies { vacant.get_or_insert(known.id, []).push((at, place)) }
   }
 
   spec before = @entries
@@ -254,12 +296,9 @@ pub fn Register.assign(edit self, books: Books) {
       continue
     }
 
-    candidates = Set.of(book.flat_map(each => vacant.get(each.id) else [])).keys().sorted()
-    inherited = candidates.first_where(at => {
-      not books.has(@entries[at].key) and is_correction(@entries[at], book)
-    })
-
+    inherited = book.filter_map(each => @corrected_by(each, vacant, books)).min()
     if inherited is some(at) {
+      prove may_become(@entries[at], key, books)
       @describe(at, key, book)
     } else {
       @push(entry_for(@entries.size, key, book))

@@ -108,8 +108,9 @@ fn keeps_code(first: Str, second: Str) -> Bool {
 
 test "a code doesn't pass to another author's book of the same title" {
   meyer = each("meyer", `,Twilight,"Meyer, Stephenie"`, `n/a,Twilight,"Meyer, Stephenie"`)
-  wiesel = each("wiesel", `,Twilight,"Wiesel, Elie"`, `n/a,Twilight,"Wiesel, Elie"`, ",Twilight")
+  wiesel = each("wiesel", `,Twilight,"Wiesel, Elie"`, `n/a,Twilight,"Wiesel, Elie"`)
   expect not keeps_code(meyer, wiesel) and not keeps_code(wiesel, meyer)
+  expect not keeps_code(meyer, ",Twilight")
 }
 
 test "a code doesn't pass to another language or print size" {
