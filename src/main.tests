@@ -148,7 +148,7 @@ test "the staff list doesn't point from a lost book's code to one that took its 
     expect run_command(printing("cart", "--staff staff")).stdout.contains("002C  Twilight")
     expect (read_file("staff") else "").lines()[3..] == [
       "  001B  Twilight / Meyer",
-      "          No longer on the cart",
+      "          Not on the cart as listed. Copy 7 is now under 002C.",
       "  002C  Twilight / Wiesel",
       "          Available: 7",
     ]
@@ -185,6 +185,28 @@ test "a typed author can be mended or filled in, but not exchanged" with scenari
       `1,,in,Along came a spider,"Peterson, James"`,
       `2,,in,Kiss the girls,"Anderson, James"`,
     ]) == ["001B", "008J"]
+  })
+}
+
+test "the staff list says where an old code's copies are now" with scenarios {
+  with_tool(() => {
+    expect codes_for([
+      "1,,in,Sail", "2,,in,Sail", "3,,in,Sail", "4,,in,Emma,Austin", "5,,in,Emma,Austin",
+      "6,,in,Emma,Austen",
+    ]) == ["001B", "001B", "001B", "002C", "002C", "003D"]
+
+    expect codes_for([
+      "1,,in,Sail,,yes", "2,,lost,Sail", "3,,out,Sails", "4,,in,Emma,Austen", "5,,in,Sails",
+      "6,,in,Emma,Austen",
+    ]) == ["004E", "003D", "005F", "003D"]
+
+    expect (read_file("staff") else "").lines()[3..8] == [
+      "  001B  Sail",
+      "          Not on the cart as listed. Copy 1 is now under 004E. Copy 3 is now",
+      "            under 005F.",
+      "  002C  Emma / Austin",
+      "          See 003D",
+    ]
   })
 }
 
