@@ -47,7 +47,9 @@
 - If a corrected copy fits several of its old codes, it takes the lowest whose author it has kept or
   filled out, or else the highest. If a book's copies bring different codes, it keeps the lowest.
 - If a correction shows a book to be one that has a code already, it goes under that code, and the
-  staff list points from the old code to that one.
+  staff list points from the old code to that one, with "See".
+- An old code with no "See" has a sentence for each of its last copies' numbers that's on the cart,
+  available or out, in the order that the inventory then had them.
 
 **Filing**
 - Filing is word by word, with numbers first and by value. An accent counts as one of the characters

@@ -54,7 +54,11 @@ listed here are ignored.
 ## Corrections and reused numbers
 A book keeps its code through most corrections, such as filling in a typed author or changing up to
 two letters of the name. NOTES.md has the rules. It gets a new code if its language, its print size
-or its typed title changes.
+or its typed title changes. The staff list then says under the old code where each copy is:
+
+    Not on the cart as listed. Copy 7 is now under 002C.
+
+That doesn't say that it's the same book, so ask the reader whether it will do.
 
 **It's best not to reuse a copy's number.** The inventory can't always tell a correction from a
 reused number, so a reused one can pass a code to a very similar book. A typed "Poems" by "Smith" or
@@ -136,5 +140,5 @@ text that's handed over to be written. They're about runs that finish, and don't
 - Which of a name's characters count as its letters.
 - That a code does follow each kind of correction in NOTES.md, and that its check letter catches
   slips.
-- The copies' numbers in the staff list.
+- The copies' numbers in the staff list, and its notes on where an old code's copies are now.
 - That the bytes reach the disk, even with a crash or two runs at once, and that lines fit the width.

@@ -56,8 +56,16 @@ fn copy_notes(book: [BookCopy], title: Str) -> List<Text> {
 
 fn absence_note(entry: Entry, copies_by_id: Map<Text, BookCopy>, register: Register) -> Text {
   others = successors(entry, copies_by_id).map(each => register.code_of(each.edition.key))
-  if others.is_empty() { return "No longer on the cart" }
-  "See {edition.distinct(others).join(", ")}"
+  if not others.is_empty() { return "See {edition.distinct(others).join(", ")}" }
+
+  // This doesn't say that the book is the same, so it's true of a reused number too.
+  moves = entry.copies.filter_map(known => {
+    now = try copies_by_id.get(known.id)
+    "Copy {known.id} is now under {register.code_of(now.edition.key)}."
+  })
+
+  if moves.is_empty() { return "No longer on the cart" }
+  "Not on the cart as listed. {moves.join(" ")}"
 }
 
 // A correction can show that a book is the same as one with another code.
