@@ -279,6 +279,94 @@ fn numbered(author: Str, title: Str, series: Str, volume: Str) -> Text {
   "100 1 $a{author} | 245 10$a{title} | 490 0 $a{series} ;$v{volume}"
 }
 
+table Chronicle | title: Str     | first_order: Int | newer_order: Int {
+  lion          | "Lion"         | 1                | 2
+  caspian       | "Caspian"      | 2                | 4
+  voyage        | "Voyage"       | 3                | 5
+  chair         | "Silver chair" | 4                | 6
+  horse         | "Horse"        | 5                | 3
+  magician      | "Magician"     | 6                | 1
+  battle        | "Last battle"  | 7                | 7
+}
+
+fn Chronicle.record(self, is_newer: Bool = false) -> Text {
+  numbered("Lewis", @title, "Narnia", "{if is_newer { @newer_order } else { @first_order }}")
+}
+
+// Prints this cart, with donated records that number all seven books in both orders.
+fn narnia(on_cart: List<Text>) -> List<List<Text>> {
+  unused = Chronicle.all.flat_map(book => [book.record(), book.record(is_newer: true)])
+  lists_for((on_cart + unused.map(record => "unused | {record}")).map(record => record[..]))
+}
+
+test "a whole set is numbered by its own records, in both lists" {
+  lists = narnia(Chronicle.all.map(book => book.record()))
+  expect lists[0][4..] == Chronicle.all.map(book => {
+    "  {codes.code_at(Int(book))}    {book.first_order}. {book.title}"
+  })
+
+  expect lists[1][1..] == Chronicle.all.map(book => {
+    "  {codes.code_at(Int(book))}  Narnia, {book.first_order}: {book.title} / Lewis"
+  })
+}
+
+test "a whole set has no note, even if its own records mix two numberings" {
+  lists = narnia(Chronicle.all.map(book => book.record(is_newer: book is :horse | :magician)))
+  expect lists[0][4..] == [
+    "  001B    1. Lion",
+    "  006G    1. Magician",
+    "  002C    2. Caspian",
+    "  005F    3. Horse",
+    "  003D    3. Voyage",
+    "  004E    4. Silver chair",
+    "  007H    7. Last battle",
+  ]
+}
+
+test "a number is missing if a record also gives it to a work that the cart lacks" {
+  on_cart: List<Text> = [
+    Chronicle.lion.record(),
+    "out | {Chronicle.horse.record()}",
+    Chronicle.magician.record(),
+  ]
+  expect narnia(on_cart)[0][4..]
+    == ["          Missing: 2-4, 7. Checked out: 5.", "  001B    1. Lion", "  003D    6. Magician"]
+}
+
+test "a typed book has the lowest number that it's given, and its others aren't missing" {
+  expect by_author([
+    Chronicle.lion.record(),
+    "typed | in,Voyage,Lewis",
+    "unused | {Chronicle.voyage.record()}",
+    "unused | {Chronicle.voyage.record(is_newer: true)}",
+  ])[2..] == ["          Missing: 2, 4.", "  001B    1. Lion", "  002C    3. Voyage"]
+}
+
+test "a work's own number in one series leaves it its donated number in another" {
+  expect by_author([
+    "{in_saga("Ash", "Elm", "2")} | 490 0 $aTrail",
+    "unused | {in_saga("Ash", "Elm", "1")} | 490 0 $aTrail ;$v1",
+  ])[1..]
+    == ["        Series: Saga", "  001B    2. Elm", "        Series: Trail", "  001B    1. Elm"]
+}
+
+test "a record gives a work each number of an omnibus, and none for a fraction" {
+  expect by_author([
+    in_saga("Ash", "Elm", "5"),
+    "unused | {in_saga("Ash", "Elm", "1-3")}",
+    "unused | {in_saga("Ash", "Elm", "4.5")}",
+    "unused | {in_saga("Ash", "Story", "1.5")}",
+    "unused | {in_saga("Ash", "Pair", "3-4")}",
+  ])[2..] == ["          Missing: 3-4.", "  001B    5. Elm"]
+}
+
+test "a book that's known by its uniform title owns the numbers of the work that it means" {
+  expect by_author([
+    "100 1 $aAsh | 240 10$aSea.$lSpanish | 245 10$aMar | 490 0 $aSaga ;$v2",
+    "unused | {in_saga("Ash", "Sea :$ba log", "1")}",
+  ])[2..] == ["  001B    2. Mar [Spanish]"]
+}
+
 test "stock numbers put books in order, and get no note" {
   lists = lists_for([
     numbered("Jordan, Penny", "Bought", "Harlequin presents", "2345"),
