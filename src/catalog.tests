@@ -528,15 +528,19 @@ fn Model.is_available(self, story: Story) -> Bool {
 }
 
 fn Model.is_member(self, story: Story) -> Bool {
-  @of_story(story).any(item => item.source.is_owned)
+  @is_owned(story)
     and @of_story(story).any(item => item.names_series())
     and @of_series(story).any(item => item.source.is_owned and item.names_series())
     and @of_series(story).any(item => item.number() is not none)
 }
 
 fn Model.number(self, story: Story) -> Int? {
-  if @is_member(story) { @of_story(story).filter_map(item => item.number()).min() } else { none }
+  if not @is_member(story) { return none }
+  own = @of_story(story).filter(item => item.source.is_owned).filter_map(item => item.number())
+  own.min() else @of_story(story).filter_map(item => item.number()).min()
 }
+
+fn Model.is_owned(self, story: Story) -> Bool { @of_story(story).any(item => item.source.is_owned) }
 
 fn Model.note(self, story: Story) -> Text {
   in_series = @of_series(story)
@@ -544,8 +548,9 @@ fn Model.note(self, story: Story) -> Text {
   counted = in_series.filter_map(item => item.number()).filter(number => number < 500)
   for number in 1..=(counted.max() else 0) {
     owned = in_series.filter(item => @number(item.story) == number)
+    given = in_series.filter(item => item.number() == number)
     if owned.is_empty() {
-      missing.push(number)
+      if given.is_empty() or given.any(item => not @is_owned(item.story)) { missing.push(number) }
     } else if not owned.any(item => item.source.is_available) {
       out.push(number)
     }
@@ -611,6 +616,38 @@ fn outline(lines: [Text]) -> List<Text> {
 }
 
 test "both lists agree with a model, whichever record numbers a book" (items: Items) {
+  check_against_model(items)
+}
+
+// Random carts seldom number one book twice, so this gives three books two numbers each.
+test "both lists agree with the model when a series has two numberings" {
+  var items = List<Item>()
+  for (story, first, second) in [
+    (Story.alder, Number.one, Number.three),
+    (Story.birch, Number.two, Number.one),
+    (Story.cedar, Number.five, Number.three),
+  ] {
+    (first_source, second_source, is_typed) = each(
+      (Source.unused, Source.unused, false),
+      (Source.unused, Source.unused, true),
+      (Source.available, Source.unused, false),
+      (Source.gone, Source.available, false),
+      (Source.out, Source.unused, true),
+      (Source.unused, Source.out, false),
+      (Source.available, Source.out, false),
+    )
+
+    items.push(Item { story, source: first_source, form: :regular, statement: :numbered(first) })
+    items.push(Item { story, source: second_source, form: :large, statement: :numbered(second) })
+    if is_typed {
+      items.push(Item { story, source: :typed, form: :regular, statement: :no_series })
+    }
+  }
+
+  check_against_model(items)
+}
+
+fn check_against_model(items: Items) {
   if not items.any(item => item.source.is_available) { return }
   written = items.map(item => item.written())
   lists = lists_for(written.map(text => text[..]))
