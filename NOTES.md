@@ -1,8 +1,7 @@
 # Notes
 
 ## Open questions
-- **If records give one book two numbers, may the higher one be called missing?** Taken as yes. The
-  book is the volume with the lowest number, and doesn't also fill the other one's place.
+None.
 
 ## Rules that must always hold
 1. Every available copy is listed under exactly one request code, and no other copy is offered.
@@ -12,8 +11,8 @@
    another print size or language, or with another book. A code never comes to mean another
    language or print size.
 4. A title is filed without the leading characters that its record says to skip.
-5. A series is in reading order. A volume is never called missing when the cart owns it and a
-   donated record says which volume it is, and one that the cart lacks is called missing, as far as
+5. A series is in reading order. A number is never called missing if it's an owned work's number, or
+   if the records give it only to works that the cart owns. Any other is called missing, as far as
    the notes run. They never speak of a number of 500 or more.
 6. No line is lost at the edge or the foot of a page.
 
@@ -72,5 +71,8 @@
   several.
 - A series' standard name (such as 830) with no number takes the one that's printed with that name
   (490). If it's the record's only series, the printed name may differ.
-- If a work's records number it differently, the lowest number is used. A book with no number comes
-  last, and a series with no numbers at all, or a publisher's "classics", isn't shown as a series.
+- A work has one number in a series, which both lists and "Checked out" go by. It's the lowest that
+  its copies' records give, available or out, or else the lowest that the other records give. If an
+  ISBN or a control number fits several records of one book, the copy's record is the first.
+- A book with no number comes last, and a series with no numbers at all, or a publisher's
+  "classics", isn't shown as a series.

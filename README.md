@@ -73,6 +73,11 @@ and only joins a series that's named by the record of some copy on the cart, ava
 If no donated record puts a book in its series, the program can't know that it belongs there, and
 its number may be called missing.
 
+Where records disagree, a work has the lowest number that its own copies' records give it, or else
+the lowest that the others do. A number isn't called missing if the records give it only to works
+that the cart owns. **So a series with two numberings may have a gap that no note mentions,** as
+when the book that belongs there has no donated record.
+
 A record doesn't say whether its number is a volume, a year or a publisher's stock number. So the
 "Missing" and "Checked out" notes speak only of numbers under 500, and run from 1 up to the highest
 such number that a donated record gives for that series. Books numbered 500 or more are still listed

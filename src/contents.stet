@@ -8,7 +8,7 @@ import ./edition { BookKey }
 import ./mentions { Mention, SeriesKey }
 import ./series { Series }
 import ./volumes
-import ./works { Work }
+import ./works { Holdings, Work }
 
 pub data Contents { works: List<Work>, series: List<Series> }
 
@@ -93,8 +93,8 @@ pub fn Contents.of(books: Books, register: Register, donated: Donations) -> Cont
     }
   }
 
-  all_works = works.gather(books, register, donated)
-  all_series = series.arrange(all_works, donated.series)
+  Holdings { works: all_works, lacked } = take works.gather(books, register, donated)
+  all_series = series.arrange(all_works, donated.series, lacked)
   prove every each in all_series {
     every key, _ in books {
       every work in all_works {

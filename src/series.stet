@@ -8,7 +8,8 @@ import ./works { Work }
 
 pub data Member { volume: Volume?, work: Work }
 
-// `members` can be requested now. The other volumes under 500 are checked out or missing.
+// `members` can be requested now. Any other number under 500 is checked out or missing, unless it's
+// only a second number for works that the cart owns.
 pub type Series {
   pub readonly key: SeriesKey,
   pub readonly name: Title,
@@ -144,8 +145,9 @@ pub spec fn are_all_there(
 }
 
 // `known` comes from all the records, on the cart or not, which may show that a series goes on.
-// A series with no numbers has no known order, and is left out.
-pub fn arrange(all_works: [Work], known: [Mention]) -> List<Series> {
+// `lacked` comes from the records of works that the cart doesn't own. A series with no numbers has
+// no known order, and is left out.
+pub fn arrange(all_works: [Work], known: [Mention], lacked: [Mention]) -> List<Series> {
   spec shared = mentions.shared_names(known)
   claim every each in result {
     each.has_true_members(all_works, shared) and each.has_true_notes(all_works, known, shared)
@@ -155,6 +157,7 @@ pub fn arrange(all_works: [Work], known: [Mention]) -> List<Series> {
 
   shared_names = mentions.shared_names(known)
   by_series = known.group_by(mention => mention.series_key(shared_names))
+  lacked_by_series = lacked.group_by(mention => mention.series_key(shared_names))
   members = members_by_series(all_works, shared_names)
 
   var found = List<Series>()
@@ -177,7 +180,8 @@ pub fn arrange(all_works: [Work], known: [Mention]) -> List<Series> {
     prove are_numbers_of(numbered, known, key, shared)
     prove are_members(owned, all_works, key, shared)
     if numbered.is_empty() { continue }
-    arranged = series_of(key, mentioned[0].name, owned, numbered)
+    excused = given_only_to_owned(mentioned, lacked_by_series.get(key) else [])
+    arranged = series_of(key, mentioned[0].name, owned, numbered, excused)
     proof members_are_true(arranged, owned, all_works, shared)
     proof notes_are_true(arranged, owned, numbered, all_works, known, shared)
     if not arranged.members.is_empty() { found.push(arranged) }
@@ -219,7 +223,7 @@ fn members_by_series(all_works: [Work], shared: Set<Text>) -> Map<SeriesKey, Lis
   members
 }
 
-// If a work's records number it differently, the lowest number is used.
+// If a work has several numbers in one series, the lowest is used.
 fn places_of(work: Work, shared: Set<Text>) -> List<(SeriesKey, Member)> {
   claim every place in result {
     place.1.work == work and is_placed(work, place.1.volume, place.0, shared)
@@ -295,8 +299,26 @@ spec fn Series.has_right_checked_out(self, owned: [Member]) -> Bool {
   }
 }
 
-// `numbered` has the numbers that all the donated records give for this series.
-fn series_of(key: SeriesKey, name: Title, owned: [Member], numbered: [Span]) -> Series {
+// Returns the numbers under 500 that some record gives, and that none gives to a work that's
+// lacked.
+fn given_only_to_owned(mentioned: [Mention], lacked: [Mention]) -> List<Span> {
+  not_given = volumes.gaps(numbers_in(mentioned), max_volume)
+  volumes.gaps(not_given + numbers_in(lacked), max_volume)
+}
+
+fn numbers_in(mentioned: [Mention]) -> List<Span> {
+  mentioned.filter_map(mention => volumes.whole_span(mention.volume))
+}
+
+// `numbered` has the numbers that all the donated records give for this series. Those in `excused`
+// aren't called missing.
+fn series_of(
+  key: SeriesKey,
+  name: Title,
+  owned: [Member],
+  numbered: [Span],
+  excused: [Span],
+) -> Series {
   claim result.key == key and result.lists(owned)
   claim result.has_right_missing(owned, numbered) and result.has_right_checked_out(owned)
 
@@ -308,13 +330,13 @@ fn series_of(key: SeriesKey, name: Title, owned: [Member], numbered: [Span]) -> 
   by_title = available.sorted_by(member => member.work.shown().title.order())
   highest = highest_volume(numbered)
   prove every number: Int { is_reached(numbered, number) == (1 <= number <= highest) }
-  missing = volumes.gaps(whole_volumes(owned), highest)
+  unfilled = volumes.gaps(whole_volumes(owned), highest)
   Series {
     key,
     name,
     members: by_title.sorted_by(member => volumes.reading_order(member.volume)),
-    checked_out: volumes.gaps(whole_volumes(available) + missing, highest),
-    missing,
+    checked_out: volumes.gaps(whole_volumes(available) + unfilled, highest),
+    missing: volumes.gaps(whole_volumes(owned) + excused, highest),
   }
 }
 
@@ -337,10 +359,7 @@ fn whole_volumes(members: [Member]) -> List<Span> {
     volumes.covers(result, number) == any member in members { is_volume(member, number) }
   }
 
-  members.filter_map(member => {
-    volume = try member.volume
-    if volume.fraction.is_empty() { volume.span } else { none }
-  })
+  members.filter_map(member => volumes.whole_span(member.volume))
 }
 
 // Returns an empty text if no volume is missing or checked out.

@@ -11,6 +11,12 @@ pub spec fn counts_as(volume: Volume?, number: Int) -> Bool {
   volume is some(known) and known.fraction == "" and known.span.first <= number <= known.span.last
 }
 
+// Returns the numbers that a volume counts for, if it has any.
+pub fn whole_span(volume: Volume?) -> Span? {
+  known = try volume
+  if known.fraction.is_empty() { known.span } else { none }
+}
+
 // `other` is a different number that doesn't start any later, so it may be used in place of
 // `volume`.
 pub spec fn may_displace(other: Volume?, volume: Volume?) -> Bool {

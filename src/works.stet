@@ -16,10 +16,14 @@ pub data Offer { code: Text, edition: Frozen<Edition>, count: Size }
 
 // `offers` is empty if every copy is out. Otherwise the work is filed by its first offer.
 // The rest is pooled from all its editions, since one record often says what another leaves out.
-// `series` also draws on the records that no copy uses.
+// `series` also draws on the records that no copy uses, for a series in which its own give no
+// number.
 pub data Work { offers: List<Offer>, series: List<Mention>, subjects: List<Text> }
 
 pub fn Work.shown(self) -> read Edition { @offers[0].edition }
+
+// `lacked` is what the records say of the series of all the works that the cart doesn't own.
+pub data Holdings { works: List<Work>, lacked: List<Mention> }
 
 data WorkKey { author: Text, title: Text, subtitle: Text, volume: Text }
 
@@ -120,18 +124,18 @@ pub spec fn Work.stands_for(
       and (@offers.size > 0 or not book.any(each => each.is_available)))
 }
 
-pub fn gather(books: Books, register: Register, donated: Donations) -> List<Work> {
+pub fn gather(books: Books, register: Register, donated: Donations) -> Holdings {
   proved require cart.is_grouped(books)
 
-  claim offer_all(result, books, register)
+  claim offer_all(result.works, books, register)
 
   // Every book, in or out, is in a work that has its series, and there are no other works.
   spec shared = mentions.shared_names(donated.series)
   claim every key, _ in books {
-    any work in result { work.stands_for(key, books, donated, shared) }
+    any work in result.works { work.stands_for(key, books, donated, shared) }
   }
 
-  claim every work in result {
+  claim every work in result.works {
     any key, _ in books { work.stands_for(key, books, donated, shared) }
   }
 
@@ -156,7 +160,7 @@ pub fn gather(books: Books, register: Register, donated: Donations) -> List<Work
     }
 
     series = donated_for(key, group, donated_series, all_subtitles)
-    work = pool(group, series, register)
+    work = pool(group, series, shared_names, register)
     prove every book in group { work.stands_for(book.key, books, donated, shared) } by {
       pooled_stands_for(
         work, key, group, book, series, donated_series, subtitles, books, donated, shared, register,
@@ -167,7 +171,34 @@ pub fn gather(books: Books, register: Register, donated: Donations) -> List<Work
     found.push(work)
   }
 
-  found
+  owned = owned_works(by_work, all_subtitles)
+  Holdings { works: found, lacked: lacked_series(owned, books, subtitles, donated) }
+}
+
+// Returns each key that a record of one of the cart's works may be filed under.
+fn owned_works(by_work: Map<WorkKey, List<Book>>, all_subtitles: Subtitles) -> Set<WorkKey> {
+  var owned = Set<WorkKey>()
+  for key, group in by_work {
+    owned.add(key)
+    owned.add(meant_by(key, group, all_subtitles))
+  }
+
+  owned
+}
+
+fn lacked_series(
+  owned: Set<WorkKey>,
+  books: Books,
+  subtitles: Subtitles,
+  donated: Donations,
+) -> List<Mention> {
+  var lacked = List<Mention>()
+  for each in donated.summaries {
+    if each.series.is_empty() or owned.has(work_for(each, books, subtitles)) { continue }
+    lacked.extend(each.series)
+  }
+
+  lacked
 }
 
 fn subtitles_on(books: Books) -> Subtitles {
@@ -187,11 +218,14 @@ fn donated_for(
   claim is_taken_from(result, key, by_work)
 
   var series = copy by_work.get(key) else []
-
-  // If the cart has a work only by its uniform title, a record may have it with its subtitle.
-  meant = work_of(key, group.all(book => is_uniform(book.value)), all_subtitles)
+  meant = meant_by(key, group, all_subtitles)
   if meant != key { series += by_work.get(meant) else [] }
   series
+}
+
+// If the cart has a work only by its uniform title, a record may have it with its subtitle.
+fn meant_by(key: WorkKey, group: [Book], all_subtitles: Subtitles) -> WorkKey {
+  work_of(key, group.all(book => is_uniform(book.value)), all_subtitles)
 }
 
 type Book = MapEntry<BookKey, List<BookCopy>>
@@ -208,18 +242,24 @@ fn group_by_work(books: Books, subtitles: Subtitles) -> Map<WorkKey, List<Book>>
     .group_by(book => work_of(work_key(book.key), is_uniform(book.value), subtitles))
 }
 
-fn pool(group: [Book], donated_series: [Mention], register: Register) -> Work {
+fn pool(group: [Book], donated_series: [Mention], shared: Set<Text>, register: Register) -> Work {
   claim are_offers_of(result.offers, group, register)
   claim result.pools(group, donated_series)
 
   var series = own_series(group)
-  series.extend(donated_series)
+  numbered = numbered_series(series, shared)
+  series.extend(donated_series.filter(mention => not numbered.has(mention.series_key(shared))))
 
   // Where the numbers agree, a copy's own record stays first, and so spells the series' name.
   series.sort_by(mention => volumes.reading_order(mention.volume))
   series.dedup()
 
   Work { offers: offers_of(group, register), series, subjects: subjects_of(group) }
+}
+
+fn numbered_series(mentioned: [Mention], shared: Set<Text>) -> Set<SeriesKey> {
+  numbered = mentioned.filter(mention => mention.volume is not none)
+  Set.of(numbered.map(mention => mention.series_key(shared)))
 }
 
 fn own_series(group: [Book]) -> List<Mention> {
