@@ -123,12 +123,17 @@ text that's handed over to be written. They're about runs that finish, and don't
   no series number under a subject. A work goes by the title of its first offer.
 
 **Proved of series**
-- A book on the cart is never called missing, nor checked out if a copy is available, when its own
-  record or a donated record of the same work gives its number. That leaves out a book whose author
-  and title are also given another number that's as low, and a record that only matches the book by
-  way of a uniform title that might stand for a title with a subtitle.
-- A number is called missing if the notes reach it and no record gives it to the author and title of
-  a book on the cart. Only numbers that the notes reach are called missing, and no note has a number
+- A number that the records give only to works that the cart owns is never called missing. That
+  leaves out a record that only matches a book by way of a uniform title that might stand for a
+  title with a subtitle, as do the next two points.
+- A work's number in its series is the lowest that its copies' records give, or else the lowest that
+  it takes from the others, which are all for its author and title.
+- That number is never called missing, nor checked out if a copy is available. This leaves out a
+  book whose author and title are also given another number that's as low, by a record that its own
+  don't overrule.
+- A number that the notes reach is called missing if no record gives it, or one gives it to an
+  author and title that the cart lacks, unless a book on the cart may have it by a record that its
+  own don't overrule. Only numbers that the notes reach are called missing, and no note has a number
   of 500 or more. One that's called checked out is owned and not available, and every such volume
   that the notes reach is called checked out.
 - Every readable record with a title is searched for this, whether or not a copy uses it.
@@ -140,7 +145,7 @@ text that's handed over to be written. They're about runs that finish, and don't
   series statements and subjects.
 - Which books are side by side as one work, and the uniform-title cases above.
 - How words and numbers compare in filing, the order of headings and of an author's series, and the
-  reading order of a series under a subject.
+  numbers and reading order of a series under a subject.
 - Which headings a book goes under, and the wording of notes, numbers, counts and language tags.
 - Which of a name's characters count as its letters.
 - That a code does follow each kind of correction in NOTES.md, and that its check letter catches

@@ -12,7 +12,7 @@ import ./works { Holdings, Work }
 
 pub data Contents { works: List<Work>, series: List<Series> }
 
-// The records say that this book is that volume, and give its title no other number that's as low.
+// The records that count for this book say that it's that volume, and give no other number as low.
 spec fn is_volume(
   key: BookKey,
   number: Int,
@@ -22,7 +22,7 @@ spec fn is_volume(
   shared: Set<Text>,
 ) -> Bool {
   any mention: Mention {
-    works.is_said_of(mention, key, books, donated, shared)
+    works.counts_for(mention, key, books, donated, shared)
       and mention.is_of(of, shared)
       and volumes.counts_as(mention.volume, number)
       and is_lowest(mention, key, of, books, donated, shared)
@@ -38,13 +38,13 @@ spec fn is_lowest(
   shared: Set<Text>,
 ) -> Bool {
   every other: Mention {
-    not (works.may_be_said_of(other, key, books, donated)
+    not (works.may_count_for(other, key, books, donated, shared)
       and other.is_of(of, shared)
       and volumes.may_displace(other.volume, mention.volume))
   }
 }
 
-// Some record gives that number to this book's author and title.
+// Some record gives that number to this book's author and title, and its own don't overrule that.
 spec fn may_be_volume(
   key: BookKey,
   number: Int,
@@ -54,9 +54,35 @@ spec fn may_be_volume(
   shared: Set<Text>,
 ) -> Bool {
   any mention: Mention {
-    works.may_be_said_of(mention, key, books, donated)
+    works.may_count_for(mention, key, books, donated, shared)
       and mention.is_of(of, shared)
       and volumes.counts_as(mention.volume, number)
+  }
+}
+
+// The records give that number, and only to works that the cart owns.
+spec fn is_only_owned(
+  number: Int,
+  of: SeriesKey,
+  books: Books,
+  donated: Donations,
+  shared: Set<Text>,
+) -> Bool {
+  series.gives(donated.series, of, shared, number) and every record in donated.summaries {
+    if series.gives(record.series, of, shared, number) { works.is_owned(record, books) }
+  }
+}
+
+// No record gives that number, or else one gives it to an author and title that the cart lacks.
+spec fn is_wanted(
+  number: Int,
+  of: SeriesKey,
+  books: Books,
+  donated: Donations,
+  shared: Set<Text>,
+) -> Bool {
+  not series.gives(donated.series, of, shared, number) or any record in donated.summaries {
+    series.gives(record.series, of, shared, number) and not works.may_be_owned(record, books)
   }
 }
 
@@ -65,6 +91,10 @@ pub fn Contents.of(books: Books, register: Register, donated: Donations) -> Cont
   spec shared = mentions.shared_names(donated.series)
 
   claim works.offer_all(result.works, books, register)
+  claim every work in result.works {
+    any key, _ in books { work.stands_for(key, books, donated, shared) }
+  }
+
   claim series.are_all_there(result.series, result.works, donated.series, shared)
   claim every each in result.series {
     each.has_true_members(result.works, shared)
@@ -83,12 +113,21 @@ pub fn Contents.of(books: Books, register: Register, donated: Donations) -> Cont
     }
   }
 
-  // As far as the notes run, a volume is called missing if no book on the cart could be it.
+  // Nobody is sent looking for a number that the records give only to works that the cart owns.
   claim every each in result.series {
     every number: Int {
-      if series.reaches(donated.series, each.key, shared, number) {
-        each.calls_missing(number)
-          or any key, _ in books { may_be_volume(key, number, each.key, books, donated, shared) }
+      if is_only_owned(number, each.key, books, donated, shared) { not each.calls_missing(number) }
+    }
+  }
+
+  // As far as the notes run, any other volume is called missing if no book on the cart could be it.
+  claim every each in result.series {
+    every number: Int {
+      if series.reaches(donated.series, each.key, shared, number)
+          and is_wanted(number, each.key, books, donated, shared) {
+        each.accounts_for(number)
+          and (each.calls_missing(number)
+            or any key, _ in books { may_be_volume(key, number, each.key, books, donated, shared) })
       }
     }
   }
@@ -108,6 +147,12 @@ pub fn Contents.of(books: Books, register: Register, donated: Donations) -> Cont
     }
   } by {
     work_is_volume(work, key, number, each.key, books, donated, shared)
+  }
+
+  prove every each in all_series {
+    every number: Int { agrees(lacked, number, each.key, books, donated, shared) }
+  } by {
+    lacked_agrees(lacked, number, each.key, books, donated, shared)
   }
 
   Contents { works: all_works, series: all_series }

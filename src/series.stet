@@ -32,7 +32,7 @@ pub spec fn Series.calls_missing(self, number: Int) -> Bool { volumes.covers(@mi
 pub spec fn Series.calls_out(self, number: Int) -> Bool { volumes.covers(@checked_out, number) }
 
 // The volume is listed, or else is in one of the notes.
-spec fn Series.accounts_for(self, number: Int) -> Bool {
+pub spec fn Series.accounts_for(self, number: Int) -> Bool {
   @calls_missing(number)
     or @calls_out(number)
     or any member in @members { is_volume(member, number) }
@@ -91,7 +91,13 @@ pub spec fn may_be(work: Work, number: Int, key: SeriesKey, shared: Set<Text>) -
   }
 }
 
-// The notes say nothing false of these works, and leave out no volume that none of them can be.
+pub spec fn gives(mentioned: [Mention], key: SeriesKey, shared: Set<Text>, number: Int) -> Bool {
+  any mention in mentioned {
+    mention.is_of(key, shared) and volumes.counts_as(mention.volume, number)
+  }
+}
+
+// The notes say nothing false of these works, and leave out none that's checked out.
 pub spec fn Series.has_true_notes(
   self,
   all_works: [Work],
@@ -101,15 +107,34 @@ pub spec fn Series.has_true_notes(
   every number: Int {
     (every work in all_works {
       if is_surely(work, number, @key, shared) {
-        not @calls_missing(number) and (work.offers.size == 0 or not @calls_out(number))
+        not @calls_missing(number)
+          and (work.offers.size == 0 or not @calls_out(number))
+          and (not reaches(known, @key, shared, number) or @accounts_for(number))
       }
     })
       and (not @calls_missing(number) or reaches(known, @key, shared, number))
       and (not @calls_out(number) or any work in all_works { may_be(work, number, @key, shared) })
-      and if reaches(known, @key, shared, number) {
-        (@calls_missing(number) or any work in all_works { may_be(work, number, @key, shared) })
-          and @accounts_for(number)
-      }
+  }
+}
+
+// A number that's given only to owned works isn't called missing. Any other is, as far as the notes
+// run, unless one of these works can be that volume.
+pub spec fn Series.has_true_gaps(
+  self,
+  all_works: [Work],
+  known: [Mention],
+  lacked: [Mention],
+  shared: Set<Text>,
+) -> Bool {
+  every number: Int {
+    if gives(known, @key, shared, number) and not gives(lacked, @key, shared, number) {
+      not @calls_missing(number)
+    } else {
+      not reaches(known, @key, shared, number)
+        or (@accounts_for(number)
+          and (@calls_missing(number)
+            or any work in all_works { may_be(work, number, @key, shared) }))
+    }
   }
 }
 
@@ -153,6 +178,7 @@ pub fn arrange(all_works: [Work], known: [Mention], lacked: [Mention]) -> List<S
     each.has_true_members(all_works, shared) and each.has_true_notes(all_works, known, shared)
   }
 
+  claim every each in result { each.has_true_gaps(all_works, known, lacked, shared) }
   claim are_all_there(result, all_works, known, shared)
 
   shared_names = mentions.shared_names(known)
@@ -166,6 +192,7 @@ pub fn arrange(all_works: [Work], known: [Mention], lacked: [Mention]) -> List<S
       each.has_true_members(all_works, shared) and each.has_true_notes(all_works, known, shared)
     }
 
+    invariant every each in found { each.has_true_gaps(all_works, known, lacked, shared) }
     invariant every mention in known {
       done = mention.series_key(shared)
       if not _rest.has(done)
@@ -180,10 +207,15 @@ pub fn arrange(all_works: [Work], known: [Mention], lacked: [Mention]) -> List<S
     prove are_numbers_of(numbered, known, key, shared)
     prove are_members(owned, all_works, key, shared)
     if numbered.is_empty() { continue }
-    excused = given_only_to_owned(mentioned, lacked_by_series.get(key) else [])
+    its_lacked = lacked_by_series.get(key) else []
+    prove are_mentions_of(mentioned, known, key, shared)
+    prove are_mentions_of(its_lacked, lacked, key, shared)
+    excused = given_only_to_owned(mentioned, its_lacked)
+    proof same_numbers(mentioned, known, key, shared)
+    proof same_numbers(its_lacked, lacked, key, shared)
     arranged = series_of(key, mentioned[0].name, owned, numbered, excused)
     proof members_are_true(arranged, owned, all_works, shared)
-    proof notes_are_true(arranged, owned, numbered, all_works, known, shared)
+    proof notes_are_true(arranged, owned, numbered, excused, all_works, known, lacked, shared)
     if not arranged.members.is_empty() { found.push(arranged) }
   }
 
@@ -280,11 +312,14 @@ spec fn Series.lists(self, owned: [Member]) -> Bool {
     }
 }
 
-// A volume is called missing exactly if the series reaches it and the cart lacks it.
-spec fn Series.has_right_missing(self, owned: [Member], numbered: [Span]) -> Bool {
+// A volume is called missing exactly if the series reaches it, the cart lacks it, and it's not
+// excused.
+spec fn Series.has_right_missing(self, owned: [Member], numbered: [Span], excused: [Span]) -> Bool {
   every number: Int {
     @calls_missing(number)
-      == (is_reached(numbered, number) and not any member in owned { is_volume(member, number) })
+      == (is_reached(numbered, number)
+        and not volumes.covers(excused, number)
+        and not any member in owned { is_volume(member, number) })
   }
 }
 
@@ -299,14 +334,35 @@ spec fn Series.has_right_checked_out(self, owned: [Member]) -> Bool {
   }
 }
 
+spec fn Series.accounts_for_owned(self, owned: [Member], numbered: [Span]) -> Bool {
+  every number: Int {
+    if is_reached(numbered, number) and (any member in owned { is_volume(member, number) }) {
+      @accounts_for(number)
+    }
+  }
+}
+
 // Returns the numbers under 500 that some record gives, and that none gives to a work that's
 // lacked.
 fn given_only_to_owned(mentioned: [Mention], lacked: [Mention]) -> List<Span> {
+  claim every number in 1..500 {
+    volumes.covers(result, number)
+      == (has_number(mentioned, number) and not has_number(lacked, number))
+  }
+
   not_given = volumes.gaps(numbers_in(mentioned), max_volume)
   volumes.gaps(not_given + numbers_in(lacked), max_volume)
 }
 
+spec fn has_number(mentioned: [Mention], number: Int) -> Bool {
+  any mention in mentioned { volumes.counts_as(mention.volume, number) }
+}
+
 fn numbers_in(mentioned: [Mention]) -> List<Span> {
+  claim every number: Int {
+    volumes.covers(result, number) == has_number(mentioned, number)
+  }
+
   mentioned.filter_map(mention => volumes.whole_span(mention.volume))
 }
 
@@ -320,11 +376,8 @@ fn series_of(
   excused: [Span],
 ) -> Series {
   claim result.key == key and result.lists(owned)
-  claim result.has_right_missing(owned, numbered) and result.has_right_checked_out(owned)
-
-  claim every number: Int {
-    if is_reached(numbered, number) { result.accounts_for(number) }
-  }
+  claim result.has_right_missing(owned, numbered, excused) and result.has_right_checked_out(owned)
+  claim result.accounts_for_owned(owned, numbered)
 
   available = owned.filter(member => not member.work.offers.is_empty())
   by_title = available.sorted_by(member => member.work.shown().title.order())

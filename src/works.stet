@@ -78,7 +78,7 @@ spec fn is_on_cart(mention: Mention, books: Books, shared: Set<Text>) -> Bool {
 }
 
 // A copy's own record puts the book in this series, or a donated record of the same work does.
-pub spec fn is_said_of(
+spec fn is_said_of(
   mention: Mention,
   key: BookKey,
   books: Books,
@@ -93,12 +93,7 @@ pub spec fn is_said_of(
 }
 
 // The mention is from a record with this book's author and title, whatever its subtitle.
-pub spec fn may_be_said_of(
-  mention: Mention,
-  key: BookKey,
-  books: Books,
-  donated: Donations,
-) -> Bool {
+spec fn may_be_said_of(mention: Mention, key: BookKey, books: Books, donated: Donations) -> Bool {
   opaque
   (any other, book in books {
     has_same_title(other, key) and any each in book { each.edition.series.has(mention) }
@@ -108,7 +103,79 @@ pub spec fn may_be_said_of(
     }
 }
 
-// The work has all that's said of this book's series, and nothing that's said of another title.
+// The mention is from the record of a copy of this book, in any language or print size.
+spec fn is_own(mention: Mention, key: BookKey, books: Books) -> Bool {
+  opaque
+  any other, book in books {
+    is_same_work(other, key, books) and any each in book { each.edition.series.has(mention) }
+  }
+}
+
+// The same, but supposing that a uniform title may stand for any subtitle.
+spec fn may_be_own(mention: Mention, key: BookKey, books: Books) -> Bool {
+  opaque
+  any other, book in books {
+    has_same_title(other, key)
+      and (other.subtitle == key.subtitle
+        or is_uniform(book)
+        or (books.get(key) is some(its_copies) and is_uniform(its_copies)))
+      and any each in book { each.edition.series.has(mention) }
+  }
+}
+
+// `own` gives a number in the series that `mention` is of.
+spec fn overrules(own: Mention, mention: Mention, shared: Set<Text>) -> Bool {
+  own.volume is not none and own.series_key(shared) == mention.series_key(shared)
+}
+
+// What a copy's record says always counts. Another record counts if no copy's gives a number.
+pub spec fn counts_for(
+  mention: Mention,
+  key: BookKey,
+  books: Books,
+  donated: Donations,
+  shared: Set<Text>,
+) -> Bool {
+  opaque
+  is_own(mention, key, books)
+    or (is_said_of(mention, key, books, donated, shared) and every own: Mention {
+      not (may_be_own(own, key, books) and overrules(own, mention, shared))
+    })
+}
+
+pub spec fn may_count_for(
+  mention: Mention,
+  key: BookKey,
+  books: Books,
+  donated: Donations,
+  shared: Set<Text>,
+) -> Bool {
+  opaque
+  may_be_said_of(mention, key, books, donated)
+    and (may_be_own(mention, key, books) or every own: Mention {
+      not (is_own(own, key, books) and overrules(own, mention, shared))
+    })
+}
+
+pub spec fn is_owned(record: Summary, books: Books) -> Bool {
+  any key, _ in books { is_same_work(record.key, key, books) }
+}
+
+pub spec fn may_be_owned(record: Summary, books: Books) -> Bool {
+  any key, _ in books { has_same_title(record.key, key) }
+}
+
+// `lacked` has nothing from an owned work's record, and everything from one of another title.
+pub spec fn are_lacked(lacked: [Mention], records: [Summary], books: Books) -> Bool {
+  (every mention in lacked {
+    any record in records { record.series.has(mention) and not is_owned(record, books) }
+  })
+    and every record in records {
+      may_be_owned(record, books) or every mention in record.series { lacked.has(mention) }
+    }
+}
+
+// The work has all that counts for this book's series, and nothing that can't.
 pub spec fn Work.stands_for(
   self,
   key: BookKey,
@@ -117,9 +184,9 @@ pub spec fn Work.stands_for(
   shared: Set<Text>,
 ) -> Bool {
   (every mention: Mention {
-    if is_said_of(mention, key, books, donated, shared) { @series.has(mention) }
+    if counts_for(mention, key, books, donated, shared) { @series.has(mention) }
   })
-    and (every mention in @series { may_be_said_of(mention, key, books, donated) })
+    and (every mention in @series { may_count_for(mention, key, books, donated, shared) })
     and (books.get(key) is some(book)
       and (@offers.size > 0 or not book.any(each => each.is_available)))
 }
@@ -128,6 +195,7 @@ pub fn gather(books: Books, register: Register, donated: Donations) -> Holdings 
   proved require cart.is_grouped(books)
 
   claim offer_all(result.works, books, register)
+  claim are_lacked(result.lacked, donated.summaries, books)
 
   // Every book, in or out, is in a work that has its series, and there are no other works.
   spec shared = mentions.shared_names(donated.series)
@@ -159,6 +227,7 @@ pub fn gather(books: Books, register: Register, donated: Donations) -> Holdings 
       }
     }
 
+    prove is_whole(group, key, books, subtitles)
     series = donated_for(key, group, donated_series, all_subtitles)
     work = pool(group, series, shared_names, register)
     prove every book in group { work.stands_for(book.key, books, donated, shared) } by {
@@ -172,11 +241,14 @@ pub fn gather(books: Books, register: Register, donated: Donations) -> Holdings 
   }
 
   owned = owned_works(by_work, all_subtitles)
+  proof owned_are_filed(owned, by_work, subtitles, books, donated)
   Holdings { works: found, lacked: lacked_series(owned, books, subtitles, donated) }
 }
 
 // Returns each key that a record of one of the cart's works may be filed under.
 fn owned_works(by_work: Map<WorkKey, List<Book>>, all_subtitles: Subtitles) -> Set<WorkKey> {
+  claim are_keys_of(result, by_work)
+
   var owned = Set<WorkKey>()
   for key, group in by_work {
     owned.add(key)
@@ -192,8 +264,13 @@ fn lacked_series(
   subtitles: Subtitles,
   donated: Donations,
 ) -> List<Mention> {
+  proved require tells_owned(owned, donated.summaries, books, subtitles)
+  claim are_lacked(result, donated.summaries, books)
+
   var lacked = List<Mention>()
-  for each in donated.summaries {
+  for at, each in donated.summaries {
+    invariant are_lacked(lacked, donated.summaries[..at], books)
+
     if each.series.is_empty() or owned.has(work_for(each, books, subtitles)) { continue }
     lacked.extend(each.series)
   }
@@ -231,11 +308,7 @@ fn meant_by(key: WorkKey, group: [Book], all_subtitles: Subtitles) -> WorkKey {
 type Book = MapEntry<BookKey, List<BookCopy>>
 
 fn group_by_work(books: Books, subtitles: Subtitles) -> Map<WorkKey, List<Book>> {
-  claim every key, copies in books {
-    result.get(work_of(work_key(key), is_uniform(copies), subtitles)) is some(group)
-      and any book in group { book.key == key and book.value == copies }
-  }
-
+  claim has_every_book(result, books, subtitles)
   claim every work, group in result { is_group(group, work, books, subtitles) }
 
   books.entry_list()
@@ -244,11 +317,20 @@ fn group_by_work(books: Books, subtitles: Subtitles) -> Map<WorkKey, List<Book>>
 
 fn pool(group: [Book], donated_series: [Mention], shared: Set<Text>, register: Register) -> Work {
   claim are_offers_of(result.offers, group, register)
-  claim result.pools(group, donated_series)
+  claim result.pools(group, donated_series, shared)
 
   var series = own_series(group)
   numbered = numbered_series(series, shared)
+  prove every mention: Mention {
+    numbered.has(mention.series_key(shared)) == is_overruled(mention, group, shared)
+  }
+
   series.extend(donated_series.filter(mention => not numbered.has(mention.series_key(shared))))
+  prove every mention: Mention {
+    series.has(mention)
+      == (is_from(group, mention)
+        or (donated_series.has(mention) and not numbered.has(mention.series_key(shared))))
+  }
 
   // Where the numbers agree, a copy's own record stays first, and so spells the series' name.
   series.sort_by(mention => volumes.reading_order(mention.volume))
@@ -258,22 +340,17 @@ fn pool(group: [Book], donated_series: [Mention], shared: Set<Text>, register: R
 }
 
 fn numbered_series(mentioned: [Mention], shared: Set<Text>) -> Set<SeriesKey> {
+  claim every mention: Mention {
+    result.has(mention.series_key(shared))
+      == any own in mentioned { overrules(own, mention, shared) }
+  }
+
   numbered = mentioned.filter(mention => mention.volume is not none)
   Set.of(numbered.map(mention => mention.series_key(shared)))
 }
 
 fn own_series(group: [Book]) -> List<Mention> {
-  claim every mention in result {
-    any book in group {
-      any each in book.value { each.edition.series.has(mention) }
-    }
-  }
-
-  claim every book in group {
-    every each in book.value {
-      every mention in each.edition.series { result.has(mention) }
-    }
-  }
+  claim every mention: Mention { result.has(mention) == is_from(group, mention) }
 
   group.flat_map(book => book.value.flat_map(each => each.edition.series))
 }

@@ -15,3 +15,31 @@ proof fn work_is_volume(
     series.is_surely(work, number, of, shared)
   }
 }
+
+spec fn agrees(
+  lacked: [Mention],
+  number: Int,
+  of: SeriesKey,
+  books: Books,
+  donated: Donations,
+  shared: Set<Text>,
+) -> Bool {
+  if series.gives(lacked, of, shared, number) {
+    not is_only_owned(number, of, books, donated, shared)
+  } else {
+    not (series.gives(donated.series, of, shared, number)
+      and is_wanted(number, of, books, donated, shared))
+  }
+}
+
+proof fn lacked_agrees(
+  lacked: [Mention],
+  number: Int,
+  of: SeriesKey,
+  books: Books,
+  donated: Donations,
+  shared: Set<Text>,
+) {
+  require works.are_lacked(lacked, donated.summaries, books)
+  claim agrees(lacked, number, of, books, donated, shared)
+}

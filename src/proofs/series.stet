@@ -11,22 +11,48 @@ proof fn members_are_true(arranged: Series, owned: [Member], all_works: [Work], 
   }
 }
 
+spec fn are_mentions_of(
+  mentioned: [Mention],
+  all: [Mention],
+  key: SeriesKey,
+  shared: Set<Text>,
+) -> Bool {
+  (every mention in mentioned { all.has(mention) and mention.is_of(key, shared) })
+    and every mention in all {
+      if mention.is_of(key, shared) { mentioned.has(mention) }
+    }
+}
+
+proof fn same_numbers(mentioned: [Mention], all: [Mention], key: SeriesKey, shared: Set<Text>) {
+  require are_mentions_of(mentioned, all, key, shared)
+  claim every number: Int {
+    has_number(mentioned, number) == gives(all, key, shared, number)
+  }
+}
+
 proof fn notes_are_true(
   arranged: Series,
   owned: [Member],
   numbered: [Span],
+  excused: [Span],
   all_works: [Work],
   known: [Mention],
+  lacked: [Mention],
   shared: Set<Text>,
 ) {
-  require arranged.has_right_missing(owned, numbered), arranged.has_right_checked_out(owned)
+  require arranged.has_right_missing(owned, numbered, excused),
+    arranged.has_right_checked_out(owned)
   require are_members(owned, all_works, arranged.key, shared)
-  require every number: Int {
-    if is_reached(numbered, number) { arranged.accounts_for(number) }
+  require arranged.accounts_for_owned(owned, numbered)
+  require every number in 1..500 {
+    volumes.covers(excused, number)
+      == (gives(known, arranged.key, shared, number)
+        and not gives(lacked, arranged.key, shared, number))
   }
 
   require are_numbers_of(numbered, known, arranged.key, shared)
   claim arranged.has_true_notes(all_works, known, shared)
+  claim arranged.has_true_gaps(all_works, known, lacked, shared)
 
   key = arranged.key
   prove every number: Int {

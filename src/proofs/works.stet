@@ -36,6 +36,25 @@ spec fn is_group(group: [Book], work: WorkKey, books: Books, subtitles: Subtitle
   }
 }
 
+spec fn has_every_book(
+  by_work: Map<WorkKey, List<Book>>,
+  books: Books,
+  subtitles: Subtitles,
+) -> Bool {
+  every key, copies in books {
+    by_work.get(work_of(work_key(key), is_uniform(copies), subtitles)) is some(group)
+      and any book in group { book.key == key and book.value == copies }
+  }
+}
+
+spec fn is_whole(group: [Book], work: WorkKey, books: Books, subtitles: Subtitles) -> Bool {
+  every key, copies in books {
+    if work_of(work_key(key), is_uniform(copies), subtitles) == work {
+      any book in group { book.key == key and book.value == copies }
+    }
+  }
+}
+
 // Each record's series on the cart are filed under its work, and nothing else is.
 spec fn are_filed(
   by_work: Map<WorkKey, List<Mention>>,
@@ -73,12 +92,23 @@ spec fn is_taken_from(
   }
 }
 
-spec fn Work.pools(self, group: [Book], donated_series: [Mention]) -> Bool {
+spec fn is_from(group: [Book], mention: Mention) -> Bool {
+  opaque
+  any book in group {
+    any each in book.value { each.edition.series.has(mention) }
+  }
+}
+
+spec fn is_overruled(mention: Mention, group: [Book], shared: Set<Text>) -> Bool {
+  opaque
+  any own: Mention { is_from(group, own) and overrules(own, mention, shared) }
+}
+
+spec fn Work.pools(self, group: [Book], donated_series: [Mention], shared: Set<Text>) -> Bool {
   every mention: Mention {
     @series.has(mention)
-      == (donated_series.has(mention) or any book in group {
-        any each in book.value { each.edition.series.has(mention) }
-      })
+      == (is_from(group, mention)
+        or (donated_series.has(mention) and not is_overruled(mention, group, shared)))
   }
 }
 
@@ -99,7 +129,8 @@ proof fn pooled_stands_for(
   require is_group(group, key, books, subtitles), are_subtitles_on(subtitles, books)
   require are_filed(by_work, donated.summaries, books, subtitles, shared),
     is_taken_from(series, key, by_work)
-  require work.pools(group, series), are_offers_of(work.offers, group, register)
+  require is_whole(group, key, books, subtitles)
+  require work.pools(group, series, shared), are_offers_of(work.offers, group, register)
   claim work.stands_for(book.key, books, donated, shared)
 
   prove every record in donated.summaries {
@@ -107,8 +138,73 @@ proof fn pooled_stands_for(
   }
 
   prove every mention: Mention {
-    if is_said_of(mention, book.key, books, donated, shared) { work.series.has(mention) }
+    if is_own(mention, book.key, books) { is_from(group, mention) }
+  }
+
+  prove every mention: Mention {
+    if is_from(group, mention) { may_be_own(mention, book.key, books) }
+  }
+
+  prove every mention: Mention {
+    if is_said_of(mention, book.key, books, donated, shared) {
+      is_from(group, mention) or series.has(mention)
+    }
+  }
+
+  prove every mention: Mention {
+    if counts_for(mention, book.key, books, donated, shared) { work.series.has(mention) }
   }
 
   prove every mention in work.series { may_be_said_of(mention, book.key, books, donated) }
+  prove every mention in work.series { may_count_for(mention, book.key, books, donated, shared) }
+}
+
+// `owned` has each work's key, and otherwise only keys with the same author and title as one.
+spec fn are_keys_of(owned: Set<WorkKey>, by_work: Map<WorkKey, List<Book>>) -> Bool {
+  (every key, _ in by_work { owned.has(key) }) and every meant in owned {
+    any key, _ in by_work {
+      key.author == meant.author and key.title == meant.title and key.volume == meant.volume
+    }
+  }
+}
+
+spec fn tells_owned(
+  owned: Set<WorkKey>,
+  records: [Summary],
+  books: Books,
+  subtitles: Subtitles,
+) -> Bool {
+  every record in records {
+    if owned.has(work_for(record, books, subtitles)) {
+      may_be_owned(record, books)
+    } else {
+      not is_owned(record, books)
+    }
+  }
+}
+
+proof fn owned_are_filed(
+  owned: Set<WorkKey>,
+  by_work: Map<WorkKey, List<Book>>,
+  subtitles: Subtitles,
+  books: Books,
+  donated: Donations,
+) {
+  require are_keys_of(owned, by_work), are_subtitles_on(subtitles, books)
+  require has_every_book(by_work, books, subtitles)
+  require every work, group in by_work { is_group(group, work, books, subtitles) }
+  claim tells_owned(owned, donated.summaries, books, subtitles)
+
+  prove every record in donated.summaries {
+    every key, copies in books {
+      if is_same_work(record.key, key, books) {
+        work_for(record, books, subtitles) == work_of(work_key(key), is_uniform(copies), subtitles)
+      }
+    }
+  }
+
+  prove every work, group in by_work { books.has(group[0].key) and is_work_of(work, group[0].key) }
+  prove every meant in owned {
+    any key, _ in books { is_work_of(meant, key) }
+  }
 }
