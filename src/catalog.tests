@@ -687,6 +687,20 @@ test "a record numbers the same books whether or not a copy uses it" {
   }
 }
 
+// The proof of this leaves out most of these titles.
+test "a record's number isn't missing just if it's for a work that the record would number" {
+  chosen = each(0..64)
+  owned = sea_titles.filter(title => (chosen >> (sea_titles.find(title) else 0)) % 2 == 1)
+  sequel: List<Text> = [in_saga("Ash", "Two", "2")]
+  plain = sequel + owned.map(title => "100 1 $aAsh | {title}")
+  numbered = sequel + owned.map(title => "100 1 $aAsh | {title} | 490 0 $aSaga ;$v3")
+  for title in sea_titles {
+    record: List<Text> = ["unused | 100 1 $aAsh | {title} | 490 0 $aSaga ;$v1"]
+    expect in_the_saga(numbered + record).has("Missing: 1.")
+      == in_the_saga(plain + record).has("Missing: 1.")
+  }
+}
+
 test "which book a record numbers doesn't depend on the inventory's order" {
   chosen = each(0..64)
   owned = sea_titles.filter(title => (chosen >> (sea_titles.find(title) else 0)) % 2 == 1)
