@@ -227,7 +227,6 @@ pub fn gather(books: Books, register: Register, donated: Donations) -> Holdings 
       }
     }
 
-    prove is_whole(group, key, books, subtitles)
     series = donated_for(key, group, donated_series, all_subtitles)
     work = pool(group, series, shared_names, register)
     prove every book in group { work.stands_for(book.key, books, donated, shared) } by {
@@ -268,9 +267,7 @@ fn lacked_series(
   claim are_lacked(result, donated.summaries, books)
 
   var lacked = List<Mention>()
-  for at, each in donated.summaries {
-    invariant are_lacked(lacked, donated.summaries[..at], books)
-
+  for each in donated.summaries {
     if each.series.is_empty() or owned.has(work_for(each, books, subtitles)) { continue }
     lacked.extend(each.series)
   }

@@ -60,8 +60,6 @@ proof fn notes_are_true(
   } by {
     prove every span in numbered {
       if span.first < 500 and number <= span.last { is_reached(numbered, number) }
-    } by {
-      prove volumes.covers(numbered, max(number, span.first))
     }
   }
 }

@@ -151,11 +151,6 @@ proof fn pooled_stands_for(
     }
   }
 
-  prove every mention: Mention {
-    if counts_for(mention, book.key, books, donated, shared) { work.series.has(mention) }
-  }
-
-  prove every mention in work.series { may_be_said_of(mention, book.key, books, donated) }
   prove every mention in work.series { may_count_for(mention, book.key, books, donated, shared) }
 }
 
@@ -195,16 +190,5 @@ proof fn owned_are_filed(
   require every work, group in by_work { is_group(group, work, books, subtitles) }
   claim tells_owned(owned, donated.summaries, books, subtitles)
 
-  prove every record in donated.summaries {
-    every key, copies in books {
-      if is_same_work(record.key, key, books) {
-        work_for(record, books, subtitles) == work_of(work_key(key), is_uniform(copies), subtitles)
-      }
-    }
-  }
-
   prove every work, group in by_work { books.has(group[0].key) and is_work_of(work, group[0].key) }
-  prove every meant in owned {
-    any key, _ in books { is_work_of(meant, key) }
-  }
 }
