@@ -134,6 +134,24 @@ test "a series is in reading order, with a note on what can't be had" {
     ]
 }
 
+test "each volume of a translated comic has its own code" {
+  comic = "100 1 $aIsayama | 240 10$aShingeki no kyojin.$lEnglish | 245 10$aAttack on Titan"
+  series = "490 0 $aAttack on Titan ;$v"
+  expect by_author(["{comic} | {series}1", "{comic} | {series}2"]) == [
+    "Isayama",
+    "        Series: Attack on Titan",
+    "  001B    1. Attack on Titan",
+    "  002C    2. Attack on Titan",
+  ]
+}
+
+test "each volume of a comic with a subtitle has its own code" {
+  series = each("Maximum Ride", "Maximum Ride: the manga")
+  comic = "100 1 $aLee | 245 10$aMaximum Ride :$bthe manga | 490 0 $a{series}"
+  expect by_author(["{comic} ;$v1", "{comic} ;$v2"])[2..]
+    == ["  001B    1. Maximum Ride: the manga", "  002C    2. Maximum Ride: the manga"]
+}
+
 test "two authors' series of one name are kept apart" {
   expect by_author([in_saga("Ash", "One", "1"), in_saga("Yew", "Two", "2")]) == [
     "Ash",
