@@ -43,3 +43,36 @@ test "volumes that have only the series' name are different books" {
   expect Set.of(keys).size == 3
   expect keys[0] == edition_of(["245 10$aNaruto"]).key
 }
+
+test "however a comic is cataloged, its volumes differ and each volume's editions agree" {
+  (title, name) = each(
+    ("Bone", "Bone"),
+    ("Bone :$ba novel", "Bone"),
+    ("Bone :$bthe manga", "Bone"),
+    ("Bone :$ba graphic novel", "Bone"),
+    ("Bone :$bthe graphic novel", "Bone, the graphic novel"),
+    ("Bone :$btall tales", "Bone: tall tales"),
+    ("Bone.$pTall tales", "Bone. Tall tales"),
+  )
+
+  uniform = each("500   $aA note", "240 10$aHone.$lEnglish", "130 0 $aHone", "240 10$aWorks")
+  statements = ["490 0 $a{name} ;$v", "830  0$a{name} ;$v", "830  0$aJump\n490 1 $a{name} ;$vv. "]
+  var numbers_by_key = Map<edition.BookKey, Set<Int>>()
+  for number in 1..=3 {
+    for statement in statements {
+      key = edition_of([uniform, "245 10$a{title}", "{statement}{number}"]).key
+      numbers_by_key.get_or_insert(key, Set()).add(number)
+    }
+  }
+
+  expect numbers_by_key.values().map(numbers => numbers.keys()) == [[1], [2], [3]]
+}
+
+test "a book with a title of its own has one key, whether or not its record names its series" {
+  title = each(
+    "245 10$aDune :$bHouse Atreides",
+    "240 10$aChildren of Dune.$lSpanish\n245 10$aDune :$blos hijos",
+  )
+
+  expect edition_of([title, "490 0 $aDune ;$v3"]).key == edition_of([title]).key
+}
