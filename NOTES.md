@@ -24,7 +24,9 @@
   print size. Case, accents, punctuation, a leading article and an author's dates don't count.
 - A uniform title (130 or 240) stands for the title and the subtitle, unless it's a collective one
   such as "Poems". Subtitles such as "a novel" and "or, ..." don't count.
-- Where a title is just its series' name, as with comics, the volume number counts too.
+- Where a title is just its series' name, as with comics, the volume number counts too. That may be
+  the title with its subtitle, the title without "the manga" or "a graphic novel", or the uniform
+  title.
 - The language comes from 041, else the uniform title, else 008. With none of those, it's English.
 - Two translators' versions in one language have separate codes.
 - A copy with no record and no typed title stops the printing, and is named.

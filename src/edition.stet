@@ -65,11 +65,7 @@ pub fn Edition.of(record: Record) -> Edition? {
       author: filing.key(author),
       title: title_key,
       subtitle: subtitle_key,
-      volume: if subtitle_key.is_empty() {
-        mentions.volume_named_as_series(record, title_key)
-      } else {
-        ""
-      },
+      volume: mentions.volume_in(record, series_names(title) + series_names(uniform else title)),
       languages: languages_of(record),
       translators: distinct(translators.map(name => filing.key(surname(name)))),
       is_large_print: is_large_print(record),
@@ -118,6 +114,13 @@ fn title_keys(title: Title) -> (Text, Text) {
     Title { ..title, text: main }.key(),
     if is_generic(subtitle) { "" } else { filing.key_without_article(subtitle) },
   )
+}
+
+// Returns the keys of the series whose name would be all that this title says.
+fn series_names(title: Title) -> List<Text> {
+  (main, subtitle) = title_keys(title)
+  whole = mentions.name_key(title)
+  if subtitle[..] is "" | "manga" | "graphic novel" { [whole, main] } else { [whole] }
 }
 
 // These subtitles come and go from one edition to the next.

@@ -60,10 +60,10 @@ pub fn in_record(record: Record, author: Str) -> List<Mention> {
 
 // Comics often give each volume the series' name as its title, so that only the number tells them
 // apart. A first volume is let off, since "Dune" is one book whether or not it's called Dune 1.
-pub fn volume_named_as_series(record: Record, title_key: Str) -> Text {
+pub fn volume_in(record: Record, series_keys: [Text]) -> Text {
   printed = record.fields_with(["490"]).flat_map(field => printed_mentions(field, ""))
   labels = (in_record(record, "") + printed).filter_map(mention => {
-    if mention.key == title_key { mention.volume?.label() } else { none }
+    if series_keys.has(mention.key) { mention.volume?.label() } else { none }
   })
 
   labels.first_where(label => label != "1") else ""
@@ -71,13 +71,11 @@ pub fn volume_named_as_series(record: Record, title_key: Str) -> Text {
 
 fn mention_of(name: Title, owner: Text?, numbering: Str) -> Mention {
   shown = Title { ..name, text: name.text.trim_suffix(" (Series)").trim_suffix(" series") }
-  key = shown.key()
-  Mention {
-    name: shown,
-    key: key.trim_suffix(" series").trim_suffix(" novels").trim_suffix(" novel"),
-    owner,
-    volume: Volume.read(numbering),
-  }
+  Mention { name: shown, key: name_key(shown), owner, volume: Volume.read(numbering) }
+}
+
+pub fn name_key(name: Title) -> Text {
+  name.key().trim_suffix(" series").trim_suffix(" novels").trim_suffix(" novel")
 }
 
 fn standard_mention(field: Field) -> Mention {
