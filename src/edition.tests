@@ -38,6 +38,16 @@ test "different books have different keys" {
   expect edition_of([first]).key != edition_of([second]).key
 }
 
+test "what follows an alternative title still tells two books apart" {
+  clarissa = "245 10$aClarissa, or, The history of a young lady."
+  (first, second) = each(
+    ("{clarissa}$nVolume 1", "{clarissa}$nVolume 2"),
+    ("245 10$aFrankenstein", "245 10$aFrankenstein, or, The modern Prometheus :$bthe manga"),
+  )
+
+  expect edition_of([first]).key != edition_of([second]).key
+}
+
 test "large print is found wherever a record says it" {
   sign: Text = each(
     fixed_field("d", "eng"),
