@@ -48,6 +48,24 @@ test "what follows an alternative title still tells two books apart" {
   expect edition_of([first]).key != edition_of([second]).key
 }
 
+test "words that come and go between editions never change a key, whatever follows them" {
+  extra = each(", or, The fall", "; or, The fall", ": or, The fall", " :$bor, The fall")
+  after = each("", ".$nVolume 2", ".$pWinter", " :$bthe manga", ": a study", " :$ba novel")
+  expect edition_of(["245 10$aRome{extra}{after}"]).key == edition_of(["245 10$aRome{after}"]).key
+
+  // The same goes for a uniform title, and for a typed one.
+  expect edition_of(["240 10$aRome{extra.replace("$b", "")}", "245 10$aRoma{after}"]).key
+    == edition_of(["240 10$aRome", "245 10$aRoma{after}"]).key
+  expect Edition.typed("", "Rome{extra.replace("$b", "")}: a study").key
+    == Edition.typed("", "Rome: a study").key
+}
+
+test "a generic subtitle doesn't hide the part that follows it" {
+  part = each(".$nVolume 2", ".$pWinter")
+  expect edition_of(["245 10$aRome{each(": a novel", " :$ba novel")}{part}"]).key
+    == edition_of(["245 10$aRome{part}"]).key
+}
+
 test "large print is found wherever a record says it" {
   sign: Text = each(
     fixed_field("d", "eng"),
