@@ -188,11 +188,12 @@ pub fn is_same_copy(entry: Entry, known: CopyId, now: BookCopy) -> Bool {
   if not has_its_author or was.volume != key.volume { return false }
   if has_same_title and was.translators == key.translators { return true }
 
-  // A record may add a subtitle, a translator or a uniform title to what was typed.
-  was_typed
-    and not now.edition.is_typed
-    and was.translators.is_empty()
-    and (has_same_title or is_shown_alike or (was.title == key.title and was.subtitle.is_empty()))
+  if not was_typed or not was.translators.is_empty() { return false }
+
+  // A typed title has to keep its words, but a record may add a subtitle or a translator to it.
+  is_shown_alike
+    or (not now.edition.is_typed
+      and (has_same_title or (was.title == key.title and was.subtitle.is_empty())))
 }
 
 // Compares two authors' keys. "Poe" or "Edgar Poe" may become "Poe, Edgar Allan", but "Thomas"

@@ -326,6 +326,18 @@ test "in such a file, a copy whose row still names no record can have its author
   expect register.entries.map(entry => entry.author) == ["Poe"]
 }
 
+test "a typed title that keeps its words keeps its code, though its saved key is another" {
+  saved = `
+    {"codes":[{"code":"001B","title":"Rome, or, The fall: a study","author":"Poe",
+    "key":{"author":"poe","title":"rome","languages":["eng"]},
+    "copies":[{"id":"4","record":"","is_typed":true}]}]}
+    `
+
+  var register = Register.decode(saved)
+  expect register.print(["4||Poe|Rome, or, The fall: a study"]) == ["001B"]
+  expect register.print(["4||Poe|Rome, or, The fall - a study"]) == ["001B"]
+}
+
 test "a copy that turns out to be large print leaves the code with the others" {
   var register = printed_once()
   expect register.print(["2|r2|Austen|Emma|large", "3|r3|Austen|Emma"]) == ["004E", "002C"]

@@ -46,17 +46,10 @@ pub fn Edition.of(record: Record) -> Edition? {
   if main_title.text.is_empty() { return none }
 
   subtitle = filing.display(title_field.joined("b"))
-  title = Title {
-    ..main_title,
-    text: if subtitle.is_empty() or is_generic(subtitle) {
-      main_title.text
-    } else {
-      "{main_title.text}: {subtitle}"
-    },
-  }
-
+  title = with_subtitle(main_title, subtitle)
+  compared = with_subtitle(compared_title(title_field, "anp", title_field.indicators[1]), subtitle)
   uniform = uniform_title(record, title_field)
-  (title_key, subtitle_key) = title_keys(uniform else title)
+  (title_key, subtitle_key) = title_keys(uniform else compared)
   author = author_of(record)
   translators =
     record.fields_with(["700"]).filter(field => is_translator(field, record)).map(name_in)
@@ -65,7 +58,7 @@ pub fn Edition.of(record: Record) -> Edition? {
       author: filing.key(author),
       title: title_key,
       subtitle: subtitle_key,
-      volume: mentions.volume_in(record, series_names(title) + series_names(uniform else title)),
+      volume: mentions.volume_in(record, series_names(compared) + series_names(uniform else title)),
       languages: languages_of(record),
       translators: distinct(translators.map(name => filing.key(surname(name)))),
       is_large_print: is_large_print(record),
@@ -106,14 +99,33 @@ pub fn title_in(field: Field, codes: Str, nonfiling: u8) -> Title {
   Title { text: parts.join(". "), nonfiling: nonfiling.to_digit(10) else 0 }
 }
 
+// Words that don't count end with their subfield, so a volume's number after them still counts.
+fn compared_title(take field: Field, codes: Str, nonfiling: u8) -> Title {
+  for edit subfield in field.subfields {
+    (main, subtitle) = essentials(filing.display(subfield.text))
+    subfield.text = "{main}:{subtitle}"
+  }
+
+  title_in(field, codes, nonfiling)
+}
+
+fn with_subtitle(title: Title, subtitle: Str) -> Title {
+  if essentials(":{subtitle}").1.is_empty() { return title }
+  Title { ..title, text: "{title.text}: {subtitle}" }
+}
+
 // A subtitle counts, since "Star wars: Outbound flight" isn't "Star wars: Allegiance".
 fn title_keys(title: Title) -> (Text, Text) {
-  (main, rest) = title.text.replace("; or,", ", or,").cut_text(", or,").0.cut(':')
-  subtitle = rest else ""
-  (
-    Title { ..title, text: main }.key(),
-    if is_generic(subtitle) { "" } else { filing.key_without_article(subtitle) },
-  )
+  (main, subtitle) = essentials(title.text)
+  (Title { ..title, text: main }.key(), filing.key_without_article(subtitle))
+}
+
+// Returns the main title and the subtitle, without a generic one, and without an alternative title
+// such as "or, The whale", which runs to the next colon.
+fn essentials(text: Str) -> (Text, Text) {
+  pieces = text.replace("; or,", ", or,").split(':').map(piece => copy piece.cut_text(", or,").0)
+  subtitle = pieces[1..].filter(piece => filing.words(piece) is not ["or", ..]).join(":")
+  (pieces[0], if is_generic(subtitle) { "" } else { subtitle })
 }
 
 // Returns the keys of the series whose name would be all that this title says.
@@ -127,7 +139,7 @@ fn series_names(title: Title) -> List<Text> {
 fn is_generic(subtitle: Str) -> Bool {
   words = filing.words(subtitle)
   match words {
-    ["or", ..] | ["a", "novel", ..] | ["una", "novela"] | ["novela"] | ["stories"] => true
+    ["a", "novel", ..] | ["una", "novela"] | ["novela"] | ["stories"] => true
     ["a" | "an", .., "novel" | "mystery" | "thriller" | "memoir"] => not words.has("graphic")
     else => false
   }
@@ -137,7 +149,8 @@ fn is_generic(subtitle: Str) -> Bool {
 fn uniform_title(record: Record, title_field: Field) -> Title? {
   field = try (record.field("130") else record.field("240"))
   if is_collective(field) { return none }
-  var title = title_in(field, "anps", field.indicators[if field.tag == "130" { 0 } else { 1 }])
+  var title =
+    compared_title(field, "anps", field.indicators[if field.tag == "130" { 0 } else { 1 }])
   if title.text.is_empty() { return none }
 
   // The parts of a work that's bound in several volumes may all have the whole work's title.
