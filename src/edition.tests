@@ -66,6 +66,12 @@ test "a generic subtitle doesn't hide the part that follows it" {
     == edition_of(["245 10$aRome{part}"]).key
 }
 
+test "a state's penal code isn't its vehicle code" {
+  laws = "110 1 $aCalifornia.\n240 10$aLaws, etc."
+  expect edition_of([laws, "245 10$aPenal code"]).key
+    != edition_of([laws, "245 10$aVehicle code"]).key
+}
+
 test "large print is found wherever a record says it" {
   sign: Text = each(
     fixed_field("d", "eng"),
