@@ -72,6 +72,32 @@ test "a state's penal code isn't its vehicle code" {
     != edition_of([laws, "245 10$aVehicle code"]).key
 }
 
+// These are the cataloging rules' collective titles, for an author and for a government.
+test "a collective title says nothing about which book it is" {
+  collective = each(
+    "Works",
+    "Selections",
+    "Correspondence",
+    "Essays",
+    "Novels",
+    "Plays",
+    "Poems",
+    "Prose works",
+    "Short stories",
+    "Speeches",
+    "Laws, etc",
+    "Treaties, etc",
+  )
+
+  after = each("", ".", ".$f1990", ".$kSelections", ".$lEnglish", ". (Compiled statutes : 1990)")
+  expect edition_of([tolkien, "=240  10$a{collective}{after}", hobbit]).key == hobbit_key()
+}
+
+test "a title that only begins like a collective one names its work" {
+  uniform = each("Laws", "Works and days", "Poems of passion")
+  expect edition_of([tolkien, "=240  10$a{uniform}", hobbit]).key.title == filing.key(uniform)
+}
+
 test "large print is found wherever a record says it" {
   sign: Text = each(
     fixed_field("d", "eng"),
