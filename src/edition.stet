@@ -161,11 +161,12 @@ fn uniform_title(record: Record, title_field: Field) -> Title? {
   title
 }
 
-// A title such as "Poems. Selections" is given to many different books.
+// A title such as "Poems. Selections" or "Laws, etc. (Codes)" is given to many different books.
 fn is_collective(field: Field) -> Bool {
   filing.words(field.joined("ak")).has("selections")
-    or filing.key(field.joined("a"))[..] is "works" | "novels" | "short stories" | "poems" | "plays"
-      | "essays" | "correspondence"
+    or filing.key(field.joined("a").cut('(').0)[..] is "works" | "novels" | "short stories"
+      | "poems" | "plays" | "essays" | "correspondence" | "prose works" | "speeches" | "laws etc"
+      | "treaties etc"
 }
 
 // An anthology goes under its first editor, but a work that's known by its title has no author.
