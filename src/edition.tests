@@ -139,6 +139,11 @@ test "translators are found by their role or by the title page" {
   expect odyssey.translators == ["Fagles, Robert"] and odyssey.key.translators == ["fagles"]
 }
 
+test "two translations differ though only the title page names their translators" {
+  odyssey = "245 14$aThe odyssey /$cHomer ; translated by"
+  expect edition_of(["{odyssey} Robert Fagles."]).key != edition_of(["{odyssey} Emily Wilson."]).key
+}
+
 test "a title is shown with its parts and its subtitle" {
   expect edition_of(["=245  14$aThe stand.$nPart 2,$pOn the border :$bthe tale /$cby S."]).title
     == Title { text: "The stand. Part 2. On the border: the tale", nonfiling: 4 }
