@@ -144,6 +144,49 @@ test "two translations differ though only the title page names their translators
   expect edition_of(["{odyssey} Robert Fagles."]).key != edition_of(["{odyssey} Emily Wilson."]).key
 }
 
+test "a translation has the same translators however its record credits them" {
+  (names, surnames) = each(
+    ("Robert Fagles", "Fagles"),
+    ("E. V. Rieu", "Rieu"),
+    ("Fagles", "Fagles"),
+    ("Richard Pevear and Larissa Volokhonsky", "Pevear Volokhonsky"),
+    ("Louise & Aylmer Maude", "Maude"),
+    ("Ana de la Ávila", "Ávila"),
+  )
+
+  credit = each(
+    "Homer ; translated by",
+    "by Homer. Translated from the Greek, with notes, by",
+    "[tr. by",
+    "a new translation by",
+    "trans. by",
+    "traducción de",
+    "traducido del griego por",
+  )
+
+  after = each(
+    "",
+    ".",
+    "]",
+    " ; notes by Bernard Knox.",
+    " with notes by Bernard Knox.",
+    " and edited by Bernard Knox.",
+    ", Professor of Greek.",
+    ". Introd. by Bernard Knox.",
+  )
+
+  title = "245 10$aOdyssey /$c{credit} {names}{after}"
+  expected = surnames.words().map(name => filing.key(name))
+  entries = surnames.words().map(name => "700 1 $a{name}, X.").join("\n")
+  expect edition_of([title]).key.translators == expected
+  expect edition_of([title, entries]).key.translators == expected
+}
+
+test "a credit that names no translator gives none" {
+  credit = each("by Homer", "translated by the author", "Homer ; translated from the Greek", "")
+  expect edition_of(["245 10$aOdyssey /$c{credit} ; notes by Bernard Knox."]).translators == []
+}
+
 test "a title is shown with its parts and its subtitle" {
   expect edition_of(["=245  14$aThe stand.$nPart 2,$pOn the border :$bthe tale /$cby S."]).title
     == Title { text: "The stand. Part 2. On the border: the tale", nonfiling: 4 }
