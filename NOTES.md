@@ -29,7 +29,8 @@
   the title with its subtitle, the title without "the manga" or "a graphic novel", or the uniform
   title.
 - The language comes from 041, else the uniform title, else 008. With none of those, it's English.
-- Two translators' versions in one language have separate codes.
+- Two translators' versions in one language have separate codes. They're told apart by surname, from
+  a 700 or else from the title page's "translated by" (245 $c).
 - A copy with no record and no typed title stops the printing, and is named.
 - A book is shown by the shortest title that an available copy has.
 - If an ISBN or a control number fits two different books, neither record is used for that copy.

@@ -4,6 +4,7 @@ import ./language
 import ./marc { Field, Record }
 import ./mentions { Mention }
 import ./subjects
+import ./translators { is_translator }
 
 // Editions with equal keys can stand in for each other, and so share a request code. A key depends
 // on one record alone, so that it doesn't change as other books come and go.
@@ -51,8 +52,7 @@ pub fn Edition.of(record: Record) -> Edition? {
   uniform = uniform_title(record, title_field)
   (title_key, subtitle_key) = title_keys(uniform else compared)
   author = author_of(record)
-  translators =
-    record.fields_with(["700"]).filter(field => is_translator(field, record)).map(name_in)
+  translated_by = translators.in_record(record)
   Edition {
     key: BookKey {
       author: filing.key(author),
@@ -60,13 +60,13 @@ pub fn Edition.of(record: Record) -> Edition? {
       subtitle: subtitle_key,
       volume: mentions.volume_in(record, series_names(compared) + series_names(uniform else title)),
       languages: languages_of(record),
-      translators: distinct(translators.map(name => filing.key(surname(name)))),
+      translators: distinct(translated_by.map(name => filing.key(surname(name)))),
       is_large_print: is_large_print(record),
     },
     author,
     title,
     has_uniform_title: uniform is not none,
-    translators,
+    translators: translated_by,
     series: mentions.in_record(record, filing.key(author)),
     subjects: subjects.in_record(record),
   }
@@ -178,26 +178,7 @@ fn author_of(record: Record) -> Text {
 }
 
 // Dates are left out, since one library's "King, Stephen, 1947-" is another's "King, Stephen".
-fn name_in(field: Field) -> Text { filing.display(field.joined("ab")) }
-
-// An older record gives no roles, but its title page says "translated by".
-fn is_translator(name: Field, record: Record) -> Bool {
-  roles = filing.words(name.joined("e4"))
-  if not roles.is_empty() {
-    return roles.any(role => role == "tr" or means_translated(role))
-  }
-
-  credits = record.field("245").map(field => field.joined("c")) else ""
-  last_name = filing.words(surname(name_in(name))).last() else return false
-  credits.split(';').any(credit => {
-    words = filing.words(credit)
-    words.find_where(word => means_translated(word)) is some(at) and words[at..].has(last_name)
-  })
-}
-
-fn means_translated(word: Str) -> Bool {
-  ["trl", "translat", "traduc", "tradui"].any(stem => word.starts_with(stem))
-}
+pub fn name_in(field: Field) -> Text { filing.display(field.joined("ab")) }
 
 fn languages_of(record: Record) -> List<Text> {
   coded = record.fields_with(["041"]).filter(field => field.indicators[1] != '7')
