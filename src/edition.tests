@@ -128,6 +128,12 @@ test "a translation differs from its original by its language" {
     == BookKey { ..hobbit_key(), languages: ["spa"] }
 }
 
+test "an 008 that's lined up with the other fields still gives the language and print size" {
+  fixed = "008    990101s1999    nyu     d     000 1 spa d"
+  expect edition_of([fixed, tolkien, "245 14 $a The hobbit"]).key
+    == BookKey { ..hobbit_key(), languages: ["spa"], is_large_print: true }
+}
+
 test "translators are found by their role or by the title page" {
   odyssey = edition_of([
     "=100  0 $aHomer.",
