@@ -41,6 +41,12 @@ test "a control field keeps its positions" {
   expect only_record(each("=008        s19", "008       s19")).controls["008"] == "      s19"
 }
 
+test "an 008 has its positions, however far it's set from its tag" {
+  fixed = "{each("990101", "      ", `\\\\\\`, "||||||")}{each("s", "|")}1999    nyu     d     000 1 spa d"
+  gap = each(" ".repeat(each(1..=6)), "\t")
+  expect only_record("{each("008", "=008")}{gap}{fixed}").controls["008"] == fixed
+}
+
 test "a record ends at a blank line or a leader" {
   between = each("\n\n", "\r\n \r\n", "\n=LDR  00000nam\n", "\n00714cam a2200205 a 4500\n")
   contents = read("=001  a{between}=001  b\nFMT BK")
