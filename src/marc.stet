@@ -95,11 +95,22 @@ fn Record.add_line(edit self, bytes: [u8]) {
   gap = if line.starts_with("=") and rest.starts_with("  ") { "  " } else { " " }
   body = rest.trim_prefix(gap)
   if tag.starts_with("00") {
-    @controls[tag] = if body.starts_with("  ") { body } else { body.trim_start() }
+    @controls[tag] = if tag == "008" { lined_up(body) } else { body.trim_start() }
   } else {
     @fields.push(parse_field(tag, body))
   }
 }
+
+// An 008 is read by position, but spaces before it may be layout or blanks. It begins with a date
+// of six digits, and then has a letter and a year. Without those, six spaces or more are blanks.
+fn lined_up(fixed: Str) -> Text {
+  text = fixed.trim_start()
+  if text.skip(0, digits) == 6 { return text }
+  if text.bytes is ['a'..='z' | '|', ..] and text.skip(1, digits) >= 5 { return "      {text}" }
+  if fixed.size - text.size < 6 { text } else { fixed }
+}
+
+const digits = ascii_set("0123456789")
 
 fn parse_field(tag: Str, body: Str) -> Field {
   marker = ["$", "|", "‡", "ǂ"]

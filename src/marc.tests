@@ -47,6 +47,11 @@ test "an 008 has its positions, however far it's set from its tag" {
   expect only_record("{each("008", "=008")}{gap}{fixed}").controls["008"] == fixed
 }
 
+test "an 008 keeps the blanks that it begins with" {
+  fixed = "{" ".repeat(each(7, 15, 23, 35))}{each("1999", "19992000", "nyu", "d", "spa d")}"
+  expect only_record(each("=008  ", "008 ") + fixed).controls["008"] == fixed
+}
+
 test "a record ends at a blank line or a leader" {
   between = each("\n\n", "\r\n \r\n", "\n=LDR  00000nam\n", "\n00714cam a2200205 a 4500\n")
   contents = read("=001  a{between}=001  b\nFMT BK")
