@@ -111,6 +111,10 @@ test "large print is found wherever a record says it" {
   expect edition_of([tolkien, hobbit, sign]).key == BookKey { ..hobbit_key(), is_large_print: true }
 }
 
+test "a note that says just large print is believed" {
+  expect edition_of([tolkien, hobbit, "=500    $aLarge print edition."]).key.is_large_print
+}
+
 test "a mention of another edition doesn't make a book large print" {
   mention = each("=020    $z0786251778$qlarge print", "=500    $aAlso issued in large print.")
   expect edition_of([tolkien, hobbit, mention]).key == hobbit_key()
