@@ -115,8 +115,34 @@ test "a note that says just large print is believed" {
   expect edition_of([tolkien, hobbit, "=500    $aLarge print edition."]).key.is_large_print
 }
 
+test "each way of saying large print counts in each place that describes the book itself" {
+  said = each("Large print", "LARGE-TYPE", "Lg. print", "Lg. type", "Giant print", "Letra grande")
+  sign: Text = each(
+    "=250    $a1st {said} ed.",
+    "=300    $a400 p. ({said})",
+    "=490  0 $aThorndike {said}",
+    "=500    $a{said}.",
+    "=500    $a\"{said} edition\"--Cover.",
+    "=500    $a{said} ed.",
+    "=650   0$aHorror$v{said} books.",
+    "=655   7$a{said} books.",
+    "=007  tb",
+  )
+
+  // Other notes and another 007 may stand before it or after it.
+  other = each("=500    $aMaps.", "=007  ta")
+  expect edition_of([tolkien, hobbit, other, sign, other]).key
+    == BookKey { ..hobbit_key(), is_large_print: true }
+}
+
 test "a mention of another edition doesn't make a book large print" {
-  mention = each("=020    $z0786251778$qlarge print", "=500    $aAlso issued in large print.")
+  mention = each(
+    "=020    $z0786251778$qlarge print",
+    "=500    $aAlso issued in large print.",
+    "=500    $aLarge print edition available from Thorndike.",
+    "=007  ta",
+  )
+
   expect edition_of([tolkien, hobbit, mention]).key == hobbit_key()
 }
 
