@@ -29,6 +29,8 @@
   the title with its subtitle, the title without "the manga" or "a graphic novel", or the uniform
   title.
 - The language comes from 041, else the uniform title, else 008. With none of those, it's English.
+- A book is in large print if its record says so in 007, 008, 245 $h, 250, 300, 340, a series, a
+  subject, all of its ISBNs, or a note (500) that says nothing else.
 - Two translators' versions in one language have separate codes. They're told apart by surname, from
   a 700 or else from the title page's "translated by" (245 $c).
 - A copy with no record and no typed title stops the printing, and is named.

@@ -193,23 +193,35 @@ fn languages_of(record: Record) -> List<Text> {
 
 // The subfields in which a record may say that its book is in large print.
 table print_size_subfields(tag: Str) -> Str {
-  "245"                                     => "h"
-  "340"                                     => "n"
-  "250" or "300"                            => "ab"
-  "440" or "490" or "650" or "655" or "830" => "a"
-  else                                      => ""
+  "245"                   => "h"
+  "340"                   => "n"
+  "250" or "300"          => "ab"
+  "440" or "490" or "830" => "a"
+  "650" or "651" or "655" => "av"
+  else                    => ""
 }
 
 fn is_large_print(record: Record) -> Bool {
   isbns = record.fields_with(["020"]).filter(field => not field.all("a").is_empty())
   record.controls.get("008")?.slice(23, 24) == "d"
+    or record.forms.any(form => form.starts_with("tb"))
+    or record.fields_with(["500"]).any(note => says_only_large_print(note.joined("a")))
     or record.fields.any(field => says_large_print(field.joined(print_size_subfields(field.tag))))
     or (not isbns.is_empty() and isbns.all(field => says_large_print(field.joined("aq"))))
 }
 
+const large_print_phrases: List<Text> = [
+  "large print", "larger print", "lg print", "giant print", "large type", "lg type", "letra grande",
+]
+
 pub fn says_large_print(text: Str) -> Bool {
   words = filing.words(text).join(" ")
-  ["large print", "larger print", "lg print", "giant print", "large type", "letra grande"].any(
-    phrase => words.contains(phrase)
-  )
+  large_print_phrases.any(phrase => words.contains(phrase))
+}
+
+// A note that says more may be about another edition. What follows a dash is where it's quoted
+// from.
+fn says_only_large_print(note: Str) -> Bool {
+  words = filing.words(note.cut_text("--").0).join(" ")
+  large_print_phrases.has(words.trim_suffix(" edition").trim_suffix(" ed"))
 }

@@ -9,8 +9,14 @@ pub data Subfield { code: Char, text: Text }
 // A blank indicator is a space.
 pub data Field { tag: Text, indicators: [u8; 2], subfields: List<Subfield> }
 
-// `controls` has the fields 001 to 009, which have no indicators or subfields.
-pub data Record { line: Int, controls: Map<Text, Text> = Map(), fields: List<Field> = [] }
+// `controls` has the fields 001 to 009, which have no indicators or subfields. A record may have
+// several 007s, one for each physical form, and those are in `forms`.
+pub data Record {
+  line: Int,
+  controls: Map<Text, Text> = Map(),
+  forms: List<Text> = [],
+  fields: List<Field> = [],
+}
 
 pub table Damage | message: Str {
   not_utf8       | "the line isn't UTF-8"
@@ -94,7 +100,9 @@ fn Record.add_line(edit self, bytes: [u8]) {
 
   gap = if line.starts_with("=") and rest.starts_with("  ") { "  " } else { " " }
   body = rest.trim_prefix(gap)
-  if tag.starts_with("00") {
+  if tag == "007" {
+    @forms.push(body.trim_start())
+  } else if tag.starts_with("00") {
     @controls[tag] = if tag == "008" { lined_up(body) } else { body.trim_start() }
   } else {
     @fields.push(parse_field(tag, body))
