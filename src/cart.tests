@@ -36,6 +36,14 @@ test "editions are grouped, but not across languages or print sizes" {
   expect ids_by_book("1,b2,in\n2,b2,in,,Spanish\n3,,in,Dune,spa") == ["1", "2 3"]
 }
 
+test "an ISBN is of a large-print book if either of its forms says so" {
+  var donated = Donations.new()
+  record = "001 r1\n020   $a9780306406157\n020   $a0306406152 (large print)\n245 10$aDune"
+  expect donated.add_file("r", record).is_empty()
+  cart = join(inventory.read("copy,record,status\n1,r1,in\n2,9780306406157,in"), donated)
+  expect cart.copies.map(each => each.edition.key.is_large_print) == [true, true]
+}
+
 test "a copy that can't be described stops the printing, unless it's gone" {
   expect cart_of("1,a1,in\n2,zz,out\n3,,in\n4,zz,lost") fails Problems {
     all: [
