@@ -44,6 +44,31 @@ test "an ISBN is of a large-print book if either of its forms says so" {
   expect cart.copies.map(each => each.edition.key.is_large_print) == [true, true]
 }
 
+// Two ISBNs, each in both its forms.
+table Isbn    | edition: Int | written: Str {
+  first_short | 1            | "0306406152"
+  first_long  | 1            | "978-0-306-40615-7"
+  other_short | 2            | "080442957X"
+  other_long  | 2            | "9780804429573"
+}
+
+test "one record gives each of its ISBNs one print size" (listed: List<(Isbn, Bool)>) {
+  var record = "001 r1\n245 10$aDune\n", donated = Donations.new()
+  for (isbn, is_marked) in listed {
+    record += "020   $a{isbn.written}{if is_marked { "$qlarge print" } else { "" }}\n"
+  }
+
+  expect donated.add_file("r", record).is_empty()
+  large = listed.filter(each => each.1).map(each => each.0.edition)
+  for (isbn, _) in listed {
+    sizes = donated.find(isbn.written).map(found => found.edition.key.is_large_print)
+    expect Set.of(sizes).keys() == [large.has(isbn.edition)]
+  }
+
+  expect donated.find("r1")[0].edition.key.is_large_print
+    == (not listed.is_empty() and listed.all(each => large.has(each.0.edition)))
+}
+
 test "a copy that can't be described stops the printing, unless it's gone" {
   expect cart_of("1,a1,in\n2,zz,out\n3,,in\n4,zz,lost") fails Problems {
     all: [
