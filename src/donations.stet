@@ -68,13 +68,10 @@ fn Donations.add(edit self, record: Record, found: Match) {
     if record.controls.get("003") is some(library) { @file_under("({library}){number}", found) }
   }
 
-  // One record may list the ISBNs of both the regular and the large-print edition.
-  for field in record.fields_with(["020"]) {
+  for isbn, is_large_print in isbns_in(record) {
     var printing = found
-    if edition.says_large_print(field.joined("aq")) { printing.edition.key.is_large_print = true }
-    for written in field.all("a") {
-      @file_under(written[..written.skip(0, isbn_characters)], printing)
-    }
+    if is_large_print { printing.edition.key.is_large_print = true }
+    @file_under(isbn, printing)
   }
 }
 
@@ -88,6 +85,21 @@ pub fn Donations.find(self, reference: Str) -> List<Match> {
 }
 
 const isbn_characters = ascii_set("0123456789xX- ")
+
+// Returns each ISBN's key, and whether the record marks it as large print. One record may list both
+// the regular and the large-print edition, and each of those in two forms.
+pub fn isbns_in(record: Record) -> Map<Text, Bool> {
+  var isbns = Map<Text, Bool>()
+  for field in record.fields_with(["020"]) {
+    for written in field.all("a") {
+      key = reference_key(written[..written.skip(0, isbn_characters)])
+      edit is_marked = isbns.get_or_insert(key, false)
+      is_marked = is_marked or edition.says_large_print(field.joined("aq"))
+    }
+  }
+
+  isbns
+}
 
 // The ways of writing one control number or ISBN have the same key.
 pub fn reference_key(reference: Str) -> Text {

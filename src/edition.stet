@@ -1,4 +1,5 @@
 // What a record says about a book, and which editions are the same book to a reader.
+import ./donations
 import ./filing { Title }
 import ./language
 import ./marc { Field, Record }
@@ -202,12 +203,12 @@ table print_size_subfields(tag: Str) -> Str {
 }
 
 fn is_large_print(record: Record) -> Bool {
-  isbns = record.fields_with(["020"]).filter(field => not field.all("a").is_empty())
+  isbns = donations.isbns_in(record)
   record.controls.get("008")?.slice(23, 24) == "d"
     or record.forms.any(form => form.starts_with("tb"))
     or record.fields_with(["500"]).any(note => says_only_large_print(note.joined("a")))
     or record.fields.any(field => says_large_print(field.joined(print_size_subfields(field.tag))))
-    or (not isbns.is_empty() and isbns.all(field => says_large_print(field.joined("aq"))))
+    or (not isbns.is_empty() and isbns.all((_, is_marked) => is_marked))
 }
 
 const large_print_phrases: List<Text> = [
