@@ -60,6 +60,10 @@ test "a record ends at a blank line or a leader" {
     == [(1, "a"), (3, "b")]
 }
 
+test "a field that's as long as a leader isn't taken for one" {
+  expect only_record("001 a\n24514$aThe great Gatsby.").fields.map(field => field.tag) == ["245"]
+}
+
 test "a damaged record is left out, and the next one is read" {
   (line, damage) = each(
     ("large print", Damage.no_tag),
