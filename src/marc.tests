@@ -64,6 +64,16 @@ test "a field that's as long as a leader isn't taken for one" {
   expect only_record("001 a\n24514$aThe great Gatsby.").fields.map(field => field.tag) == ["245"]
 }
 
+test "a line of any length, in any style, is read into its record" {
+  length = each(1..40)
+  (tag, gap) = each(("", ""), ("", " "), ("=", "  "))
+  title = "x".repeat(length)
+  number = "7".repeat(length)
+  record = only_record("{tag}001{gap}{number}\n{tag}245{gap}10{each("$", "|", "‡")}a{title}")
+  expect record.controls.get("001") == number
+  expect record.fields.map(field => field.joined("a")) == [title]
+}
+
 test "a damaged record is left out, and the next one is read" {
   (line, damage) = each(
     ("large print", Damage.no_tag),
