@@ -69,11 +69,14 @@ fn split_records(file: [u8]) -> List<List<Line>> {
   records
 }
 
-// Some programs give the leader no tag. It then begins with the record's length, in five digits.
+// Some programs give the leader no tag. It then begins with the record's length, in five digits,
+// and letters for its status and type, where a field such as "24510$a..." has a marker.
 fn is_leader(line: [u8]) -> Bool {
   tagged = line.strip_prefix("=") else line
   ["LDR", "LEADER", "000 "].any(tag => tagged.starts_with(tag))
-    or (line.trim().size == 24 and line[..5].all(byte => byte.is_digit()))
+    or (line.trim().size == 24
+      and line.skip(0, digits) == 5
+      and line[5..7].all(byte => byte.is_letter() or byte is ' ' | '\\'))
 }
 
 fn parse_record(lines: [Line]) -> Record {
