@@ -36,6 +36,10 @@ test "a dollar sign in a title isn't a subfield" {
   expect only_field("245 10 |a Ca$h").all("a") == ["Ca$h"]
 }
 
+test "a price that begins with 6 or 8 isn't a subfield either" {
+  expect only_field("=245  14$aThe $64 tomato").all("a") == ["The $64 tomato"]
+}
+
 test "a control field keeps its positions" {
   expect only_record(each("=001  b12", "001 b12", "001  b12")).controls["001"] == "b12"
   expect only_record(each("=008        s19", "008       s19")).controls["008"] == "      s19"
