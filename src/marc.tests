@@ -40,6 +40,14 @@ test "a price that begins with 6 or 8 isn't a subfield either" {
   expect only_field("=245  14$aThe $64 tomato").all("a") == ["The $64 tomato"]
 }
 
+test "any price stays in a title, and a link to another field stays out of it" {
+  price = "${each(0..100)}{each("", "0", ",000", ".50", "-a-day", " million")}"
+  title = "For {price}{each("", " down")}"
+  link = each("", "$6880-01", "$6 880-02/(N ", `$81\c`, `$8 2.1\a`)
+  field = only_field(each("=245  10{link}$a{title}", "=245  10$a{title}{link}"))
+  expect field.all("a") == [title]
+}
+
 test "a control field keeps its positions" {
   expect only_record(each("=001  b12", "001 b12", "001  b12")).controls["001"] == "b12"
   expect only_record(each("=008        s19", "008       s19")).controls["008"] == "      s19"
