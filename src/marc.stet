@@ -134,7 +134,7 @@ fn parse_field(tag: Str, body: Str) -> Field {
   for piece in pieces[1..] {
     var text = piece
     code = text.next_char() else ' '
-    if is_subfield_code(tag, code) {
+    if is_subfield(tag, code, text) or (subfields.is_empty() and code.is_digit()) {
       subfields.push(Subfield { code, text })
     } else {
       if subfields.is_empty() { fail Damage.no_subfields }
@@ -146,9 +146,11 @@ fn parse_field(tag: Str, body: Str) -> Field {
   Field { tag, indicators: parse_indicators(pieces[0]), subfields }
 }
 
-// A title has no subfield 1, so the dollar sign in "The $100 startup" is part of its text.
-fn is_subfield_code(tag: Str, code: Char) -> Bool {
-  code is 'a'..='z' | '6' | '8' or (code.is_digit() and tag != "245")
+// A title's only numbered subfields are links, such as "$6880-01" and "$81\c". So the dollar sign
+// in "The $64 tomato" is part of its text.
+fn is_subfield(tag: Str, code: Char, text: Str) -> Bool {
+  if tag != "245" or not code.is_digit() { return code is 'a'..='z' | '0'..='9' }
+  (code == '6' and text.trim().starts_with("880-")) or (code == '8' and text.has('\\'))
 }
 
 // Where a blank is written as a space, the other indicator is known by its position.

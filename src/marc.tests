@@ -33,6 +33,7 @@ test "a blank indicator keeps its place" {
 test "a dollar sign in a title isn't a subfield" {
   expect only_field("=245  14$6880-01$aThe $100 startup$").all("a") == ["The $100 startup$"]
   expect only_field(`=245  10$aCa{dollar}h`).all("a") == ["Ca$h"]
+  expect only_field("=245  10$601$aCash").all("a") == ["Cash"]
   expect only_field("245 10 |a Ca$h").all("a") == ["Ca$h"]
 }
 
