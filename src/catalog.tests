@@ -152,6 +152,16 @@ test "each volume of a comic with a subtitle has its own code" {
     == ["  001B    1. Maximum Ride: the manga", "  002C    2. Maximum Ride: the manga"]
 }
 
+test "a numbered part isn't called missing because its record names an imprint" {
+  naruto = "100 1 $aKishimoto | 245 10$aNaruto.$nVol."
+  expect by_author(["{naruto} 1 | 490 0 $aShonen Jump manga", "{naruto} 2"]) == [
+    "Kishimoto",
+    "        Series: Naruto",
+    "  001B    1. Naruto. Vol. 1",
+    "  002C    2. Naruto. Vol. 2",
+  ]
+}
+
 test "two authors' series of one name are kept apart" {
   expect by_author([in_saga("Ash", "One", "1"), in_saga("Yew", "Two", "2")]) == [
     "Ash",
