@@ -37,6 +37,17 @@ expect series_of("830  0$aPenguin classics ;$v210").is_empty()
 expect edition_of(["245 10$aMaus.$nII,$pAnd here"]).series.map(each => each.volume?.label())
   == ["2"]
 
+test "a series statement with no number takes no number away" {
+  numbered = each("245 10$aBone.$nVol. 3", "245 10$aTolls\n490 0 $aBone ;$v3")
+  field = each("440  0$a", "490 0 $a", "800 1 $aSmith.$t", "830  0$a")
+  series = edition_of([numbered, field + each("Bone", "Graphix", "Puffin classics")]).series
+  expect series.filter_map(each => "{each.key} {(try each.volume).label()}").has("bone 3")
+}
+
+// Otherwise a translation's parts would make a second series, with the other volumes missing.
+expect edition_of(["245 10$aHueso.$n3", "830  0$aBone ;$v3"]).series.map(each => each.key)
+  == ["bone"]
+
 test "volumes that have only the series' name are different books" {
   series = each("490 0 $aNaruto ;$vv. ", "830  0$aShonen jump\n490 1 $aNaruto ;$v")
   keys = ["1", "2", "3"].map(number => edition_of(["245 10$aNaruto", series + number]).key)
