@@ -78,6 +78,8 @@
   several.
 - A series' standard name (such as 830) with no number takes the one that's printed with that name
   (490). If it's the record's only series, the printed name may differ.
+- A title with a numbered part, such as "Maus. 2" (245 $n), puts its book in a series of that name,
+  unless the record gives it a number in some series.
 - A work has one number in a series, which both lists and "Checked out" go by. It's the lowest that
   its copies' records give, available or out, or else the lowest that the other records give. If an
   ISBN or a control number fits several records of one book, the copy's record is the first.

@@ -54,7 +54,10 @@ pub fn in_record(record: Record, author: Str) -> List<Mention> {
   }
 
   found.retain(mention => not mention.key.is_empty() and not is_publishers(mention.key))
-  if found.is_empty() and numbered_part(record, author) is some(part) { return [part] }
+  if found.all(mention => mention.volume is none) and numbered_part(record, author) is some(part) {
+    found.push(part)
+  }
+
   found
 }
 
