@@ -162,6 +162,11 @@ test "a numbered part isn't called missing because its record names an imprint" 
   ]
 }
 
+test "the second book of an omnibus isn't called missing" {
+  expect by_author([in_saga("Ash", "Both", "bk. 1 & 2"), in_saga("Ash", "Third", "3")])[2..]
+    == ["  001B    1-2. Both", "  002C    3. Third"]
+}
+
 test "two authors' series of one name are kept apart" {
   expect by_author([in_saga("Ash", "One", "1"), in_saga("Yew", "Two", "2")]) == [
     "Ash",
