@@ -11,6 +11,26 @@ expect label_of(each("part V", "v. V")) == "5"
 expect label_of("5-2") == "5"
 expect label_of(each("", "prequel", "one, two", "99999999999999999999999")) is none
 
+test "an omnibus has all its numbers, however they're written" {
+  names = each(["1", "2", "3", "4"], ["I", "II", "III", "IV"], ["one", "two", "three", "four"])
+  label = each("", "v. ", "Books ", "#")
+  first = each(0..3)
+  last = each(first + 1..4)
+  all_but_last = names[first..last].join(", ")
+  written = each(
+    "{names[first]}{each("-", " – ", "—", " to ", " through ")}{names[last]}",
+    "{all_but_last}{each(" & ", " and ", ", and ")}{names[last]}",
+  )
+
+  expect label_of("{label}{written}{each("", ".")}") == "{first + 1}-{last + 1}"
+}
+
+expect label_of(each("v. 1, 2", "1,2", "v. 1-v. 2", "Book 1 and book 2", "1+2")) == "1-2"
+
+// The second number is a part, an issue or a year, or leaves a gap.
+expect label_of(each("v. 2, no. 3", "v. 2 - pt. 3", "2 of 3", "2, 1999", "2 & 4")) == "2"
+expect label_of(each("book two - part three", "two and four")) is none
+
 test "volumes are in order by number" {
   in_order: List<Text> = ["0", "1", "1-3", "2", "2.25", "2.5", "9", "10"]
   read = in_order.reversed().filter_map(text => Volume.read(text))
