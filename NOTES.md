@@ -71,7 +71,8 @@
   a title (440 or 830) or gives the books one series author (800). A series with books by several
   authors has its own heading in the author list.
 - A volume counts as there in any language or print size. An omnibus counts for all its numbers, so
-  one numbered 498-502 takes the notes up to 499. A story numbered 2.5 doesn't count for 2.
+  one numbered 498-502 takes the notes up to 499. They may be a range, or a list such as "1 & 2",
+  which counts only as far as it has no gap. A story numbered 2.5 doesn't count for 2.
 - A record is of the same work as a book if a copy of it would be listed beside that book. But a
   book known by a uniform title takes nothing from a record that adds a subtitle, if the cart has it
   beside a book with no subtitle, or if the cart has no subtitle for it and the records give

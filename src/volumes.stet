@@ -39,7 +39,7 @@ pub fn Volume.label(self) -> Text {
 
 const digits = ascii_set("0123456789")
 
-// Reads numbering such as "bk. 3", "v. 1-3", "#2.5", "book two" or "vol. IV".
+// Reads numbering such as "bk. 3", "v. 1-3", "1 & 2", "#2.5", "book two" or "vol. IV".
 pub fn Volume.read(text: Str) -> Volume? {
   start = text.bytes.find_in(digits) else return spelled_out(text)
   (first, rest) = try leading_number(text[start..])
@@ -48,15 +48,31 @@ pub fn Volume.read(text: Str) -> Volume? {
     return Volume { span: Span { first, last: first }, fraction }
   }
 
-  var last = first
-  for joiner in ["-", "–"] {
-    if rest.trim_start().strip_prefix(joiner) is some(after)
-        and leading_number(after.trim_start()) is some((end, _)) {
-      last = max(first, end)
-    }
+  label = text[..start].trim().lower_ascii()
+  Volume { span: Span { first, last: last_of_omnibus(first, rest.lower_ascii(), label) } }
+}
+
+const range_joiners: List<Text> = ["-", "–", "—", "to", "through"]
+const list_joiners: List<Text> = [", and", ",", "&", "and", "+"]
+
+// A list counts only as far as its numbers run on, since another one may be a year or a part.
+fn last_of_omnibus(first: u32, after_first: Str, label: Str) -> u32 {
+  if joined_number(after_first, range_joiners, label) is some((end, _)) { return max(first, end) }
+
+  var last = first, rest = after_first
+  while joined_number(rest, list_joiners, label) is some((next, after)) and Int(next) - 1 == last {
+    last = next
+    rest = after
   }
 
-  Volume { span: Span { first, last } }
+  last
+}
+
+// The first number's label may be repeated, as in "v. 1-v. 3".
+fn joined_number(text: Str, joiners: [Text], label: Str) -> (u32, Str)? {
+  rest = text.trim_start()
+  joiner = try joiners.first_where(each => rest.starts_with(each))
+  leading_number(rest[joiner.size..].trim_start().trim_prefix(label).trim_start())
 }
 
 fn leading_number(text: Str) -> (u32, Str)? {
@@ -73,19 +89,38 @@ const ordinals = "first second third fourth fifth sixth seventh eighth ninth ten
 const tens = "twenty thirty forty fifty sixty seventy eighty ninety"
 
 fn spelled_out(text: Str) -> Volume? {
-  var words = filing.words(text)
+  var words = filing.words(text.replace("#", " "))
 
-  // Here "v." stands for volume, and isn't five.
-  if words is ["v", _, ..] { words.remove(0) }
-  numbers = words.filter_map(word => number_named(word) else roman_number(word))
-  number = match numbers[..] {
-    [only] => only
-    [multiple, ones] if multiple >= 20 and multiple % 10 == 0 and ones < 10 => multiple + ones
+  // Here "v." stands for volume, and isn't five, unless it begins an omnibus such as "V-VII".
+  if words is ["v", _, ..] {
+    after = text.lower_ascii().cut('v').1.map(rest => copy rest.trim_start()) else ""
+    if not (range_joiners + list_joiners).any(each => after.starts_with(each)) { words.remove(0) }
+  }
+
+  numbers = words.filter_map(word => number_in(word))
+  (first, last) = match numbers[..] {
+    [only] => (only, only)
+    [multiple, ones] if multiple >= 20 and multiple % 10 == 0 and ones < 10 =>
+      (multiple + ones, multiple + ones)
+    [low, .., high] if low < high and is_omnibus(text, words, numbers) => (low, high)
     else => return none
   }
 
-  Volume { span: Span { first: u32(number), last: u32(number) } }
+  Volume { span: Span { first: u32(first), last: u32(last) } }
 }
+
+// Says whether spelled-out numbers are a range such as "I-III", or a list such as "one and two".
+fn is_omnibus(text: Str, words: [Text], numbers: [Int]) -> Bool {
+  named = words.filter(word => word != "and" and not range_joiners.has(word))
+  if named.last_items(numbers.size).any(word => number_in(word) is none) { return false }
+  if words.has("and") {
+    return numbers == List.filled_by(numbers.size, at => numbers[0] + at)
+  }
+
+  numbers.size == 2 and range_joiners.any(joiner => text.lower_ascii().contains(joiner))
+}
+
+fn number_in(word: Str) -> Int? { number_named(word) else roman_number(word) }
 
 fn number_named(word: Str) -> Int? {
   for names in [cardinals, ordinals] {

@@ -27,6 +27,8 @@ test "an omnibus has all its numbers, however they're written" {
 
 expect label_of(each("v. 1, 2", "1,2", "v. 1-v. 2", "Book 1 and book 2", "1+2")) == "1-2"
 
+expect label_of(each("V-VI", "V & VI", "v. V-VI")) == "5-6"
+
 // The second number is a part, an issue or a year, or leaves a gap.
 expect label_of(each("v. 2, no. 3", "v. 2 - pt. 3", "2 of 3", "2, 1999", "2 & 4")) == "2"
 expect label_of(each("book two - part three", "two and four")) is none
