@@ -22,6 +22,10 @@ test "texts are ordered word by word, and numbers by value" {
   expect in_order.reversed().sorted_by(text => order(text)) == in_order
 }
 
+test "a comma in a number doesn't cut it short" {
+  expect order("101 dalmatians") < order("20,000 leagues under the sea")
+}
+
 test "a title is filed without the characters that its record says to skip" {
   (text, nonfiling, filed) = each(
     ("The hobbit", 4, "hobbit"),

@@ -11,6 +11,8 @@ expect label_of(each("part V", "v. V")) == "5"
 expect label_of("5-2") == "5"
 expect label_of(each("", "prequel", "one, two", "99999999999999999999999")) is none
 
+test "a comma in a stock number doesn't cut it short" { expect label_of("no. 2,345") == "2345" }
+
 test "an omnibus has all its numbers, however they're written" {
   names = each(["1", "2", "3", "4"], ["I", "II", "III", "IV"], ["one", "two", "three", "four"])
   label = each("", "v. ", "Books ", "#")
