@@ -26,6 +26,15 @@ test "a comma in a number doesn't cut it short" {
   expect order("101 dalmatians") < order("20,000 leagues under the sea")
 }
 
+test "numbers are filed by value, with commas or without" (one: u32, other: u32) {
+  first = Int(one).with_commas()
+  second = each(Int(other).with_commas(), "{other}")
+  expect (order("Top {first} jokes") < order("Top {second} jokes")) == (one < other)
+}
+
+expect order(each("1,2,3", "1, 2, 3")) == order("1 2 3")
+expect order("July 4,1776") == order("July 4 1776")
+
 test "a title is filed without the characters that its record says to skip" {
   (text, nonfiling, filed) = each(
     ("The hobbit", 4, "hobbit"),

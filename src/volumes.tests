@@ -13,6 +13,10 @@ expect label_of(each("", "prequel", "one, two", "99999999999999999999999")) is n
 
 test "a comma in a stock number doesn't cut it short" { expect label_of("no. 2,345") == "2345" }
 
+test "any volume number is read whole, with commas or without" (number: u32) {
+  expect label_of("no. {each(Int(number).with_commas(), "{number}")}") == "{number}"
+}
+
 test "an omnibus has all its numbers, however they're written" {
   names = each(["1", "2", "3", "4"], ["I", "II", "III", "IV"], ["one", "two", "three", "four"])
   label = each("", "v. ", "Books ", "#")
