@@ -51,12 +51,25 @@ pub fn key_without_article(text: Str) -> Text {
 pub type Order = List<(Bool, Int, Text)>
 
 pub fn order(text: Str) -> Order {
-  words(text).map(word => {
+  words(without_number_commas(text)).map(word => {
     digits = unicode.split_prefix_where(word, c => c.is_digit()).0
     if digits.is_empty() { return (true, 0, word) }
     number = digits.trim_start_chars("0")
     (false, number.size, number + word[digits.size..])
   })
+}
+
+// Turns "20,000" into "20000". A comma is part of a number only before a group of three digits.
+pub fn without_number_commas(text: Str) -> Text {
+  var joined = ""
+  for at, piece in text.split(',').list() {
+    is_group = joined.bytes.last()?.is_digit() == true
+      and unicode.split_prefix_where(piece, c => c.is_digit()).0.size == 3
+    if at > 0 and not is_group { joined.push(',') }
+    joined.add(piece)
+  }
+
+  joined
 }
 
 // Returns the positions of the keys, from the first to be filed to the last. Ties keep their order.

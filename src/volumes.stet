@@ -40,7 +40,8 @@ pub fn Volume.label(self) -> Text {
 const digits = ascii_set("0123456789")
 
 // Reads numbering such as "bk. 3", "v. 1-3", "1 & 2", "#2.5", "book two" or "vol. IV".
-pub fn Volume.read(text: Str) -> Volume? {
+pub fn Volume.read(written: Str) -> Volume? {
+  text = filing.without_number_commas(written)
   start = text.bytes.find_in(digits) else return spelled_out(text)
   (first, rest) = try leading_number(text[start..])
   if rest.strip_prefix(".") is some(decimals) {
