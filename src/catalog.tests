@@ -795,6 +795,12 @@ test "under a subject, a series is in reading order among the other titles" {
     ]
 }
 
+test "under a subject, a series keeps an article that its record doesn't say to skip" {
+  series = "830  0$aA to Z mysteries ;$v1"
+  expect lists_for(["245 00$aMoby Dick", "245 00$aKidnapped | {series}"])[1]
+    == ["Other books", "  002C  A to Z mysteries, 1: Kidnapped", "  001B  Moby Dick"]
+}
+
 test "a limit keeps a work's first subjects" {
   expect lists_for(with_subjects, 1)[1].filter(line => not line.starts_with(" "))
     == ["Bears", "Large print books", "Spanish, books in", "Other books"]
