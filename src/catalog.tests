@@ -801,6 +801,16 @@ test "under a subject, a series keeps an article that its record doesn't say to 
     == ["Other books", "  002C  A to Z mysteries, 1: Kidnapped", "  001B  Moby Dick"]
 }
 
+test "whatever a record says to skip, a subject files its series by the next character" {
+  name = each("A to Z", "The end", "An owl", "Les amis", "Zebra novels")
+  count = each(0..5)
+  titles = ["Ant", "Fox", "Pig", "Yak"]
+  records = titles.map(title => "245 00$a{title}") + ["245 00$aOne | 830  {count}$a{name} ;$v1"]
+  lines = lists_for(records.map(record => record[..]))[1][1..]
+  expect lines.find_where(line => line.contains(name))
+    == titles.count(title => title.lower_ascii() < name[count..].trim().lower_ascii())
+}
+
 test "a limit keeps a work's first subjects" {
   expect lists_for(with_subjects, 1)[1].filter(line => not line.starts_with(" "))
     == ["Bears", "Large print books", "Spanish, books in", "Other books"]
