@@ -79,7 +79,8 @@ fn lists(
     if can_be_had(code, books, register) { has_code(listed, code) }
   }
 
-  [author_list(listed, found.series, layout), subject_list(listed, max_subjects, layout)]
+  names = Map.of(found.series, each => (each.key.name, each.name.order()))
+  [author_list(listed, found.series, layout), subject_list(listed, names, max_subjects, layout)]
 }
 
 fn author_list(listed: [Work], all_series: [Series], layout: Layout) -> Section {
@@ -151,12 +152,23 @@ spec fn is_entered(entries: [Entry], code: Text) -> Bool {
   any entry in entries { codes_of(entry.1.offers).has(code) }
 }
 
-fn subject_list(listed: [Work], max_subjects: SubjectCount?, layout: Layout) -> Section {
+// Where each series is filed, by its name's key. Its books' records may spell that name
+// differently.
+type SeriesOrders = Map<Text, filing.Order>
+
+fn subject_list(
+  listed: [Work],
+  names: SeriesOrders,
+  max_subjects: SubjectCount?,
+  layout: Layout,
+) -> Section {
   proved require are_offered(listed)
   claim every code: Text { result.codes().has(code) == has_code(listed, code) }
   claim before add_under_subject(_, under) {
     every later in 0..under.size {
-      every earlier in 0..later { filed_as(under[earlier]) <= filed_as(under[later]) }
+      every earlier in 0..later {
+        filed_as(under[earlier], names) <= filed_as(under[later], names)
+      }
     }
   }
 
@@ -168,7 +180,7 @@ fn subject_list(listed: [Work], max_subjects: SubjectCount?, layout: Layout) -> 
     }
 
     section.add_heading(group[0].0)
-    under = in_subject_order(group.map(entry => entry.1))
+    under = in_subject_order(group.map(entry => entry.1), names)
     prove every code: Text { is_entered(group, code) == has_code(under, code) }
     prove every code: Text {
       under.flat_map(work => codes_of(work.offers)).has(code) == has_code(under, code)
@@ -245,15 +257,17 @@ fn add_under_subject(edit section: Section, under: [Work]) {
   }
 }
 
-fn in_subject_order(under: [Work]) -> List<Work> {
+fn in_subject_order(under: [Work], names: SeriesOrders) -> List<Work> {
   claim every work: Work { result.has(work) == under.has(work) }
   claim every later in 0..result.size {
-    every earlier in 0..later { filed_as(result[earlier]) <= filed_as(result[later]) }
+    every earlier in 0..later {
+      filed_as(result[earlier], names) <= filed_as(result[later], names)
+    }
   }
 
   by_volume = under.sorted_by(work => volumes.reading_order(work.series.first()?.volume))
-  names = by_volume.map(work => filed_as(work))
-  places = filing.in_order(names)
+  orders = by_volume.map(work => filed_as(work, names))
+  places = filing.in_order(orders)
   sorted = places.map(at => by_volume[at])
   prove every at in 0..by_volume.size { places.has(at) }
   prove every at in 0..by_volume.size { sorted.has(by_volume[at]) }
@@ -261,13 +275,13 @@ fn in_subject_order(under: [Work]) -> List<Work> {
 }
 
 // Under a subject, a numbered book is filed by its series, so that the series is in reading order.
-fn filed_as(work: Work) -> filing.Order {
+fn filed_as(work: Work, names: SeriesOrders) -> filing.Order {
   claim if work.series.all(mention => mention.volume is none) {
     result == work.offers[0].edition.title.order()
   }
 
   if work.series.first() is some(mention) and mention.volume is not none {
-    return filing.order(mention.key)
+    return names.get(mention.key) else panic("a series with a numbered book on offer is listed")
   }
 
   work.shown().title.order()
