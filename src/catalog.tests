@@ -811,6 +811,11 @@ test "whatever a record says to skip, a subject files its series by the next cha
     == titles.count(title => title.lower_ascii() < name[count..].trim().lower_ascii())
 }
 
+test "a heading about print size doesn't hide a book's only subject" {
+  expect lists_for(["245 00$aHondo | 650  0$aLarge type books. | 655  7$aWesterns.$2fast"])[1]
+    .has("Westerns")
+}
+
 test "a limit keeps a work's first subjects" {
   expect lists_for(with_subjects, 1)[1].filter(line => not line.starts_with(" "))
     == ["Bears", "Large print books", "Spanish, books in", "Other books"]
