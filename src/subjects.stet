@@ -7,8 +7,8 @@ pub fn in_record(record: Record) -> List<Text> {
   fields = record.fields_with(["600", "610", "611", "630", "650", "651", "655"])
 
   // FAST headings are made by machine from a record's other ones, and only repeat them.
-  by_hand = fields.filter(field => not field.joined("2").starts_with("fast"))
-  (if by_hand.is_empty() { fields } else { by_hand }).filter_map(heading)
+  by_hand = fields.filter(field => not field.joined("2").starts_with("fast")).filter_map(heading)
+  if by_hand.is_empty() { fields.filter_map(heading) } else { by_hand }
 }
 
 // Keeps the topic, its first subtopic, and whether it's fiction. Places and dates are dropped.
