@@ -223,6 +223,11 @@ test "a credit that names no translator gives none" {
   expect edition_of(["245 10$aOdyssey /$c{credit} ; notes by Bernard Knox."]).translators == []
 }
 
+test "an anthology goes under its editor, though its illustrator is named first" {
+  names = "700 1 $aGammell, S.,$eillustrator.\n700 1 $aSchwartz, Alvin,$eeditor."
+  expect edition_of(["245 00$aScary stories", names]).author == "Schwartz, Alvin"
+}
+
 test "a title is shown with its parts and its subtitle" {
   expect edition_of(["=245  14$aThe stand.$nPart 2,$pOn the border :$bthe tale /$cby S."]).title
     == Title { text: "The stand. Part 2. On the border: the tale", nonfiling: 4 }
