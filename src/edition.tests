@@ -228,6 +228,31 @@ test "an anthology goes under its editor, though its illustrator is named first"
   expect edition_of(["245 00$aScary stories", names]).author == "Schwartz, Alvin"
 }
 
+// An older record gives its editors no role.
+table Helper | may_edit: Bool | subfields: Str {
+  editor     | true           | "$eeditor."
+  ed         | true           | "$eed."
+  compiler   | true           | "$ecomp."
+  coded      | true           | "$4edt"
+  coauthor   | true           | "$eauthor."
+  both       | true           | "$eillustrator,$eeditor."
+  no_role    | true           | ""
+  artist     | false          | "$eill."
+  introducer | false          | "$eauthor of introduction, etc."
+  translator | false          | "$etranslator."
+  story      | false          | "$tThe lottery."
+}
+
+test "a book with no main author goes under its first editor" (helpers: List<Helper>) {
+  var record = "245 00$aTales"
+  for at, helper in helpers { record += "\n700 1 $aName {at},{helper.subfields}" }
+
+  // With no editor, any other name still keeps two anthologies of one title apart.
+  first = helpers.find_where(helper => helper.may_edit)
+    else helpers.find_where(helper => helper != :translator)
+  expect edition_of([record]).author == (first.map(at => "Name {at}") else "")
+}
+
 test "a title is shown with its parts and its subtitle" {
   expect edition_of(["=245  14$aThe stand.$nPart 2,$pOn the border :$bthe tale /$cby S."]).title
     == Title { text: "The stand. Part 2. On the border: the tale", nonfiling: 4 }
