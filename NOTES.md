@@ -36,7 +36,9 @@
 - A copy with no record and no typed title stops the printing, and is named.
 - A book is shown by the shortest title that an available copy has.
 - If an ISBN or a control number fits two different books, neither record is used for that copy.
-- A book with no main author goes under its first editor, or else under "No author", at the end.
+- A book with no main author goes under its first editor, or else the first other name (700) that
+  isn't a translator's. With none, or if it's known by its title (130), it goes under "No author",
+  at the end.
 
 **Codes**
 - A code is a number and a check letter, so one wrong digit or two swapped ones is no book's code.

@@ -175,7 +175,21 @@ fn author_of(record: Record) -> Text {
   if record.fields_with(["100", "110", "111"]) is [main, ..] { return name_in(main) }
   if record.field("130") is not none { return "" }
   others = record.fields_with(["700"]).filter(field => not is_translator(field, record))
-  others.first().map(name_in) else ""
+  (others.first_where(may_be_editor) else others.first()).map(name_in) else ""
+}
+
+// An older record gives no roles. A name with a title ($t) is the author of a piece in the book.
+fn may_be_editor(name: Field) -> Bool {
+  roles = name.all("e4")
+  name.all("t").is_empty() and (roles.is_empty() or roles.any(role => means_editor(role)))
+}
+
+fn means_editor(role: Str) -> Bool {
+  words = filing.words(role)
+  words is not ["author", "of", ..]
+    and words.any(
+      word => word[..] is "editor" | "ed" | "edt" | "compiler" | "comp" | "com" | "author" | "aut"
+    )
 }
 
 // Dates are left out, since one library's "King, Stephen, 1947-" is another's "King, Stephen".
