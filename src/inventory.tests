@@ -50,3 +50,7 @@ expect problems_in("") == ["1: no column is headed \"copy\""]
 expect problems_in("copy,record,state") == ["1: no column is headed \"status\""]
 expect problems_in("copy,record,status,Status") == ["1: two columns are headed \"status\""]
 expect problems_in("copy,record,status\n1,\"a,in")[0].starts_with("2: ")
+
+test "two columns of the librarian's own may have one heading" {
+  expect problems_in("copy,record,status,Due,Due\n1,a,out,May 1,May 8").is_empty()
+}
