@@ -54,3 +54,25 @@ expect problems_in("copy,record,status\n1,\"a,in")[0].starts_with("2: ")
 test "two columns of the librarian's own may have one heading" {
   expect problems_in("copy,record,status,Due,Due\n1,a,out,May 1,May 8").is_empty()
 }
+
+table Extra | heading: Str {
+  blank     | ""
+  notes     | "Notes"
+  due       | "due"
+  copies    | "Copies"
+}
+
+test "other columns change nothing, wherever they are" (extras: List<(u8, Extra)>) {
+  var columns: List<(Text, Text)> = [("copy", "1"), ("record", "a"), ("status", "out")]
+  for (place, extra) in extras {
+    columns.insert(Int(place) % (columns.size + 1), (copy extra.heading, "x"))
+  }
+
+  text = "{columns.map(each => each.0).join(",")}\n{columns.map(each => each.1).join(",")}"
+  expect read(text) == [Row { line: 2, id: "1", record: "a", status: :out }]
+}
+
+test "a column that's read can't be there twice" {
+  name = each("copy", "record", "status", "title", "author", "subject", "language", "large print")
+  expect problems_in("copy,record,status,{name},{name}") == ["1: two columns are headed \"{name}\""]
+}
