@@ -76,15 +76,18 @@ fn cells_by_line(text: Str) -> List<(Int, List<Text>)> {
   table
 }
 
+const needed_columns: List<Text> = ["copy", "record", "status"]
+const optional_columns: List<Text> = ["title", "author", "subject", "language", "large print"]
+
 fn check_header(names: [Text], line: Int) {
-  for needed in ["copy", "record", "status"] {
+  for needed in needed_columns {
     if not names.has(needed) {
       fail Problem { line, message: "no column is headed \"{needed}\"" }
     }
   }
 
-  for at, name in names {
-    if not name.is_empty() and names[..at].has(name) {
+  for name in needed_columns + optional_columns {
+    if names.count(each => each == name) > 1 {
       fail Problem { line, message: "two columns are headed \"{name}\"" }
     }
   }
