@@ -187,6 +187,22 @@ test "a name that's filled out keeps its code, though its copy once had a blank 
   }
 }
 
+test "a mended book keeps the code that it had last, though that isn't its newest" {
+  var register = Register.new()
+  for (author, code) in [("Pattersen", "001B"), ("", "002C"), ("Pattersen", "001B")] {
+    expect register.print(["7||{author}|Sail"]) == [code]
+  }
+
+  expect register.print(["7||Patterson|Sail"]) == ["001B"]
+}
+
+test "a book that took in another doesn't go back to that one's code when it's mended" {
+  var register = Register.new()
+  expect register.print(["7||Austin|Emma", "8||Austen J|Emma"]) == ["001B", "002C"]
+  expect register.print(["7||Austen J|Emma", "8||Austen J|Emma"]) == ["002C", "002C"]
+  expect register.print(["7||Austin Jo|Emma", "8||Austin Jo|Emma"]) == ["002C", "002C"]
+}
+
 test "when two books are mended into one, it keeps the lower code" {
   var register = Register.new()
   expect register.print(["7|||Sail", "8||Pattersen|Sail"]) == ["001B", "002C"]
