@@ -203,6 +203,43 @@ test "a book that took in another doesn't go back to that one's code when it's m
   expect register.print(["7||Austin Jo|Emma", "8||Austin Jo|Emma"]) == ["002C", "002C"]
 }
 
+// Each name is within two letters of those whose `step` is within two of its own.
+table Author | step: Int | typed: Str {
+  blank      | 0         | ""
+  lee        | 0         | "Lee"
+  leea       | 1         | "Leea"
+  leeab      | 2         | "Leeab"
+  leeabc     | 3         | "Leeabc"
+  leeabcd    | 4         | "Leeabcd"
+}
+
+fn is_mended(was: Author, now: Author) -> Bool {
+  was == :blank or (now != :blank and (was.step - now.step).abs() <= 2)
+}
+
+test "over many printings, a mended book keeps the lowest code that its copies had last" (
+  carts: List<(Author, Author)>,
+) {
+  var register = Register.new(), last = Map<Int, (Author, Text)>()
+  for (first, second) in carts.first_items(12) {
+    authors = [first, second]
+    known = register.entries.map(entry => entry.author)
+    given = register.print(["0||{first.typed}|Sail", "1||{second.typed}|Sail"])
+    for id, author in authors {
+      // Only a new description takes over a code, and only one that no other book has.
+      others = given.filter(code => code != given[id])
+      own = last.filter_map((copy_id, was) => {
+        is_here = authors[copy_id] == author and not others.has(was.1)
+        if is_here and is_mended(was.0, author) { copy was.1 } else { none }
+      })
+
+      if not known.has(author.typed) and own.min() is some(code) { expect given[id] == code }
+    }
+
+    for id, author in authors { last[id] = (author, given[id]) }
+  }
+}
+
 test "when two books are mended into one, it keeps the lower code" {
   var register = Register.new()
   expect register.print(["7|||Sail", "8||Pattersen|Sail"]) == ["001B", "002C"]
