@@ -1,9 +1,7 @@
 # Notes
 
 ## Open questions
-- **If a corrected copy fits two of its old codes, which does it keep?** The codes file doesn't say
-  which it had last. Taken as the lowest whose author it has kept or filled out, or else the newest.
-  So a copy that had gone back to an older code may change codes, and the staff list says "See".
+None.
 
 ## Rules that must always hold
 1. Every available copy is listed under exactly one request code, and no other copy is offered.
@@ -54,6 +52,7 @@
   added, dropped or replaced, whether the new name is typed or from a record. Case, accents,
   punctuation (even "&") and spaces don't count, so an author of "?" is blank.
 - If corrections make one new description of several books, it keeps the lowest of their codes.
+  A code that a copy had at its last printing comes before any that it had earlier.
 - If a correction shows a book to be one that has a code already, it goes under that code, and the
   staff list points from the old code to that one, with "See".
 - An old code with no "See" has a sentence for each of its last copies' numbers that's on the cart,

@@ -23,9 +23,10 @@ pub fn code_at(position: Size) -> Text {
   "{number.zero_pad(3)}{Char(check_letters[number % 23])}"
 }
 
-// `record` is what the inventory gave, which may have named no record that could be used. Older
-// codes files don't have `is_typed`.
-pub data CopyId { id: Text, record: Text, is_typed: Bool? = none }
+// `record` is what the inventory gave, which may have named no record that could be used.
+// `has_moved` says that the number has been printed under another code since. Older codes files
+// don't have that, or `is_typed`.
+pub data CopyId { id: Text, record: Text, is_typed: Bool? = none, has_moved: Bool = false }
 
 // `title`, `author` and `copies` are from the last printing at which the cart had this book.
 pub data Entry { code: Text, title: Text, author: Text, key: BookKey, copies: List<CopyId> }
@@ -218,6 +219,18 @@ fn is_mended_author(was: Str, now: Str) -> Bool {
 // entry's position is the copy's among its copies.
 type Vacancies = Map<Text, List<(Size, Size)>>
 
+fn Register.vacancies(self, books: Books, have_moved: Bool) -> Vacancies {
+  var vacant = Vacancies()
+  for at, entry in @entries {
+    if books.has(entry.key) { continue }
+    for place, known in entry.copies {
+      if known.has_moved == have_moved { vacant.get_or_insert(known.id, []).push((at, place)) }
+    }
+  }
+
+  vacant
+}
+
 // Returns the entry that this copy is a correction of, if there's one that no book has.
 fn Register.corrected_by(self, now: BookCopy, vacant: Vacancies, books: Books) -> Size? {
   claim if result is some(at) {
@@ -231,7 +244,7 @@ fn Register.corrected_by(self, now: BookCopy, vacant: Vacancies, books: Books) -
     not books.has(entry.key) and is_same_copy(entry, entry.copies[place], now)
   })
 
-  // An entry still lists a copy that has had another code since, so several may fit.
+  // Several may fit, if they're earlier codes or the codes file doesn't say which was last.
   author = now.edition.key.author
   unchanged = fitting.first_where(((at, _)) => is_same_author(@entries[at].key.author, author))
   (try (unchanged else fitting.last())).0
@@ -275,12 +288,8 @@ pub fn Register.assign(edit self, books: Books) {
   // Whatever the inventory says, no code ever comes to mean another language or print size.
   claim every at, was in old @entries { is_same_form(was.key, @entries[at].key) }
 
-  var vacant = Vacancies()
-  for at, entry in @entries {
-    if books.has(entry.key) { continue }
-    for place, known in entry.copies { vacant.get_or_insert(known.id, []).push((at, place)) }
-  }
-
+  latest = @vacancies(books, have_moved: false)
+  earlier = @vacancies(books, have_moved: true)
   spec before = @entries
   for key, book in books {
     invariant every at, was in before {
@@ -297,12 +306,33 @@ pub fn Register.assign(edit self, books: Books) {
       continue
     }
 
-    inherited = book.filter_map(each => @corrected_by(each, vacant, books)).min()
+    // A code that a copy had last comes before any that it had earlier.
+    inherited = book.filter_map(each => @corrected_by(each, latest, books)).min()
+      else book.filter_map(each => @corrected_by(each, earlier, books)).min()
     if inherited is some(at) {
       prove may_become(@entries[at], key, books)
       @describe(at, key, book)
     } else {
       @push(entry_for(@entries.size, key, book))
+    }
+  }
+
+  @note_moves(books)
+}
+
+// Marks each copy that's on the cart, in the entries of the books that aren't.
+fn Register.note_moves(edit self, books: Books) {
+  claim @positions == old @positions and @entries.size == (old @entries).size
+  claim every at, was in old @entries {
+    @entries[at].key == was.key and (@entries[at] == was or not books.has(was.key))
+  }
+
+  var on_cart = Set<Text>()
+  for _, book in books { on_cart.extend(book.map(each => each.id)) }
+  for at in 0..@entries.size {
+    if books.has(@entries[at].key) { continue }
+    for edit known in @entries[at].copies {
+      if on_cart.has(known.id) { known.has_moved = true }
     }
   }
 }
