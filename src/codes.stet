@@ -250,6 +250,18 @@ fn Register.corrected_by(self, now: BookCopy, vacant: Vacancies, books: Books) -
   (try (unchanged else fitting.last())).0
 }
 
+fn Register.lowest_corrected(self, book: [BookCopy], vacant: Vacancies, books: Books) -> Size? {
+  claim if result is some(at) {
+    at < @entries.size and not books.has(@entries[at].key) and any each in book {
+      any known in @entries[at].copies {
+        known.id == each.id and is_same_book(@entries[at], known, each)
+      }
+    }
+  }
+
+  book.filter_map(each => @corrected_by(each, vacant, books)).min()
+}
+
 spec fn may_become(was: Entry, key: BookKey, books: Books) -> Bool {
   key == was.key
     or (not books.has(was.key) and books.get(key) is some(book) and any each in book {
@@ -307,8 +319,7 @@ pub fn Register.assign(edit self, books: Books) {
     }
 
     // A code that a copy had last comes before any that it had earlier.
-    inherited = book.filter_map(each => @corrected_by(each, latest, books)).min()
-      else book.filter_map(each => @corrected_by(each, earlier, books)).min()
+    inherited = @lowest_corrected(book, latest, books) else @lowest_corrected(book, earlier, books)
     if inherited is some(at) {
       prove may_become(@entries[at], key, books)
       @describe(at, key, book)
