@@ -66,6 +66,16 @@ test "a generic subtitle doesn't hide the part that follows it" {
     == edition_of(["245 10$aRome{part}"]).key
 }
 
+test "two volumes of one part of a work are two books" {
+  testament = "130 0 $aBible.$pOld Testament\n245 14$aThe Old Testament.$nVolume"
+  expect edition_of(["{testament} 1"]).key != edition_of(["{testament} 2"]).key
+}
+
+test "two volumes that are typed after a generic subtitle are two books" {
+  expect Edition.typed("Tolstoy", "War and peace: a novel, vol. 1").key
+    != Edition.typed("Tolstoy", "War and peace: a novel, vol. 2").key
+}
+
 test "a state's penal code isn't its vehicle code" {
   laws = "110 1 $aCalifornia.\n240 10$aLaws, etc."
   expect edition_of([laws, "245 10$aPenal code"]).key
