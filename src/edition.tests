@@ -76,6 +76,30 @@ test "two volumes that are typed after a generic subtitle are two books" {
     != Edition.typed("Tolstoy", "War and peace: a novel, vol. 2").key
 }
 
+test "a title that ends with a volume's number has a key for each number" {
+  title =
+    "Rome{each("", ": a novel", ": a Falco mystery", ": a study", ", or, The fall", ": or, Ruin")}"
+  label = each("vol. ", "Volume ", "v. ", "part ", "pt. ")
+  uniform = each("500   $aA note", "240 10$aRoma", "240 10$aRoma.$pOccidente", "130 0 $aRoma.$pSud")
+  (one, two) = each(("1", "2"), ("I", "II"), ("one", "two"))
+  for way in [
+    "245 10$a{title}, {label}",
+    "245 10$a{title.replace(": ", " :$b")}, {label}",
+    "{uniform}\n245 10$a{title}.$n{label}",
+  ] {
+    expect edition_of([way + one]).key != edition_of([way + two]).key
+  }
+
+  expect Edition.typed("", "{title} ({label}{one})").key
+    != Edition.typed("", "{title} ({label}{two})").key
+}
+
+test "a part that the uniform title names isn't counted again" {
+  uniform = each("240 10$aRings.$n2,$pTowers", "240 10$aRings.$pTowers")
+  expect edition_of([uniform, "245 10$aRings.$nPart 2,$pThe towers"]).key
+    == edition_of([uniform, "245 14$aThe towers"]).key
+}
+
 test "a state's penal code isn't its vehicle code" {
   laws = "110 1 $aCalifornia.\n240 10$aLaws, etc."
   expect edition_of([laws, "245 10$aPenal code"]).key
