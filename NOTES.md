@@ -21,8 +21,8 @@ None.
 - Editions share a code if they have the same author, title, subtitle, languages, translators and
   print size. Case, accents, punctuation, a leading article and an author's dates don't count.
 - A uniform title (130 or 240) stands for the title and the subtitle, unless it's a collective one
-  such as "Poems". Subtitles such as "a novel" and "or, ..." don't count, but a part ($n or $p) after
-  one does, and so does a subtitle after "or, ...". A subtitle begins at a colon or a $b.
+  such as "Poems". Subtitles such as "a novel" and "or, ..." don't count, but a part ($n or $p) or a
+  "vol. 2" after one does, and so does a subtitle after "or, ...". A subtitle begins at a colon or a $b.
 - Where a title is just its series' name, as with comics, the volume number counts too. That may be
   the title with its subtitle, the title without "the manga" or "a graphic novel", or the uniform
   title.

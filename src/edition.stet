@@ -6,6 +6,7 @@ import ./marc { Field, Record }
 import ./mentions { Mention }
 import ./subjects
 import ./translators { is_translator }
+import ./volumes { Volume }
 
 // Editions with equal keys can stand in for each other, and so share a request code. A key depends
 // on one record alone, so that it doesn't change as other books come and go.
@@ -124,6 +125,13 @@ fn title_keys(title: Title) -> (Text, Text) {
 // Returns the main title and the subtitle, without a generic one, and without an alternative title
 // such as "or, The whale", which runs to the next colon.
 fn essentials(text: Str) -> (Text, Text) {
+  // Words that end with a volume's number do tell two books apart.
+  if filing.words(text) is [.., "vol" | "volume" | "v" | "part" | "pt", number]
+      and Volume.read(number) is not none {
+    (main, subtitle) = text.cut(':')
+    return (main, subtitle else "")
+  }
+
   pieces = text.replace("; or,", ", or,").split(':').map(piece => copy piece.cut_text(", or,").0)
   subtitle = pieces[1..].filter(piece => filing.words(piece) is not ["or", ..]).join(":")
   (pieces[0], if is_generic(subtitle) { "" } else { subtitle })
@@ -154,8 +162,9 @@ fn uniform_title(record: Record, title_field: Field) -> Title? {
     compared_title(field, "anps", field.indicators[if field.tag == "130" { 0 } else { 1 }])
   if title.text.is_empty() { return none }
 
-  // The parts of a work that's bound in several volumes may all have the whole work's title.
-  if field.all("np").is_empty() {
+  // The parts of a work that's bound in several volumes may all have the whole work's title. So
+  // may the volumes of one part, which have a number and no name.
+  if field.all("n").is_empty() and (field.all("p").is_empty() or title_field.all("p").is_empty()) {
     for part in title_field.all("np") { title.text += ". {filing.display(part)}" }
   }
 
