@@ -1,7 +1,28 @@
 # Notes
 
 ## Open questions
-None.
+Each says what the program does today, and then the alternative. The first three can give a reader
+the wrong book with no warning.
+- **Should a record whose 008 is too short be refused?** Text that's pasted from a web page may have
+  lost its runs of spaces. That 008 is ignored, so if nothing else says so, a Spanish or large-print
+  book shares the regular English one's code. Refusing it would stop a printing for harmless ones.
+- **When else does a volume's number tell two books apart?** Volumes 1 and 2 of the series "Bone"
+  share a code if both are titled "Bone: full color edition". So do two that have one uniform title
+  and a number only in 245 $a or $b. Counting those would split other books' editions, such as those
+  of "Dune: House Atreides".
+- **Should two letters be too many for a very short name?** With a reused number, a typed "Poems" by
+  李白 passes its code to "Poems" by 杜甫. A stricter rule would lose some corrections' codes.
+- **Should a "See" outlast its copy?** If 001B says "See 002C" and the copy that linked them is
+  lost, it says "No longer on the cart", though 002C has other copies. Keeping the link would also
+  keep one that a reused number made by mistake.
+- **Should two codes with one title say how they differ?** The King James and the New International
+  "Holy Bible" have their own codes, on lines that read the same. The uniform title could be shown.
+- **Is an old 041 such as "engrus" a translation, or a book in two languages?** It's listed as
+  "[English and Russian]", and under Russian too. It could be taken as English from the Russian.
+- **Should a typed language that isn't known stop the printing?** "Español", "en" and "n/a" are each
+  taken for a language of its own, with its own code and tag.
+- **Should a typed subject apply to just that copy's book?** It goes to the whole work, so typing
+  "Large print books" puts the regular edition under that heading too.
 
 ## Rules that must always hold
 1. Every available copy is listed under exactly one request code, and no other copy is offered.
@@ -22,7 +43,8 @@ None.
   print size. Case, accents, punctuation, a leading article and an author's dates don't count.
 - A uniform title (130 or 240) stands for the title and the subtitle, unless it's a collective one
   such as "Poems". Subtitles such as "a novel" and "or, ..." don't count, but a part ($n or $p) or a
-  "vol. 2" after one does, and so does a subtitle after "or, ...". A subtitle begins at a colon or a $b.
+  "vol. 2" after one does, and so does a subtitle after "or, ...". A subtitle begins at a colon or
+  a $b.
 - Where a title is just its series' name, as with comics, the volume number counts too. That may be
   the title with its subtitle, the title without "the manga" or "a graphic novel", or the uniform
   title.
@@ -44,7 +66,8 @@ None.
 - A code follows a corrected description only if no copy has the old one any more, and a copy has
   the same number, language and print size as before.
 - If that copy's row names the same record, the book has to keep its title or its author. A cell
-  that never found a record, such as "n/a", doesn't count, and a typed book has to keep its title.
+  that never found a record, such as "n/a", doesn't count, and a typed book has to keep its title's
+  words.
 - Otherwise it has to keep its title, volume, translators and author. The author's name may be
   filled out, as from "Poe" or "Edgar Poe" to "Poe, Edgar Allan". A typed book that's given a record
   may also gain a subtitle, a translator or a uniform title.

@@ -54,7 +54,8 @@ listed here are ignored.
 ## Corrections and reused numbers
 A book keeps its code through most corrections, such as filling in a typed author or changing up to
 two letters of the name. NOTES.md has the rules. It gets a new code if its language, its print size
-or its typed title changes. The staff list then says under the old code where each copy is:
+or a word of its typed title changes. The staff list then says under the old code where each copy
+is:
 
     Not on the cart as listed. Copy 7 is now under 002C.
 
@@ -142,13 +143,14 @@ text that's handed over to be written. They're about runs that finish, and don't
 
 **Only tested**
 - Reading records and the inventory, matching them, and deciding a book's key, language, print size,
-  series statements and subjects.
+  translators, series statements and subjects. So the proofs don't rule out two different books
+  getting one key, and with it one code.
 - Which books are side by side as one work, and the uniform-title cases above.
 - How words and numbers compare in filing, the order of headings and of an author's series, and the
   numbers and reading order of a series under a subject.
 - Which headings a book goes under, and the wording of notes, numbers, counts and language tags.
 - Which of a name's characters count as its letters.
-- That a code does follow each kind of correction in NOTES.md, and that its check letter catches
-  slips.
+- That a code does follow each kind of correction in NOTES.md, which code a book keeps if several
+  fit, and that a check letter catches slips.
 - The copies' numbers in the staff list, and its notes on where an old code's copies are now.
 - That the bytes reach the disk, even with a crash or two runs at once, and that lines fit the width.
