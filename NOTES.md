@@ -85,8 +85,8 @@ the wrong book with no warning.
 - Filing is word by word, with numbers first and by value. An accent counts as one of the characters
   to skip, as in MARC, and a count that would skip the whole title is ignored.
 - A typed title, or a series in a field with no such count, is filed without "The", "A" or "An".
-- A subject is its topic, its first subtopic and whether it's fiction. A work has the subjects of all
-  its editions, or else goes under "Other books". Large print and each language but English also
+- A subject is its topic, its first subtopic and whether it's fiction. A work has the subjects of
+  all its editions, or else goes under "Other books". Large print and each language but English also
   have headings. A record's FAST headings are used only if it has no others to list.
 - Under a subject, a numbered book is filed by its series.
 

@@ -153,4 +153,5 @@ text that's handed over to be written. They're about runs that finish, and don't
 - That a code does follow each kind of correction in NOTES.md, which code a book keeps if several
   fit, and that a check letter catches slips.
 - The copies' numbers in the staff list, and its notes on where an old code's copies are now.
-- That the bytes reach the disk, even with a crash or two runs at once, and that lines fit the width.
+- That the bytes reach the disk, even with a crash or two runs at once, and that lines fit the
+  width.
