@@ -152,6 +152,31 @@ test "each volume of a comic with a subtitle has its own code" {
     == ["  001B    1. Maximum Ride: the manga", "  002C    2. Maximum Ride: the manga"]
 }
 
+test "each volume of a comic's color edition has its own code" {
+  bone = "100 1 $aSmith, Jeff | 245 10$aBone :$bfull color edition | 490 0 $aBone ;$v"
+  dune = "100 1 $aHerbert, Brian | 245 10$aDune :$bHouse Atreides"
+  expect by_author([
+    "{bone}1",
+    "{bone}2",
+    "{bone}2",
+    "unused | {bone}3",
+    "out | {bone}4",
+    "{dune} | 490 0 $aDune ;$v2",
+    dune,
+  ])
+    == [
+      "Herbert, Brian",
+      "        Series: Dune",
+      "          Missing: 1.",
+      "  004E    2. Dune: House Atreides (2 copies)",
+      "Smith, Jeff",
+      "        Series: Bone",
+      "          Missing: 3. Checked out: 4.",
+      "  001B    1. Bone: full color edition",
+      "  002C    2. Bone: full color edition (2 copies)",
+    ]
+}
+
 test "a numbered part isn't called missing because its record names an imprint" {
   naruto = "100 1 $aKishimoto | 245 10$aNaruto.$nVol."
   expect by_author(["{naruto} 1 | 490 0 $aShonen Jump manga", "{naruto} 2"]) == [
