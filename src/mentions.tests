@@ -64,6 +64,11 @@ test "however a comic is cataloged, its volumes differ and each volume's edition
     ("Bone :$bthe graphic novel", "Bone, the graphic novel"),
     ("Bone :$btall tales", "Bone: tall tales"),
     ("Bone.$pTall tales", "Bone. Tall tales"),
+    ("Bone :$bdeluxe edition.", "Bone"),
+    ("Bone: the 20th Anniversary EDITION", "Bone"),
+    ("Bone :$bthe manga : collector's edition", "Bone"),
+    ("Bone.$pTall tales :$bcolor edition", "Bone. Tall tales"),
+    ("Bone: tall tales :$bcolor edition", "Bone: tall tales"),
   )
 
   uniform = each("500   $aA note", "240 10$aHone.$lEnglish", "130 0 $aHone", "240 10$aWorks")
@@ -82,6 +87,9 @@ test "however a comic is cataloged, its volumes differ and each volume's edition
 test "a book with a title of its own has one key, whether or not its record names its series" {
   title = each(
     "245 10$aDune :$bHouse Atreides",
+    "245 10$aDune :$bthe last expedition",
+    "245 10$aDune :$ban edition of the stories",
+    "245 10$aDune messiah :$bdeluxe edition",
     "240 10$aChildren of Dune.$lSpanish\n245 10$aDune :$blos hijos",
   )
 
