@@ -6,10 +6,8 @@ the wrong book with no warning.
 - **Should a record whose 008 is too short be refused?** Text that's pasted from a web page may have
   lost its runs of spaces. That 008 is ignored, so if nothing else says so, a Spanish or large-print
   book shares the regular English one's code. Refusing it would stop a printing for harmless ones.
-- **When else does a volume's number tell two books apart?** Volumes 1 and 2 of the series "Bone"
-  share a code if both are titled "Bone: full color edition". So do two that have one uniform title
-  and a number only in 245 $a or $b. Counting those would split other books' editions, such as those
-  of "Dune: House Atreides".
+- **When else does a volume's number tell two books apart?** Two volumes share a code if they have
+  one uniform title and a number only in 245 $a or $b.
 - **Should two letters be too many for a very short name?** With a reused number, a typed "Poems" by
   李白 passes its code to "Poems" by 杜甫. A stricter rule would lose some corrections' codes.
 - **Should a "See" outlast its copy?** If 001B says "See 002C" and the copy that linked them is
@@ -46,8 +44,8 @@ the wrong book with no warning.
   "vol. 2" after one does, and so does a subtitle after "or, ...". A subtitle begins at a colon or
   a $b.
 - Where a title is just its series' name, as with comics, the volume number counts too. That may be
-  the title with its subtitle, the title without "the manga" or "a graphic novel", or the uniform
-  title.
+  the title with its subtitle, the title without "the manga", "a graphic novel" or a subtitle whose
+  last word is "edition", or the uniform title.
 - The language comes from 041, else the uniform title, else 008. With none of those, it's English.
 - A book is in large print if its record says so in 007, 008, 245 $h, 250, 300, 340, a series, a
   subject, all of its ISBNs, or a note (500) that says nothing else.

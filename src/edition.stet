@@ -141,8 +141,15 @@ fn essentials(text: Str) -> (Text, Text) {
 fn series_names(title: Title) -> List<Text> {
   (main, subtitle) = title_keys(title)
   whole = mentions.name_key(title)
+  if names_edition(subtitle) {
+    // The series' name may have a colon of its own.
+    return [whole, main, mentions.name_key(Title { ..title, text: title.text.cut_last(':').0 })]
+  }
+
   if subtitle[..] is "" | "manga" | "graphic novel" { [whole, main] } else { [whole] }
 }
+
+fn names_edition(subtitle: Str) -> Bool { filing.words(subtitle) is [.., "edition"] }
 
 // These subtitles come and go from one edition to the next.
 fn is_generic(subtitle: Str) -> Bool {
