@@ -177,6 +177,30 @@ test "each volume of a comic's color edition has its own code" {
     ]
 }
 
+test "each volume under one uniform title has its own code" {
+  war = "100 1 $aTolstoy, Leo | 240 10$aVoina i mir.$lEnglish | 245 10$aWar and peace :$bvolume"
+  hugo = "100 1 $aHugo, Victor | 240 10$aMiserables.$lEnglish | 245 14$aLes miserables, vol."
+  henry = "100 1 $aShakespeare, William | 240 10$aKing Henry IV.$nPart 2"
+  expect by_author([
+    "{war} 1",
+    "{war} 2",
+    "{hugo} 1",
+    "{hugo} 2",
+    "{henry} | 245 10$aHenry IV, part 2",
+    "{henry} | 245 14$aThe second part of Henry the Fourth",
+  ])
+    == [
+      "Hugo, Victor",
+      "  003D  Les miserables, vol. 1",
+      "  004E  Les miserables, vol. 2",
+      "Shakespeare, William",
+      "  005F  Henry IV, part 2 (2 copies)",
+      "Tolstoy, Leo",
+      "  001B  War and peace: volume 1",
+      "  002C  War and peace: volume 2",
+    ]
+}
+
 test "a numbered part isn't called missing because its record names an imprint" {
   naruto = "100 1 $aKishimoto | 245 10$aNaruto.$nVol."
   expect by_author(["{naruto} 1 | 490 0 $aShonen Jump manga", "{naruto} 2"]) == [
