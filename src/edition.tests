@@ -94,6 +94,52 @@ test "a title that ends with a volume's number has a key for each number" {
     != Edition.typed("", "{title} ({label}{two})").key
 }
 
+test "under a uniform title, each volume has a key of its own, which its editions share" {
+  uniform = each("240 10$aRoma", "130 0 $aRoma.$pSud", "240 10$aRoma: storia.$lEnglish")
+  label = each("vol. ", "Volume ", "v.", "part ", "pt. ", "book ", "tomo ")
+  numbers: List<Text> = [
+    "1", "2", "IV", "three", "twenty-one", "1-2", "3 & 4", "5 of 6", "1, part 2", "2, part 2",
+  ]
+
+  var keys = Set.of([edition_of([uniform, "245 10$aRome"]).key])
+  for number in numbers {
+    ways = ["Rome, ", "Rome :$b", "Old Rome :$ba novel, ", "Rome, or, The fall. "].map(
+      title => "245 10$a{title}{label}{number} /$cby Ash."
+    )
+    editions = (ways + ["245 10$aRome ({label}{number}) :$ba study"]).map(
+      title => edition_of([uniform, title]).key
+    )
+    expect Set.of(editions).size == 1 and not keys.has(editions[0])
+    keys.add(editions[0])
+  }
+}
+
+test "a number counts beside a part's name, a series' number or another number" {
+  record = each(
+    "240 10$aRoma.$pSud\n245 10$aRome, vol. N.$pSouth",
+    "240 10$aRoma\n245 10$aRome, vol. N :$bpart 1",
+    "240 10$aRoma\n245 10$aRome, vol. N.$pSouth, or, The sun",
+    "240 10$aRoma\n245 10$aRome, part N\n490 0 $aRoma ;$v2",
+    "240 10$aRoma\n245 10$aRome, vol. 2, part N\n490 0 $aRoma ;$v2",
+    "240 10$aRoma\n245 10$aRome, part 2\n490 0 $aRoma ;$vN",
+  )
+
+  expect Set.of(["1", "2", "3"].map(n => edition_of([record.replace("N", n)]).key)).size == 3
+}
+
+test "a number that the key has already isn't counted again" {
+  others =
+    each("240 10$aRoma.$nSecond part", "240 10$aRoma, vol. 2", "240 10$aRoma\n490 0 $aRoma ;$v2")
+
+  expect edition_of([others, "245 10$aRome, vol. 2"]).key
+    == edition_of([others, "245 10$aRome"]).key
+}
+
+test "under a uniform title, other words and numbers still don't count" {
+  title = each("Henry V", "Rome, 1944", "Rome :$bthe best part", "Rome :$bpart one of my life")
+  expect edition_of(["240 10$aRoma", "245 10$a{title}"]).key.title == "roma"
+}
+
 test "a part that the uniform title names isn't counted again" {
   uniform = each("240 10$aRings.$n2,$pTowers", "240 10$aRings.$pTowers")
   expect edition_of([uniform, "245 10$aRings.$nPart 2,$pThe towers"]).key
