@@ -1,13 +1,11 @@
 # Notes
 
 ## Open questions
-Each says what the program does today, and then the alternative. The first three can give a reader
+Each says what the program does today, and then the alternative. The first two can give a reader
 the wrong book with no warning.
 - **Should a record whose 008 is too short be refused?** Text that's pasted from a web page may have
   lost its runs of spaces. That 008 is ignored, so if nothing else says so, a Spanish or large-print
   book shares the regular English one's code. Refusing it would stop a printing for harmless ones.
-- **When else does a volume's number tell two books apart?** Two volumes share a code if they have
-  one uniform title and a number only in 245 $a or $b.
 - **Should two letters be too many for a very short name?** With a reused number, a typed "Poems" by
   李白 passes its code to "Poems" by 杜甫. A stricter rule would lose some corrections' codes.
 - **Should a "See" outlast its copy?** If 001B says "See 002C" and the copy that linked them is
@@ -43,6 +41,9 @@ the wrong book with no warning.
   such as "Poems". Subtitles such as "a novel" and "or, ..." don't count, but a part ($n or $p) or a
   "vol. 2" after one does, and so does a subtitle after "or, ...". A subtitle begins at a colon or
   a $b.
+- Under a uniform title with no number ($n), a "vol. 2" that ends 245 $a or $b counts, unless the
+  uniform title or the series' number (next) says it already. So does a "part", "book" or "tomo" and
+  the like. It's compared by its words, as in any title, so "vol. 2" isn't "volume 2".
 - Where a title is just its series' name, as with comics, the volume number counts too. That may be
   the title with its subtitle, the title without "the manga", "a graphic novel" or a subtitle whose
   last word is "edition", or the uniform title.

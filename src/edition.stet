@@ -53,14 +53,16 @@ pub fn Edition.of(record: Record) -> Edition? {
   compared = with_subtitle(compared_title(title_field, "anp", title_field.indicators[1]), subtitle)
   uniform = uniform_title(record, title_field)
   (title_key, subtitle_key) = title_keys(uniform else compared)
+  volume = mentions.volume_in(record, series_names(compared) + series_names(uniform else title))
+  numbering = uniform.map(each => uncounted_numbering(record, title_field, each, volume)) else []
   author = author_of(record)
   translated_by = translators.in_record(record)
   Edition {
     key: BookKey {
       author: filing.key(author),
-      title: title_key,
+      title: ([title_key] + numbering).join(" "),
       subtitle: subtitle_key,
-      volume: mentions.volume_in(record, series_names(compared) + series_names(uniform else title)),
+      volume,
       languages: languages_of(record),
       translators: distinct(translated_by.map(name => filing.key(surname(name)))),
       is_large_print: is_large_print(record),
@@ -161,9 +163,11 @@ fn is_generic(subtitle: Str) -> Bool {
   }
 }
 
+fn uniform_field(record: Record) -> read Field? { record.field("130") else record.field("240") }
+
 // The title that catalogers give to all of a work's editions and translations.
 fn uniform_title(record: Record, title_field: Field) -> Title? {
-  field = try (record.field("130") else record.field("240"))
+  field = try uniform_field(record)
   if is_collective(field) { return none }
   var title =
     compared_title(field, "anps", field.indicators[if field.tag == "130" { 0 } else { 1 }])
@@ -176,6 +180,21 @@ fn uniform_title(record: Record, title_field: Field) -> Title? {
   }
 
   title
+}
+
+// Returns the words of a "vol. 2" that ends the title or the subtitle, unless the uniform title or
+// the series' number, `volume`, already says which volume this is.
+fn uncounted_numbering(
+  record: Record,
+  title_field: Field,
+  uniform: Title,
+  volume: Str,
+) -> List<Text> {
+  numbering = title_field.all("ab").flat_map(text => volumes.numbering_at_end(text))
+  is_counted = uniform_field(record)?.all("n").is_empty() == false
+    or filing.words(uniform.text).ends_with(numbering)
+    or (numbering is [_, number] and Volume.read(number)?.label() == volume)
+  if is_counted { [] } else { numbering }
 }
 
 // A title such as "Poems. Selections" or "Laws, etc. (Codes)" is given to many different books.

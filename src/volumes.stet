@@ -139,6 +139,26 @@ fn roman_number(word: Str) -> Int? {
   count * 10 + (try ["", "i", "ii", "iii", "iv", "v", "vi", "vii", "viii", "ix"].find(ones))
 }
 
+const volume_words: List<Text> = [
+  "v", "vol", "vols", "volume", "volumes", "volumen", "tome", "tomo", "pt", "part", "parte", "bk",
+  "book", "libro",
+]
+
+// Returns the words of any numbering that ends a title, such as "vol. 2" or "v. 1, part 2 of 3".
+pub fn numbering_at_end(title: Str) -> List<Text> {
+  words = filing.words(title)
+  var start = words.size
+  for at, word in reverse words {
+    is_label = volume_words.has(word)
+    if not (is_label or is_number(word) or word[..] is "and" | "of" | "to") { break }
+    if is_label and words.get(at + 1) is some(next) and is_number(next) { start = at }
+  }
+
+  copy words[start..]
+}
+
+fn is_number(word: Str) -> Bool { Volume.read(word) is not none }
+
 pub spec fn covers(spans: [Span], number: Int) -> Bool {
   any span in spans { span.first <= number <= span.last }
 }
