@@ -227,6 +227,33 @@ test "a record with no control number puts a book in its series, under its old c
   })
 }
 
+const bone = "100 1 $aSmith, Jeff\n245 10$aBone :$bfull color edition\n490 0 $aBone ;$v"
+
+// Returns an entry as it was saved when volumes could share a key. Each copy is (number, record).
+fn older_entry(code: Str, title: Str, author: Str, key: Str, copies: [(Int, Str)]) -> Text {
+  listed = copies.map(((id, record)) => {
+    "\{\"id\":\"{id}\",\"record\":\"{record}\",\"is_typed\":false,\"has_moved\":false}"
+  })
+
+  "\{\"code\":\"{code}\",\"title\":\"{title}\",\"author\":\"{author}\",\"key\":{key},"
+    + "\"copies\":[{listed.join(",")}]}"
+}
+
+fn older_bone(copies: [(Int, Str)]) -> Text {
+  key = `{"author":"smith jeff","title":"bone","subtitle":"full color edition","languages":["eng"]}`
+  older_entry("001B", "Bone: full color edition", "Smith, Jeff", key, copies)
+}
+
+fn write_codes(entries: [Text]) { write_file("codes", "\{\"codes\":[{entries.join(",")}]}") }
+
+test "an older code for just volume 2 stays with it when volume 1 is donated" with scenarios {
+  with_tool(() => {
+    write_file("records", "001 b1\n{bone}1\n\n001 b2\n{bone}2")
+    write_codes([older_bone([(2, "b2")])])
+    expect codes_for(["1,b1,in", "2,b2,in"]) == ["002C", "001B"]
+  })
+}
+
 test "a bad option or output has its own exit code" with scenarios {
   with_tool(() => {
     expect run_command(first_printing("both", each("--width 39", "--lines 9"))).exit_code == 2
