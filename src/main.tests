@@ -254,6 +254,86 @@ test "an older code for just volume 2 stays with it when volume 1 is donated" wi
   })
 }
 
+// An older build gave all the books of each set one key. Each is a different book.
+table Tome | is_bone: Bool | ending: Str {
+  bone_1   | true          | "1"
+  bone_2   | true          | "2"
+  bone_3   | true          | "3"
+  war      | false         | ""
+  war_1    | false         | " :$bvolume 1"
+  war_2    | false         | ", vol. 2"
+}
+
+type Tomes = List<Tome> where it.size <= 4
+type Printings = List<Tomes> where it.size <= 3
+
+// A book's one copy is numbered by its place in the table.
+test "an older code only ever gets a book that it stood for, and no two volumes share one" (
+  older: Tomes,
+  later: Printings,
+) with scenarios {
+  war = "100 1 $aTolstoy\n240 10$aVoina i mir\n245 10$aWar and peace"
+  war_key = `{"author":"tolstoy","title":"voina i mir","languages":["eng"]}`
+  stood_for = [Tome.bone_2, :war_2].map(usual => {
+    drawn = Set.of(older.filter(tome => tome.is_bone == usual.is_bone)).keys()
+    if drawn.is_empty() { [usual] } else { drawn }
+  })
+
+  copies = stood_for.map(tomes => tomes.map(tome => (Int(tome), tome.name)))
+
+  with_tool(() => {
+    write_file(
+      "records",
+      Tome.all
+        .map(tome => {
+          "001 {tome.name}\n{if tome.is_bone { bone } else { war }}{tome.ending}\n"
+        })
+        .join("\n"),
+    )
+    write_codes([
+      older_bone(copies[0]),
+      older_entry("002C", "War and peace", "Tolstoy", war_key, copies[1]),
+    ])
+
+    var tome_by_code = Map<Text, Tome>()
+    for drawn in later {
+      on_cart = Tome.all.filter(tome => drawn.has(tome))
+      rows = on_cart.map(tome => "{Int(tome)},{tome.name},in")
+      given = codes_for(rows.map(row => row[..]))
+      for at, tome in on_cart { expect tome_by_code.get_or_insert(given[at], tome) == tome }
+      expect Set.of(tome_by_code.values()).size == tome_by_code.size
+
+      // Once any of its books has been printed again, the code is one of theirs.
+      for at, code in ["001B", "002C"] {
+        if tome_by_code.get(code) is some(tome) {
+          expect stood_for[at].has(tome)
+        } else {
+          expect not on_cart.any(tome => stood_for[at].has(tome))
+        }
+      }
+    }
+  })
+}
+
+test "an older code stays with its description when a record is only corrected" with scenarios {
+  with_tool(() => {
+    corrected = each("245 10$aRose", "245 10$aBone tales :$bfull color edition")
+    write_file("records", "001 b1\n{bone}1\n\n001 b2\n100 1 $aSmith, Jeff\n{corrected}")
+    write_codes([older_bone([(2, "b2")])])
+    expect codes_for(["1,b1,in", "2,b2,in"]) == ["001B", "002C"]
+  })
+}
+
+test "a code that's given to volume 1 now stays with it when a record is renumbered"
+    with scenarios {
+  with_tool(() => {
+    write_file("records", "001 b2\n{bone}1")
+    expect codes_for(["2,b2,in"]) == ["001B"]
+    write_file("records", "001 b1\n{bone}1\n\n001 b2\n{bone}2")
+    expect codes_for(["1,b1,in", "2,b2,in"]) == ["001B", "002C"]
+  })
+}
+
 test "a bad option or output has its own exit code" with scenarios {
   with_tool(() => {
     expect run_command(first_printing("both", each("--width 39", "--lines 9"))).exit_code == 2
