@@ -73,6 +73,9 @@ the wrong book with no warning.
 - A typed book's author may instead be filled in from a blank, or change by at most two letters
   added, dropped or replaced, whether the new name is typed or from a record. Case, accents,
   punctuation (even "&") and spaces don't count, so an author of "?" is blank.
+- If an older build gave several volumes one code, it stays with the one that has the old
+  description (volume 1 of a series, or the whole work), or else the first in the inventory. It
+  doesn't go to such a book if none of its last copies was one, as their records show.
 - If corrections make one new description of several books, it keeps the lowest of their codes.
   A code that a copy had at its last printing comes before any that it had earlier.
 - If a correction shows a book to be one that has a code already, it goes under that code, and the

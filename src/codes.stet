@@ -1,6 +1,7 @@
 // Request codes, and the register that keeps them the same from one printing to the next.
 import json { Json }
 import ./cart { BookCopy, Books }
+import ./donations { Donations }
 import ./edition { BookKey, Edition }
 import ./filing
 import ./typos
@@ -29,7 +30,16 @@ pub fn code_at(position: Size) -> Text {
 pub data CopyId { id: Text, record: Text, is_typed: Bool? = none, has_moved: Bool = false }
 
 // `title`, `author` and `copies` are from the last printing at which the cart had this book.
-pub data Entry { code: Text, title: Text, author: Text, key: BookKey, copies: List<CopyId> }
+// `counts_volumes` is false if that was by an older build, whose keys left out some volumes'
+// numbers.
+pub data Entry {
+  code: Text,
+  title: Text,
+  author: Text,
+  key: BookKey,
+  copies: List<CopyId>,
+  counts_volumes: Bool = false,
+}
 
 data SavedRegister { codes: List<Entry> }
 SavedRegister is Json { is_saved = true }
@@ -215,6 +225,48 @@ fn is_mended_author(was: Str, now: Str) -> Bool {
   typed.is_empty() or typos.is_within(max_typos, typed, typos.letters(now))
 }
 
+// Says whether an older build saved this entry for numbered volumes alone, under a key that now
+// means another book: their first volume, or the whole work.
+pub fn is_outdated(entry: Entry, donated: Donations) -> Bool {
+  claim if result { not entry.counts_volumes }
+
+  not entry.counts_volumes and not entry.copies.is_empty() and entry.copies.all(known => {
+    found = donated.find(known.record)
+    known.is_typed != true
+      and not found.is_empty()
+      and found.all(each => each.edition.adds_number_to(entry.key))
+  })
+}
+
+// Keeps a book on the cart from taking an outdated entry's code. That entry gets a key that no book
+// has, so its code follows its own copies, as it would after a correction.
+pub fn Register.free_outdated_keys(edit self, books: Books, donated: Donations) {
+  claim @entries.size == (old @entries).size
+  claim every at, was in old @entries {
+    @entries[at].code == was.code
+      and is_same_form(was.key, @entries[at].key)
+      and (@entries[at] == was or is_outdated(was, donated))
+  }
+
+  for at in 0..@entries.size {
+    if books.has(@entries[at].key) and is_outdated(@entries[at], donated) { @free_key(at) }
+  }
+}
+
+fn Register.free_key(edit self, at: Size) {
+  proved require at < @entries.size
+
+  was = @entries[at]
+  key = BookKey { ..was.key, title: "{was.key.title} ({was.code})" }
+  if @positions.has(key) {
+    panic("no other key's title ends with this code in parentheses")
+  }
+
+  @positions.swap_remove(@entries[at].key)
+  @positions[key] = at
+  @entries[at].key = key
+}
+
 // For each copy's number, the entries that list it and whose books have left the cart. With each
 // entry's position is the copy's among its copies.
 type Vacancies = Map<Text, List<(Size, Size)>>
@@ -271,6 +323,7 @@ spec fn may_become(was: Entry, key: BookKey, books: Books) -> Bool {
 
 spec fn describes(entry: Entry, book: [BookCopy]) -> Bool {
   (any each in book { each.edition.title.text == entry.title })
+    and entry.counts_volumes
     and entry.copies.size == book.size
     and every at, each in book {
       entry.copies[at]
@@ -370,5 +423,6 @@ fn entry_for(position: Size, key: BookKey, book: [BookCopy]) -> Entry {
       record: each.record,
       is_typed: each.edition.is_typed,
     }),
+    counts_volumes: true,
   }
 }

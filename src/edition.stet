@@ -90,6 +90,17 @@ pub fn Edition.typed(author: Str, typed_title: Str) -> Edition {
   Edition { key, author, title, is_typed: true }
 }
 
+// Says whether `was` is this edition's key without a volume's number that older builds left out.
+pub fn Edition.adds_number_to(self, was: BookKey) -> Bool {
+  if was.author != @key.author or was.subtitle != @key.subtitle { return false }
+  if was.title == @key.title {
+    return was.volume.is_empty() and not @key.volume.is_empty() and names_edition(@title.text)
+  }
+
+  added = @key.title.strip_prefix("{was.title} ") else return false
+  @has_uniform_title and volumes.numbering_at_end(added).join(" ") == added
+}
+
 pub fn distinct(take texts: List<Text>) -> List<Text> {
   texts.sort()
   texts.dedup()
@@ -151,7 +162,7 @@ fn series_names(title: Title) -> List<Text> {
   if subtitle[..] is "" | "manga" | "graphic novel" { [whole, main] } else { [whole] }
 }
 
-fn names_edition(subtitle: Str) -> Bool { filing.words(subtitle) is [.., "edition"] }
+fn names_edition(text: Str) -> Bool { filing.words(text) is [.., "edition"] }
 
 // These subtitles come and go from one edition to the next.
 fn is_generic(subtitle: Str) -> Bool {

@@ -59,7 +59,7 @@ fn run(options: Options) {
   // Every available copy's book is in the catalog that's written, under the code that was saved.
   claim if succeeds {
     any read_copies(_, _) returned copies {
-      any save_codes(_, _) returned saved {
+      any save_codes(_, _, _) returned saved {
         any write_pages(file, printed) returned _ {
           file == options.out and every each in copies {
             if each.is_available {
@@ -82,7 +82,7 @@ fn run(options: Options) {
 
   donated = read_records(options.records)
   books = cart.group(read_copies(options.inventory, donated))
-  register = save_codes(options, books)
+  register = save_codes(options, books, donated)
 
   // Only a file that exists can be recognized under another name. By now the codes file does.
   inputs = options.records + [options.inventory, options.codes]
@@ -142,14 +142,14 @@ fn say_problems(file: cli.File, problems: [Problem]) {
 }
 
 // Other runs wait their turn, so two of them can't give one code to different books.
-fn save_codes(options: Options, books: Books) -> Register {
+fn save_codes(options: Options, books: Books, donated: Donations) -> Register {
   proved require cart.is_grouped(books)
   claim if succeeds { io.update returned _ }
 
   name = options.codes.text()
   var register = Register.new()
   io.update(options.codes.path(), saved => {
-    register = next_codes(saved, options.first_printing, books)
+    register = next_codes(saved, options.first_printing, books, donated)
     register.encode().into_bytes()
   }) catch e {
     fail match e {
@@ -161,19 +161,23 @@ fn save_codes(options: Options, books: Books) -> Register {
   register
 }
 
-fn next_codes(saved: [u8]?, is_first_printing: Bool, books: Books) -> Register {
+fn next_codes(saved: [u8]?, is_first_printing: Bool, books: Books, donated: Donations) -> Register {
   proved require cart.is_grouped(books)
 
-  // With or without --first-printing, a book on the cart has the code that was saved for it.
+  // With or without --first-printing, a book on the cart has the code that was saved for it,
+  // unless an older build saved that code for other volumes.
   claim every was: Register {
     if saved is some(bytes) and codes.holds(bytes, was.entries) {
       succeeds and every entry in was.entries {
-        if books.has(entry.key) { result.gives(entry.key, entry.code) }
+        if books.has(entry.key) and not codes.is_outdated(entry, donated) {
+          result.gives(entry.key, entry.code)
+        }
       }
     }
   }
 
   var register = load_codes(saved, is_first_printing)
+  register.free_outdated_keys(books, donated)
   register.assign(books)
   register
 }
