@@ -98,6 +98,23 @@ test "a translation joins an original that has a subtitle" {
     ]
 }
 
+test "a Spanish book has its own code, though its 008 has lost its spaces" {
+  paula = "100 1 $aAllende, Isabel | 245 10$aPaula | 008 950101s1995"
+  expect by_author([
+    "{paula} nyu 000 0 eng d",
+    "{paula} sp 000 0 spa d",
+    "{paula} mx 000 0aspa",
+    "{paula} nyu",
+    "{paula} fr 000 0 spa d | 041 1 $afre$hspa",
+  ])
+    == [
+      "Allende, Isabel",
+      "  001B  Paula (2 copies)",
+      "  003D    Paula [French]",
+      "  002C    Paula [Spanish] (2 copies)",
+    ]
+}
+
 test "a book with no available copy isn't offered" {
   expect lists_for(["out | 245 00$aBeowulf", "gone | 245 00$aEdda"])
     == [["No books are available now.", ""]]

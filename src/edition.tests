@@ -244,6 +244,10 @@ test "an 008 that's lined up with the other fields still gives the language and 
     == BookKey { ..hobbit_key(), languages: ["spa"], is_large_print: true }
 }
 
+test "a letter that has slid to the place for print size doesn't mean large print" {
+  expect not edition_of(["008 950101s1995 ne a 000 0 dut d", hobbit]).key.is_large_print
+}
+
 test "translators are found by their role or by the title page" {
   odyssey = edition_of([
     "=100  0 $aHomer.",
