@@ -248,6 +248,38 @@ test "a letter that has slid to the place for print size doesn't mean large prin
   expect not edition_of(["008 950101s1995 ne a 000 0 dut d", hobbit]).key.is_large_print
 }
 
+// The letters for a biography, a changed record and its source stand right beside the language.
+test "an 008 that has lost its spaces describes the same regular book" {
+  code = each("eng", "spa", "ben", "chi", "hin", "dut", "tur", "urd", "SPA")
+  middle = each("nyu           ", "ne a          ", "nyu      b    ")
+  whole =
+    "950101s1995    {middle}000 0{each(" ", "a", "b", "c", "d")}{code}{each("  ", " d", "sc")}"
+
+  // "burd" may be a biography in Urdu, but is as good a way to write Burmese and a "d".
+  expected = if whole.ends_with("burd  ") { "bur" } else { code.lower_ascii() }
+  expect edition_of(["008 {whole.words().list().join(" ")}", tolkien, hobbit]).key
+    == BookKey { ..hobbit_key(), languages: [expected] }
+}
+
+test "the end of an 008 is the last place to look, and only for a known language" {
+  (lines, code) = each(
+    ("008 950101s1995 sp 000 0 spa d\n041 0 $afre", "fre"),
+    ("008 950101s1995 sp 000 0 spa d\n240 10$aHobbit.$lFrench", "fre"),
+    ("{fixed_field(" ", "tlh")} spa", "tlh"),
+    ("008 950101s1995 sp 000 0 spa\u{a0}d", "spa"),
+    ("008 950101s1995 spa 000 0 xyz d", "eng"),
+    ("008 950101s1995 sp a", "eng"),
+    ("008 ñ", "eng"),
+  )
+
+  expect edition_of([lines, hobbit]).key.languages == [code]
+}
+
+test "an 008 that's in place as far as its print size still shows that" {
+  start = "008 950101s1995{each("    nyu     d", `\\\\nyu\\\\\d`)}"
+  expect edition_of([start + each("", " 000 0 spa d"), hobbit]).key.is_large_print
+}
+
 test "translators are found by their role or by the title page" {
   odyssey = edition_of([
     "=100  0 $aHomer.",
