@@ -1,11 +1,8 @@
 # Notes
 
 ## Open questions
-Each says what the program does today, and then the alternative. The first two can give a reader
+Each says what the program does today, and then the alternative. The first can give a reader
 the wrong book with no warning.
-- **Should a record whose 008 is too short be refused?** Text that's pasted from a web page may have
-  lost its runs of spaces. That 008 is ignored, so if nothing else says so, a Spanish or large-print
-  book shares the regular English one's code. Refusing it would stop a printing for harmless ones.
 - **Should two letters be too many for a very short name?** With a reused number, a typed "Poems" by
   李白 passes its code to "Poems" by 杜甫. A stricter rule would lose some corrections' codes.
 - **Should a "See" outlast its copy?** If 001B says "See 002C" and the copy that linked them is
@@ -48,6 +45,9 @@ the wrong book with no warning.
   the title with its subtitle, the title without "the manga", "a graphic novel" or a subtitle whose
   last word is "edition", or the uniform title.
 - The language comes from 041, else the uniform title, else 008. With none of those, it's English.
+  If an 008 has no language in its usual place, a known code in its last five characters is taken.
+  Of two that overlap, it's the one that could end an 008, so "beng" is English. If such an 008 has
+  no run of blanks left, it says nothing about print size.
 - A book is in large print if its record says so in 007, 008, 245 $h, 250, 300, 340, a series, a
   subject, all of its ISBNs, or a note (500) that says nothing else.
 - Two translators' versions in one language have separate codes. They're told apart by surname, from

@@ -243,13 +243,24 @@ pub fn name_in(field: Field) -> Text { filing.display(field.joined("ab")) }
 
 fn languages_of(record: Record) -> List<Text> {
   coded = record.fields_with(["041"]).filter(field => field.indicators[1] != '7')
+  fixed = record.controls.get("008") else ""
   sources = [
     coded.flat_map(field => language.from_codes(field.joined("a"))),
     record.fields_with(["130", "240"]).flat_map(field => language.from_names(field.joined("l"))),
-    language.from_codes(record.controls.get("008")?.slice(35, 38) else ""),
+    language_in_place(fixed),
+    language.at_end_of(fixed),
   ]
 
   distinct(sources.first_where(codes => not codes.is_empty()) else [language.english])
+}
+
+fn language_in_place(fixed: Str) -> List<Text> { language.from_codes(fixed.slice(35, 38) else "") }
+
+// Once an 008's runs of blanks are gone, any letter may have slid to any position.
+fn has_lost_spaces(fixed: Str) -> Bool {
+  language_in_place(fixed).is_empty()
+    and not language.at_end_of(fixed).is_empty()
+    and not fixed.replace("\\", " ").contains("  ")
 }
 
 // The subfields in which a record may say that its book is in large print.
@@ -264,7 +275,8 @@ table print_size_subfields(tag: Str) -> Str {
 
 fn is_large_print(record: Record) -> Bool {
   isbns = donations.isbns_in(record)
-  record.controls.get("008")?.slice(23, 24) == "d"
+  fixed = record.controls.get("008") else ""
+  (fixed.slice(23, 24) == "d" and not has_lost_spaces(fixed))
     or record.forms.any(form => form.starts_with("tb"))
     or record.fields_with(["500"]).any(note => says_only_large_print(note.joined("a")))
     or record.fields.any(field => says_large_print(field.joined(print_size_subfields(field.tag))))

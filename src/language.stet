@@ -59,6 +59,21 @@ pub fn from_codes(text: Str) -> List<Text> {
     .filter(code => { code.size == 3 and code != "und" and code != "zxx" })
 }
 
+// Finds a known code in an 008's last five characters. "beng" has two, but is a biography in
+// English, since only the letters for a changed record and for its source can follow a language.
+pub fn at_end_of(fixed: Str) -> List<Text> {
+  end = fixed[fixed.first_chars(max(fixed.char_count() - 5, 0)).size..].lower_ascii()
+  var found = List<(Bool, Text)>()
+  for at in 0..end.size {
+    if end.slice(at, at + 3) is some(code) and names.has(code) {
+      has_stray_letter = end[at + 3..].bytes.any(c => c.is_letter() and not "cdorsux".has(c))
+      found.push((has_stray_letter, code))
+    }
+  }
+
+  found.sorted_by(each => each.0).first_items(1).map(each => each.1)
+}
+
 // Reads names or codes, as in "Spanish." or "English & Spanish".
 pub fn from_names(text: Str) -> List<Text> {
   joined = filing.words(text.replace(",", "&")).join(" ")
