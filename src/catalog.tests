@@ -115,6 +115,28 @@ test "a Spanish book has its own code, though its 008 has lost its spaces" {
     ]
 }
 
+test "a translation isn't offered in the language that it was translated from" {
+  anna = "100 1 $aTolstoy, Leo | 245 10$aAnna Karenina | 041 1 "
+  expect lists_for([
+    "{anna}$aengrus",
+    "{anna}$aeng$hrus",
+    "100 1 $aNeruda, Pablo | 245 10$aOdes | 041 1 $aengspa$hspa",
+    "100 1 $aSoto, Gary | 245 10$aCuentos | 041 0 $aengspa",
+    "100 1 $aPaz, Octavio | 245 10$aSunstone | 041 1 $aeng$aspa",
+  ])[1]
+    == [
+      "Spanish, books in",
+      "  003D  Cuentos [English and Spanish] / Soto, Gary",
+      "  002C  Odes [English and Spanish] / Neruda, Pablo",
+      "  004E  Sunstone [English and Spanish] / Paz, Octavio",
+      "Other books",
+      "  001B  Anna Karenina / Tolstoy, Leo (2 copies)",
+      "  003D  Cuentos [English and Spanish] / Soto, Gary",
+      "  002C  Odes [English and Spanish] / Neruda, Pablo",
+      "  004E  Sunstone [English and Spanish] / Paz, Octavio",
+    ]
+}
+
 test "a book with no available copy isn't offered" {
   expect lists_for(["out | 245 00$aBeowulf", "gone | 245 00$aEdda"])
     == [["No books are available now.", ""]]
