@@ -238,6 +238,25 @@ test "a translation differs from its original by its language" {
     == BookKey { ..hobbit_key(), languages: ["spa"] }
 }
 
+test "an 041 gives the languages that a book is in, and not those that it came from" {
+  indicator = each("0", "1", " ")
+  original = each("", "$hger")
+  runs = [each("spa", "sparus", "spaengrus", "undrus"), each("", "ita", "itarus")]
+
+  // Another 041 is read by its own indicator and subfields.
+  field = "=041  {indicator} $bfre{runs.map(run => "$a{run}").join("")}{original}"
+  found = edition_of([hobbit, field, "=041  1 $apor$hlat"]).key.languages
+  for code in ["spa", "eng", "rus", "ita", "por", "fre", "ger", "lat"] {
+    is_named = if indicator == "1" and original == "" {
+      runs.any(run => run.starts_with(code))
+    } else {
+      runs.any(run => run.contains(code))
+    }
+
+    expect found.has(code) == (is_named or code == "por")
+  }
+}
+
 test "an 008 that's lined up with the other fields still gives the language and print size" {
   fixed = "008    990101s1999    nyu     d     000 1 spa d"
   expect edition_of([fixed, tolkien, "245 14 $a The hobbit"]).key
