@@ -10,8 +10,6 @@ the wrong book with no warning.
   keep one that a reused number made by mistake.
 - **Should two codes with one title say how they differ?** The King James and the New International
   "Holy Bible" have their own codes, on lines that read the same. The uniform title could be shown.
-- **Is an old 041 such as "engrus" a translation, or a book in two languages?** It's listed as
-  "[English and Russian]", and under Russian too. It could be taken as English from the Russian.
 - **Should a typed language that isn't known stop the printing?** "Español", "en" and "n/a" are each
   taken for a language of its own, with its own code and tag.
 - **Should a typed subject apply to just that copy's book?** It goes to the whole work, so typing
@@ -48,6 +46,7 @@ the wrong book with no warning.
   If an 008 has no language in its usual place, a known code in its last five characters is taken.
   Of two that overlap, it's the one that could end an 008, so "beng" is English. If such an 008 has
   no run of blanks left, it says nothing about print size.
+- If an 041 has first indicator 1 and no $h, only the first code in each $a counts.
 - A book is in large print if its record says so in 007, 008, 245 $h, 250, 300, 340, a series, a
   subject, all of its ISBNs, or a note (500) that says nothing else.
 - Two translators' versions in one language have separate codes. They're told apart by surname, from

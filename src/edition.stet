@@ -245,13 +245,19 @@ fn languages_of(record: Record) -> List<Text> {
   coded = record.fields_with(["041"]).filter(field => field.indicators[1] != '7')
   fixed = record.controls.get("008") else ""
   sources = [
-    coded.flat_map(field => language.from_codes(field.joined("a"))),
+    coded.flat_map(coded_languages),
     record.fields_with(["130", "240"]).flat_map(field => language.from_names(field.joined("l"))),
     language_in_place(fixed),
     language.at_end_of(fixed),
   ]
 
   distinct(sources.first_where(codes => not codes.is_empty()) else [language.english])
+}
+
+// Before there was a $h for it, a translation's 041 ran the original's code on after its own.
+fn coded_languages(field: Field) -> List<Text> {
+  only_first = field.indicators[0] == '1' and field.all("h").is_empty()
+  field.all("a").flat_map(codes => language.from_codes(codes, only_first))
 }
 
 fn language_in_place(fixed: Str) -> List<Text> { language.from_codes(fixed.slice(35, 38) else "") }

@@ -52,8 +52,9 @@ const names: Map<Text, Text> = Map.of_pairs([
 pub fn name(code: Str) -> Text { names.get(code) else code }
 
 // Reads codes that may be run together, as in "engspa". A blank or "und" says nothing.
-pub fn from_codes(text: Str) -> List<Text> {
-  letters = text.lower_ascii().bytes.filter(byte => byte.is_letter())
+pub fn from_codes(text: Str, only_first: Bool = false) -> List<Text> {
+  var letters = text.lower_ascii().bytes.filter(byte => byte.is_letter())
+  if only_first { letters.truncate(3) }
   letters.chunks(3)
     .map(code => code.utf8_lossy())
     .filter(code => { code.size == 3 and code != "und" and code != "zxx" })

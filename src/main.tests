@@ -254,6 +254,24 @@ test "an older code for just volume 2 stays with it when volume 1 is donated" wi
   })
 }
 
+test "an older code is kept by one of its volumes, or says where its copies are" with scenarios {
+  with_tool(() => {
+    anna = "041 1 $aengrus\n100 1 $aTolstoy, Leo\n245 10$aAnna Karenina"
+    key = `{"author":"tolstoy leo","title":"anna karenina","languages":["eng","rus"]}`
+    write_file("records", "001 b1\n{bone}1\n\n001 b2\n{bone}2\n\n001 a\n{anna}")
+    write_codes([
+      older_bone([(1, "b1"), (2, "b2")]),
+      older_entry("002C", "Anna Karenina", "Tolstoy, Leo", key, [(3, "a")]),
+    ])
+
+    expect codes_for(["1,b1,in", "2,b2,in", "3,a,in"]) == ["001B", "003D", "004E"]
+    expect (read_file("staff") else "").lines()[5..7] == [
+      "  002C  Anna Karenina [English and Russian] / Tolstoy, Leo",
+      "          Not on the cart as listed. Copy 3 is now under 004E.",
+    ]
+  })
+}
+
 // An older build gave all the books of each set one key. Each is a different book.
 table Tome | is_bone: Bool | ending: Str {
   bone_1   | true          | "1"
