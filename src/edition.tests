@@ -358,6 +358,11 @@ test "a credit that names no translator gives none" {
   expect edition_of(["245 10$aOdyssey /$c{credit} ; notes by Bernard Knox."]).translators == []
 }
 
+test "the King James Bible wasn't translated by Majesty's" {
+  credit = "translated out of the original tongues by His Majesty's special command."
+  expect edition_of(["245 14$aThe Holy Bible /$c{credit}"]).translators == []
+}
+
 test "an anthology goes under its editor, though its illustrator is named first" {
   names = "700 1 $aGammell, S.,$eillustrator.\n700 1 $aSchwartz, Alvin,$eeditor."
   expect edition_of(["245 00$aScary stories", names]).author == "Schwartz, Alvin"
