@@ -363,6 +363,18 @@ test "the King James Bible wasn't translated by Majesty's" {
   expect edition_of(["245 14$aThe Holy Bible /$c{credit}"]).translators == []
 }
 
+test "a word that ends in 's names no translator, and takes none away" {
+  owner = each("His Majesty's", "His Majesty’s", "HIS MAJESTY'S", "King's", "William's")
+  credit = "by {owner}{each("", ".", ",", "]", " special command", " Special Command")}"
+  added = each("500   $aA note", "700 1 $aWilliams, Ann.")
+  title = "245 10$aPsalms /$ctranslated"
+  expect edition_of(["{title} {credit}", added]).key.translators == []
+
+  for both in ["{credit} ; tr. by Pat O'Shea", "by Pat O'Shea and {credit[3..]}"] {
+    expect edition_of(["{title} {both}", added]).translators == ["O'Shea"]
+  }
+}
+
 test "an anthology goes under its editor, though its illustrator is named first" {
   names = "700 1 $aGammell, S.,$eillustrator.\n700 1 $aSchwartz, Alvin,$eeditor."
   expect edition_of(["245 00$aScary stories", names]).author == "Schwartz, Alvin"
