@@ -50,7 +50,8 @@ the wrong book with no warning.
 - A book is in large print if its record says so in 007, 008, 245 $h, 250, 300, 340, a series, a
   subject, all of its ISBNs, or a note (500) that says nothing else.
 - Two translators' versions in one language have separate codes. They're told apart by surname, from
-  a 700 or else from the title page's "translated by" (245 $c).
+  a 700 or else from the title page's "translated by" (245 $c). A name there with a word that
+  ends in "'s" is no translator's, but another name beside it may be.
 - A copy with no record and no typed title stops the printing, and is named.
 - A book is shown by the shortest title that an available copy has.
 - If an ISBN or a control number fits two different books, neither record is used for that copy.

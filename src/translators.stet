@@ -17,7 +17,9 @@ pub fn is_translator(name: Field, record: Record) -> Bool {
   if not filing.words(roles).is_empty() { return means_translated(roles) }
 
   last_name = filing.words(edition.surname(edition.name_in(name))).last() else return false
-  credits_of(record).any(credit => filing.words(credit.join(" ")).has(last_name))
+  credits_of(record).any(credit => {
+    credit.any(word => not is_possessive(word) and filing.words(word).has(last_name))
+  })
 }
 
 // Returns the words of each of the title page's credits for translating, from "translated" on.
@@ -65,10 +67,17 @@ fn surnames_in(credit: [Text]) -> List<Text> {
   names.retain(name => not name.is_empty())
   var surnames = List<Text>()
   for at, name in names {
+    if name.any(word => is_possessive(word)) { continue }
     if name.size > 1 or at == names.size - 1 { surnames.push(name[name.size - 1]) }
   }
 
   surnames
+}
+
+// Such a word is no surname, and nor is the rest of a phrase like "His Majesty's Special Command".
+fn is_possessive(word: Str) -> Bool {
+  bare = unicode.split_suffix_where(word, c => not unicode.is_letter(c)).0.lower_ascii()
+  ["'s", "’s", "ʼs"].any(ending => bare.ends_with(ending))
 }
 
 fn is_capitalized(word: Str) -> Bool { word.first_chars(1).chars.all(unicode.is_upper) }
