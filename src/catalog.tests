@@ -137,6 +137,29 @@ test "a translation isn't offered in the language that it was translated from" {
     ]
 }
 
+test "readers can tell the Bibles apart" {
+  holy = "245 14$aThe Holy Bible"
+  command = "translated out of the original tongues by His Majesty's special command."
+  lists = lists_for([
+    "130 0 $aBible.$lEnglish.$sAuthorized.$f1984. | {holy}",
+    "130 0 $aBible.$lEnglish.$sAuthorized.$f1950. | {holy} /$c{command}",
+    "130 0 $aBible.$lEnglish.$sNew International.$f2011. | {holy}",
+    "130 0 $aBible.$pNew Testament.$lEnglish.$sAuthorized. | {holy}",
+    "130 0 $aBible.$lSpanish.$sReina-Valera.$f1960. | 245 10$aSanta Biblia",
+    "130 0 $aBible.$pPsalms.$lEnglish.$sAuthorized. | 245 14$aThe Psalms :$bKing James version",
+  ])
+
+  for list in lists {
+    expect list.last_items(5) == [
+      "  001B  The Holy Bible (King James) (2 copies)",
+      "  002C  The Holy Bible (New International)",
+      "  003D  The Holy Bible (New Testament, King James)",
+      "  005F  The Psalms: King James version",
+      "  004E  Santa Biblia (Reina-Valera) [Spanish]",
+    ]
+  }
+}
+
 test "a book with no available copy isn't offered" {
   expect lists_for(["out | 245 00$aBeowulf", "gone | 245 00$aEdda"])
     == [["No books are available now.", ""]]
