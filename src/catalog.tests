@@ -160,6 +160,42 @@ test "readers can tell the Bibles apart" {
   }
 }
 
+test "both lists show each part and version that the shown title doesn't have" {
+  (subfields, title, shown) = each(
+    ("$sDouai.$pO.T.$pRuth.", "Bible", "Bible (Douai, O.T., Ruth)"),
+    ("$sAUTHORIZED", "Authorized Bible", "Authorized Bible (King James)"),
+    ("$pAuthorized$sNew Authorized", "Bible", "Bible (Authorized, New Authorized)"),
+    ("$pJohn.$sReina-Valera.", "JOHN :$breina, valera", "JOHN: reina, valera"),
+    ("$pJohn.$sAuthorized.", "Gospels.$pJohn", "Gospels. John (King James)"),
+    ("$pJohn.", "Johnson's Bible", "Johnson's Bible (John)"),
+    ("$pNew Testament.", "New world testament", "New world testament (New Testament)"),
+    ("$sAuthorized.", "James, king", "James, king (King James)"),
+    ("$sAuthorized.", "Bible /$cKing James.", "Bible (King James)"),
+    ("$kSelections.$sDouai.", "Verses", "Verses (Douai)"),
+    ("$n2.$p.$s$f1990.", "Bible", "Bible"),
+  )
+
+  (more, after) = each(
+    ("500   $aA note", ""),
+    ("250   $aLarge print | 700 1 $aRey, E.$4trl", " [LARGE PRINT], translated by Rey"),
+  )
+
+  record = "130 0 $aBible.{subfields} | 245 10$a{title} | {more}"
+  for list in lists_for([record, record]) {
+    expect list.map(line => line.trim()).join(" ").ends_with("001B  {shown}{after} (2 copies)")
+  }
+}
+
+test "a part or a version in a 240 isn't shown" {
+  expect by_author(["240 10$aRings.$pTowers.$sRevised | 245 10$aRings"])[1] == "  001B  Rings"
+}
+
+test "a version doesn't change where a title is filed" {
+  for list in lists_for(["245 10$aBible atlas", "130 0 $aBible.$sDouai | 245 10$aBible"]) {
+    expect list.last_items(2) == ["  002C  Bible (Douai)", "  001B  Bible atlas"]
+  }
+}
+
 test "a book with no available copy isn't offered" {
   expect lists_for(["out | 245 00$aBeowulf", "gone | 245 00$aEdda"])
     == [["No books are available now.", ""]]

@@ -352,6 +352,15 @@ test "a code that's given to volume 1 now stays with it when a record is renumbe
   })
 }
 
+test "the staff list and the codes file have a Bible's title without its version" with scenarios {
+  with_tool(() => {
+    write_file("records", "001 k\n130 0 $aBible.$sAuthorized\n245 14$aThe Holy Bible")
+    expect codes_for(["1,k,in"]) == ["001B"]
+    expect (read_file("staff") else "").lines()[3] == "  001B  The Holy Bible"
+    expect (read_file("codes") else "").contains(`"title": "The Holy Bible",`)
+  })
+}
+
 test "a bad option or output has its own exit code" with scenarios {
   with_tool(() => {
     expect run_command(first_printing("both", each("--width 39", "--lines 9"))).exit_code == 2
