@@ -8,8 +8,6 @@ the wrong book with no warning.
 - **Should a "See" outlast its copy?** If 001B says "See 002C" and the copy that linked them is
   lost, it says "No longer on the cart", though 002C has other copies. Keeping the link would also
   keep one that a reused number made by mistake.
-- **Should two codes with one title say how they differ?** The King James and the New International
-  "Holy Bible" have their own codes, on lines that read the same. The uniform title could be shown.
 - **Should a typed language that isn't known stop the printing?** "Español", "en" and "n/a" are each
   taken for a language of its own, with its own code and tag.
 - **Should a typed subject apply to just that copy's book?** It goes to the whole work, so typing
@@ -54,6 +52,10 @@ the wrong book with no warning.
   ends in "'s" is no translator's, but another name beside it may be.
 - A copy with no record and no typed title stops the printing, and is named.
 - A book is shown by the shortest title that an available copy has.
+- In both readers' lists, the parts ($p) and version ($s) in that copy's 130 follow the title, in
+  parentheses and in the record's order, before any tag, translator or count. The version
+  "Authorized" is shown as "King James". Any whose words the shown title has, together and in order,
+  is left out. They don't affect filing, and aren't in the staff list.
 - If an ISBN or a control number fits two different books, neither record is used for that copy.
 - A book with no main author goes under its first editor, or else the first other name (700) that
   isn't a translator's. With none, or if it's known by its title (130), it goes under "No author",

@@ -318,10 +318,13 @@ fn add_offers(
 ) {
   claim section.codes() == (old section).codes() + codes_of(offers)
 
-  // Beside each code is that book's own title, with its language and print size.
+  // Beside each code is that book's own title, with its parts, version, language and print size.
   claim before Section.add_coded(_, code, _, text, _) {
     any offer in offers {
-      offer.code == code and text.contains(offer.edition.title.text + works.tags(offer.edition.key))
+      offer.code == code
+        and text.contains(
+          offer.edition.title.text + qualifiers(offer) + works.tags(offer.edition.key)
+        )
     }
   }
 
@@ -335,8 +338,13 @@ fn add_offers(
   }
 }
 
+fn qualifiers(offer: Offer) -> Text {
+  names = offer.edition.qualifiers
+  if names.is_empty() { "" } else { " ({names.join(", ")})" }
+}
+
 fn describe(offer: Offer, remark: Str) -> Text {
-  var text = offer.edition.title.text + works.tags(offer.edition.key)
+  var text = offer.edition.title.text + qualifiers(offer) + works.tags(offer.edition.key)
   translators = offer.edition.translators.map(name => edition.surname(name))
   if not translators.is_empty() { text += ", translated by {translators.join(" and ")}" }
   text += remark

@@ -24,6 +24,7 @@ pub data Edition {
   key: BookKey,
   author: Text,  // Empty if the book has none.
   title: Title,
+  qualifiers: List<Text> = [],  // The parts and the version that readers can't tell from the title.
   has_uniform_title: Bool = false,
   is_typed: Bool = false,  // True if it's from the inventory, for want of a record.
   translators: List<Text> = [],
@@ -69,6 +70,7 @@ pub fn Edition.of(record: Record) -> Edition? {
     },
     author,
     title,
+    qualifiers: qualifiers_of(record, title),
     has_uniform_title: uniform is not none,
     translators: translated_by,
     series: mentions.in_record(record, filing.key(author)),
@@ -206,6 +208,17 @@ fn uncounted_numbering(
     or filing.words(uniform.text).ends_with(numbering)
     or (numbering is [_, number] and Volume.read(number)?.label() == volume)
   if is_counted { [] } else { numbering }
+}
+
+fn qualifiers_of(record: Record, shown: Title) -> List<Text> {
+  field = record.field("130") else return []
+  title_words = " {filing.words(shown.text).join(" ")} "
+  field.subfields.filter(each => each.code is 'p' | 's').filter_map(each => {
+    is_king_james = each.code == 's' and filing.key(each.text) == "authorized"
+    name = if is_king_james { "King James" } else { filing.display(each.text) }
+    words = filing.words(name).join(" ")
+    if words.is_empty() or title_words.contains(" {words} ") { none } else { name }
+  })
 }
 
 // A title such as "Poems. Selections" or "Laws, etc. (Codes)" is given to many different books.
