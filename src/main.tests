@@ -98,6 +98,17 @@ test "a damaged record that no copy needs is only a warning" with scenarios {
   })
 }
 
+test "a typed language that isn't known is used, with a warning" with scenarios {
+  with_tool(() => {
+    write_file("cart", "copy,record,status,language\n1,r1,in,\n27,r1,in,Samoan")
+    ran = run_command(first_printing("cart"))
+    expect ran.exit_code == 0 and ran.stdout.contains("001B  Emma\n  002C    Emma [samoan]\n")
+    expect ran.stdout.contains("samoan, books in\n  002C  Emma [samoan] / Austen, Jane\n")
+    expect ran.stderr
+      == "bookcart: cart:3: copy 27 is in \"samoan\", which isn't a known language\n"
+  })
+}
+
 test "the catalog is never written over an input or the codes" with scenarios {
   with_tool(() => {
     name = each("records", "both", "codes")
