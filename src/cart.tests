@@ -91,6 +91,31 @@ test "a typed title stands in for a record that isn't found" {
 
 expect cart_of("1,,in,Holes,,,Adventure").copies[0].edition.subjects == ["Adventure"]
 
+test "a copy on the cart gets a warning for each typed language that isn't known" {
+  (typed, unknown) = each(
+    ("", ""),
+    ("SPANISH", ""),
+    ("spa & Haitian Creole", ""),
+    ("n/a", "n a"),
+    ("Español", "espanol"),
+    ("en, French and tlh", "en|tlh"),
+  )
+
+  status = each("in", "out", "lost")
+  record = each("b2", "", "zz")
+  cart = cart_of("27,{record},{status},Dune,\"{typed}\"")
+  var expected = unknown.split('|')
+    .filter(name => not name.is_empty())
+    .map(name => { "copy 27 is in \"{name}\", which isn't a known language" })
+
+  if record == "zz" {
+    expected.insert(0, "copy 27 is listed by its typed title, since no record has zz")
+  }
+
+  if status == "lost" { expected.clear() }
+  expect cart.warnings == expected.map(message => Problem { line: 2, message })
+}
+
 test "each record that's skipped gets a warning" {
   var donated = Donations.new()
   expect donated.add_file("r", "=001  a\n\n=001  b\noops") == [
