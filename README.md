@@ -49,7 +49,7 @@ listed here are ignored.
 | status | `available` (or blank, `in`, `on cart`), `out` (or `checked out`, `on loan`, `held`, `repair`), or `gone` (or `lost`, `missing`, `withdrawn`). |
 | title, author | Used if the copy has no record. Write the surname first. |
 | subject | A heading to add to any that the record has. |
-| language, large print | A language, and `yes` or `no`. These overrule the record. |
+| language, large print | A language, and `yes` or `no`. These overrule the record. A language that isn't a known name or code is still used, with a warning unless the copy is gone. |
 
 ## Corrections and reused numbers
 A book keeps its code through most corrections, such as filling in a typed author or changing up to

@@ -2,6 +2,7 @@
 import ./donations { Donations }
 import ./edition { BookKey, Edition }
 import ./inventory { Problem, Problems, Row }
+import ./language
 
 pub data BookCopy { id: Text, record: Text, is_available: Bool, edition: Edition }
 
@@ -33,6 +34,7 @@ pub fn join(rows: [Row], records: Donations) -> Cart {
     }
 
     if warning is some(given) { warnings.push(given) }
+    warnings.extend(language_warnings(row))
     copies.push(BookCopy {
       id: row.id,
       record: donations.reference_key(row.record),
@@ -72,6 +74,14 @@ fn describe(row: Row, records: Donations) -> (Edition, Problem?) {
   if row.record.is_empty() { return (typed, none) }
   message = "copy {row.id} is listed by its typed title, since {trouble}"
   (typed, Problem { line: row.line, message })
+}
+
+// A language that isn't known may be a real one, or a slip such as "n/a".
+fn language_warnings(row: Row) -> List<Problem> {
+  row.languages.filter(each => not language.is_known(each)).map(unknown => Problem {
+    line: row.line,
+    message: "copy {row.id} is in \"{unknown}\", which isn't a known language",
+  })
 }
 
 // The librarian has the book in hand, so the inventory is believed over the record.

@@ -49,6 +49,8 @@ const names: Map<Text, Text> = Map.of_pairs([
   ("vie", "Vietnamese"),
 ])
 
+pub fn is_known(code: Str) -> Bool { names.has(code) }
+
 pub fn name(code: Str) -> Text { names.get(code) else code }
 
 // Reads codes that may be run together, as in "engspa". A blank or "und" says nothing.
