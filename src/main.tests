@@ -109,6 +109,18 @@ test "a typed language that isn't known is used, with a warning" with scenarios 
   })
 }
 
+test "a typed subject that says large print stops the printing" with scenarios {
+  with_tool(() => {
+    write_file("cart", "copy,record,status,subject\n1,r1,in,\n2,r1,in,Large type books")
+    expect run_command(first_printing("cart")) == refusal(1, [
+      "cart:3: \"Large type books\" can't be a subject; use the \"large print\" column",
+      "nothing was printed; mend the inventory first",
+    ])
+
+    expect read_file("codes") is none
+  })
+}
+
 test "the catalog is never written over an input or the codes" with scenarios {
   with_tool(() => {
     name = each("records", "both", "codes")
