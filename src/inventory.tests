@@ -1,3 +1,5 @@
+import ./samples { edition_of }
+
 fn problems_in(text: Str) -> List<Text> {
   _ = read(text) catch problems {
     return problems.all.map(each => "{each.line}: {each.message}")
@@ -75,4 +77,27 @@ test "other columns change nothing, wherever they are" (extras: List<(u8, Extra)
 test "a column that's read can't be there twice" {
   name = each("copy", "record", "status", "title", "author", "subject", "language", "large print")
   expect problems_in("copy,record,status,{name},{name}") == ["1: two columns are headed \"{name}\""]
+}
+
+test "a subject is refused just if it would make a record large print, whatever the row says" {
+  words = each(
+    "Large print",
+    "Larger print",
+    "Lg. print",
+    "Giant print",
+    "Large type",
+    "Lg. type",
+    "Letra grande",
+    "Large dogs",
+    "Printing",
+  )
+  subject = each(words, "{words.upper_ascii()} books", "Westerns ({words.replace(" ", "-")})")
+  row = "1,a,{each("in", "out", "lost")},{each("", "yes", "no")},{subject}"
+  is_large = edition_of(["245 10$aHondo", "650  0$a{subject}"]).key.is_large_print
+  expect problems_in("copy,record,status,large print,subject\n{row}")
+    == if is_large {
+      ["2: \"{subject}\" can't be a subject; use the \"large print\" column"]
+    } else {
+      []
+    }
 }
