@@ -8,8 +8,6 @@ the wrong book with no warning.
 - **Should a "See" outlast its copy?** If 001B says "See 002C" and the copy that linked them is
   lost, it says "No longer on the cart", though 002C has other copies. Keeping the link would also
   keep one that a reused number made by mistake.
-- **Should a typed subject apply to just that copy's book?** It goes to the whole work, so typing
-  "Large print books" puts the regular edition under that heading too.
 
 ## Rules that must always hold
 1. Every available copy is listed under exactly one request code, and no other copy is offered.

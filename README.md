@@ -48,7 +48,7 @@ listed here are ignored.
 | record | Its ISBN, or its record's control number (001). If two donors used one number, put the donor's code (003) first, as in `(DLC)12345`. |
 | status | `available` (or blank, `in`, `on cart`), `out` (or `checked out`, `on loan`, `held`, `repair`), or `gone` (or `lost`, `missing`, `withdrawn`). |
 | title, author | Used if the copy has no record. Write the surname first. |
-| subject | A heading to add to any that the record has. |
+| subject | A heading to add to any that the record has. It goes to the whole work, in every language and print size. One that says large print stops the printing, even if the copy is gone, so use that column instead. |
 | language, large print | A language, and `yes` or `no`. These overrule the record. A language that isn't a known name or code is still used, with a warning unless the copy is gone. |
 
 ## Corrections and reused numbers

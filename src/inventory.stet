@@ -1,5 +1,6 @@
 // Reads the cart's inventory, a spreadsheet saved as CSV with one row for each copy.
 import csv
+import ./edition
 import ./filing
 import ./language
 
@@ -118,6 +119,13 @@ fn parse_row(line: Int, names: [Text], cells: [Text]) -> Row {
     else => fail Problem { line, message: "large print has to be yes, no or blank" }
   }
 
+  // A subject goes to the whole work, so this one would be given to its regular print too.
+  subject = cell(names, cells, "subject")
+  if edition.says_large_print(subject) {
+    message = "\"{subject}\" can't be a subject; use the \"large print\" column"
+    fail Problem { line, message }
+  }
+
   Row {
     line,
     id,
@@ -125,7 +133,7 @@ fn parse_row(line: Int, names: [Text], cells: [Text]) -> Row {
     status,
     title: cell(names, cells, "title"),
     author: cell(names, cells, "author"),
-    subject: cell(names, cells, "subject"),
+    subject,
     languages: language.from_names(cell(names, cells, "language")),
     is_large_print,
   }
