@@ -1,13 +1,15 @@
 # Notes
 
 ## Open questions
-Each says what the program does today, and then the alternative. The first can give a reader
-the wrong book with no warning.
-- **Should two letters be too many for a very short name?** With a reused number, a typed "Poems" by
-  李白 passes its code to "Poems" by 杜甫. A stricter rule would lose some corrections' codes.
-- **Should a "See" outlast its copy?** If 001B says "See 002C" and the copy that linked them is
-  lost, it says "No longer on the cart", though 002C has other copies. Keeping the link would also
-  keep one that a reused number made by mistake.
+Each says what the program does today, and then the alternative.
+- **Should selections from two versions of the Bible share a code?** A 130 with "Selections" is a
+  collective title, so its version isn't compared. Two with one title share a code, which shows just
+  one's version, and a reader may get the other. Comparing it would change some codes.
+- **Should "vol. 2" and "volume 2" be one book?** They have two codes, even under one uniform title.
+  Treating them alike everywhere would merge some codes that have been printed.
+- **Is "book 2" or "tomo 2" like "vol. 2"?** Under a uniform title it's taken to be, so an edition
+  that's subtitled "book 2" of its series is apart from one that isn't. Leaving those words out
+  would let two real volumes share a code.
 
 ## Rules that must always hold
 1. Every available copy is listed under exactly one request code, and no other copy is offered.

@@ -48,7 +48,7 @@ listed here are ignored.
 | record | Its ISBN, or its record's control number (001). If two donors used one number, put the donor's code (003) first, as in `(DLC)12345`. |
 | status | `available` (or blank, `in`, `on cart`), `out` (or `checked out`, `on loan`, `held`, `repair`), or `gone` (or `lost`, `missing`, `withdrawn`). |
 | title, author | Used if the copy has no record. Write the surname first. |
-| subject | A heading to add to any that the record has. It goes to the whole work, in every language and print size. One that says large print stops the printing, even if the copy is gone, so use that column instead. |
+| subject | A heading to add to any that the record has. One that says large print stops the printing, even if the copy is gone, so use the "large print" column. |
 | language, large print | A language, and `yes` or `no`. These overrule the record. A language that isn't a known name or code is still used, with a warning unless the copy is gone. |
 
 ## Corrections and reused numbers
@@ -84,6 +84,16 @@ A record doesn't say whether its number is a volume, a year or a publisher's sto
 such number that a donated record gives for that series. Books numbered 500 or more are still listed
 in their series, with their numbers and in order.
 
+## Limits
+- Two letters of a typed author may change however short the name is. With a reused number, "Poems"
+  by 李白 passes its code to "Poems" by 杜甫.
+- A "See" in the staff list ends when the copy that linked the two codes is gone.
+- A typed subject goes to the whole work, and not just to that copy's language or print size.
+- Volumes with one title may still share a code, unless their records number them in one of the ways
+  that NOTES.md gives. Two of "Bone: the collection" do, even if their series' numbers differ.
+- An 008 that has lost its spaces, as on a web page, can give a known language, but can't show large
+  print. If the record says so nowhere else, use the "large print" column.
+
 ## What's proved, and what's tested
 The proofs begin once the files have been read and each copy has its description, and end with the
 text that's handed over to be written. They're about runs that finish, and don't rule out a crash.
@@ -93,14 +103,18 @@ text that's handed over to be written. They're about runs that finish, and don't
   copies whose descriptions have the same key. So a book never mixes languages or print sizes, as
   those were read.
 - Every book gets its own entry in the register of codes, and no two entries are spelled as the same
-  code. No entry is dropped or respelled, and a book on the cart keeps the one that it has.
+  code. No entry is dropped or respelled, and a book on the cart keeps the one that it has,
+  but for the older codes in the next point.
 - A saved register reads back with the same entries, and the next printing gives a book on the cart
-  the code that was saved for it. No list is written until the codes file has been saved.
+  the code that was saved for it. That leaves out a code that an older build saved, if its copies'
+  records show that it was for other volumes. No list is written until the codes file has been
+  saved.
 - A code never comes to mean another language or print size.
-- A code only passes to another description if the old one has left the cart, and a copy with the
-  same number still has its record and its title or author, or else has the same title and volume,
-  the same author or a fuller name, and any subtitle and translators that were named. Unless the
-  copy is known to have had a record, its author may instead have been blank or within two letters.
+- A code only passes to another description if the old one has left the cart, or it's one of those
+  older codes, and a copy with the same number still has its record and its title or author, or else
+  has the same title and volume, the same author or a fuller name, and any subtitle and translators
+  that were named. Unless the copy is known to have had a record, its author may instead have been
+  blank or within two letters.
   A "See" in the staff list is held to the same likeness. The claim doesn't use the code's test for
   a corrected copy, but both compare titles and names by their keys and letters.
 - A typed copy whose author is filled in or changed by at most two letters, with nothing else
@@ -145,6 +159,9 @@ text that's handed over to be written. They're about runs that finish, and don't
 - Reading records and the inventory, matching them, and deciding a book's key, language, print size,
   translators, series statements and subjects. So the proofs don't rule out two different books
   getting one key, and with it one code.
+- Which of an older build's codes were for other volumes, and that each old code still gets a book
+  that it stood for. If its copies' records are no longer given, it stays with its saved key.
+- Which parts and version follow a title, and the warnings about the inventory.
 - Which books are side by side as one work, and the uniform-title cases above.
 - How words and numbers compare in filing, the order of headings and of an author's series, and the
   numbers and reading order of a series under a subject.
