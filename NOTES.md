@@ -2,14 +2,13 @@
 
 ## Open questions
 Each says what the program does today, and then the alternative.
-- **Should selections from two versions of the Bible share a code?** A 130 with "Selections" is a
-  collective title, so its version isn't compared. Two with one title share a code, which shows just
-  one's version, and a reader may get the other. Comparing it would change some codes.
-- **Should "vol. 2" and "volume 2" be one book?** They have two codes, even under one uniform title.
-  Treating them alike everywhere would merge some codes that have been printed.
-- **Is "book 2" or "tomo 2" like "vol. 2"?** Under a uniform title it's taken to be, so an edition
-  that's subtitled "book 2" of its series is apart from one that isn't. Leaving those words out
-  would let two real volumes share a code.
+- **What does the subject list show if a work has no number in its first typed series?** No series,
+  as for any book with no number. It could instead show another series in which the work has one.
+- **Should the author list show the first typed series too?** After a book whose series are all by
+  several authors, it still names the one in which the book's number is lowest.
+- **Should a series that says large print, or a "to" such as "Spanish, books in", stop the
+  printing?** Each is dropped without a message, since it could offer a reader the wrong print size
+  or language. A subject that says large print does stop it.
 
 ## Rules that must always hold
 1. Every available copy is listed under exactly one request code, and no other copy is offered.
@@ -21,8 +20,14 @@ Each says what the program does today, and then the alternative.
 4. A title is filed without the leading characters that its record says to skip.
 5. A series is in reading order. A number is never called missing if it's an owned work's number, or
    if the records give it only to works that the cart owns. Any other is called missing, as far as
-   the notes run. They never speak of a number of 500 or more.
+   the notes run. They never speak of a number of 500 or more. A record's number doesn't count for
+   any of this once a typed one has replaced it.
 6. No line is lost at the edge or the foot of a page.
+7. Adding, changing or removing a correction or a typed series never changes a request code, or
+   which copies it stands for.
+8. If I type a series number for a copy on the cart, available or out, that number is never called
+   missing.
+9. Whatever I drop, every available book is still in both readers' lists.
 
 ## Other rules
 **Editions**
@@ -88,14 +93,15 @@ Each says what the program does today, and then the alternative.
   to skip, as in MARC, and a count that would skip the whole title is ignored.
 - A typed title, or a series in a field with no such count, is filed without "The", "A" or "An".
 - A subject is its topic, its first subtopic and whether it's fiction. A work has the subjects of
-  all its editions, or else goes under "Other books". Large print and each language but English also
-  have headings. A record's FAST headings are used only if it has no others to list.
+  all its editions, once corrected, or else goes under "Other books". Large print and each language
+  but English also have headings. A record's FAST headings are used only if it has no others to
+  list.
 - Under a subject, a numbered book is filed by its series.
 
 **Series**
 - Series of one name by different authors are different series, unless a record enters that name as
-  a title (440 or 830) or gives the books one series author (800). A series with books by several
-  authors has its own heading in the author list.
+  a title (440 or 830) or gives the books one series author (800), or the name is typed or in a
+  correction's "to". A series with books by several authors has its own heading in the author list.
 - A volume counts as there in any language or print size. An omnibus counts for all its numbers, so
   one numbered 498-502 takes the notes up to 499. They may be a range, or a list such as "1 & 2",
   which counts only as far as it has no gap. A story numbered 2.5 doesn't count for 2.
@@ -106,9 +112,32 @@ Each says what the program does today, and then the alternative.
 - A series' standard name (such as 830) with no number takes the one that's printed with that name
   (490). If it's the record's only series, the printed name may differ.
 - A title with a numbered part, such as "Maus. 2" (245 $n), puts its book in a series of that name,
-  unless the record gives it a number in some series.
-- A work has one number in a series, which both lists and "Checked out" go by. It's the lowest that
-  its copies' records give, available or out, or else the lowest that the other records give. If an
-  ISBN or a control number fits several records of one book, the copy's record is the first.
-- A book with no number comes last, and a series with no numbers at all, or a publisher's
-  "classics", isn't shown as a series.
+  unless the record gives it a number in some series that isn't dropped.
+- A work has one number in a series, which both lists and "Checked out" go by. It's the typed one,
+  or else the lowest that its copies' records give, available or out, or else the lowest that the
+  other records give. If an ISBN or a control number fits several records of one book, the copy's
+  record is the first.
+- A book with no number comes last, and a series with no numbers at all isn't shown as a series. Nor
+  is a publisher's "classics", unless it's typed or a correction names it, nor ever one whose name
+  says large print.
+
+**Typed series**
+- A typed series counts as if the copy's record gave it, after the corrections. A row that's gone
+  gives no series, number or spelling, but a bad number there still stops the printing.
+- A typed number replaces every number that a donated record gives that work in that series, even
+  in deciding how far the notes run. Two copies of one work can't have different ones.
+- The subject list shows the series that's typed first in the inventory for any copy of the work,
+  leaving out those that are dropped.
+
+**Corrections**
+- A series' name is compared without its case, accents, punctuation, leading article, or a last
+  "series" or "novel". One whose record skips other characters, as in "Los cinco", also matches as
+  it's printed. A subject is compared by all its words.
+- A name is spelled as in the first "to" that has it, or else, for a series, as first typed. That
+  keeps a last "series" too. Such a series is filed without "The", "A" or "An".
+- A record gives only the names that are read from it. So a "from" doesn't match a printed name
+  (490) that a standard one stands for, or a FAST heading that isn't used. Dropping a record's other
+  headings doesn't bring in its FAST ones.
+- A "from" gets no warning if any record or row gives it, even one that's unused or gone.
+- A subject whose "to" is a language's heading, such as "Spanish, books in", is dropped, since that
+  heading has just the books in that language.

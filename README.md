@@ -91,6 +91,11 @@ in their series, with their numbers and in order.
 - A typed subject goes to the whole work, and not just to that copy's language or print size.
 - Volumes with one title may still share a code, unless their records number them in one of the ways
   that NOTES.md gives. Two of "Bone: the collection" do, even if their series' numbers differ.
+- "Vol. 2" and "volume 2" are two books, even under one uniform title.
+- Under a uniform title, "book 2" or "tomo 2" is like "vol. 2". So an edition that's subtitled
+  "book 2" of its series has another code than one that isn't.
+- Selections from two versions of the Bible share a code if they have one title. It shows just one's
+  version, and a reader may get the other. That's to be mended later.
 - An 008 that has lost its spaces, as on a web page, can give a known language, but can't show large
   print. If the record says so nowhere else, use the "large print" column.
 
