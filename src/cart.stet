@@ -1,8 +1,9 @@
 // Joins the inventory to the records, and groups the copies that can stand in for each other.
 import ./donations { Donations }
 import ./edition { BookKey, Edition }
-import ./inventory { Problem, Problems, Row }
+import ./inventory { Row }
 import ./language
+import ./sheet { Problem, Problems }
 
 pub data BookCopy { id: Text, record: Text, is_available: Bool, edition: Edition }
 

@@ -12,8 +12,9 @@ import ./catalog
 import ./codes { Register }
 import ./donations { Donations }
 import ./filing
-import ./inventory { Problem }
+import ./inventory
 import ./pages { Layout }
+import ./sheet { Problem }
 import ./staff
 
 // A code is never put on paper until it has been saved.

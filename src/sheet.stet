@@ -1,0 +1,69 @@
+// Reads a spreadsheet that was saved as CSV, with its columns' headings in the first row.
+import csv
+import ./filing
+
+// Something that the librarian has to mend before the catalog can be printed.
+pub data Problem { line: Int, message: Text }
+pub data Problems { all: List<Problem> }
+
+// One row, with the headings that its cells are found by.
+pub type Cells { pub readonly line: Int, names: [Text], texts: [Text] }
+
+// A row may leave off its last cells, and a sheet may leave out the optional columns.
+pub fn Cells.get(self, name: Str) -> Text {
+  column = @names.find(name) else return ""
+  @texts.get(column) else ""
+}
+
+// Returns all the rows' problems, so that they can be mended in one sitting.
+pub fn each_row(
+  text: Str,
+  needed: [Text],
+  optional: [Text],
+  handle: fn(Cells) fails Problem,
+) -> List<Problem> {
+  table = cells_by_line(text) catch e {
+    return [Problem { line: e.line, message: "{e.kind.message()}" }]
+  }
+
+  (header_line, header) = table.first() else (1, [])
+  names = header.map(name => filing.key(name))
+  check_header(names, needed, optional, header_line) catch problem { return [problem] }
+
+  var problems = List<Problem>()
+  for (line, texts) in table[1..] {
+    if texts.size > names.size and texts[names.size..].any(extra => not extra.is_empty()) {
+      message = "the row has too many cells; put quotes around one with a comma"
+      problems.push(Problem { line, message })
+    } else {
+      handle(Cells { line, names, texts }) catch problem { problems.push(problem) }
+    }
+  }
+
+  problems
+}
+
+// Leaves out the empty rows that spreadsheets save.
+fn cells_by_line(text: Str) -> List<(Int, List<Text>)> {
+  var reader = csv.reader(text, csv.guess_separator(text)), table = List<(Int, List<Text>)>()
+  while reader.next() {
+    cells = reader.row.map(cell => filing.tidy(cell))
+    if cells.any(cell => not cell.is_empty()) { table.push((reader.line, cells)) }
+  }
+
+  table
+}
+
+fn check_header(names: [Text], needed: [Text], optional: [Text], line: Int) {
+  for name in needed {
+    if not names.has(name) {
+      fail Problem { line, message: "no column is headed \"{name}\"" }
+    }
+  }
+
+  for name in needed + optional {
+    if names.count(each => each == name) > 1 {
+      fail Problem { line, message: "two columns are headed \"{name}\"" }
+    }
+  }
+}
