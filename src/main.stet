@@ -1,7 +1,7 @@
 // bookcart RECORDS... --inventory FILE --codes FILE
 //
-// Exits with 1 if the inventory or the codes file needs mending, with 2 for a bad command line or a
-// file that can't be read, and with 3 if a file can't be written.
+// Exits with 1 if the inventory, the corrections or the codes file needs mending, with 2 for a bad
+// command line or a file that can't be read, and with 3 if a file can't be written.
 import cli
 import io
 import system
@@ -10,6 +10,7 @@ import zone
 import ./cart { BookCopy, Books }
 import ./catalog
 import ./codes { Register }
+import ./corrections { Corrections }
 import ./donations { Donations }
 import ./filing
 import ./inventory
@@ -25,6 +26,7 @@ claim never uses files except [files.read, save_codes, write_pages]
 data Options {
   records: List<cli.File>,
   inventory: cli.File,  // a CSV file with the columns copy, record and status
+  corrections: cli.File?,  // a CSV file with the columns kind, from and to
   codes: cli.File,  // where request codes are kept between printings
   first_printing: Bool,  // start the codes file if there isn't one
   out: cli.File?,  // where to write the catalog, in place of standard output
@@ -82,11 +84,13 @@ fn run(options: Options) {
   }
 
   donated = read_records(options.records)
+  _ = read_corrections(options.corrections)
   books = cart.group(read_copies(options.inventory, donated))
   register = save_codes(options, books, donated)
 
   // Only a file that exists can be recognized under another name. By now the codes file does.
-  inputs = options.records + [options.inventory, options.codes]
+  var inputs = options.records + [options.inventory, options.codes]
+  if options.corrections is some(file) { inputs.push(file) }
   refuse_overwrite(options.out, inputs)
   refuse_overwrite(options.staff, inputs)
 
@@ -122,20 +126,30 @@ fn read_records(files: [cli.File]) -> Donations {
   donated
 }
 
-fn read_copies(file: cli.File, donated: Donations) -> List<BookCopy> {
-  text = read_input(file).into_text()
+fn read_sheet(file: cli.File) -> Text {
+  read_input(file).into_text()
     else fail Failure { trouble: :needs_mending, message: "{file.text()}: save it as CSV in UTF-8" }
+}
 
+fn read_corrections(given: cli.File?) -> Corrections {
+  file = given else return Corrections.new()
+  text = read_sheet(file)
+  corrections.read(text) catch problems { fail report_refusal(file, "corrections", problems.all) }
+}
+
+fn read_copies(file: cli.File, donated: Donations) -> List<BookCopy> {
+  text = read_sheet(file)
   joined = cart.join(inventory.read(text), donated) catch problems {
-    say_problems(file, problems.all)
-    fail Failure {
-      trouble: :needs_mending,
-      message: "nothing was printed; mend the inventory first",
-    }
+    fail report_refusal(file, "inventory", problems.all)
   }
 
   say_problems(file, joined.warnings)
   joined.copies
+}
+
+fn report_refusal(file: cli.File, role: Str, problems: [Problem]) -> Failure {
+  say_problems(file, problems)
+  Failure { trouble: :needs_mending, message: "nothing was printed; mend the {role} first" }
 }
 
 fn say_problems(file: cli.File, problems: [Problem]) {

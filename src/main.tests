@@ -121,6 +121,34 @@ test "a typed subject that says large print stops the printing" with scenarios {
   })
 }
 
+test "bad corrections print nothing and use no codes" with scenarios {
+  with_tool(() => {
+    command = first_printing("both", "--corrections fixes")
+    expect run_command(command) == refusal(2, ["fixes: no such file or folder"])
+
+    write_file("fixes", [0xe9])
+    expect run_command(command) == refusal(1, ["fixes: save it as CSV in UTF-8"])
+
+    write_file("fixes", "kind,from,to\nsubject,Legal stories,Suspense\nsubject,Suspense,Thrillers")
+    expect run_command(command) == refusal(1, [
+      `fixes:2: this row changes "Legal stories" to "Suspense", but line 3 changes "Suspense" to "Thrillers"`,
+      "nothing was printed; mend the corrections first",
+    ])
+
+    expect read_file("codes") is none
+  })
+}
+
+test "neither list is written over the corrections" with scenarios {
+  with_tool(() => {
+    write_file("fixes", "kind,from,to")
+    expect run_command(
+      first_printing("both", "--corrections fixes {each("-o", "--staff")} ./fixes")
+    ) == refusal(2, ["won't write over fixes"])
+    expect read_file("fixes") == "kind,from,to"
+  })
+}
+
 test "the catalog is never written over an input or the codes" with scenarios {
   with_tool(() => {
     name = each("records", "both", "codes")

@@ -81,6 +81,9 @@ pub fn name_key(name: Title) -> Text {
   name.key().trim_suffix(" series").trim_suffix(" novels").trim_suffix(" novel")
 }
 
+// Returns the key that a name from the librarian would have in a record.
+pub fn typed_key(name: Str) -> Text { mention_of(Title.typed(name), none, "").key }
+
 fn standard_mention(field: Field) -> Mention {
   claim if field.tag == "440" or field.tag == "830" {
     result.name.nonfiling == edition.count_to_skip(field)

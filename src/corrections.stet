@@ -1,0 +1,102 @@
+// Reads the librarian's corrections, which rename or drop series and subjects.
+import ./edition
+import ./filing
+import ./mentions
+import ./sheet { Cells, Problem, Problems }
+
+type Kind = series | subject
+
+// Two spellings of one name have the same key.
+data Name { text: Text, key: Text }
+
+// `to` is none if the row drops its `from`.
+data Correction { line: Int, kind: Kind, from: Name, to: Name? }
+
+// `drops_other_subjects` stands for the row "subject,*,", which isn't among `rows`.
+pub type Corrections { rows: List<Correction>, drops_other_subjects: Bool }
+
+pub fn Corrections.new() -> Corrections { Corrections { rows: [], drops_other_subjects: false } }
+
+pub fn read(text: Str) -> Corrections {
+  var found = Corrections.new()
+  var problems = sheet.each_row(text, ["kind", "from", "to"], [], cells => {
+    row = parse_row(cells)
+    if row.from.text == "*" { found.drops_other_subjects = true } else { found.rows.push(row) }
+  })
+
+  problems.extend(contradictions(found.rows))
+  if not problems.is_empty() { fail Problems { all: problems.sorted_by(each => each.line) } }
+  found
+}
+
+fn parse_row(cells: Cells) -> Correction {
+  line = cells.line
+  written_kind = cells.get("kind")
+  kind = Kind.from_name(filing.key(written_kind))
+    else fail Problem { line, message: "\"{written_kind}\" isn't series or subject" }
+
+  from = cells.get("from")
+  to = cells.get("to")
+  if from.is_empty() { fail Problem { line, message: "\"from\" is blank" } }
+  if to == "*" or (from == "*" and not (kind == :subject and to.is_empty())) {
+    fail Problem { line, message: "* can only be a subject's \"from\", with a blank \"to\"" }
+  }
+
+  // A subject goes to the whole work, so this one would be given to its regular print too.
+  if kind == :subject and edition.says_large_print(to) {
+    fail Problem { line, message: "\"{to}\" can't be a subject, since it says large print" }
+  }
+
+  Correction {
+    line,
+    kind,
+    from: name_of(kind, from),
+    to: if to.is_empty() { none } else { name_of(kind, to) },
+  }
+}
+
+fn name_of(kind: Kind, text: Str) -> Name {
+  key = match kind {
+    :series => mentions.typed_key(text)
+    :subject => filing.key(text)
+  }
+
+  Name { text, key }
+}
+
+// With none of these, a name is corrected in one step, and the rows' order decides only spelling.
+fn contradictions(rows: [Correction]) -> List<Problem> {
+  // For each "from", the first row to send it to each place.
+  var senders = Map<(Kind, Text), Map<Text?, Correction>>()
+  for row in rows {
+    _ = senders.get_or_insert((row.kind, row.from.key), Map()).get_or_insert(row.to?.key, row)
+  }
+
+  var problems = List<Problem>()
+  for row in rows {
+    for name in [row.from, row.to] {
+      if name is some(named)
+          and senders.get((row.kind, named.key)) is some(others)
+          and first_not_to(others, row.to?.key) is some(other) {
+        message = "this row {row.effect()}, but line {other.line} {other.effect()}"
+        problems.push(Problem { line: row.line, message })
+        break
+      }
+    }
+  }
+
+  problems
+}
+
+fn first_not_to(by_target: Map<Text?, Correction>, target: Text?) -> Correction? {
+  for other_target, row in by_target {
+    if other_target != target { return row }
+  }
+
+  none
+}
+
+fn Correction.effect(self) -> Text {
+  to = @to else return "drops \"{@from.text}\""
+  "changes \"{@from.text}\" to \"{to.text}\""
+}
