@@ -5,7 +5,13 @@ import ./inventory { Row }
 import ./language
 import ./sheet { Problem, Problems }
 
-pub data BookCopy { id: Text, record: Text, is_available: Bool, edition: Edition }
+pub data BookCopy {
+  id: Text,
+  record: Text,
+  is_available: Bool,
+  edition: Edition,
+  has_typed_subject: Bool = false,  // If so, that's the first of the edition's subjects.
+}
 
 // Each book will get one request code.
 pub type Books = Map<BookKey, List<BookCopy>>
@@ -41,6 +47,7 @@ pub fn join(rows: [Row], records: Donations) -> Cart {
       record: donations.reference_key(row.record),
       is_available: row.status == :available,
       edition: described,
+      has_typed_subject: not row.subject.is_empty(),
     })
   }
 

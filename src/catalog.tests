@@ -1,30 +1,4 @@
-import ./inventory
-
-// Prints a cart that has a copy of each record, whose fields are separated by " | ". A record that
-// begins with "out | " or "gone | " has a copy with that status, and one with "unused | " has no
-// copy. "typed | STATUS,TITLE,AUTHOR" is a copy with no record.
-fn lists_for(records: [Str], max_subjects: SubjectCount? = none) -> List<List<Text>> {
-  var marc_text = "", rows = "copy,record,status,title,author\n"
-  for at, record in records {
-    var fields = record.split_text(" | ")
-    status = if fields[0] is "out" | "gone" | "unused" | "typed" { fields.remove(0) } else { "in" }
-    if status == "typed" {
-      rows += "{at},,{fields[0]}\n"
-      continue
-    }
-
-    marc_text += "001 {at}\n{fields.join("\n")}\n\n"
-    if status != "unused" { rows += "{at},{at},{status}\n" }
-  }
-
-  var donated = Donations.new(), register = Register.new()
-  expect donated.add_file("records", marc_text).is_empty()
-  books = cart.group(cart.join(inventory.read(rows), donated).copies)
-  register.assign(books)
-  layout = Layout { title: "", date: "", width: 80, height: 99 }
-  printed = print(books, register, donated, layout, max_subjects)
-  printed.split('\u{c}').map(page => page.lines()[3..].map(line => copy line))
-}
+import ./samples { lists_for }
 
 fn by_author(records: [Str]) -> List<Text> { lists_for(records)[0][2..] }
 

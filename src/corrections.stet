@@ -1,8 +1,10 @@
-// Reads the librarian's corrections, which rename or drop series and subjects.
+// The librarian's corrections, which rename or drop series and subjects.
+import ./cart { BookCopy }
 import ./edition
 import ./filing
 import ./mentions
 import ./sheet { Cells, Problem, Problems }
+import ./subjects
 
 type Kind = series | subject
 
@@ -99,4 +101,45 @@ fn first_not_to(by_target: Map<Text?, Correction>, target: Text?) -> Correction?
 fn Correction.effect(self) -> Text {
   to = @to else return "drops \"{@from.text}\""
   "changes \"{@from.text}\" to \"{to.text}\""
+}
+
+pub fn Corrections.apply(self, edit copies: List<BookCopy>) {
+  headings = @renames(:subject)
+  if not headings.is_empty() or @drops_other_subjects {
+    for edit each in copies { each.edition.subjects = @subjects_of(each, headings) }
+  }
+}
+
+// For the key of each name that the librarian has given, what it counts as, unless it's dropped.
+type Renames = Map<Text, Name?>
+
+fn Corrections.renames(self, kind: Kind) -> Renames {
+  rows = @rows.filter(row => row.kind == kind)
+  var found = Renames()
+  for to in rows.filter_map(row => row.to) { add_spelling(edit found, kind, to) }
+  for row in rows {
+    found[row.from.key] = if row.to is some(to) { found[to.key] } else { none }
+  }
+
+  found
+}
+
+// A name that promises a language is dropped, since it would go to all of a work's editions.
+fn add_spelling(edit renames: Renames, kind: Kind, name: Name) {
+  if renames.has(name.key) { return }
+  is_misleading = kind == :subject and subjects.is_for_a_language(name.text)
+  renames[name.key] = if is_misleading { none } else { name }
+}
+
+fn Corrections.subjects_of(self, each: BookCopy, headings: Renames) -> List<Text> {
+  var kept = List<Text>()
+  for at, subject in each.edition.subjects {
+    if headings.get(filing.key(subject)) is some(renamed) {
+      if renamed is some(name) { kept.push(name.text) }
+    } else if not @drops_other_subjects or (at == 0 and each.has_typed_subject) {
+      kept.push(subject)
+    }
+  }
+
+  kept
 }

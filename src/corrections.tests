@@ -1,3 +1,5 @@
+import ./samples { lists_for }
+
 fn problems_in(text: Str) -> List<Text> {
   _ = read(text) catch problems {
     return problems.all.map(each => "{each.line}: {each.message}")
@@ -87,4 +89,93 @@ test "a row is refused just if another of its kind sends its from or its to else
   }
 
   expect bad_lines(rows.map(row => row[..])) == expected
+}
+
+const firm = "245 14$aThe firm | 600 10$aMcDeere, Mitch$c(Fictitious character)$vFiction."
+  + " | 650  0$aLawyers$zTennessee$vFiction. | 650  6$aAvocats$vRomans. | 655  7$aLegal stories."
+  + " | 655  7$aThrillers (Fiction) | 655  7$aSuspense fiction."
+
+fn headings_for(records: [Str], fixes: [Str]) -> List<Text> {
+  lists_for(records, fixes: fixes)[1].filter(line => not line.starts_with(" "))
+}
+
+test "subjects are merged, and a star drops those that no row names" {
+  expect lists_for(
+    [
+      firm,
+      "245 10$aHondo | 250   $aLarge print | 650  0$aApache Indians$vFiction. | 655  7$aWestern stories.",
+      "041 0 $aspa | 245 10$aPaula | 650  0$aMothers and daughters.",
+      "245 10$aBetty Zane | 650  0$aWESTERNS.",
+      "typed | in,GED basics, + Education",
+    ],
+    fixes: [
+      "subject,Suspense fiction,Thrillers",
+      "subject,Thrillers (Fiction),thrillers",
+      "subject,*,",
+      "subject,Western stories,Westerns",
+      "subject,Lawyers - Fiction,Lawyers - Fiction",
+    ],
+  )[1]
+    == [
+      "Education",
+      "  005F  GED basics",
+      "Large print books",
+      "  002C  Hondo [LARGE PRINT]",
+      "Lawyers - Fiction",
+      "  001B  The firm",
+      "Spanish, books in",
+      "  003D  Paula [Spanish]",
+      "Thrillers",
+      "  001B  The firm",
+      "Westerns",
+      "  004E  Betty Zane",
+      "  002C  Hondo [LARGE PRINT]",
+      "Other books",
+      "  003D  Paula [Spanish]",
+    ]
+}
+
+test "a subject matches by its whole heading, and a limit counts what's left" {
+  fixes = [
+    `subject,"McDeere, Mitch - Fiction",`,
+    "subject,Lawyers,Law",
+    "subject,Avocats,Lawyers - Fiction",
+  ]
+
+  expect lists_for([firm], 2, fixes)[1]
+    == ["Lawyers - Fiction", "  001B  The firm", "Legal stories", "  001B  The firm"]
+}
+
+test "a typed subject is corrected by its name, and spared by the star" {
+  goats = ["245 10$aKid | 650  0$aGoats | 650  0$aFarms + goats"]
+  expect headings_for(goats, ["subject,*,"]) == ["goats"]
+  expect headings_for(goats, ["subject,Goats,"]) == ["Farms"]
+  expect headings_for(goats, ["subject,Goats,Animals", "subject,*,"]) == ["Animals"]
+  expect headings_for(goats, ["subject,Sheep,GOATS", "series,Farms,"]) == ["Farms", "GOATS"]
+}
+
+test "dropping a record's headings doesn't bring in its FAST ones" {
+  expect headings_for(["245 10$aKid | 650  0$aGoats | 650  7$aPets$2fast"], ["subject,Goats,"])
+    == ["Other books"]
+}
+
+test "no correction changes the headings for large print and languages" {
+  records = [
+    "245 10$aKid | 650  0$aGoats",
+    "245 10$aKid | 250   $aLarge print",
+    "245 10$aKid | 041 0 $aspa",
+  ]
+
+  fix = each(
+    "subject,Large print books,",
+    `subject,"Spanish, books in",Spain`,
+    `subject,Goats,"Spanish, books in"`,
+    "subject,*,",
+  )
+
+  lines = lists_for(records, fixes: [fix])[1]
+  expect lines.count(line => line.contains("001B")) == 1
+  expect lines.join("\n").contains(
+    "Large print books\n  002C  Kid [LARGE PRINT]\nSpanish, books in\n  003D  Kid [Spanish]"
+  )
 }

@@ -84,8 +84,10 @@ fn run(options: Options) {
   }
 
   donated = read_records(options.records)
-  _ = read_corrections(options.corrections)
-  books = cart.group(read_copies(options.inventory, donated))
+  fixes = read_corrections(options.corrections)
+  var on_cart = read_copies(options.inventory, donated)
+  fixes.apply(edit on_cart)
+  books = cart.group(on_cart)
   register = save_codes(options, books, donated)
 
   // Only a file that exists can be recognized under another name. By now the codes file does.

@@ -1,6 +1,13 @@
-// Helpers for writing records in tests.
+// Helpers for writing records and printing carts in tests.
+import ./cart
+import ./catalog { SubjectCount }
+import ./codes { Register }
+import ./corrections
+import ./donations { Donations }
 import ./edition { Edition }
+import ./inventory
 import ./marc
+import ./pages { Layout }
 
 // Describes the record that has these lines.
 pub fn edition_of(lines: [Str]) -> Edition {
@@ -12,4 +19,38 @@ pub fn edition_of(lines: [Str]) -> Edition {
 // Returns an 008 field, which has the form of the book at position 23 and its language at 35.
 pub fn fixed_field(form: Str, language: Str) -> Text {
   "=008  {"990101s1999".pad_end(23, '\\')}{form.pad_end(12, '\\')}{language}\\d"
+}
+
+// Prints a cart that has a copy of each record, whose fields are separated by " | ". A record that
+// begins with "out | " or "gone | " has a copy with that status, and one with "unused | " has no
+// copy. "typed | STATUS,TITLE,AUTHOR" is a copy with no record. Any of them may end with
+// " + SUBJECT", for the rest of its row. `fixes` has the rows of a corrections file.
+pub fn lists_for(
+  records: [Str],
+  max_subjects: SubjectCount? = none,
+  fixes: [Str] = [],
+) -> List<List<Text>> {
+  var marc_text = "", rows = "copy,record,status,title,author,subject\n"
+  for at, record in records {
+    (description, more) = record.cut_text(" + ")
+    var fields = description.split_text(" | ")
+    status = if fields[0] is "out" | "gone" | "unused" | "typed" { fields.remove(0) } else { "in" }
+    if status == "typed" {
+      rows += "{at},,{fields[0]},{more else ""}\n"
+      continue
+    }
+
+    marc_text += "001 {at}\n{fields.join("\n")}\n\n"
+    if status != "unused" { rows += "{at},{at},{status},,,{more else ""}\n" }
+  }
+
+  var donated = Donations.new(), register = Register.new()
+  expect donated.add_file("records", marc_text).is_empty()
+  var copies = cart.join(inventory.read(rows), donated).copies
+  corrections.read("kind,from,to\n{fixes.join("\n")}").apply(edit copies)
+  books = cart.group(copies)
+  register.assign(books)
+  layout = Layout { title: "", date: "", width: 80, height: 99 }
+  printed = catalog.print(books, register, donated, layout, max_subjects)
+  printed.split('\u{c}').map(page => page.lines()[3..].map(line => copy line))
 }

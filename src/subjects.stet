@@ -33,3 +33,6 @@ fn heading(field: Field) -> Text? {
 fn is_fiction(subdivision: Str) -> Bool {
   filing.key(subdivision)[..] is "fiction" | "juvenile fiction"
 }
+
+// Says whether this is like "Spanish, books in", under which the catalog puts a language's books.
+pub fn is_for_a_language(name: Str) -> Bool { filing.words(name) is [_, .., "books", "in"] }
