@@ -1,8 +1,9 @@
 // The librarian's corrections, which rename or drop series and subjects.
 import ./cart { BookCopy }
+import ./donations { Donations }
 import ./edition
-import ./filing
-import ./mentions
+import ./filing { Title }
+import ./mentions { Mention }
 import ./sheet { Cells, Problem, Problems }
 import ./subjects
 
@@ -103,7 +104,16 @@ fn Correction.effect(self) -> Text {
   "changes \"{@from.text}\" to \"{to.text}\""
 }
 
-pub fn Corrections.apply(self, edit copies: List<BookCopy>) {
+// This comes after the copies have their keys, which is why no correction can change a code.
+pub fn Corrections.apply(self, edit copies: List<BookCopy>, edit donated: Donations) {
+  names = @renames(:series)
+  if not names.is_empty() {
+    donated.replace_series(record => corrected_series(record.series, names))
+    for edit each in copies {
+      each.edition.series = corrected_series(each.edition.series, names)
+    }
+  }
+
   headings = @renames(:subject)
   if not headings.is_empty() or @drops_other_subjects {
     for edit each in copies { each.edition.subjects = @subjects_of(each, headings) }
@@ -124,11 +134,23 @@ fn Corrections.renames(self, kind: Kind) -> Renames {
   found
 }
 
-// A name that promises a language is dropped, since it would go to all of a work's editions.
+// A name that promises a print size or a language is dropped, since all editions would get it.
 fn add_spelling(edit renames: Renames, kind: Kind, name: Name) {
   if renames.has(name.key) { return }
-  is_misleading = kind == :subject and subjects.is_for_a_language(name.text)
+  is_misleading = match kind {
+    :series => edition.says_large_print(name.text)
+    :subject => subjects.is_for_a_language(name.text)
+  }
+
   renames[name.key] = if is_misleading { none } else { name }
+}
+
+fn corrected_series(series: [Mention], names: Renames) -> List<Mention> {
+  series.filter_map(mention => {
+    renamed = names.get(mention.key) else names.get(mention.printed_key()) else return mention
+    name = try renamed
+    Mention { name: Title.typed(name.text), key: name.key, owner: none, volume: mention.volume }
+  })
 }
 
 fn Corrections.subjects_of(self, each: BookCopy, headings: Renames) -> List<Text> {

@@ -179,3 +179,97 @@ test "no correction changes the headings for large print and languages" {
     "Large print books\n  002C  Kid [LARGE PRINT]\nSpanish, books in\n  003D  Kid [Spanish]"
   )
 }
+
+fn by_author(records: [Str], fixes: [Str]) -> List<Text> {
+  lists_for(records, fixes: fixes)[0][2..]
+}
+
+test "series that come to have one name have one order and one note" {
+  expect by_author(
+    [
+      "100 1 $aChild | 245 10$aKilling floor | 490 0 $aA Jack Reacher novel ;$v1",
+      "100 1 $aChild | 245 10$aDie trying | 490 0 $aReacher ;$v2",
+      "100 1 $aChild | 245 10$aTripwire",
+      "unused | 100 1 $aChild | 245 10$aTripwire | 800 1 $aChild.$tReacher series ;$v3",
+      "out | 100 1 $aChild | 245 10$aEcho burning | 490 0 $aJACK REACHER ;$v5",
+      "unused | 100 1 $aChild | 245 10$aWithout fail | 490 0 $aReacher ;$v6",
+      "100 1 $aKing | 245 10$aCarrie | 830  0$aSignet book ;$v150",
+    ],
+    ["series,Reacher,Jack Reacher", "series,Signet book,", "series,Jack,jack reacher"],
+  )
+    == [
+      "Child",
+      "        Series: Jack Reacher",
+      "          Missing: 4, 6. Checked out: 5.",
+      "  001B    1. Killing floor",
+      "  002C    2. Die trying",
+      "  003D    3. Tripwire",
+      "King",
+      "  005F  Carrie",
+    ]
+}
+
+test "a name in to is one series whoever wrote it, and is filed without its article" {
+  name = each("Jason Bourne", "Bourne books")
+  lists = lists_for(
+    [
+      "100 1 $aLudlum | 245 14$aThe Bourne identity | 490 0 $a{name} ;$v1",
+      "100 1 $aLustbader | 245 14$aThe Bourne legacy | 490 0 $a{name} ;$v4",
+      "100 1 $aLudlum | 245 14$aThe Bourne supremacy | 490 0 $a{name} ;$v2",
+      "100 1 $aClancy | 245 10$aPatriot games",
+    ],
+    fixes: ["series,JASON BOURNE,The Bourne books"],
+  )
+
+  expect lists[0][2..] == [
+    "The Bourne books (a series by several authors)",
+    "        Missing: 3.",
+    "  001B  1. The Bourne identity / Ludlum",
+    "  003D  2. The Bourne supremacy / Ludlum",
+    "  002C  4. The Bourne legacy / Lustbader",
+    "Clancy",
+    "  004E  Patriot games",
+    "Ludlum",
+    "  001B  The Bourne identity (The Bourne books, 1)",
+    "  003D  The Bourne supremacy (The Bourne books, 2)",
+    "Lustbader",
+    "  002C  The Bourne legacy (The Bourne books, 4)",
+  ]
+
+  expect lists[1] == [
+    "Other books",
+    "  001B  The Bourne books, 1: The Bourne identity / Ludlum",
+    "  003D  The Bourne books, 2: The Bourne supremacy / Ludlum",
+    "  002C  The Bourne books, 4: The Bourne legacy / Lustbader",
+    "  004E  Patriot games / Clancy",
+  ]
+}
+
+test "a comic's volumes keep their codes when their series is renamed or dropped" {
+  bone = "100 1 $aSmith | 245 10$aBone :$bfull color edition | 490 0 $aBone ;$v"
+  records = ["{bone}3", "{bone}1", "{bone}2", "{bone}3"]
+  expect by_author(records.map(record => record[..]), ["series,Bone,Bone comics"])[1..] == [
+    "        Series: Bone comics",
+    "  002C    1. Bone: full color edition",
+    "  003D    2. Bone: full color edition",
+    "  001B    3. Bone: full color edition (2 copies)",
+  ]
+
+  expect by_author(records.map(record => record[..]), ["series,Bone,"])[1..] == [
+    "  001B  Bone: full color edition (2 copies)",
+    "  002C  Bone: full color edition",
+    "  003D  Bone: full color edition",
+  ]
+}
+
+test "a series matches as it's printed, whatever its record says to skip" {
+  expect by_author(
+    ["245 10$aUno | 830  4$aLos cinco ;$v1"],
+    ["series,{each("Los cinco", "Cinco")},Five"],
+  ) == ["No author", "        Series: Five", "  001B    1. Uno"]
+}
+
+test "a regular book is never put in a series that says large print" {
+  expect by_author(["245 10$aHondo | 490 0 $aTrail ;$v1"], ["series,Trail,Large print westerns"])
+    == ["No author", "  001B  Hondo"]
+}

@@ -80,6 +80,12 @@ fn Donations.file_under(edit self, reference: Str, found: Match) {
   if not key.is_empty() { @by_reference.get_or_insert(key, []).push(found) }
 }
 
+// Changes what each record says of series. That leaves alone the editions that `find` returns.
+pub fn Donations.replace_series(edit self, new_series: fn(Summary) -> List<Mention>) {
+  for edit summary in @summaries { summary.series = new_series(summary) }
+  @series = @summaries.flat_map(summary => summary.series)
+}
+
 pub fn Donations.find(self, reference: Str) -> List<Match> {
   @by_reference.get(reference_key(reference)) else []
 }

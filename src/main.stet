@@ -83,10 +83,10 @@ fn run(options: Options) {
     height: options.lines,
   }
 
-  donated = read_records(options.records)
+  var donated = read_records(options.records)
   fixes = read_corrections(options.corrections)
   var on_cart = read_copies(options.inventory, donated)
-  fixes.apply(edit on_cart)
+  fixes.apply(edit on_cart, edit donated)
   books = cart.group(on_cart)
   register = save_codes(options, books, donated)
 

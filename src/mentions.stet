@@ -84,6 +84,11 @@ pub fn name_key(name: Title) -> Text {
 // Returns the key that a name from the librarian would have in a record.
 pub fn typed_key(name: Str) -> Text { mention_of(Title.typed(name), none, "").key }
 
+// The librarian goes by the catalog, which shows "Los cinco" though its key may be "cinco".
+pub fn Mention.printed_key(self) -> Text {
+  if @name.nonfiling == 0 { @key } else { typed_key(@name.text) }
+}
+
 fn standard_mention(field: Field) -> Mention {
   claim if field.tag == "440" or field.tag == "830" {
     result.name.nonfiling == edition.count_to_skip(field)

@@ -47,7 +47,7 @@ pub fn lists_for(
   var donated = Donations.new(), register = Register.new()
   expect donated.add_file("records", marc_text).is_empty()
   var copies = cart.join(inventory.read(rows), donated).copies
-  corrections.read("kind,from,to\n{fixes.join("\n")}").apply(edit copies)
+  corrections.read("kind,from,to\n{fixes.join("\n")}").apply(edit copies, edit donated)
   books = cart.group(copies)
   register.assign(books)
   layout = Layout { title: "", date: "", width: 80, height: 99 }
