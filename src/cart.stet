@@ -3,6 +3,7 @@ import ./donations { Donations }
 import ./edition { BookKey, Edition }
 import ./inventory { Row }
 import ./language
+import ./mentions { Mention }
 import ./sheet { Problem, Problems }
 
 pub data BookCopy {
@@ -11,6 +12,7 @@ pub data BookCopy {
   is_available: Bool,
   edition: Edition,
   has_typed_subject: Bool = false,  // If so, that's the first of the edition's subjects.
+  typed_series: Mention? = none,    // `Corrections.apply` adds this to the edition's series.
 }
 
 // Each book will get one request code.
@@ -48,6 +50,7 @@ pub fn join(rows: [Row], records: Donations) -> Cart {
       is_available: row.status == :available,
       edition: described,
       has_typed_subject: not row.subject.is_empty(),
+      typed_series: row.series,
     })
   }
 

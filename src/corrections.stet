@@ -1,7 +1,7 @@
 // The librarian's corrections, which rename or drop series and subjects.
 import ./cart { BookCopy }
 import ./donations { Donations }
-import ./edition
+import ./edition { Edition }
 import ./filing { Title }
 import ./mentions { Mention }
 import ./sheet { Cells, Problem, Problems }
@@ -104,14 +104,17 @@ fn Correction.effect(self) -> Text {
   "changes \"{@from.text}\" to \"{to.text}\""
 }
 
-// This comes after the copies have their keys, which is why no correction can change a code.
+// Corrects every series and subject, and gives each copy its typed series, as its record could.
+// This comes after the copies have their keys, which is why it can't change a code.
 pub fn Corrections.apply(self, edit copies: List<BookCopy>, edit donated: Donations) {
-  names = @renames(:series)
+  var names = @renames(:series)
+  for typed in copies.filter_map(each => each.typed_series) {
+    add_spelling(edit names, :series, Name { text: typed.name.text, key: typed.key })
+  }
+
   if not names.is_empty() {
     donated.replace_series(record => corrected_series(record.series, names))
-    for edit each in copies {
-      each.edition.series = corrected_series(each.edition.series, names)
-    }
+    for edit each in copies { correct_series_of(edit each, edit donated, names) }
   }
 
   headings = @renames(:subject)
@@ -145,12 +148,25 @@ fn add_spelling(edit renames: Renames, kind: Kind, name: Name) {
   renames[name.key] = if is_misleading { none } else { name }
 }
 
+fn correct_series_of(edit each: BookCopy, edit donated: Donations, names: Renames) {
+  each.edition.series = corrected_series(each.edition.series, names)
+  typed = each.typed_series else return
+  each.typed_series = corrected(typed, names)
+  if each.typed_series is some(kept) {
+    each.edition.series.push(kept)
+    donated.add_summary(Edition { ..each.edition, series: [kept] })
+  }
+}
+
 fn corrected_series(series: [Mention], names: Renames) -> List<Mention> {
-  series.filter_map(mention => {
-    renamed = names.get(mention.key) else names.get(mention.printed_key()) else return mention
-    name = try renamed
-    Mention { name: Title.typed(name.text), key: name.key, owner: none, volume: mention.volume }
-  })
+  series.filter_map(mention => corrected(mention, names))
+}
+
+// Returns none if the series is dropped.
+fn corrected(mention: Mention, names: Renames) -> Mention? {
+  renamed = names.get(mention.key) else names.get(mention.printed_key()) else return mention
+  name = try renamed
+  Mention { name: Title.typed(name.text), key: name.key, owner: none, volume: mention.volume }
 }
 
 fn Corrections.subjects_of(self, each: BookCopy, headings: Renames) -> List<Text> {

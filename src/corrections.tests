@@ -273,3 +273,53 @@ test "a regular book is never put in a series that says large print" {
   expect by_author(["245 10$aHondo | 490 0 $aTrail ;$v1"], ["series,Trail,Large print westerns"])
     == ["No author", "  001B  Hondo"]
 }
+
+const elm = "100 1 $aAsh | 245 10$aElm"
+const oak = "100 1 $aAsh | 245 10$aOak"
+
+test "a typed series takes the whole work, with the number that any record gives it" {
+  expect by_author(
+    [
+      elm,
+      "out | {elm} | 250   $aLarge print + ,The Saga series",
+      "unused | {elm} | 490 0 $aSaga ;$v2",
+      "typed | in,Yew,Ash + ,SAGA",
+      oak,
+      "unused | {oak} | 490 0 $aSaga ;$v3",
+    ],
+    [],
+  )
+    == [
+      "Ash",
+      "        Series: The Saga series",
+      "          Missing: 1.",
+      "  001B    2. Elm",
+      "  004E    3. Oak",
+      "  003D    (no number) Yew",
+    ]
+}
+
+test "a copy that's gone gives no series and no spelling" {
+  first = "{elm} | 490 0 $aSaga ;$v1"
+  namesake = "100 1 $aYew | 245 10$aFir | 490 0 $aSaga ;$v2"
+  expect lists_for([first, oak, namesake, "gone | {oak} + ,SAGA"])
+    == lists_for([first, oak, namesake])
+}
+
+test "a typed name is one series whoever wrote it" {
+  expect by_author(
+    ["{elm} | 490 0 $aSaga ;$v1 + ,Saga", "100 1 $aYew | 245 10$aFir | 490 0 $aSaga ;$v2"],
+    [],
+  )[2..5] == ["Saga (a series by several authors)", "  001B  1. Elm / Ash", "  002C  2. Fir / Yew"]
+}
+
+test "a typed series is corrected, and a to spells it" {
+  first = "{elm} | 490 0 $aSaga ;$v1"
+  typed = "{oak} + ,farm"
+  expect by_author([first, typed], ["series,Saga,FARM"])[1..]
+    == ["        Series: FARM", "  001B    1. Elm", "  002C    (no number) Oak"]
+  expect by_author([first, typed], ["series,Farm,saga"])[1..]
+    == ["        Series: saga", "  001B    1. Elm", "  002C    (no number) Oak"]
+  expect by_author([first, typed], ["series,Farm,"])[1..]
+    == ["  002C  Oak", "        Series: Saga", "  001B    1. Elm"]
+}

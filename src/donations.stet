@@ -57,9 +57,7 @@ pub fn Donations.add_file(edit self, name: Str, file: [u8]) -> List<Text> {
 fn Donations.add(edit self, record: Record, found: Match) {
   claim @summaries == old @summaries + [summary_of(found.edition)]
 
-  Edition { key, has_uniform_title, series, .. } = found.edition
-  @summaries.push(Summary { key, has_uniform_title, series })
-  @series.extend(series)
+  @add_summary(found.edition)
 
   // Two libraries can use one control number, so it can also be given as "(LIBRARY)NUMBER".
   if record.controls.get("001") is some(written) {
@@ -73,6 +71,15 @@ fn Donations.add(edit self, record: Record, found: Match) {
     if is_large_print { printing.edition.key.is_large_print = true }
     @file_under(isbn, printing)
   }
+}
+
+// Counts this as one more record of its book, though no copy can refer to it.
+pub fn Donations.add_summary(edit self, described: Edition) {
+  claim @summaries == old @summaries + [summary_of(described)]
+
+  Edition { key, has_uniform_title, series, .. } = described
+  @summaries.push(Summary { key, has_uniform_title, series })
+  @series.extend(series)
 }
 
 fn Donations.file_under(edit self, reference: Str, found: Match) {

@@ -2,6 +2,7 @@
 import ./edition
 import ./filing
 import ./language
+import ./mentions { Mention }
 import ./sheet { Cells, Problem, Problems }
 
 pub type Status = available | out | gone
@@ -24,6 +25,7 @@ pub data Row {
   author: Text = "",
 
   subject: Text = "",  // This goes before any that the record has.
+  series: Mention? = none,
 
   // These overrule the record, which may be for another edition than the one on the cart.
   languages: List<Text> = [],
@@ -31,7 +33,10 @@ pub data Row {
 }
 
 const needed_columns: List<Text> = ["copy", "record", "status"]
-const optional_columns: List<Text> = ["title", "author", "subject", "language", "large print"]
+
+const optional_columns: List<Text> = [
+  "title", "author", "subject", "series", "language", "large print",
+]
 
 pub fn read(text: Str) -> List<Row> {
   var rows = List<Row>(), first_lines = Map<Text, Int>()
@@ -84,7 +89,13 @@ fn parse_row(cells: Cells) -> Row {
     title: cells.get("title"),
     author: cells.get("author"),
     subject,
+    series: parse_series(cells),
     languages: language.from_names(cells.get("language")),
     is_large_print,
   }
+}
+
+fn parse_series(cells: Cells) -> Mention? {
+  name = cells.get("series")
+  if name.is_empty() { none } else { mentions.typed(name, none) }
 }

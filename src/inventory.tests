@@ -75,7 +75,17 @@ test "other columns change nothing, wherever they are" (extras: List<(u8, Extra)
 }
 
 test "a column that's read can't be there twice" {
-  name = each("copy", "record", "status", "title", "author", "subject", "language", "large print")
+  name = each(
+    "copy",
+    "record",
+    "status",
+    "title",
+    "author",
+    "subject",
+    "language",
+    "large print",
+    "series",
+  )
   expect problems_in("copy,record,status,{name},{name}") == ["1: two columns are headed \"{name}\""]
 }
 

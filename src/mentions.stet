@@ -81,6 +81,11 @@ pub fn name_key(name: Title) -> Text {
   name.key().trim_suffix(" series").trim_suffix(" novels").trim_suffix(" novel")
 }
 
+// A series that the librarian names is spelled as it's typed, and is one whoever wrote its books.
+pub fn typed(name: Str, volume: Volume?) -> Mention {
+  Mention { name: Title.typed(name), key: typed_key(name), owner: none, volume }
+}
+
 // Returns the key that a name from the librarian would have in a record.
 pub fn typed_key(name: Str) -> Text { mention_of(Title.typed(name), none, "").key }
 

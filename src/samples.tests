@@ -24,13 +24,13 @@ pub fn fixed_field(form: Str, language: Str) -> Text {
 // Prints a cart that has a copy of each record, whose fields are separated by " | ". A record that
 // begins with "out | " or "gone | " has a copy with that status, and one with "unused | " has no
 // copy. "typed | STATUS,TITLE,AUTHOR" is a copy with no record. Any of them may end with
-// " + SUBJECT", for the rest of its row. `fixes` has the rows of a corrections file.
+// " + SUBJECT,SERIES", for the rest of its row. `fixes` has the rows of a corrections file.
 pub fn lists_for(
   records: [Str],
   max_subjects: SubjectCount? = none,
   fixes: [Str] = [],
 ) -> List<List<Text>> {
-  var marc_text = "", rows = "copy,record,status,title,author,subject\n"
+  var marc_text = "", rows = "copy,record,status,title,author,subject,series\n"
   for at, record in records {
     (description, more) = record.cut_text(" + ")
     var fields = description.split_text(" | ")
