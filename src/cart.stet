@@ -11,6 +11,7 @@ pub data BookCopy {
   record: Text,
   is_available: Bool,
   edition: Edition,
+  line: Int = 0,                    // Of its row in the inventory.
   has_typed_subject: Bool = false,  // If so, that's the first of the edition's subjects.
   typed_series: Mention? = none,    // `Corrections.apply` adds this to the edition's series.
 }
@@ -49,6 +50,7 @@ pub fn join(rows: [Row], records: Donations) -> Cart {
       record: donations.reference_key(row.record),
       is_available: row.status == :available,
       edition: described,
+      line: row.line,
       has_typed_subject: not row.subject.is_empty(),
       typed_series: row.series,
     })

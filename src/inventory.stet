@@ -4,6 +4,7 @@ import ./filing
 import ./language
 import ./mentions { Mention }
 import ./sheet { Cells, Problem, Problems }
+import ./volumes { Volume }
 
 pub type Status = available | out | gone
 
@@ -35,7 +36,7 @@ pub data Row {
 const needed_columns: List<Text> = ["copy", "record", "status"]
 
 const optional_columns: List<Text> = [
-  "title", "author", "subject", "series", "language", "large print",
+  "title", "author", "subject", "series", "series number", "language", "large print",
 ]
 
 pub fn read(text: Str) -> List<Row> {
@@ -97,5 +98,17 @@ fn parse_row(cells: Cells) -> Row {
 
 fn parse_series(cells: Cells) -> Mention? {
   name = cells.get("series")
-  if name.is_empty() { none } else { mentions.typed(name, none) }
+  number = cells.get("series number")
+  if number.is_empty() {
+    return if name.is_empty() { none } else { mentions.typed(name, none) }
+  }
+
+  line = cells.line
+  if name.is_empty() {
+    fail Problem { line, message: "series number \"{number}\" has no series" }
+  }
+
+  volume = Volume.read(number)
+    else fail Problem { line, message: "\"{number}\" isn't a series number such as 3, 2.5 or 1-3" }
+  mentions.typed(name, volume)
 }

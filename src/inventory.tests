@@ -85,6 +85,7 @@ test "a column that's read can't be there twice" {
     "language",
     "large print",
     "series",
+    "series number",
   )
   expect problems_in("copy,record,status,{name},{name}") == ["1: two columns are headed \"{name}\""]
 }
@@ -110,4 +111,21 @@ test "a subject is refused just if it would make a record large print, whatever 
     } else {
       []
     }
+}
+
+test "a series number is read as in a record" {
+  number = each("3", "2.5", "1-3", "bk. 4", "#7", "1 & 2", "IV", "book two", "2004")
+  volume = read("copy,record,status,series,series number\n1,a,in,Saga,{number}")[0].series?.volume
+  expect volume is not none
+  expect volume == edition_of(["245 10$aElm", "490 0 $aSaga ;$v{number}"]).series[0].volume
+}
+
+test "a series number that can't be read, or has no series, is refused whatever the status" {
+  status = each("in", "out", "lost")
+  rows = "1,a,{status},Saga,n/a\n2,a,{status},,3\n3,a,{status},Saga,99999999999"
+  expect problems_in("copy,record,status,Series,Series Number\n{rows}") == [
+    `2: "n/a" isn't a series number such as 3, 2.5 or 1-3`,
+    `3: series number "3" has no series`,
+    `4: "99999999999" isn't a series number such as 3, 2.5 or 1-3`,
+  ]
 }

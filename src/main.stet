@@ -17,6 +17,7 @@ import ./inventory
 import ./pages { Layout }
 import ./sheet { Problem }
 import ./staff
+import ./works
 
 // A code is never put on paper until it has been saved.
 claim before write_pages(_, _) { save_codes returned _ }
@@ -87,7 +88,11 @@ fn run(options: Options) {
   fixes = read_corrections(options.corrections)
   var on_cart = read_copies(options.inventory, donated)
   fixes.apply(edit on_cart, edit donated)
-  books = cart.group(on_cart)
+  var books = cart.group(on_cart)
+  works.apply_typed_numbers(edit books, edit donated) catch problems {
+    fail report_refusal(options.inventory, "inventory", problems.all)
+  }
+
   register = save_codes(options, books, donated)
 
   // Only a file that exists can be recognized under another name. By now the codes file does.

@@ -139,6 +139,21 @@ test "bad corrections print nothing and use no codes" with scenarios {
   })
 }
 
+test "two numbers for one work print nothing, and both copies are named" with scenarios {
+  with_tool(() => {
+    header = "copy,record,status,large print,series,series number"
+    write_file("cart", "{header}\nA71,r1,in,,Jack Reacher,3\nB82,r1,out,yes,Reacher,4")
+    write_file("fixes", "kind,from,to\nseries,Reacher,Jack Reacher")
+    expect run_command(first_printing("cart", "--corrections fixes")) == refusal(1, [
+      `cart:2: copy A71 is number 3 in "Jack Reacher", but copy B82 of the same work is number 4`,
+      `cart:3: copy B82 is number 4 in "Jack Reacher", but copy A71 of the same work is number 3`,
+      "nothing was printed; mend the inventory first",
+    ])
+
+    expect read_file("codes") is none
+  })
+}
+
 test "neither list is written over the corrections" with scenarios {
   with_tool(() => {
     write_file("fixes", "kind,from,to")

@@ -8,6 +8,7 @@ import ./edition { Edition }
 import ./inventory
 import ./marc
 import ./pages { Layout }
+import ./works
 
 // Describes the record that has these lines.
 pub fn edition_of(lines: [Str]) -> Edition {
@@ -24,13 +25,13 @@ pub fn fixed_field(form: Str, language: Str) -> Text {
 // Prints a cart that has a copy of each record, whose fields are separated by " | ". A record that
 // begins with "out | " or "gone | " has a copy with that status, and one with "unused | " has no
 // copy. "typed | STATUS,TITLE,AUTHOR" is a copy with no record. Any of them may end with
-// " + SUBJECT,SERIES", for the rest of its row. `fixes` has the rows of a corrections file.
+// " + SUBJECT,SERIES,NUMBER", for the rest of its row. `fixes` has the rows of a corrections file.
 pub fn lists_for(
   records: [Str],
   max_subjects: SubjectCount? = none,
   fixes: [Str] = [],
 ) -> List<List<Text>> {
-  var marc_text = "", rows = "copy,record,status,title,author,subject,series\n"
+  var marc_text = "", rows = "copy,record,status,title,author,subject,series,series number\n"
   for at, record in records {
     (description, more) = record.cut_text(" + ")
     var fields = description.split_text(" | ")
@@ -48,7 +49,8 @@ pub fn lists_for(
   expect donated.add_file("records", marc_text).is_empty()
   var copies = cart.join(inventory.read(rows), donated).copies
   corrections.read("kind,from,to\n{fixes.join("\n")}").apply(edit copies, edit donated)
-  books = cart.group(copies)
+  var books = cart.group(copies)
+  works.apply_typed_numbers(edit books, edit donated)
   register.assign(books)
   layout = Layout { title: "", date: "", width: 80, height: 99 }
   printed = catalog.print(books, register, donated, layout, max_subjects)

@@ -1,5 +1,5 @@
 // Gathers a work's translations and large-print editions, so that they're listed side by side.
-part proofs/works
+part typed_numbers, proofs/works
 
 import ./cart { BookCopy, Books }
 import ./codes { Register }
@@ -8,7 +8,8 @@ import ./edition { BookKey, Edition }
 import ./filing
 import ./language
 import ./mentions { Mention, SeriesKey }
-import ./volumes
+import ./sheet { Problem, Problems }
+import ./volumes { Volume }
 
 // A book that can be requested now, and how many copies of it are available. The edition is
 // shared, since a work is copied for each place in which it's listed.
@@ -210,8 +211,7 @@ pub fn gather(books: Books, register: Register, donated: Donations) -> Holdings 
   subtitles = subtitles_on(books)
   by_work = group_by_work(books, subtitles)
 
-  var all_subtitles = copy subtitles
-  for each in donated.summaries { add_subtitle(edit all_subtitles, each.key) }
+  all_subtitles = with_donated(subtitles, donated)
   shared_names = mentions.shared_names(donated.series)
   donated_series = series_by_work(books, subtitles, donated, shared_names)
 
@@ -281,6 +281,12 @@ fn subtitles_on(books: Books) -> Subtitles {
   var subtitles = Subtitles()
   for key, _ in books { add_subtitle(edit subtitles, key) }
   subtitles
+}
+
+fn with_donated(subtitles: Subtitles, donated: Donations) -> Subtitles {
+  var all_subtitles = copy subtitles
+  for each in donated.summaries { add_subtitle(edit all_subtitles, each.key) }
+  all_subtitles
 }
 
 fn donated_for(
