@@ -6,6 +6,7 @@ import ./donations { Donations }
 import ./edition
 import ./filing
 import ./language
+import ./mentions { Mention }
 import ./pages { Layout, Section }
 import ./series { Series }
 import ./volumes
@@ -111,7 +112,7 @@ fn add_shelf(edit section: Section, shelf: Shelf) {
     :author(name, singles, own_series) => {
       section.add_heading(if name.is_empty() { "No author" } else { name })
       for work in singles {
-        after = if place_in_series(work) is some(place) { " ({place})" } else { "" }
+        after = if place_in(work.series.first()) is some(place) { " ({place})" } else { "" }
         add_offers(edit section, work.offers, after: after)
       }
 
@@ -252,7 +253,7 @@ fn add_under_subject(edit section: Section, under: [Work]) {
   claim section.codes() == (old section).codes() + under.flat_map(work => codes_of(work.offers))
 
   for work in under {
-    before = if place_in_series(work) is some(place) { "{place}: " } else { "" }
+    before = if place_in(work.main_series()) is some(place) { "{place}: " } else { "" }
     add_offers(edit section, work.offers, before: before, after: credit(work))
   }
 }
@@ -265,7 +266,7 @@ fn in_subject_order(under: [Work], names: SeriesOrders) -> List<Work> {
     }
   }
 
-  by_volume = under.sorted_by(work => volumes.reading_order(work.series.first()?.volume))
+  by_volume = under.sorted_by(work => volumes.reading_order(work.main_series()?.volume))
   orders = by_volume.map(work => filed_as(work, names))
   places = filing.in_order(orders)
   sorted = places.map(at => by_volume[at])
@@ -280,7 +281,7 @@ fn filed_as(work: Work, names: SeriesOrders) -> filing.Order {
     result == work.offers[0].edition.title.order()
   }
 
-  if work.series.first() is some(mention) and mention.volume is not none {
+  if work.main_series() is some(mention) and mention.volume is not none {
     return names.get(mention.key) else panic("a series with a numbered book on offer is listed")
   }
 
@@ -303,8 +304,8 @@ fn credit(work: Work) -> Text {
   if author.is_empty() { "" } else { " / {author}" }
 }
 
-fn place_in_series(work: Work) -> Text? {
-  mention = try work.series.first()
+fn place_in(series: read Mention?) -> Text? {
+  mention = try series
   "{mention.name.text}, {(try mention.volume).label()}"
 }
 

@@ -18,10 +18,20 @@ pub data Offer { code: Text, edition: Frozen<Edition>, count: Size }
 // `offers` is empty if every copy is out. Otherwise the work is filed by its first offer.
 // The rest is pooled from all its editions, since one record often says what another leaves out.
 // `series` also draws on the records that no copy uses, for a series in which its own give no
-// number.
-pub data Work { offers: List<Offer>, series: List<Mention>, subjects: List<Text> }
+// number. `first_typed` is the key of the first series that the inventory gives any of its copies.
+pub data Work {
+  offers: List<Offer>,
+  series: List<Mention>,
+  first_typed: Text?,
+  subjects: List<Text>,
+}
 
 pub fn Work.shown(self) -> read Edition { @offers[0].edition }
+
+// The subject list has room for one series. With none typed, it's the one with the lowest number.
+pub fn Work.main_series(self) -> read Mention? {
+  @series.first_where(mention => @first_typed is none or @first_typed == mention.key)
+}
 
 // `lacked` is what the records say of the series of all the works that the cart doesn't own.
 pub data Holdings { works: List<Work>, lacked: List<Mention> }
@@ -339,7 +349,18 @@ fn pool(group: [Book], donated_series: [Mention], shared: Set<Text>, register: R
   series.sort_by(mention => volumes.reading_order(mention.volume))
   series.dedup()
 
-  Work { offers: offers_of(group, register), series, subjects: subjects_of(group) }
+  Work {
+    offers: offers_of(group, register),
+    series,
+    first_typed: first_typed(group),
+    subjects: subjects_of(group),
+  }
+}
+
+fn first_typed(group: [Book]) -> Text? {
+  typed =
+    group.flat_map(book => book.value.filter_map(each => (each.line, (try each.typed_series).key)))
+  (try typed.min()).1
 }
 
 fn numbered_series(mentioned: [Mention], shared: Set<Text>) -> Set<SeriesKey> {

@@ -112,3 +112,43 @@ test "typed numbers don't clash if they read the same, or one is gone, dropped o
   expect clashing_lines(["{caspian} + ,Narnia,3", "{caspian} + ,Narnia,4"], ["series,Narnia,"])
     .is_empty()
 }
+
+test "the subject list shows and files a work by the series that's typed first" {
+  lists = lists_for(
+    [
+      "{caspian} + ,Dropped,1",
+      "out | {caspian} | 250   $aLarge print + ,Aslan,9",
+      "{caspian} + ,Zoo,1",
+      "{horse} + ,Aslan,8",
+      "100 1 $aLewis | 245 10$aMiracles",
+    ],
+    fixes: ["series,Dropped,"],
+  )
+
+  expect lists[1] == [
+    "Other books",
+    "  003D  Aslan, 8: The horse and his boy / Lewis",
+    "  001B  Aslan, 9: Prince Caspian / Lewis (2 copies)",
+    "  004E  Miracles / Lewis",
+  ]
+
+  expect lists[0].filter(line => line.contains("Series: ")).map(line => line.trim())
+    == ["Series: Aslan", "Series: Narnia", "Series: Zoo"]
+}
+
+test "a work with no number in its first typed series is filed by its title" {
+  expect lists_for(["{caspian} + ,Aslan", horse])[1] == [
+    "Other books",
+    "  002C  Narnia, 3: The horse and his boy / Lewis",
+    "  001B  Prince Caspian / Lewis",
+  ]
+}
+
+test "the author list still names the shared series in which a work's number is lowest" {
+  lines = by_author([
+    "100 1 $aAsh | 245 10$aElm | 830  0$aSaga ;$v1 + ,Trail,2",
+    "100 1 $aYew | 245 10$aFir | 830  0$aSaga ;$v2 + ,Trail,1",
+  ])
+
+  expect lines.has("  001B  Elm (Saga, 1)") and lines.has("  002C  Fir (Trail, 1)")
+}
