@@ -3,7 +3,7 @@ import ./cart { BookCopy }
 import ./donations { Donations }
 import ./edition { Edition }
 import ./filing { Title }
-import ./mentions { Mention }
+import ./mentions { Mention, PassedOver }
 import ./sheet { Cells, Problem, Problems }
 import ./subjects
 
@@ -113,7 +113,7 @@ pub fn Corrections.apply(self, edit copies: List<BookCopy>, edit donated: Donati
   }
 
   if not names.is_empty() {
-    donated.replace_series(record => corrected_series(record.series, names))
+    donated.replace_series(record => corrected_series(record.series, record.passed_over, names))
     for edit each in copies { correct_series_of(edit each, edit donated, names) }
   }
 
@@ -149,7 +149,7 @@ fn add_spelling(edit renames: Renames, kind: Kind, name: Name) {
 }
 
 fn correct_series_of(edit each: BookCopy, edit donated: Donations, names: Renames) {
-  each.edition.series = corrected_series(each.edition.series, names)
+  each.edition.series = corrected_series(each.edition.series, each.edition.passed_over, names)
   typed = each.typed_series else return
   each.typed_series = corrected(typed, names)
   if each.typed_series is some(kept) {
@@ -158,15 +158,28 @@ fn correct_series_of(edit each: BookCopy, edit donated: Donations, names: Rename
   }
 }
 
-fn corrected_series(series: [Mention], names: Renames) -> List<Mention> {
-  series.filter_map(mention => corrected(mention, names))
+fn corrected_series(series: [Mention], passed_over: PassedOver, names: Renames) -> List<Mention> {
+  // Once the librarian has named a publisher's line, leaving it out would call owned books missing.
+  named = passed_over.publishers.filter(mention => names.has(key_among(names, mention)))
+  var found = (series + named).filter_map(mention => corrected(mention, names))
+  if mentions.has_no_number(found)
+      and passed_over.part is some(part)
+      and corrected(part, names) is some(kept) {
+    found.push(kept)
+  }
+
+  found
 }
 
 // Returns none if the series is dropped.
 fn corrected(mention: Mention, names: Renames) -> Mention? {
-  renamed = names.get(mention.key) else names.get(mention.printed_key()) else return mention
+  renamed = names.get(key_among(names, mention)) else return mention
   name = try renamed
   Mention { name: Title.typed(name.text), key: name.key, owner: none, volume: mention.volume }
+}
+
+fn key_among(names: Renames, mention: Mention) -> Text {
+  if names.has(mention.key) { mention.key } else { mention.printed_key() }
 }
 
 fn Corrections.subjects_of(self, each: BookCopy, headings: Renames) -> List<Text> {

@@ -323,3 +323,20 @@ test "a typed series is corrected, and a to spells it" {
   expect by_author([first, typed], ["series,Farm,"])[1..]
     == ["  002C  Oak", "        Series: Saga", "  001B    1. Elm"]
 }
+
+test "a publisher's line is a series once the librarian names it" {
+  first = "{elm} | 490 0 $aIllustrated classics ;$v1"
+  second = "{oak} | 490 0 $aIllustrated classics ;$v2"
+  both: List<Text> = ["  001B    1. Elm", "  002C    2. Oak"]
+  expect by_author([first, second], ["series,Saga,Farm"])[1..] == ["  001B  Elm", "  002C  Oak"]
+  expect by_author([first, second], ["series,Illustrated classics,Pictures"])[2..] == both
+  expect by_author([first, "{oak} + ,Illustrated classics,2"], [])[2..] == both
+}
+
+test "a title's numbered part counts once the record's other number is dropped" {
+  first = "100 1 $aKishimoto | 245 10$aNaruto.$nVol. 1 | 830  0$aShonen jump ;$v150"
+  second = "100 1 $aKishimoto | 245 10$aNaruto.$nVol. 2"
+  expect by_author([first, second], ["series,Shonen jump,Jump"]).has("          Missing: 1.")
+  expect by_author([first, second], ["series,Shonen jump,", "series,Naruto,Ninja"])[1..]
+    == ["        Series: Ninja", "  001B    1. Naruto. Vol. 1", "  002C    2. Naruto. Vol. 2"]
+}

@@ -2,13 +2,18 @@
 import ./edition { BookKey, Edition }
 import ./filing
 import ./marc { Record }
-import ./mentions { Mention }
+import ./mentions { Mention, PassedOver }
 
 // `place` is the record's file and line, for messages.
 pub data Match { place: Text, edition: Edition }
 
 // All that a book may take from a record that its copies don't use.
-pub data Summary { key: BookKey, has_uniform_title: Bool, series: List<Mention> }
+pub data Summary {
+  key: BookKey,
+  has_uniform_title: Bool,
+  series: List<Mention>,
+  passed_over: PassedOver,
+}
 
 // `summaries` and `series` come from every record, whether or not a copy can refer to it.
 pub type Donations {
@@ -23,6 +28,7 @@ spec fn summary_of(described: Edition) -> Summary {
     key: described.key,
     has_uniform_title: described.has_uniform_title,
     series: described.series,
+    passed_over: described.passed_over,
   }
 }
 
@@ -77,8 +83,8 @@ fn Donations.add(edit self, record: Record, found: Match) {
 pub fn Donations.add_summary(edit self, described: Edition) {
   claim @summaries == old @summaries + [summary_of(described)]
 
-  Edition { key, has_uniform_title, series, .. } = described
-  @summaries.push(Summary { key, has_uniform_title, series })
+  Edition { key, has_uniform_title, series, passed_over, .. } = described
+  @summaries.push(Summary { key, has_uniform_title, series, passed_over })
   @series.extend(series)
 }
 

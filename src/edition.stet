@@ -3,7 +3,7 @@ import ./donations
 import ./filing { Title }
 import ./language
 import ./marc { Field, Record }
-import ./mentions { Mention }
+import ./mentions { Mention, PassedOver }
 import ./subjects
 import ./translators { is_translator }
 import ./volumes { Volume }
@@ -29,6 +29,7 @@ pub data Edition {
   is_typed: Bool = false,  // True if it's from the inventory, for want of a record.
   translators: List<Text> = [],
   series: List<Mention> = [],
+  passed_over: PassedOver = PassedOver {},
   subjects: List<Text> = [],
 }
 
@@ -58,6 +59,7 @@ pub fn Edition.of(record: Record) -> Edition? {
   numbering = uniform.map(each => uncounted_numbering(record, title_field, each, volume)) else []
   author = author_of(record)
   translated_by = translators.in_record(record)
+  (series, passed_over) = mentions.in_record(record, filing.key(author))
   Edition {
     key: BookKey {
       author: filing.key(author),
@@ -73,7 +75,8 @@ pub fn Edition.of(record: Record) -> Edition? {
     qualifiers: qualifiers_of(record, title),
     has_uniform_title: uniform is not none,
     translators: translated_by,
-    series: mentions.in_record(record, filing.key(author)),
+    series,
+    passed_over,
     subjects: subjects.in_record(record),
   }
 }

@@ -11,6 +11,10 @@ pub data Mention { name: Title, key: Text, owner: Text?, volume: Volume? }
 // Two authors may each have a series of one name. `owner` is none for one that anyone may write.
 pub data SeriesKey { name: Text, owner: Text? }
 
+// What a record says of series that only counts if the librarian's corrections call for it: its
+// publishers' lines, and a title's numbered part that another number has made needless.
+pub data PassedOver { publishers: List<Mention> = [], part: Mention? = none }
+
 // The names of the series that anyone may write.
 pub fn shared_names(known: [Mention]) -> Set<Text> {
   claim every name: Text {
@@ -30,7 +34,7 @@ pub spec fn Mention.is_of(self, series: SeriesKey, shared: Set<Text>) -> Bool {
 }
 
 // `author` is the key of the book's author.
-pub fn in_record(record: Record, author: Str) -> List<Mention> {
+pub fn in_record(record: Record, author: Str) -> (List<Mention>, PassedOver) {
   var found = record.fields_with(["440", "800", "810", "811", "830"]).map(standard_mention)
 
   // A 490 has the series as the book prints it, and a first indicator of 1 if another field has
@@ -53,19 +57,27 @@ pub fn in_record(record: Record, author: Str) -> List<Mention> {
     }
   }
 
-  found.retain(mention => not mention.key.is_empty() and not is_publishers(mention.key))
-  if found.all(mention => mention.volume is none) and numbered_part(record, author) is some(part) {
-    found.push(part)
+  var series = List<Mention>(), passed_over = PassedOver { part: numbered_part(record, author) }
+  for mention in take found {
+    if mention.key.is_empty() { continue }
+    if is_publishers(mention.key) {
+      passed_over.publishers.push(mention)
+    } else {
+      series.push(mention)
+    }
   }
 
-  found
+  if has_no_number(series) and passed_over.part.take() is some(part) { series.push(part) }
+  (series, passed_over)
 }
+
+pub fn has_no_number(series: [Mention]) -> Bool { series.all(mention => mention.volume is none) }
 
 // Comics often give each volume the series' name as its title, so that only the number tells them
 // apart. A first volume is let off, since "Dune" is one book whether or not it's called Dune 1.
 pub fn volume_in(record: Record, series_keys: [Text]) -> Text {
   printed = record.fields_with(["490"]).flat_map(field => printed_mentions(field, ""))
-  labels = (in_record(record, "") + printed).filter_map(mention => {
+  labels = (in_record(record, "").0 + printed).filter_map(mention => {
     if series_keys.has(mention.key) { mention.volume?.label() } else { none }
   })
 
@@ -125,7 +137,9 @@ fn printed_mentions(field: Field, author: Str) -> List<Mention> {
 // A title such as "Maus. 2" is a series statement in itself.
 fn numbered_part(record: Record, author: Str) -> Mention? {
   title = try record.field("245")
-  part = mention_of(edition.title_in(title, "a", title.indicators[1]), author, title.joined("n"))
+  numbering = title.joined("n")
+  if numbering.is_empty() { return none }
+  part = mention_of(edition.title_in(title, "a", title.indicators[1]), author, numbering)
   if part.volume is none { none } else { part }
 }
 
