@@ -3,6 +3,7 @@ import ./cart { BookCopy }
 import ./donations { Donations }
 import ./edition { Edition }
 import ./filing { Title }
+import ./inventory { Row }
 import ./mentions { Mention, PassedOver }
 import ./sheet { Cells, Problem, Problems }
 import ./subjects
@@ -102,6 +103,35 @@ fn first_not_to(by_target: Map<Text?, Correction>, target: Text?) -> Correction?
 fn Correction.effect(self) -> Text {
   to = @to else return "drops \"{@from.text}\""
   "changes \"{@from.text}\" to \"{to.text}\""
+}
+
+// Returns a warning for each row whose "from" is given nowhere, since that may be a typo.
+pub fn Corrections.unmatched(self, donated: Donations, inventory_rows: [Row]) -> List<Problem> {
+  series = series_given(donated, inventory_rows)
+  spellings = donated.subjects.union(Set.of(inventory_rows.map(row => row.subject)))
+  headings = Set.of(spellings.map(subject => filing.key(subject)))
+  @rows.filter_map(row => {
+    is_given = match row.kind {
+      :series => series.has(row.from.key)
+      :subject => headings.has(row.from.key)
+    }
+
+    if is_given { return none }
+    message = "no record or inventory row has the {row.kind.name} \"{row.from.text}\""
+    Problem { line: row.line, message }
+  })
+}
+
+// Returns each key by which a row could match a series.
+fn series_given(donated: Donations, inventory_rows: [Row]) -> Set<Text> {
+  var keys = Set.of(inventory_rows.filter_map(row => row.series?.key))
+  for record in donated.summaries {
+    var given = record.series + record.passed_over.publishers
+    if record.passed_over.part is some(part) { given.push(part) }
+    for mention in given { keys.extend([mention.key, mention.printed_key()]) }
+  }
+
+  keys
 }
 
 // Corrects every series and subject, and gives each copy its typed series, as its record could.

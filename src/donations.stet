@@ -15,11 +15,13 @@ pub data Summary {
   passed_over: PassedOver,
 }
 
-// `summaries` and `series` come from every record, whether or not a copy can refer to it.
+// `summaries`, `series` and `subjects` come from every record, whether or not a copy can refer to
+// it.
 pub type Donations {
   by_reference: Map<Text, List<Match>>,
   pub readonly summaries: List<Summary> = [],
   pub readonly series: List<Mention> = [],
+  pub readonly subjects: Set<Text> = Set(),
 }
   claim @series == @summaries.flat_map(summary => summary.series)
 
@@ -64,6 +66,7 @@ fn Donations.add(edit self, record: Record, found: Match) {
   claim @summaries == old @summaries + [summary_of(found.edition)]
 
   @add_summary(found.edition)
+  @subjects.extend(found.edition.subjects)
 
   // Two libraries can use one control number, so it can also be given as "(LIBRARY)NUMBER".
   if record.controls.get("001") is some(written) {

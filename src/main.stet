@@ -62,7 +62,7 @@ fn main() -> u8 {
 fn run(options: Options) {
   // Every available copy's book is in the catalog that's written, under the code that was saved.
   claim if succeeds {
-    any read_copies(_, _) returned copies {
+    any read_copies(_, _, _) returned copies {
       any save_codes(_, _, _) returned saved {
         any write_pages(file, printed) returned _ {
           file == options.out and every each in copies {
@@ -86,7 +86,7 @@ fn run(options: Options) {
 
   var donated = read_records(options.records)
   fixes = read_corrections(options.corrections)
-  var on_cart = read_copies(options.inventory, donated)
+  var on_cart = read_copies(options, donated, fixes)
   fixes.apply(edit on_cart, edit donated)
   var books = cart.group(on_cart)
   works.apply_typed_numbers(edit books, edit donated) catch problems {
@@ -144,13 +144,19 @@ fn read_corrections(given: cli.File?) -> Corrections {
   corrections.read(text) catch problems { fail report_refusal(file, "corrections", problems.all) }
 }
 
-fn read_copies(file: cli.File, donated: Donations) -> List<BookCopy> {
+fn read_copies(options: Options, donated: Donations, fixes: Corrections) -> List<BookCopy> {
+  file = options.inventory
   text = read_sheet(file)
-  joined = cart.join(inventory.read(text), donated) catch problems {
+  rows = inventory.read(text) catch problems {
+    fail report_refusal(file, "inventory", problems.all)
+  }
+
+  joined = cart.join(rows, donated) catch problems {
     fail report_refusal(file, "inventory", problems.all)
   }
 
   say_problems(file, joined.warnings)
+  if options.corrections is some(given) { say_problems(given, fixes.unmatched(donated, rows)) }
   joined.copies
 }
 

@@ -139,6 +139,48 @@ test "bad corrections print nothing and use no codes" with scenarios {
   })
 }
 
+test "a correction gets a warning just if nothing gives its from" with scenarios {
+  with_tool(() => {
+    write_file(
+      "more",
+      """
+        245 10$aKid.$n2
+        490 0 $aFarm ;$v1.$aPuffin classics
+        830  4$aLos cinco
+        650  0$aLawyers$vFiction.
+        """,
+    )
+    write_file("cart", "copy,record,status,subject,series\n1,r1,in\n2,r2,lost,Camps,The Lake")
+    write_file(
+      "fixes",
+      """
+        kind,from,to
+        subject,Lawyers,Law
+        series,Camps,
+        subject,Farm,Farms
+        subject,Other books,
+        subject,*,
+        subject,LAWYERS: fiction,Law
+        subject,camps,Camping
+        series,lake,Camp
+        series,The farm series,
+        series,Puffin classics,
+        series,Los cinco,
+        series,Kid,
+        """,
+    )
+
+    ran = run_command(first_printing("cart", "more --corrections fixes"))
+    expect ran.exit_code == 0 and ran.stdout.contains("Other books\n  001B  Emma")
+    expect ran.stderr.lines() == [
+      `bookcart: fixes:2: no record or inventory row has the subject "Lawyers"`,
+      `bookcart: fixes:3: no record or inventory row has the series "Camps"`,
+      `bookcart: fixes:4: no record or inventory row has the subject "Farm"`,
+      `bookcart: fixes:5: no record or inventory row has the subject "Other books"`,
+    ]
+  })
+}
+
 test "two numbers for one work print nothing, and both copies are named" with scenarios {
   with_tool(() => {
     header = "copy,record,status,large print,series,series number"
