@@ -648,10 +648,33 @@ table Number         | value: Int {
 }
 
 type Statement = no_series | unnumbered | numbered(Number)
-data Item { story: Story, source: Source, form: Form, statement: Statement }
+
+// `statement` is in the record, and `typed` is in the inventory.
+data Item {
+  story: Story,
+  source: Source,
+  form: Form,
+  statement: Statement,
+  typed: Statement = :no_series,
+}
+
 type Items = List<Item> where it.size <= 12
 
+table Fix | row: Str {
+  nothing | ""
+  merge   | "series,Trail,Saga"
+  drop    | "series,Saga,"
+}
+
 fn Item.written(self) -> Text {
+  match @typed {
+    :no_series => @described()
+    :unnumbered => "{@described()} + ,{@story.series}"
+    :numbered(number) => "{@described()} + ,{@story.series},{number.value}"
+  }
+}
+
+fn Item.described(self) -> Text {
   if not @source.has_record { return "{@source.prefix}{@story.title},{@story.author}" }
   record = "{@source.prefix}100 1 $a{@story.author} | 245 10$a{@story.title} | {@form.field}"
   subject = if @source.is_owned { "" } else { " | 650  0$aNever shown" }
@@ -662,19 +685,42 @@ fn Item.written(self) -> Text {
   }
 }
 
-fn Item.names_series(self) -> Bool { @source.has_record and @statement != :no_series }
+fn Item.types_series(self) -> Bool { @source.is_owned and @typed != :no_series }
 
-fn Item.number(self) -> Int? {
-  if @source.has_record and @statement is :numbered(number) { number.value } else { none }
+fn Item.names_series(self) -> Bool {
+  (@source.has_record and @statement != :no_series) or @types_series()
 }
 
 // A slow model of the rules for series, which shares nothing with the program.
-data Model { items: Items }
+data Model { items: Items, fix: Fix }
+
+// Returns none if the story's series is dropped.
+fn Model.series(self, story: Story) -> Text? {
+  if @fix == :drop and story.series == "Saga" { return none }
+  if @fix == :merge { "Saga" } else { story.series }
+}
+
+fn Model.typed_numbers(self, story: Story) -> Set<Int> {
+  Set.of(@of_story(story).filter_map(item => {
+    if item.source.is_owned and item.typed is :numbered(number) { number.value } else { none }
+  }))
+}
+
+fn Model.is_refused(self) -> Bool {
+  Story.all.any(story => @series(story) is not none and @typed_numbers(story).size > 1)
+}
+
+fn Model.given(self, item: Item) -> Int? {
+  if @typed_numbers(item.story).keys() is [typed] { return typed }
+  if item.source.has_record and item.statement is :numbered(number) { number.value } else { none }
+}
 
 fn Model.of_story(self, story: Story) -> List<Item> { @items.filter(item => item.story == story) }
 
 fn Model.of_series(self, story: Story) -> List<Item> {
-  @items.filter(item => item.story.author == story.author and item.story.series == story.series)
+  named = @items.filter(item => @series(item.story) == @series(story))
+  is_anyones = @fix == :merge or named.any(item => item.types_series())
+  named.filter(item => is_anyones or item.story.author == story.author)
 }
 
 fn Model.is_available(self, story: Story) -> Bool {
@@ -683,15 +729,16 @@ fn Model.is_available(self, story: Story) -> Bool {
 
 fn Model.is_member(self, story: Story) -> Bool {
   @is_owned(story)
+    and @series(story) is not none
     and @of_story(story).any(item => item.names_series())
     and @of_series(story).any(item => item.source.is_owned and item.names_series())
-    and @of_series(story).any(item => item.number() is not none)
+    and @of_series(story).any(item => @given(item) is not none)
 }
 
 fn Model.number(self, story: Story) -> Int? {
   if not @is_member(story) { return none }
-  own = @of_story(story).filter(item => item.source.is_owned).filter_map(item => item.number())
-  own.min() else @of_story(story).filter_map(item => item.number()).min()
+  own = @of_story(story).filter(item => item.source.is_owned).filter_map(item => @given(item))
+  own.min() else @of_story(story).filter_map(item => @given(item)).min()
 }
 
 fn Model.is_owned(self, story: Story) -> Bool { @of_story(story).any(item => item.source.is_owned) }
@@ -699,10 +746,10 @@ fn Model.is_owned(self, story: Story) -> Bool { @of_story(story).any(item => ite
 fn Model.note(self, story: Story) -> Text {
   in_series = @of_series(story)
   var missing = List<Int>(), out = List<Int>()
-  counted = in_series.filter_map(item => item.number()).filter(number => number < 500)
+  counted = in_series.filter_map(item => @given(item)).filter(number => number < 500)
   for number in 1..=(counted.max() else 0) {
     owned = in_series.filter(item => @number(item.story) == number)
-    given = in_series.filter(item => item.number() == number)
+    given = in_series.filter(item => @given(item) == number)
     if owned.is_empty() {
       if given.is_empty() or given.any(item => not @is_owned(item.story)) { missing.push(number) }
     } else if not owned.any(item => item.source.is_available) {
@@ -724,22 +771,49 @@ fn sentence(label: Str, numbers: [Int]) -> Text {
   "{label}: {runs.join(", ")}. "
 }
 
+// Ties go by title, and then by the inventory's order.
+fn Model.members(self, story: Story) -> List<Story> {
+  owned = Set.of(@of_series(story).filter(item => item.source.is_owned).map(item => item.story))
+  owned.keys()
+    .filter(each => @is_available(each) and @is_member(each))
+    .sorted_by(each => (@number(each) is none, @number(each) else 0, each.title))
+}
+
+fn Model.has_several_authors(self, story: Story) -> Bool {
+  @is_member(story) and @members(story).any(each => each.author != story.author)
+}
+
+fn Model.place(self, story: Story) -> Text? { "{try @series(story)}, {try @number(story)}" }
+
+fn Model.series_lines(self, story: Story) -> List<Text> {
+  name = @series(story) else panic("a member's series isn't dropped")
+  is_shared = @has_several_authors(story)
+  var lines: List<Text> = [
+    if is_shared { "{name} (a series by several authors)" } else { "Series: {name}" },
+  ]
+
+  if @note(story) != "" { lines.push(@note(story)) }
+  for each in @members(story) {
+    place = if @number(each) is some(number) { "{number}." } else { "(no number)" }
+    lines.push("{place} {each.title}{if is_shared { " / {each.author}" } else { "" }}")
+  }
+
+  lines
+}
+
 fn Model.by_author(self) -> List<Text> {
   var lines = List<Text>()
   listed = Story.all.filter(story => @is_available(story))
   for author, stories in listed.group_by(story => copy story.author) {
+    // Only the Saga can have several authors, and it's filed between Ash and Yew.
+    if author == "Yew" and @has_several_authors(:namesake) { lines += @series_lines(:namesake) }
     lines.push(author)
-    for story in stories.filter(each => not @is_member(each)) { lines.push(story.title) }
-    for name, members in stories
-        .filter(each => @is_member(each))
-        .group_by(each => copy each.series) {
-      lines.push("Series: {name}")
-      if @note(members[0]) != "" { lines.push(@note(members[0])) }
-      for story in members.sorted_by(each => (@number(each) is none, @number(each) else 0)) {
-        place = if @number(story) is some(number) { "{number}." } else { "(no number)" }
-        lines.push("{place} {story.title}")
-      }
+    shelved = stories.filter(story => @is_member(story) and not @has_several_authors(story))
+    for story in stories.filter(each => not shelved.has(each)) {
+      lines.push(story.title + (@place(story).map(place => " ({place})") else ""))
     }
+
+    for _, members in shelved.group_by(each => @series(each)) { lines += @series_lines(members[0]) }
   }
 
   lines
@@ -748,8 +822,8 @@ fn Model.by_author(self) -> List<Text> {
 fn Model.by_subject(self) -> List<Text> {
   entries = Story.all.filter(story => @is_available(story)).map(story => {
     name = "{story.title} / {story.author}"
-    number = @number(story) else return (copy story.title, 0, name)
-    (copy story.series, number, "{story.series}, {number}: {name}")
+    place = @place(story) else return (copy story.title, 0, name)
+    (copy place.cut(',').0, @number(story) else 0, "{place}: {name}")
   })
 
   entries.sorted().map(entry => entry.2)
@@ -770,7 +844,24 @@ fn outline(lines: [Text]) -> List<Text> {
 }
 
 test "both lists agree with a model, whichever record numbers a book" (items: Items) {
-  check_against_model(items)
+  check_against_model(items.map(item => Item { ..item, typed: :no_series }))
+}
+
+test "both lists agree with the model, whatever is typed and corrected" (items: Items, fix: Fix) {
+  check_against_model(items, fix)
+
+  // Many random carts are refused, so this gives each story's copies the same typed number.
+  check_against_model(
+    items.map(item => {
+      first = items.first_where(each => each.story == item.story and each.typed is :numbered(_))
+      if item.typed is :numbered(_) {
+        Item { ..item, typed: first?.typed else item.typed }
+      } else {
+        item
+      }
+    }),
+    fix,
+  )
 }
 
 // Random carts seldom number one book twice, so this gives three books two numbers each.
@@ -801,11 +892,16 @@ test "both lists agree with the model when a series has two numberings" {
   check_against_model(items)
 }
 
-fn check_against_model(items: Items) {
-  if not items.any(item => item.source.is_available) { return }
+fn check_against_model(items: Items, fix: Fix = :nothing) {
+  model = Model { items, fix }
   written = items.map(item => item.written())
-  lists = lists_for(written.map(text => text[..]))
-  model = Model { items }
+  lists = lists_for(written.map(text => text[..]), fixes: [fix.row]) catch _ {
+    expect model.is_refused()
+    return
+  }
+
+  expect not model.is_refused()
+  if not items.any(item => item.source.is_available) { return }
   expect outline(lists[0][2..]) == model.by_author()
 
   other_books = lists[1].find("Other books") else panic("no copy's record has a subject")
