@@ -556,6 +556,134 @@ test "over many printings, each available copy is under one lasting code" (
   })
 }
 
+// These are the books whose keys, or whose places beside each other, are most easily disturbed.
+table Donation | lines: Str {
+  comic_1      | "245 10$aBone\n490 0 $aBone ;$v1\n650  0$aGoats"
+  comic_2      | "245 10$aBone\n490 0 $aBone ;$v2"
+  part         | "245 10$aBone.$n3\n830  0$aFarm ;$v2"
+  large        | "245 10$aSea\n490 0 $aThorndike large print ;$v4\n650  0$aSheep"
+  uniform      | "240 10$aSea.$lSpanish\n245 10$aMar\n490 0 $aFarm ;$v1\n650  0$aGoats"
+  log          | "245 10$aSea :$ba log\n490 0 $aFarm ;$v4"
+  map          | "245 10$aSea :$ba map\n800 1 $aYew.$tFarm ;$v3"
+}
+
+table Fix       | row: Str {
+  rename_comic  | "series,Bone,Farm"
+  drop_comic    | "series,Bone,"
+  rename_farm   | "series,Farm,Bone"
+  drop_farm     | "series,Farm,"
+  rename_line   | "series,Thorndike large print,Farm"
+  merge_subject | "subject,Goats,Sheep"
+  drop_subject  | "subject,Sheep,"
+  drop_the_rest | "subject,*,"
+}
+
+type SeriesNumber = Int where 1 <= it <= 4
+data Shelved { donation: Donation, place: Whereabouts, is_in_bone: Bool, number: SeriesNumber? }
+type Shelves = List<Shelved> where it.size <= 5
+type Fixes = List<Fix> where it.size <= 3
+
+// Returns the numbers that the author list calls missing from the series of this name.
+fn missing_from(name: Str, printed: Str) -> List<Int> {
+  var found = List<Int>(), above = ""
+  for line in printed.lines() {
+    if above == "Series: {name}" and line.trim().strip_prefix("Missing: ") is some(note) {
+      for run in note.cut('.').0.split_text(", ") {
+        ends = run.split('-').filter_map(end => end.to_int())
+        for number in ends[0]..=ends[ends.size - 1] { found.push(number) }
+      }
+    }
+
+    above = line.trim()
+  }
+
+  found
+}
+
+expect missing_from("Farm", "Series: Farm\nMissing: 1, 3-4. Checked out: 2.") == [1, 3, 4]
+
+test "corrections change no code, lose no book, and leave no typed number missing" (
+  copies: Shelves,
+  fixes: Fixes,
+) with scenarios {
+  var plain = "copy,record,status\n", typed = "copy,record,status,series,series number\n"
+  for id, each in copies {
+    row = "{id},{each.donation.name},{each.place.name}"
+    name = if each.is_in_bone { "Bone" } else if each.number is none { "" } else { "Farm" }
+    plain += "{row}\n"
+    typed += "{row},{name},{each.number.map(number => "{number}") else ""}\n"
+  }
+
+  with_tool(() => {
+    texts = Donation.all.map(each => "001 {each.name}\n100 1 $aAsh\n{each.lines}\n")
+    write_file("records", texts.join("\n"))
+    write_file("plain", plain)
+    write_file("typed", typed)
+    write_file("fixes", "kind,from,to\n{fixes.map(fix => fix.row).join("\n")}")
+    corrected = "records --inventory typed --corrections fixes --date 2027-01-09 --staff staff"
+
+    ran = run_command("{corrected} --codes fresh --first-printing")
+    if ran.exit_code != 0 {
+      expect ran.exit_code == 1 and read_file("fresh") is none
+      expect ran.stderr.contains(": this row ") or ran.stderr.contains(" of the same work ")
+      return
+    }
+
+    // The codes are the same whether the corrections were there from the start, or come and go.
+    staff_list = read_file("staff") else panic("the printing succeeded")
+    for command in [
+      first_printing("plain", "--staff staff"),
+      "{corrected} --codes codes",
+      printing("plain", "--staff staff"),
+    ] {
+      expect run_command(command).exit_code == 0
+      expect read_file("codes") == read_file("fresh") and read_file("staff") == staff_list
+    }
+
+    available = available_copies(staff_list)
+    expect available.size == copies.count(each => each.place == :available)
+    for list in ran.stdout.split('\u{c}') {
+      expect Set.of(coded_lines(list).map(line => line.0)) == Set.of(available.map(each => each.1))
+    }
+
+    for each in copies {
+      if each.place == :gone { continue }
+      number = each.number else continue
+      is_renamed = fixes.has(if each.is_in_bone { :rename_comic } else { :rename_farm })
+      name = if each.is_in_bone != is_renamed { "Bone" } else { "Farm" }
+      expect not missing_from(name, ran.stdout).has(number)
+    }
+  })
+}
+
+test "damaged corrections and typed series are printed or refused, and never crash" (
+  edits: List<(u16, u8?)>,
+  damages_inventory: Bool,
+) with scenarios {
+  var rows = copy "copy,record,status,series,series number\n1,r1,in,The Farm,1-3\n2,r1,,Ranch".bytes
+  var fixes = copy "kind,from,to\nseries,Farm,Ranch\nseries,El chico,\nsubject,*,\n".bytes
+  if damages_inventory { damage(edit rows, edits) } else { damage(edit fixes, edits) }
+
+  with_tool(() => {
+    write_file("records", full_record)
+    write_file("cart", rows)
+    write_file("fixes", fixes)
+    ran = run_command(first_printing("cart", "--corrections fixes"))
+    damaged = if damages_inventory { "cart" } else { "fixes" }
+    is_refused = ran.stderr.contains("bookcart: {damaged}:") and ran.stdout == ""
+    expect ran.exit_code == if is_refused { 1 } else { 0 }
+  })
+}
+
+// Each edit replaces a byte, or else removes one.
+fn damage(edit damaged: List<u8>, edits: [(u16, u8?)]) {
+  for (position, byte) in edits {
+    if damaged.is_empty() { break }
+    at = Int(position) % damaged.size
+    if byte is some(new) { damaged[at] = new } else { damaged.remove(at) }
+  }
+}
+
 const full_record = `
   =LDR  00000nam a2200000 a 4500
   =001  r1
@@ -577,12 +705,7 @@ test "damaged input is printed or refused, and never crashes" (
 ) with scenarios {
   var record = copy full_record.bytes
   var rows = copy "copy,record,status,title,language,large print\n1,r1,in,\"A: b\",spa,no".bytes
-  edit damaged = if damages_inventory { rows } else { record }
-  for (position, byte) in edits {
-    if damaged.is_empty() { break }
-    at = Int(position) % damaged.size
-    if byte is some(new) { damaged[at] = new } else { damaged.remove(at) }
-  }
+  if damages_inventory { damage(edit rows, edits) } else { damage(edit record, edits) }
 
   with_tool(() => {
     write_file("records", record)

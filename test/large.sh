@@ -41,3 +41,24 @@ awk '$1 ~ /^[0-9]+[A-Z]$/ { print $1 }' catalog.txt | sort -u > offered
 awk '$1 ~ /^[0-9]+[A-Z]$/ { code = $1 } $1 == "Available:" { print code }' staff.txt | sort > filled
 test -s offered
 cmp offered filled
+
+# Prints it again with a number typed for every copy, and a correction for each series and subject.
+cp codes.json first.json
+cp staff.txt first-staff.txt
+awk -F, 'NR == 1 { print $0 ",series,series number"; next } {
+  work = int(substr($1, 2) / 4)
+  print $0 ",Saga " int(work / 10) "," (work % 10 + 1)
+}' cart.csv > typed.csv
+awk -v count="$count" 'BEGIN {
+  print "kind,from,to\nseries,Saga,\nsubject,*,"
+  for (n = 0; n < count / 40; n++) print "series,Saga " n ",The tales of " n
+  for (n = 0; n < 200; n++) print "subject,Topic " n " - Fiction,Shelf " n % 20
+}' > fixes.csv
+"$PROGRAM" records.mrk --inventory typed.csv --corrections fixes.csv --codes codes.json \
+  --date 2027-01-09 --out catalog.txt --staff staff.txt
+cmp first.json codes.json
+cmp first-staff.txt staff.txt
+
+awk '$1 ~ /^[0-9]+[A-Z]$/ { print $1 }' catalog.txt | sort -u | cmp - filled
+grep -q 'Series: The tales of 1$' catalog.txt
+if grep -E 'Missing|Saga|Topic' catalog.txt; then exit 1; fi
