@@ -11,9 +11,9 @@ pub data BookCopy {
   record: Text,
   is_available: Bool,
   edition: Edition,
-  line: Int = 0,                    // Of its row in the inventory.
-  has_typed_subject: Bool = false,  // If so, that's the first of the edition's subjects.
-  typed_series: Mention? = none,    // `Corrections.apply` adds this to the edition's series.
+  line: Int = 0,                          // Of its row in the inventory.
+  has_typed_subject: Bool = false,        // If so, that's the first of the edition's subjects.
+  typed_series: Frozen<Mention>? = none,  // `Corrections.apply` adds this to the edition's series.
 }
 
 // Each book will get one request code.
@@ -52,7 +52,7 @@ pub fn join(rows: [Row], records: Donations) -> Cart {
       edition: described,
       line: row.line,
       has_typed_subject: not row.subject.is_empty(),
-      typed_series: row.series,
+      typed_series: row.series.map(typed => Frozen.of(typed)),
     })
   }
 
@@ -122,4 +122,17 @@ pub fn group(copies: [BookCopy]) -> Books {
   }
 
   copies.group_by(each => each.edition.key)
+}
+
+// Returns the series that are typed for these books' copies, in the inventory's order.
+pub fn typed_series(books: [[BookCopy]]) -> List<Mention> {
+  var found = List<(Int, Mention)>()
+  for book in books {
+    for each in book {
+      if each.typed_series is some(typed) { found.push((each.line, typed)) }
+    }
+  }
+
+  found.sort_by(each => each.0)
+  found.map(each => each.1)
 }

@@ -1,5 +1,5 @@
 // The librarian's corrections, which rename or drop series and subjects.
-import ./cart { BookCopy }
+import ./cart { BookCopy, Books }
 import ./donations { Donations }
 import ./edition { Edition }
 import ./filing { Title }
@@ -7,6 +7,7 @@ import ./inventory { Row }
 import ./mentions { Mention, PassedOver }
 import ./sheet { Cells, Problem, Problems }
 import ./subjects
+import ./works
 
 type Kind = series | subject
 
@@ -135,22 +136,22 @@ fn series_given(donated: Donations, inventory_rows: [Row]) -> Set<Text> {
 }
 
 // Corrects every series and subject, and gives each copy its typed series, as its record could.
-// This comes after the copies have their keys, which is why it can't change a code.
-pub fn Corrections.apply(self, edit copies: List<BookCopy>, edit donated: Donations) {
-  var names = @renames(:series)
-  for typed in copies.filter_map(each => each.typed_series) {
-    add_spelling(edit names, :series, Name { text: typed.name.text, key: typed.key })
-  }
-
-  if not names.is_empty() {
-    donated.replace_series(record => corrected_series(record.series, record.passed_over, names))
-    for edit each in copies { correct_series_of(edit each, edit donated, names) }
-  }
-
+// This comes after the copies have their keys, which is why it can't change a code. It fails if
+// two copies of one work have different typed numbers in one series.
+pub fn Corrections.apply(self, edit books: Books, edit donated: Donations) {
+  names = @series_names(books)
   headings = @renames(:subject)
-  if not headings.is_empty() or @drops_other_subjects {
-    for edit each in copies { each.edition.subjects = @subjects_of(each, headings) }
+  if names.is_empty() and headings.is_empty() and not @drops_other_subjects { return }
+
+  donated.replace_series(record => corrected_series(record.series, record.passed_over, names))
+  for _, edit book in books {
+    for edit each in book {
+      correct_series_of(edit each, edit donated, names)
+      each.edition.subjects = @subjects_of(each, headings)
+    }
   }
+
+  works.apply_typed_numbers(edit books, edit donated)
 }
 
 // For the key of each name that the librarian has given, what it counts as, unless it's dropped.
@@ -167,6 +168,15 @@ fn Corrections.renames(self, kind: Kind) -> Renames {
   found
 }
 
+fn Corrections.series_names(self, books: Books) -> Renames {
+  var names = @renames(:series)
+  for typed in cart.typed_series(books.map((_, book) => book[..])) {
+    add_spelling(edit names, :series, Name { text: typed.name.text, key: typed.key })
+  }
+
+  names
+}
+
 // A name that promises a print size or a language is dropped, since all editions would get it.
 fn add_spelling(edit renames: Renames, kind: Kind, name: Name) {
   if renames.has(name.key) { return }
@@ -181,7 +191,7 @@ fn add_spelling(edit renames: Renames, kind: Kind, name: Name) {
 fn correct_series_of(edit each: BookCopy, edit donated: Donations, names: Renames) {
   each.edition.series = corrected_series(each.edition.series, each.edition.passed_over, names)
   typed = each.typed_series else return
-  each.typed_series = corrected(typed, names)
+  each.typed_series = corrected(typed, names).map(kept => Frozen.of(kept))
   if each.typed_series is some(kept) {
     each.edition.series.push(kept)
     donated.add_summary(Edition { ..each.edition, series: [kept] })

@@ -17,7 +17,6 @@ import ./inventory
 import ./pages { Layout }
 import ./sheet { Problem }
 import ./staff
-import ./works
 
 // A code is never put on paper until it has been saved.
 claim before write_pages(_, _) { save_codes returned _ }
@@ -86,10 +85,8 @@ fn run(options: Options) {
 
   var donated = read_records(options.records)
   fixes = read_corrections(options.corrections)
-  var on_cart = read_copies(options, donated, fixes)
-  fixes.apply(edit on_cart, edit donated)
-  var books = cart.group(on_cart)
-  works.apply_typed_numbers(edit books, edit donated) catch problems {
+  var books = cart.group(read_copies(options, donated, fixes))
+  fixes.apply(edit books, edit donated) catch problems {
     fail report_refusal(options.inventory, "inventory", problems.all)
   }
 

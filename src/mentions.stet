@@ -13,7 +13,7 @@ pub data SeriesKey { name: Text, owner: Text? }
 
 // What a record says of series that only counts if the librarian's corrections call for it: its
 // publishers' lines, and a title's numbered part that another number has made needless.
-pub data PassedOver { publishers: List<Mention> = [], part: Mention? = none }
+pub data PassedOver { publishers: List<Mention> = [], part: Frozen<Mention>? = none }
 
 // The names of the series that anyone may write.
 pub fn shared_names(known: [Mention]) -> Set<Text> {
@@ -135,12 +135,12 @@ fn printed_mentions(field: Field, author: Str) -> List<Mention> {
 }
 
 // A title such as "Maus. 2" is a series statement in itself.
-fn numbered_part(record: Record, author: Str) -> Mention? {
+fn numbered_part(record: Record, author: Str) -> Frozen<Mention>? {
   title = try record.field("245")
   numbering = title.joined("n")
   if numbering.is_empty() { return none }
   part = mention_of(edition.title_in(title, "a", title.indicators[1]), author, numbering)
-  if part.volume is none { none } else { part }
+  if part.volume is none { none } else { Frozen.of(part) }
 }
 
 // A publisher's line, such as Penguin classics, is numbered but has no reading order.

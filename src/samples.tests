@@ -8,7 +8,6 @@ import ./edition { Edition }
 import ./inventory
 import ./marc
 import ./pages { Layout }
-import ./works
 
 // Describes the record that has these lines.
 pub fn edition_of(lines: [Str]) -> Edition {
@@ -47,10 +46,8 @@ pub fn lists_for(
 
   var donated = Donations.new(), register = Register.new()
   expect donated.add_file("records", marc_text).is_empty()
-  var copies = cart.join(inventory.read(rows), donated).copies
-  corrections.read("kind,from,to\n{fixes.join("\n")}").apply(edit copies, edit donated)
-  var books = cart.group(copies)
-  works.apply_typed_numbers(edit books, edit donated)
+  var books = cart.group(cart.join(inventory.read(rows), donated).copies)
+  corrections.read("kind,from,to\n{fixes.join("\n")}").apply(edit books, edit donated)
   register.assign(books)
   layout = Layout { title: "", date: "", width: 80, height: 99 }
   printed = catalog.print(books, register, donated, layout, max_subjects)

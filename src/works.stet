@@ -352,15 +352,9 @@ fn pool(group: [Book], donated_series: [Mention], shared: Set<Text>, register: R
   Work {
     offers: offers_of(group, register),
     series,
-    first_typed: first_typed(group),
+    first_typed: cart.typed_series(group.map(book => book.value[..])).first()?.key,
     subjects: subjects_of(group),
   }
-}
-
-fn first_typed(group: [Book]) -> Text? {
-  typed =
-    group.flat_map(book => book.value.filter_map(each => (each.line, (try each.typed_series).key)))
-  (try typed.min()).1
 }
 
 fn numbered_series(mentioned: [Mention], shared: Set<Text>) -> Set<SeriesKey> {
