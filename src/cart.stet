@@ -25,6 +25,26 @@ pub spec fn is_grouped(books: Books) -> Bool {
   }
 }
 
+// The copy differs in nothing but its series and subjects.
+pub spec fn is_same_but_shelving(was: BookCopy, now: BookCopy) -> Bool {
+  now.id == was.id
+    and now.record == was.record
+    and now.is_available == was.is_available
+    and now.edition
+      == Edition { ..was.edition, series: now.edition.series, subjects: now.edition.subjects }
+}
+
+pub spec fn are_same_copies(was: [BookCopy], now: [BookCopy]) -> Bool {
+  now.size == was.size and every at in 0..was.size { is_same_but_shelving(was[at], now[at]) }
+}
+
+// These are the same books in the same order, and each has the same copies.
+pub spec fn are_same_books(was: Books, now: Books) -> Bool {
+  now.keys() == was.keys() and every key, book in was {
+    now.get(key) is some(copies) and are_same_copies(book, copies)
+  }
+}
+
 pub data Cart { copies: List<BookCopy>, warnings: List<Problem> }
 
 // Fails unless every copy can be described, so that none is left out of the catalog.

@@ -139,19 +139,37 @@ fn series_given(donated: Donations, inventory_rows: [Row]) -> Set<Text> {
 // This comes after the copies have their keys, which is why it can't change a code. It fails if
 // two copies of one work have different typed numbers in one series.
 pub fn Corrections.apply(self, edit books: Books, edit donated: Donations) {
+  claim cart.are_same_books(old books, books)
+
+  // Whatever is dropped, a book that could be had still can be.
+  claim every key, book in old books {
+    if book.any(each => each.is_available) {
+      books.get(key) is some(copies) and copies.any(each => each.is_available)
+    }
+  }
+
   names = @series_names(books)
   headings = @renames(:subject)
   if names.is_empty() and headings.is_empty() and not @drops_other_subjects { return }
 
   donated.replace_series(record => corrected_series(record.series, record.passed_over, names))
-  for _, edit book in books {
-    for edit each in book {
-      correct_series_of(edit each, edit donated, names)
-      each.edition.subjects = @subjects_of(each, headings)
-    }
-  }
-
+  for _, edit book in books { @correct_book(edit book, edit donated, names, headings) }
   works.apply_typed_numbers(edit books, edit donated)
+}
+
+fn Corrections.correct_book(
+  self,
+  edit book: List<BookCopy>,
+  edit donated: Donations,
+  names: Renames,
+  headings: Renames,
+) {
+  claim cart.are_same_copies(old book, book)
+
+  for edit each in book {
+    correct_series_of(edit each, edit donated, names)
+    each.edition.subjects = @subjects_of(each, headings)
+  }
 }
 
 // For the key of each name that the librarian has given, what it counts as, unless it's dropped.

@@ -76,6 +76,11 @@ fn run(options: Options) {
     }
   }
 
+  // The books that get codes, and their copies, are as they were before any correction.
+  claim before save_codes(_, coded, _) {
+    last cart.group returned grouped and cart.are_same_books(grouped, coded)
+  }
+
   layout = Layout {
     title: filing.tidy(options.title),
     date: "{options.date else today()}",

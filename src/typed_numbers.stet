@@ -8,6 +8,8 @@ data TypedNumber { line: Int, id: Text, series: Mention, volume: Volume }
 
 // Fails if two copies of one work have different numbers in one series.
 pub fn apply_typed_numbers(edit books: Books, edit donated: Donations) {
+  claim cart.are_same_books(old books, books)
+
   if books.all((_, book) => book.all(each => each.typed_series?.volume is none)) { return }
 
   subtitles = subtitles_on(books)
@@ -19,9 +21,15 @@ pub fn apply_typed_numbers(edit books: Books, edit donated: Donations) {
 
   for key, edit book in books {
     numbers = by_work.get(work_of(work_key(key), is_uniform(book), subtitles)) else continue
-    for edit each in book {
-      each.edition.series = renumbered(each.edition.series, numbers)
-    }
+    renumber_book(edit book, numbers)
+  }
+}
+
+fn renumber_book(edit book: List<BookCopy>, numbers: Numbers) {
+  claim cart.are_same_copies(old book, book)
+
+  for edit each in book {
+    each.edition.series = renumbered(each.edition.series, numbers)
   }
 }
 
