@@ -25,13 +25,17 @@ pub spec fn is_grouped(books: Books) -> Bool {
   }
 }
 
-// The copy differs in nothing but its series and subjects.
+// The copy differs in nothing but its series and subjects. Its typed series may have been renamed
+// or dropped, but has no other number.
 pub spec fn is_same_but_shelving(was: BookCopy, now: BookCopy) -> Bool {
   now.id == was.id
     and now.record == was.record
     and now.is_available == was.is_available
     and now.edition
       == Edition { ..was.edition, series: now.edition.series, subjects: now.edition.subjects }
+    and if now.typed_series is some(kept) {
+      was.typed_series is some(typed) and kept.volume == typed.volume
+    }
 }
 
 pub spec fn are_same_copies(was: [BookCopy], now: [BookCopy]) -> Bool {
@@ -45,6 +49,13 @@ pub spec fn are_same_books(was: Books, now: Books) -> Bool {
   }
 }
 
+// Each copy's typed series is among its edition's.
+pub spec fn has_typed_series(book: [BookCopy]) -> Bool {
+  every each in book {
+    if each.typed_series is some(typed) { each.edition.series.has(typed) }
+  }
+}
+
 pub data Cart { copies: List<BookCopy>, warnings: List<Problem> }
 
 // Fails unless every copy can be described, so that none is left out of the catalog.
@@ -53,6 +64,12 @@ pub fn join(rows: [Row], records: Donations) -> Cart {
   claim if succeeds {
     result.copies.map(each => (each.id, each.is_available))
       == rows.filter(row => row.status != :gone).map(row => (row.id, row.status == :available))
+  }
+
+  // Each has the series number that's typed in its row.
+  claim if succeeds {
+    result.copies.map(each => each.typed_series?.volume)
+      == rows.filter(row => row.status != :gone).map(row => row.series?.volume)
   }
 
   var copies = List<BookCopy>(), warnings = List<Problem>(), problems = List<Problem>()
@@ -107,6 +124,13 @@ fn describe(row: Row, records: Donations) -> (Edition, Problem?) {
   if row.record.is_empty() { return (typed, none) }
   message = "copy {row.id} is listed by its typed title, since {trouble}"
   (typed, Problem { line: row.line, message })
+}
+
+// Typing a series can't change a copy's key, and so can't change its code.
+pub proof fn typed_series_is_ignored(row: Row, other: Mention?, records: Donations) {
+  claim if describe(row, records) returns was {
+    if describe(Row { ..row, series: other }, records) returns now { now.0 == was.0 }
+  }
 }
 
 // A language that isn't known may be a real one, or a slip such as "n/a".

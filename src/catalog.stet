@@ -30,7 +30,7 @@ pub fn print(
   layout: Layout,
   max_subjects: SubjectCount? = none,
 ) -> Text {
-  proved require cart.is_grouped(books)
+  proved require cart.is_grouped(books), works.has_typed_numbers(books)
   claim result == pages.print(lists(books, register, donated, layout, max_subjects), layout)
   claim every key, book in books {
     if book.any(each => each.is_available) {
@@ -55,7 +55,7 @@ fn lists(
   layout: Layout,
   max_subjects: SubjectCount?,
 ) -> [Section; 2] {
-  proved require cart.is_grouped(books)
+  proved require cart.is_grouped(books), works.has_typed_numbers(books)
 
   // Each list has the code of every book that has an available copy, and no other code.
   claim every key, book in books {

@@ -87,7 +87,7 @@ spec fn is_wanted(
 }
 
 pub fn Contents.of(books: Books, register: Register, donated: Donations) -> Contents {
-  proved require cart.is_grouped(books)
+  proved require cart.is_grouped(books), works.has_typed_numbers(books)
   spec shared = mentions.shared_names(donated.series)
 
   claim works.offer_all(result.works, books, register)
@@ -108,6 +108,21 @@ pub fn Contents.of(books: Books, register: Register, donated: Donations) -> Cont
         if is_volume(key, number, each.key, books, donated, shared) {
           not each.calls_missing(number)
             and not (each.calls_out(number) and book.any(one => one.is_available))
+        }
+      }
+    }
+  }
+
+  // Whatever any record says, a number that's typed for a copy on the cart isn't called missing.
+  claim every each in result.series {
+    every _, book in books {
+      every typed: Mention {
+        every number: Int {
+          if works.is_typed_number(typed, book)
+              and typed.is_of(each.key, shared)
+              and volumes.counts_as(typed.volume, number) {
+            not each.calls_missing(number)
+          }
         }
       }
     }
@@ -153,6 +168,20 @@ pub fn Contents.of(books: Books, register: Register, donated: Donations) -> Cont
     every number: Int { agrees(lacked, number, each.key, books, donated, shared) }
   } by {
     lacked_agrees(lacked, number, each.key, books, donated, shared)
+  }
+
+  prove every each in all_series {
+    every work in all_works {
+      every typed in work.series {
+        every number: Int {
+          if work.is_numbered_as(typed, shared)
+              and typed.is_of(each.key, shared)
+              and volumes.counts_as(typed.volume, number) {
+            series.is_surely(work, number, each.key, shared)
+          }
+        }
+      }
+    }
   }
 
   Contents { works: all_works, series: all_series }

@@ -148,10 +148,13 @@ pub fn Corrections.apply(self, edit books: Books, edit donated: Donations) {
     }
   }
 
+  claim if succeeds { works.has_typed_numbers(books) }
+
+  is_any_typed = books.any((_, book) => book.any(each => each.typed_series is not none))
+  if @rows.is_empty() and not @drops_other_subjects and not is_any_typed { return }
+
   names = @series_names(books)
   headings = @renames(:subject)
-  if names.is_empty() and headings.is_empty() and not @drops_other_subjects { return }
-
   donated.replace_series(record => corrected_series(record.series, record.passed_over, names))
   for _, edit book in books { @correct_book(edit book, edit donated, names, headings) }
   works.apply_typed_numbers(edit books, edit donated)
@@ -164,7 +167,7 @@ fn Corrections.correct_book(
   names: Renames,
   headings: Renames,
 ) {
-  claim cart.are_same_copies(old book, book)
+  claim cart.are_same_copies(old book, book) and cart.has_typed_series(book)
 
   for edit each in book {
     correct_series_of(edit each, edit donated, names)

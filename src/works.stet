@@ -1,5 +1,5 @@
 // Gathers a work's translations and large-print editions, so that they're listed side by side.
-part typed_numbers, proofs/works
+part typed_numbers, proofs/typed_numbers, proofs/works
 
 import ./cart { BookCopy, Books }
 import ./codes { Register }
@@ -218,7 +218,17 @@ pub fn gather(books: Books, register: Register, donated: Donations) -> Holdings 
     any key, _ in books { work.stands_for(key, books, donated, shared) }
   }
 
-  subtitles = subtitles_on(books)
+  claim if has_typed_numbers(books) {
+    every _, book in books {
+      every typed: Mention {
+        if is_typed_number(typed, book) {
+          any work in result.works { work.is_numbered_as(typed, shared) }
+        }
+      }
+    }
+  }
+
+  subtitles = subtitles_on(books.keys())
   by_work = group_by_work(books, subtitles)
 
   all_subtitles = with_donated(subtitles, donated)
@@ -237,6 +247,16 @@ pub fn gather(books: Books, register: Register, donated: Donations) -> Holdings 
       }
     }
 
+    invariant every done, its_books in by_work {
+      _rest.has(done) or not agree_with_typed(books, subtitles) or every book in its_books {
+        every typed: Mention {
+          if is_typed_number(typed, book.value) {
+            any work in found { work.is_numbered_as(typed, shared) }
+          }
+        }
+      }
+    }
+
     series = donated_for(key, group, donated_series, all_subtitles)
     work = pool(group, series, shared_names, register)
     prove every book in group { work.stands_for(book.key, books, donated, shared) } by {
@@ -246,6 +266,7 @@ pub fn gather(books: Books, register: Register, donated: Donations) -> Holdings 
     }
 
     prove work.stands_for(group[0].key, books, donated, shared)
+    proof pooled_is_numbered(work, key, group, series, subtitles, books, shared)
     found.push(work)
   }
 
@@ -285,11 +306,13 @@ fn lacked_series(
   lacked
 }
 
-fn subtitles_on(books: Books) -> Subtitles {
-  claim are_subtitles_on(result, books)
+fn subtitles_on(keys: [BookKey]) -> Subtitles {
+  claim every title, _ in result {
+    title.subtitle == "" and any key in keys { is_work_of(title, key) and key.subtitle != "" }
+  }
 
   var subtitles = Subtitles()
-  for key, _ in books { add_subtitle(edit subtitles, key) }
+  for key in keys { add_subtitle(edit subtitles, key) }
   subtitles
 }
 
@@ -324,8 +347,7 @@ fn group_by_work(books: Books, subtitles: Subtitles) -> Map<WorkKey, List<Book>>
   claim has_every_book(result, books, subtitles)
   claim every work, group in result { is_group(group, work, books, subtitles) }
 
-  books.entry_list()
-    .group_by(book => work_of(work_key(book.key), is_uniform(book.value), subtitles))
+  books.entry_list().group_by(book => work_with(book.key, book.value, subtitles))
 }
 
 fn pool(group: [Book], donated_series: [Mention], shared: Set<Text>, register: Register) -> Work {
@@ -420,6 +442,10 @@ fn series_on(books: Books, shared: Set<Text>) -> Set<SeriesKey> {
   }
 
   on_cart
+}
+
+fn work_with(key: BookKey, book: [BookCopy], subtitles: Subtitles) -> WorkKey {
+  work_of(work_key(key), is_uniform(book), subtitles)
 }
 
 // A record of a book that's on the cart goes wherever that book does.
