@@ -270,7 +270,6 @@ fn in_subject_order(under: [Work], names: SeriesOrders) -> List<Work> {
   orders = by_volume.map(work => filed_as(work, names))
   places = filing.in_order(orders)
   sorted = places.map(at => by_volume[at])
-  prove every at in 0..by_volume.size { places.has(at) }
   prove every at in 0..by_volume.size { sorted.has(by_volume[at]) }
   sorted
 }

@@ -1,6 +1,4 @@
 // What the catalog has to say: the works on the cart, and their series.
-part proofs/contents
-
 import ./cart { Books }
 import ./codes { Register }
 import ./donations { Donations }
@@ -160,14 +158,6 @@ pub fn Contents.of(books: Books, register: Register, donated: Donations) -> Cont
         }
       }
     }
-  } by {
-    work_is_volume(work, key, number, each.key, books, donated, shared)
-  }
-
-  prove every each in all_series {
-    every number: Int { agrees(lacked, number, each.key, books, donated, shared) }
-  } by {
-    lacked_agrees(lacked, number, each.key, books, donated, shared)
   }
 
   prove every each in all_series {

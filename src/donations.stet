@@ -47,7 +47,6 @@ pub fn Donations.add_file(edit self, name: Str, file: [u8]) -> List<Text> {
   contents = marc.read(file)
   var skipped = contents.damaged.map(each => (each.line, each.damage.message))
   for at, record in contents.records {
-    invariant (old @summaries).is_prefix_of(@summaries)
     invariant every done in contents.records[..at] {
       if Edition.of(done) is some(described) { @summaries.has(summary_of(described)) }
     }

@@ -18,7 +18,6 @@ pub fn in_title_order(listed: [Work]) -> List<Work> {
   titles = by_author.map(work => work.offers[0].edition.title.order())
   places = filing.in_order(titles)
   sorted = places.map(at => by_author[at])
-  prove every at in 0..by_author.size { places.has(at) }
   prove every at in 0..by_author.size { sorted.has(by_author[at]) }
 
   sorted

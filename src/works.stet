@@ -241,6 +241,7 @@ pub fn gather(books: Books, register: Register, donated: Donations) -> Holdings 
       every offer in work.offers { is_true_offer(offer, books, register) }
     }
 
+    // Each book that's been gathered so far has a work with its series.
     invariant every done, its_books in by_work {
       _rest.has(done) or every book in its_books {
         any work in found { work.stands_for(book.key, books, donated, shared) }
