@@ -30,8 +30,8 @@ The staff list says which copies to hand over for each code, including codes fro
 Both lists are UTF-8 text for a fixed-width font, with a form feed between pages. `--help` has the
 options for the page's size, title and date, and `--max-subjects` shortens the subject list.
 
-It exits with 1 if the inventory or the codes file needs mending, with 2 for a bad command line or
-an input that can't be read, and with 3 if the codes or a list can't be written.
+It exits with 1 if the inventory, the corrections or the codes file needs mending, with 2 for a bad
+command line or an input that can't be read, and with 3 if the codes or a list can't be written.
 
 ## The records
 Name any number of files, in UTF-8. A line may be in MarcEdit's style, `=245  14$aThe hobbit`, or
@@ -49,9 +49,42 @@ listed here are ignored.
 | status | `available` (or blank, `in`, `on cart`), `out` (or `checked out`, `on loan`, `held`, `repair`), or `gone` (or `lost`, `missing`, `withdrawn`). |
 | title, author | Used if the copy has no record. Write the surname first. |
 | subject | A heading to add to any that the record has. One that says large print stops the printing, even if the copy is gone, so use the "large print" column. |
+| series | A series to put the copy's whole work in, unless the copy is gone. The work stays in its other series, but the subject list shows the one that's typed first. |
+| series number | Its number there, such as `3`, `2.5` or `1-3`. This replaces every number that the records give the work in that series. Leave it blank to keep theirs. One that can't be read, or has no series, stops the printing, even if the copy is gone. |
 | language, large print | A language, and `yes` or `no`. These overrule the record. A language that isn't a known name or code is still used, with a warning unless the copy is gone. |
 
-## Corrections and reused numbers
+Two copies of one work can't have different typed numbers in one series. That stops the printing,
+and both are named. **So volumes with one title need typed titles that differ,** such as
+"Bone, vol. 1" and "Bone, vol. 2". A typed title is only used if the copy has no record, so leave
+"record" blank for those.
+
+## Correcting series and subjects
+`--corrections fixes.csv` names a CSV file, which is read as the inventory is. Give it at every
+printing. Nothing in it changes a code.
+
+    kind,from,to
+    series,Reacher,Jack Reacher
+    series,Signet book,
+    subject,Suspense fiction,Thrillers
+    subject,*,
+
+- Wherever a record or the inventory gives the series or subject in "from", it counts as the one in
+  "to". A blank "to" drops it. Write a subject's whole heading, as in `Lawyers - Fiction`.
+- Series that come to have one name have one order and one note. A name that's typed or in "to" is
+  one series whoever wrote its books.
+- `subject,*,` drops every heading from a record that no subject row names, in either column. It
+  spares typed subjects. To keep a heading as it is, put it in both columns.
+- A work is under a heading once, and `--max-subjects` counts what's left. With none left, it goes
+  under "Other books". The headings for large print and languages aren't affected.
+- Any other "from" that no record or inventory row gives gets a warning.
+
+These stop the printing before anything is written, and each is given with its line:
+- a missing column, another kind, a blank "from", or any other use of `*` alone
+- a subject's "to" that says large print
+- two rows of one kind that send one "from" to different names, or one to a name and one to none
+- a "to" that another row of its kind drops, or changes to a different name
+
+## Corrected descriptions and reused numbers
 A book keeps its code through most corrections, such as filling in a typed author or changing up to
 two letters of the name. NOTES.md has the rules. It gets a new code if its language, its print size
 or a word of its typed title changes. The staff list then says under the old code where each copy
@@ -69,26 +102,29 @@ by no author passes its code to "Poems" by "Smyth", and a typed "Dune" by "Herbe
 ## Series and missing volumes
 A book, even a typed one, takes its series and number from every donated record of the same work, in
 any language or print size, whether or not a copy uses that record. It takes nothing else from them,
-and only joins a series that's named by the record of some copy on the cart, available or out.
+and only joins a series that's named by the record or row of some copy on the cart, available or
+out.
 
-If no donated record puts a book in its series, the program can't know that it belongs there, and
-its number may be called missing.
+If no donated record puts a book in its series, its number may be called missing until you type it
+in the inventory. A number that a typed one has replaced no longer counts, so it may become missing.
 
-Where records disagree, a work has the lowest number that its own copies' records give it, or else
-the lowest that the others do. A number isn't called missing if the records give it only to works
-that the cart owns. **So a series with two numberings may have a gap that no note mentions,** as
-when the book that belongs there has no donated record.
+With none typed, a work has the lowest number that its own copies' records give it, or else the
+lowest that the others do. A number isn't called missing if the records give it only to works that
+the cart owns. **So a series with two numberings may have a gap that no note mentions,** as when the
+book that belongs there has no donated record.
 
 A record doesn't say whether its number is a volume, a year or a publisher's stock number. So the
 "Missing" and "Checked out" notes speak only of numbers under 500, and run from 1 up to the highest
-such number that a donated record gives for that series. Books numbered 500 or more are still listed
-in their series, with their numbers and in order.
+such number that's typed or that a donated record gives for that series. Books numbered 500 or more
+are still listed in their series, with their numbers and in order.
 
 ## Limits
 - Two letters of a typed author may change however short the name is. With a reused number, "Poems"
   by 李白 passes its code to "Poems" by 杜甫.
 - A "See" in the staff list ends when the copy that linked the two codes is gone.
 - A typed subject goes to the whole work, and not just to that copy's language or print size.
+- A series whose typed or corrected name says large print is dropped, and so is a subject whose "to"
+  is a language's heading, such as "Spanish, books in". There's no message.
 - Volumes with one title may still share a code, unless their records number them in one of the ways
   that NOTES.md gives. Two of "Bone: the collection" do, even if their series' numbers differ.
 - "Vol. 2" and "volume 2" are two books, even under one uniform title.
@@ -125,6 +161,14 @@ text that's handed over to be written. They're about runs that finish, and don't
 - A typed copy whose author is filled in or changed by at most two letters, with nothing else
   changed, is recognized as the same book. That its code then follows it is only tested.
 
+**Proved of corrections and typed series**
+- The books that get codes are the ones from before any correction, in the same order and with the
+  same copies. Only their series and subjects differ, and a typed series doesn't affect the rest of
+  a copy's description. That the giving of codes takes no notice of those two is only tested.
+- Whatever is dropped, a book with an available copy still has one, and so is in both lists.
+- A whole number that's typed for a copy on the cart is never called missing from the series that
+  it ends up in. Which series that is, and that it's only dropped when it should be, is only tested.
+
 **Proved of the lists**
 - The author list and the subject list each have the code of every book with an available copy, and
   no other code. Only available copies are counted.
@@ -138,11 +182,15 @@ text that's handed over to be written. They're about runs that finish, and don't
 
 **Proved of filing**
 - A title takes its count of characters to skip from its record's 245, and a series' name from its
-  440 or 830. It's filed just as the rest of it would be, unless nothing would be left.
+  440 or 830, unless that name is typed or corrected. It's filed just as the rest of it would be,
+  unless nothing would be left.
 - Under an author, the works outside that author's series are in that order. So are the works with
   no series number under a subject. A work goes by the title of its first offer.
 
 **Proved of series**
+
+These are about the records once they've been corrected. Typed numbers have replaced theirs by then,
+and a typed series counts as its copy's record.
 - A number that the records give only to works that the cart owns is never called missing. That
   leaves out a record that only matches a book by way of a uniform title that might stand for a
   title with a subtitle, as do the next two points.
@@ -164,6 +212,9 @@ text that's handed over to be written. They're about runs that finish, and don't
 - Reading records and the inventory, matching them, and deciding a book's key, language, print size,
   translators, series statements and subjects. So the proofs don't rule out two different books
   getting one key, and with it one code.
+- Reading the corrections, their refusals and warnings, and what each name becomes. Also the refusal
+  of two typed numbers, that a replaced number is gone from the records, and which series the
+  subject list shows.
 - Which of an older build's codes were for other volumes, and that each old code still gets a book
   that it stood for. If its copies' records are no longer given, it stays with its saved key.
 - Which parts and version follow a title, and the warnings about the inventory.
