@@ -2,13 +2,12 @@
 
 ## Open questions
 Each says what the program does today, and then the alternative.
-- **What does the subject list show if a work has no number in its first typed series?** No series,
-  as for any book with no number. It could instead show another series in which the work has one.
-- **Should the author list show the first typed series too?** After a book whose series are all by
-  several authors, it still names the one in which the book's number is lowest.
-- **Should a series that says large print, or a "to" such as "Spanish, books in", stop the
-  printing?** Each is dropped without a message, since it could offer a reader the wrong print size
-  or language. A subject that says large print does stop it.
+- **Should a typed subject such as "Spanish, books in" be dropped?** It gets a warning, but is only
+  dropped if a correction drops it or has it in "to", since the lists mustn't change without author
+  rows. So it can put an English book under that heading, or a Spanish one there twice.
+- **Are two books with one title the same work once their authors are both dropped?** They are, as
+  any two with no author are. So "Poems" by "Various" and by "Anonymous" keep their own codes, but
+  are side by side and share their subjects and series. They could instead stay two works.
 
 ## Rules that must always hold
 1. Every available copy is listed under exactly one request code, and no other copy is offered.
@@ -28,6 +27,8 @@ Each says what the program does today, and then the alternative.
 8. If I type a series number for a copy on the cart, available or out, that number is never called
    missing.
 9. Whatever I drop, every available book is still in both readers' lists.
+10. Once I've corrected an author to a different name, neither readers' list gives the old one as
+    any book's author.
 
 ## Other rules
 **Editions**
@@ -132,7 +133,7 @@ Each says what the program does today, and then the alternative.
 **Corrections**
 - A series' name is compared without its case, accents, punctuation, leading article, or a last
   "series" or "novel". One whose record skips other characters, as in "Los cinco", also matches as
-  it's printed. A subject is compared by all its words.
+  it's printed. A subject or an author is compared by all its words.
 - A name is spelled as in the first "to" that has it, or else, for a series, as first typed. That
   keeps a last "series" too. Such a series is filed without "The", "A" or "An".
 - A record gives only the names that are read from it. So a "from" doesn't match a printed name
@@ -141,3 +142,14 @@ Each says what the program does today, and then the alternative.
 - A "from" gets no warning if any record or row gives it, even one that's unused or gone.
 - A subject whose "to" is a language's heading, such as "Spanish, books in", is dropped, since that
   heading has just the books in that language.
+- Each row whose "to" is such a heading, or is a series that says large print, gets a warning. So
+  does each inventory row that types one, unless the copy is gone or a correction renames it.
+
+**Corrected authors**
+- Both readers' lists go by the corrected author, even in deciding which books and records are of
+  one work, and which series are one author's. Codes and the staff list go by the name that's given.
+- So two books that differ only in their author's name are side by side, each with its own code and
+  count, and can't have different typed numbers in one series.
+- A series' author (800) is corrected too, so that the series isn't split. But a "from" that's only
+  there, or is only a translator, a subject or a second author, gets the warning.
+- A book whose author is dropped doesn't go under another name in its record.
