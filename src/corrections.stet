@@ -198,15 +198,60 @@ fn Corrections.series_names(self, books: Books) -> Renames {
   names
 }
 
-// A name that promises a print size or a language is dropped, since all editions would get it.
 fn add_spelling(edit renames: Renames, kind: Kind, name: Name) {
   if renames.has(name.key) { return }
-  is_misleading = match kind {
-    :series => edition.says_large_print(name.text)
-    :subject => subjects.is_for_a_language(name.text)
+  renames[name.key] = if why_misleading(kind, name.text) is none { name } else { none }
+}
+
+// A name that promises a print size or a language is dropped, since all editions would get it.
+fn why_misleading(kind: Kind, name: Str) -> Text? {
+  match kind {
+    :series if edition.says_large_print(name) => "says large print"
+    :subject if subjects.is_for_a_language(name) => "is a language's heading"
+    else => none
+  }
+}
+
+fn dropped_warning(line: Int, kind: Kind, name: Str) -> Problem? {
+  reason = try why_misleading(kind, name)
+  Problem { line, message: "the {kind.name} \"{name}\" is dropped, since it {reason}" }
+}
+
+// Returns a warning for each row whose "to" is dropped.
+pub fn Corrections.misleading(self) -> List<Problem> {
+  @rows.filter_map(row => dropped_warning(row.line, row.kind, (try row.to).text))
+}
+
+// Returns a warning for each misleading name that's typed for a copy on the cart, and not renamed.
+pub fn Corrections.misleading_in(self, inventory_rows: [Row]) -> List<Problem> {
+  names = @renames(:series)
+  headings = @renames(:subject)
+  var warnings = List<Problem>()
+  for row in inventory_rows {
+    if row.status == :gone { continue }
+    if row.series is some(typed)
+        and names.get(typed.key) is not some(some(_))
+        and dropped_warning(row.line, :series, typed.name.text) is some(warning) {
+      warnings.push(warning)
+    }
+
+    if typed_subject_warning(row, headings) is some(warning) { warnings.push(warning) }
   }
 
-  renames[name.key] = if is_misleading { none } else { name }
+  warnings
+}
+
+// Unlike a typed series, a typed subject is only dropped if a correction names it.
+fn typed_subject_warning(row: Row, headings: Renames) -> Problem? {
+  reason = try why_misleading(:subject, row.subject)
+  match headings.get(filing.key(row.subject)) {
+    some(some(_)) => none
+    some(none) => dropped_warning(row.line, :subject, row.subject)
+    none => Problem {
+      line: row.line,
+      message: "the subject \"{row.subject}\" {reason}; use the \"language\" column",
+    }
+  }
 }
 
 fn correct_series_of(edit each: BookCopy, edit donated: Donations, names: Renames) {

@@ -157,8 +157,11 @@ fn read_copies(options: Options, donated: Donations, fixes: Corrections) -> List
     fail report_refusal(file, "inventory", problems.all)
   }
 
-  say_problems(file, joined.warnings)
-  if options.corrections is some(given) { say_problems(given, fixes.unmatched(donated, rows)) }
+  say_problems(file, joined.warnings + fixes.misleading_in(rows))
+  if options.corrections is some(given) {
+    say_problems(given, fixes.unmatched(donated, rows) + fixes.misleading())
+  }
+
   joined.copies
 }
 

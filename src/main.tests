@@ -181,6 +181,78 @@ test "a correction gets a warning just if nothing gives its from" with scenarios
   })
 }
 
+test "each copy on the cart that's typed in a large-print series gets a warning" with scenarios {
+  with_tool(() => {
+    write_file(
+      "cart",
+      """
+        copy,record,status,series,series number
+        1,r1,in,Thorndike large print,3
+        2,r2,lost,Thorndike large print,4
+        3,r2,out,THORNDIKE LARGE-PRINT
+        4,r2,out,Thorndike
+        """,
+    )
+    write_file("fixes", "kind,from,to")
+    ran = run_command(first_printing("cart", each("", "--corrections fixes")))
+    expect ran.exit_code == 0 and ran.stdout.contains("Austen, Jane\n  001B  Emma\n")
+    expect ran.stderr.lines() == [
+      `bookcart: cart:2: the series "Thorndike large print" is dropped, since it says large print`,
+      `bookcart: cart:4: the series "THORNDIKE LARGE-PRINT" is dropped, since it says large print`,
+    ]
+  })
+}
+
+test "each correction whose to is dropped gets a warning" with scenarios {
+  with_tool(() => {
+    write_file("cart", "copy,record,status,subject,series\n1,r1,in,Law\n2,r2,in,Mexico,Trail")
+    write_file(
+      "fixes",
+      """
+        kind,from,to
+        subject,Law,Lawyers
+        subject,Mexico,"Spanish, books in"
+        series,Trail,Large type trail
+        series,The trail,Large type trail
+        """,
+    )
+
+    ran = run_command(first_printing("cart", "--corrections fixes"))
+    expect ran.exit_code == 0
+      and ran.stdout.ends_with("Other books\n  002C  Holes / Sachar, Louis\n")
+    expect ran.stderr.lines() == [
+      `bookcart: fixes:3: the subject "Spanish, books in" is dropped, since it is a language's heading`,
+      `bookcart: fixes:4: the series "Large type trail" is dropped, since it says large print`,
+      `bookcart: fixes:5: the series "Large type trail" is dropped, since it says large print`,
+    ]
+  })
+}
+
+test "a typed name's warning says that it's dropped just if it is" with scenarios {
+  language = `,"Spanish, books in"`
+  (cells, fix, warning, heading) = each(
+    (language, "", `is a language's heading; use the "language" column`, "Spanish, books in"),
+    (language, "subject{language},", "is dropped", "Other books"),
+    (language, "subject,Mexico{language}", "is dropped", "Other books"),
+    (language, "subject{language},Spain", "", "Spain"),
+    (",,Lg print,1", "series,Lg print,", "is dropped", "Other books"),
+    (",,Lg print,1", "series,Lg print,Farm", "", "Other books"),
+  )
+
+  status = each("in", "lost")
+  with_tool(() => {
+    write_file("cart", "copy,record,status,subject,series,series number\n1,r1,{status}{cells}")
+    write_file("fixes", "kind,from,to\n{fix}")
+    ran = run_command(first_printing("cart", "--corrections fixes"))
+    said = ran.stderr.lines().filter(line => line.starts_with("bookcart: cart:2: "))
+    expect said.size == if status == "lost" or warning == "" { 0 } else { 1 }
+    expect ran.exit_code == 0 and said.all(line => line.contains(warning))
+    if status == "lost" { return }
+    expect ran.stdout.contains("-\n{heading}\n  001B  ")
+    expect ran.stdout.contains(", 1: Emma") == fix.ends_with("Farm")
+  })
+}
+
 test "two numbers for one work print nothing, and both copies are named" with scenarios {
   with_tool(() => {
     header = "copy,record,status,large print,series,series number"
