@@ -1,4 +1,5 @@
 // The catalog that readers choose from.
+import ./author_names { AuthorNames }
 import ./cart { Books }
 import ./codes { Register }
 import ./contents { Contents }
@@ -27,18 +28,20 @@ pub fn print(
   books: Books,
   register: Register,
   donated: Donations,
+  authors: AuthorNames,
   layout: Layout,
   max_subjects: SubjectCount? = none,
 ) -> Text {
   proved require cart.is_grouped(books), works.has_typed_numbers(books)
-  claim result == pages.print(lists(books, register, donated, layout, max_subjects), layout)
+  claim result
+    == pages.print(lists(books, register, donated, authors, layout, max_subjects), layout)
   claim every key, book in books {
     if book.any(each => each.is_available) {
       any entry in register.entries { entry.key == key and pages.shows(result, entry.code) }
     }
   }
 
-  both = lists(books, register, donated, layout, max_subjects)
+  both = lists(books, register, donated, authors, layout, max_subjects)
   prove every key, book in books {
     if book.any(each => each.is_available) {
       both[0].codes().has(register.entries[register.positions[key]].code)
@@ -52,6 +55,7 @@ fn lists(
   books: Books,
   register: Register,
   donated: Donations,
+  authors: AuthorNames,
   layout: Layout,
   max_subjects: SubjectCount?,
 ) -> [Section; 2] {
@@ -70,7 +74,7 @@ fn lists(
     last Contents.of returned made and identical(all_series, made.series)
   }
 
-  found = Contents.of(books, register, donated)
+  found = Contents.of(books, register, donated, authors)
   listed = found.works.filter(work => not work.offers.is_empty())
   prove every code: Text {
     if has_code(listed, code) { can_be_had(code, books, register) }
@@ -299,7 +303,7 @@ fn form_headings(offer: Offer) -> List<Text> {
 }
 
 fn credit(work: Work) -> Text {
-  author = work.shown().author
+  author = work.author().text
   if author.is_empty() { "" } else { " / {author}" }
 }
 

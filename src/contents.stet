@@ -1,4 +1,5 @@
 // What the catalog has to say: the works on the cart, and their series.
+import ./author_names { AuthorNames }
 import ./cart { Books }
 import ./codes { Register }
 import ./donations { Donations }
@@ -84,7 +85,12 @@ spec fn is_wanted(
   }
 }
 
-pub fn Contents.of(books: Books, register: Register, donated: Donations) -> Contents {
+pub fn Contents.of(
+  books: Books,
+  register: Register,
+  donated: Donations,
+  authors: AuthorNames,
+) -> Contents {
   proved require cart.is_grouped(books), works.has_typed_numbers(books)
   spec shared = mentions.shared_names(donated.series)
 
@@ -145,7 +151,7 @@ pub fn Contents.of(books: Books, register: Register, donated: Donations) -> Cont
     }
   }
 
-  Holdings { works: all_works, lacked } = take works.gather(books, register, donated)
+  Holdings { works: all_works, lacked } = take works.gather(books, register, donated, authors)
   all_series = series.arrange(all_works, donated.series, lacked)
   prove every each in all_series {
     every key, _ in books {

@@ -1,26 +1,28 @@
-// The librarian's corrections, which rename or drop series and subjects.
+// The librarian's corrections, which rename or drop authors, series and subjects.
+import ./author_names { AuthorNames }
 import ./cart { BookCopy, Books }
 import ./donations { Donations }
 import ./edition { Edition }
-import ./filing { Title }
+import ./filing { Name, Title }
 import ./inventory { Row }
 import ./mentions { Mention, PassedOver }
 import ./sheet { Cells, Problem, Problems }
 import ./subjects
 import ./works
 
-type Kind = series | subject
-
-// Two spellings of one name have the same key.
-data Name { text: Text, key: Text }
+type Kind = author | series | subject
 
 // `to` is none if the row drops its `from`.
 data Correction { line: Int, kind: Kind, from: Name, to: Name? }
 
 // `drops_other_subjects` stands for the row "subject,*,", which isn't among `rows`.
-pub type Corrections { rows: List<Correction>, drops_other_subjects: Bool }
+pub type Corrections {
+  rows: List<Correction> = [],
+  drops_other_subjects: Bool = false,
+  pub readonly authors: AuthorNames = AuthorNames {},
+}
 
-pub fn Corrections.new() -> Corrections { Corrections { rows: [], drops_other_subjects: false } }
+pub fn Corrections.new() -> Corrections { Corrections {} }
 
 pub fn read(text: Str) -> Corrections {
   var found = Corrections.new()
@@ -31,6 +33,7 @@ pub fn read(text: Str) -> Corrections {
 
   problems.extend(contradictions(found.rows))
   if not problems.is_empty() { fail Problems { all: problems.sorted_by(each => each.line) } }
+  found.authors = found.author_names()
   found
 }
 
@@ -38,7 +41,7 @@ fn parse_row(cells: Cells) -> Correction {
   line = cells.line
   written_kind = cells.get("kind")
   kind = Kind.from_name(filing.key(written_kind))
-    else fail Problem { line, message: "\"{written_kind}\" isn't series or subject" }
+    else fail Problem { line, message: "\"{written_kind}\" isn't author, series or subject" }
 
   from = cells.get("from")
   to = cells.get("to")
@@ -63,7 +66,7 @@ fn parse_row(cells: Cells) -> Correction {
 fn name_of(kind: Kind, text: Str) -> Name {
   key = match kind {
     :series => mentions.typed_key(text)
-    :subject => filing.key(text)
+    :author | :subject => filing.key(text)
   }
 
   Name { text, key }
@@ -111,8 +114,10 @@ pub fn Corrections.unmatched(self, donated: Donations, inventory_rows: [Row]) ->
   series = series_given(donated, inventory_rows)
   spellings = donated.subjects.union(Set.of(inventory_rows.map(row => row.subject)))
   headings = Set.of(spellings.map(subject => filing.key(subject)))
+  authors = authors_given(donated, inventory_rows)
   @rows.filter_map(row => {
     is_given = match row.kind {
+      :author => authors.has(row.from.key)
       :series => series.has(row.from.key)
       :subject => headings.has(row.from.key)
     }
@@ -121,6 +126,12 @@ pub fn Corrections.unmatched(self, donated: Donations, inventory_rows: [Row]) ->
     message = "no record or inventory row has the {row.kind.name} \"{row.from.text}\""
     Problem { line: row.line, message }
   })
+}
+
+fn authors_given(donated: Donations, inventory_rows: [Row]) -> Set<Text> {
+  var keys = Set.of(donated.summaries.map(record => record.key.author))
+  keys.extend(Set.of(inventory_rows.map(row => row.author)).map(typed => filing.key(typed)))
+  keys
 }
 
 // Returns each key by which a row could match a series.
@@ -187,6 +198,15 @@ fn Corrections.renames(self, kind: Kind) -> Renames {
   }
 
   found
+}
+
+fn Corrections.author_names(self) -> AuthorNames {
+  var names = AuthorNames {}
+  for key, renamed in @renames(:author) {
+    names.corrected[key] = renamed else Name { text: "", key: "" }
+  }
+
+  names
 }
 
 fn Corrections.series_names(self, books: Books) -> Renames {

@@ -33,7 +33,7 @@ test "every bad row is reported" {
   rows = """
     kind,from,to
     subject,Legal stories,Suspense
-    author,Child,Lee Child
+    title,Tripwire,Trip wire
     series,,Saga
     series,*,
     subject,Westerns,Large-type westerns
@@ -45,7 +45,7 @@ test "every bad row is reported" {
 
   expect problems_in(rows) == [
     `2: this row changes "Legal stories" to "Suspense", but line 8 drops "SUSPENSE"`,
-    `3: "author" isn't series or subject`,
+    `3: "title" isn't author, series or subject`,
     `4: "from" is blank`,
     `5: * can only be a subject's "from", with a blank "to"`,
     `6: "Large-type westerns" can't be a subject, since it says large print`,
@@ -58,6 +58,8 @@ test "every bad row is reported" {
 expect bad_lines([each("subject,*,Misc", "subject,Misc,*", "subject,*,*", "series,Saga,*", ",a,b")])
   == ["2"]
 
+expect bad_lines([each("author,*,", "author,*,Ash", "author,Ash,*", "author,,Ash")]) == ["2"]
+
 expect bad_lines(["subject,*,", "subject,*,", "series,M*A*S*H,M*A*S*H", "subject,Large type,"])
   .is_empty()
 
@@ -69,14 +71,12 @@ table Word | text: Str | meaning: Int {
   trail    | "Trail"   | 3
 }
 
-type Drawn = List<(Bool, Word, Word?)> where it.size <= 5
+type Drawn = List<(Kind, Word, Word?)> where it.size <= 5
 
 test "a row is refused just if another of its kind sends its from or its to elsewhere" (
   drawn: Drawn,
 ) {
-  rows = drawn.map(((is_series, from, to)) => {
-    "{if is_series { "series" } else { "subject" }},{from.text},{to?.text else ""}"
-  })
+  rows = drawn.map(((kind, from, to)) => "{kind.name},{from.text},{to?.text else ""}")
 
   var expected = List<Text>()
   for at, (kind, from, to) in drawn {

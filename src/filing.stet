@@ -41,6 +41,9 @@ pub fn key(text: Str) -> Text {
   if found.is_empty() { tidy(text) } else { found.join(" ") }
 }
 
+// A name as it's spelled, with the key that it's compared by.
+pub data Name { text: Text, key: Text }
+
 // Records disagree about a title's article, so it doesn't count when titles are compared.
 pub fn key_without_article(text: Str) -> Text {
   whole = key(text)

@@ -103,7 +103,9 @@ fn run(options: Options) {
   refuse_overwrite(options.out, inputs)
   refuse_overwrite(options.staff, inputs)
 
-  write_pages(options.out, catalog.print(books, register, donated, layout, options.max_subjects))
+  readers_lists =
+    catalog.print(books, register, donated, fixes.authors, layout, options.max_subjects)
+  write_pages(options.out, readers_lists)
   if options.staff is some(staff_file) {
     refuse_overwrite(options.out, [staff_file])
     write_pages(staff_file, staff.print(books, register, layout))

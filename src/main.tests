@@ -181,6 +181,75 @@ test "a correction gets a warning just if nothing gives its from" with scenarios
   })
 }
 
+test "an author row gets a warning just if its from is no record's or row's author" with scenarios {
+  with_tool(() => {
+    write_file(
+      "more",
+      """
+        100 0 $aHomer.
+        245 14$aThe odyssey.
+        600 00$aOdysseus
+        700 1 $aFagles, Robert,$etranslator.
+        700 1 $aKnox, Bernard.
+        800 1 $aAsh.$tEpics ;$v2
+
+        245 10$aNight visions.
+        700 1 $aBachman, Richard,$eeditor.
+        """,
+    )
+    write_file("cart", "copy,record,status,title,author\n1,r1,in,,J. Austen\n2,,lost,Elm,Yew")
+    write_file(
+      "fixes",
+      """
+        kind,from,to
+        author,"Fagles, Robert","Lattimore, Richmond"
+        author,Odysseus,
+        author,"Knox, Bernard",
+        author,Ash,
+        author,Austen,
+        author,No author,Anonymous
+        author,Homer,Homer
+        author,bachman richard,King
+        author,J Austen,"Austen, Jane"
+        author,YEW,
+        """,
+    )
+
+    ran = run_command(first_printing("cart", "more --corrections fixes"))
+    expect ran.exit_code == 0 and ran.stdout.contains("Austen, Jane\n  001B  Emma")
+    expect ran.stderr.lines() == [
+      `bookcart: fixes:2: no record or inventory row has the author "Fagles, Robert"`,
+      `bookcart: fixes:3: no record or inventory row has the author "Odysseus"`,
+      `bookcart: fixes:4: no record or inventory row has the author "Knox, Bernard"`,
+      `bookcart: fixes:5: no record or inventory row has the author "Ash"`,
+      `bookcart: fixes:6: no record or inventory row has the author "Austen"`,
+      `bookcart: fixes:7: no record or inventory row has the author "No author"`,
+    ]
+  })
+}
+
+test "chained author rows print nothing" with scenarios {
+  with_tool(() => {
+    write_file("fixes", "kind,from,to\nauthor,Robb,Roberts\nauthor,Roberts,Robertson")
+    expect run_command(first_printing("both", "--corrections fixes")) == refusal(1, [
+      `fixes:2: this row changes "Robb" to "Roberts", but line 3 changes "Roberts" to "Robertson"`,
+      "nothing was printed; mend the corrections first",
+    ])
+
+    expect read_file("codes") is none
+  })
+}
+
+test "the staff list keeps the name that's on the book" with scenarios {
+  with_tool(() => {
+    write_file("fixes", "kind,from,to\nauthor,Austen Jane,A Lady\nauthor,Sachar Louis,")
+    ran = run_command(first_printing("both", "--corrections fixes --staff staff"))
+    expect ran.stdout.ends_with("  001B  Emma / A Lady\n  002C  Holes\n")
+    expect coded_lines(read_file("staff") else "")
+      == [("001B", "Emma / Austen, Jane"), ("002C", "Holes / Sachar, Louis")]
+  })
+}
+
 test "each copy on the cart that's typed in a large-print series gets a warning" with scenarios {
   with_tool(() => {
     write_file(

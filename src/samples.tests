@@ -47,9 +47,10 @@ pub fn lists_for(
   var donated = Donations.new(), register = Register.new()
   expect donated.add_file("records", marc_text).is_empty()
   var books = cart.group(cart.join(inventory.read(rows), donated).copies)
-  corrections.read("kind,from,to\n{fixes.join("\n")}").apply(edit books, edit donated)
+  corrected = corrections.read("kind,from,to\n{fixes.join("\n")}")
+  corrected.apply(edit books, edit donated)
   register.assign(books)
   layout = Layout { title: "", date: "", width: 80, height: 99 }
-  printed = catalog.print(books, register, donated, layout, max_subjects)
+  printed = catalog.print(books, register, donated, corrected.authors, layout, max_subjects)
   printed.split('\u{c}').map(page => page.lines()[3..].map(line => copy line))
 }

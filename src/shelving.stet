@@ -14,7 +14,7 @@ pub fn in_title_order(listed: [Work]) -> List<Work> {
     }
   }
 
-  by_author = listed.sorted_by(work => (filing.order(work.shown().author), work.offers[0].code))
+  by_author = listed.sorted_by(work => (filing.order(work.author().text), work.offers[0].code))
   titles = by_author.map(work => work.offers[0].edition.title.order())
   places = filing.in_order(titles)
   sorted = places.map(at => by_author[at])
@@ -109,7 +109,7 @@ pub fn shelves(listed: [Work], all_series: [Series]) -> List<Shelf> {
 
   var found = (by_author.get(none) else []).map(each => Shelf.shared_series(each))
   prove every shelf in found { shelf is :shared_series(each) and all_series.has(each) }
-  by_name = listed.group_by(work => work.shown().key.author)
+  by_name = listed.group_by(work => work.author().key)
   prove every each in all_series {
     sole_author(each) is none or (sole_author(each) is some(author) and by_name.has(author))
   }
@@ -163,8 +163,8 @@ pub fn shelves(listed: [Work], all_series: [Series]) -> List<Shelf> {
 }
 
 fn sole_author(listed: Series) -> Text? {
-  author = listed.members[0].work.shown().key.author
-  if listed.members.all(member => member.work.shown().key.author == author) { author } else { none }
+  author = listed.members[0].work.author().key
+  if listed.members.all(member => member.work.author().key == author) { author } else { none }
 }
 
 // A work that's in one of its author's series isn't listed by itself too.
@@ -192,7 +192,7 @@ fn author_shelf(written: [Work], own_series: [Series]) -> Shelf {
     if has_code(written, code) and not shelved.has(code) { has_code(singles, code) }
   }
 
-  name = by_title[0].shown().author
+  name = by_title[0].author().text
   proof codes_of_author(name, singles, own_series)
   :author(name, singles, own_series)
 }

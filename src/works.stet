@@ -1,19 +1,20 @@
 // Gathers a work's translations and large-print editions, so that they're listed side by side.
 part typed_numbers, proofs/typed_numbers, proofs/works
 
+import ./author_names { AuthorNames }
 import ./cart { BookCopy, Books }
 import ./codes { Register }
 import ./donations { Donations, Summary }
 import ./edition { BookKey, Edition }
-import ./filing
+import ./filing { Name }
 import ./language
 import ./mentions { Mention, SeriesKey }
 import ./sheet { Problem, Problems }
 import ./volumes { Volume }
 
-// A book that can be requested now, and how many copies of it are available. The edition is
-// shared, since a work is copied for each place in which it's listed.
-pub data Offer { code: Text, edition: Frozen<Edition>, count: Size }
+// A book that can be requested now, and how many copies of it are available. `author` is the
+// edition's, once corrected. Both are shared, since a work is copied for each place that lists it.
+pub data Offer { code: Text, edition: Frozen<Edition>, author: Frozen<Name>, count: Size }
 
 // `offers` is empty if every copy is out. Otherwise the work is filed by its first offer.
 // The rest is pooled from all its editions, since one record often says what another leaves out.
@@ -27,6 +28,7 @@ pub data Work {
 }
 
 pub fn Work.shown(self) -> read Edition { @offers[0].edition }
+pub fn Work.author(self) -> read Name { @offers[0].author }
 
 // The subject list has room for one series. With none typed, it's the one with the lowest number.
 pub fn Work.main_series(self) -> read Mention? {
@@ -202,7 +204,12 @@ pub spec fn Work.stands_for(
       and (@offers.size > 0 or not book.any(each => each.is_available)))
 }
 
-pub fn gather(books: Books, register: Register, donated: Donations) -> Holdings {
+pub fn gather(
+  books: Books,
+  register: Register,
+  donated: Donations,
+  authors: AuthorNames,
+) -> Holdings {
   proved require cart.is_grouped(books)
 
   claim offer_all(result.works, books, register)
@@ -259,7 +266,7 @@ pub fn gather(books: Books, register: Register, donated: Donations) -> Holdings 
     }
 
     series = donated_for(key, group, donated_series, all_subtitles)
-    work = pool(group, series, shared_names, register)
+    work = pool(group, series, shared_names, register, authors)
     prove every book in group { work.stands_for(book.key, books, donated, shared) } by {
       pooled_stands_for(
         work, key, group, book, series, donated_series, subtitles, books, donated, shared, register,
@@ -351,7 +358,13 @@ fn group_by_work(books: Books, subtitles: Subtitles) -> Map<WorkKey, List<Book>>
   books.entry_list().group_by(book => work_with(book.key, book.value, subtitles))
 }
 
-fn pool(group: [Book], donated_series: [Mention], shared: Set<Text>, register: Register) -> Work {
+fn pool(
+  group: [Book],
+  donated_series: [Mention],
+  shared: Set<Text>,
+  register: Register,
+  authors: AuthorNames,
+) -> Work {
   claim are_offers_of(result.offers, group, register)
   claim result.pools(group, donated_series, shared)
 
@@ -373,7 +386,7 @@ fn pool(group: [Book], donated_series: [Mention], shared: Set<Text>, register: R
   series.dedup()
 
   Work {
-    offers: offers_of(group, register),
+    offers: offers_of(group, register, authors),
     series,
     first_typed: cart.typed_series(group.map(book => book.value[..])).first()?.key,
     subjects: subjects_of(group),
@@ -396,10 +409,10 @@ fn own_series(group: [Book]) -> List<Mention> {
   group.flat_map(book => book.value.flat_map(each => each.edition.series))
 }
 
-fn offers_of(group: [Book], register: Register) -> List<Offer> {
+fn offers_of(group: [Book], register: Register, authors: AuthorNames) -> List<Offer> {
   claim are_offers_of(result, group, register)
 
-  offers = group.filter_map(book => offer_of(book.value, register.code_of(book.key)))
+  offers = group.filter_map(book => offer_of(book.value, register.code_of(book.key), authors))
   offers.sorted_by(offer => offer_order(offer))
 }
 
@@ -481,7 +494,7 @@ fn work_key(key: BookKey) -> WorkKey {
 }
 
 // A book is shown by the shortest title that an available copy has.
-fn offer_of(book: [BookCopy], code: Str) -> Offer? {
+fn offer_of(book: [BookCopy], code: Str, authors: AuthorNames) -> Offer? {
   // A book is offered exactly if a copy is available, and no copy that's out is counted.
   claim (result is not none) == book.any(each => each.is_available)
   claim if result is some(offer) {
@@ -494,7 +507,8 @@ fn offer_of(book: [BookCopy], code: Str) -> Offer? {
 
   available = book.filter(each => each.is_available)
   shown = try available.min_by(each => (each.edition.title.text.size, each.edition.title.text))
-  Offer { code, edition: Frozen.of(shown.edition), count: available.size }
+  author = Frozen.of(authors.of(shown.edition))
+  Offer { code, edition: Frozen.of(shown.edition), author, count: available.size }
 }
 
 // English comes first, and regular print before large.

@@ -1,0 +1,142 @@
+import ./samples { lists_for }
+
+fn by_author(records: [Str], fixes: [Str]) -> List<Text> {
+  lists_for(records, fixes: fixes)[0][2..]
+}
+
+test "an author has one heading, and a name matches only as a whole" {
+  idiot = "100 1 $aDostoevsky, Fyodor. | 245 14$aThe idiot. | 650  0$aAlienation$vFiction."
+  lists = lists_for(
+    [
+      "100 1 $aDostoyevsky, Fyodor,$d1821-1881. | 245 10$aNotes from underground."
+        + " | 650  0$aAlienation$vFiction.",
+      idiot,
+      "100 1 $aDostoyevsky, Fyodor,$d1821-1881. | 245 10$aCrime and punishment.",
+      "100 1 $aDostoevsky, Anna. | 245 10$aReminiscences.",
+      idiot,
+    ],
+    fixes: [`author,"Dostoevsky, Fyodor","Dostoyevsky, Fyodor"`],
+  )
+
+  expect lists[0][2..] == [
+    "Dostoevsky, Anna",
+    "  004E  Reminiscences",
+    "Dostoyevsky, Fyodor",
+    "  003D  Crime and punishment",
+    "  002C  The idiot (2 copies)",
+    "  001B  Notes from underground",
+  ]
+
+  expect lists[1] == [
+    "Alienation - Fiction",
+    "  002C  The idiot / Dostoyevsky, Fyodor (2 copies)",
+    "  001B  Notes from underground / Dostoyevsky, Fyodor",
+    "Other books",
+    "  003D  Crime and punishment / Dostoyevsky, Fyodor",
+    "  004E  Reminiscences / Dostoevsky, Anna",
+  ]
+}
+
+test "a name is spelled as in the first to that has it, even on a book that wasn't renamed" {
+  lists = lists_for(
+    [
+      "100 1 $aGarcia Marquez, Gabriel. | 245 10$aLeaf storm.",
+      "100 1 $aHurston, Zora Neale. | 245 10$aMules and men.",
+      "typed | in,In evil hour,Gabriel García Márquez",
+      `typed | in,The autumn of the patriarch,"MARQUEZ, G. G."`,
+    ],
+    fixes: [
+      `author,gabriel garcia marquez,"García Márquez, Gabriel"`,
+      `Author,"Marquez, G.G.","GARCIA MARQUEZ, GABRIEL"`,
+    ],
+  )
+
+  expect lists[0][2..] == [
+    "García Márquez, Gabriel",
+    "  004E  The autumn of the patriarch",
+    "  003D  In evil hour",
+    "  001B  Leaf storm",
+    "Hurston, Zora Neale",
+    "  002C  Mules and men",
+  ]
+
+  expect lists[1][1..] == [
+    "  004E  The autumn of the patriarch / García Márquez, Gabriel",
+    "  003D  In evil hour / García Márquez, Gabriel",
+    "  001B  Leaf storm / García Márquez, Gabriel",
+    "  002C  Mules and men / Hurston, Zora Neale",
+  ]
+}
+
+test "a name that no row has keeps each edition's own spelling" {
+  records = ["100 1 $aAsh | 245 10$aElm", "100 1 $aASH | 245 10$aElm | 250   $aLarge print"]
+  expect lists_for(records, fixes: [each("", "author,Yew,Oak")])[1][1..4]
+    == ["  002C  Elm [LARGE PRINT] / ASH", "Other books", "  001B  Elm / Ash"]
+}
+
+test "a blank to puts a book under No author, whoever else its record names" {
+  lists = lists_for(
+    [
+      "typed | in,Prison poems,Various",
+      "245 10$aBeowulf.",
+      "100 1 $aWalker, Alice. | 245 10$aMeridian.",
+      each(
+        "typed | in,The art of drawing,various",
+        "100 1 $aVarious | 245 14$aThe art of drawing | 700 1 $aAsh,$eeditor",
+      ),
+    ],
+    fixes: ["author,Various,"],
+  )
+
+  expect lists[0][2..] == [
+    "Walker, Alice",
+    "  003D  Meridian",
+    "No author",
+    "  004E  The art of drawing",
+    "  002C  Beowulf",
+    "  001B  Prison poems",
+  ]
+
+  expect lists[1][1..] == [
+    "  004E  The art of drawing",
+    "  002C  Beowulf",
+    "  003D  Meridian / Walker, Alice",
+    "  001B  Prison poems",
+  ]
+}
+
+test "an editor is corrected, and a subject isn't" {
+  lists = lists_for(
+    [
+      "100 1 $aBachman, Richard. | 245 10$aThinner.",
+      "100 1 $aKing, Stephen,$d1947- | 245 10$aCarrie.",
+      "100 1 $aCollings, Michael R. | 245 14$aThe other King. | 600 10$aBachman, Richard.",
+      "245 10$aNight visions. | 700 1 $aBachman, Richard,$eeditor.",
+    ],
+    fixes: [`author,"Bachman, Richard","King, Stephen"`],
+  )
+
+  expect lists[0][4..]
+    == ["King, Stephen", "  002C  Carrie", "  004E  Night visions", "  001B  Thinner"]
+  expect lists[1] == [
+    "Bachman, Richard",
+    "  003D  The other King / Collings, Michael R.",
+    "Other books",
+    "  002C  Carrie / King, Stephen",
+    "  004E  Night visions / King, Stephen",
+    "  001B  Thinner / King, Stephen",
+  ]
+}
+
+test "a translator isn't corrected" {
+  expect by_author(
+    ["100 1 $aHomer. | 245 14$aThe odyssey. | 700 1 $aFagles, Robert,$etranslator."],
+    ["author,Homer,Homer", `author,"Fagles, Robert","Lattimore, Richmond"`],
+  ) == ["Homer", "  001B  The odyssey, translated by Fagles"]
+}
+
+test "books with one title are filed by their corrected authors" {
+  records = ["typed | in,Poems,Ash", "typed | in,Poems,Oak"]
+  expect lists_for(records, fixes: ["author,Ash,Yew"])[1][1..]
+    == ["  002C  Poems / Oak", "  001B  Poems / Yew"]
+}
