@@ -11,3 +11,5 @@ pub fn AuthorNames.of(self, described: Edition) -> Name {
   @corrected.get(described.key.author)
     else Name { text: described.author, key: described.key.author }
 }
+
+pub fn AuthorNames.key_for(self, given: Str) -> Text { @corrected.get(given)?.key else given }

@@ -140,3 +140,53 @@ test "books with one title are filed by their corrected authors" {
   expect lists_for(records, fixes: ["author,Ash,Yew"])[1][1..]
     == ["  002C  Poems / Oak", "  001B  Poems / Yew"]
 }
+
+test "an author's series has one order and one note, whichever name is on each book" {
+  (printed, standard) = ("490 0 $aSaga ;$v", "800 1 $aAshe.$tSaga ;$v")
+  expect by_author(
+    [
+      "100 1 $aAshe | 245 10$aElm | {each(printed, standard)}3",
+      "100 1 $aAsh | 245 10$aOak | {each(printed, standard, "830  0$aSaga ;$v")}1",
+      "out | 100 1 $aAshe | 245 10$aFir | {printed}2",
+      "unused | 100 1 $aAshe | 245 10$aYew | {printed}4",
+    ],
+    ["author,Ashe,Ash"],
+  )
+    == [
+      "Ash",
+      "        Series: Saga",
+      "          Missing: 4. Checked out: 2.",
+      "  002C    1. Oak",
+      "  001B    3. Elm",
+    ]
+}
+
+test "a numbered part joins the corrected author's series" {
+  expect by_author(
+    ["100 1 $aSpiegelmann | 245 10$aMaus.$n2", "100 1 $aSpiegelman | 245 10$aMaus.$n1"],
+    ["author,Spiegelmann,Spiegelman"],
+  ) == ["Spiegelman", "        Series: Maus", "  002C    1. Maus. 1", "  001B    2. Maus. 2"]
+}
+
+test "a series by several authors stays whole, and gives their corrected names" {
+  expect by_author(
+    [
+      "100 1 $aLudlum | 245 10$aIdentity | 490 0 $aBourne ;$v1",
+      "100 1 $aLustbader | 245 10$aLegacy | 800 1 $aLudlum.$tBourne ;$v2",
+      "100 1 $aVarious | 245 10$aTales | 800 1 $aLudlum.$tBourne ;$v3",
+    ],
+    ["author,Ludlum,Ryder", "author,Various,"],
+  )
+    == [
+      "Bourne (a series by several authors)",
+      "  001B  1. Identity / Ryder",
+      "  002C  2. Legacy / Lustbader",
+      "  003D  3. Tales",
+      "Lustbader",
+      "  002C  Legacy (Bourne, 2)",
+      "Ryder",
+      "  001B  Identity (Bourne, 1)",
+      "No author",
+      "  003D  Tales (Bourne, 3)",
+    ]
+}

@@ -166,7 +166,7 @@ pub fn Corrections.apply(self, edit books: Books, edit donated: Donations) {
 
   names = @series_names(books)
   headings = @renames(:subject)
-  donated.replace_series(record => corrected_series(record.series, record.passed_over, names))
+  donated.replace_series(record => @corrected_series(record.series, record.passed_over, names))
   for _, edit book in books { @correct_book(edit book, edit donated, names, headings) }
   works.apply_typed_numbers(edit books, edit donated)
 }
@@ -181,7 +181,7 @@ fn Corrections.correct_book(
   claim cart.are_same_copies(old book, book) and cart.has_typed_series(book)
 
   for edit each in book {
-    correct_series_of(edit each, edit donated, names)
+    @correct_series_of(edit each, edit donated, names)
     each.edition.subjects = @subjects_of(each, headings)
   }
 }
@@ -274,8 +274,13 @@ fn typed_subject_warning(row: Row, headings: Renames) -> Problem? {
   }
 }
 
-fn correct_series_of(edit each: BookCopy, edit donated: Donations, names: Renames) {
-  each.edition.series = corrected_series(each.edition.series, each.edition.passed_over, names)
+fn Corrections.correct_series_of(
+  self,
+  edit each: BookCopy,
+  edit donated: Donations,
+  names: Renames,
+) {
+  each.edition.series = @corrected_series(each.edition.series, each.edition.passed_over, names)
   typed = each.typed_series else return
   each.typed_series = corrected(typed, names).map(kept => Frozen.of(kept))
   if each.typed_series is some(kept) {
@@ -284,7 +289,12 @@ fn correct_series_of(edit each: BookCopy, edit donated: Donations, names: Rename
   }
 }
 
-fn corrected_series(series: [Mention], passed_over: PassedOver, names: Renames) -> List<Mention> {
+fn Corrections.corrected_series(
+  self,
+  series: [Mention],
+  passed_over: PassedOver,
+  names: Renames,
+) -> List<Mention> {
   // Once the librarian has named a publisher's line, leaving it out would call owned books missing.
   named = passed_over.publishers.filter(mention => names.has(key_among(names, mention)))
   var found = (series + named).filter_map(mention => corrected(mention, names))
@@ -292,6 +302,10 @@ fn corrected_series(series: [Mention], passed_over: PassedOver, names: Renames) 
       and passed_over.part is some(part)
       and corrected(part, names) is some(kept) {
     found.push(kept)
+  }
+
+  for edit mention in found {
+    mention.owner = mention.owner.map(key => @authors.key_for(key))
   }
 
   found
