@@ -149,7 +149,8 @@ Each says what the program does today, and then the alternative.
 - Both readers' lists go by the corrected author, even in deciding which books and records are of
   one work, and which series are one author's. Codes and the staff list go by the name that's given.
 - So two books that differ only in their author's name are side by side, each with its own code and
-  count, and can't have different typed numbers in one series.
+  count, and can't have different typed numbers in one series. They're matched as two print sizes
+  are, so if only one has a uniform title, it may go beside a book with a subtitle instead.
 - A series' author (800) is corrected too, so that the series isn't split. But a "from" that's only
   there, or is only a translator, a subject or a second author, gets the warning.
 - A book whose author is dropped doesn't go under another name in its record.

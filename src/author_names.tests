@@ -1,4 +1,5 @@
 import ./samples { lists_for }
+import ./sheet
 
 fn by_author(records: [Str], fixes: [Str]) -> List<Text> {
   lists_for(records, fixes: fixes)[0][2..]
@@ -189,4 +190,55 @@ test "a series by several authors stays whole, and gives their corrected names" 
       "No author",
       "  003D  Tales (Bourne, 3)",
     ]
+}
+
+test "one work's editions are side by side, and keep their own codes and counts" {
+  lists = lists_for(
+    [
+      "100 1 $aAshe | 245 10$aElm | 250   $aLarge print | 650  0$aTrees",
+      "100 1 $aAshe | 240 10$aElm.$lSpanish | 245 10$aOlmo",
+      "100 1 $aAsh | 245 10$aElm",
+      "typed | in,Elm,Ashe",
+      "100 1 $aAshe | 245 10$aElm",
+    ],
+    fixes: ["author,Ashe,Ash"],
+  )
+
+  others: List<Text> = [
+    "  004E    Elm (2 copies)",
+    "  001B    Elm [LARGE PRINT]",
+    "  002C    Olmo [Spanish]",
+  ]
+  expect lists[0][2..] == ["Ash", "  003D  Elm"] + others
+  expect lists[1].last_items(5) == ["Trees", "  003D  Elm / Ash"] + others
+}
+
+test "a book takes its number from a record that has its author's other name" {
+  (on_cart, donated) = each(("Ash", "Ashe"), ("Ashe", "Ash"))
+  (title, its_title) = each(("245 10$aSea", "Sea"), ("240 10$aSea | 245 10$aSea", "Sea :$ba log"))
+  expect by_author(
+    [
+      "100 1 $aAsh | 245 10$aOak | 490 0 $aSaga ;$v2",
+      "100 1 $a{on_cart} | {title}",
+      "unused | 100 1 $a{donated} | 245 10$a{its_title} | 490 0 $aSaga ;$v1",
+    ],
+    ["author,Ashe,Ash"],
+  ) == ["Ash", "        Series: Saga", "  002C    1. Sea", "  001B    2. Oak"]
+}
+
+test "a typed number goes to the work under both names, which can't have two" {
+  typed = "typed | in,Elm,Ashe + ,Saga,1"
+  elm = "100 1 $aAsh | 245 10$aElm | 490 0 $aSaga ;$v7"
+  expect by_author([typed, elm], ["author,Ashe,Ash"])
+    == ["Ash", "        Series: Saga", "  001B    1. Elm", "  002C      Elm"]
+
+  _ = by_author([typed, "{elm} + ,Saga,2"], [])
+  expect by_author([typed, "{elm} + ,Saga,2"], ["author,Ashe,Ash"]) fails sheet.Problems { .. }
+}
+
+test "two books with one title are one work once neither has an author" {
+  expect by_author(
+    ["typed | in,Poems,Various", "typed | in,Poems,Anonymous"],
+    ["author,Various,", "author,Anonymous,"],
+  ) == ["No author", "  001B  Poems", "  002C    Poems"]
 }

@@ -32,7 +32,7 @@ pub fn print(
   layout: Layout,
   max_subjects: SubjectCount? = none,
 ) -> Text {
-  proved require cart.is_grouped(books), works.has_typed_numbers(books)
+  proved require cart.is_grouped(books), works.has_typed_numbers(books, authors)
   claim result
     == pages.print(lists(books, register, donated, authors, layout, max_subjects), layout)
   claim every key, book in books {
@@ -59,7 +59,7 @@ fn lists(
   layout: Layout,
   max_subjects: SubjectCount?,
 ) -> [Section; 2] {
-  proved require cart.is_grouped(books), works.has_typed_numbers(books)
+  proved require cart.is_grouped(books), works.has_typed_numbers(books, authors)
 
   // Each list has the code of every book that has an available copy, and no other code.
   claim every key, book in books {

@@ -19,12 +19,13 @@ spec fn is_volume(
   books: Books,
   donated: Donations,
   shared: Set<Text>,
+  authors: AuthorNames,
 ) -> Bool {
   any mention: Mention {
-    works.counts_for(mention, key, books, donated, shared)
+    works.counts_for(mention, key, books, donated, shared, authors)
       and mention.is_of(of, shared)
       and volumes.counts_as(mention.volume, number)
-      and is_lowest(mention, key, of, books, donated, shared)
+      and is_lowest(mention, key, of, books, donated, shared, authors)
   }
 }
 
@@ -35,9 +36,10 @@ spec fn is_lowest(
   books: Books,
   donated: Donations,
   shared: Set<Text>,
+  authors: AuthorNames,
 ) -> Bool {
   every other: Mention {
-    not (works.may_count_for(other, key, books, donated, shared)
+    not (works.may_count_for(other, key, books, donated, shared, authors)
       and other.is_of(of, shared)
       and volumes.may_displace(other.volume, mention.volume))
   }
@@ -51,9 +53,10 @@ spec fn may_be_volume(
   books: Books,
   donated: Donations,
   shared: Set<Text>,
+  authors: AuthorNames,
 ) -> Bool {
   any mention: Mention {
-    works.may_count_for(mention, key, books, donated, shared)
+    works.may_count_for(mention, key, books, donated, shared, authors)
       and mention.is_of(of, shared)
       and volumes.counts_as(mention.volume, number)
   }
@@ -66,9 +69,10 @@ spec fn is_only_owned(
   books: Books,
   donated: Donations,
   shared: Set<Text>,
+  authors: AuthorNames,
 ) -> Bool {
   series.gives(donated.series, of, shared, number) and every record in donated.summaries {
-    if series.gives(record.series, of, shared, number) { works.is_owned(record, books) }
+    if series.gives(record.series, of, shared, number) { works.is_owned(record, books, authors) }
   }
 }
 
@@ -79,9 +83,11 @@ spec fn is_wanted(
   books: Books,
   donated: Donations,
   shared: Set<Text>,
+  authors: AuthorNames,
 ) -> Bool {
   not series.gives(donated.series, of, shared, number) or any record in donated.summaries {
-    series.gives(record.series, of, shared, number) and not works.may_be_owned(record, books)
+    series.gives(record.series, of, shared, number)
+      and not works.may_be_owned(record, books, authors)
   }
 }
 
@@ -91,12 +97,12 @@ pub fn Contents.of(
   donated: Donations,
   authors: AuthorNames,
 ) -> Contents {
-  proved require cart.is_grouped(books), works.has_typed_numbers(books)
+  proved require cart.is_grouped(books), works.has_typed_numbers(books, authors)
   spec shared = mentions.shared_names(donated.series)
 
   claim works.offer_all(result.works, books, register)
   claim every work in result.works {
-    any key, _ in books { work.stands_for(key, books, donated, shared) }
+    any key, _ in books { work.stands_for(key, books, donated, shared, authors) }
   }
 
   claim series.are_all_there(result.series, result.works, donated.series, shared)
@@ -109,7 +115,7 @@ pub fn Contents.of(
   claim every each in result.series {
     every key, book in books {
       every number: Int {
-        if is_volume(key, number, each.key, books, donated, shared) {
+        if is_volume(key, number, each.key, books, donated, shared, authors) {
           not each.calls_missing(number)
             and not (each.calls_out(number) and book.any(one => one.is_available))
         }
@@ -135,7 +141,9 @@ pub fn Contents.of(
   // Nobody is sent looking for a number that the records give only to works that the cart owns.
   claim every each in result.series {
     every number: Int {
-      if is_only_owned(number, each.key, books, donated, shared) { not each.calls_missing(number) }
+      if is_only_owned(number, each.key, books, donated, shared, authors) {
+        not each.calls_missing(number)
+      }
     }
   }
 
@@ -143,10 +151,11 @@ pub fn Contents.of(
   claim every each in result.series {
     every number: Int {
       if series.reaches(donated.series, each.key, shared, number)
-          and is_wanted(number, each.key, books, donated, shared) {
+          and is_wanted(number, each.key, books, donated, shared, authors) {
         each.accounts_for(number)
-          and (each.calls_missing(number)
-            or any key, _ in books { may_be_volume(key, number, each.key, books, donated, shared) })
+          and (each.calls_missing(number) or any key, _ in books {
+            may_be_volume(key, number, each.key, books, donated, shared, authors)
+          })
       }
     }
   }
@@ -157,8 +166,8 @@ pub fn Contents.of(
     every key, _ in books {
       every work in all_works {
         every number: Int {
-          if work.stands_for(key, books, donated, shared)
-              and is_volume(key, number, each.key, books, donated, shared) {
+          if work.stands_for(key, books, donated, shared, authors)
+              and is_volume(key, number, each.key, books, donated, shared, authors) {
             series.is_surely(work, number, each.key, shared)
           }
         }

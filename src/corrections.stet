@@ -159,7 +159,7 @@ pub fn Corrections.apply(self, edit books: Books, edit donated: Donations) {
     }
   }
 
-  claim if succeeds { works.has_typed_numbers(books) }
+  claim if succeeds { works.has_typed_numbers(books, @authors) }
 
   is_any_typed = books.any((_, book) => book.any(each => each.typed_series is not none))
   if @rows.is_empty() and not @drops_other_subjects and not is_any_typed { return }
@@ -168,7 +168,7 @@ pub fn Corrections.apply(self, edit books: Books, edit donated: Donations) {
   headings = @renames(:subject)
   donated.replace_series(record => @corrected_series(record.series, record.passed_over, names))
   for _, edit book in books { @correct_book(edit book, edit donated, names, headings) }
-  works.apply_typed_numbers(edit books, edit donated)
+  works.apply_typed_numbers(edit books, edit donated, @authors)
 }
 
 fn Corrections.correct_book(

@@ -7,9 +7,9 @@ type Numbers = Map<Text, Volume>
 data TypedNumber { line: Int, id: Text, series: Mention, volume: Volume }
 
 // A copy with a typed number has it among its series, and no copy of that work has another.
-pub spec fn has_typed_numbers(books: Books) -> Bool {
+pub spec fn has_typed_numbers(books: Books, authors: AuthorNames) -> Bool {
   opaque
-  agree_with_typed(books, subtitles_on(books.keys()))
+  agree_with_typed(books, subtitles_on(books.keys(), authors), authors)
 }
 
 // This is the work's one number in that series.
@@ -26,27 +26,32 @@ pub spec fn is_typed_number(typed: Mention, book: [BookCopy]) -> Bool {
 }
 
 // Fails if two copies of one work have different numbers in one series.
-pub fn apply_typed_numbers(edit books: Books, edit donated: Donations) {
+pub fn apply_typed_numbers(edit books: Books, edit donated: Donations, authors: AuthorNames) {
   proved require every _, book in books { cart.has_typed_series(book) }
   claim cart.are_same_books(old books, books)
-  claim if succeeds { has_typed_numbers(books) }
+  claim if succeeds { has_typed_numbers(books, authors) }
 
   if books.all((_, book) => book.all(each => each.typed_series?.volume is none)) { return }
 
-  subtitles = subtitles_on(books.keys())
-  by_work = numbers_by_work(books, subtitles, donated)
+  subtitles = subtitles_on(books.keys(), authors)
+  by_work = numbers_by_work(books, subtitles, donated, authors)
   donated.replace_series(record => {
-    numbers = by_work.get(work_for(record, books, subtitles)) else return record.series
+    numbers = by_work.get(work_for(record, books, subtitles, authors)) else return record.series
     renumbered(record.series, numbers)
   })
 
-  renumber_books(edit books, by_work, subtitles)
+  renumber_books(edit books, by_work, subtitles, authors)
 }
 
-fn renumber_books(edit books: Books, by_work: Map<WorkKey, Numbers>, subtitles: Subtitles) {
-  proved require has_all_typed(by_work, books, subtitles)
+fn renumber_books(
+  edit books: Books,
+  by_work: Map<WorkKey, Numbers>,
+  subtitles: Subtitles,
+  authors: AuthorNames,
+) {
+  proved require has_all_typed(by_work, books, subtitles, authors)
   proved require every _, book in books { cart.has_typed_series(book) }
-  claim cart.are_same_books(old books, books) and agree_with_typed(books, subtitles)
+  claim cart.are_same_books(old books, books) and agree_with_typed(books, subtitles, authors)
 
   spec before = books
   for key, edit book in books {
@@ -56,15 +61,15 @@ fn renumber_books(edit books: Books, by_work: Map<WorkKey, Numbers>, subtitles: 
       } else {
         before.get(done) is some(was)
           and cart.are_same_copies(was, now)
-          and is_settled(now, by_work.get(work_with(done, now, subtitles)))
+          and is_settled(now, by_work.get(work_with(done, now, subtitles, authors)))
       }
     }
 
-    numbers = by_work.get(work_with(key, book, subtitles)) else continue
+    numbers = by_work.get(work_with(key, book, subtitles, authors)) else continue
     renumber_book(edit book, numbers)
   }
 
-  proof settled_books_agree(books, by_work, subtitles)
+  proof settled_books_agree(books, by_work, subtitles, authors)
 }
 
 fn renumber_book(edit book: List<BookCopy>, numbers: Numbers) {
@@ -82,11 +87,12 @@ fn numbers_by_work(
   books: Books,
   subtitles: Subtitles,
   donated: Donations,
+  authors: AuthorNames,
 ) -> Map<WorkKey, Numbers> {
-  claim if succeeds { has_all_typed(result, books, subtitles) }
+  claim if succeeds { has_all_typed(result, books, subtitles, authors) }
 
-  all_subtitles = with_donated(subtitles, donated)
-  by_work = group_by_work(books, subtitles)
+  all_subtitles = with_donated(subtitles, donated, authors)
+  by_work = group_by_work(books, subtitles, authors)
   var found = Map<WorkKey, Numbers>(), problems = List<Problem>()
   for key, group in by_work {
     invariant every done, its_books in by_work {

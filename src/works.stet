@@ -38,6 +38,7 @@ pub fn Work.main_series(self) -> read Mention? {
 // `lacked` is what the records say of the series of all the works that the cart doesn't own.
 pub data Holdings { works: List<Work>, lacked: List<Mention> }
 
+// `author` has been corrected, so one work may have books under several names.
 data WorkKey { author: Text, title: Text, subtitle: Text, volume: Text }
 
 // The subtitles that each title has been seen with.
@@ -67,18 +68,21 @@ pub spec fn offer_all(all_works: [Work], books: Books, register: Register) -> Bo
     }
 }
 
-spec fn has_same_title(one: BookKey, other: BookKey) -> Bool {
-  one.author == other.author and one.title == other.title and one.volume == other.volume
+spec fn has_same_title(one: BookKey, other: BookKey, authors: AuthorNames) -> Bool {
+  authors.key_for(one.author) == authors.key_for(other.author)
+    and one.title == other.title
+    and one.volume == other.volume
 }
 
 // In any language or print size, a record with this key is of the same work as the book. That
 // leaves out the cases in which a uniform title might stand for a title with a subtitle.
-spec fn is_same_work(record: BookKey, book: BookKey, books: Books) -> Bool {
+spec fn is_same_work(record: BookKey, book: BookKey, books: Books, authors: AuthorNames) -> Bool {
   record == book
-    or (has_same_title(record, book)
+    or (has_same_title(record, book, authors)
       and record.subtitle == book.subtitle
-      and (book.subtitle != ""
-        or every other, _ in books { not has_same_title(other, book) or other.subtitle == "" }))
+      and (book.subtitle != "" or every other, _ in books {
+        not has_same_title(other, book, authors) or other.subtitle == ""
+      }))
 }
 
 // Some copy's record names this mention's series.
@@ -97,38 +101,46 @@ spec fn is_said_of(
   books: Books,
   donated: Donations,
   shared: Set<Text>,
+  authors: AuthorNames,
 ) -> Bool {
   opaque
   (books.get(key) is some(book) and any each in book { each.edition.series.has(mention) })
     or (is_on_cart(mention, books, shared) and any record in donated.summaries {
-      record.series.has(mention) and is_same_work(record.key, key, books)
+      record.series.has(mention) and is_same_work(record.key, key, books, authors)
     })
 }
 
 // The mention is from a record with this book's author and title, whatever its subtitle.
-spec fn may_be_said_of(mention: Mention, key: BookKey, books: Books, donated: Donations) -> Bool {
+spec fn may_be_said_of(
+  mention: Mention,
+  key: BookKey,
+  books: Books,
+  donated: Donations,
+  authors: AuthorNames,
+) -> Bool {
   opaque
   (any other, book in books {
-    has_same_title(other, key) and any each in book { each.edition.series.has(mention) }
+    has_same_title(other, key, authors) and any each in book { each.edition.series.has(mention) }
   })
     or any record in donated.summaries {
-      has_same_title(record.key, key) and record.series.has(mention)
+      has_same_title(record.key, key, authors) and record.series.has(mention)
     }
 }
 
 // The mention is from the record of a copy of this book, in any language or print size.
-spec fn is_own(mention: Mention, key: BookKey, books: Books) -> Bool {
+spec fn is_own(mention: Mention, key: BookKey, books: Books, authors: AuthorNames) -> Bool {
   opaque
   any other, book in books {
-    is_same_work(other, key, books) and any each in book { each.edition.series.has(mention) }
+    is_same_work(other, key, books, authors)
+      and any each in book { each.edition.series.has(mention) }
   }
 }
 
 // The same, but supposing that a uniform title may stand for any subtitle.
-spec fn may_be_own(mention: Mention, key: BookKey, books: Books) -> Bool {
+spec fn may_be_own(mention: Mention, key: BookKey, books: Books, authors: AuthorNames) -> Bool {
   opaque
   any other, book in books {
-    has_same_title(other, key)
+    has_same_title(other, key, authors)
       and (other.subtitle == key.subtitle
         or is_uniform(book)
         or (books.get(key) is some(its_copies) and is_uniform(its_copies)))
@@ -148,11 +160,12 @@ pub spec fn counts_for(
   books: Books,
   donated: Donations,
   shared: Set<Text>,
+  authors: AuthorNames,
 ) -> Bool {
   opaque
-  is_own(mention, key, books)
-    or (is_said_of(mention, key, books, donated, shared) and every own: Mention {
-      not (may_be_own(own, key, books) and overrules(own, mention, shared))
+  is_own(mention, key, books, authors)
+    or (is_said_of(mention, key, books, donated, shared, authors) and every own: Mention {
+      not (may_be_own(own, key, books, authors) and overrules(own, mention, shared))
     })
 }
 
@@ -162,29 +175,37 @@ pub spec fn may_count_for(
   books: Books,
   donated: Donations,
   shared: Set<Text>,
+  authors: AuthorNames,
 ) -> Bool {
   opaque
-  may_be_said_of(mention, key, books, donated)
-    and (may_be_own(mention, key, books) or every own: Mention {
-      not (is_own(own, key, books) and overrules(own, mention, shared))
+  may_be_said_of(mention, key, books, donated, authors)
+    and (may_be_own(mention, key, books, authors) or every own: Mention {
+      not (is_own(own, key, books, authors) and overrules(own, mention, shared))
     })
 }
 
-pub spec fn is_owned(record: Summary, books: Books) -> Bool {
-  any key, _ in books { is_same_work(record.key, key, books) }
+pub spec fn is_owned(record: Summary, books: Books, authors: AuthorNames) -> Bool {
+  any key, _ in books { is_same_work(record.key, key, books, authors) }
 }
 
-pub spec fn may_be_owned(record: Summary, books: Books) -> Bool {
-  any key, _ in books { has_same_title(record.key, key) }
+pub spec fn may_be_owned(record: Summary, books: Books, authors: AuthorNames) -> Bool {
+  any key, _ in books { has_same_title(record.key, key, authors) }
 }
 
 // `lacked` has nothing from an owned work's record, and everything from one of another title.
-pub spec fn are_lacked(lacked: [Mention], records: [Summary], books: Books) -> Bool {
+pub spec fn are_lacked(
+  lacked: [Mention],
+  records: [Summary],
+  books: Books,
+  authors: AuthorNames,
+) -> Bool {
   (every mention in lacked {
-    any record in records { record.series.has(mention) and not is_owned(record, books) }
+    any record in records {
+      record.series.has(mention) and not is_owned(record, books, authors)
+    }
   })
     and every record in records {
-      may_be_owned(record, books) or every mention in record.series { lacked.has(mention) }
+      may_be_owned(record, books, authors) or every mention in record.series { lacked.has(mention) }
     }
 }
 
@@ -195,11 +216,12 @@ pub spec fn Work.stands_for(
   books: Books,
   donated: Donations,
   shared: Set<Text>,
+  authors: AuthorNames,
 ) -> Bool {
   (every mention: Mention {
-    if counts_for(mention, key, books, donated, shared) { @series.has(mention) }
+    if counts_for(mention, key, books, donated, shared, authors) { @series.has(mention) }
   })
-    and (every mention in @series { may_count_for(mention, key, books, donated, shared) })
+    and (every mention in @series { may_count_for(mention, key, books, donated, shared, authors) })
     and (books.get(key) is some(book)
       and (@offers.size > 0 or not book.any(each => each.is_available)))
 }
@@ -213,19 +235,19 @@ pub fn gather(
   proved require cart.is_grouped(books)
 
   claim offer_all(result.works, books, register)
-  claim are_lacked(result.lacked, donated.summaries, books)
+  claim are_lacked(result.lacked, donated.summaries, books, authors)
 
   // Every book, in or out, is in a work that has its series, and there are no other works.
   spec shared = mentions.shared_names(donated.series)
   claim every key, _ in books {
-    any work in result.works { work.stands_for(key, books, donated, shared) }
+    any work in result.works { work.stands_for(key, books, donated, shared, authors) }
   }
 
   claim every work in result.works {
-    any key, _ in books { work.stands_for(key, books, donated, shared) }
+    any key, _ in books { work.stands_for(key, books, donated, shared, authors) }
   }
 
-  claim if has_typed_numbers(books) {
+  claim if has_typed_numbers(books, authors) {
     every _, book in books {
       every typed: Mention {
         if is_typed_number(typed, book) {
@@ -235,12 +257,12 @@ pub fn gather(
     }
   }
 
-  subtitles = subtitles_on(books.keys())
-  by_work = group_by_work(books, subtitles)
+  subtitles = subtitles_on(books.keys(), authors)
+  by_work = group_by_work(books, subtitles, authors)
 
-  all_subtitles = with_donated(subtitles, donated)
+  all_subtitles = with_donated(subtitles, donated, authors)
   shared_names = mentions.shared_names(donated.series)
-  donated_series = series_by_work(books, subtitles, donated, shared_names)
+  donated_series = series_by_work(books, subtitles, donated, shared_names, authors)
 
   var found = List<Work>()
   for key, group in by_work {
@@ -251,36 +273,39 @@ pub fn gather(
     // Each book that's been gathered so far has a work with its series.
     invariant every done, its_books in by_work {
       _rest.has(done) or every book in its_books {
-        any work in found { work.stands_for(book.key, books, donated, shared) }
+        any work in found { work.stands_for(book.key, books, donated, shared, authors) }
       }
     }
 
     invariant every done, its_books in by_work {
-      _rest.has(done) or not agree_with_typed(books, subtitles) or every book in its_books {
-        every typed: Mention {
-          if is_typed_number(typed, book.value) {
-            any work in found { work.is_numbered_as(typed, shared) }
+      _rest.has(done)
+        or not agree_with_typed(books, subtitles, authors)
+        or every book in its_books {
+          every typed: Mention {
+            if is_typed_number(typed, book.value) {
+              any work in found { work.is_numbered_as(typed, shared) }
+            }
           }
         }
-      }
     }
 
     series = donated_for(key, group, donated_series, all_subtitles)
     work = pool(group, series, shared_names, register, authors)
-    prove every book in group { work.stands_for(book.key, books, donated, shared) } by {
+    prove every book in group { work.stands_for(book.key, books, donated, shared, authors) } by {
       pooled_stands_for(
         work, key, group, book, series, donated_series, subtitles, books, donated, shared, register,
+        authors,
       )
     }
 
-    prove work.stands_for(group[0].key, books, donated, shared)
-    proof pooled_is_numbered(work, key, group, series, subtitles, books, shared)
+    prove work.stands_for(group[0].key, books, donated, shared, authors)
+    proof pooled_is_numbered(work, key, group, series, subtitles, books, shared, authors)
     found.push(work)
   }
 
   owned = owned_works(by_work, all_subtitles)
-  proof owned_are_filed(owned, by_work, subtitles, books, donated)
-  Holdings { works: found, lacked: lacked_series(owned, books, subtitles, donated) }
+  proof owned_are_filed(owned, by_work, subtitles, books, donated, authors)
+  Holdings { works: found, lacked: lacked_series(owned, books, subtitles, donated, authors) }
 }
 
 // Returns each key that a record of one of the cart's works may be filed under.
@@ -301,32 +326,34 @@ fn lacked_series(
   books: Books,
   subtitles: Subtitles,
   donated: Donations,
+  authors: AuthorNames,
 ) -> List<Mention> {
-  proved require tells_owned(owned, donated.summaries, books, subtitles)
-  claim are_lacked(result, donated.summaries, books)
+  proved require tells_owned(owned, donated.summaries, books, subtitles, authors)
+  claim are_lacked(result, donated.summaries, books, authors)
 
   var lacked = List<Mention>()
   for each in donated.summaries {
-    if each.series.is_empty() or owned.has(work_for(each, books, subtitles)) { continue }
+    if each.series.is_empty() or owned.has(work_for(each, books, subtitles, authors)) { continue }
     lacked.extend(each.series)
   }
 
   lacked
 }
 
-fn subtitles_on(keys: [BookKey]) -> Subtitles {
+fn subtitles_on(keys: [BookKey], authors: AuthorNames) -> Subtitles {
   claim every title, _ in result {
-    title.subtitle == "" and any key in keys { is_work_of(title, key) and key.subtitle != "" }
+    title.subtitle == ""
+      and any key in keys { is_work_of(title, key, authors) and key.subtitle != "" }
   }
 
   var subtitles = Subtitles()
-  for key in keys { add_subtitle(edit subtitles, key) }
+  for key in keys { add_subtitle(edit subtitles, key, authors) }
   subtitles
 }
 
-fn with_donated(subtitles: Subtitles, donated: Donations) -> Subtitles {
+fn with_donated(subtitles: Subtitles, donated: Donations, authors: AuthorNames) -> Subtitles {
   var all_subtitles = copy subtitles
-  for each in donated.summaries { add_subtitle(edit all_subtitles, each.key) }
+  for each in donated.summaries { add_subtitle(edit all_subtitles, each.key, authors) }
   all_subtitles
 }
 
@@ -351,11 +378,15 @@ fn meant_by(key: WorkKey, group: [Book], all_subtitles: Subtitles) -> WorkKey {
 
 type Book = MapEntry<BookKey, List<BookCopy>>
 
-fn group_by_work(books: Books, subtitles: Subtitles) -> Map<WorkKey, List<Book>> {
-  claim has_every_book(result, books, subtitles)
-  claim every work, group in result { is_group(group, work, books, subtitles) }
+fn group_by_work(
+  books: Books,
+  subtitles: Subtitles,
+  authors: AuthorNames,
+) -> Map<WorkKey, List<Book>> {
+  claim has_every_book(result, books, subtitles, authors)
+  claim every work, group in result { is_group(group, work, books, subtitles, authors) }
 
-  books.entry_list().group_by(book => work_with(book.key, book.value, subtitles))
+  books.entry_list().group_by(book => work_with(book.key, book.value, subtitles, authors))
 }
 
 fn pool(
@@ -427,17 +458,18 @@ fn series_by_work(
   subtitles: Subtitles,
   donated: Donations,
   shared: Set<Text>,
+  authors: AuthorNames,
 ) -> Map<WorkKey, List<Mention>> {
-  claim are_filed(result, donated.summaries, books, subtitles, shared)
+  claim are_filed(result, donated.summaries, books, subtitles, shared, authors)
 
   on_cart = series_on(books, shared)
   var found = Map<WorkKey, List<Mention>>()
   for at, each in donated.summaries {
-    invariant are_filed(found, donated.summaries[..at], books, subtitles, shared)
+    invariant are_filed(found, donated.summaries[..at], books, subtitles, shared, authors)
 
     series = each.series.filter(mention => on_cart.has(mention.series_key(shared)))
     if series.is_empty() { continue }
-    found.get_or_insert(work_for(each, books, subtitles), []).append(series)
+    found.get_or_insert(work_for(each, books, subtitles, authors), []).append(series)
   }
 
   found
@@ -458,24 +490,30 @@ fn series_on(books: Books, shared: Set<Text>) -> Set<SeriesKey> {
   on_cart
 }
 
-fn work_with(key: BookKey, book: [BookCopy], subtitles: Subtitles) -> WorkKey {
-  work_of(work_key(key), is_uniform(book), subtitles)
+fn work_with(
+  key: BookKey,
+  book: [BookCopy],
+  subtitles: Subtitles,
+  authors: AuthorNames,
+) -> WorkKey {
+  work_of(work_key(key, authors), is_uniform(book), subtitles)
 }
 
 // A record of a book that's on the cart goes wherever that book does.
-fn work_for(record: Summary, books: Books, subtitles: Subtitles) -> WorkKey {
+fn work_for(record: Summary, books: Books, subtitles: Subtitles, authors: AuthorNames) -> WorkKey {
   uniform = if books.get(record.key) is some(book) {
     is_uniform(book)
   } else {
     record.has_uniform_title
   }
 
-  work_of(work_key(record.key), uniform, subtitles)
+  work_of(work_key(record.key, authors), uniform, subtitles)
 }
 
-fn add_subtitle(edit subtitles: Subtitles, key: BookKey) {
+fn add_subtitle(edit subtitles: Subtitles, key: BookKey, authors: AuthorNames) {
   if key.subtitle.is_empty() { return }
-  subtitles.get_or_insert(WorkKey { ..work_key(key), subtitle: "" }, Set()).add(key.subtitle)
+  subtitles.get_or_insert(WorkKey { ..work_key(key, authors), subtitle: "" }, Set())
+    .add(key.subtitle)
 }
 
 fn is_uniform(book: [BookCopy]) -> Bool { book.all(each => each.edition.has_uniform_title) }
@@ -489,8 +527,9 @@ fn work_of(key: WorkKey, has_uniform_title: Bool, subtitles: Subtitles) -> WorkK
   }
 }
 
-fn work_key(key: BookKey) -> WorkKey {
-  WorkKey { author: key.author, title: key.title, subtitle: key.subtitle, volume: key.volume }
+fn work_key(key: BookKey, authors: AuthorNames) -> WorkKey {
+  author = authors.key_for(key.author)
+  WorkKey { author, title: key.title, subtitle: key.subtitle, volume: key.volume }
 }
 
 // A book is shown by the shortest title that an available copy has.

@@ -9,12 +9,13 @@ spec fn gives_only(book: [BookCopy], typed: Mention) -> Bool {
   }
 }
 
-spec fn agree_with_typed(books: Books, subtitles: Subtitles) -> Bool {
+spec fn agree_with_typed(books: Books, subtitles: Subtitles, authors: AuthorNames) -> Bool {
   every key, book in books {
     every typed: Mention {
       if is_typed_number(typed, book) {
         (any each in book { each.edition.series.has(typed) }) and every other, its_copies in books {
-          if work_with(other, its_copies, subtitles) == work_with(key, book, subtitles) {
+          if work_with(other, its_copies, subtitles, authors)
+              == work_with(key, book, subtitles, authors) {
             gives_only(its_copies, typed)
           }
         }
@@ -31,9 +32,14 @@ spec fn are_typed_in(numbers: Numbers?, book: [BookCopy]) -> Bool {
   }
 }
 
-spec fn has_all_typed(by_work: Map<WorkKey, Numbers>, books: Books, subtitles: Subtitles) -> Bool {
+spec fn has_all_typed(
+  by_work: Map<WorkKey, Numbers>,
+  books: Books,
+  subtitles: Subtitles,
+  authors: AuthorNames,
+) -> Bool {
   every key, book in books {
-    are_typed_in(by_work.get(work_with(key, book, subtitles)), book)
+    are_typed_in(by_work.get(work_with(key, book, subtitles, authors)), book)
   }
 }
 
@@ -52,12 +58,17 @@ spec fn is_settled(book: [BookCopy], numbers: Numbers?) -> Bool {
   }
 }
 
-proof fn settled_books_agree(books: Books, by_work: Map<WorkKey, Numbers>, subtitles: Subtitles) {
+proof fn settled_books_agree(
+  books: Books,
+  by_work: Map<WorkKey, Numbers>,
+  subtitles: Subtitles,
+  authors: AuthorNames,
+) {
   require every key, book in books {
-    is_settled(book, by_work.get(work_with(key, book, subtitles)))
+    is_settled(book, by_work.get(work_with(key, book, subtitles, authors)))
   }
 
-  claim agree_with_typed(books, subtitles)
+  claim agree_with_typed(books, subtitles, authors)
 }
 
 proof fn pooled_is_numbered(
@@ -68,9 +79,10 @@ proof fn pooled_is_numbered(
   subtitles: Subtitles,
   books: Books,
   shared: Set<Text>,
+  authors: AuthorNames,
 ) {
-  require is_group(group, key, books, subtitles), work.pools(group, series, shared)
-  claim if agree_with_typed(books, subtitles) {
+  require is_group(group, key, books, subtitles, authors), work.pools(group, series, shared)
+  claim if agree_with_typed(books, subtitles, authors) {
     every book in group {
       every typed: Mention {
         if is_typed_number(typed, book.value) { work.is_numbered_as(typed, shared) }

@@ -18,21 +18,30 @@ spec fn are_offers_of(offers: [Offer], group: [Book], register: Register) -> Boo
     }
 }
 
-spec fn is_work_of(work: WorkKey, key: BookKey) -> Bool {
-  work.author == key.author and work.title == key.title and work.volume == key.volume
+spec fn is_work_of(work: WorkKey, key: BookKey, authors: AuthorNames) -> Bool {
+  work.author == authors.key_for(key.author)
+    and work.title == key.title
+    and work.volume == key.volume
 }
 
-spec fn are_subtitles_on(subtitles: Subtitles, books: Books) -> Bool {
+spec fn are_subtitles_on(subtitles: Subtitles, books: Books, authors: AuthorNames) -> Bool {
   every title, _ in subtitles {
-    title.subtitle == "" and any key, _ in books { is_work_of(title, key) and key.subtitle != "" }
+    title.subtitle == ""
+      and any key, _ in books { is_work_of(title, key, authors) and key.subtitle != "" }
   }
 }
 
-spec fn is_group(group: [Book], work: WorkKey, books: Books, subtitles: Subtitles) -> Bool {
+spec fn is_group(
+  group: [Book],
+  work: WorkKey,
+  books: Books,
+  subtitles: Subtitles,
+  authors: AuthorNames,
+) -> Bool {
   group.size > 0 and every book in group {
     books.get(book.key) == book.value
-      and is_work_of(work, book.key)
-      and work_of(work_key(book.key), is_uniform(book.value), subtitles) == work
+      and is_work_of(work, book.key, authors)
+      and work_of(work_key(book.key, authors), is_uniform(book.value), subtitles) == work
   }
 }
 
@@ -40,16 +49,23 @@ spec fn has_every_book(
   by_work: Map<WorkKey, List<Book>>,
   books: Books,
   subtitles: Subtitles,
+  authors: AuthorNames,
 ) -> Bool {
   every key, copies in books {
-    by_work.get(work_of(work_key(key), is_uniform(copies), subtitles)) is some(group)
+    by_work.get(work_of(work_key(key, authors), is_uniform(copies), subtitles)) is some(group)
       and any book in group { book.key == key and book.value == copies }
   }
 }
 
-spec fn is_whole(group: [Book], work: WorkKey, books: Books, subtitles: Subtitles) -> Bool {
+spec fn is_whole(
+  group: [Book],
+  work: WorkKey,
+  books: Books,
+  subtitles: Subtitles,
+  authors: AuthorNames,
+) -> Bool {
   every key, copies in books {
-    if work_of(work_key(key), is_uniform(copies), subtitles) == work {
+    if work_of(work_key(key, authors), is_uniform(copies), subtitles) == work {
       any book in group { book.key == key and book.value == copies }
     }
   }
@@ -62,17 +78,21 @@ spec fn are_filed(
   books: Books,
   subtitles: Subtitles,
   shared: Set<Text>,
+  authors: AuthorNames,
 ) -> Bool {
   (every record in records {
     every mention in record.series {
       if is_on_cart(mention, books, shared) {
-        by_work.get(work_for(record, books, subtitles)) is some(given) and given.has(mention)
+        by_work.get(work_for(record, books, subtitles, authors)) is some(given)
+          and given.has(mention)
       }
     }
   })
     and every work, given in by_work {
       every mention in given {
-        any record in records { is_work_of(work, record.key) and record.series.has(mention) }
+        any record in records {
+          is_work_of(work, record.key, authors) and record.series.has(mention)
+        }
       }
     }
 }
@@ -124,34 +144,40 @@ proof fn pooled_stands_for(
   donated: Donations,
   shared: Set<Text>,
   register: Register,
+  authors: AuthorNames,
 ) {
   require any each in group { identical(each, book) }
-  require is_group(group, key, books, subtitles), are_subtitles_on(subtitles, books)
-  require are_filed(by_work, donated.summaries, books, subtitles, shared),
+  require is_group(group, key, books, subtitles, authors),
+    are_subtitles_on(subtitles, books, authors)
+  require are_filed(by_work, donated.summaries, books, subtitles, shared, authors),
     is_taken_from(series, key, by_work)
-  require is_whole(group, key, books, subtitles)
+  require is_whole(group, key, books, subtitles, authors)
   require work.pools(group, series, shared), are_offers_of(work.offers, group, register)
-  claim work.stands_for(book.key, books, donated, shared)
+  claim work.stands_for(book.key, books, donated, shared, authors)
 
   prove every record in donated.summaries {
-    if is_same_work(record.key, book.key, books) { work_for(record, books, subtitles) == key }
+    if is_same_work(record.key, book.key, books, authors) {
+      work_for(record, books, subtitles, authors) == key
+    }
   }
 
   prove every mention: Mention {
-    if is_own(mention, book.key, books) { is_from(group, mention) }
+    if is_own(mention, book.key, books, authors) { is_from(group, mention) }
   }
 
   prove every mention: Mention {
-    if is_from(group, mention) { may_be_own(mention, book.key, books) }
+    if is_from(group, mention) { may_be_own(mention, book.key, books, authors) }
   }
 
   prove every mention: Mention {
-    if is_said_of(mention, book.key, books, donated, shared) {
+    if is_said_of(mention, book.key, books, donated, shared, authors) {
       is_from(group, mention) or series.has(mention)
     }
   }
 
-  prove every mention in work.series { may_count_for(mention, book.key, books, donated, shared) }
+  prove every mention in work.series {
+    may_count_for(mention, book.key, books, donated, shared, authors)
+  }
 }
 
 // `owned` has each work's key, and otherwise only keys with the same author and title as one.
@@ -168,12 +194,13 @@ spec fn tells_owned(
   records: [Summary],
   books: Books,
   subtitles: Subtitles,
+  authors: AuthorNames,
 ) -> Bool {
   every record in records {
-    if owned.has(work_for(record, books, subtitles)) {
-      may_be_owned(record, books)
+    if owned.has(work_for(record, books, subtitles, authors)) {
+      may_be_owned(record, books, authors)
     } else {
-      not is_owned(record, books)
+      not is_owned(record, books, authors)
     }
   }
 }
@@ -184,11 +211,14 @@ proof fn owned_are_filed(
   subtitles: Subtitles,
   books: Books,
   donated: Donations,
+  authors: AuthorNames,
 ) {
-  require are_keys_of(owned, by_work), are_subtitles_on(subtitles, books)
-  require has_every_book(by_work, books, subtitles)
-  require every work, group in by_work { is_group(group, work, books, subtitles) }
-  claim tells_owned(owned, donated.summaries, books, subtitles)
+  require are_keys_of(owned, by_work), are_subtitles_on(subtitles, books, authors)
+  require has_every_book(by_work, books, subtitles, authors)
+  require every work, group in by_work { is_group(group, work, books, subtitles, authors) }
+  claim tells_owned(owned, donated.summaries, books, subtitles, authors)
 
-  prove every work, group in by_work { books.has(group[0].key) and is_work_of(work, group[0].key) }
+  prove every work, group in by_work {
+    books.has(group[0].key) and is_work_of(work, group[0].key, authors)
+  }
 }
