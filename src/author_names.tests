@@ -242,3 +242,62 @@ test "two books with one title are one work once neither has an author" {
     ["author,Various,", "author,Anonymous,"],
   ) == ["No author", "  001B  Poems", "  002C    Poems"]
 }
+
+table Writer | name: Str {
+  ash        | "Ash"
+  oak        | "Oak"
+  yew        | "Yew"
+}
+
+table Heading | fields: Str {
+  plain       | "245 10$aSea"
+  large       | "245 10$aSea | 250   $aLarge print"
+  log         | "245 10$aSea :$ba log | 650  0$aShips"
+  uniform     | "240 10$aSea.$lSpanish | 245 10$aMar"
+  part        | "245 10$aSaga.$n2 | 650  0$aAsh"
+}
+
+type Statement = no_series | printed | by_title | by_author(Writer) | typed
+type Number = Int where 1 <= it <= 4
+
+table Place | prefix: Str {
+  available | ""
+  out       | "out | "
+  unused    | "unused | "
+}
+
+data Donation { place: Place, writer: Writer, heading: Heading, series: Statement, number: Number }
+type Donations = List<Donation> where it.size <= 8
+
+// Each record has its own translator, and so has the same code whoever its author is.
+fn records_of(donated: Donations, name_of: fn(Writer) -> Text) -> List<Text> {
+  List.filled_by(donated.size, at => {
+    Donation { place, writer, heading, series, number } = donated[at]
+    ending = match series {
+      :no_series => ""
+      :printed => " | 490 0 $aSaga ;$v{number}"
+      :by_title => " | 830  0$aSaga ;$v{number}"
+      :by_author(owner) => " | 800 1 $a{name_of(owner)}$tSaga ;$v{number}"
+      :typed => " + ,Saga,{number}"
+    }
+
+    "{place.prefix}100 1 $a{name_of(writer)} | {heading.fields} | 700 1 $aT{at}$4trl{ending}"
+  })
+}
+
+// Returns none if the cart is refused.
+fn printed(records: [Text], fixes: [Str]) -> List<List<Text>>? {
+  lists_for(records.map(record => record[..]), fixes: fixes) catch _ { none }
+}
+
+test "both lists are just as if the records had the corrected names" (donated: Donations) {
+  (for_oak, for_yew) = each(("Ash", "Yew"), ("Ash", "Ash"), ("", ""), ("Birch", "Birch"))
+  given = records_of(donated, writer => writer.name)
+  edited = records_of(donated, writer => match writer {
+    :ash => "Ash"
+    :oak => for_oak
+    :yew => for_yew
+  })
+
+  expect printed(given, ["author,Oak,{for_oak}", "author,Yew,{for_yew}"]) == printed(edited, [])
+}

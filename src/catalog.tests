@@ -892,10 +892,21 @@ test "both lists agree with the model when a series has two numberings" {
   check_against_model(items)
 }
 
-fn check_against_model(items: Items, fix: Fix = :nothing) {
-  model = Model { items, fix }
+test "both lists agree with the model when two authors are one" (items: Items, fix: Fix) {
+  check_against_model(items, fix, is_yew_ash: true)
+  check_against_model(items.map(item => Item { ..item, typed: :no_series }), fix, is_yew_ash: true)
+}
+
+fn check_against_model(items: Items, fix: Fix = :nothing, is_yew_ash: Bool = false) {
+  // If Yew is Ash, a reader would say that there's only one "Alder".
+  meant = items.map(item => {
+    if is_yew_ash and item.story == :namesake { Item { ..item, story: :alder } } else { item }
+  })
+
+  model = Model { items: meant, fix }
   written = items.map(item => item.written())
-  lists = lists_for(written.map(text => text[..]), fixes: [fix.row]) catch _ {
+  fixes = [fix.row, if is_yew_ash { "author,Yew,Ash" } else { "" }]
+  lists = lists_for(written.map(text => text[..]), fixes: fixes) catch _ {
     expect model.is_refused()
     return
   }

@@ -706,6 +706,11 @@ table Donation | lines: Str {
   uniform      | "240 10$aSea.$lSpanish\n245 10$aMar\n490 0 $aFarm ;$v1\n650  0$aGoats"
   log          | "245 10$aSea :$ba log\n490 0 $aFarm ;$v4"
   map          | "245 10$aSea :$ba map\n800 1 $aYew.$tFarm ;$v3"
+  pen_name     | "245 10$aSea :$ba log\n490 0 $aFarm ;$v2"
+}
+
+fn Donation.author(self) -> Text {
+  if self == :pen_name { "Yew" } else { "Ash" }
 }
 
 table Fix       | row: Str {
@@ -717,6 +722,9 @@ table Fix       | row: Str {
   merge_subject | "subject,Goats,Sheep"
   drop_subject  | "subject,Sheep,"
   drop_the_rest | "subject,*,"
+  rename_yew    | "author,Yew,Ash"
+  rename_ash    | "author,Ash,Yew"
+  drop_ash      | "author,Ash,"
 }
 
 type SeriesNumber = Int where 1 <= it <= 4
@@ -728,7 +736,8 @@ type Fixes = List<Fix> where it.size <= 3
 fn missing_from(name: Str, printed: Str) -> List<Int> {
   var found = List<Int>(), above = ""
   for line in printed.lines() {
-    if above == "Series: {name}" and line.trim().strip_prefix("Missing: ") is some(note) {
+    is_its_note = above == "Series: {name}" or above == "{name} (a series by several authors)"
+    if is_its_note and line.trim().strip_prefix("Missing: ") is some(note) {
       for run in note.cut('.').0.split_text(", ") {
         ends = run.split('-').filter_map(end => end.to_int())
         for number in ends[0]..=ends[ends.size - 1] { found.push(number) }
@@ -743,7 +752,7 @@ fn missing_from(name: Str, printed: Str) -> List<Int> {
 
 expect missing_from("Farm", "Series: Farm\nMissing: 1, 3-4. Checked out: 2.") == [1, 3, 4]
 
-test "corrections change no code, lose no book, and leave no typed number missing" (
+test "corrections change no code, lose no book or typed number, and leave no old author" (
   copies: Shelves,
   fixes: Fixes,
 ) with scenarios {
@@ -756,7 +765,7 @@ test "corrections change no code, lose no book, and leave no typed number missin
   }
 
   with_tool(() => {
-    texts = Donation.all.map(each => "001 {each.name}\n100 1 $aAsh\n{each.lines}\n")
+    texts = Donation.all.map(each => "001 {each.name}\n100 1 $a{each.author()}\n{each.lines}\n")
     write_file("records", texts.join("\n"))
     write_file("plain", plain)
     write_file("typed", typed)
@@ -787,6 +796,9 @@ test "corrections change no code, lose no book, and leave no typed number missin
       expect Set.of(coded_lines(list).map(line => line.0)) == Set.of(available.map(each => each.1))
     }
 
+    if fixes.has(:rename_yew) { expect not ran.stdout.contains("Yew") }
+    if fixes.has(:rename_ash) or fixes.has(:drop_ash) { expect not ran.stdout.contains("Ash") }
+
     for each in copies {
       if each.place == :gone { continue }
       number = each.number else continue
@@ -803,6 +815,7 @@ test "damaged corrections and typed series are printed or refused, and never cra
 ) with scenarios {
   var rows = copy "copy,record,status,series,series number\n1,r1,in,The Farm,1-3\n2,r1,,Ranch".bytes
   var fixes = copy "kind,from,to\nseries,Farm,Ranch\nseries,El chico,\nsubject,*,\n".bytes
+  fixes.extend("author,Garcia Ana,Ash\nauthor,Various,\n")
   if damages_inventory { damage(edit rows, edits) } else { damage(edit fixes, edits) }
 
   with_tool(() => {

@@ -42,7 +42,7 @@ awk '$1 ~ /^[0-9]+[A-Z]$/ { code = $1 } $1 == "Available:" { print code }' staff
 test -s offered
 cmp offered filled
 
-# Prints it again with a number typed for every copy, and a correction for each series and subject.
+# Prints it again with a number typed for every copy, and a correction for each name of any kind.
 cp codes.json first.json
 cp staff.txt first-staff.txt
 awk -F, 'NR == 1 { print $0 ",series,series number"; next } {
@@ -52,6 +52,7 @@ awk -F, 'NR == 1 { print $0 ",series,series number"; next } {
 awk -v count="$count" 'BEGIN {
   print "kind,from,to\nseries,Saga,\nsubject,*,"
   for (n = 0; n < count / 40; n++) print "series,Saga " n ",The tales of " n
+  for (n = 0; n < count / 40; n++) print "author,Author " n " Ann,Writer " int(n / 2)
   for (n = 0; n < 200; n++) print "subject,Topic " n " - Fiction,Shelf " n % 20
 }' > fixes.csv
 "$PROGRAM" records.mrk --inventory typed.csv --corrections fixes.csv --codes codes.json \
@@ -61,4 +62,5 @@ cmp first-staff.txt staff.txt
 
 awk '$1 ~ /^[0-9]+[A-Z]$/ { print $1 }' catalog.txt | sort -u | cmp - filled
 grep -q 'Series: The tales of 1$' catalog.txt
-if grep -E 'Missing|Saga|Topic' catalog.txt; then exit 1; fi
+test "$(grep -c '^Writer 1$' catalog.txt)" = 1
+if grep -E 'Missing|Saga|Topic|Author' catalog.txt; then exit 1; fi
