@@ -74,6 +74,15 @@ fn lists(
     last Contents.of returned made and identical(all_series, made.series)
   }
 
+  // Both lists are made from offers that have their corrected authors.
+  claim before author_list(given, _, _) {
+    every work in given { works.are_credited(work.offers, authors) }
+  }
+
+  claim before subject_list(given, _, _, _) {
+    every work in given { works.are_credited(work.offers, authors) }
+  }
+
   found = Contents.of(books, register, donated, authors)
   listed = found.works.filter(work => not work.offers.is_empty())
   prove every code: Text {

@@ -101,6 +101,7 @@ pub fn Contents.of(
   spec shared = mentions.shared_names(donated.series)
 
   claim works.offer_all(result.works, books, register)
+  claim every work in result.works { works.are_credited(work.offers, authors) }
   claim every work in result.works {
     any key, _ in books { work.stands_for(key, books, donated, shared, authors) }
   }

@@ -21,20 +21,59 @@ pub type Corrections {
   drops_other_subjects: Bool = false,
   pub readonly authors: AuthorNames = AuthorNames {},
 }
+  // Whichever book it is, it's never listed under a name that a row has changed or dropped.
+  claim every row in @rows {
+    every described: Edition {
+      if row.kind == :author and row.to?.key != row.from.key {
+        @authors.of(described).text == "" or @authors.of(described).key != row.from.key
+      }
+    }
+  }
+
+  claim are_followed(@rows, @authors)
+
+// A book by either name in a row is listed under its "to", and any other keeps its own name.
+spec fn are_followed(rows: [Correction], authors: AuthorNames) -> Bool {
+  every described: Edition {
+    given = described.key.author
+    listed = authors.of(described)
+    (every row in rows {
+      if is_named_in(row, :author, given) {
+        if row.to is some(to) { listed.key == to.key } else { listed.text == "" }
+      }
+    })
+      and (listed == Name { text: described.author, key: given }
+        or any row in rows { is_named_in(row, :author, given) })
+  }
+}
+
+spec fn is_named_in(row: Correction, kind: Kind, key: Text) -> Bool {
+  row.kind == kind and (row.from.key == key or row.to?.key == key)
+}
+
+// No row sends a name elsewhere than another of its kind that has it in either column.
+spec fn agree(rows: [Correction]) -> Bool {
+  every row in rows { agrees_with(row, rows) }
+}
+
+spec fn agrees_with(row: Correction, rows: [Correction]) -> Bool {
+  every other in rows {
+    if is_named_in(row, other.kind, other.from.key) { other.to?.key == row.to?.key }
+  }
+}
 
 pub fn Corrections.new() -> Corrections { Corrections {} }
 
 pub fn read(text: Str) -> Corrections {
-  var found = Corrections.new()
+  var rows = List<Correction>(), drops_other_subjects = false
   var problems = sheet.each_row(text, ["kind", "from", "to"], [], cells => {
     row = parse_row(cells)
-    if row.from.text == "*" { found.drops_other_subjects = true } else { found.rows.push(row) }
+    if row.from.text == "*" { drops_other_subjects = true } else { rows.push(row) }
   })
 
-  problems.extend(contradictions(found.rows))
+  problems.extend(contradictions(rows))
   if not problems.is_empty() { fail Problems { all: problems.sorted_by(each => each.line) } }
-  found.authors = found.author_names()
-  found
+  Corrections { rows, drops_other_subjects, authors: names_for_authors(rows) }
 }
 
 fn parse_row(cells: Cells) -> Correction {
@@ -74,14 +113,22 @@ fn name_of(kind: Kind, text: Str) -> Name {
 
 // With none of these, a name is corrected in one step, and the rows' order decides only spelling.
 fn contradictions(rows: [Correction]) -> List<Problem> {
+  claim result.size > 0 or agree(rows)
+
   // For each "from", the first row to send it to each place.
   var senders = Map<(Kind, Text), Map<Text?, Correction>>()
-  for row in rows {
+  for at, row in rows {
+    invariant every done in rows[..at] {
+      senders.get((done.kind, done.from.key)) is some(others) and others.has(done.to?.key)
+    }
+
     _ = senders.get_or_insert((row.kind, row.from.key), Map()).get_or_insert(row.to?.key, row)
   }
 
   var problems = List<Problem>()
-  for row in rows {
+  for at, row in rows {
+    invariant problems.size > 0 or every done in rows[..at] { agrees_with(done, rows) }
+
     for name in [row.from, row.to] {
       if name is some(named)
           and senders.get((row.kind, named.key)) is some(others)
@@ -97,6 +144,8 @@ fn contradictions(rows: [Correction]) -> List<Problem> {
 }
 
 fn first_not_to(by_target: Map<Text?, Correction>, target: Text?) -> Correction? {
+  claim result is not none or every other_target, _ in by_target { other_target == target }
+
   for other_target, row in by_target {
     if other_target != target { return row }
   }
@@ -165,7 +214,7 @@ pub fn Corrections.apply(self, edit books: Books, edit donated: Donations) {
   if @rows.is_empty() and not @drops_other_subjects and not is_any_typed { return }
 
   names = @series_names(books)
-  headings = @renames(:subject)
+  headings = renames_in(@rows, :subject)
   donated.replace_series(record => @corrected_series(record.series, record.passed_over, names))
   for _, edit book in books { @correct_book(edit book, edit donated, names, headings) }
   works.apply_typed_numbers(edit books, edit donated, @authors)
@@ -189,20 +238,70 @@ fn Corrections.correct_book(
 // For the key of each name that the librarian has given, what it counts as, unless it's dropped.
 type Renames = Map<Text, Name?>
 
-fn Corrections.renames(self, kind: Kind) -> Renames {
-  rows = @rows.filter(row => row.kind == kind)
+fn renames_in(all_rows: [Correction], kind: Kind) -> Renames {
+  claim every key, _ in result {
+    any row in all_rows { is_named_in(row, kind, key) }
+  }
+
+  claim if kind == :author and agree(all_rows) {
+    every row in all_rows {
+      every key: Text {
+        if is_named_in(row, kind, key) {
+          result.get(key) is some(name) and name?.key == row.to?.key
+        }
+      }
+    }
+  }
+
+  rows = all_rows.filter(row => row.kind == kind)
   var found = Renames()
-  for to in rows.filter_map(row => row.to) { add_spelling(edit found, kind, to) }
-  for row in rows {
+  for at, row in rows {
+    invariant every key, name in found {
+      (kind != :author or name?.key == key) and any done in rows { done.to?.key == key }
+    }
+
+    invariant every done in rows[..at] {
+      if done.to is some(to) { found.has(to.key) }
+    }
+
+    if row.to is some(to) { add_spelling(edit found, kind, to) }
+  }
+
+  for at, row in rows {
+    invariant every key, _ in found {
+      any done in rows { is_named_in(done, kind, key) }
+    }
+
+    invariant if kind == :author and agree(all_rows) {
+      every done in rows {
+        if done.to is some(to) { found.get(to.key) is some(name) and name?.key == to.key }
+      }
+    }
+
+    invariant if kind == :author and agree(all_rows) {
+      every done in rows[..at] {
+        found.get(done.from.key) is some(name) and name?.key == done.to?.key
+      }
+    }
+
     found[row.from.key] = if row.to is some(to) { found[to.key] } else { none }
   }
 
   found
 }
 
-fn Corrections.author_names(self) -> AuthorNames {
+fn names_for_authors(rows: [Correction]) -> AuthorNames {
+  proved require agree(rows)
+  claim are_followed(rows, result)
+
   var names = AuthorNames {}
-  for key, renamed in @renames(:author) {
+  renames = renames_in(rows, :author)
+  for key, renamed in renames {
+    invariant every done, _ in names.corrected { renames.has(done) }
+    invariant every done, name in renames {
+      _rest.has(done) or names.corrected.get(done) == (name else Name { text: "", key: "" })
+    }
+
     names.corrected[key] = renamed else Name { text: "", key: "" }
   }
 
@@ -210,7 +309,7 @@ fn Corrections.author_names(self) -> AuthorNames {
 }
 
 fn Corrections.series_names(self, books: Books) -> Renames {
-  var names = @renames(:series)
+  var names = renames_in(@rows, :series)
   for typed in cart.typed_series(books.map((_, book) => book[..])) {
     add_spelling(edit names, :series, Name { text: typed.name.text, key: typed.key })
   }
@@ -244,8 +343,8 @@ pub fn Corrections.misleading(self) -> List<Problem> {
 
 // Returns a warning for each misleading name that's typed for a copy on the cart, and not renamed.
 pub fn Corrections.misleading_in(self, inventory_rows: [Row]) -> List<Problem> {
-  names = @renames(:series)
-  headings = @renames(:subject)
+  names = renames_in(@rows, :series)
+  headings = renames_in(@rows, :subject)
   var warnings = List<Problem>()
   for row in inventory_rows {
     if row.status == :gone { continue }

@@ -52,6 +52,10 @@ pub spec fn is_true_offer(offer: Offer, books: Books, register: Register) -> Boo
     and any each in book { each.is_available and each.edition == offer.edition }
 }
 
+pub spec fn are_credited(offers: [Offer], authors: AuthorNames) -> Bool {
+  every offer in offers { offer.author == authors.of(offer.edition) }
+}
+
 pub spec fn offers_book(offers: [Offer], key: BookKey) -> Bool {
   any offer in offers { offer.edition.key == key }
 }
@@ -235,6 +239,7 @@ pub fn gather(
   proved require cart.is_grouped(books)
 
   claim offer_all(result.works, books, register)
+  claim every work in result.works { are_credited(work.offers, authors) }
   claim are_lacked(result.lacked, donated.summaries, books, authors)
 
   // Every book, in or out, is in a work that has its series, and there are no other works.
@@ -269,6 +274,8 @@ pub fn gather(
     invariant every work in found {
       every offer in work.offers { is_true_offer(offer, books, register) }
     }
+
+    invariant every work in found { are_credited(work.offers, authors) }
 
     // Each book that's been gathered so far has a work with its series.
     invariant every done, its_books in by_work {
@@ -396,7 +403,7 @@ fn pool(
   register: Register,
   authors: AuthorNames,
 ) -> Work {
-  claim are_offers_of(result.offers, group, register)
+  claim are_offers_of(result.offers, group, register) and are_credited(result.offers, authors)
   claim result.pools(group, donated_series, shared)
 
   var series = own_series(group)
@@ -441,7 +448,7 @@ fn own_series(group: [Book]) -> List<Mention> {
 }
 
 fn offers_of(group: [Book], register: Register, authors: AuthorNames) -> List<Offer> {
-  claim are_offers_of(result, group, register)
+  claim are_offers_of(result, group, register) and are_credited(result, authors)
 
   offers = group.filter_map(book => offer_of(book.value, register.code_of(book.key), authors))
   offers.sorted_by(offer => offer_order(offer))
@@ -543,6 +550,8 @@ fn offer_of(book: [BookCopy], code: Str, authors: AuthorNames) -> Offer? {
   claim if result is some(offer) {
     any each in book { each.is_available and each.edition == offer.edition }
   }
+
+  claim if result is some(offer) { offer.author == authors.of(offer.edition) }
 
   available = book.filter(each => each.is_available)
   shown = try available.min_by(each => (each.edition.title.text.size, each.edition.title.text))
