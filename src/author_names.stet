@@ -8,6 +8,9 @@ import ./filing { Name }
 pub data AuthorNames { corrected: Map<Text, Name> = Map() }
 
 pub fn AuthorNames.of(self, described: Edition) -> Name {
+  // A book is listed under the same author by which its work and its series are gathered.
+  claim result.key == @key_for(described.key.author)
+
   @corrected.get(described.key.author)
     else Name { text: described.author, key: described.key.author }
 }
