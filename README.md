@@ -58,16 +58,23 @@ and both are named. **So volumes with one title need typed titles that differ,**
 "Bone, vol. 1" and "Bone, vol. 2". A typed title is only used if the copy has no record, so leave
 "record" blank for those.
 
-## Correcting series and subjects
+## Correcting authors, series and subjects
 `--corrections fixes.csv` names a CSV file, which is read as the inventory is. Give it at every
 printing. Nothing in it changes a code.
 
     kind,from,to
+    author,"Dostoevsky, Fyodor","Dostoyevsky, Fyodor"
+    author,Various,
     series,Reacher,Jack Reacher
     series,Signet book,
     subject,Suspense fiction,Thrillers
     subject,*,
 
+- Wherever a record or the inventory would put a book under the author in "from", both readers'
+  lists treat it as by the one in "to". A blank "to" puts it under "No author". Write the whole name
+  as it's printed. Case, accents and punctuation don't count, and the first "to" gives the spelling.
+- That author has one heading, with the editions of each work side by side and one order for each
+  series. Translators and subjects aren't changed, and the staff list keeps the name on the book.
 - Wherever a record or the inventory gives the series or subject in "from", it counts as the one in
   "to". A blank "to" drops it. Write a subject's whole heading, as in `Lawyers - Fiction`.
 - Series that come to have one name have one order and one note. A name that's typed or in "to" is
@@ -105,6 +112,10 @@ any language or print size, whether or not a copy uses that record. It takes not
 and only joins a series that's named by the record or row of some copy on the cart, available or
 out.
 
+The subject list has room for one series. If a work has no number in its first typed series, it
+shows none, even if the work has a number in another. After a book whose series are all by several
+authors, the author list names the one in which its number is lowest, whichever is typed first.
+
 If no donated record puts a book in its series, its number may be called missing until you type it
 in the inventory. A number that a typed one has replaced no longer counts, so it may become missing.
 
@@ -124,7 +135,11 @@ are still listed in their series, with their numbers and in order.
 - A "See" in the staff list ends when the copy that linked the two codes is gone.
 - A typed subject goes to the whole work, and not just to that copy's language or print size.
 - A series whose typed or corrected name says large print is dropped, and so is a subject whose "to"
-  is a language's heading, such as "Spanish, books in". There's no message.
+  is a language's heading, such as "Spanish, books in". Each row that types it or has it in "to" gets
+  a warning, unless its copy is gone.
+- A subject that's only typed as a language's heading gets a warning too, but is still used.
+- Two books that differ only in their author's name keep their two codes once it's corrected, so the
+  title is listed twice. That goes for two books with one title whose authors are both dropped, too.
 - Volumes with one title may still share a code, unless their records number them in one of the ways
   that NOTES.md gives. Two of "Bone: the collection" do, even if their series' numbers differ.
 - "Vol. 2" and "volume 2" are two books, even under one uniform title.
@@ -168,6 +183,11 @@ text that's handed over to be written. They're about runs that finish, and don't
 - Whatever is dropped, a book with an available copy still has one, and so is in both lists.
 - A whole number that's typed for a copy on the cart is never called missing from the series that
   it ends up in. Which series that is, and that it's only dropped when it should be, is only tested.
+- Corrections that are accepted have no conflicting or chained rows.
+- Each book that's handed to either readers' list has the author in "to" if a row has its own in
+  either column, and otherwise has its own. It never has one that a row changes to a different name
+  or drops. Names are compared by their keys. That the headings and the names after titles are
+  printed from this author, and which "to" spells it, is only tested.
 
 **Proved of the lists**
 - The author list and the subject list each have the code of every book with an available copy, and
@@ -190,7 +210,7 @@ text that's handed over to be written. They're about runs that finish, and don't
 **Proved of series**
 
 These are about the records once they've been corrected. Typed numbers have replaced theirs by then,
-and a typed series counts as its copy's record.
+a typed series counts as its copy's record, and an author is the corrected one.
 - A number that the records give only to works that the cart owns is never called missing. That
   leaves out a record that only matches a book by way of a uniform title that might stand for a
   title with a subtitle, as do the next two points.
@@ -212,9 +232,9 @@ and a typed series counts as its copy's record.
 - Reading records and the inventory, matching them, and deciding a book's key, language, print size,
   translators, series statements and subjects. So the proofs don't rule out two different books
   getting one key, and with it one code.
-- Reading the corrections, their refusals and warnings, and what each name becomes. Also the refusal
-  of two typed numbers, that a replaced number is gone from the records, and which series the
-  subject list shows.
+- Reading the corrections, their warnings and other refusals, and what each series and subject
+  becomes. Also that a series follows its corrected author, the refusal of two typed numbers, that a
+  replaced number is gone from the records, and which series the subject list shows.
 - Which of an older build's codes were for other volumes, and that each old code still gets a book
   that it stood for. If its copies' records are no longer given, it stays with its saved key.
 - Which parts and version follow a title, and the warnings about the inventory.
