@@ -135,8 +135,8 @@ are still listed in their series, with their numbers and in order.
 - A "See" in the staff list ends when the copy that linked the two codes is gone.
 - A typed subject goes to the whole work, and not just to that copy's language or print size.
 - A series whose typed or corrected name says large print is dropped, and so is a subject whose "to"
-  is a language's heading, such as "Spanish, books in". Each row that types it or has it in "to" gets
-  a warning, unless its copy is gone.
+  is a language's heading, such as "Spanish, books in". Each row that types it or has it in "to"
+  gets a warning, unless its copy is gone.
 - A subject that's only typed as a language's heading gets a warning too, but is still used.
 - Two books that differ only in their author's name keep their two codes once it's corrected, so the
   title is listed twice. That goes for two books with one title whose authors are both dropped, too.
