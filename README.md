@@ -151,98 +151,95 @@ are still listed in their series, with their numbers and in order.
   print. If the record says so nowhere else, use the "large print" column.
 
 ## What's proved, and what's tested
-The proofs begin once the files have been read and each copy has its description, and end with the
-text that's handed over to be written. They're about runs that finish, and don't rule out a crash.
+These gaps apply to everything that's called proved:
+- **The proofs take each record and row as the program read it.** Reading is only tested, and so is
+  deciding which copies are one book, and which names are one author or one series. So a misreading
+  can still give two books one code, miss large print, or split a series and call an owned volume
+  missing. REVIEWS.md has cases of each.
+- A book's code is followed all the way to the text of the lists. Its title, author, number and
+  notes are proved where they're worked out, and their printed wording is only tested.
+- The proofs are about runs that finish, and don't rule out a crash.
 
 **Proved of copies and codes**
-- If the inventory's rows are accepted, each copy that isn't gone is in exactly one book, with the
-  copies whose descriptions have the same key. So a book never mixes languages or print sizes, as
-  those were read.
-- Every book gets its own entry in the register of codes, and no two entries are spelled as the same
-  code. No entry is dropped or respelled, and a book on the cart keeps the one that it has,
-  but for the older codes in the next point.
-- A saved register reads back with the same entries, and the next printing gives a book on the cart
-  the code that was saved for it. That leaves out a code that an older build saved, if its copies'
-  records show that it was for other volumes. No list is written until the codes file has been
-  saved.
-- A code never comes to mean another language or print size.
-- A code only passes to another description if the old one has left the cart, or it's one of those
-  older codes, and a copy with the same number still has its record and its title or author, or else
-  has the same title and volume, the same author or a fuller name, and any subtitle and translators
-  that were named. Unless the copy is known to have had a record, its author may instead have been
-  blank or within two letters.
-  A "See" in the staff list is held to the same likeness. The claim doesn't use the code's test for
-  a corrected copy, but both compare titles and names by their keys and letters.
-- A typed copy whose author is filled in or changed by at most two letters, with nothing else
-  changed, is recognized as the same book. That its code then follows it is only tested.
+- If the inventory is accepted, each copy that isn't gone belongs to exactly one book. A book never
+  mixes languages or print sizes.
+- Every book gets a code that no other has. No code is ever removed or respelled, and none comes to
+  mean another language or print size.
+- A saved codes file reads back the same, and a book on the cart gets the code that's saved for it.
+  The exception is a code that an older build saved for other volumes of that title.
+- No list is written until the codes file has been saved. That the file is given the same codes as
+  the lists is only tested.
+- A code only passes to a changed description if no copy has the old one any more, or it's one of
+  those older codes. One of its copies' numbers must also be on the cart, in one of these ways:
+  - It names the same record, and has the same title or the same author.
+  - It has the same title and volume, and any subtitle and translators that were named. Its author
+    is the same or has a fuller name. Unless the copy is known to have had a record, the author may
+    instead have been blank, or differ by two letters at most.
+- A "See" in the staff list only points to a copy that passes the same test.
+- A typed copy is recognized as the same book if its author is filled in, or changes by two letters
+  at most, and nothing else changes. That its code then follows it is only tested.
 
 **Proved of corrections and typed series**
-- The books that get codes are the ones from before any correction, in the same order and with the
-  same copies. Only their series and subjects differ, and a typed series doesn't affect the rest of
-  a copy's description. That the giving of codes takes no notice of those two is only tested.
-- Whatever is dropped, a book with an available copy still has one, and so is in both lists.
+- Neither changes which books get codes, their order or their copies. They change only the books'
+  series and subjects. That those two play no part in giving codes is only tested.
+- Whatever is dropped, a book with an available copy is still in both lists.
 - A whole number that's typed for a copy on the cart is never called missing from the series that
   it ends up in. Which series that is, and that it's only dropped when it should be, is only tested.
 - Corrections that are accepted have no conflicting or chained rows.
-- Each book that's handed to either readers' list has the author in "to" if a row has its own in
-  either column, and otherwise has its own. It never has one that a row changes to a different name
-  or drops. Names are compared by their keys. That the headings and the names after titles are
-  printed from this author, and which "to" spells it, is only tested.
+- In both readers' lists, a book counts as by the author in "to" if a row has its own author in
+  either column, and otherwise keeps its own. It never counts as by an author that a row changes or
+  drops. The name that's then printed, in a heading or after a title, is only tested.
 
 **Proved of the lists**
 - The author list and the subject list each have the code of every book with an available copy, and
   no other code. Only available copies are counted.
 - Each code is put beside the title of one of its available copies, with a tag unless the book is in
   English and in regular print. A large-print book's tag says so.
-- If a run succeeds, the catalog that it wrote has each available copy's code in the margin of a
-  line. The staff list's text has every code in the register.
-- Wrapping a line loses nothing but white space. (That the Unicode library reaches the end of each
-  word is checked as the program runs.) The printed text is all the lines in order, with a header
-  on each page, and no page has more lines than it has room for.
+- If a run succeeds, the catalog has each available copy's code in the margin of a line. The staff
+  list has every code that was ever given out.
+- Wrapping a line loses nothing but white space. (That it reaches the end of each word is checked as
+  the program runs.) Every line is printed, in order, and no page has more lines than fit below a
+  three-line header.
 
 **Proved of filing**
-- A title takes its count of characters to skip from its record's 245, and a series' name from its
-  440 or 830, unless that name is typed or corrected. It's filed just as the rest of it would be,
-  unless nothing would be left.
+- A title is filed as if it began after the characters that its record (245) says to skip, unless
+  nothing would be left. A series' name in a 440 or 830 is given its count too, but where a series
+  is filed is only tested.
 - Under an author, the works outside that author's series are in that order. So are the works with
-  no series number under a subject. A work goes by the title of its first offer.
+  no series number under a subject. A work goes by the title of its first listed edition.
 
 **Proved of series**
 
-These are about the records once they've been corrected. Typed numbers have replaced theirs by then,
-a typed series counts as its copy's record, and an author is the corrected one.
-- A number that the records give only to works that the cart owns is never called missing. That
-  leaves out a record that only matches a book by way of a uniform title that might stand for a
-  title with a subtitle, as do the next two points.
-- A work's number in its series is the lowest that its copies' records give, or else the lowest that
-  it takes from the others, which are all for its author and title.
-- That number is never called missing, nor checked out if a copy is available. This leaves out a
-  book whose author and title are also given another number that's as low, by a record that its own
-  don't overrule.
-- A number that the notes reach is called missing if no record gives it, or one gives it to an
-  author and title that the cart lacks, unless a book on the cart may have it by a record that its
-  own don't overrule. Only numbers that the notes reach are called missing, and no note has a number
-  of 500 or more. One that's called checked out is owned and not available, and every such volume
-  that the notes reach is called checked out.
-- Every readable record with a title is searched for this, whether or not a copy uses it.
+"The records" here are the donated ones after any corrections, with typed series added and typed
+numbers put in place of theirs. The first three points leave out a record that matches a book only
+because a uniform title might stand for a title with a subtitle.
+- A number that the records give only to works that the cart owns is never called missing.
+- A work's number is the lowest that its copies' records give. If they give none, it's the lowest
+  that it takes from other records of its author and title.
+- That number is never called missing, nor checked out if a copy is available. This isn't proved if
+  a record that the book could take its number from gives another that's at least as low.
+- The notes speak only of numbers under 500, and call none missing beyond the highest that the
+  records give.
+- Up to there, a number is called missing if no record gives it, or if one gives it to an author and
+  title that the cart lacks. The exception is a number that a book on the cart may have.
+- Up to there, an owned volume with no available copy is called checked out, and no other is.
+- Every readable record with a title is kept for this, whether or not a copy uses it. That the
+  corrections lose none of its series by mistake is only tested.
 - A series with a number and an available book is in the author list, with its note and all its
   available books, in order of their whole numbers.
 
-**Only tested**
-- Reading records and the inventory, matching them, and deciding a book's key, language, print size,
-  translators, series statements and subjects. So the proofs don't rule out two different books
-  getting one key, and with it one code.
-- Reading the corrections, their warnings and other refusals, and what each series and subject
-  becomes. Also that a series follows its corrected author, the refusal of two typed numbers, that a
-  replaced number is gone from the records, and which series the subject list shows.
+**Only tested, besides the above**
+- Matching copies to records, and reading a book's language, print size, translators, series and
+  subjects, or a typed number.
+- The warnings, the other refusals, and what each series and subject becomes once corrected. Also
+  that a series follows its corrected author, that a replaced number is gone from the records, and
+  which series the subject list shows.
 - Which of an older build's codes were for other volumes, and that each old code still gets a book
-  that it stood for. If its copies' records are no longer given, it stays with its saved key.
-- Which parts and version follow a title, and the warnings about the inventory.
-- Which books are side by side as one work, and the uniform-title cases above.
+  that it stood for. If its copies' records are no longer given, it keeps its saved description.
+- Which parts and version follow a title, and which books are side by side as one work.
 - How words and numbers compare in filing, the order of headings and of an author's series, and the
   numbers and reading order of a series under a subject.
-- Which headings a book goes under, and the wording of notes, numbers, counts and language tags.
-- Which of a name's characters count as its letters.
+- Which headings a book goes under, and which of a name's characters count as its letters.
 - That a code does follow each kind of correction in NOTES.md, which code a book keeps if several
   fit, and that a check letter catches slips.
 - The copies' numbers in the staff list, and its notes on where an old code's copies are now.
