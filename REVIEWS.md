@@ -133,3 +133,138 @@ I saw each of these. They follow README.md or NOTES.md, or aren't ruled out, but
 - With `--max-subjects 1`, a typed subject is used if its row is the book's first, and is dropped
   if it's the second.
 - Both of NOTES.md's open questions behave as it says.
+
+## 2027-01-09, a second review, of 39c8e3c
+The code is the same as above, so those bugs still stand, and none is repeated here. I looked at
+codes across three printings with a record lost and found, at uniform titles, series numbering, the
+CSV itself, line endings, other scripts, page sizes and failed writes. I also ran 4,000 random carts
+of odd text on small pages, twice each. None crashed, lost a copy or moved a code, and no page was
+too long. Ten printed a NUL from `&#x0;` in a uniform title's $l, and otherwise the lines fit.
+300,000 records took 14 s and 1.2 GB, and one series of 30,000 books took 2 s.
+
+As above, each record has its own 001 and one available copy. Every run exited with 0, and gave no
+warning unless I say so.
+
+### Bugs, worst first
+**9. One printing without a book's record can give its code to another book for good.** The record
+may be damaged, or its file left off the command. Use one codes file and this record:
+
+    =001  n2
+    =100  1\$aKishimoto, Masashi.
+    =245  10$aNaruto
+    =490  0\$aNaruto ;$v2
+
+    copy,record,status,title,author
+    7,n2,in,Naruto,"Kishimoto, Masashi"
+
+Print, and volume 2 is 001B. Print with no records, which warns only that copy 7 is listed by its
+typed title. Then give the record back, add one for volume 1 (`n1`, `$v1`) and the row `8,n1,in`, and
+print again.
+
+- Right: volume 2 is still 001B, and volume 1 gets a new code (NOTES.md, rule 2). Copy 7's row and
+  record are just as they were, and no number was reused.
+- Got: `001B    1. Naruto` and `002C    2. Naruto`. The staff list has `Available: 8` under 001B and
+  no note, so a reader who asks for volume 2 from the first list is handed volume 1.
+- Translations go the same way. Garnett's "Anna Karenina" was 001B. Maude's was added on the row
+  above it, at the printing with no records. With both records back, 001B was Maude's.
+- Volume 2 also loses 001B if a second donor's `n2` clashes with it for one printing, and the cell
+  is then mended with its 003, as README.md says to. The staff list does say where that copy went.
+
+**10. Numbered volumes share a code if they and their uniform title each name a part.**
+
+    =130  0\$aBible.$pNew Testament.
+    =245  14$aThe New Testament.$nVolume 1,$pThe Gospels
+
+    =130  0\$aBible.$pNew Testament.
+    =245  14$aThe New Testament.$nVolume 2,$pActs to Revelation
+
+- Right: two codes. They're different books (rule 3), with different numbers and titles.
+- Got: `001B    1. The New Testament. Volume 1. The Gospels (2 copies)`. Volume 2 can't be requested.
+- So do `=245  10$aJoJo.$nPart 1,$pPhantom blood.$n01` and its `$n02`, under
+  `=240  10$aJojo no kimyo na boken.$pPhantom blood.$lEnglish`.
+
+**11. A series number with two levels is read as its first alone.** Give three records by one author
+with `=245  10$aBuffy` and `=490  0\$aBuffy ;$vseason 8, v. 1`, `v. 2` and `v. 3`.
+
+- Right: three codes, in order. NOTES.md says that the volume number counts where a title is just
+  its series' name, and that a series is in reading order (rule 5).
+- Got: `001B    8. Buffy (3 copies)` and `Missing: 1-7.` So do `$vv. 2, pt. 1` and `$vv. 2, pt. 2`
+  share a code.
+- With titles of their own, all three are "8." and are in order of title, so volume 2 ("No future
+  for you") is before volume 1 ("The long way home").
+- `$v2nd ser., v. 5` is volume 2, and `$vv. 1, 2nd ed.` is an omnibus of 1-2, which hides a missing 2.
+
+**12. Different collections share a code under the uniform title "Tales", "Stories" or "Poetry".**
+Give `=100  1\$aAndersen, H. C.` and `=240  10$aTales.$lEnglish` with
+`=245  14$aThe snow queen and other tales`, and again with `The little mermaid and other tales`.
+
+- Right: two codes, as under "Short stories". NOTES.md says that a collective title such as "Poems"
+  doesn't stand for the title.
+- Got: `001B  The snow queen and other tales (2 copies)`. The other is in neither readers' list.
+  "Cuentos" does the same.
+
+**13. Volumes that are numbered in Spanish words share a code, or are called missing.** Give one
+author and `=240  10$aDon Quixote` with `=245  10$aDon Quijote :$btomo primero`, and again with
+`tomo segundo`.
+
+- Right: two codes, as "tomo 1" and "tomo 2" get. NOTES.md says that a "tomo" there counts, and is
+  compared by its words.
+- Got: `001B  Don Quijote: tomo primero (2 copies)`. "tomo dos", "segunda parte" and "second volume"
+  don't count either.
+- Three books with `$vlibro 1`, `$vlibro dos` and `$vlibro 3` get `Missing: 2.`, and the second is
+  listed last, with "(no number)".
+
+**14. Text is dropped without a warning if a wrapped line begins with three capitals or digits.**
+
+    =245  10$aIt
+    =250  \\$a1st Thorndike
+    LARGE PRINT ed.
+
+- Right: large print, or else a warning. README.md says that a damaged record is skipped with one,
+  and it is if that line is in lower case.
+- Got: `001B  It (2 copies)`, together with a regular "It". Likewise two titles that wrap after
+  "Study guide for", to `GED math` and `GED science`, are `Study guide for (2 copies)`.
+
+**15. More credits give the wrong translator** (see bug 7). These are in 245 $c, with no 700. NOTES.md
+tells versions apart by their translators' surnames, so each of the first three pairs should have two
+codes. Each got one.
+
+- `translated by John Smith Jr.` and `translated by Bob Jones Jr.` are `translated by Jr. (2 copies)`.
+- `Translated By Constance Garnett` and `Translated By Louise Maude` name nobody.
+- `translated by Ann Lee` and `translated by Ann Lee, Bo Kim, and Cy Day` are both Lee's alone.
+- `translated by Pevear and Volokhonsky` is Volokhonsky's alone, and has another code than the same
+  credit with their first names.
+- `a new translation, with an introduction by Bernard Knox` is "translated by Knox".
+
+### For the owner to decide
+I saw each of these too. They follow README.md or NOTES.md, or aren't ruled out.
+
+**Copies can vanish from an inventory that's edited by hand.** A cell that begins with a stray `"`
+runs on to the next one, even over several rows, with no warning. That's valid CSV. With a ditto mark
+as the author of two rows, the second copy is in no list. With `"torn` in one row's notes and
+`spine 2"` in the next but one, two copies are lost, and nothing that's printed looks odd.
+
+**A reader may be handed another book**
+- While a record is lost, a typed "Naruto" is counted as a copy of volume 1, and volume 2's code says
+  "See" volume 1's. The only warning is that the typed title is used.
+- Under one uniform title, these share a code: "Attack on Titan 1", "2" and "3", though a 490 numbers
+  them; "Naruto: vol. 1, Uzumaki Naruto" and "vol. 2, The worst client"; 245 `$nPart 1,$nVol. 1` and
+  `$nVol. 2`, if the 240 has `$nPart 1`; and "Animal farm", its graphic novel and "Animal farm ; 1984".
+- So do a book and its 250 "Abridged ed.", two books titled "Dictionary" whose only names are in 710,
+  and comics numbered I, XL and XLI.
+- So do two versions credited as "English version by ...", "translation, ..." or "traducción del
+  inglés de ...".
+- "Common $ense for kids" and "Common $ense for couples" are `Common (2 copies)`. In a 240, even a
+  price cuts the title short, so "The $64 tomato" and "The $100 startup" by one author share a code.
+- An 008 whose blanks are no-break spaces, as on a web page, doesn't show large print.
+
+**A reader may be misled or turned away**
+- A 490 of `The wheel of time / Robert Jordan ;$vbk. 2` is a series of its own, so "The wheel of time"
+  calls that owned volume missing.
+- A language that the program has no name for is printed as its code, as in `[fin]` and "fin, books
+  in". The same book with only 240 `$lFinnish` has another code, under "finnish, books in".
+- "4:50 from Paddington" and "4.50 from Paddington" have two codes, and so do "20,000 leagues" and
+  "20000 leagues", though NOTES.md says that punctuation doesn't count.
+- A corrections row that stops after "from" drops that author, as a blank "to" would.
+- A column headed "Series #", "LP" or "Lang" is ignored without a word, so a Spanish large-print copy
+  is offered as regular English.
