@@ -476,6 +476,40 @@ test "a record with no control number puts a book in its series, under its old c
   })
 }
 
+const naruto = "100 1 $aKishimoto\n245 10$aNaruto\n490 0 $aNaruto ;$v"
+
+test "a printing without a copy's record stops, and its code stays with its book" with scenarios {
+  (lost, trouble) = each(
+    ("", "no record has n2"),
+    ("001 n2\n{naruto}2\noops", "no record has n2"),
+    (
+      "001 n2\n{naruto}2\n\n001 n2\n245 10$aEmma",
+      "n2 is one book at records:1 and another at records:6",
+    ),
+  )
+
+  row = "7,n2,{each("in", "out")},{each("Naruto", "")},Kishimoto"
+  with_tool(() => {
+    write_file("records", "001 n2\n{naruto}2")
+    expect codes_for(["7,n2,in,Naruto,Kishimoto"]) == ["001B"]
+    saved = (read_file("codes"), read_file("staff"))
+
+    write_file("records", lost)
+    write_file("cart", "copy,record,status,title,author\n{row}")
+    ran = run_command(printing("cart", "-o out --staff staff"))
+    expect ran.exit_code == 1 and read_file("out") is none
+    expect (read_file("codes"), read_file("staff")) == saved
+    expect ran.stderr.lines().filter(line => not line.contains("skipped a record")) == [
+      "bookcart: cart:2: copy 7 was last printed from its record, but {trouble}; restore the record or change the cell",
+      "bookcart: nothing was printed; mend the records or the inventory first",
+    ]
+
+    write_file("records", "001 n1\n{naruto}1\n\n001 n2\n{naruto}2")
+    expect codes_for(["7,n2,in,Naruto,Kishimoto", "8,n1,in", "9,zz9,in,Cujo,King"])
+      == ["001B", "002C", "003D"]
+  })
+}
+
 const bone = "100 1 $aSmith, Jeff\n245 10$aBone :$bfull color edition\n490 0 $aBone ;$v"
 
 // Returns an entry as it was saved when volumes could share a key. Each copy is (number, record).
