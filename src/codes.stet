@@ -350,6 +350,16 @@ pub fn Register.assign(edit self, books: Books) {
   claim every at, was in old @entries { @entries[at].code == was.code }
   claim every at, was in old @entries { may_become(was, @entries[at].key, books) }
 
+  // A typed title may fit other books than its record did. So a code that was printed from records
+  // never passes to copies without one, if that would change more than its author's name.
+  claim every at, was in old @entries {
+    if books.get(@entries[at].key) is some(book)
+        and (every each in book { each.edition.is_typed })
+        and every known in was.copies { known.is_typed == false } {
+      @entries[at].key == BookKey { ..was.key, author: @entries[at].key.author }
+    }
+  }
+
   // Whatever the inventory says, no code ever comes to mean another language or print size.
   claim every at, was in old @entries { is_same_form(was.key, @entries[at].key) }
 

@@ -510,6 +510,65 @@ test "a printing without a copy's record stops, and its code stays with its book
   })
 }
 
+// Each is a different book, though its copy's typed title doesn't show that.
+table Namesake | typed: Str         | lines: Str {
+  naruto_1     | "Naruto,Kishimoto" | "100 1 $aKishimoto\n245 10$aNaruto\n490 0 $aNaruto ;$v1"
+  naruto_2     | "Naruto,Kishimoto" | "100 1 $aKishimoto\n245 10$aNaruto\n490 0 $aNaruto ;$v2"
+  anna         | "Anna,Tolstoy"     | "100 1 $aTolstoy\n245 10$aAnna"
+  garnett      | "Anna,Tolstoy"     | "100 1 $aTolstoy\n245 10$aAnna /$ctranslated by Garnett"
+  bible        | "Holy Bible"       | "245 10$aHoly Bible"
+  king_james   | "Holy Bible"       | "130 0 $aBible.$sAuthorized\n245 10$aHoly Bible"
+}
+
+type Upkeep = lose_record | clash | restore | shelve | withdraw | blank_cell | lend_number
+type Upkeeps = List<(Namesake, Upkeep)> where it.size <= 8
+
+// A book's one copy is numbered by its place in the table, and each step is followed by a printing.
+test "whichever records are lost, no book's code is given to another" (steps: Upkeeps)
+    with scenarios {
+  with_tool(() => {
+    var texts = Map.of(Namesake.all, book => (book, "001 {book.name}\n{book.lines}\n"))
+    var rows = Map<Namesake, Text>(), book_by_code = Map<Text, Namesake>()
+    whole = copy texts
+    first_books: List<(Namesake, Upkeep)> = [
+      (:naruto_2, :shelve),
+      (:garnett, :shelve),
+      (:king_james, :shelve),
+    ]
+    for (book, step) in first_books + steps {
+      match step {
+        :lose_record => texts[book] = ""
+        :clash => texts[book] = "{whole[book]}\n001 {book.name}\n245 10$aEmma\n"
+        :restore => texts[book] = whole[book]
+        :shelve => rows[book] = "{book.name},in,{book.typed}"
+        :withdraw => rows[book] = "{book.name},lost,{book.typed}"
+        :blank_cell => rows[book] = ",in,{book.typed}"
+        :lend_number => rows[book] = ",out,Holes"
+      }
+
+      write_file("records", texts.values().join("\n"))
+      cells = rows.map((each, row) => "{Int(each)},{row}").join("\n")
+      write_file("cart", "copy,record,status,title,author\n{cells}")
+      saved = read_file("codes")
+      ran = run_command(first_printing("cart", "--staff staff"))
+      if ran.exit_code != 0 {
+        expect ran.exit_code == 1 and read_file("codes") == saved
+        expect rows.any(
+          (each, row) => row.starts_with("{each.name},in") and texts[each] != whole[each]
+        )
+        continue
+      }
+
+      for (id, code) in available_copies(read_file("staff") else "") {
+        listed = Namesake.all[id.to_int() else panic("copies are numbered")]
+        if texts[listed] != whole[listed] or rows[listed].starts_with(",") { continue }
+        expect book_by_code.get_or_insert(code, listed) == listed
+        expect book_by_code.count((_, each) => each == listed) == 1
+      }
+    }
+  })
+}
+
 const bone = "100 1 $aSmith, Jeff\n245 10$aBone :$bfull color edition\n490 0 $aBone ;$v"
 
 // Returns an entry as it was saved when volumes could share a key. Each copy is (number, record).
