@@ -29,6 +29,7 @@ Each says what the program does today, and then the alternative.
 9. Whatever I drop, every available book is still in both readers' lists.
 10. Once I've corrected an author to a different name, neither readers' list gives the old one as
     any book's author.
+11. A printing without a book's record never gives its code to another book.
 
 ## Other rules
 **Editions**
@@ -68,11 +69,13 @@ Each says what the program does today, and then the alternative.
 **Codes**
 - A code is a number and a check letter, so one wrong digit or two swapped ones is no book's code.
 - A book whose copies are all out has a code, but isn't in the readers' lists.
+- If a copy on the cart was last printed from a record that its row still names, and that record is
+  absent, damaged or clashing, the printing stops, even with a typed title. The codes file knows
+  only each book's last copies, so one that's been gone while its book was printed counts as new.
 - A code follows a corrected description only if no copy has the old one any more, and a copy has
   the same number, language and print size as before.
-- If that copy's row names the same record, the book has to keep its title or its author. A cell
-  that never found a record, such as "n/a", doesn't count, and a typed book has to keep its title's
-  words.
+- If that copy's row names the same record, and finds it, the book has to keep its title or its
+  author. A typed book has to keep its title's words.
 - Otherwise it has to keep its title, volume, translators and author. The author's name may be
   filled out, as from "Poe" or "Edgar Poe" to "Poe, Edgar Allan". A typed book that's given a record
   may also gain a subtitle, a translator or a uniform title.

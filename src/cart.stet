@@ -97,22 +97,36 @@ pub fn join(rows: [Row], records: Donations) -> Cart {
   Cart { copies, warnings }
 }
 
-// Returns the copy's edition, and a warning if its record had to be passed over.
-fn describe(row: Row, records: Donations) -> (Edition, Problem?) {
+type Lookup = found(Edition) | trouble(Text)
+
+fn look_up(row: Row, records: Donations) -> Lookup {
+  if row.record.is_empty() { return :trouble("it has no record") }
   var matches = records.find(row.record)
   for edit found in matches { overrule(edit found.edition, row) }
+  first = matches.first() else return :trouble("no record has {row.record}")
 
   // The same record may be donated twice, but to choose between two books would be a guess.
-  var trouble = if row.record.is_empty() {
-    "it has no record"
-  } else {
-    "no record has {row.record}"
-  }
+  other = matches.first_where(found => found.edition.key != first.edition.key)
+    else return :found(first.edition)
+  :trouble("{row.record} is one book at {first.place} and another at {other.place}")
+}
 
-  if matches.first() is some(first) {
-    other = matches.first_where(found => found.edition.key != first.edition.key)
-      else return (first.edition, none)
-    trouble = "{row.record} is one book at {first.place} and another at {other.place}"
+// A copy on the cart whose row names a record that's absent, damaged or clashing.
+pub data Unfound { line: Int, id: Text, record: Text, trouble: Text }
+
+pub fn unfound(rows: [Row], records: Donations) -> List<Unfound> {
+  rows.filter_map(row => {
+    if row.status == :gone or row.record.is_empty() { return none }
+    :trouble(trouble) = look_up(row, records) else return none
+    Unfound { line: row.line, id: row.id, record: donations.reference_key(row.record), trouble }
+  })
+}
+
+// Returns the copy's edition, and a warning if its record had to be passed over.
+fn describe(row: Row, records: Donations) -> (Edition, Problem?) {
+  trouble = match take look_up(row, records) {
+    :found(described) => return (described, none)
+    :trouble(reason) => reason
   }
 
   if row.title.is_empty() {

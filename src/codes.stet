@@ -1,9 +1,10 @@
 // Request codes, and the register that keeps them the same from one printing to the next.
 import json { Json }
-import ./cart { BookCopy, Books }
+import ./cart { BookCopy, Books, Unfound }
 import ./donations { Donations }
 import ./edition { BookKey, Edition }
 import ./filing
+import ./sheet { Problem, Problems }
 import ./typos
 
 // There are 23 of these, a prime, so one wrong digit or two swapped ones changes the letter. I, O
@@ -117,6 +118,33 @@ pub fn Register.code_of(self, key: BookKey) -> Text {
   @entries[at].code
 }
 
+pub spec fn was_last_printed_from(entries: [Entry], id: Text, record: Text) -> Bool {
+  any entry in entries {
+    entry.copies.has(CopyId { id, record, is_typed: false, has_moved: false })
+  }
+}
+
+// Fails if any of these copies was last printed from the record that can't be found now. Its typed
+// title would be a guess at which book it is.
+pub fn Register.refuse_lost_records(self, unfound: [Unfound]) {
+  claim fails == any each in unfound { was_last_printed_from(@entries, each.id, each.record) }
+
+  if unfound.is_empty() { return }
+  printed = Set.of(@entries.flat_map(entry => entry.copies))
+  lost = unfound.filter(each => {
+    printed.has(CopyId { id: each.id, record: each.record, is_typed: false })
+  })
+
+  if lost.is_empty() { return }
+  fail Problems {
+    all: lost.map(each => Problem {
+      line: each.line,
+      message: "copy {each.id} was last printed from its record, but {each.trouble}; restore the"
+        + " record or change the cell",
+    }),
+  }
+}
+
 // These say what it takes for a reader to get the book that an old list showed. They're for the
 // claims alone, and share nothing with `is_same_copy`.
 spec fn is_same_form(was: BookKey, now: BookKey) -> Bool {
@@ -146,8 +174,8 @@ spec fn keeps_title(was: Entry, now: Edition) -> Bool {
 pub spec fn is_same_book(was: Entry, known: CopyId, now: BookCopy) -> Bool {
   key = now.edition.key
   is_same_form(was.key, key)
-    and if known.record == now.record and (known.is_typed == false or not now.edition.is_typed) {
-      keeps_title(was, now.edition) or (was.key.author == key.author and not now.edition.is_typed)
+    and if known.record == now.record and not now.edition.is_typed {
+      keeps_title(was, now.edition) or was.key.author == key.author
     } else {
       (keeps_author(was.key, key) or (known.is_typed != false and mends_author(was, now.edition)))
         and keeps_title(was, now.edition)
@@ -184,11 +212,9 @@ pub fn is_same_copy(entry: Entry, known: CopyId, now: BookCopy) -> Bool {
   has_same_title = was.title == key.title and was.subtitle == key.subtitle
   is_shown_alike = filing.key(entry.title) == filing.key(now.edition.title.text)
 
-  // Its record has been corrected, or found, or lost. A cell such as "n/a" never named one.
-  if known.record == now.record and (not now.edition.is_typed or known.is_typed == false) {
-    return has_same_title
-      or is_shown_alike
-      or (was.author == key.author and not now.edition.is_typed)
+  // Its record has been corrected, or found.
+  if known.record == now.record and not now.edition.is_typed {
+    return has_same_title or is_shown_alike or was.author == key.author
   }
 
   // Otherwise there's only the description to go by. Apart from a typo in a typed author, it may

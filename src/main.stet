@@ -1,21 +1,21 @@
 // bookcart RECORDS... --inventory FILE --codes FILE
 //
-// Exits with 1 if the inventory, the corrections or the codes file needs mending, with 2 for a bad
-// command line or a file that can't be read, and with 3 if a file can't be written.
+// Exits with 1 if the inventory, a copy's record, the corrections or the codes file needs mending,
+// with 2 for a bad command line or a file that can't be read, and with 3 if one can't be written.
 import cli
 import io
 import system
 import time
 import zone
-import ./cart { BookCopy, Books }
+import ./cart { BookCopy, Books, Unfound }
 import ./catalog
 import ./codes { Register }
 import ./corrections { Corrections }
 import ./donations { Donations }
 import ./filing
-import ./inventory
+import ./inventory { Row }
 import ./pages { Layout }
-import ./sheet { Problem }
+import ./sheet { Problem, Problems }
 import ./staff
 
 // A code is never put on paper until it has been saved.
@@ -61,8 +61,8 @@ fn main() -> u8 {
 fn run(options: Options) {
   // Every available copy's book is in the catalog that's written, under the code that was saved.
   claim if succeeds {
-    any read_copies(_, _, _) returned copies {
-      any save_codes(_, _, _) returned saved {
+    any copies_in(_, _, _, _) returned copies {
+      any save_codes(_, _, _, _) returned saved {
         any write_pages(file, printed) returned _ {
           file == options.out and every each in copies {
             if each.is_available {
@@ -77,7 +77,7 @@ fn run(options: Options) {
   }
 
   // The books that get codes, and their copies, are as they were before any correction.
-  claim before save_codes(_, coded, _) {
+  claim before save_codes(_, coded, _, _) {
     last cart.group returned grouped and cart.are_same_books(grouped, coded)
   }
 
@@ -90,12 +90,15 @@ fn run(options: Options) {
 
   var donated = read_records(options.records)
   fixes = read_corrections(options.corrections)
-  var books = cart.group(read_copies(options, donated, fixes))
+  rows = read_inventory(options.inventory)
+  unfound = cart.unfound(rows, donated)
+  check_unfound(options, unfound)
+  var books = cart.group(copies_in(options, rows, donated, fixes))
   fixes.apply(edit books, edit donated) catch problems {
     fail report_refusal(options.inventory, "inventory", problems.all)
   }
 
-  register = save_codes(options, books, donated)
+  register = save_codes(options, books, unfound, donated)
 
   // Only a file that exists can be recognized under another name. By now the codes file does.
   var inputs = options.records + [options.inventory, options.codes]
@@ -148,13 +151,30 @@ fn read_corrections(given: cli.File?) -> Corrections {
   corrections.read(text) catch problems { fail report_refusal(file, "corrections", problems.all) }
 }
 
-fn read_copies(options: Options, donated: Donations, fixes: Corrections) -> List<BookCopy> {
-  file = options.inventory
+fn read_inventory(file: cli.File) -> List<Row> {
   text = read_sheet(file)
-  rows = inventory.read(text) catch problems {
-    fail report_refusal(file, "inventory", problems.all)
-  }
+  inventory.read(text) catch problems { fail report_refusal(file, "inventory", problems.all) }
+}
 
+// Reports a lost record before its copy is said to need a typed title, or to be listed by one.
+// `save_codes` has the last word, and reports any trouble with the codes file.
+fn check_unfound(options: Options, unfound: [Unfound]) {
+  if unfound.is_empty() { return }
+  register = Register.decode(io.read(options.codes.path())) catch _ { return }
+  register.refuse_lost_records(unfound) catch lost { fail report_lost(options, lost) }
+}
+
+fn report_lost(options: Options, lost: Problems) -> Failure {
+  report_refusal(options.inventory, "records or the inventory", lost.all)
+}
+
+fn copies_in(
+  options: Options,
+  rows: [Row],
+  donated: Donations,
+  fixes: Corrections,
+) -> List<BookCopy> {
+  file = options.inventory
   joined = cart.join(rows, donated) catch problems {
     fail report_refusal(file, "inventory", problems.all)
   }
@@ -177,18 +197,19 @@ fn say_problems(file: cli.File, problems: [Problem]) {
 }
 
 // Other runs wait their turn, so two of them can't give one code to different books.
-fn save_codes(options: Options, books: Books, donated: Donations) -> Register {
+fn save_codes(options: Options, books: Books, unfound: [Unfound], donated: Donations) -> Register {
   proved require cart.is_grouped(books)
   claim if succeeds { io.update returned _ }
 
   name = options.codes.text()
   var register = Register.new()
   io.update(options.codes.path(), saved => {
-    register = next_codes(saved, options.first_printing, books, donated)
+    register = next_codes(saved, options.first_printing, books, unfound, donated)
     register.encode().into_bytes()
   }) catch e {
     fail match e {
       codes.Unreadable(bad) => Failure { trouble: :needs_mending, message: "{name}: {bad.reason}" }
+      Problems(lost) => report_lost(options, lost)
       io.Error(cause) => Failure { trouble: :cannot_write, message: "{cause.unquoted()}" }
     }
   }
@@ -196,14 +217,29 @@ fn save_codes(options: Options, books: Books, donated: Donations) -> Register {
   register
 }
 
-fn next_codes(saved: [u8]?, is_first_printing: Bool, books: Books, donated: Donations) -> Register {
+fn next_codes(
+  saved: [u8]?,
+  is_first_printing: Bool,
+  books: Books,
+  unfound: [Unfound],
+  donated: Donations,
+) -> Register {
   proved require cart.is_grouped(books)
+
+  // Saved codes are refused just if a copy has lost the record that it was last printed from.
+  claim every was: Register {
+    if saved is some(bytes) and codes.holds(bytes, was.entries) {
+      fails == any each in unfound {
+        codes.was_last_printed_from(was.entries, each.id, each.record)
+      }
+    }
+  }
 
   // With or without --first-printing, a book on the cart has the code that was saved for it,
   // unless an older build saved that code for other volumes.
   claim every was: Register {
-    if saved is some(bytes) and codes.holds(bytes, was.entries) {
-      succeeds and every entry in was.entries {
+    if succeeds and saved is some(bytes) and codes.holds(bytes, was.entries) {
+      every entry in was.entries {
         if books.has(entry.key) and not codes.is_outdated(entry, donated) {
           result.gives(entry.key, entry.code)
         }
@@ -212,6 +248,7 @@ fn next_codes(saved: [u8]?, is_first_printing: Bool, books: Books, donated: Dona
   }
 
   var register = load_codes(saved, is_first_printing)
+  register.refuse_lost_records(unfound)
   register.free_outdated_keys(books, donated)
   register.assign(books)
   register

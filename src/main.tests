@@ -510,6 +510,30 @@ test "a printing without a copy's record stops, and its code stays with its book
   })
 }
 
+test "a copy that wasn't last printed from the record that it names is typed" with scenarios {
+  between = each("7,,in,Naruto,Kishimoto", "7,n9,in,Naruto,Kishimoto", "7,,in,Holes")
+  with_tool(() => {
+    write_file("records", "001 n2\n{naruto}2")
+    expect codes_for(["7,n2,in"]) == ["001B"]
+    write_file("records", "")
+    expect codes_for(["7,n2,lost"]).is_empty()
+    expect codes_for([between]) == ["002C"]
+    expect codes_for(["7,n2,in,Naruto,Kishimoto"]) != ["001B"]
+
+    write_file("records", "001 n1\n{naruto}1\n\n001 n2\n{naruto}2")
+    expect codes_for(["7,n2,in", "8,n1,in"])[0] == "001B"
+  })
+}
+
+test "a printing without a record takes its turn with one that has it" with scenarios {
+  with_tool(() => {
+    write_file("nothing", "")
+    write_file("cart", "copy,record,status,title\n1,r1,in,Emma")
+    without = "nothing --inventory cart --codes codes --date 2027-01-09 --first-printing"
+    check_concurrent(first_printing("cart"), without)
+  })
+}
+
 // Each is a different book, though its copy's typed title doesn't show that.
 table Namesake | typed: Str         | lines: Str {
   naruto_1     | "Naruto,Kishimoto" | "100 1 $aKishimoto\n245 10$aNaruto\n490 0 $aNaruto ;$v1"
