@@ -89,6 +89,25 @@ test "a bad inventory prints nothing and uses no codes" with scenarios {
   })
 }
 
+test "quotation marks that swallow rows stop the printing" with scenarios {
+  rows = each(
+    "2,,in,Cujo,King,\"torn\n3,,in,It,King,\n4,,in,Misery,King,spine 2\"",
+    "2,,in,Cujo,\",\n3,,in,It,\",",
+  )
+
+  problem = "a quoted cell runs on over several rows; look for a stray quotation mark"
+  with_tool(() => {
+    write_file("cart", "copy,record,status,title,author,notes\n1,r1,in\n{rows}\n5,,in,Rage,King,")
+    expect run_command(first_printing("cart"))
+      == refusal(1, ["cart:3: {problem}", "nothing was printed; mend the inventory first"])
+
+    write_file("fixes", "kind;from;to\nauthor;Austen Jane;\"\nauthor;Sachar Louis;\"")
+    expect run_command(first_printing("both", "--corrections fixes"))
+      == refusal(1, ["fixes:2: {problem}", "nothing was printed; mend the corrections first"])
+    expect read_file("codes") is none
+  })
+}
+
 test "a damaged record that no copy needs is only a warning" with scenarios {
   with_tool(() => {
     write_file("more", "oops")
