@@ -108,6 +108,42 @@ test "quotation marks that swallow rows stop the printing" with scenarios {
   })
 }
 
+type Stray = at_start | at_end | ditto
+type Strays = List<(u8, u8, Stray)> where it.size <= 3
+
+// The rows leave off the last columns, so two that are run together may still fit the headings.
+test "wherever quotation marks stray, each copy is listed or else something is said" (
+  strays: Strays,
+  notes_come_first: Bool,
+) with scenarios {
+  separator = each(",", ";", "\t")
+  var grid: List<List<Text>> = [["copy", "record", "status", "due", "a", "b", "c", "d", "e"]]
+  for id in 1..=3 { grid.push(["{id}", "r1", "in", "May"]) }
+  if notes_come_first {
+    for edit cells in grid { cells.insert(0, "notes") }
+  }
+
+  for (row, column, stray) in strays {
+    edit cells = grid[Int(row) % grid.size]
+
+    // Marks are drawn most often at the ends of a row, where they swallow no separator.
+    at = [0, cells.size - 1, Int(column) / 3 % cells.size][Int(column) % 3]
+    cells[at] = match stray {
+      :at_start => "\"{cells[at]}"
+      :at_end => "{cells[at]}\""
+      :ditto => "\""
+    }
+  }
+
+  with_tool(() => {
+    write_file("cart", grid.map(cells => cells.join(separator)).join("\n"))
+    ran = run_command(first_printing("cart", "--staff staff"))
+    listed = available_copies(read_file("staff") else "")
+    expect listed.size == 3 or ran.stderr.starts_with("bookcart: cart:")
+    expect ran.exit_code == if listed.is_empty() { 1 } else { 0 }
+  })
+}
+
 test "a damaged record that no copy needs is only a warning" with scenarios {
   with_tool(() => {
     write_file("more", "oops")
