@@ -30,8 +30,13 @@ Each says what the program does today, and then the alternative.
 10. Once I've corrected an author to a different name, neither readers' list gives the old one as
     any book's author.
 11. A printing without a book's record never gives its code to another book.
+12. A stray quotation mark never silently loses a copy.
 
 ## Other rules
+**Quotation marks**
+- In the inventory or the corrections, a cell with both a line break and the file's separator stops
+  the printing, in any column and even if the copy is gone.
+
 **Editions**
 - Editions share a code if they have the same author, title, subtitle, languages, translators and
   print size. Case, accents, punctuation, a leading article and an author's dates don't count.

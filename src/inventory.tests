@@ -53,6 +53,20 @@ expect problems_in("copy,record,state") == ["1: no column is headed \"status\""]
 expect problems_in("copy,record,status,Status") == ["1: two columns are headed \"status\""]
 expect problems_in("copy,record,status\n1,\"a,in")[0].starts_with("2: ")
 
+test "a cell may have a line break or the separator, but not both" {
+  (separator, other) = each((",", ";"), (";", ","), ("\t", ","))
+  line_break = each("\n", "\r\n")
+  start = "copy,record,status,notes\n1,a,in,\"torn\nand taped\"\n2,b,lost,".replace(",", separator)
+  expect problems_in("{start}\"torn{each(separator, "{other}{line_break}")} taped\"").is_empty()
+  expect problems_in("{start}\"torn{separator}{line_break}taped\"")
+    == ["4: a quoted cell runs on over several rows; look for a stray quotation mark"]
+}
+
+test "each run of ditto marks is reported, even if the last is never closed" {
+  problems = problems_in("copy,record,status,notes\n1,a,in,\"\n2,a,in,\"\n3,a,in,\"")
+  expect problems.map(problem => copy problem.cut(':').0) == ["2", "4"]
+}
+
 test "two columns of the librarian's own may have one heading" {
   expect problems_in("copy,record,status,Due,Due\n1,a,out,May 1,May 8").is_empty()
 }

@@ -22,10 +22,7 @@ pub fn each_row(
   optional: [Text],
   handle: fn(Cells) fails Problem,
 ) -> List<Problem> {
-  table = cells_by_line(text) catch e {
-    return [Problem { line: e.line, message: "{e.kind.message()}" }]
-  }
-
+  table = cells_by_line(text) catch problems { return problems.all }
   (header_line, header) = table.first() else (1, [])
   names = header.map(name => filing.key(name))
   check_header(names, needed, optional, header_line) catch problem { return [problem] }
@@ -43,14 +40,34 @@ pub fn each_row(
   problems
 }
 
+const line_breaks = ascii_set("\r\n")
+
+fn has_line_break(cell: Str) -> Bool { cell.bytes.find_in(line_breaks) is not none }
+
 // Leaves out the empty rows that spreadsheets save.
 fn cells_by_line(text: Str) -> List<(Int, List<Text>)> {
-  var reader = csv.reader(text, csv.guess_separator(text)), table = List<(Int, List<Text>)>()
-  while reader.next() {
+  separator = csv.guess_separator(text)
+  var reader = csv.reader(text, separator), table = List<(Int, List<Text>)>()
+  var problems = List<Problem>()
+  loop {
+    has_row = reader.next() catch e {
+      problems.push(Problem { line: e.line, message: "{e.kind.message()}" })
+      false
+    }
+
+    if not has_row { break }
+
+    // That's valid CSV, but it's also what two stray quotation marks make of the rows between them.
+    if reader.row.any(cell => has_line_break(cell) and cell.has(separator)) {
+      message = "a quoted cell runs on over several rows; look for a stray quotation mark"
+      problems.push(Problem { line: reader.line, message })
+    }
+
     cells = reader.row.map(cell => filing.tidy(cell))
     if cells.any(cell => not cell.is_empty()) { table.push((reader.line, cells)) }
   }
 
+  if not problems.is_empty() { fail Problems { all: problems } }
   table
 }
 
