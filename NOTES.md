@@ -36,6 +36,8 @@ Each says what the program does today, and then the alternative.
 **Quotation marks**
 - In the inventory or the corrections, a cell with both a line break and the file's separator stops
   the printing, in any column and even if the copy is gone.
+- A cell with just a line break is accepted. But if the rest of its last line, read as a row, has a
+  title or finds a record, and is available or out, that line gets a warning.
 
 **Editions**
 - Editions share a code if they have the same author, title, subtitle, languages, translators and

@@ -1,4 +1,5 @@
 // Reads the cart's inventory, a spreadsheet saved as CSV with one row for each copy.
+import ./donations { Donations }
 import ./edition
 import ./filing
 import ./language
@@ -57,6 +58,20 @@ pub fn read(text: Str) -> List<Row> {
 
   if not problems.is_empty() { fail Problems { all: problems } }
   rows
+}
+
+// Returns a warning for each line that's been read as part of the row above, but would be a copy on
+// the cart by itself. It can't be refused, since a cell may really have two lines.
+pub fn swallowed_copies(text: Str, records: Donations) -> List<Problem> {
+  var warnings = List<Problem>()
+  sheet.each_joined_line(text, cells => {
+    if status_named(filing.key(cells.get("status"))) is not some(:available | :out) { return }
+    if cells.get("title").is_empty() and records.find(cells.get("record")).is_empty() { return }
+    message = "quotation marks join this line to the row above, so if it's a copy, it isn't listed"
+    warnings.push(Problem { line: cells.line, message })
+  })
+
+  warnings
 }
 
 fn parse_row(cells: Cells) -> Row {

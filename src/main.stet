@@ -90,7 +90,7 @@ fn run(options: Options) {
 
   var donated = read_records(options.records)
   fixes = read_corrections(options.corrections)
-  rows = read_inventory(options.inventory)
+  rows = read_inventory(options.inventory, donated)
   unfound = cart.unfound(rows, donated)
   check_unfound(options, unfound)
   var books = cart.group(copies_in(options, rows, donated, fixes))
@@ -151,9 +151,14 @@ fn read_corrections(given: cli.File?) -> Corrections {
   corrections.read(text) catch problems { fail report_refusal(file, "corrections", problems.all) }
 }
 
-fn read_inventory(file: cli.File) -> List<Row> {
+fn read_inventory(file: cli.File, donated: Donations) -> List<Row> {
   text = read_sheet(file)
-  inventory.read(text) catch problems { fail report_refusal(file, "inventory", problems.all) }
+  rows = inventory.read(text) catch problems {
+    fail report_refusal(file, "inventory", problems.all)
+  }
+
+  say_problems(file, inventory.swallowed_copies(text, donated))
+  rows
 }
 
 // Reports a lost record before its copy is said to need a typed title, or to be listed by one.

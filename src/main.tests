@@ -108,6 +108,24 @@ test "quotation marks that swallow rows stop the printing" with scenarios {
   })
 }
 
+test "a cell's second line gets a warning just if it could be a copy" with scenarios {
+  (rest, is_copy) = each(
+    ("2\",r2,in", true),
+    ("2\",,,Cujo", true),
+    ("2\",r2,lost", false),
+    ("and taped\",May 1", false),
+    ("and taped\"", false),
+  )
+
+  with_tool(() => {
+    write_file("cart", "\ncopy,record,status,title,notes,due,a,b\n1,r1,in,,\"torn\r\n{rest}")
+    ran = run_command(first_printing("cart"))
+    warning = "quotation marks join this line to the row above, so if it's a copy, it isn't listed"
+    expect ran.exit_code == 0 and ran.stdout.contains("001B  Emma")
+    expect ran.stderr == if is_copy { "bookcart: cart:4: {warning}\n" } else { "" }
+  })
+}
+
 type Stray = at_start | at_end | ditto
 type Strays = List<(u8, u8, Stray)> where it.size <= 3
 

@@ -71,6 +71,35 @@ fn cells_by_line(text: Str) -> List<(Int, List<Text>)> {
   table
 }
 
+// Stray quotation marks at the end of one line and the start of the next make one row of the two,
+// with no separator in the cell between them. This passes on each further line of a row, as if it
+// were a row of its own. `text` has been read by `each_row` with no problems.
+pub fn each_joined_line(text: Str, handle: fn(Cells)) {
+  var reader = csv.reader(text, csv.guess_separator(text)), names = List<Text>()
+  while reader.next() catch _ { panic("the sheet has been read before") } {
+    is_header = names.all(name => name.is_empty())
+    if not is_header and not reader.row.any(cell => has_line_break(cell)) { continue }
+
+    lines = split_at_breaks(reader.row)
+    if is_header { names = lines[0].map(name => filing.key(name)) }
+    for at in 1..lines.size {
+      handle(Cells { line: reader.line + at, names, texts: lines[at] })
+    }
+  }
+}
+
+fn split_at_breaks(row: [Text]) -> List<List<Text>> {
+  var lines: List<List<Text>> = [[]]
+  for cell in row {
+    for at, piece in cell.replace("\r\n", "\n").split_in(line_breaks) {
+      if at > 0 { lines.push([]) }
+      lines[lines.size - 1].push(filing.tidy(piece))
+    }
+  }
+
+  lines
+}
+
 fn check_header(names: [Text], needed: [Text], optional: [Text], line: Int) {
   for name in needed {
     if not names.has(name) {
