@@ -1044,6 +1044,27 @@ test "a heading about print size doesn't hide a book's only subject" {
     .has("Westerns")
 }
 
+test "a book whose series, subject or size says large print has its own code" {
+  firm = "100 1 $aGrisham | 245 14$aThe firm"
+  sign = each(
+    "830  0$aThorndike Press.$pLarge print basic series.",
+    "810 2 $aReader's Digest Association.$tLarge print collection",
+    "800 1 $aGrisham.$tLarge print library",
+    "650  0$aLawyers$xLarge type books.",
+    "600 10$aLawyers$vLarge type books.",
+    "630 00$aLawyers$vLarge type books.",
+    "300   $a600 p. ;$c24 cm (large print)",
+  )
+
+  expect lists_for(["{firm} | 650  0$aLawyers.", "{firm} | {sign}"])[1] == [
+    "Large print books",
+    "  002C  The firm [LARGE PRINT] / Grisham",
+    "Lawyers",
+    "  001B  The firm / Grisham",
+    "  002C    The firm [LARGE PRINT]",
+  ]
+}
+
 test "a limit keeps a work's first subjects" {
   expect lists_for(with_subjects, 1)[1].filter(line => not line.starts_with(" "))
     == ["Bears", "Large print books", "Spanish, books in", "Other books"]
