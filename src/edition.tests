@@ -215,6 +215,35 @@ test "each way of saying large print counts in each place that describes the boo
     == BookKey { ..hobbit_key(), is_large_print: true }
 }
 
+test "any subfield of a series or a subject says large print, and no heading repeats it" {
+  tag = each(
+    "440",
+    "490",
+    "800",
+    "810",
+    "811",
+    "830",
+    "600",
+    "610",
+    "611",
+    "630",
+    "650",
+    "651",
+    "655",
+    "690",
+  )
+
+  for code in "abcdefghijklmnopqrstuvwxyz0123456789".chars {
+    field = "{tag}  0$aFarms$tGoats${code}"
+    large = edition_of([tolkien, hobbit, "{field}Large type books."])
+    expect large.key == BookKey { ..hobbit_key(), is_large_print: true }
+    expect not large.subjects.any(heading => heading.contains("Large"))
+
+    // The words have to be in one subfield.
+    expect edition_of([tolkien, hobbit, "{field}Living large$vPrints."]).key == hobbit_key()
+  }
+}
+
 test "a mention of another edition doesn't make a book large print" {
   mention = each(
     "=020    $z0786251778$qlarge print",
