@@ -57,8 +57,9 @@ Each says what the program does today, and then the alternative.
   Of two that overlap, it's the one that could end an 008, so "beng" is English. If such an 008 has
   no run of blanks left, it says nothing about print size.
 - If an 041 has first indicator 1 and no $h, only the first code in each $a counts.
-- A book is in large print if its record says so in 007, 008, 245 $h, 250, 300, 340, a series, a
-  subject, all of its ISBNs, or a note (500) that says nothing else.
+- A book is in large print if its record says so in 007, 008, 245 $h, 250, 300 $a, $b or $c, 340,
+  any one subfield of a series or a subject (6XX), all of its ISBNs, or a note (500) that says
+  nothing else. A heading leaves out a subtopic that says so, and takes the next.
 - Two translators' versions in one language have separate codes. They're told apart by surname, from
   a 700 or else from the title page's "translated by" (245 $c). A name there with a word that
   ends in "'s" is no translator's, but another name beside it may be.

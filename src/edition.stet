@@ -285,14 +285,16 @@ fn has_lost_spaces(fixed: Str) -> Bool {
     and not fixed.replace("\\", " ").contains("  ")
 }
 
-// The subfields in which a record may say that its book is in large print.
-table print_size_subfields(tag: Str) -> Str {
-  "245"                   => "h"
-  "340"                   => "n"
-  "250" or "300"          => "ab"
-  "440" or "490" or "830" => "a"
-  "650" or "651" or "655" => "av"
-  else                    => ""
+// Says whether a record may say in this subfield that its book is in large print.
+fn tells_print_size(tag: Str, code: Char) -> Bool {
+  match tag {
+    "245" => code == 'h'
+    "250" => code is 'a' | 'b'
+    "300" => code is 'a' | 'b' | 'c'
+    "340" => code == 'n'
+    "440" | "490" | "800" | "810" | "811" | "830" => true  // These are series.
+    else => tag.starts_with("6")                           // These are subjects.
+  }
 }
 
 fn is_large_print(record: Record) -> Bool {
@@ -301,7 +303,9 @@ fn is_large_print(record: Record) -> Bool {
   (fixed.slice(23, 24) == "d" and not has_lost_spaces(fixed))
     or record.forms.any(form => form.starts_with("tb"))
     or record.fields_with(["500"]).any(note => says_only_large_print(note.joined("a")))
-    or record.fields.any(field => says_large_print(field.joined(print_size_subfields(field.tag))))
+    or record.fields.any(field => field.subfields.any(each => {
+      tells_print_size(field.tag, each.code) and says_large_print(each.text)
+    }))
     or (not isbns.is_empty() and isbns.all((_, is_marked) => is_marked))
 }
 

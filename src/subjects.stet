@@ -21,13 +21,16 @@ fn heading(field: Field) -> Text? {
   }
 
   var parts: List<Text> = [topic]
-  if field.all("x").first_where(text => not is_fiction(text) and not text.is_empty())
-      is some(subtopic) {
+  if field.all("x").first_where(text => is_subtopic(text)) is some(subtopic) {
     parts.push(filing.display(subtopic))
   }
 
   if field.all("vx").any(text => is_fiction(text)) { parts.push("Fiction") }
   parts.join(" - ")
+}
+
+fn is_subtopic(text: Str) -> Bool {
+  not (text.is_empty() or is_fiction(text) or edition.says_large_print(text))
 }
 
 fn is_fiction(subdivision: Str) -> Bool {

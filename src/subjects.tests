@@ -15,3 +15,5 @@ test "a heading that isn't listed changes no other heading" {
   others = each("650  7$aCooking.$2fast", "650  0$aCats\n650  7$aPets.$2fast", "245 10$aEmma")
   expect headings_in(each("{unlisted}\n{others}", "{others}\n{unlisted}")) == headings_in(others)
 }
+
+expect headings_in("650  0$aLawyers$xLarge type books$xHistory.") == ["Lawyers - History"]
