@@ -170,6 +170,22 @@ test "a version doesn't change where a title is filed" {
   }
 }
 
+test "two novels whose subtitles end alike each have a code and a whole title" {
+  murder = "100 1 $aBain | 245 10$aMurder, she wrote :$b"
+  expect by_author([
+    "{murder}a fatal feast : a novel",
+    "{murder}a slaying in Savannah : a novel",
+    "{murder}dying to retire : a novel",
+    "{murder}dying to retire",
+  ])
+    == [
+      "Bain",
+      "  001B  Murder, she wrote: a fatal feast : a novel",
+      "  002C  Murder, she wrote: a slaying in Savannah : a novel",
+      "  003D  Murder, she wrote: dying to retire (2 copies)",
+    ]
+}
+
 test "a book with no available copy isn't offered" {
   expect lists_for(["out | 245 00$aBeowulf", "gone | 245 00$aEdda"])
     == [["No books are available now.", ""]]
