@@ -60,6 +60,40 @@ test "words that come and go between editions never change a key, whatever follo
     == Edition.typed("", "Rome: a study").key
 }
 
+table Part  | counts: Bool | words: Str {
+  feast     | true         | "a fatal feast"
+  retire    | true         | "dying to retire"
+  comic     | true         | "a graphic novel"
+  volume    | true         | "vol. 2"
+  in_volume | true         | "a novel, vol. 1"
+  novel     | false        | "a novel"
+  mystery   | false        | "a Falco mystery"
+  stories   | false        | "stories"
+  or_else   | false        | "or, The fall"
+}
+
+type Parts = List<Part> where it.size <= 4
+
+// Returns the key of "Rome" with these parts, written in each way that a title can be.
+fn keys_with(parts: [Part]) -> Set<BookKey> {
+  subtitle = parts.map(part => " : {part.words}").join("")
+  Set.of([
+    Edition.typed("", "Rome{subtitle}").key,
+    edition_of(["245 10$aRome{subtitle}"]).key,
+    edition_of(["245 10$aRome :$b{subtitle.trim_prefix(" : ")}"]).key,
+    edition_of(["240 10$aRome{subtitle}", "245 10$aRoma"]).key,
+  ])
+}
+
+test "two titles are one book just if the parts that count are the same" (
+  one: Parts,
+  other: Parts,
+) {
+  counted = one.filter(part => part.counts)
+  expect keys_with(one).size == 1 and keys_with(one) == keys_with(counted)
+  expect (keys_with(one) == keys_with(other)) == (counted == other.filter(part => part.counts))
+}
+
 test "a generic subtitle doesn't hide the part that follows it" {
   part = each(".$nVolume 2", ".$pWinter")
   expect edition_of(["245 10$aRome{each(": a novel", " :$ba novel")}{part}"]).key
