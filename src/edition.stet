@@ -52,7 +52,11 @@ pub fn Edition.of(record: Record) -> Edition? {
 
   subtitle = filing.display(title_field.joined("b"))
   title = with_subtitle(main_title, subtitle)
-  compared = with_subtitle(compared_title(title_field, "anp", title_field.indicators[1]), subtitle)
+  compared = with_subtitle(
+    compared_title(title_field, "anp", title_field.indicators[1]),
+    essentials(":{subtitle}").1,
+  )
+
   uniform = uniform_title(record, title_field)
   (title_key, subtitle_key) = title_keys(uniform else compared)
   volume = mentions.volume_in(record, series_names(compared) + series_names(uniform else title))
@@ -140,19 +144,30 @@ fn title_keys(title: Title) -> (Text, Text) {
   (Title { ..title, text: main }.key(), filing.key_without_article(subtitle))
 }
 
-// Returns the main title and the subtitle, without a generic one, and without an alternative title
-// such as "or, The whale", which runs to the next colon.
+// Returns the main title and the subtitle, without the words that come and go between editions.
+// Each part, from one colon to the next, is judged by itself.
 fn essentials(text: Str) -> (Text, Text) {
-  // Words that end with a volume's number do tell two books apart.
-  if filing.words(text) is [.., "vol" | "volume" | "v" | "part" | "pt", number]
-      and Volume.read(number) is not none {
-    (main, subtitle) = text.cut(':')
-    return (main, subtitle else "")
-  }
+  parts = text.split(':').list()
+  subtitle = parts[1..].filter_map(part => {
+    kept = without_alternative(part)
+    is_dropped = filing.words(kept) is ["or", ..] or is_generic(kept)
+    if is_dropped and not ends_with_number(kept) { none } else { kept }
+  })
 
-  pieces = text.replace("; or,", ", or,").split(':').map(piece => copy piece.cut_text(", or,").0)
-  subtitle = pieces[1..].filter(piece => filing.words(piece) is not ["or", ..]).join(":")
-  (pieces[0], if is_generic(subtitle) { "" } else { subtitle })
+  (without_alternative(parts[0]), subtitle.join(":"))
+}
+
+// Leaves off an alternative title, such as ", or, The whale".
+fn without_alternative(part: Str) -> Text {
+  text = part.replace("; or,", ", or,")
+  (before, after) = text.cut_text(", or,")
+  if after is none or ends_with_number(part) { part } else { before }
+}
+
+// Words that end with a volume's number do tell two books apart.
+fn ends_with_number(part: Str) -> Bool {
+  filing.words(part) is [.., "vol" | "volume" | "v" | "part" | "pt", number]
+    and Volume.read(number) is not none
 }
 
 // Returns the keys of the series whose name would be all that this title says.

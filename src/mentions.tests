@@ -63,6 +63,9 @@ test "however a comic is cataloged, its volumes differ and each volume's edition
     ("Bone :$ba graphic novel", "Bone"),
     ("Bone :$bthe graphic novel", "Bone, the graphic novel"),
     ("Bone :$btall tales", "Bone: tall tales"),
+    ("Bone :$btall tales : a novel", "Bone: tall tales"),
+    ("Bone :$ba novel : the manga", "Bone"),
+    ("Bone: tall tales :$bcolor edition : a novel", "Bone: tall tales"),
     ("Bone.$pTall tales", "Bone. Tall tales"),
     ("Bone :$bdeluxe edition.", "Bone"),
     ("Bone: the 20th Anniversary EDITION", "Bone"),
