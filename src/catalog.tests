@@ -233,6 +233,16 @@ test "each volume of a translated comic has its own code" {
   ]
 }
 
+test "each volume of a comic whose title has a Spanish article has its own code" {
+  comic = "100 1 $aKirkman | 245 14$aLos muertos vivientes | 490 0 $aLos muertos vivientes ;$v"
+  expect by_author(["{comic}1", "{comic}2", "{comic}3"])[1..] == [
+    "        Series: Los muertos vivientes",
+    "  001B    1. Los muertos vivientes",
+    "  002C    2. Los muertos vivientes",
+    "  003D    3. Los muertos vivientes",
+  ]
+}
+
 test "each volume of a comic with a subtitle has its own code" {
   series = each("Maximum Ride", "Maximum Ride: the manga")
   comic = "100 1 $aLee | 245 10$aMaximum Ride :$bthe manga | 490 0 $a{series}"
