@@ -87,6 +87,32 @@ test "however a comic is cataloged, its volumes differ and each volume's edition
   expect numbers_by_key.values().map(numbers => numbers.keys()) == [[1], [2], [3]]
 }
 
+// Each of these fields may have the article, and may say to skip it. A 490 has no way to.
+test "a comic's volumes differ, whichever of its title and its series skips the article" {
+  article = each("Los ", "L'", "Die ", "The ")
+  (title_count, series_count) = (each(0, article.size), each(0, article.size))
+  (title_start, series_start) = each((article, article), (article, ""), ("", article))
+  (title, series) = (title_start + "amis", series_start + "amis")
+  skips_title = if title_start == "" { 0 } else { title_count }
+  skips_series = if series_start == "" { 0 } else { series_count }
+  titles = each(
+    "245 1{skips_title}$a{title}",
+    "245 1{skips_title}$a{title} :$bcolor edition",
+    "240 1{skips_title}$a{title}\n245 10$aFriends",
+  )
+
+  (statement, is_skipped) = each(
+    ("490 0 $a{series}", false),
+    ("440  {skips_series}$a{series}", skips_series > 0),
+    ("830  {skips_series}$a{series}", skips_series > 0),
+  )
+
+  is_its_name = title == series or article == "The " or skips_title > 0 or is_skipped
+  keys = ["1", "2", "3"].map(number => edition_of([titles, "{statement} ;$v{number}"]).key)
+  expect Set.of(keys).size == if is_its_name { 3 } else { 1 }
+  expect keys[0] == edition_of([titles]).key
+}
+
 test "a book with a title of its own has one key, whether or not its record names its series" {
   title = each(
     "245 10$aDune :$bHouse Atreides",
