@@ -52,7 +52,7 @@ Each says what the program does today, and then the alternative.
   the like. It's compared by its words, as in any title, so "vol. 2" isn't "volume 2".
 - Where a title is just its series' name, as with comics, the volume number counts too. That may be
   the title with its subtitle, the title without "the manga", "a graphic novel" or a subtitle whose
-  last word is "edition", or the uniform title.
+  last word is "edition", or the uniform title. Each may have or lack the characters that it skips.
 - The language comes from 041, else the uniform title, else 008. With none of those, it's English.
   If an 008 has no language in its usual place, a known code in its last five characters is taken.
   Of two that overlap, it's the one that could end an 008, so "beng" is English. If such an 008 has

@@ -170,8 +170,15 @@ fn ends_with_number(part: Str) -> Bool {
     and Volume.read(number) is not none
 }
 
-// Returns the keys of the series whose name would be all that this title says.
+// Returns the keys of the series whose name would be all that this title says, with or without the
+// characters that it skips.
 fn series_names(title: Title) -> List<Text> {
+  var names = names_as_filed(title)
+  if title.has_own_count() { names += names_as_filed(Title.typed(title.text)) }
+  names
+}
+
+fn names_as_filed(title: Title) -> List<Text> {
   (main, subtitle) = title_keys(title)
   whole = mentions.name_key(title)
   if names_edition(subtitle) {

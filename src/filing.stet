@@ -148,3 +148,8 @@ pub fn Title.typed(text: Str) -> Title {
   article = ["the ", "a ", "an "].first_where(each => text.lower_ascii().starts_with(each))
   Title { text, nonfiling: (article else "").size }
 }
+
+// Says whether it skips something other than an English article.
+pub fn Title.has_own_count(self) -> Bool {
+  @nonfiling > 0 and @nonfiling != Title.typed(@text).nonfiling
+}

@@ -78,7 +78,8 @@ pub fn has_no_number(series: [Mention]) -> Bool { series.all(mention => mention.
 pub fn volume_in(record: Record, series_keys: [Text]) -> Text {
   printed = record.fields_with(["490"]).flat_map(field => printed_mentions(field, ""))
   labels = (in_record(record, "").0 + printed).filter_map(mention => {
-    if series_keys.has(mention.key) { mention.volume?.label() } else { none }
+    is_title = series_keys.has(mention.key) or series_keys.has(mention.printed_key())
+    if is_title { mention.volume?.label() } else { none }
   })
 
   labels.first_where(label => label != "1") else ""
