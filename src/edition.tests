@@ -29,6 +29,7 @@ test "different books have different keys" {
     ("=245  10$aStar wars :$bOutbound flight", "=245  10$aStar wars :$bAllegiance"),
     ("=245  10$aKindred :$ba novel", "=245  10$aKindred :$ba graphic novel"),
     ("=245  10$aMaus.$n1", "=245  10$aMaus.$n2"),
+    ("=245  14$aBone.$nVol. 1", "=245  14$aRasl.$nVol. 1"),
     ("=240  10$aMaus\n=245  10$aMaus.$n1", "=240  10$aMaus\n=245  10$aMaus.$n2"),
     ("=240  10$aPoems.$kSelections\n=245  10$aRain", "=240  10$aPoems.$kSelections\n=245  10$aSun"),
     ("=130  0 $aBible.$sKing James\n=245  10$aBible", "=130  0 $aBible.$sDouai\n=245  10$aBible"),
