@@ -39,6 +39,30 @@ test "different books have different keys" {
   expect edition_of([first]).key != edition_of([second]).key
 }
 
+test "however much is skipped, a name that's followed by a part or a subtitle still counts" {
+  name = each("Bone", "It", "1984", "Jaws!", "Élan")
+  rest = each(
+    "",
+    ".$nVol. 1",
+    ".$n1,$pWinter",
+    ".$pWinter",
+    ". Winter",
+    ", vol. 1",
+    " vol. 1",
+    " (Part 2)",
+    " : a study",
+    " :$ba study",
+  )
+
+  for count in 0..=9 {
+    for way in ["245 1N$a", "245 10$aRoma\n240 1N$a", "245 10$aRoma\n130 N $a"] {
+      record = way + name + rest
+      expect edition_of([record.replace("N$", "{count}$").replace("N $", "{count} $")]).key
+        == edition_of([record.replace("N$", "0$").replace("N $", "0 $")]).key
+    }
+  }
+}
+
 test "what follows an alternative title still tells two books apart" {
   clarissa = "245 10$aClarissa, or, The history of a young lady."
   (first, second) = each(
