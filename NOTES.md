@@ -42,6 +42,9 @@ Each says what the program does today, and then the alternative.
 **Editions**
 - Editions share a code if they have the same author, title, subtitle, languages, translators and
   print size. Case, accents, punctuation, a leading article and an author's dates don't count.
+- The characters that a record says to skip are taken for an article, unless they end inside a word,
+  have a digit, have or are followed by `.`, `,`, `:` or `;`, or leave only a "vol. 2". So
+  "Bone. Vol. 1" isn't "Rasl. Vol. 1". Each is still filed as its record says.
 - A uniform title (130 or 240) stands for the title and the subtitle, unless it's a collective one
   such as "Poems". Subtitles such as "a novel" and "or, ..." don't count, but a part ($n or $p) or a
   "vol. 2" after one does, and so does a subtitle after "or, ...". A subtitle begins at a colon or

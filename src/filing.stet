@@ -1,6 +1,7 @@
 // How names and titles are shown, compared and put in order.
 import text_search
 import unicode
+import ./volumes
 
 // Makes text from a file safe to print on one line. A form feed in a title would start a page.
 pub fn tidy(text: Str) -> Text {
@@ -135,13 +136,26 @@ pub fn Title.order(self) -> Order {
   order(filed)
 }
 
-// A count that ends inside a word is followed in filing, but mustn't make two titles the same.
+// A wrong count is followed in filing, but mustn't make two titles the same.
 pub fn Title.key(self) -> Text {
   (skipped, filed) = @split()
-  ends_in_word = not unicode.split_suffix_where(skipped, unicode.is_letter).1.is_empty()
-    and filed.first_chars(1).chars.all(unicode.is_letter)
-  key_without_article(if ends_in_word { @text } else { filed })
+  is_wrong = @has_own_count() and not may_be_article(skipped, filed)
+  key_without_article(if is_wrong { @text } else { filed })
 }
+
+// An article is a whole word with no digit or stop, and more follows it than a volume's number.
+fn may_be_article(skipped: Str, filed: Str) -> Bool {
+  word = unicode.split_prefix_where(skipped, is_between_words).1
+  if word.is_empty() { return true }
+  up_to_next = word + unicode.split_prefix_where(filed, is_between_words).0
+  not unicode.split_suffix_where(up_to_next, is_between_words).1.is_empty()
+    and up_to_next.bytes.find_in(not_in_articles) is none
+    and words(filed).size > volumes.numbering_at_end(skipped + filed).size
+}
+
+const not_in_articles = ascii_set(".,:;0123456789")
+
+fn is_between_words(c: Char) -> Bool { c.is_space() or unicode.is_punctuation_or_symbol(c) }
 
 // For a title with no record to say what to skip, an English article is skipped.
 pub fn Title.typed(text: Str) -> Title {

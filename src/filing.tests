@@ -54,7 +54,9 @@ test "a title is filed without the characters that its record says to skip" {
 test "a title has one key, whatever its record says to skip" {
   expect Title { text: "The hobbit", nonfiling: each(0, 4) }.key() == "hobbit"
   expect Title { text: "Hobbit", nonfiling: each(0, 4, 9) }.key() == "hobbit"
-  expect Title { text: "El hobbit", nonfiling: 3 }.key() == "hobbit"
+  expect Title { text: "El hobbit", nonfiling: each(2, 3) }.key() == "hobbit"
+  expect Title { text: "...el hobbit", nonfiling: 6 }.key() == "hobbit"
+  expect Title { text: "Los 33", nonfiling: 4 }.key() == "33"
 }
 
 expect Title.typed("An echo").order() == order("echo")
