@@ -160,6 +160,12 @@ test "both lists show each part and version that the shown title doesn't have" {
   }
 }
 
+test "selections with one title from two versions of the Bible have two codes" {
+  promises = "245 10$aBible promises | 130 0 $aBible.$lEnglish.$kSelections.$s"
+  expect by_author(["{promises}Authorized.", "{promises}Douai.", "{promises}King James."])[1..]
+    == ["  001B  Bible promises (King James) (2 copies)", "  002C  Bible promises (Douai)"]
+}
+
 test "a part or a version in a 240 isn't shown" {
   expect by_author(["240 10$aRings.$pTowers.$sRevised | 245 10$aRings"])[1] == "  001B  Rings"
 }
