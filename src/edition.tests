@@ -232,6 +232,25 @@ test "a collective title says nothing about which book it is" {
   expect edition_of([tolkien, "=240  10$a{collective}{after}", hobbit]).key == hobbit_key()
 }
 
+test "two versions never share a key, whatever else their records say" {
+  uniform = each(
+    "Bible.$sV",
+    "Bible.$pPsalms.$sV",
+    "Bible.$sV.$kSelections",
+    "Bible.$kSelections.$lEnglish.$sV.$f1990",
+    "Bible. Selections.$sV",
+    "Works.$sV",
+  )
+
+  title = each("Promises", "Promises :$bfor today", "Promises.$n2", "Promises, or, Hope", "Douai")
+  versions = ["Authorized", "Douai", "New King James", ""]
+  keys = versions.map(version => {
+    edition_of(["130 0 $a{uniform.replace("V", version)}", "245 10$a{title}"]).key
+  })
+
+  expect Set.of(keys).size == versions.size
+}
+
 test "a title that only begins like a collective one names its work" {
   uniform = each("Laws", "Works and days", "Poems of passion")
   expect edition_of([tolkien, "=240  10$a{uniform}", hobbit]).key.title == filing.key(uniform)
