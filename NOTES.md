@@ -50,6 +50,8 @@ Each says what the program does today, and then the alternative.
   "vol. 2" after one does, and so does a subtitle after "or, ...". A subtitle begins at a colon or
   a $b, and each part of it, between colons, is judged by itself, in a typed title too. If any part
   counts, the whole subtitle is shown.
+- Under a collective title, such as "Bible. Selections", the version (130 $s) still counts, and
+  "Authorized" is "King James".
 - Under a uniform title with no number ($n), a "vol. 2" that ends 245 $a or $b counts, unless the
   uniform title or the series' number (next) says it already. So does a "part", "book" or "tomo" and
   the like. It's compared by its words, as in any title, so "vol. 2" isn't "volume 2".

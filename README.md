@@ -145,8 +145,6 @@ are still listed in their series, with their numbers and in order.
 - "Vol. 2" and "volume 2" are two books, even under one uniform title.
 - Under a uniform title, "book 2" or "tomo 2" is like "vol. 2". So an edition that's subtitled
   "book 2" of its series has another code than one that isn't.
-- Selections from two versions of the Bible share a code if they have one title. It shows just one's
-  version, and a reader may get the other. That's to be mended later.
 - An 008 that has lost its spaces, as on a web page, can give a known language, but can't show large
   print. If the record says so nowhere else, use the "large print" column.
 

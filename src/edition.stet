@@ -60,14 +60,15 @@ pub fn Edition.of(record: Record) -> Edition? {
   uniform = uniform_title(record, title_field)
   (title_key, subtitle_key) = title_keys(uniform else compared)
   volume = mentions.volume_in(record, series_names(compared) + series_names(uniform else title))
-  numbering = uniform.map(each => uncounted_numbering(record, title_field, each, volume)) else []
+  uncounted = uniform.map(each => uncounted_numbering(record, title_field, each, volume))
+    else version_words(record)
   author = author_of(record)
   translated_by = translators.in_record(record)
   (series, passed_over) = mentions.in_record(record, filing.key(author))
   Edition {
     key: BookKey {
       author: filing.key(author),
-      title: ([title_key] + numbering).join(" "),
+      title: ([title_key] + uncounted).join(" "),
       subtitle: subtitle_key,
       volume,
       languages: languages_of(record),
@@ -239,11 +240,20 @@ fn qualifiers_of(record: Record, shown: Title) -> List<Text> {
   field = record.field("130") else return []
   title_words = " {filing.words(shown.text).join(" ")} "
   field.subfields.filter(each => each.code is 'p' | 's').filter_map(each => {
-    is_king_james = each.code == 's' and filing.key(each.text) == "authorized"
-    name = if is_king_james { "King James" } else { filing.display(each.text) }
+    name = if each.code == 's' { version_name(each.text) } else { filing.display(each.text) }
     words = filing.words(name).join(" ")
     if words.is_empty() or title_words.contains(" {words} ") { none } else { name }
   })
+}
+
+fn version_name(written: Str) -> Text {
+  if filing.key(written) == "authorized" { "King James" } else { filing.display(written) }
+}
+
+// A collective title doesn't stand for the book's title, but its version still tells books apart.
+fn version_words(record: Record) -> List<Text> {
+  field = record.field("130") else return []
+  field.all("s").flat_map(version => filing.words(version_name(version)))
 }
 
 // A title such as "Poems. Selections" or "Laws, etc. (Codes)" is given to many different books.
