@@ -61,7 +61,7 @@ pub fn Edition.of(record: Record) -> Edition? {
   (title_key, subtitle_key) = title_keys(uniform else compared)
   volume = mentions.volume_in(record, series_names(compared) + series_names(uniform else title))
   uncounted = uniform.map(each => uncounted_numbering(record, title_field, each, volume))
-    else version_words(record)
+    else version_marks(record)
   author = author_of(record)
   translated_by = translators.in_record(record)
   (series, passed_over) = mentions.in_record(record, filing.key(author))
@@ -251,9 +251,13 @@ fn version_name(written: Str) -> Text {
 }
 
 // A collective title doesn't stand for the book's title, but its version still tells books apart.
-fn version_words(record: Record) -> List<Text> {
+// No title's words have parentheses, so selections called "The Bible" aren't taken for a whole one.
+fn version_marks(record: Record) -> List<Text> {
   field = record.field("130") else return []
-  field.all("s").flat_map(version => filing.words(version_name(version)))
+  field.all("s").filter_map(version => {
+    key = filing.key(version_name(version))
+    if key.is_empty() { none } else { "({key})" }
+  })
 }
 
 // A title such as "Poems. Selections" or "Laws, etc. (Codes)" is given to many different books.

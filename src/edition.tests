@@ -33,6 +33,10 @@ test "different books have different keys" {
     ("=240  10$aMaus\n=245  10$aMaus.$n1", "=240  10$aMaus\n=245  10$aMaus.$n2"),
     ("=240  10$aPoems.$kSelections\n=245  10$aRain", "=240  10$aPoems.$kSelections\n=245  10$aSun"),
     ("=130  0 $aBible.$sKing James\n=245  10$aBible", "=130  0 $aBible.$sDouai\n=245  10$aBible"),
+    (
+      "=130  0 $aBible.$sDouai\n=245  10$aBible",
+      "=130  0 $aBible.$sDouai.$kSelections\n=245  10$aBible",
+    ),
     ("=245  00$aPoems\n=700  1 $aAsh, A.", "=245  00$aPoems\n=700  1 $aBirch, B."),
   )
 
