@@ -791,6 +791,24 @@ test "a code that's given to volume 1 now stays with it when a record is renumbe
   })
 }
 
+// Returns an entry as it was saved once volumes were counted, but before a subtitle's parts were.
+// Each copy is (number, record), and one with no record was typed.
+fn later_entry(code: Str, title: Str, key: Str, copies: [(Int, Str)]) -> Text {
+  older_entry(code, title, "Ash", "\{\"author\":\"ash\",\"languages\":[\"eng\"],{key}}", copies)
+    .replace(`"record":"","is_typed":false`, `"record":"","is_typed":true`)
+    .replace(`"copies":`, `"counts_volumes":true,"copies":`)
+}
+
+const muertos = "245 14$aLos muertos\n490 0 $aLos muertos ;$v"
+
+test "a code that was saved for a Spanish comic's volume 2 doesn't go to volume 1" with scenarios {
+  with_tool(() => {
+    write_file("records", "001 m1\n100 1 $aAsh\n{muertos}1\n\n001 m2\n100 1 $aAsh\n{muertos}2")
+    write_codes([later_entry("001B", "Los muertos", `"title":"muertos"`, [(2, "m2")])])
+    expect codes_for(["1,m1,in", "2,m2,in"]) == ["002C", "001B"]
+  })
+}
+
 test "the staff list and the codes file have a Bible's title without its version" with scenarios {
   with_tool(() => {
     write_file("records", "001 k\n130 0 $aBible.$sAuthorized\n245 14$aThe Holy Bible")
