@@ -809,6 +809,88 @@ test "a code that was saved for a Spanish comic's volume 2 doesn't go to volume 
   })
 }
 
+// Each is a different book. The last build saved it under the key that's here, and showed it by
+// that title. `lines` is its record, or is blank if it's typed as shown.
+table Misread | shown: Str                | title_key: Str | lines: Str {
+  firm        | "The firm"                | "firm"         | "245 14$aThe firm"
+  firm_large  | "The firm"                | "firm"         | "245 14$aThe firm\n300   $c24 cm (large print)"
+  murder      | "Murder"                  | "murder"       | "245 10$aMurder"
+  feast       | "Murder"                  | "murder"       | "245 10$aMurder :$ba feast : a novel"
+  slaying     | "Murder"                  | "murder"       | "240 10$aMurder : a slaying : a novel\n245 10$aMurder"
+  saga        | "Saga"                    | "saga"         | ""
+  echo        | "Saga: An Echo: A Novel"  | "saga"         | ""
+  breath      | "Saga: A Breath: A Novel" | "saga"         | ""
+  muertos_1   | "Los muertos"             | "muertos"      | "245 14$aLos muertos\n490 0 $aLos muertos ;$v1"
+  muertos_2   | "Los muertos"             | "muertos"      | "245 14$aLos muertos\n490 0 $aLos muertos ;$v2"
+  cinco_1     | "Los cinco"               | "los cinco"    | "245 10$aLos cinco"
+  cinco_2     | "Los cinco"               | "los cinco"    | "245 10$aLos cinco\n830  4$aLos cinco ;$v2"
+  winter      | "Winter"                  | "winter"       | "245 10$aWinter"
+  bone        | "Bone. Winter"            | "winter"       | "245 14$aBone.$pWinter"
+  promises    | "Promises"                | "promises"     | "245 10$aPromises"
+  douai       | "Promises"                | "promises"     | "130 0 $aBible.$kSelections.$sDouai\n245 10$aPromises"
+}
+
+// A book's one copy is numbered by its place in the table.
+fn Misread.id(self) -> Int { 10 + Int(self) }
+
+fn Misread.record(self) -> Str {
+  if @lines == "" { "" } else { @name }
+}
+
+type Misreads = List<Misread> where it.size <= 6
+type Carts = List<Misreads> where it.size <= 3
+
+fn check_old_codes(older: [Misread], later: [Misreads]) {
+  stood_for = Set.of(older).keys().group_by(book => book.title_key).values()
+  recorded = Misread.all.filter(book => book.lines != "")
+  write_file(
+    "records",
+    recorded.map(book => "001 {book.name}\n100 1 $aAsh\n{book.lines}\n").join("\n"),
+  )
+  write_codes(List.filled_by(stood_for.size, at => {
+    first = stood_for[at][0]
+    copies = stood_for[at].map(book => (book.id(), book.record()))
+    later_entry(codes.code_at(at), first.shown, "\"title\":\"{first.title_key}\"", copies)
+  }))
+
+  var book_by_code = Map<Text, Misread>()
+  for drawn in later {
+    on_cart = Misread.all.filter(book => drawn.has(book))
+    rows = on_cart.map(book => "{book.id()},{book.record()},in,{book.shown},Ash")
+    given = codes_for(rows.map(row => row[..]))
+    for at, book in on_cart { expect book_by_code.get_or_insert(given[at], book) == book }
+    expect Set.of(book_by_code.values()).size == book_by_code.size
+
+    staff_list = read_file("staff") else ""
+    for at, books in stood_for {
+      if book_by_code.get(codes.code_at(at)) is some(book) {
+        expect books.has(book)
+        continue
+      }
+
+      for place, book in on_cart {
+        if not books.has(book) { continue }
+        expect staff_list.contains("Copy {book.id()} is now under {given[place]}.")
+      }
+    }
+  }
+}
+
+test "a code from the last build gets a book that it stood for, or says where its copies are" (
+  older: Misreads,
+  later: Carts,
+) with scenarios {
+  with_tool(() => check_old_codes(older, later))
+}
+
+test "that holds for any one book, whether or not it's there when its namesakes come"
+    with scenarios {
+  book = each(Misread.all)
+  namesakes = Misread.all.filter(other => other.title_key == book.title_key)
+  first = each(namesakes, namesakes.filter(other => other != book), [book])
+  with_tool(() => check_old_codes([book], [first, namesakes]))
+}
+
 test "the staff list and the codes file have a Bible's title without its version" with scenarios {
   with_tool(() => {
     write_file("records", "001 k\n130 0 $aBible.$sAuthorized\n245 14$aThe Holy Bible")
