@@ -31,6 +31,8 @@ Each says what the program does today, and then the alternative.
     any book's author.
 11. A printing without a book's record never gives its code to another book.
 12. A stray quotation mark never silently loses a copy.
+13. A code from an older build still gets me a book that it stood for, or the staff list says where
+    its copies are now.
 
 ## Other rules
 **Quotation marks**
@@ -96,9 +98,11 @@ Each says what the program does today, and then the alternative.
 - A typed book's author may instead be filled in from a blank, or change by at most two letters
   added, dropped or replaced, whether the new name is typed or from a record. Case, accents,
   punctuation (even "&") and spaces don't count, so an author of "?" is blank.
-- If an older build gave several volumes one code, it stays with the one that has the old
-  description (volume 1 of a series, or the whole work), or else the first in the inventory. It
-  doesn't go to such a book if none of its last copies was one, as their records show.
+- If an older build gave several books one code, it stays with the one that has the old description
+  (volume 1 of a series, the whole work, the regular print or the title with no subtitle), or else
+  the first in the inventory that it can follow. It doesn't go to such a book if none of its last
+  copies was one, as their records or the saved typed title show. With neither, it keeps its old
+  description. It never follows a copy that turns out to be large print.
 - If corrections make one new description of several books, it keeps the lowest of their codes.
   A code that a copy had at its last printing comes before any that it had earlier.
 - If a correction shows a book to be one that has a code already, it goes under that code, and the

@@ -32,7 +32,8 @@ pub data CopyId { id: Text, record: Text, is_typed: Bool? = none, has_moved: Boo
 
 // `title`, `author` and `copies` are from the last printing at which the cart had this book.
 // `counts_volumes` is false if that was by an older build, whose keys left out some volumes'
-// numbers.
+// numbers. `key_version` is 0 if it was by a build that cut some titles short, or missed some large
+// print.
 pub data Entry {
   code: Text,
   title: Text,
@@ -40,7 +41,10 @@ pub data Entry {
   key: BookKey,
   copies: List<CopyId>,
   counts_volumes: Bool = false,
+  key_version: Int = 0,
 }
+
+const key_version = 1
 
 data SavedRegister { codes: List<Entry> }
 SavedRegister is Json { is_saved = true }
@@ -251,11 +255,36 @@ fn is_mended_author(was: Str, now: Str) -> Bool {
   typed.is_empty() or typos.is_within(max_typos, typed, typos.letters(now))
 }
 
-// Says whether an older build saved this entry for numbered volumes alone, under a key that now
-// means another book: their first volume, or the whole work.
-pub fn is_outdated(entry: Entry, donated: Donations) -> Bool {
-  claim if result { not entry.counts_volumes }
+// Says whether an older build saved this entry under a key that now means another book, `namesake`.
+pub fn is_outdated(entry: Entry, namesake: [BookCopy], donated: Donations) -> Bool {
+  claim if result { not entry.counts_volumes or entry.key_version < key_version }
 
+  is_for_other_volumes(entry, donated) or is_for_misread_books(entry, namesake, donated)
+}
+
+fn is_for_misread_books(entry: Entry, namesake: [BookCopy], donated: Donations) -> Bool {
+  if entry.key_version >= key_version { return false }
+  here = Set.of(namesake.map(each => (each.id, each.record)))
+  if entry.copies.any(known => here.has((known.id, known.record))) { return false }
+
+  editions = last_editions(entry, donated)
+  editions.any(each => each.was_taken_for(entry.key))
+    and editions.all(each => each.was_taken_for(entry.key) or not each.has_title_of(entry.key))
+}
+
+// Describes an entry's copies as they'd be read now. Of typed titles, it only has its first copy's.
+fn last_editions(entry: Entry, donated: Donations) -> List<Edition> {
+  recorded = entry.copies.filter(known => known.is_typed != true)
+  var editions = recorded.flat_map(known => donated.find(known.record).map(found => found.edition))
+  if entry.copies.first() is some(first) and (first.is_typed else first.record.is_empty()) {
+    editions.push(Edition.typed(entry.author, entry.title))
+  }
+
+  editions
+}
+
+// It's for numbered volumes alone, and its key now means their first volume, or the whole work.
+fn is_for_other_volumes(entry: Entry, donated: Donations) -> Bool {
   not entry.counts_volumes and not entry.copies.is_empty() and entry.copies.all(known => {
     found = donated.find(known.record)
     known.is_typed != true
@@ -271,11 +300,14 @@ pub fn Register.free_outdated_keys(edit self, books: Books, donated: Donations) 
   claim every at, was in old @entries {
     @entries[at].code == was.code
       and is_same_form(was.key, @entries[at].key)
-      and (@entries[at] == was or is_outdated(was, donated))
+      and (@entries[at] == was
+        or (books.get(was.key) is some(book) and is_outdated(was, book, donated)))
   }
 
   for at in 0..@entries.size {
-    if books.has(@entries[at].key) and is_outdated(@entries[at], donated) { @free_key(at) }
+    if books.get(@entries[at].key) is some(book) and is_outdated(@entries[at], book, donated) {
+      @free_key(at)
+    }
   }
 }
 
@@ -350,6 +382,7 @@ spec fn may_become(was: Entry, key: BookKey, books: Books) -> Bool {
 spec fn describes(entry: Entry, book: [BookCopy]) -> Bool {
   (any each in book { each.edition.title.text == entry.title })
     and entry.counts_volumes
+    and entry.key_version == key_version
     and entry.copies.size == book.size
     and every at, each in book {
       entry.copies[at]
@@ -460,5 +493,6 @@ fn entry_for(position: Size, key: BookKey, book: [BookCopy]) -> Entry {
       is_typed: each.edition.is_typed,
     }),
     counts_volumes: true,
+    key_version,
   }
 }

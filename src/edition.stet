@@ -1,4 +1,6 @@
 // What a record says about a book, and which editions are the same book to a reader.
+part older_keys
+
 import ./donations
 import ./filing { Title }
 import ./language
@@ -26,7 +28,8 @@ pub data Edition {
   title: Title,
   qualifiers: List<Text> = [],  // The parts and the version that readers can't tell from the title.
   has_uniform_title: Bool = false,
-  is_typed: Bool = false,  // True if it's from the inventory, for want of a record.
+  is_typed: Bool = false,               // True if it's from the inventory, for want of a record.
+  was_taken_for_regular: Bool = false,  // True if it's large print that an older build missed.
   translators: List<Text> = [],
   series: List<Mention> = [],
   passed_over: PassedOver = PassedOver {},
@@ -65,6 +68,7 @@ pub fn Edition.of(record: Record) -> Edition? {
   author = author_of(record)
   translated_by = translators.in_record(record)
   (series, passed_over) = mentions.in_record(record, filing.key(author))
+  is_large = is_large_print(record, tells_print_size)
   Edition {
     key: BookKey {
       author: filing.key(author),
@@ -73,12 +77,13 @@ pub fn Edition.of(record: Record) -> Edition? {
       volume,
       languages: languages_of(record),
       translators: distinct(translated_by.map(name => filing.key(surname(name)))),
-      is_large_print: is_large_print(record),
+      is_large_print: is_large,
     },
     author,
     title,
     qualifiers: qualifiers_of(record, title),
     has_uniform_title: uniform is not none,
+    was_taken_for_regular: is_large and not is_large_print(record, told_print_size),
     translators: translated_by,
     series,
     passed_over,
@@ -98,17 +103,6 @@ pub fn Edition.typed(author: Str, typed_title: Str) -> Edition {
   }
 
   Edition { key, author, title, is_typed: true }
-}
-
-// Says whether `was` is this edition's key without a volume's number that older builds left out.
-pub fn Edition.adds_number_to(self, was: BookKey) -> Bool {
-  if was.author != @key.author or was.subtitle != @key.subtitle { return false }
-  if was.title == @key.title {
-    return was.volume.is_empty() and not @key.volume.is_empty() and names_edition(@title.text)
-  }
-
-  added = @key.title.strip_prefix("{was.title} ") else return false
-  @has_uniform_title and volumes.numbering_at_end(added).join(" ") == added
 }
 
 pub fn distinct(take texts: List<Text>) -> List<Text> {
@@ -333,14 +327,14 @@ fn tells_print_size(tag: Str, code: Char) -> Bool {
   }
 }
 
-fn is_large_print(record: Record) -> Bool {
+fn is_large_print(record: Record, may_tell: fn(Str, Char) -> Bool) -> Bool {
   isbns = donations.isbns_in(record)
   fixed = record.controls.get("008") else ""
   (fixed.slice(23, 24) == "d" and not has_lost_spaces(fixed))
     or record.forms.any(form => form.starts_with("tb"))
     or record.fields_with(["500"]).any(note => says_only_large_print(note.joined("a")))
     or record.fields.any(field => field.subfields.any(each => {
-      tells_print_size(field.tag, each.code) and says_large_print(each.text)
+      may_tell(field.tag, each.code) and says_large_print(each.text)
     }))
     or (not isbns.is_empty() and isbns.all((_, is_marked) => is_marked))
 }

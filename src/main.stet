@@ -241,11 +241,11 @@ fn next_codes(
   }
 
   // With or without --first-printing, a book on the cart has the code that was saved for it,
-  // unless an older build saved that code for other volumes.
+  // unless an older build saved that code for other books.
   claim every was: Register {
     if succeeds and saved is some(bytes) and codes.holds(bytes, was.entries) {
       every entry in was.entries {
-        if books.has(entry.key) and not codes.is_outdated(entry, donated) {
+        if books.get(entry.key) is some(book) and not codes.is_outdated(entry, book, donated) {
           result.gives(entry.key, entry.code)
         }
       }

@@ -891,6 +891,41 @@ test "that holds for any one book, whether or not it's there when its namesakes 
   with_tool(() => check_old_codes([book], [first, namesakes]))
 }
 
+test "the last build's code stays with its description if nothing was misread" with scenarios {
+  (lines, row) = each(
+    ("245 10$aMurder most foul", "2,r2,in"),
+    ("245 10$aMurder\n250   $aLarge print", "2,r2,in"),
+    ("245 10$aMurder\n250   $aLarge print", "2,r2,lost"),
+    ("245 10$aMurder\n300   $c24 cm (large print)", "2,r2,in,,,no"),
+    ("245 13$aEl rosal", "2,r2,in"),
+    ("245 10$aMurder", "2,r2,lost"),
+  )
+
+  with_tool(() => {
+    write_file("records", "001 r1\n100 1 $aAsh\n245 10$aMurder\n\n001 r2\n100 1 $aAsh\n{lines}")
+    write_codes([later_entry("001B", "Murder", `"title":"murder"`, [(2, "r2")])])
+    expect codes_for(["1,r1,in", row])[0] == "001B"
+  })
+}
+
+test "two of the last build's codes that turn out to be one book both still get it" with scenarios {
+  with_tool(() => {
+    write_file("records", "001 r1\n100 1 $aAsh\n245 10$aMurder :$bdying : a novel")
+    write_codes([
+      later_entry(
+        "001B",
+        "Murder: dying : a novel",
+        `"title":"murder","subtitle":"dying a novel"`,
+        [(1, "r1")],
+      ),
+      later_entry("002C", "Murder: dying", `"title":"murder","subtitle":"dying"`, [(2, "")]),
+    ])
+
+    expect codes_for(["1,r1,in", "2,,in,Murder: dying,Ash"]) == ["002C", "002C"]
+    expect (read_file("staff") else "").lines()[4].trim() == "See 002C"
+  })
+}
+
 test "the staff list and the codes file have a Bible's title without its version" with scenarios {
   with_tool(() => {
     write_file("records", "001 k\n130 0 $aBible.$sAuthorized\n245 14$aThe Holy Bible")
