@@ -399,6 +399,22 @@ test "a typed copy joins its series, whether it's in or out" {
     ]
 }
 
+const stone = "100 1 $aRowling | 245 10$aSorcerer's stone | 240 10$aPhilosopher's stone"
+const chamber = "100 1 $aRowling | 245 10$aChamber of secrets | 490 0 $aPotter ;$v2"
+
+test "a typed book takes its number from a record with its title and another uniform one" {
+  expect by_author([
+    chamber,
+    "unused | {stone} | 490 0 $aPotter ;$v1",
+    "typed | in,Sorcerer's stone,Rowling",
+  ])[1..]
+    == [
+      "        Series: Potter",
+      "  002C    1. Sorcerer's stone",
+      "  001B    2. Chamber of secrets",
+    ]
+}
+
 test "a number comes from another print size, but not from another author's book" {
   expect by_author([
     "{killing_floor} | 490 0 $aJack Reacher",
