@@ -415,6 +415,25 @@ test "a typed book takes its number from a record with its title and another uni
     ]
 }
 
+test "a uniform title changes nothing that a book takes from a record with its title" {
+  title = each("Elm", "Elm: a study", "Saga")
+  book =
+    each("typed | in,{title},Ash", "typed | out,The {title},Ash", "100 1 $aAsh | 245 10$a{title}")
+  typed_number = each("", " + ,Saga,3")
+  number = each("1", "5")
+  lines = ["", " | 240 10$aOlmo", " | 130 0 $aOlmo.$sDouai"].map(uniform => {
+    record = "unused | 100 1 $aAsh | 245 10$a{title}{uniform} | 490 0 $aSaga ;$v"
+    lists_for([
+      "100 1 $aAsh | 245 10$aOak | 490 0 $aSaga ;$v2",
+      book + typed_number,
+      record + number,
+      "{record}4",
+    ])
+  })
+
+  expect lines[1] == lines[0] and lines[2] == lines[0]
+}
+
 test "a number comes from another print size, but not from another author's book" {
   expect by_author([
     "{killing_floor} | 490 0 $aJack Reacher",
