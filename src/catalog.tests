@@ -434,6 +434,28 @@ test "a uniform title changes nothing that a book takes from a record with its t
   expect lines[1] == lines[0] and lines[2] == lines[0]
 }
 
+test "a printed title gives a book its work's number, and leaves it to that work's own copies" {
+  piedra = "100 1 $aRowling | 245 10$aPiedra | 240 10$aPhilosopher's stone.$lSpanish"
+  expect by_author([
+    "{piedra} | 490 0 $aPotter ;$v1",
+    "unused | {stone}",
+    "typed | in,Sorcerer's stone,Rowling",
+  ])[1..]
+    == ["        Series: Potter", "  001B    1. Piedra [Spanish]", "  002C    1. Sorcerer's stone"]
+}
+
+test "a printed title gives no number if it could mean two works, or is another author's" {
+  (author, other) = each(("Rowling", "Sorcerer's stone"), ("Rowling", "Pebble"), ("Ash", ""))
+  lines = by_author([
+    chamber,
+    "unused | {stone} | 490 0 $aPotter ;$v1",
+    "unused | 100 1 $aRowling | 245 10$a{if other == "" { "Elm" } else { "Sorcerer's stone" }} | 240 10$aThe {other}",
+    "typed | in,Sorcerer's stone,{author}",
+  ])
+
+  expect lines.has("  002C  Sorcerer's stone") and lines.has("          Missing: 1.")
+}
+
 test "a number comes from another print size, but not from another author's book" {
   expect by_author([
     "{killing_floor} | 490 0 $aJack Reacher",

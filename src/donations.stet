@@ -11,6 +11,7 @@ pub data Match { place: Text, edition: Edition }
 pub data Summary {
   key: BookKey,
   has_uniform_title: Bool,
+  printed_title: Frozen<(Text, Text)>?,
   series: List<Mention>,
   passed_over: PassedOver,
 }
@@ -29,6 +30,7 @@ spec fn summary_of(described: Edition) -> Summary {
   Summary {
     key: described.key,
     has_uniform_title: described.has_uniform_title,
+    printed_title: described.printed_title,
     series: described.series,
     passed_over: described.passed_over,
   }
@@ -85,8 +87,8 @@ fn Donations.add(edit self, record: Record, found: Match) {
 pub fn Donations.add_summary(edit self, described: Edition) {
   claim @summaries == old @summaries + [summary_of(described)]
 
-  Edition { key, has_uniform_title, series, passed_over, .. } = described
-  @summaries.push(Summary { key, has_uniform_title, series, passed_over })
+  Edition { key, has_uniform_title, printed_title, series, passed_over, .. } = described
+  @summaries.push(Summary { key, has_uniform_title, printed_title, series, passed_over })
   @series.extend(series)
 }
 
@@ -98,6 +100,12 @@ fn Donations.file_under(edit self, reference: Str, found: Match) {
 // Changes what each record says of series. That leaves alone the editions that `find` returns.
 pub fn Donations.replace_series(edit self, new_series: fn(Summary) -> List<Mention>) {
   for edit summary in @summaries { summary.series = new_series(summary) }
+  @series = @summaries.flat_map(summary => summary.series)
+}
+
+// Changes which books the records are of. That too leaves alone the editions that `find` returns.
+pub fn Donations.replace_summaries(edit self, take summaries: List<Summary>) {
+  @summaries = summaries
   @series = @summaries.flat_map(summary => summary.series)
 }
 

@@ -28,7 +28,8 @@ pub data Edition {
   title: Title,
   qualifiers: List<Text> = [],  // The parts and the version that readers can't tell from the title.
   has_uniform_title: Bool = false,
-  is_typed: Bool = false,               // True if it's from the inventory, for want of a record.
+  printed_title: Frozen<(Text, Text)>? = none,  // The keys of 245's two parts, if `key` has others.
+  is_typed: Bool = false,  // True if it's from the inventory, for want of a record.
   was_taken_for_regular: Bool = false,  // True if it's large print that an older build missed.
   translators: List<Text> = [],
   series: List<Mention> = [],
@@ -61,10 +62,12 @@ pub fn Edition.of(record: Record) -> Edition? {
   )
 
   uniform = uniform_title(record, title_field)
-  (title_key, subtitle_key) = title_keys(uniform else compared)
+  printed = title_keys(compared)
+  (title_key, subtitle_key) = uniform.map(each => title_keys(each)) else printed
   volume = mentions.volume_in(record, series_names(compared) + series_names(uniform else title))
   uncounted = uniform.map(each => uncounted_numbering(record, title_field, each, volume))
     else version_marks(record)
+  whole_key = ([title_key] + uncounted).join(" ")
   author = author_of(record)
   translated_by = translators.in_record(record)
   (series, passed_over) = mentions.in_record(record, filing.key(author))
@@ -72,7 +75,7 @@ pub fn Edition.of(record: Record) -> Edition? {
   Edition {
     key: BookKey {
       author: filing.key(author),
-      title: ([title_key] + uncounted).join(" "),
+      title: whole_key,
       subtitle: subtitle_key,
       volume,
       languages: languages_of(record),
@@ -83,6 +86,7 @@ pub fn Edition.of(record: Record) -> Edition? {
     title,
     qualifiers: qualifiers_of(record, title),
     has_uniform_title: uniform is not none,
+    printed_title: if printed == (whole_key, subtitle_key) { none } else { Frozen.of(printed) },
     was_taken_for_regular: is_large and not is_large_print(record, told_print_size),
     translators: translated_by,
     series,

@@ -17,6 +17,7 @@ import ./inventory { Row }
 import ./pages { Layout }
 import ./sheet { Problem, Problems }
 import ./staff
+import ./works
 
 // A code is never put on paper until it has been saved.
 claim before write_pages(_, _) { save_codes returned _ }
@@ -94,6 +95,7 @@ fn run(options: Options) {
   unfound = cart.unfound(rows, donated)
   check_unfound(options, unfound)
   var books = cart.group(copies_in(options, rows, donated, fixes))
+  works.match_printed_titles(books, edit donated, fixes.authors)
   fixes.apply(edit books, edit donated) catch problems {
     fail report_refusal(options.inventory, "inventory", problems.all)
   }

@@ -8,6 +8,7 @@ import ./edition { Edition }
 import ./inventory
 import ./marc
 import ./pages { Layout }
+import ./works
 
 // Describes the record that has these lines.
 pub fn edition_of(lines: [Str]) -> Edition {
@@ -48,6 +49,7 @@ pub fn lists_for(
   expect donated.add_file("records", marc_text).is_empty()
   var books = cart.group(cart.join(inventory.read(rows), donated).copies)
   corrected = corrections.read("kind,from,to\n{fixes.join("\n")}")
+  works.match_printed_titles(books, edit donated, corrected.authors)
   corrected.apply(edit books, edit donated)
   register.assign(books)
   layout = Layout { title: "", date: "", width: 80, height: 99 }

@@ -1,5 +1,5 @@
 // Gathers a work's translations and large-print editions, so that they're listed side by side.
-part typed_numbers, proofs/typed_numbers, proofs/works
+part printed_titles, typed_numbers, proofs/typed_numbers, proofs/works
 
 import ./author_names { AuthorNames }
 import ./cart { BookCopy, Books }
