@@ -131,9 +131,9 @@ Each says what the program does today, and then the alternative.
   book known by a uniform title takes nothing from a record that adds a subtitle, if the cart has it
   beside a book with no subtitle, or if the cart has no subtitle for it and the records give
   several.
-- A book with no uniform title, typed or not, also takes from a work's records if one of them has
-  its author and its title in 245, unless records give that title two uniform ones. It keeps its own
-  code, line and typed number, so it may be a second "1." after another edition.
+- A book with no uniform title, typed or not, also takes from a record that has its author, and its
+  title in 245, unless the records give that title two uniform ones. It keeps its own code, line and
+  typed number, so it may be a second "1." after an edition that's known by the uniform title.
 - A series' standard name (such as 830) with no number takes the one that's printed with that name
   (490). If it's the record's only series, the printed name may differ.
 - A title with a numbered part, such as "Maus. 2" (245 $n), puts its book in a series of that name,

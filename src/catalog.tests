@@ -434,22 +434,38 @@ test "a uniform title changes nothing that a book takes from a record with its t
   expect lines[1] == lines[0] and lines[2] == lines[0]
 }
 
-test "a printed title gives a book its work's number, and leaves it to that work's own copies" {
-  piedra = "100 1 $aRowling | 245 10$aPiedra | 240 10$aPhilosopher's stone.$lSpanish"
+test "a record that numbers a book by its printed title still numbers its own work" {
   expect by_author([
-    "{piedra} | 490 0 $aPotter ;$v1",
-    "unused | {stone}",
+    chamber,
+    "100 1 $aRowling | 245 10$aPhilosopher's stone",
+    "unused | {stone} | 490 0 $aPotter ;$v1",
     "typed | in,Sorcerer's stone,Rowling",
-  ])[1..]
-    == ["        Series: Potter", "  001B    1. Piedra [Spanish]", "  002C    1. Sorcerer's stone"]
+  ])[2..]
+    == [
+      "  002C    1. Philosopher's stone",
+      "  003D    1. Sorcerer's stone",
+      "  001B    2. Chamber of secrets",
+    ]
+}
+
+test "of the volumes under one uniform title, a book takes just the one with its title" {
+  titan =
+    ["1", "2"].map(n => "unused | 240 10$aShingeki | 245 10$aTitan {n} | 490 0 $aTitan ;$v{n}")
+  expect by_author([titan[0], titan[1], "typed | in,Titan 2, + ,Titan"])[2..]
+    == ["          Missing: 1.", "  001B    2. Titan 2"]
 }
 
 test "a printed title gives no number if it could mean two works, or is another author's" {
-  (author, other) = each(("Rowling", "Sorcerer's stone"), ("Rowling", "Pebble"), ("Ash", ""))
+  (author, other) = each(
+    ("Rowling", "245 10$aSorcerer's stone | 240 10$aSorcerer's stone"),
+    ("Rowling", "245 10$aSorcerer's stone | 240 10$aPebble"),
+    ("Ash", "245 10$aElm"),
+  )
+
   lines = by_author([
     chamber,
     "unused | {stone} | 490 0 $aPotter ;$v1",
-    "unused | 100 1 $aRowling | 245 10$a{if other == "" { "Elm" } else { "Sorcerer's stone" }} | 240 10$aThe {other}",
+    "unused | 100 1 $aRowling | {other}",
     "typed | in,Sorcerer's stone,{author}",
   ])
 
