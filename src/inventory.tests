@@ -143,3 +143,6 @@ test "a series number that can't be read, or has no series, is refused whatever 
     `4: "99999999999" isn't a series number such as 3, 2.5 or 1-3`,
   ]
 }
+
+expect problems_in("copy,record,status,series,series number\n1,a,in,Saga,3-Jan")
+  == [`2: "3-Jan" isn't a series number such as 3, 2.5 or 1-3`]
