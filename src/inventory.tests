@@ -146,3 +146,33 @@ test "a series number that can't be read, or has no series, is refused whatever 
 
 expect problems_in("copy,record,status,series,series number\n1,a,in,Saga,3-Jan")
   == [`2: "3-Jan" isn't a series number such as 3, 2.5 or 1-3`]
+
+fn is_refused(number: Str) -> Bool {
+  not problems_in("copy,record,status,series,series number\n1,a,lost,Saga,\"{number}\"").is_empty()
+}
+
+test "no way that a spreadsheet shows a date is taken for a series number" {
+  months = "January February March April May June July August September October November December"
+  for at, month in months.words().list() {
+    for name in [month, month[..3], month.first_bytes(4), "{month[..3].upper_ascii()}."] {
+      for date in [
+        "3-{name}",
+        "{name}-03",
+        "3 {name}",
+        "{name} 3, 2027",
+        "3{name}27",
+        "{name} two",
+      ] {
+        expect is_refused(date)
+      }
+    }
+
+    for date in ["{at + 1}/3", "3/{at + 1}/2027", "2027-{at + 1}-03", "3-{at + 1}-27 0:00"] {
+      expect is_refused(date)
+    }
+  }
+}
+
+expect not is_refused(
+  each("1-3", "no. 3", "Novel 3", "Marvel #3", "twenty-one", "v. 1-v. 3", "2.5")
+)
