@@ -149,6 +149,8 @@ Each says what the program does today, and then the alternative.
 **Typed series**
 - A typed series counts as if the copy's record gave it, after the corrections. A row that's gone
   gives no series, number or spelling, but a bad number there still stops the printing.
+- A typed number can't be read if it has a slash, two hyphens, or a word that's a month's English
+  name or at least its first three letters. A record's number may have those.
 - A typed number replaces every number that a donated record gives that work in that series, even
   in deciding how far the notes run. Two copies of one work can't have different ones.
 - The subject list shows the series that's typed first in the inventory for any copy of the work,

@@ -1,4 +1,5 @@
 // Reads the cart's inventory, a spreadsheet saved as CSV with one row for each copy.
+import unicode
 import ./donations { Donations }
 import ./edition
 import ./filing
@@ -123,7 +124,19 @@ fn parse_series(cells: Cells) -> Mention? {
     fail Problem { line, message: "series number \"{number}\" has no series" }
   }
 
-  volume = Volume.read(number)
+  volume = (if may_be_date(number) { none } else { Volume.read(number) })
     else fail Problem { line, message: "\"{number}\" isn't a series number such as 3, 2.5 or 1-3" }
   mentions.typed(name, volume)
+}
+
+const months =
+  "january february march april may june july august september october november" + " december"
+
+// A spreadsheet turns 1-3 into a date, such as "3-Jan", "1/3/2027" or "2027-01-03".
+fn may_be_date(number: Str) -> Bool {
+  text = number.lower_ascii()
+  words = unicode.split_where(text, c => not unicode.is_letter(c))
+  text.has('/')
+    or text.count("-") >= 2
+    or words.any(word => word.size >= 3 and months.words().any(month => month.starts_with(word)))
 }
