@@ -192,6 +192,13 @@ test "two novels whose subtitles end alike each have a code and a whole title" {
     ]
 }
 
+test "a typed author's years make no heading or code of their own" {
+  expect by_author([
+    "100 1 $aKing, Stephen,$d1947- | 245 10$aCarrie",
+    "typed | in,Carrie,\"King, Stephen, 1947-\"",
+  ]) == ["King, Stephen", "  001B  Carrie (2 copies)"]
+}
+
 test "a book with no available copy isn't offered" {
   expect lists_for(["out | 245 00$aBeowulf", "gone | 245 00$aEdda"])
     == [["No books are available now.", ""]]
