@@ -24,6 +24,34 @@ test "editions of one work have one key" {
 
 expect Edition.typed("Tolkien, J.R.R.", "The Hobbit: a novel").key == hobbit_key()
 
+test "an author is the same typed whole as in a record, which has the years apart" {
+  name = each(
+    "Homer",
+    "Tolkien, J. R. R.",
+    "Vonnegut, Kurt, Jr.",
+    "Smith, Al, 3rd",
+    "50 Cent",
+    "Blink, 182",
+  )
+  years = each(
+    "",
+    "1947-",
+    "1947",
+    "1812-1870.",
+    "1812 – 70",
+    "354-430",
+    "1547?-1616",
+    "(1947- )",
+    "-1616",
+  )
+  recorded = edition_of(["100 1 $a{name},$d{years}", hobbit])
+  typed = Edition.typed(
+    if years == "" { name } else { "{name}{each(", ", ",", " , ")}{years}" },
+    "The hobbit",
+  )
+  expect typed.key == recorded.key and typed.author == recorded.author
+}
+
 test "different books have different keys" {
   (first, second) = each(
     ("=245  10$aStar wars :$bOutbound flight", "=245  10$aStar wars :$bAllegiance"),

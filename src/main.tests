@@ -908,6 +908,21 @@ test "the last build's code stays with its description if nothing was misread" w
   })
 }
 
+test "a code that was saved with a typed author's years stays, or points to the book"
+    with scenarios {
+  dated = later_entry("001B", "It", `"title":"it"`, [(1, "")])
+    .replace(`"Ash"`, `"Ash, 1947-"`)
+    .replace(`"ash"`, `"ash 1947"`)
+  with_tool(() => {
+    write_codes([dated])
+    expect codes_for([`1,,in,It,"Ash, 1947-"`, "2,,in,It,Ash"]) == ["001B", "001B"]
+
+    write_codes([dated, later_entry("002C", "It", `"title":"it"`, [(2, "")])])
+    expect codes_for([`1,,in,It,"Ash, 1947-"`, "2,,in,It,Ash"]) == ["002C", "002C"]
+    expect (read_file("staff") else "").lines()[4].trim() == "See 002C"
+  })
+}
+
 test "two of the last build's codes that turn out to be one book both still get it" with scenarios {
   with_tool(() => {
     write_file("records", "001 r1\n100 1 $aAsh\n245 10$aMurder :$bdying : a novel")
