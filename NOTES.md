@@ -71,6 +71,8 @@ Each says what the program does today, and then the alternative.
 - Two translators' versions in one language have separate codes. They're told apart by surname, from
   a 700 or else from the title page's "translated by" (245 $c). A name there with a word that
   ends in "'s" is no translator's, but another name beside it may be.
+- Years that end a typed author after a comma are left out, in the staff list too. They're a number
+  of four digits, or two numbers such as "354-430". A correction's "from" has to leave them out too.
 - A copy with no record and no typed title stops the printing, and is named.
 - A book is shown by the shortest title that an available copy has.
 - In both readers' lists, the parts ($p) and version ($s) in that copy's 130 follow the title, in
@@ -97,7 +99,7 @@ Each says what the program does today, and then the alternative.
   may also gain a subtitle, a translator or a uniform title.
 - A typed book's author may instead be filled in from a blank, or change by at most two letters
   added, dropped or replaced, whether the new name is typed or from a record. Case, accents,
-  punctuation (even "&") and spaces don't count, so an author of "?" is blank.
+  punctuation (even "&"), spaces and years don't count, so an author of "?" is blank.
 - If an older build gave several books one code, it stays with the one that has the old description
   (volume 1 of a series, the whole work, the regular print or the title with no subtitle), or else
   the first in the inventory that it can follow. It doesn't go to such a book if none of its last

@@ -167,6 +167,11 @@ spec fn keeps_author(was: BookKey, now: BookKey) -> Bool {
 spec fn mends_author(was: Entry, now: Edition) -> Bool {
   typos.letters(was.author).size == 0
     or typos.takes_at_most(2, typos.letters(was.author), typos.letters(now.author))
+    or typos.takes_at_most(
+      2,
+      typos.letters(edition.without_years(was.author)),
+      typos.letters(now.author),
+    )
 }
 
 spec fn keeps_title(was: Entry, now: Edition) -> Bool {
@@ -250,9 +255,12 @@ fn is_same_author(was: Str, now: Str) -> Bool {
 const max_typos = 2
 
 // Compares two authors as they're written. One with no letters, such as "?", is as good as blank.
+// An older build saved a typed author's years.
 fn is_mended_author(was: Str, now: Str) -> Bool {
   typed = typos.letters(was)
-  typed.is_empty() or typos.is_within(max_typos, typed, typos.letters(now))
+  typed.is_empty()
+    or typos.is_within(max_typos, typed, typos.letters(now))
+    or typos.is_within(max_typos, typos.letters(edition.without_years(was)), typos.letters(now))
 }
 
 // Says whether an older build saved this entry under a key that now means another book, `namesake`.

@@ -179,7 +179,10 @@ pub fn Corrections.unmatched(self, donated: Donations, inventory_rows: [Row]) ->
 
 fn authors_given(donated: Donations, inventory_rows: [Row]) -> Set<Text> {
   var keys = Set.of(donated.summaries.map(record => record.key.author))
-  keys.extend(Set.of(inventory_rows.map(row => row.author)).map(typed => filing.key(typed)))
+  keys.extend(
+    Set.of(inventory_rows.map(row => row.author))
+      .map(typed => filing.key(edition.without_years(typed)))
+  )
   keys
 }
 

@@ -96,7 +96,8 @@ pub fn Edition.of(record: Record) -> Edition? {
 }
 
 // Describes a book that has no record, from what the librarian typed.
-pub fn Edition.typed(author: Str, typed_title: Str) -> Edition {
+pub fn Edition.typed(typed_author: Str, typed_title: Str) -> Edition {
+  author = without_years(typed_author)
   title = Title.typed(typed_title)
   (title_key, subtitle) = title_keys(title)
   key = BookKey {
@@ -290,6 +291,27 @@ fn means_editor(role: Str) -> Bool {
 
 // Dates are left out, since one library's "King, Stephen, 1947-" is another's "King, Stephen".
 pub fn name_in(field: Field) -> Text { filing.display(field.joined("ab")) }
+
+// Leaves out the years that end a typed author, as in "King, Stephen, 1947-".
+pub fn without_years(author: Str) -> Str {
+  (name, last) = author.trim_end_chars(name_ends).cut_last(',')
+  years = last else return author
+  numbers = filing.words(years)
+  if name.is_blank() or not numbers.all(word => word.bytes.all(byte => byte.is_digit())) {
+    return author
+  }
+
+  // By itself, a shorter number may be part of the name.
+  are_years = match numbers {
+    [year] => year.size == 4
+    [born, died] => 3 <= born.size <= 4 and died.size <= 4
+    else => false
+  }
+
+  if are_years { name.trim_end_chars(name_ends) } else { author }
+}
+
+const name_ends = ascii_set(" ,")
 
 fn languages_of(record: Record) -> List<Text> {
   coded = record.fields_with(["041"]).filter(field => field.indicators[1] != '7')

@@ -270,7 +270,10 @@ test "an author row gets a warning just if its from is no record's or row's auth
         700 1 $aBachman, Richard,$eeditor.
         """,
     )
-    write_file("cart", "copy,record,status,title,author\n1,r1,in,,J. Austen\n2,,lost,Elm,Yew")
+    write_file(
+      "cart",
+      "copy,record,status,title,author\n1,r1,in,,J. Austen\n2,,lost,Elm,\"Yew, 1947-\"",
+    )
     write_file(
       "fixes",
       """
@@ -285,6 +288,7 @@ test "an author row gets a warning just if its from is no record's or row's auth
         author,bachman richard,King
         author,J Austen,"Austen, Jane"
         author,YEW,
+        author,"Yew, 1947-",
         """,
     )
 
@@ -297,6 +301,7 @@ test "an author row gets a warning just if its from is no record's or row's auth
       `bookcart: fixes:5: no record or inventory row has the author "Ash"`,
       `bookcart: fixes:6: no record or inventory row has the author "Austen"`,
       `bookcart: fixes:7: no record or inventory row has the author "No author"`,
+      `bookcart: fixes:12: no record or inventory row has the author "Yew, 1947-"`,
     ]
   })
 }
