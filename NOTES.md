@@ -72,7 +72,7 @@ Each says what the program does today, and then the alternative.
   a 700 or else from the title page's "translated by" (245 $c). A name there with a word that
   ends in "'s" is no translator's, but another name beside it may be.
 - Years that end a typed author after a comma are left out, in the staff list too. They're a number
-  of four digits, or two numbers such as "354-430". A correction's "from" has to leave them out too.
+  of four digits, or two numbers such as "354-430".
 - A copy with no record and no typed title stops the printing, and is named.
 - A book is shown by the shortest title that an available copy has.
 - In both readers' lists, the parts ($p) and version ($s) in that copy's 130 follow the title, in
@@ -179,6 +179,7 @@ Each says what the program does today, and then the alternative.
 - So two books that differ only in their author's name are side by side, each with its own code and
   count, and can't have different typed numbers in one series. They're matched as two print sizes
   are, so if only one has a uniform title, it may go beside a book with a subtitle instead.
+- A "from" with years counts for the name without them too, if a copy on the cart is typed with them.
 - A series' author (800) is corrected too, so that the series isn't split. But a "from" that's only
   there, or is only a translator, a subject or a second author, gets the warning.
 - A book whose author is dropped doesn't go under another name in its record.

@@ -76,6 +76,32 @@ pub fn read(text: Str) -> Corrections {
   Corrections { rows, drops_other_subjects, authors: names_for_authors(rows) }
 }
 
+// A typed author loses its years. So a row whose "from" is typed with them, for a copy on the cart,
+// counts for the name without them too. This fails if that contradicts another row.
+pub fn Corrections.with_undated_authors(self, inventory_rows: [Row]) -> Corrections {
+  var undated = Map<Text, Name>()
+  for row in inventory_rows {
+    name = edition.without_years(row.author)
+    if row.status != :gone and name != row.author {
+      undated[filing.key(row.author)] = name_of(:author, name)
+    }
+  }
+
+  added = @rows.filter_map(row => {
+    if row.kind == :author {
+      Correction { ..row, from: try undated.get(row.from.key) }
+    } else {
+      none
+    }
+  })
+
+  if added.is_empty() { return self }
+  rows = @rows + added
+  problems = contradictions(rows)
+  if not problems.is_empty() { fail Problems { all: problems.sorted_by(each => each.line) } }
+  Corrections { ..self, rows, authors: names_for_authors(rows) }
+}
+
 fn parse_row(cells: Cells) -> Correction {
   line = cells.line
   written_kind = cells.get("kind")
@@ -179,10 +205,10 @@ pub fn Corrections.unmatched(self, donated: Donations, inventory_rows: [Row]) ->
 
 fn authors_given(donated: Donations, inventory_rows: [Row]) -> Set<Text> {
   var keys = Set.of(donated.summaries.map(record => record.key.author))
-  keys.extend(
-    Set.of(inventory_rows.map(row => row.author))
-      .map(typed => filing.key(edition.without_years(typed)))
-  )
+  for typed in Set.of(inventory_rows.map(row => row.author)) {
+    keys.extend([filing.key(typed), filing.key(edition.without_years(typed))])
+  }
+
   keys
 }
 

@@ -90,8 +90,13 @@ fn run(options: Options) {
   }
 
   var donated = read_records(options.records)
-  fixes = read_corrections(options.corrections)
+  written = read_corrections(options.corrections)
   rows = read_inventory(options.inventory, donated)
+  fixes = written.with_undated_authors(rows) catch problems {
+    file = options.corrections else panic("only a file's rows can contradict each other")
+    fail report_refusal(file, "corrections", problems.all)
+  }
+
   unfound = cart.unfound(rows, donated)
   check_unfound(options, unfound)
   var books = cart.group(copies_in(options, rows, donated, fixes))

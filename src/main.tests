@@ -301,8 +301,28 @@ test "an author row gets a warning just if its from is no record's or row's auth
       `bookcart: fixes:5: no record or inventory row has the author "Ash"`,
       `bookcart: fixes:6: no record or inventory row has the author "Austen"`,
       `bookcart: fixes:7: no record or inventory row has the author "No author"`,
-      `bookcart: fixes:12: no record or inventory row has the author "Yew, 1947-"`,
     ]
+  })
+}
+
+test "an author who's typed with years is corrected by either form of the name" with scenarios {
+  from = each("Bachman Richard 1947-", "Bachman Richard")
+  with_tool(() => {
+    write_file("cart", "copy,record,status,title,author\n1,,in,Rage,\"Bachman, Richard, 1947-\"")
+    write_file("fixes", "kind,from,to\nauthor,{from},King")
+    ran = run_command(first_printing("cart", "--corrections fixes"))
+    expect ran.stderr == "" and ran.stdout.contains("King\n  001B  Rage")
+    expect not ran.stdout.contains("Bachman")
+
+    write_file(
+      "fixes",
+      "kind,from,to\nauthor,Bachman Richard 1947-,King\nauthor,Bachman Richard,Ash",
+    )
+    expect run_command(first_printing("cart", "--corrections fixes")) == refusal(1, [
+      `fixes:2: this row changes "Bachman, Richard" to "King", but line 3 changes "Bachman Richard" to "Ash"`,
+      `fixes:3: this row changes "Bachman Richard" to "Ash", but line 2 changes "Bachman, Richard" to "King"`,
+      "nothing was printed; mend the corrections first",
+    ])
   })
 }
 
