@@ -106,6 +106,12 @@ test "a blank to puts a book under No author, whoever else its record names" {
   ]
 }
 
+test "a to of ? or No author is blank" {
+  records = ["100 1 $aVarious | 245 10$aPoems", "245 10$aBeowulf", "100 1 $aZola | 245 10$aNana"]
+  expect lists_for(records, fixes: ["author,Various,{each("?", "No author")}"])
+    == lists_for(records, fixes: ["author,Various,"])
+}
+
 test "an editor is corrected, and a subject isn't" {
   lists = lists_for(
     [
