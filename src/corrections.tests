@@ -63,6 +63,17 @@ expect bad_lines([each("author,*,", "author,*,Ash", "author,Ash,*", "author,,Ash
 expect bad_lines(["subject,*,", "subject,*,", "series,M*A*S*H,M*A*S*H", "subject,Large type,"])
   .is_empty()
 
+test "whatever names nobody is read just as a blank cell is" {
+  mark = each("?", "??", "[?]", "-", "…", "&", "+")
+  nobody = each(mark, "No author", "NO AUTHOR.", "[no author]")
+  for rows in ["author,Ash,X", "author,Ash,X\nauthor,Ash,", "author,Ash,X\nauthor,Yew,X"] {
+    expect read("kind,from,to\n{rows.replace("X", nobody)}").authors
+      == read("kind,from,to\n{rows.replace("X", "")}").authors
+  }
+
+  expect problems_in("kind,from,to\nauthor,{mark},Ash") == [`2: "from" is blank`]
+}
+
 // The first two are spellings of one name.
 table Word | text: Str | meaning: Int {
   saga     | "Saga"    | 1
