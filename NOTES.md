@@ -182,4 +182,6 @@ Each says what the program does today, and then the alternative.
 - A "from" with years counts for the name without them too, if a copy on the cart is typed with them.
 - A series' author (800) is corrected too, so that the series isn't split. But a "from" that's only
   there, or is only a translator, a subject or a second author, gets the warning.
+- An author with no letter or digit, such as "?", is blank, and so is a "to" of "No author". So a
+  "from" of "?" stops the printing, unless its "to" is blank too.
 - A book whose author is dropped doesn't go under another name in its record.

@@ -112,6 +112,11 @@ test "a to of ? or No author is blank" {
     == lists_for(records, fixes: ["author,Various,"])
 }
 
+test "a row can put a typed ? under No author" {
+  expect by_author(["typed | in,Poems,?"], ["author,?,{each("", "No author")}"])
+    == ["No author", "  001B  Poems"]
+}
+
 test "an editor is corrected, and a subject isn't" {
   lists = lists_for(
     [

@@ -8,6 +8,7 @@ import ./inventory { Row }
 import ./mentions { Mention, PassedOver }
 import ./sheet { Cells, Problem, Problems }
 import ./subjects
+import ./typos
 import ./works
 
 type Kind = author | series | subject
@@ -115,6 +116,13 @@ fn parse_row(cells: Cells) -> Correction {
     fail Problem { line, message: "* can only be a subject's \"from\", with a blank \"to\"" }
   }
 
+  // An author of "?" is blank too. A row may still drop it, to put a typed "?" under "No author".
+  is_dropped =
+    to.is_empty() or (kind == :author and (is_nameless(to) or filing.key(to) == "no author"))
+  if kind == :author and is_nameless(from) and not is_dropped {
+    fail Problem { line, message: "\"from\" is blank" }
+  }
+
   // A subject goes to the whole work, so this one would be given to its regular print too.
   if kind == :subject and edition.says_large_print(to) {
     fail Problem { line, message: "\"{to}\" can't be a subject, since it says large print" }
@@ -124,9 +132,11 @@ fn parse_row(cells: Cells) -> Correction {
     line,
     kind,
     from: name_of(kind, from),
-    to: if to.is_empty() { none } else { name_of(kind, to) },
+    to: if is_dropped { none } else { name_of(kind, to) },
   }
 }
+
+fn is_nameless(author: Str) -> Bool { typos.letters(author).is_empty() }
 
 fn name_of(kind: Kind, text: Str) -> Name {
   key = match kind {
