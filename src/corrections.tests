@@ -165,6 +165,12 @@ test "a typed subject is corrected by its name, and spared by the star" {
   expect headings_for(goats, ["subject,Sheep,GOATS", "series,Farms,"]) == ["Farms", "GOATS"]
 }
 
+test "a to of other books doesn't respell or move that heading" {
+  records = ["245 10$aCarrie | 650  0$aOddities", "245 10$aNana | 650  0$aStrikes", "245 10$aPoems"]
+  expect lists_for(records, fixes: ["subject,Oddities,other books"])[1]
+    == ["Strikes", "  002C  Nana", "Other books", "  001B  Carrie", "  003D  Poems"]
+}
+
 test "dropping a record's headings doesn't bring in its FAST ones" {
   expect headings_for(["245 10$aKid | 650  0$aGoats | 650  7$aPets$2fast"], ["subject,Goats,"])
     == ["Other books"]
