@@ -171,6 +171,20 @@ test "a to of other books doesn't respell or move that heading" {
     == ["Strikes", "  002C  Nana", "Other books", "  001B  Carrie", "  003D  Poems"]
 }
 
+test "Other books is one heading, and the last, wherever and however it's given" {
+  name = each("Other books", "other books", "OTHER BOOKS", "Other-books!")
+  (given, fix) = each(
+    (" | 650  0$a{name}", "subject,Goats,"),
+    (" + {name}", "subject,Goats,"),
+    (" | 650  0$aGoats", "subject,Goats,{name}"),
+    (" + Goats", "subject,Goats,{name}"),
+  )
+
+  book = "245 10$a{each("Ash", "Yew")}{each("", " | 650  0$aZoos")}{given}"
+  expect headings_for([book, "245 10$aOak | 650  0$aZoos", each("245 10$aElm", book)], [fix])
+    == ["Zoos", "Other books"]
+}
+
 test "dropping a record's headings doesn't bring in its FAST ones" {
   expect headings_for(["245 10$aKid | 650  0$aGoats | 650  7$aPets$2fast"], ["subject,Goats,"])
     == ["Other books"]
