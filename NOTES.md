@@ -120,6 +120,7 @@ Each says what the program does today, and then the alternative.
   all its editions, once corrected, or else goes under "Other books". Large print and each language
   but English also have headings. A record's FAST headings are used only if it has no others to
   list.
+- "Other books" is always last and spelled that way, even if a record, a row or a "to" gives it.
 - Under a subject, a numbered book is filed by its series.
 
 **Series**

@@ -193,7 +193,7 @@ fn subject_list(
       section.codes().has(code) == any done in groups[..at] { is_entered(done, code) }
     }
 
-    section.add_heading(group[0].0)
+    section.add_heading(spelled(group[0].0))
     under = in_subject_order(group.map(entry => entry.1), names)
     prove every code: Text { is_entered(group, code) == has_code(under, code) }
     prove every code: Text {
@@ -223,7 +223,7 @@ fn by_subject(listed: [Work], max_subjects: SubjectCount?) -> List<List<Entry>> 
     every entry in group { entries.has(entry) }
   }
 
-  groups.sorted_by(each => (each[0].0 == no_subject, filing.order(each[0].0)))
+  groups.sorted_by(each => (spelled(each[0].0) == no_subject, filing.order(each[0].0)))
 }
 
 fn entries_of(listed: [Work], max_subjects: SubjectCount?) -> List<Entry> {
@@ -301,6 +301,11 @@ fn filed_as(work: Work, names: SeriesOrders) -> filing.Order {
 }
 
 const no_subject = "Other books"
+
+// A subject that's given as "other books" is that same heading.
+fn spelled(heading: Str) -> Text {
+  if filing.key(heading) == filing.key(no_subject) { no_subject } else { heading }
+}
 
 // A reader who needs large print or another language can find all such books in one place.
 fn form_headings(offer: Offer) -> List<Text> {
