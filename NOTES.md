@@ -2,12 +2,11 @@
 
 ## Open questions
 Each says what the program does today, and then the alternative.
-- **Should a typed subject such as "Spanish, books in" be dropped?** It gets a warning, but is only
-  dropped if a correction drops it or has it in "to", since the lists mustn't change without author
-  rows. So it can put an English book under that heading, or a Spanish one there twice.
-- **Are two books with one title the same work once their authors are both dropped?** They are, as
-  any two with no author are. So "Poems" by "Various" and by "Anonymous" keep their own codes, but
-  are side by side and share their subjects and series. They could instead stay two works.
+- **Should a correction's "from" of "?" be refused?** It's blank, so it is, unless the row only
+  drops it. It could instead go on renaming the books whose author is typed as "?".
+- **Should a book that takes its number by its printed title go beside that work's other editions?**
+  It has a line of its own, so a typed "sorcerer's stone" and a recorded one are both "1." It could
+  instead be indented below, and share the work's subjects and typed number.
 
 ## Rules that must always hold
 1. Every available copy is listed under exactly one request code, and no other copy is offered.
@@ -169,8 +168,8 @@ Each says what the program does today, and then the alternative.
   (490) that a standard one stands for, or a FAST heading that isn't used. Dropping a record's other
   headings doesn't bring in its FAST ones.
 - A "from" gets no warning if any record or row gives it, even one that's unused or gone.
-- A subject whose "to" is a language's heading, such as "Spanish, books in", is dropped, since that
-  heading has just the books in that language.
+- A subject that's typed as a language's heading, such as "Spanish, books in", or whose "to" is one,
+  is dropped, since that heading has just the books in that language.
 - Each row whose "to" is such a heading, or is a series that says large print, gets a warning. So
   does each inventory row that types one, unless the copy is gone or a correction renames it.
 
@@ -185,4 +184,6 @@ Each says what the program does today, and then the alternative.
   there, or is only a translator, a subject or a second author, gets the warning.
 - An author with no letter or digit, such as "?", is blank, and so is a "to" of "No author". So a
   "from" of "?" stops the printing, unless its "to" is blank too.
+- Two books with one title are one work once their authors are both dropped, as any two with no
+  author are. They keep their own codes, but are side by side and share their subjects and series.
 - A book whose author is dropped doesn't go under another name in its record.

@@ -249,7 +249,10 @@ pub fn Corrections.apply(self, edit books: Books, edit donated: Donations) {
 
   claim if succeeds { works.has_typed_numbers(books, @authors) }
 
-  is_any_typed = books.any((_, book) => book.any(each => each.typed_series is not none))
+  is_any_typed = books.any((_, book) => book.any(each => {
+    each.typed_series is not none or has_misleading_subject(each)
+  }))
+
   if @rows.is_empty() and not @drops_other_subjects and not is_any_typed { return }
 
   names = @series_names(books)
@@ -393,23 +396,13 @@ pub fn Corrections.misleading_in(self, inventory_rows: [Row]) -> List<Problem> {
       warnings.push(warning)
     }
 
-    if typed_subject_warning(row, headings) is some(warning) { warnings.push(warning) }
+    if dropped_warning(row.line, :subject, row.subject) is some(warning)
+        and headings.get(filing.key(row.subject)) is not some(some(_)) {
+      warnings.push(warning)
+    }
   }
 
   warnings
-}
-
-// Unlike a typed series, a typed subject is only dropped if a correction names it.
-fn typed_subject_warning(row: Row, headings: Renames) -> Problem? {
-  reason = try why_misleading(:subject, row.subject)
-  match headings.get(filing.key(row.subject)) {
-    some(some(_)) => none
-    some(none) => dropped_warning(row.line, :subject, row.subject)
-    none => Problem {
-      line: row.line,
-      message: "the subject \"{row.subject}\" {reason}; use the \"language\" column",
-    }
-  }
 }
 
 fn Corrections.correct_series_of(
@@ -465,10 +458,16 @@ fn Corrections.subjects_of(self, each: BookCopy, headings: Renames) -> List<Text
   for at, subject in each.edition.subjects {
     if headings.get(filing.key(subject)) is some(renamed) {
       if renamed is some(name) { kept.push(name.text) }
-    } else if not @drops_other_subjects or (at == 0 and each.has_typed_subject) {
+    } else if at == 0 and each.has_typed_subject {
+      if not has_misleading_subject(each) { kept.push(subject) }
+    } else if not @drops_other_subjects {
       kept.push(subject)
     }
   }
 
   kept
+}
+
+fn has_misleading_subject(each: BookCopy) -> Bool {
+  each.has_typed_subject and why_misleading(:subject, each.edition.subjects[0]) is not none
 }

@@ -190,6 +190,19 @@ test "dropping a record's headings doesn't bring in its FAST ones" {
     == ["Other books"]
 }
 
+test "a typed language's heading has just the books in that language, once each" {
+  typed = ` + "Spanish, books in"`
+  expect lists_for(["245 10$aKid | 650  0$aGoats{typed}", "245 10$aPaula | 041 0 $aspa{typed}"])[1]
+    == [
+      "Goats",
+      "  001B  Kid",
+      "Spanish, books in",
+      "  002C  Paula [Spanish]",
+      "Other books",
+      "  002C  Paula [Spanish]",
+    ]
+}
+
 test "no correction changes the headings for large print and languages" {
   records = [
     "245 10$aKid | 650  0$aGoats",

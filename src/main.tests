@@ -398,7 +398,8 @@ test "each correction whose to is dropped gets a warning" with scenarios {
 test "a typed name's warning says that it's dropped just if it is" with scenarios {
   language = `,"Spanish, books in"`
   (cells, fix, warning, heading) = each(
-    (language, "", `is a language's heading; use the "language" column`, "Spanish, books in"),
+    (language, "", "is dropped", "Other books"),
+    (language, "subject,*,", "is dropped", "Other books"),
     (language, "subject{language},", "is dropped", "Other books"),
     (language, "subject,Mexico{language}", "is dropped", "Other books"),
     (language, "subject{language},Spain", "", "Spain"),
