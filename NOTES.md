@@ -179,7 +179,7 @@ Each says what the program does today, and then the alternative.
 - So two books that differ only in their author's name are side by side, each with its own code and
   count, and can't have different typed numbers in one series. They're matched as two print sizes
   are, so if only one has a uniform title, it may go beside a book with a subtitle instead.
-- A "from" with years counts for the name without them too, if a copy on the cart is typed with them.
+- A "from" with years also counts for the name without them, if a copy on the cart is typed so.
 - A series' author (800) is corrected too, so that the series isn't split. But a "from" that's only
   there, or is only a translator, a subject or a second author, gets the warning.
 - An author with no letter or digit, such as "?", is blank, and so is a "to" of "No author". So a

@@ -1,4 +1,7 @@
 # Reviews
+Bugs 1, 2, 3 and 9 below have since been mended. So have these of the points for the owner: stray
+quotation marks, a typed title while a record is lost, selections from two versions, "3-Jan" and
+`author,Various,No author`.
 
 ## 2027-01-09, of 30235c6
 I tried about 100 small carts on the built program, each gap that README.md names for codes and
