@@ -887,7 +887,7 @@ fn check_old_codes(older: [Misread], later: [Misreads]) {
     for at, book in on_cart { expect book_by_code.get_or_insert(given[at], book) == book }
     expect Set.of(book_by_code.values()).size == book_by_code.size
 
-    staff_list = read_file("staff") else ""
+    staff_list = filing.tidy(read_file("staff") else "")
     for at, books in stood_for {
       if book_by_code.get(codes.code_at(at)) is some(book) {
         expect books.has(book)
