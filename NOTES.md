@@ -1,51 +1,35 @@
 # Notes
 
-## Open questions
-Each says what the program does today, and then the alternative.
-- **Should a correction's "from" of "?" be refused?** It's blank, so it is, unless the row only
-  drops it. It could instead go on renaming the books whose author is typed as "?".
-- **Should a book that takes its number by its printed title go beside that work's other editions?**
-  It has a line of its own, so a typed "sorcerer's stone" and a recorded one are both "1." It could
-  instead be indented below, and share the work's subjects and typed number.
-
 ## Rules that must always hold
 1. Every available copy is listed under exactly one request code, and no other copy is offered.
-2. A code from an old printing still gets me the same book, and the book still has that code.
-   The rules under Codes say which corrections leave it the same book.
+   Whatever I drop, every available book is still in both readers' lists.
+2. A code from an old printing still gets me the same book, and the book still has that code. The
+   rules under Codes say which corrections leave it the same book. A printing without a book's
+   record never gives its code to another book. A code from an older build still gets me a book that
+   it stood for, or the staff list says where its copies are now.
 3. If I ask for large print or a translation, that's what I get: it never shares a code with
    another print size or language, or with another book. A code never comes to mean another
    language or print size.
 4. A title is filed without the leading characters that its record says to skip.
-5. A series is in reading order. A number is never called missing if it's an owned work's number, or
-   if the records give it only to works that the cart owns. Any other is called missing, as far as
-   the notes run. They never speak of a number of 500 or more. A record's number doesn't count for
-   any of this once a typed one has replaced it.
+5. A series is in reading order. A number is never called missing if I typed it for a copy on the
+   cart, available or out, if it's an owned work's number, or if the records give it only to works
+   that the cart owns. Any other is called missing, as far as the notes run. They never speak of a
+   number of 500 or more. A record's number doesn't count for any of this once a typed one has
+   replaced it.
 6. No line is lost at the edge or the foot of a page.
 7. Adding, changing or removing a correction or a typed series never changes a request code, or
    which copies it stands for.
-8. If I type a series number for a copy on the cart, available or out, that number is never called
-   missing.
-9. Whatever I drop, every available book is still in both readers' lists.
-10. Once I've corrected an author to a different name, neither readers' list gives the old one as
-    any book's author.
-11. A printing without a book's record never gives its code to another book.
-12. A stray quotation mark never silently loses a copy.
-13. A code from an older build still gets me a book that it stood for, or the staff list says where
-    its copies are now.
+8. Once I've corrected an author to a different name, neither readers' list gives the old one as
+   any book's author.
+9. A stray quotation mark never silently loses a copy.
 
 ## Other rules
-**Quotation marks**
-- In the inventory or the corrections, a cell with both a line break and the file's separator stops
-  the printing, in any column and even if the copy is gone.
-- A cell with just a line break is accepted. But if the rest of its last line, read as a row, has a
-  title or finds a record, and is available or out, that line gets a warning.
-
 **Editions**
 - Editions share a code if they have the same author, title, subtitle, languages, translators and
   print size. Case, accents, punctuation, a leading article and an author's dates don't count.
 - The characters that a record says to skip are taken for an article, unless they end inside a word,
   have a digit, have or are followed by `.`, `,`, `:` or `;`, or leave only a "vol. 2". So
-  "Bone. Vol. 1" isn't "Rasl. Vol. 1". Each is still filed as its record says.
+  "Bone. Vol. 1" isn't "Rasl. Vol. 1".
 - A uniform title (130 or 240) stands for the title and the subtitle, unless it's a collective one
   such as "Poems". Subtitles such as "a novel" and "or, ..." don't count, but a part ($n or $p) or a
   "vol. 2" after one does, and so does a subtitle after "or, ...". A subtitle begins at a colon or
@@ -70,14 +54,12 @@ Each says what the program does today, and then the alternative.
 - Two translators' versions in one language have separate codes. They're told apart by surname, from
   a 700 or else from the title page's "translated by" (245 $c). A name there with a word that
   ends in "'s" is no translator's, but another name beside it may be.
-- Years that end a typed author after a comma are left out, in the staff list too. They're a number
-  of four digits, or two numbers such as "354-430".
 - A copy with no record and no typed title stops the printing, and is named.
 - A book is shown by the shortest title that an available copy has.
-- In both readers' lists, the parts ($p) and version ($s) in that copy's 130 follow the title, in
-  parentheses and in the record's order, before any tag, translator or count. The version
-  "Authorized" is shown as "King James". Any whose words the shown title has, together and in order,
-  is left out. They don't affect filing, and aren't in the staff list.
+- In the readers' lists alone, the parts ($p) and version ($s) in that copy's 130 follow the title,
+  in parentheses and in the record's order, before any tag, translator or count. Filing ignores
+  them. The version "Authorized" is shown as "King James". Any whose words the shown title has,
+  together and in order, is left out.
 - If an ISBN or a control number fits two different books, neither record is used for that copy.
 - A book with no main author goes under its first editor, or else the first other name (700) that
   isn't a translator's. With none, or if it's known by its title (130), it goes under "No author",
@@ -86,9 +68,6 @@ Each says what the program does today, and then the alternative.
 **Codes**
 - A code is a number and a check letter, so one wrong digit or two swapped ones is no book's code.
 - A book whose copies are all out has a code, but isn't in the readers' lists.
-- If a copy on the cart was last printed from a record that its row still names, and that record is
-  absent, damaged or clashing, the printing stops, even with a typed title. The codes file knows
-  only each book's last copies, so one that's been gone while its book was printed counts as new.
 - A code follows a corrected description only if no copy has the old one any more, and a copy has
   the same number, language and print size as before.
 - If that copy's row names the same record, and finds it, the book has to keep its title or its
@@ -121,11 +100,19 @@ Each says what the program does today, and then the alternative.
   list.
 - "Other books" is always last and spelled that way, even if a record, a row or a "to" gives it.
 - Under a subject, a numbered book is filed by its series.
+- A work is under a heading once, and `--max-subjects` counts the headings that are left once
+  corrected. Neither it nor a correction affects the headings for large print and languages.
 
 **Series**
 - Series of one name by different authors are different series, unless a record enters that name as
   a title (440 or 830) or gives the books one series author (800), or the name is typed or in a
   correction's "to". A series with books by several authors has its own heading in the author list.
+- After a book whose series are all by several authors, the author list names the one in which its
+  number is lowest, whichever is typed first.
+- The notes run from 1 up to the highest number under 500 that's typed or that a donated record
+  gives for that series.
+- A book takes nothing but its series and number from a record that its copies don't use. It only
+  joins a series that's named by the record or row of some copy on the cart, available or out.
 - A volume counts as there in any language or print size. An omnibus counts for all its numbers, so
   one numbered 498-502 takes the notes up to 499. They may be a range, or a list such as "1 & 2",
   which counts only as far as it has no gap. A story numbered 2.5 doesn't count for 2.
@@ -150,13 +137,10 @@ Each says what the program does today, and then the alternative.
 
 **Typed series**
 - A typed series counts as if the copy's record gave it, after the corrections. A row that's gone
-  gives no series, number or spelling, but a bad number there still stops the printing.
-- A typed number can't be read if it has a slash, two hyphens, or a word that's a month's English
-  name or at least its first three letters. A record's number may have those.
-- A typed number replaces every number that a donated record gives that work in that series, even
-  in deciding how far the notes run. Two copies of one work can't have different ones.
+  gives no series, number or spelling.
+- A replaced number doesn't count in deciding how far the notes run, and may become missing.
 - The subject list shows the series that's typed first in the inventory for any copy of the work,
-  leaving out those that are dropped.
+  leaving out those that are dropped. If the work has no number there, it shows no series.
 
 **Corrections**
 - A series' name is compared without its case, accents, punctuation, leading article, or a last
@@ -167,23 +151,21 @@ Each says what the program does today, and then the alternative.
 - A record gives only the names that are read from it. So a "from" doesn't match a printed name
   (490) that a standard one stands for, or a FAST heading that isn't used. Dropping a record's other
   headings doesn't bring in its FAST ones.
-- A "from" gets no warning if any record or row gives it, even one that's unused or gone.
-- A subject that's typed as a language's heading, such as "Spanish, books in", or whose "to" is one,
-  is dropped, since that heading has just the books in that language.
-- Each row whose "to" is such a heading, or is a series that says large print, gets a warning. So
-  does each inventory row that types one, unless the copy is gone or a correction renames it.
+- A "from" that no record or row gives gets a warning. A record that's unused counts, and so does a
+  row that's gone.
+- A series whose typed or corrected name says large print is dropped. So is a subject whose typed or
+  corrected name is a language's heading, such as "Spanish, books in". Each row that has such a name
+  in "to" gets a warning. So does each that types one, unless the copy is gone or a correction
+  renames it.
 
 **Corrected authors**
 - Both readers' lists go by the corrected author, even in deciding which books and records are of
-  one work, and which series are one author's. Codes and the staff list go by the name that's given.
+  one work, and which series are one author's.
 - So two books that differ only in their author's name are side by side, each with its own code and
   count, and can't have different typed numbers in one series. They're matched as two print sizes
   are, so if only one has a uniform title, it may go beside a book with a subtitle instead.
-- A "from" with years also counts for the name without them, if a copy on the cart is typed so.
 - A series' author (800) is corrected too, so that the series isn't split. But a "from" that's only
   there, or is only a translator, a subject or a second author, gets the warning.
-- An author with no letter or digit, such as "?", is blank, and so is a "to" of "No author". So a
-  "from" of "?" stops the printing, unless its "to" is blank too.
 - Two books with one title are one work once their authors are both dropped, as any two with no
   author are. They keep their own codes, but are side by side and share their subjects and series.
 - A book whose author is dropped doesn't go under another name in its record.
