@@ -1,8 +1,30 @@
 # bookcart
 
-Prints a paper catalog of a book cart, for readers who have no computer. It joins donated MARC text
-records to the cart's inventory, groups editions of the same work, and writes paged lists by author
-and by subject, with request codes and with series in reading order.
+bookcart prints a paper catalog of a book cart, for readers who have no computer. You give it the
+library records that were donated, and a spreadsheet of the copies on the cart. It lists the
+available books by author and by subject, with each series in reading order.
+
+Each book has a request code, which a reader writes on a slip. Editions of one book share a code,
+but large print and translations have their own. The codes stay the same from one printing to the
+next, so an old catalog can still be used.
+
+## Printing your first catalog
+You need the donated records, as MARC text, and an inventory, which is a spreadsheet saved as CSV.
+The inventory has a row for each copy, with its number, its ISBN or record number, and whether it's
+available. For a copy with no record, type its title. These are some rows of example/cart.csv:
+
+    copy,record,status,title,author,subject
+    A3,103,out,,,
+    B1,978-0-684-80122-3,available,,,
+    C2,,available,The GED study guide,,Education
+
+From this folder, build the program and print the example cart:
+
+    stet release -o out/bookcart
+    out/bookcart example/records.mrk --inventory example/cart.csv --codes codes.json \
+      --first-printing --out catalog.txt --staff staff.txt
+
+That writes three files. The readers get catalog.txt. This is an excerpt from its first page:
 
     Hemingway, Ernest
       005F  The old man & the sea (2 copies)
@@ -15,63 +37,89 @@ and by subject, with request codes and with series in reading order.
       002C      Harry Potter y la piedra filosofal [Spanish]
       004E    4. Harry Potter and the goblet of fire
 
-## Running it
-Build it with `stet release -o out/bookcart`. Then print the example cart:
+You keep staff.txt, which says which copies to hand over for each code. This is an excerpt too:
 
-    out/bookcart example/records.mrk --inventory example/cart.csv --codes codes.json --first-printing
+      005F  The old man and the sea / Hemingway, Ernest
+              Available: B1, B2 (The old man & the sea)
 
-**Keep codes.json, and back it up.** It's what keeps the codes the same. Leave out
-`--first-printing` from then on, so that a missing file is noticed:
+Print both in a fixed-width font. The third file, codes.json, remembers the codes. **Keep it, and
+back it up.** For your own cart, start a new one, so that it doesn't have the example's books.
+
+## Printing the next one
+Bring the inventory up to date. Mark copies as `out` or `gone`, and add a row, with a new number,
+for each new copy. Then run the same command without `--first-printing`, so that the program stops
+if the codes file has gone missing:
 
     out/bookcart example/records.mrk --inventory example/cart.csv --codes codes.json \
       --out catalog.txt --staff staff.txt
 
-The staff list says which copies to hand over for each code, including codes from old printings.
-Both lists are UTF-8 text for a fixed-width font, with a form feed between pages. `--help` has the
-options for the page's size, title and date, and `--max-subjects` shortens the subject list.
+Give all the records every time, old and new. If something needs mending, the program names the file
+and the line, and prints no catalog. After adding books, check the staff list for two different ones
+under one code. [Limits](#limits) says when that happens, and what to do.
 
-It exits with 1 if the inventory, a copy's record, the corrections or the codes file needs mending,
-with 2 for a bad command line or an input that can't be read, and with 3 if the codes or a list
-can't be written.
+## What's proved, and what's only tested
+The compiler proves these things of every printing that finishes:
+- Each copy on the cart belongs to one book, and each book has a code that no other has.
+- Both lists have the code of every book that's available, and no other code.
+- No code is removed or comes to mean another language or print size. A book whose description
+  hasn't changed keeps its code, unless an older version of the program took another book for it.
+- A title is filed without the leading characters that its record says to skip.
+- In the author list, a series is in the order of its whole numbers. One that you typed for a copy
+  on the cart is never called missing.
+- No line is lost at the edge or the foot of a page.
+
+**The proofs take each record and row as the program read it.** Reading is only tested. So is
+deciding which copies are one book, and which names are one author or one series. A misreading can
+therefore still give two books one code, miss large print, or call an owned volume missing. The
+warnings and the printed wording are only tested too. [The last section](#the-proofs-in-detail) has
+the full list.
+
+# Details
+NOTES.md has the finer rules. `--help` lists the options, such as the page's size and title, and
+`--max-subjects`, which shortens the subject list. The lists are UTF-8, with a form feed between
+pages. The program exits with 1 if an input or the codes file needs mending, with 2 for a bad
+command line or an input that can't be read, and with 3 if a file can't be written.
 
 ## The records
 Name any number of files, in UTF-8. A line may be in MarcEdit's style, `=245  14$aThe hobbit`, or
 spaced, as in `245 14 $a The hobbit`, and `|` or `‡` may stand for `$`. A blank line or a leader
 separates records. A damaged record is skipped, with a warning.
 
-**Give the records at every printing.** If a copy on the cart was last printed from the record that
-its row still names, and that record is now absent, damaged or clashes with another, the printing
-stops before anything is written, even if the row has a typed title. The copy is named. Restore the
-record, or change its "record" cell: add the donor's code, or blank it to use the typed title.
+The printing stops if a copy on the cart was last printed from the record that its row still names,
+and that record is now absent, damaged or clashes with another. A typed title doesn't prevent that.
+Restore the record, add the donor's code to the "record" cell, or blank it to use the typed title.
 
 ## The inventory
-A CSV file with a row for each copy. It needs the first three of these columns, and any that aren't
-listed here are ignored.
+It needs the first three of these columns. Any that aren't listed here are ignored.
 
 | Column | What goes in it |
 |-|-|
 | copy | The copy's own number or barcode. |
 | record | Its ISBN, or its record's control number (001). If two donors used one number, put the donor's code (003) first, as in `(DLC)12345`. |
 | status | `available` (or blank, `in`, `on cart`), `out` (or `checked out`, `on loan`, `held`, `repair`), or `gone` (or `lost`, `missing`, `withdrawn`). |
-| title, author | Used if the copy has no record. Write the surname first. Years after a last comma, as in `King, Stephen, 1947-`, are left out. |
-| subject | A heading to add to any that the record has. One that says large print stops the printing, even if the copy is gone, so use the "large print" column. A language's heading, such as "Spanish, books in", is dropped with a warning. |
-| series | A series to put the copy's whole work in, unless the copy is gone. The work stays in its other series, but the subject list shows the one that's typed first. |
-| series number | Its number there, such as `3`, `2.5` or `1-3`. This replaces every number that the records give the work in that series. Leave it blank to keep theirs. One that can't be read, or has no series, stops the printing, even if the copy is gone. So does one with a month's name (even shortened), a slash or two hyphens, since a spreadsheet may turn `1-3` into `3-Jan`. Write `v. 1-3` to prevent that. |
-| language, large print | A language, and `yes` or `no`. These overrule the record. A language that isn't a known name or code is still used, with a warning unless the copy is gone. |
+| title, author | These are used if the copy has no record. Write the surname first. Years after a last comma, as in `King, Stephen, 1947-`, are left out of every list. They're a number of four digits, or two numbers such as `354-430`. |
+| subject | A heading to add for the whole work, in every language and print size. |
+| series | A series to put the whole work in, beside any that it's in already. |
+| series number | Its number there, such as `3`, `2.5` or `v. 1-3`. This replaces every number that the records give the work in that series. |
+| language, large print | A language, and `yes` or `no`. These overrule the record. An unknown language is used, with a warning unless the copy is gone. |
 
-**Don't use `"` as a ditto mark, or begin a cell with a stray one.** It makes one cell of everything
-up to the next. So a cell with both a line break and the file's separator stops the printing, in any
-column, and is given with its file and its row's first line. A cell with just a line break is
-accepted, with a warning if its last line could be a copy's row.
+These stop the printing, even if the copy is gone:
+- A subject says large print. Use the "large print" column.
+- A series number can't be read, has no series, or may be a date. That's one with a slash, two
+  hyphens or a month's English name, even cut to three letters, since a spreadsheet may turn `1-3`
+  into `3-Jan`.
+- A cell has both a line break and the file's separator. **Don't use `"` as a ditto mark, or begin a
+  cell with a stray one,** since it makes one cell of everything up to the next.
 
-Two copies of one work can't have different typed numbers in one series. That stops the printing,
-and both are named. **So volumes with one title need typed titles that differ,** such as
-"Bone, vol. 1" and "Bone, vol. 2". A typed title is only used if the copy has no record, so leave
-"record" blank for those.
+A cell with just a line break gets a warning if its last line, read as a row, has a title or finds a
+record, and is available or out.
+
+The printing also stops if two copies of one work have different typed numbers in one series. So
+volumes with one title need typed titles that differ, and a blank "record".
 
 ## Correcting authors, series and subjects
 `--corrections fixes.csv` names a CSV file, which is read as the inventory is. Give it at every
-printing. Nothing in it changes a code.
+printing. It never changes a code, and the staff list keeps the name that's on the book.
 
     kind,from,to
     author,"Dostoevsky, Fyodor","Dostoyevsky, Fyodor"
@@ -81,112 +129,135 @@ printing. Nothing in it changes a code.
     subject,Suspense fiction,Thrillers
     subject,*,
 
-- Wherever a record or the inventory would put a book under the author in "from", both readers'
-  lists treat it as by the one in "to". A "to" that's blank, `?` or `No author` puts it under "No
-  author". Write the whole name as it's printed. Case, accents and punctuation don't count, and the
-  first "to" gives the spelling.
-- That author has one heading, with the editions of each work side by side and one order for each
-  series. Translators and subjects aren't changed, and the staff list keeps the name on the book.
-- Wherever a record or the inventory gives the series or subject in "from", it counts as the one in
-  "to". A blank "to" drops it. Write a subject's whole heading, as in `Lawyers - Fiction`.
-- Series that come to have one name have one order and one note. A name that's typed or in "to" is
-  one series whoever wrote its books.
-- `subject,*,` drops every heading from a record that no subject row names, in either column. It
-  spares typed subjects. To keep a heading as it is, put it in both columns.
-- A work is under a heading once, and `--max-subjects` counts what's left. With none left, it goes
-  under "Other books". The headings for large print and languages aren't affected.
-- Any other "from" that no record or inventory row gives gets a warning.
+Wherever a record or the inventory gives the name in "from", the readers' lists use the one in "to".
+Write the whole name as it's printed, such as `Lawyers - Fiction`. Case, accents and punctuation
+don't count. An author's "from" with years covers the name without them too, if a copy on the cart
+is typed with those years.
 
-These stop the printing before anything is written, and each is given with its line:
-- a missing column, another kind, a blank "from", or any other use of `*` alone
-- an author's "from" of `?`, which counts as blank, unless its "to" is blank too
-- a cell with both a line break and the file's separator
-- a subject's "to" that says large print
-- two rows of one kind that send one "from" to different names, or one to a name and one to none
-- a "to" that another row of its kind drops, or changes to a different name
+A blank "to" drops a series or a subject, and puts an author's books under "No author". An author
+with no letter or digit, such as `?`, counts as blank, and so does a "to" of `No author`. The row
+`subject,*,` drops every record's heading that no subject row names, and spares typed subjects. To
+keep a heading as it is, put it in both columns.
 
-## Corrected descriptions and reused numbers
-A book keeps its code through most corrections, such as filling in a typed author or changing up to
-two letters of the name. NOTES.md has the rules. It gets a new code if its language, its print size
-or a word of its typed title changes. The staff list then says under the old code where each copy
-is:
+These stop the printing:
+- A column is missing, a row has another kind, or `*` stands alone anywhere else.
+- A "from" is blank. An author's "from" of `?` is accepted only if its "to" is blank too.
+- A subject's "to" says large print.
+- Two rows of one kind disagree about one "from", or a row drops or changes another's "to".
+
+## When a book's description changes
+A book keeps its code through most changes, such as filling in a typed author or mending two letters
+of the name. It gets a new code if its language, its print size or a word of its typed title
+changes. The staff list then says under the old code where each copy is:
 
     Not on the cart as listed. Copy 7 is now under 002C.
 
 That doesn't say that it's the same book, so ask the reader whether it will do.
 
-**It's best not to reuse a copy's number.** The inventory can't always tell a correction from a
-reused number, so a reused one can pass a code to a very similar book. A typed "Poems" by "Smith" or
-by no author passes its code to "Poems" by "Smyth", and a typed "Dune" by "Herbert" to a record of
-"Dune: House Atreides" by "Herbert, Brian".
-
 ## Series and missing volumes
-A book, even a typed one, takes its series and number from every donated record of the same work, in
-any language or print size, whether or not a copy uses that record. It takes nothing else from them,
-and only joins a series that's named by the record or row of some copy on the cart, available or
-out. A book with no uniform title also takes them from a record that has its author and its very
-title, whatever that record's uniform title is, unless the records give the title to two works.
-
-The subject list has room for one series. If a work has no number in its first typed series, it
-shows none, even if the work has a number in another. After a book whose series are all by several
-authors, the author list names the one in which its number is lowest, whichever is typed first.
-
-If no donated record puts a book in its series, its number may be called missing until you type it
-in the inventory. A number that a typed one has replaced no longer counts, so it may become missing.
-
-With none typed, a work has the lowest number that its own copies' records give it, or else the
-lowest that the others do. A number isn't called missing if the records give it only to works that
-the cart owns. **So a series with two numberings may have a gap that no note mentions,** as when the
-book that belongs there has no donated record.
-
-A record doesn't say whether its number is a volume, a year or a publisher's stock number. So the
-"Missing" and "Checked out" notes speak only of numbers under 500, and run from 1 up to the highest
-such number that's typed or that a donated record gives for that series. Books numbered 500 or more
-are still listed in their series, with their numbers and in order.
+A book, even a typed one, takes its series and number from any donated record of the same work. If
+no record numbers it, its number may be called missing until you type it in the inventory. A number
+of 500 or more may be a year or a stock number, so it puts the book in order but gets no note.
 
 ## Limits
-- Two letters of a typed author may change however short the name is. With a reused number, "Poems"
-  by 李白 passes its code to "Poems" by 杜甫.
-- A "See" in the staff list ends when the copy that linked the two codes is gone.
-- A typed subject goes to the whole work, and not just to that copy's language or print size.
-- A series whose typed or corrected name says large print is dropped, and so is a subject whose
-  typed or corrected name is a language's heading, such as "Spanish, books in". Each row that types
-  it or has it in "to" gets a warning, unless its copy is gone.
+Tags such as 245 are fields of a record. A uniform title (130 or 240) is the one that catalogers
+give to all of a work's editions.
+
+### Two different books have one code
+One line says "(2 copies)", and a reader may be handed either. **To part them, blank their "record"
+cells and type titles or authors that differ,** such as "Bone, vol. 1" and "Bone, vol. 2".
+
+Volumes of a set or a series can share a code:
+- They have one title, and it isn't just the series' name, as with "Bone: the collection". Or one
+  record has the ISBNs of both.
+- Their numbers follow a subtitle that doesn't count, as in "a novel, book 2" or "or, The whale,
+  vol. 2 of 2".
+- They have one uniform title, and are numbered as in "Attack on Titan 2", "Naruto: vol. 2, The
+  worst client", "tomo segundo", "segunda parte" or "second volume". Or the uniform title names a
+  part already, as "Bible. New Testament" does for "Volume 1, The Gospels" and "Volume 2, Acts".
+- They're titled by their series, and numbered as in "season 8, v. 2", or in Roman numerals from XL.
+- Their records wrongly say to skip the first word, as of "Bone 1" and "Rasl 1".
+
+So can other books:
+- Their authors differ only in a title (100 $c), as Pope Francis and Francis of Assisi do. Those
+  also share a heading. Or they have one title, and name only an organization (710).
+- They're collections under the uniform title "Tales", "Stories", "Poetry" or "Cuentos".
+- They have any other one uniform title, as a novel and its graphic novel may, or two Bibles of one
+  version. Selections with one title from two parts of one version share a code too.
+- They differ only in their year, or in being abridged, in braille or recorded.
+- A dollar sign cuts their titles short, as in "Common $ense", or a price does in a uniform title.
+  Write `{dollar}` in the record.
+- A wrapped line of a record begins with three capitals or digits, as in "GED math" or "LARGE PRINT
+  ed.", and is dropped with no warning. Indent that line.
+
+### A translator is wrong or isn't named
+Two translations may then share a code. Give each translator a line in the record, such as
+`=700  1\$aSmith, Ann,$etranslator`, and give any other 700 its role.
+- "Dr. Ann Smith" is read as "Dr", and "John Smith Jr." as "Jr.".
+- "Ann Lee, Bo Kim, and Cy Day" is read as Lee alone, and "Pevear and Volokhonsky" as Volokhonsky.
+- The writer of an introduction may be taken for a translator.
+- Nobody is found in "Translated By ...", "..., translator", "English version by ...",
+  "translation, ..." or "traducción del inglés de ...".
+
+### The print size or the language is wrong
+The copy may then share the regular English code. Use the "large print" and "language" columns, and
+head them just so, since "LP" or "Lang" is ignored with no warning, as "Series #" is.
+- Large print is missed if it's given only as "Lrg. print", in a subtitle that doesn't count, or in
+  an 008 whose spaces were lost or changed on a web page.
+- Rarely, an 008 that has lost its spaces makes a regular book large print, as with Yiddish.
+- A language is missed if only a note (546) or a subtitle gives it. A typed "The firm: a novel
+  (Spanish edition)" shares the code of "The firm".
+- A language that the program doesn't know is printed as it's given, such as `[fin]`, even with a
+  control character in it.
+
+### An old code gets another book
+- A reused copy number can look like a correction, so **don't reuse numbers.** A typed "Poems" by no
+  author passes its code to anyone's, Smith's passes it to Smyth's, and 李白's to 杜甫's. A typed
+  "Dune" by "Herbert" passes it to a record of "Dune: House Atreides" by "Herbert, Brian".
+- If a control number comes to find another record with the same author or title, the code follows.
+  That can happen when one donor's file is left out, so put the donor's code in the "record" cell.
+- A code that an older version gave to a misread book goes to the book that the old list described,
+  unless its copies' records or its first typed title show otherwise.
+
+### One book has two codes, or an old code leads nowhere
+Where titles differ, make them agree in the records or the inventory.
+- "Vol. 2" and "volume 2" are two books, and so are "4:50" and "4.50", "20,000" and "20000", or
+  `[fin]` and `[finnish]`. Under a uniform title, so are editions with and without "book 2".
+- Two books that differ only in their author's name keep both codes once it's corrected or dropped.
+- A "See" in the staff list ends when the copy that linked the two codes is gone. The old code then
+  says "No longer on the cart", though another copy may be there.
 - A lost record doesn't stop the printing for a copy that was gone when its book was last printed.
   That copy is listed by its typed title, with a warning, and doesn't take the book's code with it.
-- If a record is left out and another donor's has its control number, that looks like a corrected
-  record. The code follows if the author or the title is the same, so use the donor's code (003).
-- A row that quotation marks join to the one above, with no separator between them, only gets its
-  warning if it has a title or finds a record, and its status can be read.
-- An older build's code for a misread book can only be told by its copies' records, or its first
-  typed title. Without those, it goes to the book that the old list described.
-- Two books that differ only in their author's name keep their two codes once it's corrected, so the
-  title is listed twice. That goes for two books with one title whose authors are both dropped, too.
-- Volumes with one title may still share a code, unless their records number them in one of the ways
-  that NOTES.md gives. Two of "Bone: the collection" do, even if their series' numbers differ.
-- "Vol. 2" and "volume 2" are two books, even under one uniform title.
-- Selections with one title from two parts of one Bible version, such as Psalms and Proverbs, share
-  a code. So do "Bone 1" and "Rasl 1" if their records wrongly say to skip the first word.
-- Under a uniform title, "book 2" or "tomo 2" is like "vol. 2". So an edition that's subtitled
-  "book 2" of its series has another code than one that isn't.
-- An 008 that has lost its spaces, as on a web page, can give a known language, but can't show large
-  print. If the record says so nowhere else, use the "large print" column.
 
-## What's proved, and what's tested
-These gaps apply to everything that's called proved:
-- **The proofs take each record and row as the program read it.** Reading is only tested, and so is
-  deciding which copies are one book, and which names are one author or one series. So a misreading
-  can still give two books one code, miss large print, or split a series and call an owned volume
-  missing. REVIEWS.md has cases of each.
-- A book's code is followed all the way to the text of the lists. Its title, author, number and
-  notes are proved where they're worked out, and their printed wording is only tested.
-- The proofs are about runs that finish, and don't rule out a crash.
+### A series is split or misnumbered
+- One series is printed as two, and an owned volume is called missing, if only some records skip the
+  "Los" of "Los cinco", or if one adds "/ Robert Jordan" to the name. Join them by a correction,
+  such as `series,Los cinco,Los cinco`.
+- "Season 8, v. 2" is read as 8, "2nd ser., v. 5" as 2, "v. 1, 2nd ed." as 1-2, and "libro dos" as
+  no number. Type the series and the right number.
+- A typed ".5" is read as 5, and "1½" or "1 & 3" as 1, with no warning. Write `0.5` or `1.5`.
+- A book may be shown by its publisher's number, as "40. Naruto" is for volume 1. Type its own
+  series and number, and drop the publisher's.
+- Volumes that are titled by their series all look alike if it's dropped, and in the subject list if
+  another series is typed first with no number.
+- An unused record of another author's "Chronicles ; 40" (830) can give your "Chronicles" the note
+  "Missing: 2-40". One of "Dune: House Atreides" can give its number to a book with the uniform
+  title "Dune". Take such a record out of the file.
+- A series with two numberings may have a gap that no note mentions. Type the numbers that you want.
+
+### A copy, an author or a subject is left out
+- A row that quotation marks join to the one above gets no warning if it has no title and finds no
+  record, or if its status can't be read.
+- A correction's row that stops after "from" drops that name, as a blank "to" would.
+- `--max-subjects` may drop a typed subject unless it's on the work's first row.
+
+## The proofs in detail
+These add to the list at the top. They don't rule out a crash. A book's code is followed all the way
+to the text of the lists. Its title, author, number and notes are proved where they're worked out,
+and their printed wording is only tested.
 
 **Proved of copies and codes**
-- If the inventory is accepted, each copy that isn't gone belongs to exactly one book. A book never
-  mixes languages or print sizes.
-- Every book gets a code that no other has. No code is ever removed or respelled, and none comes to
-  mean another language or print size.
+- A book never mixes languages or print sizes, and no code is ever respelled.
 - A saved codes file reads back the same, and a book on the cart gets the code that's saved for it.
   The exception is a code that an older build saved for other books, which it read as this one.
 - Saved codes are refused just if a copy whose record can't be found was last printed from it.
@@ -217,8 +288,7 @@ These gaps apply to everything that's called proved:
   drops. The name that's then printed, in a heading or after a title, is only tested.
 
 **Proved of the lists**
-- The author list and the subject list each have the code of every book with an available copy, and
-  no other code. Only available copies are counted.
+- Only available copies are counted.
 - Each code is put beside the title of one of its available copies, with a tag unless the book is in
   English and in regular print. A large-print book's tag says so.
 - If a run succeeds, the catalog has each available copy's code in the margin of a line. The staff
