@@ -1,9 +1,5 @@
-import ./samples { lists_for }
+import ./samples { by_author, lists_for }
 import ./sheet
-
-fn by_author(records: [Str], fixes: [Str]) -> List<Text> {
-  lists_for(records, fixes: fixes)[0][2..]
-}
 
 test "an author has one heading, and a name matches only as a whole" {
   idiot = "100 1 $aDostoevsky, Fyodor. | 245 14$aThe idiot. | 650  0$aAlienation$vFiction."

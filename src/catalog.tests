@@ -1,6 +1,4 @@
-import ./samples { lists_for }
-
-fn by_author(records: [Str]) -> List<Text> { lists_for(records)[0][2..] }
+import ./samples { by_author, lists_for }
 
 test "authors are in order, and their titles are filed as their records say" {
   expect by_author([

@@ -1,15 +1,7 @@
-import ./samples { lists_for }
-
-fn problems_in(text: Str) -> List<Text> {
-  _ = read(text) catch problems {
-    return problems.all.map(each => "{each.line}: {each.message}")
-  }
-
-  []
-}
+import ./samples { by_author, lists_for, problems_in }
 
 fn bad_lines(rows: [Str]) -> List<Text> {
-  problems_in("kind,from,to\n{rows.join("\n")}").map(problem => copy problem.cut(':').0)
+  problems_in(read, "kind,from,to\n{rows.join("\n")}").map(problem => copy problem.cut(':').0)
 }
 
 test "corrections are read however the spreadsheet was saved" {
@@ -25,9 +17,9 @@ test "corrections are read however the spreadsheet was saved" {
     == [`2 series changes "The Saga" to "Farm"`, `3 subject drops "Goats"`]
 }
 
-expect problems_in("") == ["1: no column is headed \"kind\""]
-expect problems_in("kind,from") == ["1: no column is headed \"to\""]
-expect problems_in("kind,from,to,To") == ["1: two columns are headed \"to\""]
+expect problems_in(read, "") == ["1: no column is headed \"kind\""]
+expect problems_in(read, "kind,from") == ["1: no column is headed \"to\""]
+expect problems_in(read, "kind,from,to,To") == ["1: two columns are headed \"to\""]
 
 test "every bad row is reported" {
   rows = """
@@ -43,7 +35,7 @@ test "every bad row is reported" {
     series,A Reacher novel,Joe Reacher
     """
 
-  expect problems_in(rows) == [
+  expect problems_in(read, rows) == [
     `2: this row changes "Legal stories" to "Suspense", but line 8 drops "SUSPENSE"`,
     `3: "title" isn't author, series or subject`,
     `4: "from" is blank`,
@@ -71,7 +63,7 @@ test "whatever names nobody is read just as a blank cell is" {
       == read("kind,from,to\n{rows.replace("X", "")}").authors
   }
 
-  expect problems_in("kind,from,to\nauthor,{mark},Ash") == [`2: "from" is blank`]
+  expect problems_in(read, "kind,from,to\nauthor,{mark},Ash") == [`2: "from" is blank`]
 }
 
 // The first two are spellings of one name.
@@ -222,10 +214,6 @@ test "no correction changes the headings for large print and languages" {
   expect lines.join("\n").contains(
     "Large print books\n  002C  Kid [LARGE PRINT]\nSpanish, books in\n  003D  Kid [Spanish]"
   )
-}
-
-fn by_author(records: [Str], fixes: [Str]) -> List<Text> {
-  lists_for(records, fixes: fixes)[0][2..]
 }
 
 test "series that come to have one name have one order and one note" {

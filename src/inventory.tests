@@ -1,12 +1,4 @@
-import ./samples { edition_of }
-
-fn problems_in(text: Str) -> List<Text> {
-  _ = read(text) catch problems {
-    return problems.all.map(each => "{each.line}: {each.message}")
-  }
-
-  []
-}
+import ./samples { edition_of, problems_in }
 
 test "a spreadsheet is read however it was saved" {
   text = each(
@@ -38,7 +30,7 @@ test "the optional columns describe a copy" {
 
 test "every bad row is reported" {
   rows = "1,a,in\n1,b,out\n,c,in\n2,d,maybe\n3,e,in,big\n4,f,in,no,Carlos"
-  expect problems_in("copy,record,status,large print\n{rows}") == [
+  expect problems_in(read, "copy,record,status,large print\n{rows}") == [
     "3: copy 1 is on line 2 too",
     "4: the copy has no number",
     "5: \"maybe\" isn't available, out or gone",
@@ -47,28 +39,29 @@ test "every bad row is reported" {
   ]
 }
 
-expect problems_in("copy,record,status\n1,a,lost\n1,b,in").is_empty()
-expect problems_in("") == ["1: no column is headed \"copy\""]
-expect problems_in("copy,record,state") == ["1: no column is headed \"status\""]
-expect problems_in("copy,record,status,Status") == ["1: two columns are headed \"status\""]
-expect problems_in("copy,record,status\n1,\"a,in")[0].starts_with("2: ")
+expect problems_in(read, "copy,record,status\n1,a,lost\n1,b,in").is_empty()
+expect problems_in(read, "") == ["1: no column is headed \"copy\""]
+expect problems_in(read, "copy,record,state") == ["1: no column is headed \"status\""]
+expect problems_in(read, "copy,record,status,Status") == ["1: two columns are headed \"status\""]
+expect problems_in(read, "copy,record,status\n1,\"a,in")[0].starts_with("2: ")
 
 test "a cell may have a line break or the separator, but not both" {
   (separator, other) = each((",", ";"), (";", ","), ("\t", ","))
   line_break = each("\n", "\r\n")
   start = "copy,record,status,notes\n1,a,in,\"torn\nand taped\"\n2,b,lost,".replace(",", separator)
-  expect problems_in("{start}\"torn{each(separator, "{other}{line_break}")} taped\"").is_empty()
-  expect problems_in("{start}\"torn{separator}{line_break}taped\"")
+  expect problems_in(read, "{start}\"torn{each(separator, "{other}{line_break}")} taped\"")
+    .is_empty()
+  expect problems_in(read, "{start}\"torn{separator}{line_break}taped\"")
     == ["4: a quoted cell runs on over several rows; look for a stray quotation mark"]
 }
 
 test "each run of ditto marks is reported, even if the last is never closed" {
-  problems = problems_in("copy,record,status,notes\n1,a,in,\"\n2,a,in,\"\n3,a,in,\"")
+  problems = problems_in(read, "copy,record,status,notes\n1,a,in,\"\n2,a,in,\"\n3,a,in,\"")
   expect problems.map(problem => copy problem.cut(':').0) == ["2", "4"]
 }
 
 test "two columns of the librarian's own may have one heading" {
-  expect problems_in("copy,record,status,Due,Due\n1,a,out,May 1,May 8").is_empty()
+  expect problems_in(read, "copy,record,status,Due,Due\n1,a,out,May 1,May 8").is_empty()
 }
 
 table Extra | heading: Str {
@@ -101,7 +94,8 @@ test "a column that's read can't be there twice" {
     "series",
     "series number",
   )
-  expect problems_in("copy,record,status,{name},{name}") == ["1: two columns are headed \"{name}\""]
+  expect problems_in(read, "copy,record,status,{name},{name}")
+    == ["1: two columns are headed \"{name}\""]
 }
 
 test "a subject is refused just if it would make a record large print, whatever the row says" {
@@ -119,7 +113,7 @@ test "a subject is refused just if it would make a record large print, whatever 
   subject = each(words, "{words.upper_ascii()} books", "Westerns ({words.replace(" ", "-")})")
   row = "1,a,{each("in", "out", "lost")},{each("", "yes", "no")},{subject}"
   is_large = edition_of(["245 10$aHondo", "650  0$a{subject}"]).key.is_large_print
-  expect problems_in("copy,record,status,large print,subject\n{row}")
+  expect problems_in(read, "copy,record,status,large print,subject\n{row}")
     == if is_large {
       ["2: \"{subject}\" can't be a subject; use the \"large print\" column"]
     } else {
@@ -137,18 +131,19 @@ test "a series number is read as in a record" {
 test "a series number that can't be read, or has no series, is refused whatever the status" {
   status = each("in", "out", "lost")
   rows = "1,a,{status},Saga,n/a\n2,a,{status},,3\n3,a,{status},Saga,99999999999"
-  expect problems_in("copy,record,status,Series,Series Number\n{rows}") == [
+  expect problems_in(read, "copy,record,status,Series,Series Number\n{rows}") == [
     `2: "n/a" isn't a series number such as 3, 2.5 or 1-3`,
     `3: series number "3" has no series`,
     `4: "99999999999" isn't a series number such as 3, 2.5 or 1-3`,
   ]
 }
 
-expect problems_in("copy,record,status,series,series number\n1,a,in,Saga,3-Jan")
+expect problems_in(read, "copy,record,status,series,series number\n1,a,in,Saga,3-Jan")
   == [`2: "3-Jan" isn't a series number such as 3, 2.5 or 1-3`]
 
 fn is_refused(number: Str) -> Bool {
-  not problems_in("copy,record,status,series,series number\n1,a,lost,Saga,\"{number}\"").is_empty()
+  not problems_in(read, "copy,record,status,series,series number\n1,a,lost,Saga,\"{number}\"")
+    .is_empty()
 }
 
 test "no way that a spreadsheet shows a date is taken for a series number" {

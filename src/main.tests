@@ -2,6 +2,7 @@
 import server/scenarios {
   CommandResult, check_all_or_nothing, check_concurrent, read_file, run_command, write_file,
 }
+import ./inventory { Status }
 
 const records = `
   =001  r1
@@ -1003,8 +1004,6 @@ table Sample | book: Str               | lines: Str {
   sequel     | "Nanny"                 | "245 10$aNanny\n490 0 $aFarm ;$v3"
 }
 
-type Whereabouts = available | out | gone
-
 // Returns the code and the rest of each line that begins with one.
 fn coded_lines(printed: Str) -> List<(Text, Text)> {
   printed.lines()
@@ -1027,7 +1026,7 @@ fn available_copies(staff_list: Str) -> List<(Text, Text)> {
 
 // Copies' numbers are reused from one printing to the next, for whatever book is in that row.
 test "over many printings, each available copy is under one lasting code" (
-  carts: List<List<(Sample, Whereabouts)>>,
+  carts: List<List<(Sample, Status)>>,
 ) with scenarios {
   with_tool(() => {
     texts = Sample.all.map(sample => "001 {sample.name}\n100 1 $aAsh\n{sample.lines}\n")
@@ -1094,7 +1093,7 @@ table Fix       | row: Str {
 }
 
 type SeriesNumber = Int where 1 <= it <= 4
-data Shelved { donation: Donation, place: Whereabouts, is_in_bone: Bool, number: SeriesNumber? }
+data Shelved { donation: Donation, place: Status, is_in_bone: Bool, number: SeriesNumber? }
 type Shelves = List<Shelved> where it.size <= 5
 type Fixes = List<Fix> where it.size <= 3
 

@@ -8,6 +8,7 @@ import ./edition { Edition }
 import ./inventory
 import ./marc
 import ./pages { Layout }
+import ./sheet { Problems }
 import ./works
 
 // Describes the record that has these lines.
@@ -55,4 +56,18 @@ pub fn lists_for(
   layout = Layout { title: "", date: "", width: 80, height: 99 }
   printed = catalog.print(books, register, donated, corrected.authors, layout, max_subjects)
   printed.split('\u{c}').map(page => page.lines()[3..].map(line => copy line))
+}
+
+// Returns the author list of `lists_for`, from its first heading on.
+pub fn by_author(records: [Str], fixes: [Str] = []) -> List<Text> {
+  lists_for(records, fixes: fixes)[0][2..]
+}
+
+// Returns each problem that `read` finds in a spreadsheet, as "LINE: MESSAGE".
+pub fn problems_in<T>(read: fn(Str) -> T fails Problems, text: Str) -> List<Text> {
+  _ = read(text) catch problems {
+    return problems.all.map(each => "{each.line}: {each.message}")
+  }
+
+  []
 }

@@ -1,5 +1,5 @@
 import ./donations { Donations }
-import ./inventory
+import ./inventory { Status }
 
 // No one of these is a correction of another, so no code has a "See".
 table Sample | cells: Str {
@@ -10,10 +10,8 @@ table Sample | cells: Str {
   namesake   | "Emma,Tennant"
 }
 
-type Whereabouts = available | out | gone
-
 // A copy's number is its position, so the numbers are reused at each printing.
-type Rows = List<(Sample, Whereabouts)> where it.size <= 4
+type Rows = List<(Sample, Status)> where it.size <= 4
 type Printings = List<Rows> where it.size <= 6
 
 // Returns the numbers of this book's copies that are on the cart.

@@ -1,8 +1,4 @@
-import ./samples { lists_for }
-
-fn by_author(records: [Str], fixes: [Str] = []) -> List<Text> {
-  lists_for(records, fixes: fixes)[0][3..]
-}
+import ./samples { by_author, lists_for }
 
 const caspian = "100 1 $aLewis | 245 10$aPrince Caspian | 490 0 $aNarnia ;$v2"
 const nephew = "100 1 $aLewis | 245 14$aThe magician's nephew | 490 0 $aNarnia ;$v6"
@@ -49,6 +45,7 @@ test "a typed number counts with no record's, in or out, and under a corrected n
     ["series,Reacher,Jack Reacher"],
   )
     == [
+      "Child",
       "        Series: Jack Reacher",
       "          Missing: 4, 6. Checked out: 5.",
       "  001B    1. Killing floor",
@@ -58,7 +55,7 @@ test "a typed number counts with no record's, in or out, and under a corrected n
 }
 
 test "a typed omnibus counts for all its numbers, and a fraction for none" {
-  expect by_author(["{caspian} + ,Narnia,v. 1-3", "{nephew} + ,Narnia,4.50"])[1..] == [
+  expect by_author(["{caspian} + ,Narnia,v. 1-3", "{nephew} + ,Narnia,4.50"])[2..] == [
     "          Missing: 4.",
     "  001B    1-3. Prince Caspian",
     "  002C    4.5. The magician's nephew",
@@ -73,11 +70,12 @@ test "a typed number replaces an unused record's, even by way of a uniform title
   )
 
   lines = by_author(["{on_cart} + ,Saga,2", "unused | {unused} | 490 0 $aSaga ;$v{each(1, 7)}"])
-  expect lines[1] == "          Missing: 1." and lines[2].starts_with("  001B    2. ")
+  expect lines[2] == "          Missing: 1." and lines[3].starts_with("  001B    2. ")
 }
 
 test "a typed number leaves the work's other series, and other works' numbers, alone" {
   expect by_author(["{caspian} | 490 0 $aPuffin ;$v1 + ,Narnia,1", "unused | {horse}"]) == [
+    "Lewis",
     "        Series: Narnia",
     "          Missing: 2-3.",
     "  001B    1. Prince Caspian",
