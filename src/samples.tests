@@ -71,3 +71,12 @@ pub fn problems_in<T>(read: fn(Str) -> T fails Problems, text: Str) -> List<Text
 
   []
 }
+
+// Returns a record for `lists_for`, of a book in the series "Saga".
+pub fn in_saga(author: Str, title: Str, volume: Str, tag: Str = "490 0 ") -> Text {
+  "100 1 $a{author} | 245 10$a{title} | {tag}$aSaga ;$v{volume}"
+}
+
+pub fn numbered(author: Str, title: Str, series: Str, volume: Str) -> Text {
+  "100 1 $a{author} | 245 10$a{title} | 490 0 $a{series} ;$v{volume}"
+}
