@@ -1,32 +1,87 @@
-// Codes files that older builds saved.
+// Codes files that older builds saved. They're of two ages, each named for the field that it lacks.
+// Before `counts_volumes`, a set's volumes could share a key. Before `key_version`, a subtitle was
+// judged as a whole, and some large print was missed.
+import json { Json }
 import server/scenarios { read_file, write_file }
 import ../codes
 import ../filing
 import ../main { codes_for, with_tool }
 
-const bone = "100 1 $aSmith, Jeff\n245 10$aBone :$bfull color edition\n490 0 $aBone ;$v"
+// These are apart from the program's types, so that they stay as those builds wrote them.
+data SavedKey {
+  author: Text = "ash",
+  title: Text,
+  subtitle: Text? = none,
+  languages: List<Text> = ["eng"],
+}
 
-// Returns an entry as it was saved when volumes could share a key. Each copy is (number, record).
-fn older_entry(code: Str, title: Str, author: Str, key: Str, copies: [(Int, Str)]) -> Text {
-  listed = copies.map(((id, record)) => {
-    "\{\"id\":\"{id}\",\"record\":\"{record}\",\"is_typed\":false,\"has_moved\":false}"
+data SavedCopy { id: Text, record: Text, is_typed: Bool, has_moved: Bool }
+
+data SavedEntry {
+  code: Text,
+  title: Text,
+  author: Text,
+  key: SavedKey,
+  copies: List<SavedCopy>,
+  counts_volumes: Bool? = none,
+}
+
+data SavedFile { codes: List<SavedEntry> }
+SavedFile is Json
+
+fn write_codes(entries: List<SavedEntry>) {
+  write_file("codes", json.encode(SavedFile { codes: entries }))
+}
+
+// Each copy is (number, record), and one with no record was typed.
+fn before_counts_volumes(
+  code: Str,
+  title: Str,
+  key: SavedKey,
+  copies: [(Int, Str)],
+  author: Str = "Ash",
+) -> SavedEntry {
+  saved = copies.map(((id, record)) => {
+    SavedCopy { id: "{id}", record, is_typed: record.is_empty(), has_moved: false }
   })
 
-  "\{\"code\":\"{code}\",\"title\":\"{title}\",\"author\":\"{author}\",\"key\":{key},"
-    + "\"copies\":[{listed.join(",")}]}"
+  SavedEntry { code, title, author, key, copies: saved }
 }
 
-fn older_bone(copies: [(Int, Str)]) -> Text {
-  key = `{"author":"smith jeff","title":"bone","subtitle":"full color edition","languages":["eng"]}`
-  older_entry("001B", "Bone: full color edition", "Smith, Jeff", key, copies)
+fn before_key_version(
+  code: Str,
+  title: Str,
+  key: SavedKey,
+  copies: [(Int, Str)],
+  author: Str = "Ash",
+) -> SavedEntry {
+  SavedEntry { ..before_counts_volumes(code, title, key, copies, author), counts_volumes: true }
 }
 
-fn write_codes(entries: [Text]) { write_file("codes", "\{\"codes\":[{entries.join(",")}]}") }
+test "an older entry has just the fields that its build saved" {
+  key = SavedKey { title: "it" }
+  fields = `{"code":"001B","title":"It","author":"Ash","key":{"author":"ash","title":"it",`
+    + `"languages":["eng"]},"copies":[{"id":"1","record":"","is_typed":true,"has_moved":false}]`
+  entries: List<SavedEntry> = [
+    before_counts_volumes("001B", "It", key, [(1, "")]),
+    before_key_version("001B", "It", key, [(1, "")]),
+  ]
+
+  expect json.encode(SavedFile { codes: entries })
+    == `{"codes":[` + fields + "}," + fields + `,"counts_volumes":true}]}`
+}
+
+const bone = "100 1 $aSmith, Jeff\n245 10$aBone :$bfull color edition\n490 0 $aBone ;$v"
+
+fn bone_before_counts_volumes(copies: [(Int, Str)]) -> SavedEntry {
+  key = SavedKey { author: "smith jeff", title: "bone", subtitle: "full color edition" }
+  before_counts_volumes("001B", "Bone: full color edition", key, copies, "Smith, Jeff")
+}
 
 test "an older code for just volume 2 stays with it when volume 1 is donated" with scenarios {
   with_tool(() => {
     write_file("records", "001 b1\n{bone}1\n\n001 b2\n{bone}2")
-    write_codes([older_bone([(2, "b2")])])
+    write_codes([bone_before_counts_volumes([(2, "b2")])])
     expect codes_for(["1,b1,in", "2,b2,in"]) == ["002C", "001B"]
   })
 }
@@ -34,11 +89,11 @@ test "an older code for just volume 2 stays with it when volume 1 is donated" wi
 test "an older code is kept by one of its volumes, or says where its copies are" with scenarios {
   with_tool(() => {
     anna = "041 1 $aengrus\n100 1 $aTolstoy, Leo\n245 10$aAnna Karenina"
-    key = `{"author":"tolstoy leo","title":"anna karenina","languages":["eng","rus"]}`
+    key = SavedKey { author: "tolstoy leo", title: "anna karenina", languages: ["eng", "rus"] }
     write_file("records", "001 b1\n{bone}1\n\n001 b2\n{bone}2\n\n001 a\n{anna}")
     write_codes([
-      older_bone([(1, "b1"), (2, "b2")]),
-      older_entry("002C", "Anna Karenina", "Tolstoy, Leo", key, [(3, "a")]),
+      bone_before_counts_volumes([(1, "b1"), (2, "b2")]),
+      before_counts_volumes("002C", "Anna Karenina", key, [(3, "a")], "Tolstoy, Leo"),
     ])
 
     expect codes_for(["1,b1,in", "2,b2,in", "3,a,in"]) == ["001B", "003D", "004E"]
@@ -49,7 +104,7 @@ test "an older code is kept by one of its volumes, or says where its copies are"
   })
 }
 
-// An older build gave all the books of each set one key. Each is a different book.
+// Before `counts_volumes`, all the books of each set had one key. Each is a different book.
 table Tome | is_bone: Bool | ending: Str {
   bone_1   | true          | "1"
   bone_2   | true          | "2"
@@ -68,7 +123,7 @@ test "an older code only ever gets a book that it stood for, and no two volumes 
   later: Printings,
 ) with scenarios {
   war = "100 1 $aTolstoy\n240 10$aVoina i mir\n245 10$aWar and peace"
-  war_key = `{"author":"tolstoy","title":"voina i mir","languages":["eng"]}`
+  war_key = SavedKey { author: "tolstoy", title: "voina i mir" }
   stood_for = [Tome.bone_2, :war_2].map(usual => {
     drawn = Set.of(older.filter(tome => tome.is_bone == usual.is_bone)).keys()
     if drawn.is_empty() { [usual] } else { drawn }
@@ -86,8 +141,8 @@ test "an older code only ever gets a book that it stood for, and no two volumes 
         .join("\n"),
     )
     write_codes([
-      older_bone(copies[0]),
-      older_entry("002C", "War and peace", "Tolstoy", war_key, copies[1]),
+      bone_before_counts_volumes(copies[0]),
+      before_counts_volumes("002C", "War and peace", war_key, copies[1], "Tolstoy"),
     ])
 
     var tome_by_code = Map<Text, Tome>()
@@ -114,7 +169,7 @@ test "an older code stays with its description when a record is only corrected" 
   with_tool(() => {
     corrected = each("245 10$aRose", "245 10$aBone tales :$bfull color edition")
     write_file("records", "001 b1\n{bone}1\n\n001 b2\n100 1 $aSmith, Jeff\n{corrected}")
-    write_codes([older_bone([(2, "b2")])])
+    write_codes([bone_before_counts_volumes([(2, "b2")])])
     expect codes_for(["1,b1,in", "2,b2,in"]) == ["001B", "002C"]
   })
 }
@@ -129,26 +184,20 @@ test "a code that's given to volume 1 now stays with it when a record is renumbe
   })
 }
 
-// Returns an entry as it was saved once volumes were counted, but before a subtitle's parts were.
-// Each copy is (number, record), and one with no record was typed.
-fn later_entry(code: Str, title: Str, key: Str, copies: [(Int, Str)]) -> Text {
-  older_entry(code, title, "Ash", "\{\"author\":\"ash\",\"languages\":[\"eng\"],{key}}", copies)
-    .replace(`"record":"","is_typed":false`, `"record":"","is_typed":true`)
-    .replace(`"copies":`, `"counts_volumes":true,"copies":`)
-}
-
 const muertos = "245 14$aLos muertos\n490 0 $aLos muertos ;$v"
 
 test "a code that was saved for a Spanish comic's volume 2 doesn't go to volume 1" with scenarios {
   with_tool(() => {
     write_file("records", "001 m1\n100 1 $aAsh\n{muertos}1\n\n001 m2\n100 1 $aAsh\n{muertos}2")
-    write_codes([later_entry("001B", "Los muertos", `"title":"muertos"`, [(2, "m2")])])
+    write_codes([
+      before_key_version("001B", "Los muertos", SavedKey { title: "muertos" }, [(2, "m2")]),
+    ])
     expect codes_for(["1,m1,in", "2,m2,in"]) == ["002C", "001B"]
   })
 }
 
-// Each is a different book. The last build saved it under the key that's here, and showed it by
-// that title. `lines` is its record, or is blank if it's typed as shown.
+// Each is a different book. Before `key_version`, it was saved under the key that's here, and shown
+// by that title. `lines` is its record, or is blank if it's typed as shown.
 table Misread | shown: Str                | title_key: Str | lines: Str {
   firm        | "The firm"                | "firm"         | "245 14$aThe firm"
   firm_large  | "The firm"                | "firm"         | "245 14$aThe firm\n300   $c24 cm (large print)"
@@ -188,7 +237,7 @@ fn check_old_codes(older: [Misread], later: [Misreads]) {
   write_codes(List.filled_by(stood_for.size, at => {
     first = stood_for[at][0]
     copies = stood_for[at].map(book => (book.id(), book.record()))
-    later_entry(codes.code_at(at), first.shown, "\"title\":\"{first.title_key}\"", copies)
+    before_key_version(codes.code_at(at), first.shown, SavedKey { title: first.title_key }, copies)
   }))
 
   var book_by_code = Map<Text, Misread>()
@@ -214,7 +263,7 @@ fn check_old_codes(older: [Misread], later: [Misreads]) {
   }
 }
 
-test "a code from the last build gets a book that it stood for, or says where its copies are" (
+test "a code from before key_version gets a book that it stood for, or says where its copies are" (
   older: Misreads,
   later: Carts,
 ) with scenarios {
@@ -229,7 +278,8 @@ test "that holds for any one book, whether or not it's there when its namesakes 
   with_tool(() => check_old_codes([book], [first, namesakes]))
 }
 
-test "the last build's code stays with its description if nothing was misread" with scenarios {
+test "a code from before key_version stays with its description if nothing was misread"
+    with scenarios {
   (lines, row) = each(
     ("245 10$aMurder most foul", "2,r2,in"),
     ("245 10$aMurder\n250   $aLarge print", "2,r2,in"),
@@ -241,37 +291,39 @@ test "the last build's code stays with its description if nothing was misread" w
 
   with_tool(() => {
     write_file("records", "001 r1\n100 1 $aAsh\n245 10$aMurder\n\n001 r2\n100 1 $aAsh\n{lines}")
-    write_codes([later_entry("001B", "Murder", `"title":"murder"`, [(2, "r2")])])
+    write_codes([before_key_version("001B", "Murder", SavedKey { title: "murder" }, [(2, "r2")])])
     expect codes_for(["1,r1,in", row])[0] == "001B"
   })
 }
 
 test "a code that was saved with a typed author's years stays, or points to the book"
     with scenarios {
-  dated = later_entry("001B", "It", `"title":"it"`, [(1, "")])
-    .replace(`"Ash"`, `"Ash, 1947-"`)
-    .replace(`"ash"`, `"ash 1947"`)
+  key = SavedKey { author: "ash 1947", title: "it" }
+  dated = before_key_version("001B", "It", key, [(1, "")], "Ash, 1947-")
   with_tool(() => {
     write_codes([dated])
     expect codes_for([`1,,in,It,"Ash, 1947-"`, "2,,in,It,Ash"]) == ["001B", "001B"]
 
-    write_codes([dated, later_entry("002C", "It", `"title":"it"`, [(2, "")])])
+    write_codes([dated, before_key_version("002C", "It", SavedKey { title: "it" }, [(2, "")])])
     expect codes_for([`1,,in,It,"Ash, 1947-"`, "2,,in,It,Ash"]) == ["002C", "002C"]
     expect (read_file("staff") else "").lines()[4].trim() == "See 002C"
   })
 }
 
-test "two of the last build's codes that turn out to be one book both still get it" with scenarios {
+test "two codes from before key_version that turn out to be one book both still get it"
+    with scenarios {
   with_tool(() => {
     write_file("records", "001 r1\n100 1 $aAsh\n245 10$aMurder :$bdying : a novel")
     write_codes([
-      later_entry(
+      before_key_version(
         "001B",
         "Murder: dying : a novel",
-        `"title":"murder","subtitle":"dying a novel"`,
+        SavedKey { title: "murder", subtitle: "dying a novel" },
         [(1, "r1")],
       ),
-      later_entry("002C", "Murder: dying", `"title":"murder","subtitle":"dying"`, [(2, "")]),
+      before_key_version("002C", "Murder: dying", SavedKey { title: "murder", subtitle: "dying" }, [
+        (2, ""),
+      ]),
     ])
 
     expect codes_for(["1,r1,in", "2,,in,Murder: dying,Ash"]) == ["002C", "002C"]
