@@ -1,6 +1,7 @@
 // Joins the inventory to the records, and groups the copies that can stand in for each other.
 import ./donations { Donations }
 import ./edition { BookKey, Edition }
+import ./filing
 import ./inventory { Row }
 import ./language
 import ./mentions { Mention }
@@ -157,7 +158,7 @@ fn language_warnings(row: Row) -> List<Problem> {
 
 // The librarian has the book in hand, so the inventory is believed over the record.
 fn overrule(edit described: Edition, row: Row) {
-  if not row.languages.is_empty() { described.key.languages = edition.distinct(row.languages) }
+  if not row.languages.is_empty() { described.key.languages = filing.distinct(row.languages) }
   if row.is_large_print is some(is_large) { described.key.is_large_print = is_large }
   if not row.subject.is_empty() { described.subjects.insert(0, row.subject) }
 }

@@ -1,10 +1,10 @@
 // The catalog that readers choose from.
 import ./author_names { AuthorNames }
+import ./authorship
 import ./cart { Books }
 import ./codes { Register }
 import ./contents { Contents }
 import ./donations { Donations }
-import ./edition
 import ./filing
 import ./language
 import ./mentions { Mention }
@@ -363,7 +363,7 @@ fn qualifiers(offer: Offer) -> Text {
 
 fn describe(offer: Offer, remark: Str) -> Text {
   var text = offer.edition.title.text + qualifiers(offer) + works.tags(offer.edition.key)
-  translators = offer.edition.translators.map(name => edition.surname(name))
+  translators = offer.edition.translators.map(name => authorship.surname(name))
   if not translators.is_empty() { text += ", translated by {translators.join(" and ")}" }
   text += remark
   if offer.count > 1 { text += " ({offer.count} copies)" }

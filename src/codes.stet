@@ -1,5 +1,6 @@
 // Request codes, and the register that keeps them the same from one printing to the next.
 import json { Json }
+import ./authorship
 import ./cart { BookCopy, Books, Unfound }
 import ./donations { Donations }
 import ./edition { BookKey, Edition }
@@ -169,7 +170,7 @@ spec fn mends_author(was: Entry, now: Edition) -> Bool {
     or typos.takes_at_most(2, typos.letters(was.author), typos.letters(now.author))
     or typos.takes_at_most(
       2,
-      typos.letters(edition.without_years(was.author)),
+      typos.letters(authorship.without_years(was.author)),
       typos.letters(now.author),
     )
 }
@@ -260,7 +261,7 @@ fn is_mended_author(was: Str, now: Str) -> Bool {
   typed = typos.letters(was)
   typed.is_empty()
     or typos.is_within(max_typos, typed, typos.letters(now))
-    or typos.is_within(max_typos, typos.letters(edition.without_years(was)), typos.letters(now))
+    or typos.is_within(max_typos, typos.letters(authorship.without_years(was)), typos.letters(now))
 }
 
 // Says whether an older build saved this entry under a key that now means another book, `namesake`.

@@ -1,5 +1,6 @@
 // The librarian's corrections, which rename or drop authors, series and subjects.
 import ./author_names { AuthorNames }
+import ./authorship
 import ./cart { BookCopy, Books }
 import ./donations { Donations }
 import ./edition { Edition }
@@ -82,7 +83,7 @@ pub fn read(text: Str) -> Corrections {
 pub fn Corrections.with_undated_authors(self, inventory_rows: [Row]) -> Corrections {
   var undated = Map<Text, Name>()
   for row in inventory_rows {
-    name = edition.without_years(row.author)
+    name = authorship.without_years(row.author)
     if row.status != :gone and name != row.author {
       undated[filing.key(row.author)] = name_of(:author, name)
     }
@@ -216,7 +217,7 @@ pub fn Corrections.unmatched(self, donated: Donations, inventory_rows: [Row]) ->
 fn authors_given(donated: Donations, inventory_rows: [Row]) -> Set<Text> {
   var keys = Set.of(donated.summaries.map(record => record.key.author))
   for typed in Set.of(inventory_rows.map(row => row.author)) {
-    keys.extend([filing.key(typed), filing.key(edition.without_years(typed))])
+    keys.extend([filing.key(typed), filing.key(authorship.without_years(typed))])
   }
 
   keys

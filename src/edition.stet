@@ -1,13 +1,14 @@
 // What a record says about a book, and which editions are the same book to a reader.
 part older_keys
 
+import ./authorship
 import ./donations
 import ./filing { Title }
 import ./language
 import ./marc { Field, Record }
 import ./mentions { Mention, PassedOver }
 import ./subjects
-import ./translators { is_translator }
+import ./translators
 import ./volumes { Volume }
 
 // Editions with equal keys can stand in for each other, and so share a request code. A key depends
@@ -68,7 +69,7 @@ pub fn Edition.of(record: Record) -> Edition? {
   uncounted = uniform.map(each => uncounted_numbering(record, title_field, each, volume))
     else version_marks(record)
   whole_key = ([title_key] + uncounted).join(" ")
-  author = author_of(record)
+  author = authorship.in_record(record)
   translated_by = translators.in_record(record)
   (series, passed_over) = mentions.in_record(record, filing.key(author))
   is_large = is_large_print(record, tells_print_size)
@@ -78,8 +79,8 @@ pub fn Edition.of(record: Record) -> Edition? {
       title: whole_key,
       subtitle: subtitle_key,
       volume,
-      languages: languages_of(record),
-      translators: distinct(translated_by.map(name => filing.key(surname(name)))),
+      languages: language.in_record(record),
+      translators: filing.distinct(translated_by.map(name => filing.key(authorship.surname(name)))),
       is_large_print: is_large,
     },
     author,
@@ -97,7 +98,7 @@ pub fn Edition.of(record: Record) -> Edition? {
 
 // Describes a book that has no record, from what the librarian typed.
 pub fn Edition.typed(typed_author: Str, typed_title: Str) -> Edition {
-  author = without_years(typed_author)
+  author = authorship.without_years(typed_author)
   title = Title.typed(typed_title)
   (title_key, subtitle) = title_keys(title)
   key = BookKey {
@@ -109,14 +110,6 @@ pub fn Edition.typed(typed_author: Str, typed_title: Str) -> Edition {
 
   Edition { key, author, title, is_typed: true }
 }
-
-pub fn distinct(take texts: List<Text>) -> List<Text> {
-  texts.sort()
-  texts.dedup()
-  texts
-}
-
-pub fn surname(name: Str) -> Str { name.cut(',').0 }
 
 pub fn title_in(field: Field, codes: Str, nonfiling: u8) -> Title {
   parts = field.all(codes).map(part => filing.display(part)).filter(part => not part.is_empty())
@@ -267,80 +260,6 @@ fn is_collective(field: Field) -> Bool {
       | "treaties etc"
 }
 
-// An anthology goes under its first editor, but a work that's known by its title has no author.
-fn author_of(record: Record) -> Text {
-  if record.fields_with(["100", "110", "111"]) is [main, ..] { return name_in(main) }
-  if record.field("130") is not none { return "" }
-  others = record.fields_with(["700"]).filter(field => not is_translator(field, record))
-  (others.first_where(may_be_editor) else others.first()).map(name_in) else ""
-}
-
-// An older record gives no roles. A name with a title ($t) is the author of a piece in the book.
-fn may_be_editor(name: Field) -> Bool {
-  roles = name.all("e4")
-  name.all("t").is_empty() and (roles.is_empty() or roles.any(role => means_editor(role)))
-}
-
-fn means_editor(role: Str) -> Bool {
-  words = filing.words(role)
-  words is not ["author", "of", ..]
-    and words.any(
-      word => word[..] is "editor" | "ed" | "edt" | "compiler" | "comp" | "com" | "author" | "aut"
-    )
-}
-
-// Dates are left out, since one library's "King, Stephen, 1947-" is another's "King, Stephen".
-pub fn name_in(field: Field) -> Text { filing.display(field.joined("ab")) }
-
-// Leaves out the years that end a typed author, as in "King, Stephen, 1947-".
-pub fn without_years(author: Str) -> Str {
-  (name, last) = author.trim_end_chars(name_ends).cut_last(',')
-  years = last else return author
-  numbers = filing.words(years)
-  if name.is_blank() or not numbers.all(word => word.bytes.all(byte => byte.is_digit())) {
-    return author
-  }
-
-  // By itself, a shorter number may be part of the name.
-  are_years = match numbers {
-    [year] => year.size == 4
-    [born, died] => 3 <= born.size <= 4 and died.size <= 4
-    else => false
-  }
-
-  if are_years { name.trim_end_chars(name_ends) } else { author }
-}
-
-const name_ends = ascii_set(" ,")
-
-fn languages_of(record: Record) -> List<Text> {
-  coded = record.fields_with(["041"]).filter(field => field.indicators[1] != '7')
-  fixed = record.controls.get("008") else ""
-  sources = [
-    coded.flat_map(coded_languages),
-    record.fields_with(["130", "240"]).flat_map(field => language.from_names(field.joined("l"))),
-    language_in_place(fixed),
-    language.at_end_of(fixed),
-  ]
-
-  distinct(sources.first_where(codes => not codes.is_empty()) else [language.english])
-}
-
-// Before there was a $h for it, a translation's 041 ran the original's code on after its own.
-fn coded_languages(field: Field) -> List<Text> {
-  only_first = field.indicators[0] == '1' and field.all("h").is_empty()
-  field.all("a").flat_map(codes => language.from_codes(codes, only_first))
-}
-
-fn language_in_place(fixed: Str) -> List<Text> { language.from_codes(fixed.slice(35, 38) else "") }
-
-// Once an 008's runs of blanks are gone, any letter may have slid to any position.
-fn has_lost_spaces(fixed: Str) -> Bool {
-  language_in_place(fixed).is_empty()
-    and not language.at_end_of(fixed).is_empty()
-    and not fixed.replace("\\", " ").contains("  ")
-}
-
 // Says whether a record may say in this subfield that its book is in large print.
 fn tells_print_size(tag: Str, code: Char) -> Bool {
   match tag {
@@ -356,7 +275,7 @@ fn tells_print_size(tag: Str, code: Char) -> Bool {
 fn is_large_print(record: Record, may_tell: fn(Str, Char) -> Bool) -> Bool {
   isbns = donations.isbns_in(record)
   fixed = record.controls.get("008") else ""
-  (fixed.slice(23, 24) == "d" and not has_lost_spaces(fixed))
+  (fixed.slice(23, 24) == "d" and not language.has_lost_spaces(fixed))
     or record.forms.any(form => form.starts_with("tb"))
     or record.fields_with(["500"]).any(note => says_only_large_print(note.joined("a")))
     or record.fields.any(field => field.subfields.any(each => {

@@ -51,6 +51,13 @@ pub fn key_without_article(text: Str) -> Text {
   if whole.cut(' ') is ("the" | "a" | "an", some(rest)) { rest } else { whole }
 }
 
+// Returns the texts in order, once each.
+pub fn distinct(take texts: List<Text>) -> List<Text> {
+  texts.sort()
+  texts.dedup()
+  texts
+}
+
 // Comparing these puts texts in order word by word, with numbers first and by their values.
 pub type Order = List<(Bool, Int, Text)>
 

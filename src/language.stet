@@ -1,6 +1,7 @@
 // Languages, by their MARC codes. One that isn't in this table is known by what the record calls
 // it.
 import ./filing
+import ./marc { Field, Record }
 
 pub const english = "eng"
 
@@ -53,8 +54,36 @@ pub fn is_known(code: Str) -> Bool { names.has(code) }
 
 pub fn name(code: Str) -> Text { names.get(code) else code }
 
+pub fn in_record(record: Record) -> List<Text> {
+  coded = record.fields_with(["041"]).filter(field => field.indicators[1] != '7')
+  fixed = record.controls.get("008") else ""
+  sources = [
+    coded.flat_map(coded_languages),
+    record.fields_with(["130", "240"]).flat_map(field => from_names(field.joined("l"))),
+    in_place(fixed),
+    at_end_of(fixed),
+  ]
+
+  filing.distinct(sources.first_where(codes => not codes.is_empty()) else [english])
+}
+
+// Before there was a $h for it, a translation's 041 ran the original's code on after its own.
+fn coded_languages(field: Field) -> List<Text> {
+  only_first = field.indicators[0] == '1' and field.all("h").is_empty()
+  field.all("a").flat_map(codes => from_codes(codes, only_first))
+}
+
+fn in_place(fixed: Str) -> List<Text> { from_codes(fixed.slice(35, 38) else "") }
+
+// Once an 008's runs of blanks are gone, any letter may have slid to any position.
+pub fn has_lost_spaces(fixed: Str) -> Bool {
+  in_place(fixed).is_empty()
+    and not at_end_of(fixed).is_empty()
+    and not fixed.replace("\\", " ").contains("  ")
+}
+
 // Reads codes that may be run together, as in "engspa". A blank or "und" says nothing.
-pub fn from_codes(text: Str, only_first: Bool = false) -> List<Text> {
+fn from_codes(text: Str, only_first: Bool = false) -> List<Text> {
   var letters = text.lower_ascii().bytes.filter(byte => byte.is_letter())
   if only_first { letters.truncate(3) }
   letters.chunks(3)
@@ -64,7 +93,7 @@ pub fn from_codes(text: Str, only_first: Bool = false) -> List<Text> {
 
 // Finds a known code in an 008's last five characters. "beng" has two, but is a biography in
 // English, since only the letters for a changed record and for its source can follow a language.
-pub fn at_end_of(fixed: Str) -> List<Text> {
+fn at_end_of(fixed: Str) -> List<Text> {
   end = fixed[fixed.first_chars(max(fixed.char_count() - 5, 0)).size..].lower_ascii()
   var found = List<(Bool, Text)>()
   for at in 0..end.size {

@@ -1,5 +1,5 @@
 // Divides the works and their series among the headings of the author list.
-import ./edition
+import ./authorship
 import ./filing
 import ./series { Series }
 import ./works { Offer, Work }
@@ -29,7 +29,7 @@ pub spec fn are_offered(listed: [Work]) -> Bool {
 
 // The surname decides first, so "Smith, Zadie" is before "Smith Jones, Ann". No author is last.
 fn author_order(author: Str) -> (Bool, filing.Order, filing.Order, Text) {
-  (author.is_empty(), filing.order(edition.surname(author)), filing.order(author), author)
+  (author.is_empty(), filing.order(authorship.surname(author)), filing.order(author), author)
 }
 
 // What goes under a heading of the author list. A series by several authors has a heading of its

@@ -2,7 +2,7 @@
 // request may come from an old printing.
 import ./cart { BookCopy, Books }
 import ./codes { Entry, Register }
-import ./edition
+import ./filing
 import ./pages { Layout, Section }
 import ./works
 
@@ -56,7 +56,7 @@ fn copy_notes(book: [BookCopy], title: Str) -> List<Text> {
 
 fn absence_note(entry: Entry, copies_by_id: Map<Text, BookCopy>, register: Register) -> Text {
   others = successors(entry, copies_by_id).map(each => register.code_of(each.edition.key))
-  if not others.is_empty() { return "See {edition.distinct(others).join(", ")}" }
+  if not others.is_empty() { return "See {filing.distinct(others).join(", ")}" }
 
   // This doesn't say that the book is the same, so it's true of a reused number too.
   moves = entry.copies.filter_map(known => {

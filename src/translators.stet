@@ -1,13 +1,13 @@
 // Who translated a book, by its record's added names (700) or else by its title page (245 $c).
 import unicode
-import ./edition
+import ./authorship
 import ./filing
 import ./marc { Field, Record }
 
 // Each name begins with its surname.
 pub fn in_record(record: Record) -> List<Text> {
   added = record.fields_with(["700"]).filter(name => is_translator(name, record))
-  if not added.is_empty() { return added.map(edition.name_in) }
+  if not added.is_empty() { return added.map(authorship.name_in) }
   credits_of(record).flat_map(credit => surnames_in(credit))
 }
 
@@ -16,7 +16,7 @@ pub fn is_translator(name: Field, record: Record) -> Bool {
   roles = name.joined("e4")
   if not filing.words(roles).is_empty() { return means_translated(roles) }
 
-  last_name = filing.words(edition.surname(edition.name_in(name))).last() else return false
+  last_name = filing.words(authorship.surname(authorship.name_in(name))).last() else return false
   credits_of(record).any(credit => {
     credit.any(word => not is_possessive(word) and filing.words(word).has(last_name))
   })
