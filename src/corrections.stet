@@ -7,6 +7,7 @@ import ./edition { Edition }
 import ./filing { Name, Title }
 import ./inventory { Row }
 import ./mentions { Mention, PassedOver }
+import ./print_size
 import ./sheet { Cells, Problem, Problems }
 import ./subjects
 import ./typos
@@ -125,7 +126,7 @@ fn parse_row(cells: Cells) -> Correction {
   }
 
   // A subject goes to the whole work, so this one would be given to its regular print too.
-  if kind == :subject and edition.says_large_print(to) {
+  if kind == :subject and print_size.says_large_print(to) {
     fail Problem { line, message: "\"{to}\" can't be a subject, since it says large print" }
   }
 
@@ -368,7 +369,7 @@ fn add_spelling(edit renames: Renames, kind: Kind, name: Name) {
 // A name that promises a print size or a language is dropped, since all editions would get it.
 fn why_misleading(kind: Kind, name: Str) -> Text? {
   match kind {
-    :series if edition.says_large_print(name) => "says large print"
+    :series if print_size.says_large_print(name) => "says large print"
     :subject if subjects.is_for_a_language(name) => "is a language's heading"
     else => none
   }

@@ -3,6 +3,7 @@ import ./edition { BookKey, Edition }
 import ./filing
 import ./marc { Record }
 import ./mentions { Mention, PassedOver }
+import ./print_size
 
 // `place` is the record's file and line, for messages.
 pub data Match { place: Text, edition: Edition }
@@ -123,7 +124,7 @@ pub fn isbns_in(record: Record) -> Map<Text, Bool> {
     for written in field.all("a") {
       key = reference_key(written[..written.skip(0, isbn_characters)])
       edit is_marked = isbns.get_or_insert(key, false)
-      is_marked = is_marked or edition.says_large_print(field.joined("aq"))
+      is_marked = is_marked or print_size.says_large_print(field.joined("aq"))
     }
   }
 

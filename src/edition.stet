@@ -2,11 +2,11 @@
 part older_keys
 
 import ./authorship
-import ./donations
 import ./filing { Title }
 import ./language
 import ./marc { Field, Record }
 import ./mentions { Mention, PassedOver }
+import ./print_size { Sign }
 import ./subjects
 import ./translators
 import ./volumes { Volume }
@@ -31,7 +31,7 @@ pub data Edition {
   has_uniform_title: Bool = false,
   printed_title: Frozen<(Text, Text)>? = none,  // The keys of 245's two parts, if `key` has others.
   is_typed: Bool = false,  // True if it's from the inventory, for want of a record.
-  was_taken_for_regular: Bool = false,  // True if it's large print that an older build missed.
+  large_print_signs: List<Sign> = [],  // The record's, though the inventory may overrule `key`.
   translators: List<Text> = [],
   series: List<Mention> = [],
   passed_over: PassedOver = PassedOver {},
@@ -72,7 +72,7 @@ pub fn Edition.of(record: Record) -> Edition? {
   author = authorship.in_record(record)
   translated_by = translators.in_record(record)
   (series, passed_over) = mentions.in_record(record, filing.key(author))
-  is_large = is_large_print(record, tells_print_size)
+  large_print_signs = print_size.signs_in(record)
   Edition {
     key: BookKey {
       author: filing.key(author),
@@ -81,14 +81,14 @@ pub fn Edition.of(record: Record) -> Edition? {
       volume,
       languages: language.in_record(record),
       translators: filing.distinct(translated_by.map(name => filing.key(authorship.surname(name)))),
-      is_large_print: is_large,
+      is_large_print: not large_print_signs.is_empty(),
     },
     author,
     title,
     qualifiers: qualifiers_of(record, title),
     has_uniform_title: uniform is not none,
     printed_title: if printed == (whole_key, subtitle_key) { none } else { Frozen.of(printed) },
-    was_taken_for_regular: is_large and not is_large_print(record, told_print_size),
+    large_print_signs,
     translators: translated_by,
     series,
     passed_over,
@@ -258,44 +258,4 @@ fn is_collective(field: Field) -> Bool {
     or filing.key(field.joined("a").cut('(').0)[..] is "works" | "novels" | "short stories"
       | "poems" | "plays" | "essays" | "correspondence" | "prose works" | "speeches" | "laws etc"
       | "treaties etc"
-}
-
-// Says whether a record may say in this subfield that its book is in large print.
-fn tells_print_size(tag: Str, code: Char) -> Bool {
-  match tag {
-    "245" => code == 'h'
-    "250" => code is 'a' | 'b'
-    "300" => code is 'a' | 'b' | 'c'
-    "340" => code == 'n'
-    "440" | "490" | "800" | "810" | "811" | "830" => true  // These are series.
-    else => tag.starts_with("6")                           // These are subjects.
-  }
-}
-
-fn is_large_print(record: Record, may_tell: fn(Str, Char) -> Bool) -> Bool {
-  isbns = donations.isbns_in(record)
-  fixed = record.controls.get("008") else ""
-  (fixed.slice(23, 24) == "d" and not language.has_lost_spaces(fixed))
-    or record.forms.any(form => form.starts_with("tb"))
-    or record.fields_with(["500"]).any(note => says_only_large_print(note.joined("a")))
-    or record.fields.any(field => field.subfields.any(each => {
-      may_tell(field.tag, each.code) and says_large_print(each.text)
-    }))
-    or (not isbns.is_empty() and isbns.all((_, is_marked) => is_marked))
-}
-
-const large_print_phrases: List<Text> = [
-  "large print", "larger print", "lg print", "giant print", "large type", "lg type", "letra grande",
-]
-
-pub fn says_large_print(text: Str) -> Bool {
-  words = filing.words(text).join(" ")
-  large_print_phrases.any(phrase => words.contains(phrase))
-}
-
-// A note that says more may be about another edition. What follows a dash is where it's quoted
-// from.
-fn says_only_large_print(note: Str) -> Bool {
-  words = filing.words(note.cut_text("--").0).join(" ")
-  large_print_phrases.has(words.trim_suffix(" edition").trim_suffix(" ed"))
 }

@@ -1,10 +1,10 @@
 // Reads the cart's inventory, a spreadsheet saved as CSV with one row for each copy.
 import unicode
 import ./donations { Donations }
-import ./edition
 import ./filing
 import ./language
 import ./mentions { Mention }
+import ./print_size
 import ./sheet { Cells, Problem, Problems }
 import ./volumes { Volume }
 
@@ -93,7 +93,7 @@ fn parse_row(cells: Cells) -> Row {
 
   // A subject goes to the whole work, so this one would be given to its regular print too.
   subject = cells.get("subject")
-  if edition.says_large_print(subject) {
+  if print_size.says_large_print(subject) {
     message = "\"{subject}\" can't be a subject; use the \"large print\" column"
     fail Problem { line, message }
   }

@@ -2,6 +2,7 @@
 import ./edition
 import ./filing { Title }
 import ./marc { Field, Record }
+import ./print_size
 import ./volumes { Volume }
 
 // `owner` is the key of the series' author. It's none if the record enters the series under its
@@ -146,6 +147,6 @@ fn numbered_part(record: Record, author: Str) -> Frozen<Mention>? {
 
 // A publisher's line, such as Penguin classics, is numbered but has no reading order.
 fn is_publishers(key: Str) -> Bool {
-  edition.says_large_print(key)
+  print_size.says_large_print(key)
     or key.words().any(word => word is "classics" | "editions" | "paperback" | "paperbacks")
 }

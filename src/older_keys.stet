@@ -22,7 +22,7 @@ pub fn Edition.has_title_of(self, was: BookKey) -> Bool {
 // Says whether a build from before `codes.key_version` 1 may have given this edition the key `was`,
 // which it doesn't have now. A record that's only been corrected since shouldn't count.
 pub fn Edition.was_taken_for(self, was: BookKey) -> Bool {
-  if @has_title_of(was) { return @was_taken_for_regular and not was.is_large_print }
+  if @has_title_of(was) { return @was_taken_for_regular() and not was.is_large_print }
 
   whole = "{@key.title} {@key.subtitle}"
   was.author == @key.author
@@ -41,9 +41,15 @@ fn Edition.may_have_been_cut_short(self) -> Bool {
     or @has_uniform_title
 }
 
-// They looked for large print in just these subfields.
-fn told_print_size(tag: Str, code: Char) -> Bool {
-  match tag {
+// Says whether its record shows large print only in ways that those builds missed.
+fn Edition.was_taken_for_regular(self) -> Bool {
+  not @large_print_signs.is_empty() and not @large_print_signs.any(sign => was_noticed(sign))
+}
+
+// They knew each kind of sign, but looked in just these subfields.
+fn was_noticed(sign: Sign) -> Bool {
+  :subfield(tag, code) = sign else return true
+  match tag[..] {
     "245" => code == 'h'
     "340" => code == 'n'
     "250" | "300" => code is 'a' | 'b'

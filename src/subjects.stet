@@ -1,7 +1,7 @@
 // Subject headings, cut down to what a reader would browse by.
-import ./edition
 import ./filing
 import ./marc { Field, Record }
+import ./print_size
 
 pub fn in_record(record: Record) -> List<Text> {
   fields = record.fields_with(["600", "610", "611", "630", "650", "651", "655"])
@@ -16,7 +16,9 @@ fn heading(field: Field) -> Text? {
   topic = filing.display(field.joined("ab"))
 
   // These describe one edition, and a work's subjects are shared by all of them.
-  if topic.is_empty() or edition.says_large_print(topic) or topic.ends_with(" language materials") {
+  if topic.is_empty()
+      or print_size.says_large_print(topic)
+      or topic.ends_with(" language materials") {
     return none
   }
 
@@ -30,7 +32,7 @@ fn heading(field: Field) -> Text? {
 }
 
 fn is_subtopic(text: Str) -> Bool {
-  not (text.is_empty() or is_fiction(text) or edition.says_large_print(text))
+  not (text.is_empty() or is_fiction(text) or print_size.says_large_print(text))
 }
 
 fn is_fiction(subdivision: Str) -> Bool {
