@@ -1,12 +1,16 @@
 // Request codes, and the register that keeps them the same from one printing to the next.
+part older_codes
+
 import json { Json }
 import ./authorship
 import ./cart { BookCopy, Books, Unfound }
 import ./donations { Donations }
 import ./edition { BookKey, Edition }
 import ./filing
+import ./print_size { Sign }
 import ./sheet { Problem, Problems }
 import ./typos
+import ./volumes
 
 // There are 23 of these, a prime, so one wrong digit or two swapped ones changes the letter. I, O
 // and Q are left out, since they look like digits in handwriting.
@@ -27,14 +31,12 @@ pub fn code_at(position: Size) -> Text {
 }
 
 // `record` is what the inventory gave, which may have named no record that could be used.
-// `has_moved` says that the number has been printed under another code since. Older codes files
-// don't have that, or `is_typed`.
+// `has_moved` says that the number has been printed under another code since. `is_typed` is none
+// only in the oldest codes files.
 pub data CopyId { id: Text, record: Text, is_typed: Bool? = none, has_moved: Bool = false }
 
 // `title`, `author` and `copies` are from the last printing at which the cart had this book.
-// `counts_volumes` is false if that was by an older build, whose keys left out some volumes'
-// numbers. `key_version` is 0 if it was by a build that cut some titles short, or missed some large
-// print.
+// `counts_volumes` and `key_version` say which build saved them, for older_codes.stet.
 pub data Entry {
   code: Text,
   title: Text,
@@ -44,8 +46,6 @@ pub data Entry {
   counts_volumes: Bool = false,
   key_version: Int = 0,
 }
-
-const key_version = 1
 
 data SavedRegister { codes: List<Entry> }
 SavedRegister is Json { is_saved = true }
@@ -229,7 +229,7 @@ pub fn is_same_copy(entry: Entry, known: CopyId, now: BookCopy) -> Bool {
 
   // Otherwise there's only the description to go by. Apart from a typo in a typed author, it may
   // say more but nothing different.
-  was_typed = known.is_typed else (known.record.is_empty() or known.record == now.record)
+  was_typed = known.was_probably_typed(now)
   has_its_author = is_same_author(was.author, key.author)
     or (was_typed and is_mended_author(entry.author, now.edition.author))
   if not has_its_author or was.volume != key.volume { return false }
@@ -256,82 +256,12 @@ fn is_same_author(was: Str, now: Str) -> Bool {
 const max_typos = 2
 
 // Compares two authors as they're written. One with no letters, such as "?", is as good as blank.
-// An older build saved a typed author's years.
 fn is_mended_author(was: Str, now: Str) -> Bool {
-  typed = typos.letters(was)
-  typed.is_empty()
-    or typos.is_within(max_typos, typed, typos.letters(now))
-    or typos.is_within(max_typos, typos.letters(authorship.without_years(was)), typos.letters(now))
+  typos.letters(was).is_empty() or is_typo_for(was, now) or is_mended_but_for_years(was, now)
 }
 
-// Says whether an older build saved this entry under a key that now means another book, `namesake`.
-pub fn is_outdated(entry: Entry, namesake: [BookCopy], donated: Donations) -> Bool {
-  claim if result { not entry.counts_volumes or entry.key_version < key_version }
-
-  is_for_other_volumes(entry, donated) or is_for_misread_books(entry, namesake, donated)
-}
-
-fn is_for_misread_books(entry: Entry, namesake: [BookCopy], donated: Donations) -> Bool {
-  if entry.key_version >= key_version { return false }
-  here = Set.of(namesake.map(each => (each.id, each.record)))
-  if entry.copies.any(known => here.has((known.id, known.record))) { return false }
-
-  editions = last_editions(entry, donated)
-  editions.any(each => each.was_taken_for(entry.key))
-    and editions.all(each => each.was_taken_for(entry.key) or not each.has_title_of(entry.key))
-}
-
-// Describes an entry's copies as they'd be read now. Of typed titles, it only has its first copy's.
-fn last_editions(entry: Entry, donated: Donations) -> List<Edition> {
-  recorded = entry.copies.filter(known => known.is_typed != true)
-  var editions = recorded.flat_map(known => donated.find(known.record).map(found => found.edition))
-  if entry.copies.first() is some(first) and (first.is_typed else first.record.is_empty()) {
-    editions.push(Edition.typed(entry.author, entry.title))
-  }
-
-  editions
-}
-
-// It's for numbered volumes alone, and its key now means their first volume, or the whole work.
-fn is_for_other_volumes(entry: Entry, donated: Donations) -> Bool {
-  not entry.counts_volumes and not entry.copies.is_empty() and entry.copies.all(known => {
-    found = donated.find(known.record)
-    known.is_typed != true
-      and not found.is_empty()
-      and found.all(each => each.edition.adds_number_to(entry.key))
-  })
-}
-
-// Keeps a book on the cart from taking an outdated entry's code. That entry gets a key that no book
-// has, so its code follows its own copies, as it would after a correction.
-pub fn Register.free_outdated_keys(edit self, books: Books, donated: Donations) {
-  claim @entries.size == (old @entries).size
-  claim every at, was in old @entries {
-    @entries[at].code == was.code
-      and is_same_form(was.key, @entries[at].key)
-      and (@entries[at] == was
-        or (books.get(was.key) is some(book) and is_outdated(was, book, donated)))
-  }
-
-  for at in 0..@entries.size {
-    if books.get(@entries[at].key) is some(book) and is_outdated(@entries[at], book, donated) {
-      @free_key(at)
-    }
-  }
-}
-
-fn Register.free_key(edit self, at: Size) {
-  proved require at < @entries.size
-
-  was = @entries[at]
-  key = BookKey { ..was.key, title: "{was.key.title} ({was.code})" }
-  if @positions.has(key) {
-    panic("no other key's title ends with this code in parentheses")
-  }
-
-  @positions.swap_remove(@entries[at].key)
-  @positions[key] = at
-  @entries[at].key = key
+fn is_typo_for(was: Str, now: Str) -> Bool {
+  typos.is_within(max_typos, typos.letters(was), typos.letters(now))
 }
 
 // For each copy's number, the entries that list it and whose books have left the cart. With each

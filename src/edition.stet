@@ -1,6 +1,4 @@
 // What a record says about a book, and which editions are the same book to a reader.
-part older_keys
-
 import ./authorship
 import ./filing { Title }
 import ./language
@@ -182,7 +180,7 @@ fn names_as_filed(title: Title) -> List<Text> {
   if subtitle[..] is "" | "manga" | "graphic novel" { [whole, main] } else { [whole] }
 }
 
-fn names_edition(text: Str) -> Bool { filing.words(text) is [.., "edition"] }
+pub fn names_edition(text: Str) -> Bool { filing.words(text) is [.., "edition"] }
 
 // These subtitles come and go from one edition to the next.
 fn is_generic(subtitle: Str) -> Bool {
