@@ -9,6 +9,7 @@ import ./edition { BookKey, Edition }
 import ./filing
 import ./print_size { Sign }
 import ./sheet { Problem, Problems }
+import ./titles
 import ./typos
 import ./volumes
 

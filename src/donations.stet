@@ -3,6 +3,7 @@ import ./edition { BookKey, Edition }
 import ./filing
 import ./marc { Record }
 import ./mentions { Mention, PassedOver }
+import ./titles { TitleKey }
 import ./print_size
 
 // `place` is the record's file and line, for messages.
@@ -12,7 +13,7 @@ pub data Match { place: Text, edition: Edition }
 pub data Summary {
   key: BookKey,
   has_uniform_title: Bool,
-  printed_title: Frozen<(Text, Text)>?,
+  printed_title: Frozen<TitleKey>?,
   series: List<Mention>,
   passed_over: PassedOver,
 }

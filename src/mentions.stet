@@ -1,8 +1,8 @@
 // What a record says about the series that its book is in.
-import ./edition
 import ./filing { Title }
 import ./marc { Field, Record }
 import ./print_size
+import ./titles
 import ./volumes { Volume }
 
 // `owner` is the key of the series' author. It's none if the record enters the series under its
@@ -110,14 +110,14 @@ pub fn Mention.printed_key(self) -> Text {
 
 fn standard_mention(field: Field) -> Mention {
   claim if field.tag == "440" or field.tag == "830" {
-    result.name.nonfiling == edition.count_to_skip(field)
+    result.name.nonfiling == titles.count_to_skip(field)
   }
 
   if field.tag[..] is "440" | "830" {
-    return mention_of(edition.title_in(field, "anp", field.indicators[1]), none, field.joined("v"))
+    return mention_of(titles.in_field(field, "anp", field.indicators[1]), none, field.joined("v"))
   }
 
-  name = Title.typed(edition.title_in(field, "tnp", '0').text)
+  name = Title.typed(titles.in_field(field, "tnp", '0').text)
   mention_of(name, filing.key(field.joined("ab")), field.joined("v"))
 }
 
@@ -141,7 +141,7 @@ fn numbered_part(record: Record, author: Str) -> Frozen<Mention>? {
   title = try record.field("245")
   numbering = title.joined("n")
   if numbering.is_empty() { return none }
-  part = mention_of(edition.title_in(title, "a", title.indicators[1]), author, numbering)
+  part = mention_of(titles.in_field(title, "a", title.indicators[1]), author, numbering)
   if part.volume is none { none } else { Frozen.of(part) }
 }
 

@@ -1,4 +1,5 @@
 import ./samples { edition_of }
+import ./edition
 
 fn series_of(lines: Str) -> List<Text> {
   edition_of(["100 1 $aJordan, R.", "245 10$aWinter", lines]).series.map(mention => {

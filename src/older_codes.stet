@@ -78,7 +78,7 @@ fn adds_number_to(now: Edition, was: BookKey) -> Bool {
   if was.title == key.title {
     return was.volume.is_empty()
       and not key.volume.is_empty()
-      and edition.names_edition(now.title.text)
+      and titles.names_edition(now.title.text)
   }
 
   added = key.title.strip_prefix("{was.title} ") else return false

@@ -47,5 +47,5 @@ fn books_by_printed_title(
 fn as_printed(record: Summary, authors: AuthorNames) -> WorkKey {
   work = work_key(record.key, authors)
   printed = record.printed_title else return work
-  WorkKey { ..work, title: printed.0, subtitle: printed.1 }
+  WorkKey { ..work, title: printed.main, subtitle: printed.subtitle }
 }

@@ -1,4 +1,5 @@
-// Which titles are one book, and how they're shown, as the lists print them.
+// Which titles are one book, and how they're shown, as the lists print them. edition.tests compares
+// their keys.
 import ./samples { by_author, lists_for }
 
 test "readers can tell the Bibles apart" {

@@ -144,6 +144,13 @@ const volume_words: List<Text> = [
   "book", "libro",
 ]
 
+// Says whether a part of a title that wouldn't otherwise count still tells two volumes apart. This
+// knows fewer words than `volume_words`, so "a novel, book 2" doesn't. To add one would change the
+// keys that codes are saved under (older_codes.stet).
+pub fn ends_with_volume(part: Str) -> Bool {
+  filing.words(part) is [.., "vol" | "volume" | "v" | "part" | "pt", number] and is_number(number)
+}
+
 // Returns the words of any numbering that ends a title, such as "vol. 2" or "v. 1, part 2 of 3".
 pub fn numbering_at_end(title: Str) -> List<Text> {
   words = filing.words(title)
