@@ -21,11 +21,11 @@ type Kind = author | series | subject
 // `to` is none if the row drops its `from`.
 data Correction { line: Int, kind: Kind, from: Name, to: Name? }
 
-// `drops_other_subjects` stands for the row "subject,*,", which isn't among `rows`.
+// What the file's rows come to for one inventory.
 pub type Corrections {
-  rows: List<Correction> = [],
-  drops_other_subjects: Bool = false,
-  pub readonly authors: AuthorNames = AuthorNames {},
+  rows: List<Correction>,
+  drops_other_subjects: Bool,
+  pub readonly authors: AuthorNames,
 }
   // Whichever book it is, it's never listed under a name that a row has changed or dropped.
   claim every row in @rows {
@@ -57,11 +57,21 @@ spec fn is_named_in(row: Correction, kind: Kind, key: Text) -> Bool {
   row.kind == kind and (row.from.key == key or row.to?.key == key)
 }
 
-pub fn Corrections.new() -> Corrections { Corrections {} }
+// Fails if a row contradicts another once it counts for a typed author's name without its years.
+pub fn Corrections.of(written: Written, inventory_rows: [Row]) -> Corrections {
+  undated = rows_without_years(written.rows, inventory_rows)
+  rows = written.rows + undated
+  if not undated.is_empty() { refuse_contradictions(rows) }
+  Corrections {
+    rows,
+    drops_other_subjects: written.drops_other_subjects,
+    authors: names_for_authors(rows),
+  }
+}
 
 // A typed author loses its years. So a row whose "from" is typed with them, for a copy on the cart,
-// counts for the name without them too. This fails if that contradicts another row.
-pub fn Corrections.with_undated_authors(self, inventory_rows: [Row]) -> Corrections {
+// counts for the name without them too.
+fn rows_without_years(rows: [Correction], inventory_rows: [Row]) -> List<Correction> {
   var undated = Map<Text, Name>()
   for row in inventory_rows {
     name = authorship.without_years(row.author)
@@ -70,17 +80,8 @@ pub fn Corrections.with_undated_authors(self, inventory_rows: [Row]) -> Correcti
     }
   }
 
-  added = @rows.filter_map(row => {
-    if row.kind == :author {
-      Correction { ..row, from: try undated.get(row.from.key) }
-    } else {
-      none
-    }
+  rows.filter_map(row => {
+    if row.kind != :author { return none }
+    Correction { ..row, from: try undated.get(row.from.key) }
   })
-
-  if added.is_empty() { return self }
-  rows = @rows + added
-  problems = contradictions(rows)
-  if not problems.is_empty() { fail Problems { all: problems.sorted_by(each => each.line) } }
-  Corrections { ..self, rows, authors: names_for_authors(rows) }
 }

@@ -55,12 +55,25 @@ expect bad_lines([each("author,*,", "author,*,Ash", "author,Ash,*", "author,,Ash
 expect bad_lines(["subject,*,", "subject,*,", "series,M*A*S*H,M*A*S*H", "subject,Large type,"])
   .is_empty()
 
+test "only an empty from is called blank in a row that has a star" {
+  (cells, message) = each(
+    (",*", `"from" is blank`),
+    ("*,Ash", `* can only be a subject's "from", with a blank "to"`),
+    ("?,*", `* can only be a subject's "from", with a blank "to"`),
+  )
+
+  expect problems_in(read, "kind,from,to\nauthor,{cells}") == ["2: {message}"]
+}
+
+fn authors_after(rows: Str) -> AuthorNames {
+  Corrections.of(read("kind,from,to\n{rows}"), []).authors
+}
+
 test "whatever names nobody is read just as a blank cell is" {
   mark = each("?", "??", "[?]", "-", "…", "&", "+")
   nobody = each(mark, "No author", "NO AUTHOR.", "[no author]")
   for rows in ["author,Ash,X", "author,Ash,X\nauthor,Ash,", "author,Ash,X\nauthor,Yew,X"] {
-    expect read("kind,from,to\n{rows.replace("X", nobody)}").authors
-      == read("kind,from,to\n{rows.replace("X", "")}").authors
+    expect authors_after(rows.replace("X", nobody)) == authors_after(rows.replace("X", ""))
   }
 
   expect problems_in(read, "kind,from,to\nauthor,{mark},Ash") == [`2: "from" is blank`]

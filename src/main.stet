@@ -92,7 +92,7 @@ fn run(options: Options) {
   var donated = read_records(options.records)
   written = read_corrections(options.corrections)
   rows = read_inventory(options.inventory, donated)
-  fixes = written.with_undated_authors(rows) catch problems {
+  fixes = Corrections.of(written, rows) catch problems {
     file = options.corrections else panic("only a file's rows can contradict each other")
     fail report_refusal(file, "corrections", problems.all)
   }
@@ -152,8 +152,8 @@ fn read_sheet(file: cli.File) -> Text {
     else fail Failure { trouble: :needs_mending, message: "{file.text()}: save it as CSV in UTF-8" }
 }
 
-fn read_corrections(given: cli.File?) -> Corrections {
-  file = given else return Corrections.new()
+fn read_corrections(given: cli.File?) -> corrections.Written {
+  file = given else return corrections.Written.empty()
   text = read_sheet(file)
   corrections.read(text) catch problems { fail report_refusal(file, "corrections", problems.all) }
 }

@@ -2,7 +2,7 @@
 import ./cart
 import ./catalog { SubjectCount }
 import ./codes { Register }
-import ./corrections
+import ./corrections { Corrections }
 import ./donations { Donations }
 import ./edition { Edition }
 import ./inventory
@@ -48,8 +48,9 @@ pub fn lists_for(
 
   var donated = Donations.new(), register = Register.new()
   expect donated.add_file("records", marc_text).is_empty()
-  var books = cart.group(cart.join(inventory.read(rows), donated).copies)
-  corrected = corrections.read("kind,from,to\n{fixes.join("\n")}")
+  inventory_rows = inventory.read(rows)
+  var books = cart.group(cart.join(inventory_rows, donated).copies)
+  corrected = Corrections.of(corrections.read("kind,from,to\n{fixes.join("\n")}"), inventory_rows)
   works.match_printed_titles(books, edit donated, corrected.authors)
   corrected.apply(edit books, edit donated)
   register.assign(books)

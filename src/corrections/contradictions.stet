@@ -12,6 +12,14 @@ spec fn agrees_with(row: Correction, rows: [Correction]) -> Bool {
   }
 }
 
+// Fails with these rows' contradictions and the file's other problems, in the order of their lines.
+fn refuse_contradictions(rows: [Correction], others: [Problem] = []) {
+  claim if succeeds { agree(rows) }
+
+  problems = others + contradictions(rows)
+  if not problems.is_empty() { fail Problems { all: problems.sorted_by(each => each.line) } }
+}
+
 // With none of these, a name is corrected in one step, and the rows' order decides only spelling.
 fn contradictions(rows: [Correction]) -> List<Problem> {
   claim result.size > 0 or agree(rows)

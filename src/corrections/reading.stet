@@ -1,16 +1,22 @@
 // Reads the corrections file.
 part of corrections
 
-pub fn read(text: Str) -> Corrections {
+// The file as it's written. `drops_other_subjects` stands for the row "subject,*,", which isn't
+// among `rows`.
+pub type Written { rows: List<Correction> = [], drops_other_subjects: Bool = false }
+  claim agree(@rows)
+
+pub fn Written.empty() -> Written { Written {} }
+
+pub fn read(text: Str) -> Written {
   var rows = List<Correction>(), drops_other_subjects = false
-  var problems = sheet.each_row(text, ["kind", "from", "to"], [], cells => {
+  bad_rows = sheet.each_row(text, ["kind", "from", "to"], [], cells => {
     row = parse_row(cells)
     if row.from.text == "*" { drops_other_subjects = true } else { rows.push(row) }
   })
 
-  problems.extend(contradictions(rows))
-  if not problems.is_empty() { fail Problems { all: problems.sorted_by(each => each.line) } }
-  Corrections { rows, drops_other_subjects, authors: names_for_authors(rows) }
+  refuse_contradictions(rows, bad_rows)
+  Written { rows, drops_other_subjects }
 }
 
 fn parse_row(cells: Cells) -> Correction {
@@ -21,16 +27,16 @@ fn parse_row(cells: Cells) -> Correction {
 
   from = cells.get("from")
   to = cells.get("to")
-  if from.is_empty() { fail Problem { line, message: "\"from\" is blank" } }
-  if to == "*" or (from == "*" and not (kind == :subject and to.is_empty())) {
-    fail Problem { line, message: "* can only be a subject's \"from\", with a blank \"to\"" }
-  }
-
-  // An author of "?" is blank too. A row may still drop it, to put a typed "?" under "No author".
   is_dropped =
     to.is_empty() or (kind == :author and (is_nameless(to) or filing.key(to) == "no author"))
-  if kind == :author and is_nameless(from) and not is_dropped {
+
+  // An author of "?" is blank too. A row may still drop it, to put a typed "?" under "No author".
+  if from.is_empty() or (kind == :author and from != "*" and is_nameless(from) and not is_dropped) {
     fail Problem { line, message: "\"from\" is blank" }
+  }
+
+  if to == "*" or (from == "*" and not (kind == :subject and to.is_empty())) {
+    fail Problem { line, message: "* can only be a subject's \"from\", with a blank \"to\"" }
   }
 
   // A subject goes to the whole work, so this one would be given to its regular print too.
