@@ -1,7 +1,7 @@
 // Joins the inventory to the records, and groups the copies that can stand in for each other.
 import ./donations { Donations }
 import ./edition { BookKey, Edition }
-import ./filing
+import ./filing { Name }
 import ./inventory { Row }
 import ./language
 import ./mentions { Mention }
@@ -12,9 +12,11 @@ pub data BookCopy {
   record: Text,
   is_available: Bool,
   edition: Edition,
-  line: Int = 0,                          // Of its row in the inventory.
-  has_typed_subject: Bool = false,        // If so, that's the first of the edition's subjects.
-  typed_series: Frozen<Mention>? = none,  // `Corrections.apply` adds this to the edition's series.
+  line: Int = 0,  // Of its row in the inventory.
+
+  // `Corrections.apply` adds these to the edition's.
+  typed_subject: Frozen<Name>? = none,
+  typed_series: Frozen<Mention>? = none,
 }
 
 // Each book will get one request code.
@@ -89,7 +91,7 @@ pub fn join(rows: [Row], records: Donations) -> Cart {
       is_available: row.status == :available,
       edition: described,
       line: row.line,
-      has_typed_subject: not row.subject.is_empty(),
+      typed_subject: row.subject.map(typed => Frozen.of(typed)),
       typed_series: row.series.map(typed => Frozen.of(typed)),
     })
   }
@@ -160,7 +162,6 @@ fn language_warnings(row: Row) -> List<Problem> {
 fn overrule(edit described: Edition, row: Row) {
   if not row.languages.is_empty() { described.key.languages = filing.distinct(row.languages) }
   if row.is_large_print is some(is_large) { described.key.is_large_print = is_large }
-  if not row.subject.is_empty() { described.subjects.insert(0, row.subject) }
 }
 
 pub fn group(copies: [BookCopy]) -> Books {

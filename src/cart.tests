@@ -89,7 +89,7 @@ test "a typed title stands in for a record that isn't found" {
     == ["copy 1 is listed by its typed title, since no record has zz"]
 }
 
-expect cart_of("1,,in,Holes,,,Adventure").copies[0].edition.subjects == ["Adventure"]
+expect cart_of("1,,in,Holes,,,Adventure").copies[0].typed_subject?.text == "Adventure"
 
 test "a copy on the cart gets a warning for each typed language that isn't known" {
   (typed, unknown) = each(

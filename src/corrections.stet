@@ -26,6 +26,8 @@ pub type Corrections {
   rows: List<Correction>,
   drops_other_subjects: Bool,
   pub readonly authors: AuthorNames,
+  series_names: Renames,
+  headings: Renames,
 }
   // Whichever book it is, it's never listed under a name that a row has changed or dropped.
   claim every row in @rows {
@@ -66,6 +68,8 @@ pub fn Corrections.of(written: Written, inventory_rows: [Row]) -> Corrections {
     rows,
     drops_other_subjects: written.drops_other_subjects,
     authors: names_for_authors(rows),
+    series_names: renames_in(rows, :series),
+    headings: renames_in(rows, :subject),
   }
 }
 

@@ -1,7 +1,7 @@
 // Reads the cart's inventory, a spreadsheet saved as CSV with one row for each copy.
 import unicode
 import ./donations { Donations }
-import ./filing
+import ./filing { Name }
 import ./language
 import ./mentions { Mention }
 import ./print_size
@@ -27,7 +27,7 @@ pub data Row {
   title: Text = "",
   author: Text = "",
 
-  subject: Text = "",  // This goes before any that the record has.
+  subject: Name? = none,  // This goes before any that the record has.
   series: Mention? = none,
 
   // These overrule the record, which may be for another edition than the one on the cart.
@@ -105,7 +105,11 @@ fn parse_row(cells: Cells) -> Row {
     status,
     title: cells.get("title"),
     author: cells.get("author"),
-    subject,
+    subject: if subject.is_empty() {
+      none
+    } else {
+      Name { text: subject, key: filing.key(subject) }
+    },
     series: parse_series(cells),
     languages: language.from_names(cells.get("language")),
     is_large_print,

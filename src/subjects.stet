@@ -1,5 +1,5 @@
 // Subject headings, cut down to what a reader would browse by.
-import ./filing
+import ./filing { Name }
 import ./marc { Field, Record }
 import ./print_size
 
@@ -40,4 +40,4 @@ fn is_fiction(subdivision: Str) -> Bool {
 }
 
 // Says whether this is like "Spanish, books in", under which the catalog puts a language's books.
-pub fn is_for_a_language(name: Str) -> Bool { filing.words(name) is [_, .., "books", "in"] }
+pub fn is_for_a_language(name: Name) -> Bool { name.key.ends_with(" books in") }

@@ -1,9 +1,9 @@
 // Corrects the books' and the records' series and subjects.
 part of corrections
 
-// Corrects every series and subject, and gives each copy its typed series, as its record could.
-// This comes after the copies have their keys, which is why it can't change a code. It fails if
-// two copies of one work have different typed numbers in one series.
+// Corrects every series and subject, and gives each copy its typed ones, as its record could. This
+// comes after the copies have their keys, which is why it can't change a code. It fails if two
+// copies of one work have different typed numbers in one series.
 pub fn Corrections.apply(self, edit books: Books, edit donated: Donations) {
   claim cart.are_same_books(old books, books)
 
@@ -16,17 +16,52 @@ pub fn Corrections.apply(self, edit books: Books, edit donated: Donations) {
 
   claim if succeeds { works.has_typed_numbers(books, @authors) }
 
-  is_any_typed = books.any((_, book) => book.any(each => {
-    each.typed_series is not none or has_misleading_subject(each)
-  }))
+  for _, edit book in books { @correct_subjects(edit book) }
+  @correct_series(edit books, edit donated)
+}
 
-  if @rows.is_empty() and not @drops_other_subjects and not is_any_typed { return }
+fn Corrections.correct_subjects(self, edit book: List<BookCopy>) {
+  claim cart.are_same_copies(old book, book)
 
-  names = @series_names(books)
-  headings = renames_in(@rows, :subject)
+  for edit each in book {
+    if @drops_other_subjects or not @headings.is_empty() {
+      each.edition.subjects = each.edition.subjects.filter_map(given => @corrected_subject(given))
+    }
+
+    if each.typed_subject is some(typed) and outcome(@headings, :subject, typed) is :kept(name) {
+      each.edition.subjects.insert(0, name.text)
+    }
+  }
+}
+
+// Returns none if this subject from a record is dropped.
+fn Corrections.corrected_subject(self, subject: Str) -> Text? {
+  if @headings.get(filing.key(subject)) is some(renamed) { return renamed?.text }
+  if @drops_other_subjects { none } else { subject }
+}
+
+fn Corrections.correct_series(self, edit books: Books, edit donated: Donations) {
+  claim cart.are_same_books(old books, books)
+  claim if succeeds { works.has_typed_numbers(books, @authors) }
+
+  // An author's name matters here too, since a series may be one author's.
+  is_any_typed = books.any((_, book) => book.any(each => each.typed_series is not none))
+  if @series_names.is_empty() and @authors.corrected.is_empty() and not is_any_typed { return }
+
+  names = @with_typed_series(books)
   donated.replace_series(record => @corrected_series(record.series, record.passed_over, names))
-  for _, edit book in books { @correct_book(edit book, edit donated, names, headings) }
+  for _, edit book in books { @correct_book(edit book, edit donated, names) }
   works.apply_typed_numbers(edit books, edit donated, @authors)
+}
+
+// A series that no row names is spelled as it's first typed.
+fn Corrections.with_typed_series(self, books: Books) -> Renames {
+  var names = copy @series_names
+  for typed in cart.typed_series(books.map((_, book) => book[..])) {
+    add_spelling(edit names, :series, typed_name(typed))
+  }
+
+  names
 }
 
 fn Corrections.correct_book(
@@ -34,23 +69,10 @@ fn Corrections.correct_book(
   edit book: List<BookCopy>,
   edit donated: Donations,
   names: Renames,
-  headings: Renames,
 ) {
   claim cart.are_same_copies(old book, book) and cart.has_typed_series(book)
 
-  for edit each in book {
-    @correct_series_of(edit each, edit donated, names)
-    each.edition.subjects = @subjects_of(each, headings)
-  }
-}
-
-fn Corrections.series_names(self, books: Books) -> Renames {
-  var names = renames_in(@rows, :series)
-  for typed in cart.typed_series(books.map((_, book) => book[..])) {
-    add_spelling(edit names, :series, Name { text: typed.name.text, key: typed.key })
-  }
-
-  names
+  for edit each in book { @correct_series_of(edit each, edit donated, names) }
 }
 
 fn Corrections.correct_series_of(
@@ -99,23 +121,4 @@ fn corrected(mention: Mention, names: Renames) -> Mention? {
 
 fn key_among(names: Renames, mention: Mention) -> Text {
   if names.has(mention.key) { mention.key } else { mention.printed_key() }
-}
-
-fn Corrections.subjects_of(self, each: BookCopy, headings: Renames) -> List<Text> {
-  var kept = List<Text>()
-  for at, subject in each.edition.subjects {
-    if headings.get(filing.key(subject)) is some(renamed) {
-      if renamed is some(name) { kept.push(name.text) }
-    } else if at == 0 and each.has_typed_subject {
-      if not has_misleading_subject(each) { kept.push(subject) }
-    } else if not @drops_other_subjects {
-      kept.push(subject)
-    }
-  }
-
-  kept
-}
-
-fn has_misleading_subject(each: BookCopy) -> Bool {
-  each.has_typed_subject and why_misleading(:subject, each.edition.subjects[0]) is not none
 }

@@ -76,14 +76,27 @@ fn names_for_authors(rows: [Correction]) -> AuthorNames {
 
 fn add_spelling(edit renames: Renames, kind: Kind, name: Name) {
   if renames.has(name.key) { return }
-  renames[name.key] = if why_misleading(kind, name.text) is none { name } else { none }
+  renames[name.key] = if outcome(renames, kind, name) is :kept(kept) { kept } else { none }
 }
 
-// A name that promises a print size or a language is dropped, since all editions would get it.
-fn why_misleading(kind: Kind, name: Str) -> Text? {
+// A misleading name is dropped too, but with a warning.
+type Outcome = kept(Name) | dropped | misleading(reason: Text)
+
+// Says what becomes of a name that's typed or in a "to". Both the lists and the warnings go by
+// this.
+fn outcome(renames: Renames, kind: Kind, name: Name) -> Outcome {
+  if renames.get(name.key) is some(some(renamed)) { return :kept(renamed) }
+  if why_misleading(kind, name) is some(reason) { return :misleading(reason) }
+  if renames.has(name.key) { :dropped } else { :kept(name) }
+}
+
+// A name mustn't promise a print size or a language, since all of a work's editions would get it.
+fn why_misleading(kind: Kind, name: Name) -> Text? {
   match kind {
-    :series if print_size.says_large_print(name) => "says large print"
+    :series if print_size.says_large_print(name.text) => "says large print"
     :subject if subjects.is_for_a_language(name) => "is a language's heading"
     else => none
   }
 }
+
+fn typed_name(series: Mention) -> Name { Name { text: series.name.text, key: series.key } }

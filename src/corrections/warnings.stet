@@ -4,8 +4,7 @@ part of corrections
 // Returns a warning for each row whose "from" is given nowhere, since that may be a typo.
 pub fn Corrections.unmatched(self, donated: Donations, inventory_rows: [Row]) -> List<Problem> {
   series = series_given(donated, inventory_rows)
-  spellings = donated.subjects.union(Set.of(inventory_rows.map(row => row.subject)))
-  headings = Set.of(spellings.map(subject => filing.key(subject)))
+  headings = subjects_given(donated, inventory_rows)
   authors = authors_given(donated, inventory_rows)
   @rows.filter_map(row => {
     is_given = match row.kind {
@@ -29,6 +28,12 @@ fn authors_given(donated: Donations, inventory_rows: [Row]) -> Set<Text> {
   keys
 }
 
+fn subjects_given(donated: Donations, inventory_rows: [Row]) -> Set<Text> {
+  var keys = Set.of(donated.subjects.map(subject => filing.key(subject)))
+  keys.extend(inventory_rows.filter_map(row => row.subject?.key))
+  keys
+}
+
 // Returns each key by which a row could match a series.
 fn series_given(donated: Donations, inventory_rows: [Row]) -> Set<Text> {
   var keys = Set.of(inventory_rows.filter_map(row => row.series?.key))
@@ -43,24 +48,20 @@ fn series_given(donated: Donations, inventory_rows: [Row]) -> Set<Text> {
 
 // Returns a warning for each row whose "to" is dropped.
 pub fn Corrections.misleading(self) -> List<Problem> {
-  @rows.filter_map(row => dropped_warning(row.line, row.kind, (try row.to).text))
+  @rows.filter_map(row => @dropped_warning(row.line, row.kind, try row.to))
 }
 
 // Returns a warning for each misleading name that's typed for a copy on the cart, and not renamed.
 pub fn Corrections.misleading_in(self, inventory_rows: [Row]) -> List<Problem> {
-  names = renames_in(@rows, :series)
-  headings = renames_in(@rows, :subject)
   var warnings = List<Problem>()
   for row in inventory_rows {
     if row.status == :gone { continue }
     if row.series is some(typed)
-        and names.get(typed.key) is not some(some(_))
-        and dropped_warning(row.line, :series, typed.name.text) is some(warning) {
+        and @dropped_warning(row.line, :series, typed_name(typed)) is some(warning) {
       warnings.push(warning)
     }
 
-    if dropped_warning(row.line, :subject, row.subject) is some(warning)
-        and headings.get(filing.key(row.subject)) is not some(some(_)) {
+    if row.subject is some(typed) and @dropped_warning(row.line, :subject, typed) is some(warning) {
       warnings.push(warning)
     }
   }
@@ -68,7 +69,13 @@ pub fn Corrections.misleading_in(self, inventory_rows: [Row]) -> List<Problem> {
   warnings
 }
 
-fn dropped_warning(line: Int, kind: Kind, name: Str) -> Problem? {
-  reason = try why_misleading(kind, name)
-  Problem { line, message: "the {kind.name} \"{name}\" is dropped, since it {reason}" }
+fn Corrections.dropped_warning(self, line: Int, kind: Kind, name: Name) -> Problem? {
+  found = match kind {
+    :author => return none
+    :series => outcome(@series_names, kind, name)
+    :subject => outcome(@headings, kind, name)
+  }
+
+  :misleading(reason) = found else return none
+  Problem { line, message: "the {kind.name} \"{name.text}\" is dropped, since it {reason}" }
 }
