@@ -113,6 +113,11 @@ test "a row can put a typed ? under No author" {
     == ["No author", "  001B  Poems"]
 }
 
+test "a from with a typed author's years corrects the name without them" {
+  expect by_author([`typed | in,Rage,"Bachman, 1947-"`], [`author,"Bachman, 1947-",King`])
+    == ["King", "  001B  Rage"]
+}
+
 test "an editor is corrected, and a subject isn't" {
   lists = lists_for(
     [

@@ -7,7 +7,7 @@ import io
 import system
 import time
 import zone
-import ./cart { BookCopy, Books, Unfound }
+import ./cart { Books, Unfound }
 import ./catalog
 import ./codes { Register }
 import ./corrections { Corrections }
@@ -17,7 +17,7 @@ import ./inventory { Row }
 import ./pages { Layout }
 import ./sheet { Problem, Problems }
 import ./staff
-import ./works
+import ./stock { Warnings }
 
 // A code is never put on paper until it has been saved.
 claim before write_pages(_, _) { save_codes returned _ }
@@ -62,10 +62,10 @@ fn main() -> u8 {
 fn run(options: Options) {
   // Every available copy's book is in the catalog that's written, under the code that was saved.
   claim if succeeds {
-    any copies_in(_, _, _, _) returned copies {
+    any cart.join(_, _) returned joined {
       any save_codes(_, _, _, _) returned saved {
         any write_pages(file, printed) returned _ {
-          file == options.out and every each in copies {
+          file == options.out and every each in joined.copies {
             if each.is_available {
               any entry in saved.entries {
                 entry.key == each.edition.key and pages.shows(printed, entry.code)
@@ -98,13 +98,8 @@ fn run(options: Options) {
   }
 
   unfound = cart.unfound(rows, donated)
-  check_unfound(options, unfound)
-  var books = cart.group(copies_in(options, rows, donated, fixes))
-  works.match_printed_titles(books, edit donated, fixes.authors)
-  fixes.apply(edit books, edit donated) catch problems {
-    fail report_refusal(options.inventory, "inventory", problems.all)
-  }
-
+  preview_lost_records(options, unfound)
+  books = books_on_cart(options, rows, fixes, edit donated)
   register = save_codes(options, books, unfound, donated)
 
   // Only a file that exists can be recognized under another name. By now the codes file does.
@@ -168,35 +163,39 @@ fn read_inventory(file: cli.File, donated: Donations) -> List<Row> {
   rows
 }
 
-// Reports a lost record before its copy is said to need a typed title, or to be listed by one.
-// `save_codes` has the last word, and reports any trouble with the codes file.
-fn check_unfound(options: Options, unfound: [Unfound]) {
+fn books_on_cart(
+  options: Options,
+  rows: [Row],
+  fixes: Corrections,
+  edit donated: Donations,
+) -> Books {
+  stock.corrected_books(rows, fixes, edit donated, found => say_warnings(options, found)) catch e {
+    fail report_refusal(options.inventory, "inventory", e.all)
+  }
+}
+
+fn say_warnings(options: Options, warnings: Warnings) {
+  say_problems(options.inventory, warnings.in_inventory)
+  if options.corrections is some(file) { say_problems(file, warnings.in_corrections) }
+}
+
+// Tries `load_codes` ahead of time, so that a lost record is reported before its copy is said to
+// need a typed title, or to be listed by one. That can't replace the call in `save_codes`, since
+// another run may save codes in between.
+fn preview_lost_records(options: Options, unfound: [Unfound]) {
   if unfound.is_empty() { return }
-  register = Register.decode(io.read(options.codes.path())) catch _ { return }
-  register.refuse_lost_records(unfound) catch lost { fail report_lost(options, lost) }
+  _ = load_codes(io.read(options.codes.path()), options.first_printing, unfound) catch e {
+    match e {
+      Problems(lost) => fail report_lost(options, lost)
+
+      // `save_codes` deals with these, once the inventory's own problems have been reported.
+      codes.Unreadable(_) | io.Error(_) => return
+    }
+  }
 }
 
 fn report_lost(options: Options, lost: Problems) -> Failure {
   report_refusal(options.inventory, "records or the inventory", lost.all)
-}
-
-fn copies_in(
-  options: Options,
-  rows: [Row],
-  donated: Donations,
-  fixes: Corrections,
-) -> List<BookCopy> {
-  file = options.inventory
-  joined = cart.join(rows, donated) catch problems {
-    fail report_refusal(file, "inventory", problems.all)
-  }
-
-  say_problems(file, joined.warnings + fixes.misleading_in(rows))
-  if options.corrections is some(given) {
-    say_problems(given, fixes.unmatched(donated, rows) + fixes.misleading())
-  }
-
-  joined.copies
 }
 
 fn report_refusal(file: cli.File, role: Str, problems: [Problem]) -> Failure {
@@ -259,16 +258,21 @@ fn next_codes(
     }
   }
 
-  var register = load_codes(saved, is_first_printing)
-  register.refuse_lost_records(unfound)
+  var register = load_codes(saved, is_first_printing, unfound)
   register.free_outdated_keys(books, donated)
   register.assign(books)
   register
 }
 
-// To start again unasked, as after a typo in the file's name, would change every code.
-fn load_codes(saved: [u8]?, is_first_printing: Bool) -> Register {
-  if saved is some(bytes) { return Register.decode(bytes) }
+// Returns the codes that this printing goes on from, unless a copy has lost its record.
+fn load_codes(saved: [u8]?, is_first_printing: Bool, unfound: [Unfound]) -> Register {
+  if saved is some(bytes) {
+    register = Register.decode(bytes)
+    register.refuse_lost_records(unfound)
+    return register
+  }
+
+  // To start again unasked, as after a typo in the file's name, would change every code.
   if is_first_printing { return Register.new() }
   fail codes.Unreadable {
     reason: "no such file; if this cart has no codes yet, add --first-printing",

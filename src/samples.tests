@@ -1,5 +1,4 @@
 // Helpers for writing records and printing carts in tests.
-import ./cart
 import ./catalog { SubjectCount }
 import ./codes { Register }
 import ./corrections { Corrections }
@@ -9,7 +8,7 @@ import ./inventory
 import ./marc
 import ./pages { Layout }
 import ./sheet { Problems }
-import ./works
+import ./stock
 
 // Describes the record that has these lines.
 pub fn edition_of(lines: [Str]) -> Edition {
@@ -49,10 +48,8 @@ pub fn lists_for(
   var donated = Donations.new(), register = Register.new()
   expect donated.add_file("records", marc_text).is_empty()
   inventory_rows = inventory.read(rows)
-  var books = cart.group(cart.join(inventory_rows, donated).copies)
   corrected = Corrections.of(corrections.read("kind,from,to\n{fixes.join("\n")}"), inventory_rows)
-  works.match_printed_titles(books, edit donated, corrected.authors)
-  corrected.apply(edit books, edit donated)
+  books = stock.corrected_books(inventory_rows, corrected, edit donated, _ => {})
   register.assign(books)
   layout = Layout { title: "", date: "", width: 80, height: 99 }
   printed = catalog.print(books, register, donated, corrected.authors, layout, max_subjects)

@@ -1,8 +1,15 @@
 // Warns of a row that matches nothing, and of a name that's dropped for being misleading.
 part of corrections
 
+// Returns the warnings about the corrections' own rows. `donated` hasn't been corrected yet.
+pub fn Corrections.file_warnings(self, donated: Donations, inventory_rows: [Row]) -> List<Problem> {
+  if @rows.is_empty() { return [] }
+  misleading = @rows.filter_map(row => @dropped_warning(row.line, row.kind, try row.to))
+  @unmatched(donated, inventory_rows) + misleading
+}
+
 // Returns a warning for each row whose "from" is given nowhere, since that may be a typo.
-pub fn Corrections.unmatched(self, donated: Donations, inventory_rows: [Row]) -> List<Problem> {
+fn Corrections.unmatched(self, donated: Donations, inventory_rows: [Row]) -> List<Problem> {
   series = series_given(donated, inventory_rows)
   headings = subjects_given(donated, inventory_rows)
   authors = authors_given(donated, inventory_rows)
@@ -46,13 +53,8 @@ fn series_given(donated: Donations, inventory_rows: [Row]) -> Set<Text> {
   keys
 }
 
-// Returns a warning for each row whose "to" is dropped.
-pub fn Corrections.misleading(self) -> List<Problem> {
-  @rows.filter_map(row => @dropped_warning(row.line, row.kind, try row.to))
-}
-
 // Returns a warning for each misleading name that's typed for a copy on the cart, and not renamed.
-pub fn Corrections.misleading_in(self, inventory_rows: [Row]) -> List<Problem> {
+pub fn Corrections.inventory_warnings(self, inventory_rows: [Row]) -> List<Problem> {
   var warnings = List<Problem>()
   for row in inventory_rows {
     if row.status == :gone { continue }

@@ -1,6 +1,6 @@
 // Printings at which a copy's record is absent, damaged or clashing.
 import server/scenarios { check_concurrent, read_file, run_command, write_file }
-import ../main { available_copies, codes_for, first_printing, printing, with_tool }
+import ../main { available_copies, codes_for, first_printing, printing, refusal, with_tool }
 
 const naruto = "100 1 $aKishimoto\n245 10$aNaruto\n490 0 $aNaruto ;$v"
 
@@ -116,5 +116,23 @@ test "whichever records are lost, no book's code is given to another" (steps: Up
         expect book_by_code.count((_, each) => each == listed) == 1
       }
     }
+  })
+}
+
+test "an unreadable codes file is reported after the inventory's problems" with scenarios {
+  with_tool(() => {
+    write_file("codes", "")
+    write_file("cart", "copy,record,status,title\n1,r9,in")
+    expect run_command(printing("cart")) == refusal(1, [
+      "cart:2: copy 1 needs a title, since no record has r9",
+      "nothing was printed; mend the inventory first",
+    ])
+
+    write_file("cart", "copy,record,status,title\n1,r9,in,Emma")
+    ran = run_command(printing("cart"))
+    [warning, failure] = ran.stderr.lines() else panic("two things are said")
+    expect warning
+      == "bookcart: cart:2: copy 1 is listed by its typed title, since no record has r9"
+    expect ran.exit_code == 1 and failure.starts_with("bookcart: codes: ")
   })
 }
