@@ -8,12 +8,12 @@ pub fn match_printed_titles(books: Books, edit donated: Donations, authors: Auth
   matched = books_by_printed_title(books, donated, authors)
   if matched.is_empty() { return }
 
-  on_cart = Set.of(books.map((key, _) => WorkKey { ..work_key(key, authors), subtitle: "" }))
+  on_cart = Set.of(books.map((key, _) => main_title_key(key, authors)))
   var summaries = List<Summary>()
   for record in donated.summaries {
     if record.printed_title is not none and matched.get(as_printed(record, authors)) is some(key) {
       summaries.push(Summary { ..record, key, has_uniform_title: false })
-      if not on_cart.has(WorkKey { ..work_key(record.key, authors), subtitle: "" }) { continue }
+      if not on_cart.has(main_title_key(record.key, authors)) { continue }
     }
 
     summaries.push(record)
