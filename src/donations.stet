@@ -18,8 +18,9 @@ pub data Summary {
   passed_over: PassedOver,
 }
 
-// `summaries`, `series` and `subjects` come from every record, whether or not a copy can refer to
-// it.
+// `summaries` starts with one for each record, whether or not a copy can refer to it. Then more are
+// made up: one for each typed series, and one for each record that's matched to a book by its
+// printed title, which may replace the record's own. `subjects` comes from the records alone.
 pub type Donations {
   by_reference: Map<Text, List<Match>>,
   pub readonly summaries: List<Summary> = [],
@@ -99,15 +100,10 @@ fn Donations.file_under(edit self, reference: Str, found: Match) {
   if not key.is_empty() { @by_reference.get_or_insert(key, []).push(found) }
 }
 
-// Changes what each record says of series. That leaves alone the editions that `find` returns.
-pub fn Donations.replace_series(edit self, new_series: fn(Summary) -> List<Mention>) {
-  for edit summary in @summaries { summary.series = new_series(summary) }
-  @series = @summaries.flat_map(summary => summary.series)
-}
-
-// Changes which books the records are of. That too leaves alone the editions that `find` returns.
-pub fn Donations.replace_summaries(edit self, take summaries: List<Summary>) {
-  @summaries = summaries
+// Changes which books the records count for, or what they say of series. That leaves alone the
+// editions that `find` returns.
+pub fn Donations.edit_summaries(edit self, change: fn(edit List<Summary>)) {
+  change(edit @summaries)
   @series = @summaries.flat_map(summary => summary.series)
 }
 

@@ -9,17 +9,17 @@ pub fn match_printed_titles(books: Books, edit donated: Donations, authors: Auth
   if matched.is_empty() { return }
 
   on_cart = Set.of(books.map((key, _) => main_title_key(key, authors)))
-  var summaries = List<Summary>()
-  for record in donated.summaries {
-    if record.printed_title is not none and matched.get(as_printed(record, authors)) is some(key) {
-      summaries.push(Summary { ..record, key, has_uniform_title: false })
-      if not on_cart.has(main_title_key(record.key, authors)) { continue }
+  donated.edit_summaries((edit records) => {
+    for record in records.take() {
+      if record.printed_title is not none
+          and matched.get(as_printed(record, authors)) is some(key) {
+        records.push(Summary { ..record, key, has_uniform_title: false })
+        if not on_cart.has(main_title_key(record.key, authors)) { continue }
+      }
+
+      records.push(record)
     }
-
-    summaries.push(record)
-  }
-
-  donated.replace_summaries(summaries)
+  })
 }
 
 // Has a book on the cart for each printed title that the records give to just one other work. One

@@ -35,9 +35,11 @@ pub fn apply_typed_numbers(edit books: Books, edit donated: Donations, authors: 
 
   subtitles = subtitles_on(books.keys(), authors)
   by_work = numbers_by_work(books, subtitles, donated, authors)
-  donated.replace_series(record => {
-    numbers = by_work.get(work_for(record, books, subtitles, authors)) else return record.series
-    renumbered(record.series, numbers)
+  donated.edit_summaries((edit records) => {
+    for edit record in records {
+      numbers = by_work.get(work_for(record, books, subtitles, authors)) else continue
+      record.series = renumbered(record.series, numbers)
+    }
   })
 
   renumber_books(edit books, by_work, subtitles, authors)

@@ -49,7 +49,12 @@ fn Corrections.correct_series(self, edit books: Books, edit donated: Donations) 
   if @series_names.is_empty() and @authors.corrected.is_empty() and not is_any_typed { return }
 
   names = @with_typed_series(books)
-  donated.replace_series(record => @corrected_series(record.series, record.passed_over, names))
+  donated.edit_summaries((edit records) => {
+    for edit record in records {
+      record.series = @corrected_series(record.series, record.passed_over, names)
+    }
+  })
+
   for _, edit book in books { @correct_book(edit book, edit donated, names) }
   works.apply_typed_numbers(edit books, edit donated, @authors)
 }
