@@ -160,10 +160,10 @@ fn add_series(edit section: Section, listed: Series, indent: Int, names_authors:
 }
 
 // A heading, and a work that goes under it, with just those offers that do.
-type Entry = (Text, Work)
+type Placement = (Text, Work)
 
-spec fn is_entered(entries: [Entry], code: Text) -> Bool {
-  any entry in entries { codes_of(entry.1.offers).has(code) }
+spec fn is_placed(placements: [Placement], code: Text) -> Bool {
+  any placement in placements { codes_of(placement.1.offers).has(code) }
 }
 
 // Where each series is filed, by its name's key. Its books' records may spell that name
@@ -190,12 +190,12 @@ fn subject_list(
   var section = Section("Books by subject", layout)
   for at, group in groups {
     invariant every code: Text {
-      section.codes().has(code) == any done in groups[..at] { is_entered(done, code) }
+      section.codes().has(code) == any done in groups[..at] { is_placed(done, code) }
     }
 
     section.add_heading(spelled(group[0].0))
-    under = in_subject_order(group.map(entry => entry.1), names)
-    prove every code: Text { is_entered(group, code) == has_code(under, code) }
+    under = in_subject_order(group.map(placement => placement.1), names)
+    prove every code: Text { is_placed(group, code) == has_code(under, code) }
     prove every code: Text {
       under.flat_map(work => codes_of(work.offers)).has(code) == has_code(under, code)
     }
@@ -206,47 +206,47 @@ fn subject_list(
   section
 }
 
-fn by_subject(listed: [Work], max_subjects: SubjectCount?) -> List<List<Entry>> {
+fn by_subject(listed: [Work], max_subjects: SubjectCount?) -> List<List<Placement>> {
   proved require are_offered(listed)
   claim every code: Text {
-    has_code(listed, code) == any group in result { is_entered(group, code) }
+    has_code(listed, code) == any group in result { is_placed(group, code) }
   }
 
-  entries = entries_of(shelving.in_title_order(listed), max_subjects)
-  prove every code: Text { has_code(listed, code) == is_entered(entries, code) }
-  groups = entries.group_by(entry => filing.key(entry.0)).values()
-  prove every entry in entries {
-    any group in groups { group.has(entry) }
+  placements = placements_of(shelving.in_title_order(listed), max_subjects)
+  prove every code: Text { has_code(listed, code) == is_placed(placements, code) }
+  groups = placements.group_by(placement => filing.key(placement.0)).values()
+  prove every placement in placements {
+    any group in groups { group.has(placement) }
   }
 
   prove every group in groups {
-    every entry in group { entries.has(entry) }
+    every placement in group { placements.has(placement) }
   }
 
   groups.sorted_by(each => (spelled(each[0].0) == no_subject, filing.order(each[0].0)))
 }
 
-fn entries_of(listed: [Work], max_subjects: SubjectCount?) -> List<Entry> {
-  claim every code: Text { has_code(listed, code) == is_entered(result, code) }
+fn placements_of(listed: [Work], max_subjects: SubjectCount?) -> List<Placement> {
+  claim every code: Text { has_code(listed, code) == is_placed(result, code) }
 
-  listed.flat_map(work => entries_for(work, max_subjects))
+  listed.flat_map(work => placements_for(work, max_subjects))
 }
 
-fn entries_for(work: Work, max_subjects: SubjectCount?) -> List<Entry> {
+fn placements_for(work: Work, max_subjects: SubjectCount?) -> List<Placement> {
   // However few subjects are shown, the whole work is under at least one.
-  claim any entry in result { entry.1 == work }
-  claim every entry in result {
-    every offer in entry.1.offers { work.offers.has(offer) }
+  claim any placement in result { placement.1 == work }
+  claim every placement in result {
+    every offer in placement.1.offers { work.offers.has(offer) }
   }
 
   subjects = work.subjects.first_items(max_subjects else work.subjects.size)
-  var entries = subjects.map(subject => (subject, work))
-  if subjects.is_empty() { entries.push((no_subject, work)) }
+  var placements = subjects.map(subject => (subject, work))
+  if subjects.is_empty() { placements.push((no_subject, work)) }
 
   by_form = offers_by_form(work.offers)
-  for heading, offers in by_form { entries.push((heading, Work { ..work, offers })) }
+  for heading, offers in by_form { placements.push((heading, Work { ..work, offers })) }
 
-  entries
+  placements
 }
 
 fn offers_by_form(offers: [Offer]) -> Map<Text, List<Offer>> {

@@ -49,10 +49,10 @@ pub fn Donations.add_file(edit self, name: Str, file: [u8]) -> List<Text> {
     if Edition.of(record) is some(described) { @summaries.has(summary_of(described)) }
   }
 
-  contents = marc.read(file)
-  var skipped = contents.damaged.map(each => (each.line, each.damage.message))
-  for at, record in contents.records {
-    invariant every done in contents.records[..at] {
+  parsed = marc.read(file)
+  var skipped = parsed.damaged.map(each => (each.line, each.damage.message))
+  for at, record in parsed.records {
+    invariant every done in parsed.records[..at] {
       if Edition.of(done) is some(described) { @summaries.has(summary_of(described)) }
     }
 

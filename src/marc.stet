@@ -27,24 +27,24 @@ pub table Damage | message: Str {
 }
 
 pub data Damaged { line: Int, damage: Damage }
-pub data Contents { records: List<Record> = [], damaged: List<Damaged> = [] }
+pub data ParsedFile { records: List<Record> = [], damaged: List<Damaged> = [] }
 
 // One field as it was written, with any indented lines that continue it.
 data Line { number: Int, bytes: List<u8> }
 
 // A damaged record is left out whole, since its bad line could be the one that says "large print".
-pub fn read(file: [u8]) -> Contents {
-  var contents = Contents {}
+pub fn read(file: [u8]) -> ParsedFile {
+  var parsed = ParsedFile {}
   for lines in split_records(file) {
     record = parse_record(lines) catch damaged {
-      contents.damaged.push(damaged)
+      parsed.damaged.push(damaged)
       continue
     }
 
-    contents.records.push(record)
+    parsed.records.push(record)
   }
 
-  contents
+  parsed
 }
 
 // A record ends at a blank line or at the next leader.

@@ -1,8 +1,8 @@
 fn only_record(text: Str) -> Record {
-  contents = read(text)
-  expect contents.damaged.is_empty()
-  expect contents.records.size == 1
-  contents.records[0]
+  parsed = read(text)
+  expect parsed.damaged.is_empty()
+  expect parsed.records.size == 1
+  parsed.records[0]
 }
 
 fn only_field(line: Str) -> Field { only_record(line).fields[0] }
@@ -67,10 +67,9 @@ test "an 008 keeps the blanks that it begins with" {
 
 test "a record ends at a blank line or a leader" {
   between = each("\n\n", "\r\n \r\n", "\n=LDR  00000nam\n", "\n00714cam a2200205 a 4500\n")
-  contents = read("=001  a{between}=001  b\nFMT BK")
-  expect contents.damaged.is_empty()
-  expect contents.records.map(record => (record.line, record.controls["001"]))
-    == [(1, "a"), (3, "b")]
+  parsed = read("=001  a{between}=001  b\nFMT BK")
+  expect parsed.damaged.is_empty()
+  expect parsed.records.map(record => (record.line, record.controls["001"])) == [(1, "a"), (3, "b")]
 }
 
 test "a field that's as long as a leader isn't taken for one" {
@@ -95,9 +94,9 @@ test "a damaged record is left out, and the next one is read" {
     ("=001  b", Damage.run_together),
   )
 
-  contents = read("=001  a\n{line}\n\n=001  c")
-  expect contents.damaged == [Damaged { line: 2, damage }]
-  expect contents.records.map(record => record.line) == [4]
+  parsed = read("=001  a\n{line}\n\n=001  c")
+  expect parsed.damaged == [Damaged { line: 2, damage }]
+  expect parsed.records.map(record => record.line) == [4]
 }
 
 expect read(concat(["=100  10$a", [0xe9]])).damaged == [Damaged { line: 1, damage: :not_utf8 }]

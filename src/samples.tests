@@ -12,9 +12,9 @@ import ./stock
 
 // Describes the record that has these lines.
 pub fn edition_of(lines: [Str]) -> Edition {
-  contents = marc.read(lines.join("\n"))
-  expect contents.damaged.is_empty()
-  Edition.of(contents.records[0]) else panic("the record has a title")
+  parsed = marc.read(lines.join("\n"))
+  expect parsed.damaged.is_empty()
+  Edition.of(parsed.records[0]) else panic("the record has a title")
 }
 
 // Returns an 008 field, which has the form of the book at position 23 and its language at 35.
