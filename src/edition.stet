@@ -29,7 +29,7 @@ pub data Edition {
   has_uniform_title: Bool = false,
   printed_title: Frozen<TitleKey>? = none,  // The key of its 245, if `key` has another.
   is_typed: Bool = false,  // True if it's from the inventory, for want of a record.
-  large_print_signs: List<Sign> = [],  // The record's, though the inventory may overrule `key`.
+  large_print_signs: Frozen<List<Sign>>? = none,  // The record's, which a row may overrule.
   translators: List<Text> = [],
   series: List<Mention> = [],
   passed_over: PassedOver = PassedOver {},
@@ -49,7 +49,7 @@ pub fn Edition.of(record: Record) -> Edition? {
   author = authorship.in_record(record)
   translated_by = translators.in_record(record)
   (series, passed_over) = mentions.in_record(record, filing.key(author))
-  large_print_signs = print_size.signs_in(record)
+  signs = print_size.signs_in(record)
   Edition {
     key: BookKey {
       author: filing.key(author),
@@ -58,14 +58,14 @@ pub fn Edition.of(record: Record) -> Edition? {
       volume: identity.volume,
       languages: language.in_record(record),
       translators: filing.distinct(translated_by.map(name => filing.key(authorship.surname(name)))),
-      is_large_print: not large_print_signs.is_empty(),
+      is_large_print: not signs.is_empty(),
     },
     author,
     title: printed.shown,
     qualifiers: titles.qualifiers(record, printed.shown),
     has_uniform_title: identity.has_uniform_title,
     printed_title: identity.printed_key,
-    large_print_signs,
+    large_print_signs: if signs.is_empty() { none } else { Frozen.of(signs) },
     translators: translated_by,
     series,
     passed_over,

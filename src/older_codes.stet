@@ -137,8 +137,8 @@ fn may_have_been_cut_short(now: Edition) -> Bool {
 
 // Says whether its record shows large print only in ways that those builds missed.
 fn was_taken_for_regular(now: Edition) -> Bool {
-  signs = now.large_print_signs
-  not signs.is_empty() and not signs.any(sign => was_noticed(sign))
+  signs = now.large_print_signs else return false
+  not signs.any(sign => was_noticed(sign))
 }
 
 // They knew each kind of sign, but looked in just these subfields.

@@ -16,7 +16,9 @@ pub fn corrected_books(
   edit donated: Donations,
   warn: fn(Warnings),
 ) -> Books {
-  claim if succeeds { cart.is_grouped(result) and works.has_typed_numbers(result, fixes.authors) }
+  claim if succeeds {
+    cart.is_grouped(result) and works.has_typed_numbers(result, fixes.authors)
+  }
 
   joined = cart.join(rows, donated)
   warn(Warnings {
